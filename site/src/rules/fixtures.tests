@@ -1,0 +1,34 @@
+// Values that the tests of several rules share.
+import time { Date }
+import ./tariff { Period, Reduction, Tariff }
+
+pub fn day(text: Str) -> Date { Date.parse(text) else panic("that isn't a date") }
+
+pub fn high_season() -> Period {
+  Period {
+    starts: day("2027-02-01"),
+    name: "High season",
+    rate: 4.00,
+    night_limit: 5,
+    reductions: [
+      Reduction { youngest: 0, oldest: 9, percent_off: 100 },
+      Reduction { youngest: 10, oldest: 16, percent_off: 50 },
+    ],
+  }
+}
+
+pub fn low_season() -> Period {
+  Period { ..high_season(), starts: day("2027-01-01"), name: "Low season", rate: 2.80 }
+}
+
+pub fn tariff_of(periods: [Period]) -> Tariff {
+  var made = Tariff()
+  for period in periods {
+    made.put(period, replaced: period.starts) catch _ { panic("its date was freed") }
+  }
+
+  made
+}
+
+// The periods are out of order on purpose.
+pub fn two_seasons() -> Tariff { tariff_of([high_season(), low_season()]) }

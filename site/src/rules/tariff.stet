@@ -1,0 +1,72 @@
+// The owner's table of visitor tax. Each row is a period with its own rate, age reductions and
+// limit, so a new season or a new law is a new row, and leaves the nights before it alone.
+import json { Json }
+import time { Date }
+import ./money { Percent, Price }
+
+pub type Age = Int where 0 <= it <= 150, "Enter an age from 0 to 150."
+pub type NightLimit = Int where it >= 1, "Enter 1 or more nights."
+
+// Both ages are included, so "10 to 16" lasts until the 17th birthday.
+pub data Reduction is Json { youngest: Age, oldest: Age, percent_off: Percent }
+  where youngest <= oldest, "The first age can't be above the second."
+
+// A period lasts until the next one starts.
+pub data Period is Json {
+  starts: Date,
+  name: Text,
+  rate: Price,
+  night_limit: NightLimit,
+  reductions: List<Reduction>,
+}
+
+pub type Tariff { pub readonly periods: List<Period> }
+  // No two periods start on the same day.
+  // allow(slow-guard): The table grows by a couple of rows a year.
+  claim every i, a in @periods {
+    every j, b in @periods { i == j or a.starts != b.starts }
+  }
+
+pub Tariff is Json
+
+pub data DateTaken {}
+
+pub fn Tariff.new() -> Tariff { Tariff { periods: [] } }
+
+pub fn Reduction.covers(self, age: Int) -> Bool { @youngest <= age <= @oldest }
+
+// If several reductions cover an age, the guest gets the largest.
+pub fn Period.reduction_at(self, age: Int) -> Reduction? {
+  claim if result is some(best) {
+    @reductions.has(best) and best.youngest <= age <= best.oldest
+  }
+
+  claim every other in @reductions {
+    if other.youngest <= age <= other.oldest {
+      result is some(best) and other.percent_off <= best.percent_off
+    }
+  }
+
+  @reductions.filter(it => it.covers(age)).max_by(it => it.percent_off)
+}
+
+// Returns the period that started most recently, or none if the table begins after this date.
+pub fn Tariff.period_on(self, date: Date) -> Period? {
+  claim if result is some(found) { @periods.has(found) and found.starts <= date }
+  claim every other in @periods {
+    if other.starts <= date { result is some(found) and other.starts <= found.starts }
+  }
+
+  @periods.filter(it => it.starts <= date).max_by(it => it.starts)
+}
+
+// Adds a period, in place of the one that starts on `replaced` if that's given.
+pub fn Tariff.put(edit self, period: Period, replaced: Date? = none) {
+  claim if fails { identical(self, old self) } else { @periods.has(period) }
+
+  others = @periods.filter(it => it.starts != replaced)
+  if others.any(it => it.starts == period.starts) { fail DateTaken {} }
+  @periods = others + [period]
+}
+
+pub fn Tariff.remove(edit self, starts: Date) { @periods.retain(it => it.starts != starts) }

@@ -1,0 +1,30 @@
+import ./fixtures { day, high_season, low_season, two_seasons }
+
+test "a period lasts from its first day until the next one starts" {
+  expect two_seasons().period_on(day("2026-12-31")) is none
+  expect two_seasons().period_on(day("2027-01-01")) == low_season()
+  expect two_seasons().period_on(day("2027-01-31")) == low_season()
+  expect two_seasons().period_on(day("2027-02-01")) == high_season()
+  expect two_seasons().period_on(day("9999-12-31")) == high_season()
+}
+
+test "a reduction includes both of its ages" {
+  percents = [0, 9, 10, 16, 17].map(age => high_season().reduction_at(age)?.percent_off else 0)
+  expect percents == [100, 100, 50, 50, 0]
+}
+
+test "where reductions overlap, the largest applies" {
+  var period = high_season()
+  period.reductions.insert(0, Reduction { youngest: 5, oldest: 25, percent_off: 70 })
+  percents = [5, 12, 25].map(age => period.reduction_at(age)?.percent_off else 0)
+  expect percents == [100, 70, 70]
+}
+
+test "two periods can't start on the same day" {
+  var tariff = two_seasons()
+  dearer = Period { ..high_season(), rate: 5.00 }
+  expect tariff.put(dearer) fails DateTaken {}
+  expect tariff.put(dearer, replaced: low_season().starts) fails DateTaken {}
+  tariff.put(dearer, replaced: dearer.starts)
+  expect tariff.periods == [low_season(), dearer]
+}
