@@ -1,5 +1,7 @@
 // Values that the tests of several rules share.
 import time { Date }
+import ./guest { Guest, Stay }
+import ./ids { BillId, GuestId, RoomId }
 import ./tariff { Period, Reduction, Tariff }
 
 pub fn day(text: Str) -> Date { Date.parse(text) else panic("that isn't a date") }
@@ -32,3 +34,17 @@ pub fn tariff_of(periods: [Period]) -> Tariff {
 
 // The periods are out of order on purpose.
 pub fn two_seasons() -> Tariff { tariff_of([high_season(), low_season()]) }
+
+pub const rialto = RoomId(1)
+pub const altana = RoomId(2)
+
+pub fn adult(id: Int, arrival: Str, departure: Str) -> Guest {
+  Guest {
+    id: GuestId(id),
+    name: "Guest {id}",
+    born: day("1980-06-15"),
+    stay: Stay { arrival: day(arrival), departure: day(departure) },
+    first_room: rialto,
+    bill: BillId(1),
+  }
+}

@@ -1,0 +1,78 @@
+// A guest has one unbroken stay. A change of room is a note on that stay and never a second stay,
+// which is why it can't restart the count of nights.
+import json { Json }
+import time { Date }
+import ./ids { BillId, GuestId, RoomId }
+
+// A longer stay is almost surely a mistyped year.
+pub const longest_stay = 366
+
+pub type Name = Text where not it.is_blank(), "Enter a name."
+
+pub data Stay is Json { arrival: Date, departure: Date }
+  where 1 <= time.days_between(arrival, departure) <= longest_stay
+
+pub data RoomChange is Json { first_night: Date, room: RoomId }
+
+pub data Guest is Json {
+  key id: GuestId,
+  name: Name,
+  born: Date?,
+  // A reason to pay no tax at any age, such as "Lives in Venice".
+  exemption: Text? = none,
+  stay: Stay,
+  first_room: RoomId,
+  changes: List<RoomChange> = [],
+  // The guest's charges go here, unless they've been moved one by one.
+  bill: BillId,
+}
+
+// A night is known by the date of its evening, so the day of departure isn't one.
+pub fn Stay.nights(self) -> List<Date> {
+  claim result.size == time.days_between(@arrival, @departure)
+  claim every i, night in result { time.days_between(@arrival, night) == i }
+
+  var dates = @arrival.through(@departure)
+  dates.pop()
+  dates
+}
+
+pub fn Stay.has_night(self, night: Date) -> Bool { @arrival <= night < @departure }
+
+// Returns where the guest sleeps, or none if they aren't staying that night.
+pub fn Guest.room_on(self, night: Date) -> RoomId? {
+  if not @stay.has_night(night) { return none }
+  made = @changes.filter(change => change.first_night <= night)
+  made.max_by(change => change.first_night)?.room else @first_room
+}
+
+// Puts the guest in a room from this night to the end of their stay.
+pub fn Guest.change_room(edit self, first_night: Date, room: RoomId) {
+  claim identical(self, Guest { ..old self, first_room: @first_room, changes: @changes })
+
+  @changes.retain(change => change.first_night < first_night)
+  if first_night <= @stay.arrival {
+    @first_room = room
+    @changes.clear()
+  } else if @room_on(first_night) != room {
+    @changes.push(RoomChange { first_night, room })
+  }
+}
+
+// Someone is a year older on the night of their birthday. If that's February 29, then in a common
+// year they're older from March 1.
+pub fn age_on(born: Date, night: Date) -> Int {
+  claim result >= 0
+  claim if born <= night {
+    has_turned(born, result, night) and not has_turned(born, result + 1, night)
+  }
+
+  is_birthday_ahead = (night.month, night.day) < (born.month, born.day)
+  max(0, night.year - born.year - (if is_birthday_ahead { 1 } else { 0 }))
+}
+
+// This compares dates as numbers such as 20270301, which needn't be in the calendar.
+spec fn has_turned(born: Date, age: Int, night: Date) -> Bool {
+  birthday = (born.year + age) * 10_000 + born.month * 100 + born.day
+  birthday <= night.year * 10_000 + night.month * 100 + night.day
+}
