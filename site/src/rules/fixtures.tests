@@ -1,7 +1,8 @@
 // Values that the tests of several rules share.
 import time { Date }
 import ./guest { Guest, Stay }
-import ./ids { BillId, GuestId, RoomId }
+import ./ids { BillId, GuestId, PartyId, RoomId }
+import ./party { Bill, Party, Room }
 import ./tariff { Period, Reduction, Tariff }
 
 pub fn day(text: Str) -> Date { Date.parse(text) else panic("that isn't a date") }
@@ -47,4 +48,22 @@ pub fn adult(id: Int, arrival: Str, departure: Str) -> Guest {
     first_room: rialto,
     bill: BillId(1),
   }
+}
+
+pub fn price_list() -> List<Room> {
+  [
+    Room { id: rialto, name: "Rialto", price: 100.00 },
+    Room { id: altana, name: "Altana", price: 80.00 },
+  ]
+}
+
+// The party has two bills, whose ids are 1 and 2.
+pub fn party_of(guests: [Guest], id: Int = 1) -> Party {
+  var made = Party(PartyId(id), "Party {id}", Bill { id: BillId(1), payer: "First payer" })
+  made.put_bill(Bill { id: BillId(2), payer: "Second payer" })
+  for member in guests {
+    made.put_guest(member, price_list()) catch _ { panic("that room isn't in the price list") }
+  }
+
+  made
 }

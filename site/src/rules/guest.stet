@@ -39,8 +39,13 @@ pub fn Stay.nights(self) -> List<Date> {
 
 pub fn Stay.has_night(self, night: Date) -> Bool { @arrival <= night < @departure }
 
+pub fn Guest.rooms(self) -> List<RoomId> { [@first_room] + @changes.map(change => change.room) }
+
 // Returns where the guest sleeps, or none if they aren't staying that night.
 pub fn Guest.room_on(self, night: Date) -> RoomId? {
+  claim (result is none) == (night < @stay.arrival or @stay.departure <= night)
+  claim if result is some(room) { @rooms().has(room) }
+
   if not @stay.has_night(night) { return none }
   made = @changes.filter(change => change.first_night <= night)
   made.max_by(change => change.first_night)?.room else @first_room

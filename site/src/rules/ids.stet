@@ -1,7 +1,18 @@
 // Each kind of record has its own type of id, so that one can't be passed for another.
+import json { Json }
 
 pub type PartyId = distinct Int
 pub type GuestId = distinct Int
 pub type RoomId = distinct Int
 pub type ExtraId = distinct Int
 pub type BillId = distinct Int
+
+// Charges are worked out afresh after every change, so each is known by what it's for.
+pub type ChargeId = room(RoomId) | share(RoomId, GuestId) | extra(ExtraId) | tax(GuestId)
+pub ChargeId is Json
+
+pub spec fn are_distinct(ids: [Int]) -> Bool {
+  every later in 0..ids.size {
+    every earlier in 0..later { ids[earlier] != ids[later] }
+  }
+}

@@ -1,0 +1,147 @@
+// A party is the people who booked together, with their rooms, their extras and their bills.
+import json { Json }
+import time { Date }
+import ./guest { Guest, Name }
+import ./ids { BillId, ChargeId, ExtraId, GuestId, PartyId, RoomId, are_distinct }
+import ./money { Euros, Price }
+
+pub type Quantity = Int where 1 <= it <= 9_999, "Enter a quantity from 1 to 9,999."
+pub type Payment = Euros where 0 <= it <= 1_000_000_000_000, "Enter an amount of 0 or more."
+
+pub data Room is Json { key id: RoomId, name: Name, price: Price }
+
+// The terms on which a party has a room. The price is for the whole room for one night. It's copied
+// when they first take the room, so that a new price list doesn't change old bills.
+pub data Letting is Json { room: RoomId, price: Price, is_split: Bool = false }
+
+pub data Extra is Json {
+  key id: ExtraId,
+  name: Name,
+  quantity: Quantity,
+  price: Price,
+  // This is none if it's for the whole party.
+  guest: GuestId?,
+}
+
+pub data Bill is Json { key id: BillId, payer: Name, address: Text = "", paid: Payment = 0 }
+
+pub type Party {
+  pub readonly id: PartyId,
+  pub readonly name: Name,
+  pub readonly guests: List<Guest> = [],
+  pub readonly lettings: List<Letting> = [],
+  pub readonly extras: List<Extra> = [],
+  pub readonly bills: List<Bill>,
+  // Where the owner has put charges by hand.
+  pub readonly moved: Map<ChargeId, BillId> = Map(),
+}
+  // There's always a bill for a charge to go on.
+  claim @bills.size > 0
+  claim are_distinct(@bills.map(it => Int(it.id)))
+  claim are_distinct(@guests.map(it => Int(it.id)))
+  claim are_distinct(@extras.map(it => Int(it.id)))
+  claim are_distinct(@lettings.map(it => Int(it.room)))
+  // Nobody sleeps in a room that has no price.
+  // allow(slow-guard): A party has only a few rooms.
+  claim every guest in @guests { are_let(@lettings, guest.rooms()) }
+
+pub Party is Json
+
+pub type Refusal = no_such_room | last_bill | has_payment
+
+fn are_let(lettings: [Letting], rooms: [RoomId]) -> Bool {
+  rooms.all(room => lettings.any(it => it.room == room))
+}
+
+fn with_rooms(lettings: [Letting], rooms: [RoomId], price_list: [Room]) -> List<Letting> {
+  proved require are_distinct(lettings.map(it => Int(it.room)))
+  claim if succeeds {
+    are_distinct(result.map(it => Int(it.room))) and are_let(result, rooms)
+  }
+
+  claim if succeeds {
+    every letting in lettings { result.has(letting) }
+  }
+
+  var all = lettings.list()
+  for at, id in rooms {
+    invariant are_distinct(all.map(it => Int(it.room))) and are_let(all, rooms[..at])
+    invariant every letting in lettings { all.has(letting) }
+
+    if all.any(it => it.room == id) { continue }
+    room = price_list.first_where(it => it.id == id) else fail Refusal.no_such_room
+    all.push(Letting { room: id, price: room.price })
+  }
+
+  all
+}
+
+pub fn Party.new(id: PartyId, name: Name, first_bill: Bill) -> Party {
+  Party { id, name, bills: [first_bill] }
+}
+
+pub fn Party.guest(self, id: GuestId) -> Guest? { @guests.first_where(it => it.id == id) }
+pub fn Party.extra(self, id: ExtraId) -> Extra? { @extras.first_where(it => it.id == id) }
+pub fn Party.bill(self, id: BillId) -> Bill? { @bills.first_where(it => it.id == id) }
+
+pub fn Party.letting(self, room: RoomId) -> Letting? {
+  @lettings.first_where(it => it.room == room)
+}
+
+pub fn Party.arrival(self) -> Date? { @guests.map(it => it.stay.arrival).min() }
+pub fn Party.departure(self) -> Date? { @guests.map(it => it.stay.departure).max() }
+
+// Lists the nights on which any of the party is staying, in order.
+pub fn Party.nights(self) -> List<Date> {
+  Set.of(@guests.flat_map(it => it.stay.nights())).keys().sorted()
+}
+
+pub fn Party.rename(edit self, name: Name) { @name = name }
+
+// Adds a guest, or replaces the one with the same id. `price_list` prices any room that's new to
+// the party.
+pub fn Party.put_guest(edit self, guest: Guest, price_list: [Room]) {
+  claim if fails { identical(self, old self) } else { @guests.has(guest) }
+
+  @lettings = with_rooms(@lettings, guest.rooms(), price_list)
+  match @guests.find_where(it => it.id == guest.id) {
+    some(at) => @guests[at] = guest
+    none => @guests.push(guest)
+  }
+}
+
+// Their extras stay, as the whole party's.
+pub fn Party.remove_guest(edit self, id: GuestId) { @guests.retain(it => it.id != id) }
+
+pub fn Party.change_letting(edit self, letting: Letting) {
+  at = @lettings.find_where(it => it.room == letting.room) else return
+  @lettings[at] = letting
+}
+
+pub fn Party.put_extra(edit self, extra: Extra) {
+  match @extras.find_where(it => it.id == extra.id) {
+    some(at) => @extras[at] = extra
+    none => @extras.push(extra)
+  }
+}
+
+pub fn Party.remove_extra(edit self, id: ExtraId) { @extras.retain(it => it.id != id) }
+
+pub fn Party.put_bill(edit self, bill: Bill) {
+  match @bills.find_where(it => it.id == bill.id) {
+    some(at) => @bills[at] = bill
+    none => @bills.push(bill)
+  }
+}
+
+// A bill that has been paid stays, or the record of that money would go with it.
+pub fn Party.remove_bill(edit self, id: BillId) {
+  claim @bills.sum(it => it.paid.units) == (old @bills).sum(it => it.paid.units)
+
+  at = @bills.find_where(it => it.id == id) else return
+  if @bills.size == 1 { fail Refusal.last_bill }
+  if @bills[at].paid > 0 { fail Refusal.has_payment }
+  @bills.remove(at)
+}
+
+pub fn Party.move_charge(edit self, charge: ChargeId, bill: BillId) { @moved[charge] = bill }
