@@ -51,6 +51,10 @@ pub fn Guest.room_on(self, night: Date) -> RoomId? {
   made.max_by(change => change.first_night)?.room else @first_room
 }
 
+pub fn Guest.nights_in(self, room: RoomId) -> List<Date> {
+  @stay.nights().filter(night => @room_on(night) == room)
+}
+
 // Puts the guest in a room from this night to the end of their stay.
 pub fn Guest.change_room(edit self, first_night: Date, room: RoomId) {
   claim identical(self, Guest { ..old self, first_room: @first_room, changes: @changes })

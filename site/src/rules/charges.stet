@@ -1,0 +1,64 @@
+// Works out all that a party owes, before any of it is put on a bill.
+import time { Date }
+import ./guest { Guest }
+import ./ids { ChargeId, GuestId, RoomId }
+import ./money { Cents }
+import ./party { Extra, Letting, Party }
+import ./tariff { Tariff }
+import ./tax
+
+// Unless it's moved, a charge goes on the bill of its `guest`.
+pub data Charge { key id: ChargeId, amount: Cents, guest: GuestId? }
+
+// Lists the nights on which anyone in the party sleeps in the room.
+pub fn nights_in(party: Party, room: RoomId) -> List<Date> {
+  party.nights().filter(night => party.guests.any(guest => guest.room_on(night) == room))
+}
+
+pub fn guests_in(party: Party, room: RoomId) -> List<Guest> {
+  party.guests.filter(guest => not guest.nights_in(room).is_empty())
+}
+
+// A night's price is divided evenly among those who sleep in the room that night. The cents that
+// are left over go to whoever is listed first.
+pub fn share_of_night(party: Party, letting: Letting, guest: Guest, night: Date) -> Cents {
+  sleepers = party.guests.filter(it => it.room_on(night) == letting.room)
+  place = sleepers.find_where(it => it.id == guest.id) else return 0
+  even_share(letting.price.units, sleepers.size, place)
+}
+
+fn even_share(whole: Size, people: Size, place: Size) -> Cents {
+  require place < people
+
+  whole / people + (if place < whole % people { 1 } else { 0 })
+}
+
+pub fn share_charge(party: Party, letting: Letting, guest: Guest) -> Charge {
+  amount = nights_in(party, letting.room).sum(night => share_of_night(party, letting, guest, night))
+  Charge { id: :share(letting.room, guest.id), amount, guest: guest.id }
+}
+
+pub fn room_charges(party: Party, letting: Letting) -> List<Charge> {
+  guests = guests_in(party, letting.room)
+  if letting.is_split {
+    return guests.map(guest => share_charge(party, letting, guest))
+  }
+
+  first = guests.first() else return []
+  amount = letting.price.units * nights_in(party, letting.room).size
+  [Charge { id: :room(letting.room), amount, guest: first.id }]
+}
+
+pub fn extra_charge(extra: Extra) -> Charge {
+  Charge { id: :extra(extra.id), amount: extra.price.units * extra.quantity, guest: extra.guest }
+}
+
+// A guest who owes no tax still gets a charge, so that a bill says why.
+pub fn tax_charge(tariff: Tariff, guest: Guest) -> Charge {
+  Charge { id: :tax(guest.id), amount: tax.total_of(tariff, guest), guest: guest.id }
+}
+
+pub fn charges_of(tariff: Tariff, party: Party) -> List<Charge> {
+  rooms = party.lettings.flat_map(letting => room_charges(party, letting))
+  rooms + party.extras.map(extra_charge) + party.guests.map(guest => tax_charge(tariff, guest))
+}
