@@ -11,6 +11,13 @@ pub type BillId = distinct Int
 pub type ChargeId = room(RoomId) | share(RoomId, GuestId) | extra(ExtraId) | tax(GuestId)
 pub ChargeId is Json
 
+pub fn ChargeId.for_room(self) -> RoomId? {
+  match self {
+    :room(room) | :share(room, _) => room
+    :extra(_) | :tax(_) => none
+  }
+}
+
 pub spec fn are_distinct(ids: [Int]) -> Bool {
   every later in 0..ids.size {
     every earlier in 0..later { ids[earlier] != ids[later] }

@@ -32,8 +32,9 @@ pub type Party {
   pub readonly lettings: List<Letting> = [],
   pub readonly extras: List<Extra> = [],
   pub readonly bills: List<Bill>,
-  // Where the owner has put charges by hand.
+  // Where the owner has put charges by hand, and in what order.
   pub readonly moved: Map<ChargeId, BillId> = Map(),
+  pub order: List<ChargeId> = [],
 }
   // There's always a bill for a charge to go on.
   claim @bills.size > 0

@@ -1,0 +1,46 @@
+// Puts each of a party's charges on one of its bills. No bill keeps a list of charges. Each charge
+// is asked where it goes, and always has an answer, so none can be lost or billed twice.
+import ./charges { Charge, charges_of }
+import ./ids { BillId }
+import ./money { Cents }
+import ./party { Bill, Party }
+import ./tariff { Tariff }
+
+// A bill, with the charges that are on it now.
+pub data Statement { bill: Bill, charges: List<Charge> }
+
+pub fn Statement.total(self) -> Cents { @charges.sum(charge => charge.amount) }
+
+pub fn Statement.tax(self) -> Cents {
+  @charges.filter(charge => charge.id is :tax(_)).sum(charge => charge.amount)
+}
+
+// This is negative if the payer is owed a refund.
+pub fn Statement.balance(self) -> Cents { @total() - @bill.paid.units }
+
+// A charge goes where it was put by hand, or else on its guest's bill, or else on the first one.
+// A bill that has been removed is passed over.
+pub fn bill_for(party: Party, charge: Charge) -> BillId {
+  claim party.bills.any(bill => bill.id == result)
+  claim every bill in party.bills {
+    if party.moved.get(charge.id) == bill.id { result == bill.id }
+  }
+
+  if party.moved.get(charge.id) is some(id) and party.bill(id) is not none { return id }
+  if charge.guest is some(id) and party.guest(id) is some(guest) {
+    if party.bill(guest.bill) is not none { return guest.bill }
+  }
+
+  party.bills[0].id
+}
+
+// Charges that the owner has never put in order come last.
+pub fn statement_for(party: Party, charges: [Charge], bill: Bill) -> Statement {
+  own = charges.filter(charge => bill_for(party, charge) == bill.id)
+  Statement { bill, charges: own.sorted_by(it => party.order.find(it.id) else party.order.size) }
+}
+
+pub fn statements_of(tariff: Tariff, party: Party) -> List<Statement> {
+  all = charges_of(tariff, party)
+  party.bills.map(bill => statement_for(party, all, bill))
+}
