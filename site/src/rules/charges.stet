@@ -16,6 +16,8 @@ pub fn nights_in(party: Party, room: RoomId) -> List<Date> {
 }
 
 pub fn guests_in(party: Party, room: RoomId) -> List<Guest> {
+  claim result.all_distinct(guest => guest.id)
+
   party.guests.filter(guest => not guest.nights_in(room).is_empty())
 }
 
@@ -27,8 +29,8 @@ pub fn share_of_night(party: Party, letting: Letting, guest: Guest, night: Date)
   even_share(letting.price.units, sleepers.size, place)
 }
 
-fn even_share(whole: Size, people: Size, place: Size) -> Cents {
-  require place < people
+pub fn even_share(whole: Size, people: Size, place: Int) -> Cents {
+  require people > 0
 
   whole / people + (if place < whole % people { 1 } else { 0 })
 }
@@ -39,6 +41,9 @@ pub fn share_charge(party: Party, letting: Letting, guest: Guest) -> Charge {
 }
 
 pub fn room_charges(party: Party, letting: Letting) -> List<Charge> {
+  claim result.all_distinct(charge => charge.id)
+  claim every charge in result { charge.id.for_room() == letting.room }
+
   guests = guests_in(party, letting.room)
   if letting.is_split {
     return guests.map(guest => share_charge(party, letting, guest))
@@ -47,6 +52,30 @@ pub fn room_charges(party: Party, letting: Letting) -> List<Charge> {
   first = guests.first() else return []
   amount = letting.price.units * nights_in(party, letting.room).size
   [Charge { id: :room(letting.room), amount, guest: first.id }]
+}
+
+fn all_room_charges(party: Party) -> List<Charge> {
+  claim result.all_distinct(charge => charge.id)
+  claim every charge in result { charge.id.for_room() is not none }
+  claim every letting in party.lettings {
+    every charge in room_charges(party, letting) { result.has(charge) }
+  }
+
+  var all = List<Charge>()
+  for at, letting in party.lettings {
+    invariant all.all_distinct(charge => charge.id)
+    invariant every charge in all {
+      party.lettings[..at].any(it => charge.id.for_room() == it.room)
+    }
+
+    invariant every done in party.lettings[..at] {
+      every charge in room_charges(party, done) { all.has(charge) }
+    }
+
+    all.append(room_charges(party, letting))
+  }
+
+  all
 }
 
 pub fn extra_charge(extra: Extra) -> Charge {
@@ -59,6 +88,6 @@ pub fn tax_charge(tariff: Tariff, guest: Guest) -> Charge {
 }
 
 pub fn charges_of(tariff: Tariff, party: Party) -> List<Charge> {
-  rooms = party.lettings.flat_map(letting => room_charges(party, letting))
-  rooms + party.extras.map(extra_charge) + party.guests.map(guest => tax_charge(tariff, guest))
+  taxes = party.guests.map(guest => tax_charge(tariff, guest))
+  all_room_charges(party) + party.extras.map(extra_charge) + taxes
 }
