@@ -1,5 +1,6 @@
 // Values that the tests of several rules share.
 import time { Date }
+import ./book { Book, House }
 import ./guest { Guest, Stay }
 import ./ids { BillId, GuestId, PartyId, RoomId }
 import ./party { Bill, Party, Room }
@@ -66,4 +67,14 @@ pub fn party_of(guests: [Guest], id: Int = 1) -> Party {
   }
 
   made
+}
+
+pub fn book_of(parties: List<Party>) -> Book {
+  Book {
+    house: House { name: "Casa Prova", address: "Dorsoduro 1" },
+    tariff: two_seasons(),
+    rooms: price_list(),
+    last_party_number: parties.size,
+    parties,
+  }
 }

@@ -39,6 +39,11 @@ pub fn Stay.nights(self) -> List<Date> {
 
 pub fn Stay.has_night(self, night: Date) -> Bool { @arrival <= night < @departure }
 
+// Two stays meet if they overlap, or if one begins on the day that the other ends.
+pub fn Stay.meets(self, other: Stay) -> Bool {
+  @arrival <= other.departure and other.arrival <= @departure
+}
+
 pub fn Guest.rooms(self) -> List<RoomId> { [@first_room] + @changes.map(change => change.room) }
 
 // Returns where the guest sleeps, or none if they aren't staying that night.

@@ -1,0 +1,73 @@
+// The book is everything that the page saves. Taxes, charges and totals aren't in it, since they're
+// always worked out from it.
+import json { Json }
+import time { Date, YearMonth }
+import unicode
+import ./guest { Guest, Name }
+import ./ids { PartyId, RoomId }
+import ./money { Price }
+import ./party { Bill, Party, Payment, Room }
+import ./tariff { Tariff }
+
+pub data House is Json { name: Name, address: Text = "" }
+
+// An extra that the house often sells, with its usual price.
+pub data Offer is Json { key id: Int, name: Name, price: Price }
+
+// What was handed over for a month, so that a later change to its tax can be noticed.
+pub data Handover is Json { date: Date, amount: Payment }
+
+pub data Book is Json {
+  house: House,
+  tariff: Tariff,
+  rooms: List<Room>,
+  offers: List<Offer> = [],
+  parties: List<Party> = [],
+  // A party's number is printed on its bills, so that of a removed party is never used again.
+  last_party_number: Size = 0,
+  handovers: Map<YearMonth, Handover> = Map(),
+}
+
+// This person already has a stay that meets or overlaps the new one.
+pub data AlreadyStaying { party: Name, guest: Guest }
+
+pub fn Book.party(self, id: PartyId) -> edit Party? { @parties.first_where(it => it.id == id) }
+
+pub fn Book.room_name(self, id: RoomId) -> Text {
+  @rooms.first_where(it => it.id == id)?.name else "Unknown room"
+}
+
+pub fn Book.add_party(edit self, name: Name, first_bill: Bill) -> PartyId {
+  @last_party_number += 1
+  id = PartyId(@last_party_number)
+  @parties.push(Party(id, name, first_bill))
+  id
+}
+
+// Within a party a name is enough, unless the dates of birth differ. Across parties both have to
+// match, since strangers can share a name.
+fn is_same_person(a: Guest, b: Guest, in_one_party: Bool) -> Bool {
+  are_births_known = a.born is not none and b.born is not none
+  may_be_same = if are_births_known { a.born == b.born } else { in_one_party }
+  may_be_same and unicode.name_key(a.name) == unicode.name_key(b.name)
+}
+
+// Refuses a second stay that runs on from the same person's first. That's how a change of room
+// might be entered by mistake, and it would count their nights from 1 again.
+pub fn Book.put_guest(edit self, id: PartyId, guest: Guest) {
+  for party in @parties {
+    for other in party.guests {
+      if party.id == id and other.id == guest.id { continue }
+      if other.stay.meets(guest.stay) and is_same_person(other, guest, party.id == id) {
+        fail AlreadyStaying { party: party.name, guest: other }
+      }
+    }
+  }
+
+  price_list = @rooms
+  if edit @party(id) is some(party) { party.put_guest(guest, price_list) }
+}
+
+pub fn Book.is_room_used(self, id: RoomId) -> Bool {
+  @parties.any(party => party.guests.any(guest => guest.rooms().has(id)))
+}

@@ -1,0 +1,40 @@
+import ./fixtures { adult, book_of, day, party_of }
+
+fn anna(id: Int, arrival: Str, departure: Str) -> Guest {
+  Guest { ..adult(id, arrival, departure), name: "Anna Weiß" }
+}
+
+fn with_anna() -> Book {
+  book_of([party_of([anna(1, "2027-02-01", "2027-02-05")]), party_of([], id: 2)])
+}
+
+test "a second stay can't run on from the first, in any party" {
+  var book = with_anna()
+  again = Guest { ..anna(2, "2027-02-05", "2027-02-08"), name: "anna weiß" }
+  expect book.put_guest(PartyId(each(1, 2)), again) fails AlreadyStaying { .. }
+  expect book.put_guest(PartyId(1), Guest { ..again, born: none }) fails AlreadyStaying { .. }
+  expect book.put_guest(PartyId(1), anna(2, "2027-01-30", "2027-02-01")) fails AlreadyStaying { .. }
+  expect book == with_anna()
+}
+
+test "a guest can stay longer, or come back after a night away" {
+  var book = with_anna()
+  book.put_guest(PartyId(1), anna(1, "2027-02-01", "2027-02-06"))
+  book.put_guest(PartyId(1), anna(2, "2027-02-07", "2027-02-08"))
+  expect book.parties[0].guests.size == 2
+}
+
+test "namesakes can stay at the same time" {
+  var book = with_anna()
+  book.put_guest(PartyId(1), Guest {
+    ..anna(2, "2027-02-01", "2027-02-05"),
+    born: day("2015-01-01"),
+  })
+
+  book.put_guest(PartyId(2), Guest { ..anna(3, "2027-02-01", "2027-02-05"), born: none })
+  expect book.parties.map(party => party.guests.size) == [2, 1]
+}
+
+test "a book reads back as it was saved" {
+  expect json.try_decode<Book>(json.encode(with_anna())) == with_anna()
+}
