@@ -26,6 +26,8 @@ pub data Book is Json {
   // A party's number is printed on its bills, so that of a removed party is never used again.
   last_party_number: Size = 0,
   handovers: Map<YearMonth, Handover> = Map(),
+  // The made-up parties that a new book starts with.
+  samples: List<PartyId> = [],
 }
 
 // This person already has a stay that meets or overlaps the new one.

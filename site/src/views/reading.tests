@@ -1,0 +1,10 @@
+// Helpers with which the page tests read the screen.
+import test_tabs { BrowserTab, css }
+
+// Returns each row of the table with this label, with " | " between its cells.
+pub fn rows_of(tab: BrowserTab, label: Str) -> List<Text> {
+  rows = "table[aria-label='{label}'] tbody tr"
+  List.filled_by(tab.count(css(rows)), at => {
+    tab.texts(css("{rows}:nth-of-type({at + 1}) > *")).filter(cell => cell != "").join(" | ")
+  })
+}
