@@ -3,6 +3,7 @@ import calls { CallError }
 import site
 import ./views/front_desk
 import ./views/layout { Layout }
+import ./views/party_screen
 
 const config = site.Config { language: "en-GB" }
 

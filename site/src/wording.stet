@@ -1,8 +1,33 @@
-// Puts amounts and dates into words, in the same way on the screen and on paper.
+// Puts amounts, dates and reasons into words, in the same way on the screen and on paper.
 import locale
-import time { Date }
+import time { Date, YearMonth }
 import ./rules/money { Cents }
+import ./rules/tariff { Reduction }
+import ./rules/tax { Reason }
 
 pub fn euros(amount: Cents) -> Text { locale.money_minor(amount, "EUR") }
 
+pub fn nights(count: Int) -> Text { count.with_noun("night", "nights") }
+
 pub fn day(date: Date) -> Text { locale.date(date, :month_and_day) }
+
+pub fn days(first: Date, last: Date) -> Text {
+  if first == last { day(first) } else { "{day(first)} – {day(last)}" }
+}
+
+pub fn month_name(month: YearMonth) -> Text { locale.date(month.first_day(), :month_and_year) }
+
+pub fn reduction(it: Reduction) -> Text {
+  ages = if it.youngest == it.oldest { "Age {it.oldest}" } else { "Ages {it.youngest}–{it.oldest}" }
+  if it.percent_off == 100 { "{ages}: exempt" } else { "{ages}: {it.percent_off}% off" }
+}
+
+pub fn reason(it: Reason) -> Text {
+  match it {
+    :full_rate => "Full rate"
+    :by_age(applied) => reduction(applied)
+    :exempt(why) => "Exempt: {why}"
+    :past_limit => "Past the limit of taxable nights"
+    :no_rate => "No rate in the tax table"
+  }
+}

@@ -85,6 +85,12 @@ pub fn age_on(born: Date, night: Date) -> Int {
   max(0, night.year - born.year - (if is_birthday_ahead { 1 } else { 0 }))
 }
 
+pub fn Guest.has_birthday_on(self, date: Date) -> Bool {
+  born = @born else return false
+  day_before = date.plus_days(-1) else return false
+  age_on(born, date) > age_on(born, day_before)
+}
+
 // This compares dates as numbers such as 20270301, which needn't be in the calendar.
 spec fn has_turned(born: Date, age: Int, night: Date) -> Bool {
   birthday = (born.year + age) * 10_000 + born.month * 100 + born.day

@@ -8,3 +8,10 @@ pub fn rows_of(tab: BrowserTab, label: Str) -> List<Text> {
     tab.texts(css("{rows}:nth-of-type({at + 1}) > *")).filter(cell => cell != "").join(" | ")
   })
 }
+
+// Returns what a guest's windows say. The first guest is on floor 1.
+pub fn windows_on(tab: BrowserTab, floor: Int) -> List<Text> {
+  tab.texts(css(".facade tbody:nth-of-type({floor}) .window"))
+}
+
+pub fn guest_taxes(tab: BrowserTab) -> List<Text> { tab.texts(css(".facade td.sum")) }
