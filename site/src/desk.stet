@@ -1,15 +1,77 @@
-// The page's state, which is the saved book and today's date.
+// The page's state, which is the saved book, its earlier versions and today's date. Every change to
+// the book goes through `change`, so it's saved at once and can be undone.
 import locale
 import storage
 import time { Date }
+import extra/undo { History }
+import widgets/toasts
+import ./rules/book { Book }
+import ./rules/ids { PartyId }
+import ./rules/party { Party }
 import ./rules/sample { sample_book }
 
 pub var today = local_today()
+var history = History<Book>.new(max_steps: 30)
 
 // The area :unsent survives a browser that's killed, which could otherwise lose the last minute.
-live saved = storage.slot("guesthouse", sample_book(@today), area: :unsent)
+live saved = storage.slot(
+  "guesthouse",
+  sample_book(@today),
+  area: :unsent,
+  on.outside_change: forget_history(),
+)
 
 pub live book = @saved.value
+pub live can_undo = @history.can_undo()
+pub live can_redo = @history.can_redo()
+
+pub fn change<E>(make_change: pure fn(edit Book) fails E) fails E {
+  before = @saved.change(newest => {
+    unchanged = copy newest
+    make_change(edit newest)
+    unchanged
+  })
+
+  if before == @book { return }
+  @history.record(before)
+  offer_undo.stop()
+}
+
+// This does nothing if another tab has removed the party.
+pub fn change_party<E>(id: PartyId, make_change: pure fn(edit Party) fails E) fails E {
+  change(newest => if edit newest.party(id) is some(party) { make_change(edit party) })
+}
+
+pub fn step_back() {
+  restore((edit steps, edit version) => steps.undo(edit version))
+}
+
+pub fn step_forward() {
+  restore((edit steps, edit version) => steps.redo(edit version))
+}
+
+fn restore(step: fn(edit History<Book>, edit Book) -> Bool) {
+  @saved.read_again()
+  var version = copy @book
+  if step(edit @history, edit version) { @saved.set(version) }
+  offer_undo.stop()
+}
+
+// Otherwise Undo would erase what another tab has just saved.
+fn forget_history() {
+  @history.clear()
+  offer_undo.stop()
+}
+
+// The toast goes at the next change, since its button would then undo the wrong one.
+pub action offer_undo(news: Text) {
+  restart if running
+
+  if await toasts.show_with_button(news, "Put back") { step_back() }
+}
+
+// Ids are random, so that forms that are open in two tabs can't choose the same one.
+pub fn new_id() -> Int { Random.below(1 << 50) }
 
 fn local_today() -> Date { locale.local_date(Clock.now()) else time.date(Clock.now()) }
 

@@ -6,7 +6,7 @@ h3 { font: 600 1.2rem var(--font-heading); overflow-wrap: anywhere }
 .verdict strong { color: var(--lamplight); font: 600 2rem var(--font-heading) }
 
 dl { display: grid; grid-template-columns: auto 1fr; gap: 0.6rem 0.9rem; margin: 0 }
-dt { color: var(--muted-foreground) }
+dt { font-size: inherit; color: var(--muted-foreground) }
 dd { margin: 0 }
 
 @media (max-width: 56rem) {

@@ -1,8 +1,11 @@
 // Says in full why one night is charged or exempt.
 import locale
+import ../desk
 import ../rules/guest { Guest }
+import ../rules/ids { PartyId, RoomId }
 import ../rules/tax { Night }
 import ../wording { euros }
+import ./room_select { RoomSelect }
 
 fn count_text(guest: Guest, night: Night) -> Text {
   var text = "Night {night.number} of the stay."
@@ -29,7 +32,12 @@ fn rate_text(night: Night) -> Text {
   "{euros(period.rate.units)} a night ({period.name}, from {locale.date(period.starts)})."
 }
 
-pub view Explanation(guest: Guest, night: Night) {
+fn change_room(party: PartyId, take guest: Guest, night: Night, room: RoomId) {
+  guest.change_room(night.date, room)
+  desk.change(book => book.put_guest(party, guest))
+}
+
+pub view Explanation(party: PartyId, guest: Guest, night: Night) {
   live month = night.date.year_month()
 
   <aside class="panel" aria-label="Why this night is charged or exempt">
@@ -45,5 +53,12 @@ pub view Explanation(guest: Guest, night: Night) {
       <dt>"Rate"</dt><dd>{rate_text(night)}</dd>
       <dt>"Month"</dt><dd><a href="/summary?month={@month}">{wording.month_name(@month)}</a></dd>
     </dl>
+    if guest.room_on(night.date) is some(room) {
+      <RoomSelect
+        label="Room from this night on"
+        chosen={room}
+        on.choose={change_room(party, guest, night, value)}
+      />
+    }
   </aside>
 }

@@ -1,12 +1,29 @@
 // The frame around every screen.
 import icons { Icon }
 import router
+import widgets/shortcuts { Command }
+import widgets/toasts
+import widgets/tooltips
 import ../desk
+
+type Step = back | forward
 
 pub view Layout(children: view()) {
   live section = router.segments().first() else "parties"
 
-  <div class="shell">
+  live commands = [
+    Command { id: Step.back, label: "Undo", keys: "mod+z" },
+    Command { id: Step.forward, label: "Redo", keys: "mod+shift+z" },
+  ]
+  var listener = shortcuts.Listener()
+
+  <div
+    class="shell"
+    on.keydown={match @listener.press(event, @commands) else return {
+      :back => desk.step_back()
+      :forward => desk.step_forward()
+    }}
+  >
     <header>
       <a class="brand" href="/"><img src="/window.svg" alt=""/>{desk.book.house.name}</a>
       <nav>
@@ -14,7 +31,33 @@ pub view Layout(children: view()) {
           <Icon name={icons.concierge_bell}/>"Front desk"
         </a>
       </nav>
+      <UndoButtons/>
     </header>
     <main class="flow">children()</main>
+    <toasts.ToastList/>
+    <tooltips.Tooltips/>
+  </div>
+}
+
+view UndoButtons() {
+  <div class="row">
+    <button
+      class="ghost icon"
+      aria-label="Undo"
+      data-tip="Undo"
+      disabled={not desk.can_undo}
+      on.click={desk.step_back()}
+    >
+      <Icon name={icons.undo_2}/>
+    </button>
+    <button
+      class="ghost icon"
+      aria-label="Redo"
+      data-tip="Redo"
+      disabled={not desk.can_redo}
+      on.click={desk.step_forward()}
+    >
+      <Icon name={icons.redo_2}/>
+    </button>
   </div>
 }

@@ -40,7 +40,7 @@ pub view Nights(party: Party) {
           />
           <Legend/>
         </div>
-        <Explanation guest={guest} night={night}/>
+        <Explanation party={party.id} guest={guest} night={night}/>
       </div>
     } else {
       <p class="empty panel">"This party has no guests yet."</p>

@@ -1,5 +1,5 @@
 import test_tabs { css, open_tab }
-import ./reading { guest_taxes, windows_on }
+import ./reading { guest_taxes, rooms_on, windows_on }
 
 with test_tabs
 
@@ -50,4 +50,13 @@ test "a night after a change of room is explained" {
 
 test "an address with no party says so" {
   expect open_tab("/parties/99").is_visible("This party isn’t in the book")
+}
+
+test "moving a guest to another room leaves their count and their tax alone" {
+  tab = open_tab("/parties/3")
+  before = windows_on(tab, 3)
+  tab.click("Astrid Lindqvist, 28 Feb")
+  tab.type("Room from this night on", "Rialto")
+  expect rooms_on(tab, 3) == ["Giardino", "Rialto"]
+  expect windows_on(tab, 3) == before and before[5] == "6 – Past limit"
 }

@@ -15,3 +15,7 @@ pub fn windows_on(tab: BrowserTab, floor: Int) -> List<Text> {
 }
 
 pub fn guest_taxes(tab: BrowserTab) -> List<Text> { tab.texts(css(".facade td.sum")) }
+
+pub fn rooms_on(tab: BrowserTab, floor: Int) -> List<Text> {
+  tab.texts(css(".facade tbody:nth-of-type({floor}) .room"))
+}
