@@ -48,3 +48,20 @@ section > header > :has(input[type=search]), section > header > input { flex: 0 
 .stage-staying { background: light-dark(#d2e9e6, #143f41); color: light-dark(#0f4f53, #a9dcd8) }
 .stage-expected { background: light-dark(#e2e4f5, #2a2d4d); color: light-dark(#3a4187, #c4c8f2) }
 .stage-gone, .stage-empty { background: var(--secondary); color: var(--muted-foreground) }
+
+/* A name that opens its form when it's pressed. */
+.editable { display: inline; padding: 0; text-align: start; cursor: pointer }
+.editable svg { display: inline; width: 0.8em; height: 0.8em; margin-left: 0.4em; color: var(--muted-foreground); vertical-align: baseline }
+.editable:hover { background: none; color: var(--primary-text); text-decoration: underline }
+
+.form-dialog { width: min(36rem, 100vw - 1.5rem) }
+.other-action { margin-right: auto }
+
+/* Fields that stand side by side, as far as there's room. */
+.fields { display: flex; flex-wrap: wrap; gap: 0.5rem 0.75rem; align-items: start }
+.fields > label { flex: 1 1 8.5rem; min-width: 0 }
+.fields > .long { flex: 2 1 17.75rem }
+.fields > .short { flex-basis: 4rem }
+.fields :is(input, select) { width: 100%; min-width: 0 }
+.fields > button { align-self: end }
+.fields > .field-error { order: 1; flex-basis: 100%; margin: 0 }

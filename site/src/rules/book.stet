@@ -28,7 +28,7 @@ pub data Book is Json {
   handovers: Map<YearMonth, Handover> = Map(),
   // The made-up parties that a new book starts with.
   samples: List<PartyId> = [],
-}
+} where not rooms.is_empty()
 
 // This person already has a stay that meets or overlaps the new one.
 pub data AlreadyStaying { party: Name, guest: Guest }

@@ -70,7 +70,7 @@ fn reunion(today: Date) -> Party {
   claire.change_room(shift(today, -3), altana.id)
   lea.change_room(shift(today, -3), altana.id)
 
-  add(edit party, claire)
+  add(edit party, Guest { ..claire, born: birth(shift(today, -100), 43) })
   add(edit party, Guest { ..lea, born: birth(shift(today, -5), 10) })
   add(edit party, astrid)
   add(edit party, Guest { ..nils, born: birth(shift(today, -2), 17) })

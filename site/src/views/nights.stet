@@ -1,5 +1,6 @@
 // The party's nights, drawn like the front of a house. Each guest has a floor, with a window for
 // each night and a balcony for each room.
+import icons { Icon }
 import locale
 import time { Date }
 import ../desk
@@ -9,6 +10,7 @@ import ../rules/party { Party }
 import ../rules/tax { Night }
 import ../wording { euros }
 import ./explanation { Explanation }
+import ./guest_form { GuestForm }
 import ./night_window { Legend, NightWindow }
 
 data Spot { guest: GuestId, date: Date }
@@ -22,6 +24,7 @@ fn night_at(party: Party, picked: Spot?) -> (Guest, Night)? {
 
 pub view Nights(party: Party) {
   var picked: Spot? = none
+  var is_adding = false
 
   <section>
     <header>
@@ -29,7 +32,11 @@ pub view Nights(party: Party) {
         <h2>"Guests and visitor tax"</h2>
         <p>"Each window is a night. Pick one to see why it’s charged or exempt."</p>
       </hgroup>
+      <button on.click={@is_adding = true}><Icon name={icons.user_plus}/>"Add guest"</button>
     </header>
+    if @is_adding {
+      <GuestForm key={party.id} party={party} guest={none} on.close={@is_adding = false}/>
+    }
     if night_at(party, @picked) is some((guest, night)) {
       <div class="with-explanation">
         <div class="panel">
@@ -50,7 +57,11 @@ pub view Nights(party: Party) {
 
 view Facade(party: Party, shown: Spot, on.pick: Spot) {
   live dates = party.nights()
+  var edited: GuestId? = none
 
+  if @edited is some(id) and party.guest(id) is some(guest) {
+    <GuestForm key={id} party={party} guest={guest} on.close={@edited = none}/>
+  }
   <div class="facade">
     <table aria-label="Nights">
       <thead>
@@ -65,13 +76,19 @@ view Facade(party: Party, shown: Spot, on.pick: Spot) {
         </tr>
       </thead>
       for guest in party.guests {
-        <Floor guest={guest} dates={@dates} shown={shown} on.pick={on.pick(value)}/>
+        <Floor
+          guest={guest}
+          dates={@dates}
+          shown={shown}
+          on.pick={on.pick(value)}
+          on.open={@edited = guest.id}
+        />
       }
     </table>
   </div>
 }
 
-view Floor(guest: Guest, dates: [Date], shown: Spot, on.pick: Spot) {
+view Floor(guest: Guest, dates: [Date], shown: Spot, on.pick: Spot, on.open) {
   live nights = tax.nights_of(desk.book.tariff, guest)
   live before = dates.count(date => date < guest.stay.arrival)
   live after = dates.size - @before - @nights.size
@@ -80,7 +97,9 @@ view Floor(guest: Guest, dates: [Date], shown: Spot, on.pick: Spot) {
     <tr>
       <th class="guest" scope="rowgroup" rowspan="2">
         <div class="named">
-          <span>{guest.name}</span>
+          <button class="plain editable" aria-label="Edit {guest.name}" on.click={on.open()}>
+            {guest.name}<Icon name={icons.pencil}/>
+          </button>
           <small>{wording.days(guest.stay.arrival, guest.stay.departure)}</small>
         </div>
       </th>
