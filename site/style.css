@@ -65,3 +65,17 @@ section > header > :has(input[type=search]), section > header > input { flex: 0 
 .fields :is(input, select) { width: 100%; min-width: 0 }
 .fields > button { align-self: end }
 .fields > .field-error { order: 1; flex-basis: 100%; margin: 0 }
+
+.totals { display: grid; gap: 0.2rem; margin: 0; font-variant-numeric: tabular-nums }
+.totals div { display: flex; justify-content: space-between; gap: 1rem }
+.totals :is(dt, dd) { margin: 0; color: inherit; font: inherit }
+.totals .total { margin-top: 0.2rem; padding-top: 0.4rem; border-top: 3px double var(--input); font: 600 1.35rem var(--font-heading) }
+
+/* A row of headline amounts, of which the last is the one that matters most. */
+.figures { display: flex; flex-wrap: wrap; gap: 0.5rem clamp(0.9rem, 3vw, 2rem); margin: 0 }
+.figures dd { margin: 0; font: 600 clamp(1.05rem, 3vw, 1.45rem) var(--font-heading) }
+.figures > :last-child dd { color: var(--brick) }
+
+.part { margin-top: 0; padding-top: 0.75rem }
+.part section > header { display: flex; flex-wrap: wrap; gap: 0.5rem; align-items: center; margin-bottom: 0.75rem }
+.part section > header > :first-child { flex: 1 1 14rem }

@@ -28,10 +28,7 @@ pub view Nights(party: Party) {
 
   <section>
     <header>
-      <hgroup>
-        <h2>"Guests and visitor tax"</h2>
-        <p>"Each window is a night. Pick one to see why it’s charged or exempt."</p>
-      </hgroup>
+      <p class="muted">"Each window is a night. Pick one to see why it’s charged or exempt."</p>
       <button on.click={@is_adding = true}><Icon name={icons.user_plus}/>"Add guest"</button>
     </header>
     if @is_adding {

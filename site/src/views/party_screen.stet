@@ -1,15 +1,24 @@
-// One party's screen, with its guests' nights and then its bills.
+// One party's screen, with a tab for its guests' nights and one for its bills.
 import locale
+import widgets/tabs
 import ../desk
+import ../rules/charges
+import ../wording { euros }
+import ./bill_board { BillBoard }
 import ../rules/calendar { stage_of }
 import ../rules/ids { PartyId }
 import ../rules/party { Party }
 import ./layout { Layout }
 import ./nights { Nights }
 
-view PartyScreen(number: Int) at "/parties/{number}" in Layout {
+table Part | label: Str {
+  nights   | "Guests and visitor tax"
+  bills    | "Bills"
+}
+
+view PartyScreen(number: Int, edit show: Part = :nights) at "/parties/{number}" in Layout {
   match desk.book.party(PartyId(number)) {
-    some(party) => <PartyDetails party={party}/>
+    some(party) => <PartyDetails party={party} part={edit @show}/>
     none => <NoSuchParty/>
   }
 }
@@ -22,7 +31,7 @@ pub view NoSuchParty() {
   </div>
 }
 
-view PartyDetails(party: Party) {
+view PartyDetails(party: Party, edit part: Part) {
   live stage = stage_of(party, desk.today)
 
   <title>{party.name}</title>
@@ -36,6 +45,37 @@ view PartyDetails(party: Party) {
         }
       </p>
     </hgroup>
+    <Figures party={party}/>
   </header>
-  <Nights party={party}/>
+  <tabs.Tabs
+    id="party"
+    aria-label="Parts of the stay"
+    items={Part.all}
+    selected={@part}
+    on.select={@part = value}
+  >
+    view label(tab) { {tab.label} }
+  </tabs.Tabs>
+  <tabs.Panel id="party" class="part">
+    match @part {
+      :nights => <Nights party={party}/>
+      :bills => <BillBoard party={party}/>
+    }
+  </tabs.Panel>
+}
+
+view Figures(party: Party) {
+  live all = charges.charges_of(desk.book.tariff, party)
+  live kinds = [
+    ("Rooms", @all.filter(it => it.id.for_room() is not none)),
+    ("Extras", @all.filter(it => it.id is :extra(_))),
+    ("Visitor tax", @all.filter(it => it.id is :tax(_))),
+    ("In all", @all),
+  ]
+
+  <dl class="figures">
+    for kind in @kinds key kind.0 {
+      <div><dt>{kind.0}</dt><dd>{euros(kind.1.sum(it => it.amount))}</dd></div>
+    }
+  </dl>
 }

@@ -19,3 +19,10 @@ pub fn guest_taxes(tab: BrowserTab) -> List<Text> { tab.texts(css(".facade td.su
 pub fn rooms_on(tab: BrowserTab, floor: Int) -> List<Text> {
   tab.texts(css(".facade tbody:nth-of-type({floor}) .room"))
 }
+
+// Returns the titles of the charges on a payer's bill.
+pub fn charges_for(tab: BrowserTab, payer: Str) -> List<Text> {
+  tab.texts(css("[aria-label='Bill for {payer}'] .title"))
+}
+
+pub fn bill_totals(tab: BrowserTab) -> List<Text> { tab.texts(css(".total dd")) }

@@ -1,0 +1,54 @@
+// Describes each charge as a line of a bill.
+import ./rules/book { Book }
+import ./rules/charges { Charge }
+import ./rules/guest { Guest }
+import ./rules/ids { ChargeId }
+import ./rules/money { Cents }
+import ./rules/party { Letting, Party }
+import ./rules/tax
+import ./wording { euros }
+
+pub data Line { key id: ChargeId, title: Text, detail: Text, amount: Cents }
+
+pub fn lines_for(book: Book, party: Party, billed: [Charge]) -> List<Line> {
+  billed.map(charge => {
+    (title, detail) = describe(book, party, charge.id) else panic("that isn't this party's charge")
+    Line { id: charge.id, title, detail, amount: charge.amount }
+  })
+}
+
+fn describe(book: Book, party: Party, charge: ChargeId) -> (Text, Text)? {
+  match charge {
+    :room(room) => {
+      nights = charges.nights_in(party, room)
+      price = euros((try party.letting(room)).price.units)
+      detail = "{wording.nights(nights.size)} × {price}, from {wording.day(try nights.first())}"
+      ("Room {book.room_name(room)}", detail)
+    }
+    :share(room, id) => {
+      guest = try party.guest(id)
+      (
+        "Share of {book.room_name(room)}: {guest.name}",
+        shares(party, try party.letting(room), guest),
+      )
+    }
+    :extra(id) => {
+      extra = try party.extra(id)
+      buyer = party.guests.first_where(it => it.id == extra.guest).map(it => ", for {it.name}")
+      (extra.name, "{extra.quantity} × {euros(extra.price.units)}{buyer else ""}")
+    }
+    :tax(id) => {
+      guest = try party.guest(id)
+      nights = tax.nights_of(book.tariff, guest)
+      taxed = nights.count(night => night.tax > 0)
+      ("Tax: {guest.name}", "Visitor tax for {taxed} of {wording.nights(nights.size)}")
+    }
+  }
+}
+
+// Gives the sum behind a share, as in "1 night × €90.00 + 2 nights × €45.00".
+fn shares(party: Party, letting: Letting, guest: Guest) -> Text {
+  nights = guest.nights_in(letting.room)
+  by_share = nights.group_by(night => charges.share_of_night(party, letting, guest, night))
+  by_share.map((share, dates) => "{wording.nights(dates.size)} × {euros(share)}").join(" + ")
+}

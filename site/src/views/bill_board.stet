@@ -1,0 +1,58 @@
+// The party's bills side by side, with charges that can be dragged from one to another.
+import extra/sortable
+import ../bill_lines { Line, lines_for }
+import ../desk
+import ../rules/bills { Statement }
+import ../rules/ids { ChargeId }
+import ../rules/party { Party }
+import ../wording { euros }
+import ./charge_card { ChargeCard }
+
+pub view BillBoard(party: Party) {
+  live statements = bills.statements_of(desk.book.tariff, party)
+  live lists = @statements.map(it => lines_for(desk.book, party, it.charges))
+  live board = sortable.board(@lists, line => line.id, line => line.title, on.move: drop(value))
+
+  fn drop(move: sortable.Move<ChargeId>) {
+    bill = @statements[move.to.list].bill.id
+    var order = @lists.flatten().map(line => line.id)
+    move.apply(edit order, id => id)
+    desk.change_party(party.id, it => {
+      if move.to.list != move.from.list { it.move_charge(move.id, bill) }
+      it.order = order
+    })
+  }
+
+  <section>
+    <header>
+      <p class="muted">"Drag a charge onto the bill of whoever is paying for it."</p>
+    </header>
+    <div class="bills">
+      for at, statement in @statements key statement.bill.id {
+        <article class="bill" aria-label="Bill for {statement.bill.payer}">
+          <h2>{statement.bill.payer}</h2>
+          <sortable.Column
+            class="charges"
+            class.is-empty={@board.rows(at).is_empty()}
+            board={@board}
+            index={at}
+            label="Charges for {statement.bill.payer}"
+          >
+            view row(line) {
+              <ChargeCard party={party} line={line} bill={statement.bill.id}/>
+            }
+          </sortable.Column>
+          <Totals statement={statement}/>
+        </article>
+      }
+    </div>
+  </section>
+}
+
+view Totals(statement: Statement) {
+  <dl class="totals">
+    <div><dt>"Rooms and extras"</dt><dd>{euros(statement.total() - statement.tax())}</dd></div>
+    <div><dt>"Visitor tax"</dt><dd>{euros(statement.tax())}</dd></div>
+    <div class="total"><dt>"Total"</dt><dd>{euros(statement.total())}</dd></div>
+  </dl>
+}
