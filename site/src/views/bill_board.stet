@@ -1,4 +1,5 @@
 // The party's bills side by side, with charges that can be dragged from one to another.
+import icons { Icon }
 import extra/sortable
 import ../bill_lines { Line, lines_for }
 import ../desk
@@ -7,8 +8,12 @@ import ../rules/ids { ChargeId }
 import ../rules/party { Party }
 import ../wording { euros }
 import ./charge_card { ChargeCard }
+import ./charge_forms { ExtraForm, RoomPriceForm }
+
+type Form = new_extra | charge(ChargeId)
 
 pub view BillBoard(party: Party) {
+  var open_form: Form? = none
   live statements = bills.statements_of(desk.book.tariff, party)
   live lists = @statements.map(it => lines_for(desk.book, party, it.charges))
   live board = sortable.board(@lists, line => line.id, line => line.title, on.move: drop(value))
@@ -26,7 +31,11 @@ pub view BillBoard(party: Party) {
   <section>
     <header>
       <p class="muted">"Drag a charge onto the bill of whoever is paying for it."</p>
+      <button on.click={@open_form = :new_extra}><Icon name={icons.wine}/>"Add extra"</button>
     </header>
+    if @open_form is some(which) {
+      <OpenForm party={party} which={which} on.close={@open_form = none}/>
+    }
     <div class="bills">
       for at, statement in @statements key statement.bill.id {
         <article class="bill" aria-label="Bill for {statement.bill.payer}">
@@ -39,7 +48,12 @@ pub view BillBoard(party: Party) {
             label="Charges for {statement.bill.payer}"
           >
             view row(line) {
-              <ChargeCard party={party} line={line} bill={statement.bill.id}/>
+              <ChargeCard
+                party={party}
+                line={line}
+                bill={statement.bill.id}
+                on.open={@open_form = :charge(line.id)}
+              />
             }
           </sortable.Column>
           <Totals statement={statement}/>
@@ -47,6 +61,21 @@ pub view BillBoard(party: Party) {
       }
     </div>
   </section>
+}
+
+view OpenForm(party: Party, which: Form, on.close) {
+  match which {
+    :new_extra => <ExtraForm key={party.id} party={party} extra={none} on.close={on.close()}/>
+    :charge(:extra(id)) => <ExtraForm
+      key={id}
+      party={party}
+      extra={party.extra(id)}
+      on.close={on.close()}
+    />
+    :charge(id) => if id.for_room() is some(room) and party.letting(room) is some(letting) {
+      <RoomPriceForm key={room} party={party} letting={letting} on.close={on.close()}/>
+    }
+  }
 }
 
 view Totals(statement: Statement) {

@@ -3,11 +3,11 @@ import icons { Icon }
 import widgets/menus { Menu, MenuItem }
 import ../bill_lines { Line }
 import ../desk
-import ../rules/ids { BillId }
-import ../rules/party { Party }
+import ../rules/ids { BillId, ChargeId }
+import ../rules/party { Extra, Letting, Party }
 import ../wording { euros }
 
-pub view ChargeCard(party: Party, line: Line, bill: BillId) {
+pub view ChargeCard(party: Party, line: Line, bill: BillId, on.open) {
   fn move_to(other: BillId) {
     charge = line.id
     desk.change_party(party.id, it => it.move_charge(charge, other))
@@ -24,6 +24,7 @@ pub view ChargeCard(party: Party, line: Line, bill: BillId) {
     <span class="number">{euros(line.amount)}</span>
     <Menu class="menu ghost icon small" aria-label="Options for {line.title}">
       view label() { <Icon name={icons.ellipsis_vertical}/> }
+      <Actions party={party} charge={line.id} on.open={on.open()}/>
       for other in party.bills {
         <MenuItem disabled={other.id == bill} on.click={move_to(other.id)}>
           "Move to {other.payer}"
@@ -31,4 +32,31 @@ pub view ChargeCard(party: Party, line: Line, bill: BillId) {
       }
     </Menu>
   </div>
+}
+
+view Actions(party: Party, charge: ChargeId, on.open) {
+  fn toggle_split(letting: Letting) {
+    desk.change_party(party.id, it => it.change_letting(Letting {
+      ..letting,
+      is_split: not letting.is_split,
+    }))
+  }
+
+  fn remove(extra: Extra) {
+    desk.change_party(party.id, it => it.remove_extra(extra.id))
+    desk.offer_undo("{extra.name} was removed.")
+  }
+
+  if charge.for_room() is some(room) and party.letting(room) is some(letting) {
+    <MenuItem on.click={toggle_split(letting)}>
+      if letting.is_split { "Join the shares into one charge" } else { "Split among its guests" }
+    </MenuItem>
+    <MenuItem on.click={on.open()}>"Change the price…"</MenuItem>
+    <hr/>
+  }
+  if charge is :extra(id) and party.extra(id) is some(extra) {
+    <MenuItem on.click={on.open()}>"Edit…"</MenuItem>
+    <MenuItem on.click={remove(extra)}>"Remove"</MenuItem>
+    <hr/>
+  }
 }
