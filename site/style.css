@@ -51,7 +51,7 @@ section > header > :has(input[type=search]), section > header > input { flex: 0 
 
 /* A name that opens its form when it's pressed. */
 .editable { display: inline; padding: 0; text-align: start; cursor: pointer }
-.editable svg { display: inline; width: 0.8em; height: 0.8em; margin-left: 0.4em; color: var(--muted-foreground); vertical-align: baseline }
+.editable svg { display: inline; width: 0.8rem; height: 0.8rem; margin-left: 0.4rem; color: var(--muted-foreground); vertical-align: baseline }
 .editable:hover { background: none; color: var(--primary-text); text-decoration: underline }
 
 .form-dialog { width: min(36rem, 100vw - 1.5rem) }
@@ -66,11 +66,6 @@ section > header > :has(input[type=search]), section > header > input { flex: 0 
 .fields > button { align-self: end }
 .fields > .field-error { order: 1; flex-basis: 100%; margin: 0 }
 
-.totals { display: grid; gap: 0.2rem; margin: 0; font-variant-numeric: tabular-nums }
-.totals div { display: flex; justify-content: space-between; gap: 1rem }
-.totals :is(dt, dd) { margin: 0; color: inherit; font: inherit }
-.totals .total { margin-top: 0.2rem; padding-top: 0.4rem; border-top: 3px double var(--input); font: 600 1.35rem var(--font-heading) }
-
 /* A row of headline amounts, of which the last is the one that matters most. */
 .figures { display: flex; flex-wrap: wrap; gap: 0.5rem clamp(0.9rem, 3vw, 2rem); margin: 0 }
 .figures dd { margin: 0; font: 600 clamp(1.05rem, 3vw, 1.45rem) var(--font-heading) }
@@ -79,3 +74,13 @@ section > header > :has(input[type=search]), section > header > input { flex: 0 
 .part { margin-top: 0; padding-top: 0.75rem }
 .part section > header { display: flex; flex-wrap: wrap; gap: 0.5rem; align-items: center; margin-bottom: 0.75rem }
 .part section > header > :first-child { flex: 1 1 14rem }
+
+.stamp {
+  padding: 0.05rem 0.6rem;
+  border: 2px solid;
+  border-radius: 0.3rem;
+  color: var(--success);
+  font-weight: 700;
+  letter-spacing: 0.06em;
+  rotate: -4deg;
+}

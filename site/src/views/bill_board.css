@@ -11,6 +11,7 @@
   background: var(--card);
 }
 
+.bill > header { display: flex; gap: 0.5rem; align-items: center; justify-content: space-between }
 h2 { font-size: 1.25rem; overflow-wrap: anywhere }
 
 /* The list fills its bill, so that a charge can be dropped anywhere on it. */

@@ -4,13 +4,16 @@ import extra/sortable
 import ../bill_lines { Line, lines_for }
 import ../desk
 import ../rules/bills { Statement }
-import ../rules/ids { ChargeId }
-import ../rules/party { Party }
+import ../rules/ids { BillId, ChargeId }
+import ../rules/money { Euros }
+import ../rules/party { Bill, Party }
+import ./bill_form { BillForm }
+import ./totals { Totals }
 import ../wording { euros }
 import ./charge_card { ChargeCard }
 import ./charge_forms { ExtraForm, RoomPriceForm }
 
-type Form = new_extra | charge(ChargeId)
+type Form = new_extra | charge(ChargeId) | new_bill | bill(BillId)
 
 pub view BillBoard(party: Party) {
   var open_form: Form? = none
@@ -32,6 +35,7 @@ pub view BillBoard(party: Party) {
     <header>
       <p class="muted">"Drag a charge onto the bill of whoever is paying for it."</p>
       <button on.click={@open_form = :new_extra}><Icon name={icons.wine}/>"Add extra"</button>
+      <button on.click={@open_form = :new_bill}><Icon name={icons.plus}/>"Add bill"</button>
     </header>
     if @open_form is some(which) {
       <OpenForm party={party} which={which} on.close={@open_form = none}/>
@@ -39,7 +43,18 @@ pub view BillBoard(party: Party) {
     <div class="bills">
       for at, statement in @statements key statement.bill.id {
         <article class="bill" aria-label="Bill for {statement.bill.payer}">
-          <h2>{statement.bill.payer}</h2>
+          <header>
+            <h2>
+              <button
+                class="plain editable"
+                aria-label="Edit the bill for {statement.bill.payer}"
+                on.click={@open_form = :bill(statement.bill.id)}
+              >
+                {statement.bill.payer}<Icon name={icons.pencil}/>
+              </button>
+            </h2>
+            <Settle party={party} statement={statement}/>
+          </header>
           <sortable.Column
             class="charges"
             class.is-empty={@board.rows(at).is_empty()}
@@ -65,6 +80,8 @@ pub view BillBoard(party: Party) {
 
 view OpenForm(party: Party, which: Form, on.close) {
   match which {
+    :new_bill => <BillForm key={party.id} party={party} bill={none} on.close={on.close()}/>
+    :bill(id) => <BillForm key={id} party={party} bill={party.bill(id)} on.close={on.close()}/>
     :new_extra => <ExtraForm key={party.id} party={party} extra={none} on.close={on.close()}/>
     :charge(:extra(id)) => <ExtraForm
       key={id}
@@ -78,10 +95,20 @@ view OpenForm(party: Party, which: Form, on.close) {
   }
 }
 
-view Totals(statement: Statement) {
-  <dl class="totals">
-    <div><dt>"Rooms and extras"</dt><dd>{euros(statement.total() - statement.tax())}</dd></div>
-    <div><dt>"Visitor tax"</dt><dd>{euros(statement.tax())}</dd></div>
-    <div class="total"><dt>"Total"</dt><dd>{euros(statement.total())}</dd></div>
-  </dl>
+// The amount is what's recorded, so a later change shows as more to pay or as a refund.
+view Settle(party: Party, statement: Statement) {
+  live label = if statement.balance() > 0 { "Mark as paid" } else { "Mark as refunded" }
+
+  fn settle() {
+    settled = Bill { ..statement.bill, paid: Euros.units(statement.total()) }
+    desk.change_party(party.id, it => it.put_bill(settled))
+  }
+
+  if statement.balance() != 0 {
+    <button class="small" aria-label="{@label}: {statement.bill.payer}" on.click={settle()}>
+      {@label}
+    </button>
+  } else if statement.total() > 0 {
+    <span class="stamp">"Paid"</span>
+  }
 }

@@ -1,4 +1,5 @@
 // One party's screen, with a tab for its guests' nights and one for its bills.
+import icons { Icon }
 import locale
 import widgets/tabs
 import ../desk
@@ -10,6 +11,7 @@ import ../rules/ids { PartyId }
 import ../rules/party { Party }
 import ./layout { Layout }
 import ./nights { Nights }
+import ./party_form { PartyForm }
 
 table Part | label: Str {
   nights   | "Guests and visitor tax"
@@ -32,12 +34,17 @@ pub view NoSuchParty() {
 }
 
 view PartyDetails(party: Party, edit part: Part) {
+  var is_editing = false
   live stage = stage_of(party, desk.today)
 
   <title>{party.name}</title>
   <header>
     <hgroup>
-      <h1>{party.name}</h1>
+      <h1>
+        <button class="plain editable" data-tip="Rename or remove" on.click={@is_editing = true}>
+          {party.name}<Icon name={icons.pencil}/>
+        </button>
+      </h1>
       <p class="row">
         <span class="badge stage-{@stage.name}">{@stage.label}</span>
         if party.arrival() is some(arrival) and party.departure() is some(departure) {
@@ -47,6 +54,9 @@ view PartyDetails(party: Party, edit part: Part) {
     </hgroup>
     <Figures party={party}/>
   </header>
+  if @is_editing {
+    <PartyForm key={party.id} party={party} on.close={@is_editing = false}/>
+  }
   <tabs.Tabs
     id="party"
     aria-label="Parts of the stay"
