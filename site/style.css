@@ -73,7 +73,7 @@ section > header > :has(input[type=search]), section > header > input { flex: 0 
 
 .part { margin-top: 0; padding-top: 0.75rem }
 .part section > header { display: flex; flex-wrap: wrap; gap: 0.5rem; align-items: center; margin-bottom: 0.75rem }
-.part section > header > :first-child { flex: 1 1 14rem }
+.part section > header > :first-child { flex: 1 1 14rem; max-width: none; margin: 0 }
 
 .stamp {
   padding: 0.05rem 0.6rem;
@@ -83,4 +83,12 @@ section > header > :has(input[type=search]), section > header > input { flex: 0 
   font-weight: 700;
   letter-spacing: 0.06em;
   rotate: -4deg;
+}
+
+.address { white-space: pre-line }
+
+@page { margin: 16mm }
+
+@media print {
+  .shell > header, .screen-only { display: none }
 }

@@ -4,6 +4,7 @@ import site
 import ./views/front_desk
 import ./views/layout { Layout }
 import ./views/party_screen
+import ./views/printed_bills
 
 const config = site.Config { language: "en-GB" }
 

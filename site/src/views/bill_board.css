@@ -11,7 +11,7 @@
   background: var(--card);
 }
 
-.bill > header { display: flex; gap: 0.5rem; align-items: center; justify-content: space-between }
+.bill > header { display: flex; gap: 0.5rem; align-items: center; justify-content: space-between; margin: 0 }
 h2 { font-size: 1.25rem; overflow-wrap: anywhere }
 
 /* The list fills its bill, so that a charge can be dropped anywhere on it. */

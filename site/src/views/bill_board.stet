@@ -36,6 +36,9 @@ pub view BillBoard(party: Party) {
       <p class="muted">"Drag a charge onto the bill of whoever is paying for it."</p>
       <button on.click={@open_form = :new_extra}><Icon name={icons.wine}/>"Add extra"</button>
       <button on.click={@open_form = :new_bill}><Icon name={icons.plus}/>"Add bill"</button>
+      <a class="button primary" href="/parties/{Int(party.id)}/print">
+        <Icon name={icons.printer}/>"Print bills"
+      </a>
     </header>
     if @open_form is some(which) {
       <OpenForm party={party} which={which} on.close={@open_form = none}/>
