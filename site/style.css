@@ -68,6 +68,7 @@ section > header > :has(input[type=search]), section > header > input { flex: 0 
 
 /* A row of headline amounts, of which the last is the one that matters most. */
 .figures { display: flex; flex-wrap: wrap; gap: 0.5rem clamp(0.9rem, 3vw, 2rem); margin: 0 }
+.figures.spread { justify-content: space-between }
 .figures dd { margin: 0; font: 600 clamp(1.05rem, 3vw, 1.45rem) var(--font-heading) }
 .figures > :last-child dd { color: var(--brick) }
 

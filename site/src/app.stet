@@ -5,6 +5,7 @@ import ./views/front_desk
 import ./views/layout { Layout }
 import ./views/party_screen
 import ./views/printed_bills
+import ./views/summary_screen
 
 const config = site.Config { language: "en-GB" }
 

@@ -30,6 +30,9 @@ pub view Layout(children: view()) {
         <a href="/" aria-current={if @section == "parties" { "page" }}>
           <Icon name={icons.concierge_bell}/>"Front desk"
         </a>
+        <a href="/summary" aria-current={if @section == "summary" { "page" }}>
+          <Icon name={icons.landmark}/>"Monthly tax"
+        </a>
       </nav>
       <UndoButtons/>
     </header>

@@ -1,0 +1,68 @@
+import test_tabs { css, open_tab }
+import ./reading { rows_of }
+
+with test_tabs
+
+test "last month's summary has its own nights of the stays that run over either end" {
+  tab = open_tab("/summary")
+  expect tab.title() == "Visitor tax for February 2027"
+  expect tab.texts(css(".figures dd")) == ["10", "38", "27", "€98.00"]
+  expect rows_of(tab, "By reason") == [
+    "Full rate | 22 | €4.00 | €88.00",
+    "Ages 10–16: 50% off | 5 | €2.00 | €10.00",
+    "Past the limit of taxable nights | 7 | €0.00 | €0.00",
+    "Ages 0–9: exempt | 2 | €0.00 | €0.00",
+    "Exempt: Lives in Venice | 2 | €0.00 | €0.00",
+  ]
+  guests = rows_of(tab, "By guest")
+  expect guests[0] == "Yui Tanaka | 1 Feb – 3 Feb | 3 | 2 | €8.00"
+  expect guests[9] == "Marta Reis | 28 Feb | 1 | 1 | €4.00"
+  expect tab.count(css(".paper .alert")) == 0
+}
+
+test "each month has its total, and a bar in proportion" {
+  tab = open_tab("/summary")
+  expect tab.texts(css(".month"))[..4] == ["Jan €16.80", "Feb €98.00", "Mar €60.00", "Apr –"]
+  bars = tab.bounding_boxes(css(".bar"))
+  expect (bars[2].width / bars[1].width - 60.0 / 98.0).abs() < 0.01
+}
+
+test "a month says if it has nights still to come, or none at all" {
+  tab = open_tab("/summary?month=2027-03")
+  expect tab.is_visible("This isn’t final. It includes 18 nights still to come.")
+  tab.click("Previous year")
+  expect tab.is_visible("Nobody has a night in March 2026.")
+}
+
+test "a change to a month that was handed over is pointed out" {
+  tab = open_tab("/summary")
+  tab.click("Mark as handed over")
+  tab.click("Maja Novak")
+  tab.click("Edit Maja Novak")
+  tab.type("Departure", "2027-02-27")
+  tab.click("Save")
+  tab.click("February 2027")
+  expect tab.texts(css(".handover p"))
+    == ["You handed over €98.00 on 1 Mar 2027. The tax is now €4.00 more."]
+  tab.click("Mark the difference as settled")
+  expect tab.texts(css(".handover p")) == ["You handed over €102.00 on 1 Mar 2027."]
+  tab.click("Unmark")
+  expect tab.is_visible("This month hasn’t been handed over.")
+}
+
+test "only the summary itself is printed" {
+  tab = open_tab("/summary")
+  controls = [css(".year"), css(".handover"), css("h1")]
+  expect controls.all(it => tab.is_visible(it))
+  tab.set_printing(true)
+  expect not controls.any(it => tab.is_visible(it)) and tab.is_visible(css(".paper"))
+}
+
+test "the CSV has a row for each night" {
+  tab = open_tab("/summary")
+  tab.click("Nights as CSV")
+  file = tab.downloads()[0]
+  text = file.text().replace("\"", "")
+  expect file.name == "visitor-tax-2027-02.csv" and text.lines().size == 1 + 38
+  expect text.contains("2027-02-24,3,Léa Moreau,3,10,Ages 10–16: 50% off,2.00")
+}
