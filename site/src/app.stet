@@ -6,6 +6,7 @@ import ./views/layout { Layout }
 import ./views/party_screen
 import ./views/printed_bills
 import ./views/summary_screen
+import ./views/tax_table
 
 const config = site.Config { language: "en-GB" }
 

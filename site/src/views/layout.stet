@@ -33,6 +33,9 @@ pub view Layout(children: view()) {
         <a href="/summary" aria-current={if @section == "summary" { "page" }}>
           <Icon name={icons.landmark}/>"Monthly tax"
         </a>
+        <a href="/rates" aria-current={if @section == "rates" { "page" }}>
+          <Icon name={icons.percent}/>"Tax table"
+        </a>
       </nav>
       <UndoButtons/>
     </header>

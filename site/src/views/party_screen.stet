@@ -12,6 +12,8 @@ import ../rules/party { Party }
 import ./layout { Layout }
 import ./nights { Nights }
 import ./party_form { PartyForm }
+import ./tax_table { MissingRates }
+import ../rules/summary
 
 table Part | label: Str {
   nights   | "Guests and visitor tax"
@@ -35,6 +37,7 @@ pub view NoSuchParty() {
 
 view PartyDetails(party: Party, edit part: Part) {
   var is_editing = false
+  live entries = summary.entries_of_party(desk.book.tariff, party)
   live stage = stage_of(party, desk.today)
 
   <title>{party.name}</title>
@@ -57,6 +60,7 @@ view PartyDetails(party: Party, edit part: Part) {
   if @is_editing {
     <PartyForm key={party.id} party={party} on.close={@is_editing = false}/>
   }
+  <MissingRates count={@entries.count(entry => entry.night.reason is :no_rate)}/>
   <tabs.Tabs
     id="party"
     aria-label="Parts of the stay"

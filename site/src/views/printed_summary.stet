@@ -4,6 +4,7 @@ import ../desk
 import ../rules/summary { Entry, Visit }
 import ../wording { euros }
 import ./paper { Paper }
+import ./tax_table { MissingRates }
 
 pub view PrintedSummary(month: YearMonth, entries: [Entry]) {
   live visits = summary.visits(entries)
@@ -16,6 +17,7 @@ pub view PrintedSummary(month: YearMonth, entries: [Entry]) {
       <div><dt>"Taxed nights"</dt><dd>"{summary.taxed_nights(entries)}"</dd></div>
       <div><dt>"To hand over"</dt><dd>{euros(summary.total(entries))}</dd></div>
     </dl>
+    <MissingRates count={entries.count(entry => entry.night.reason is :no_rate)}/>
     if @ahead > 0 {
       <p class="alert warning">
         "This isn’t final. It includes {wording.nights(@ahead)} still to come."

@@ -1,0 +1,1 @@
+h3 { display: flex; gap: 0.5rem; align-items: center; color: var(--brick) }

@@ -1,0 +1,68 @@
+import test_tabs { BrowserTab, css, open_tab }
+import ./reading { guest_taxes, rows_of }
+
+with test_tabs
+
+fn type_reduction(tab: BrowserTab, number: Int, texts: [Str]) {
+  for at, text in texts {
+    tab.type(css("[aria-label='Reduction {number}'] label:nth-of-type({at + 1}) input"), text)
+  }
+}
+
+test "the periods are listed with the latest first" {
+  expect rows_of(open_tab("/rates"), "Periods")[..2] == [
+    "High season In force | 1 Feb 2027 | Ages 0–9: exempt Ages 10–16: 50% off (€2.00) | 5 | €4.00",
+    "Low season | 1 Jan 2027 | Ages 0–9: exempt Ages 10–16: 50% off (€1.40) | 5 | €2.80",
+  ]
+}
+
+test "her own rate, limit and reductions decide the tax" {
+  tab = open_tab("/rates")
+  tab.click("Edit the period from 1 Feb 2027")
+  tab.type("Rate a night (€)", "5")
+  tab.type("Most nights taxed in a stay", "3")
+  tab.click("Remove reduction 1")
+  tab.click("Add a reduction")
+  type_reduction(tab, 2, ["40", "120", "30"])
+  tab.click("Save")
+  tab.visit("/parties/3")
+  expect guest_taxes(tab) == ["€10.50", "€12.50", "€15.00", "€10.00", "€0.00"]
+}
+
+test "a new period leaves the nights before it alone" {
+  tab = open_tab("/rates")
+  tab.click("Add period")
+  tab.type("Name", "Carnival")
+  tab.type("Rate a night (€)", "6")
+  tab.type("First night", "2027-02-01")
+  tab.click("Save")
+  expect tab.is_visible("Another period starts on that day.")
+  tab.type("First night", "2027-02-26")
+  tab.click("Save")
+  tab.visit("/parties/3")
+  expect guest_taxes(tab) == ["€22.00", "€7.00", "€24.00", "€17.00", "€0.00"]
+}
+
+test "a reduction that's half filled or backward isn't saved" {
+  tab = open_tab("/rates")
+  tab.click("Edit the period from 1 Feb 2027")
+  type_reduction(tab, 1, ["9", ""])
+  tab.click("Save")
+  expect tab.is_visible("Fill in each reduction, or remove it.")
+  type_reduction(tab, 1, ["9", "8"])
+  tab.click("Save")
+  expect tab.is_visible("A reduction’s first age can’t be above its last.")
+}
+
+test "nights that have no rate are pointed out" {
+  tab = open_tab("/rates")
+  for starts in ["1 Jan 2027", "1 Feb 2026"] {
+    tab.click("Edit the period from {starts}")
+    tab.click("Remove period")
+  }
+
+  for address in ["/parties/1", "/summary?month=2027-01"] {
+    tab.visit(address)
+    expect tab.has_text(css(".alert.danger"), "There’s no rate for 6 nights here")
+  }
+}
