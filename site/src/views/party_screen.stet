@@ -61,6 +61,7 @@ view PartyDetails(party: Party, edit part: Part) {
     <PartyForm key={party.id} party={party} on.close={@is_editing = false}/>
   }
   <MissingRates count={@entries.count(entry => entry.night.reason is :no_rate)}/>
+  <Clashes party={party}/>
   <tabs.Tabs
     id="party"
     aria-label="Parts of the stay"
@@ -76,6 +77,15 @@ view PartyDetails(party: Party, edit part: Part) {
       :bills => <BillBoard party={party}/>
     }
   </tabs.Panel>
+}
+
+view Clashes(party: Party) {
+  for at, clash in calendar.clashes(desk.book.parties, party) key at {
+    <p class="alert warning">
+      "{desk.book.room_name(clash.room)} is also let to “{clash.other}” for "
+      "{wording.nights(clash.nights.size)}, from {wording.day(clash.nights[0])}."
+    </p>
+  }
 }
 
 view Figures(party: Party) {
