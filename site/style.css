@@ -32,11 +32,14 @@ section > header > :has(input[type=search]), section > header > input { flex: 0 
 
 .panel {
   --row-background: var(--card);
+  margin-inline: 0;
   padding: 0.5rem 1.25rem;
   background: var(--card);
   border: 1px solid var(--border);
   border-radius: 0.75rem;
 }
+
+.panel.roomy { padding: 1.25rem }
 
 /* A name with a line of small print under it. */
 .named { display: grid; justify-items: start; min-width: 0; overflow-wrap: anywhere }

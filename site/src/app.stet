@@ -2,6 +2,7 @@
 import calls { CallError }
 import site
 import ./views/front_desk
+import ./views/house_screen
 import ./views/layout { Layout }
 import ./views/party_screen
 import ./views/printed_bills

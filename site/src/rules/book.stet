@@ -70,6 +70,26 @@ pub fn Book.put_guest(edit self, id: PartyId, guest: Guest) {
   if edit @party(id) is some(party) { party.put_guest(guest, price_list) }
 }
 
-pub fn Book.is_room_used(self, id: RoomId) -> Bool {
-  @parties.any(party => party.guests.any(guest => guest.rooms().has(id)))
+pub fn Book.put_room(edit self, room: Room) {
+  match @rooms.find_where(it => it.id == room.id) {
+    some(at) => @rooms[at] = room
+    none => @rooms.push(room)
+  }
+}
+
+// Old bills still need the name of any room that someone has slept in.
+pub fn Book.can_remove_room(self, id: RoomId) -> Bool {
+  is_used = @parties.any(party => party.guests.any(guest => guest.rooms().has(id)))
+  not is_used and @rooms.any(it => it.id != id)
+}
+
+pub fn Book.remove_room(edit self, id: RoomId) {
+  if @can_remove_room(id) { @rooms.retain(it => it.id != id) }
+}
+
+pub fn Book.put_offer(edit self, offer: Offer) {
+  match @offers.find_where(it => it.id == offer.id) {
+    some(at) => @offers[at] = offer
+    none => @offers.push(offer)
+  }
 }

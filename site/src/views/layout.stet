@@ -36,6 +36,9 @@ pub view Layout(children: view()) {
         <a href="/rates" aria-current={if @section == "rates" { "page" }}>
           <Icon name={icons.percent}/>"Tax table"
         </a>
+        <a href="/house" aria-current={if @section == "house" { "page" }}>
+          <Icon name={icons.house}/>"House"
+        </a>
       </nav>
       <UndoButtons/>
     </header>
