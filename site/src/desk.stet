@@ -5,7 +5,7 @@ import storage
 import time { Date }
 import extra/undo { History }
 import widgets/toasts
-import ./rules/book { Book }
+import ./rules/book { Book, read_book }
 import ./rules/ids { PartyId }
 import ./rules/party { Party }
 import ./rules/sample { sample_book }
@@ -17,11 +17,13 @@ var history = History<Book>.new(max_steps: 30)
 live saved = storage.slot(
   "guesthouse",
   sample_book(@today),
+  from_text: read_book,
   area: :unsent,
   on.outside_change: forget_history(),
 )
 
 pub live book = @saved.value
+pub live is_unreadable = @saved.is_unreadable
 pub live can_undo = @history.can_undo()
 pub live can_redo = @history.can_redo()
 

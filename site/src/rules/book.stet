@@ -93,3 +93,24 @@ pub fn Book.put_offer(edit self, offer: Offer) {
     none => @offers.push(offer)
   }
 }
+
+// The rooms and the tax table stay, as something to edit. If no party is left, any month that was
+// marked as handed over was only a trial, and the numbers can start again.
+pub fn Book.remove_samples(edit self) {
+  samples = @samples.take()
+  @parties.retain(party => not samples.has(party.id))
+  if @parties.is_empty() {
+    @handovers = Map()
+    @last_party_number = 0
+  }
+}
+
+// Reads a saved book or a backup, and returns none if it's damaged.
+pub fn read_book(text: Str) -> Book? {
+  book = try json.try_decode<Book>(text)
+  are_ids_distinct = Set.of(book.parties.map(it => it.id)).size == book.parties.size
+    and Set.of(book.rooms.map(it => it.id)).size == book.rooms.size
+    and Set.of(book.offers.map(it => it.id)).size == book.offers.size
+  is_next_number_free = book.parties.all(it => Int(it.id) <= book.last_party_number)
+  if are_ids_distinct and is_next_number_free { book } else { none }
+}

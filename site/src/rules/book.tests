@@ -38,3 +38,9 @@ test "namesakes can stay at the same time" {
 test "a book reads back as it was saved" {
   expect json.try_decode<Book>(json.encode(with_anna())) == with_anna()
 }
+
+test "a book in which two parties have one number, or soon would, isn't read" {
+  expect read_book(json.encode(with_anna())) == with_anna()
+  expect read_book(json.encode(book_of([party_of([]), party_of([])]))) is none
+  expect read_book(json.encode(book_of([party_of([], id: 2)]))) is none
+}

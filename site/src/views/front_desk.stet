@@ -11,7 +11,7 @@ view FrontDesk() at "/" in Layout {
   var wanted: Vacancy? = none
 
   <title>"Front desk · {desk.book.house.name}"</title>
-  <header>
+  <header class="skyline">
     <hgroup><h1>"Front desk"</h1><p>{locale.date(desk.today, :full)}</p></hgroup>
     <button
       class="primary"
@@ -28,6 +28,27 @@ view FrontDesk() at "/" in Layout {
       on.close={@wanted = none}
     />
   }
+  if not desk.book.samples.is_empty() { <SampleNotice/> }
   <RoomChart on.choose={@wanted = value}/>
   <PartyList/>
+}
+
+view SampleNotice() {
+  live largest =
+    desk.book.parties.filter(it => desk.book.samples.has(it.id)).max_by(it => it.guests.size)?.id
+
+  fn remove_samples() {
+    desk.change(it => it.remove_samples())
+    desk.offer_undo("The sample parties were removed. Now enter your own rooms and tax table.")
+  }
+
+  <div class="panel sample">
+    <p>"This is a sample house, with made-up guests and tax rates. Change anything you like."</p>
+    if @largest is some(id) {
+      <a class="button small" href="/parties/{Int(id)}">
+        "Try a checkout"<Icon name={icons.arrow_right}/>
+      </a>
+    }
+    <button class="small ghost" on.click={remove_samples()}>"Remove the sample parties"</button>
+  </div>
 }

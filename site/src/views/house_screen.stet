@@ -5,6 +5,7 @@ import ../guest_entry { read_name }
 import ../rules/book { House, Offer }
 import ../rules/ids { RoomId }
 import ../rules/party { Room }
+import ./backups { Backups }
 import ./form_dialog { FormDialog }
 import ./layout { Layout }
 import ./price_list { Item, PriceList }
@@ -57,6 +58,7 @@ view HouseScreen() at "/house" in Layout {
       on.remove={remove_offer(value)}
     />
   </div>
+  <Backups/>
 }
 
 view HouseForm(on.close) {

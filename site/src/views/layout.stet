@@ -42,7 +42,14 @@ pub view Layout(children: view()) {
       </nav>
       <UndoButtons/>
     </header>
-    <main class="flow">children()</main>
+    <main class="flow">
+      if desk.is_unreadable {
+        <p class="alert danger">
+          "Your saved book couldn’t be read, so this is the sample. Restore a backup under House."
+        </p>
+      }
+      children()
+    </main>
     <toasts.ToastList/>
     <tooltips.Tooltips/>
   </div>

@@ -1,0 +1,73 @@
+// Saves the whole book to a file, and reads it back.
+import browser
+import icons { Icon }
+import json
+import uploads
+import widgets/dialog
+import widgets/toasts
+import ../desk
+import ../rules/book { Book, read_book }
+
+fn download() {
+  Files.download(File([json.encode(desk.book)], "guesthouse-{desk.today}.json"))
+}
+
+fn parties_in(it: Book) -> Text { it.parties.size.with_noun("party", "parties") }
+
+fn restore(backup: Book) { desk.change(it => it = backup) }
+
+pub view Backups() {
+  var opened: Book? = none
+
+  action open(file: File) {
+    restart if running
+
+    text = await Files.read_text(file)
+    @opened = read_book(text else "")
+    if @opened is none {
+      toasts.show("That file isn’t a backup from this page, so nothing was changed.", kind: :error)
+    }
+  }
+
+  <section class="panel roomy">
+    <header>
+      <h2>"Backups"</h2>
+      <button class="small" on.click={download()}>
+        <Icon name={icons.download}/>"Download a backup"
+      </button>
+      <uploads.FileButton
+        class="small"
+        accept=".json"
+        multiple={false}
+        on.files={for file in value { open(file) }}
+      >
+        <Icon name={icons.upload}/>"Restore a backup"
+      </uploads.FileButton>
+    </header>
+    <p class="muted">
+      "Everything is kept in this browser and nowhere else, so clearing its data would erase your book."
+    </p>
+    if @opened is some(backup) {
+      <AskToRestore backup={backup} on.close={@opened = none}/>
+    }
+  </section>
+}
+
+// This isn't a `dialog.confirm`, which is dismissed when the file field that asked it is reset.
+view AskToRestore(backup: Book, on.close) {
+  <dialog.AlertDialog aria-labelledby="restore-question" on.close={on.close()}>
+    <form
+      on.submit={
+        restore(backup)
+        on.close()
+      }
+    >
+      <h2 id="restore-question">"Replace everything with this backup?"</h2>
+      <p>"The backup has {parties_in(backup)}, and the book now has {parties_in(desk.book)}."</p>
+      <footer>
+        <button type="button" on.click={on.close()}>"Cancel"</button>
+        <button class="danger">"Replace"</button>
+      </footer>
+    </form>
+  </dialog.AlertDialog>
+}
