@@ -46,11 +46,9 @@ pub fn Book.add_party(edit self, name: Name, first_bill: Bill) -> PartyId {
   id
 }
 
-// Within a party a name is enough, unless the dates of birth differ. Across parties both have to
-// match, since strangers can share a name.
-fn is_same_person(a: Guest, b: Guest, in_one_party: Bool) -> Bool {
-  are_births_known = a.born is not none and b.born is not none
-  may_be_same = if are_births_known { a.born == b.born } else { in_one_party }
+// Adults are often entered with no date of birth, so a name is enough unless two such dates differ.
+fn is_same_person(a: Guest, b: Guest) -> Bool {
+  may_be_same = a.born is none or b.born is none or a.born == b.born
   may_be_same and unicode.name_key(a.name) == unicode.name_key(b.name)
 }
 
@@ -60,7 +58,7 @@ pub fn Book.put_guest(edit self, id: PartyId, guest: Guest) {
   for party in @parties {
     for other in party.guests {
       if party.id == id and other.id == guest.id { continue }
-      if other.stay.meets(guest.stay) and is_same_person(other, guest, party.id == id) {
+      if other.stay.meets(guest.stay) and is_same_person(other, guest) {
         fail AlreadyStaying { party: party.name, guest: other }
       }
     }

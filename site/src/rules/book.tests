@@ -24,15 +24,16 @@ test "a guest can stay longer, or come back after a night away" {
   expect book.parties[0].guests.size == 2
 }
 
-test "namesakes can stay at the same time" {
+test "namesakes can stay at the same time, if their dates of birth tell them apart" {
   var book = with_anna()
   book.put_guest(PartyId(1), Guest {
     ..anna(2, "2027-02-01", "2027-02-05"),
     born: day("2015-01-01"),
   })
 
-  book.put_guest(PartyId(2), Guest { ..anna(3, "2027-02-01", "2027-02-05"), born: none })
-  expect book.parties.map(party => party.guests.size) == [2, 1]
+  unknown = Guest { ..anna(3, "2027-02-01", "2027-02-05"), born: none }
+  expect book.put_guest(PartyId(2), unknown) fails AlreadyStaying { .. }
+  expect book.parties.map(party => party.guests.size) == [2, 0]
 }
 
 test "a book reads back as it was saved" {

@@ -18,7 +18,8 @@ fn enter(edit book: Book, party: PartyId, guest: Guest) {
   book.put_guest(party, guest) catch refusal {
     AlreadyStaying(found) = refusal else fail invalid("Choose one of the house’s rooms.")
     dates = wording.days(found.guest.stay.arrival, found.guest.stay.departure)
-    advice = "Edit that stay to change its rooms or dates, so that its nights are counted once."
+    advice = "Edit that stay to change its rooms or dates, so that the count of nights goes on. "
+      + "If this is someone else, give them both a date of birth."
     fail invalid("{found.guest.name} is already in “{found.party}”, {dates}. {advice}")
   }
 }
