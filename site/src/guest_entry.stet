@@ -4,6 +4,7 @@ import time { Date }
 import unicode
 import ./rules/guest { Guest, Name, RoomChange, Stay }
 import ./rules/ids { BillId, GuestId, RoomId }
+import ./rules/tariff { Age }
 
 pub data ChangeEntry { key id: Int, first_night: Date?, room: RoomId }
 
@@ -41,6 +42,11 @@ pub fn GuestEntry.to_guest(self, id: GuestId, own_bill: BillId) -> Guest {
   stay = @stay()
   if @born is some(born) and born > stay.arrival {
     fail invalid("The date of birth can’t be after the arrival.", field: "born")
+  }
+
+  // A slip such as 1017 for 2017 would tax a child as an adult.
+  if @born is some(born) and Age.of(guest.age_on(born, stay.arrival)) is none {
+    fail invalid("Check the year of birth.", field: "born")
   }
 
   why = unicode.trim(@exemption)

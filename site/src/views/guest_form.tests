@@ -37,6 +37,7 @@ test "a mistake is explained, and nothing is saved" {
     ("Departure", "2027-04-10", "The departure has to be after the arrival."),
     ("Departure", "2072-04-17", "That’s over a year. Check the dates."),
     ("Date of birth", "2027-04-11", "The date of birth can’t be after the arrival."),
+    ("Date of birth", "1017-04-11", "Check the year of birth."),
   )
   tab = begin_party()
   tab.type(field, typed)
