@@ -67,6 +67,7 @@ section > header > :has(input[type=search]), section > header > input { flex: 0 
 .fields > .short { flex-basis: 4rem }
 .fields :is(input, select) { width: 100%; min-width: 0 }
 .fields > button { align-self: end }
+.fields:has(> button) > label { flex-basis: 4rem }
 .fields > .field-error { order: 1; flex-basis: 100%; margin: 0 }
 
 /* A row of headline amounts, of which the last is the one that matters most. */
@@ -77,7 +78,7 @@ section > header > :has(input[type=search]), section > header > input { flex: 0 
 
 .part { margin-top: 0; padding-top: 0.75rem }
 .part section > header { display: flex; flex-wrap: wrap; gap: 0.5rem; align-items: center; margin-bottom: 0.75rem }
-.part section > header > :first-child { flex: 1 1 14rem; max-width: none; margin: 0 }
+.part section > header > :first-child { flex: 1 1 20rem; max-width: none; margin: 0 }
 
 .stamp {
   padding: 0.05rem 0.6rem;

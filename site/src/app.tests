@@ -1,4 +1,4 @@
-import test_tabs { open_tab }
+import test_tabs { css, open_tab, wait }
 
 with test_tabs
 
@@ -15,4 +15,21 @@ test "an unknown address leads back to the front desk" {
   tab = open_tab("/nowhere")
   tab.click("Back to the front desk")
   expect tab.address() == "/"
+}
+
+test "every screen fits a phone" {
+  tab = open_tab("/")
+  tab.resize(360, 740)
+  for address in screens {
+    tab.visit(address)
+    expect not tab.overflows_horizontally(css("html"))
+  }
+}
+
+test "on a phone, picking a night brings its explanation into sight" {
+  tab = open_tab("/parties/3")
+  tab.resize(360, 740)
+  tab.click("Claire Moreau, 23 Feb")
+  wait(1s)
+  expect 0.0 < tab.bounding_box(css(".verdict")).y < 600.0
 }

@@ -7,11 +7,11 @@ import ../rules/bills { Statement }
 import ../rules/ids { BillId, ChargeId }
 import ../rules/money { Euros }
 import ../rules/party { Bill, Party }
-import ./bill_form { BillForm }
-import ./totals { Totals }
 import ../wording { euros }
+import ./bill_form { BillForm }
 import ./charge_card { ChargeCard }
 import ./charge_forms { ExtraForm, RoomPriceForm }
+import ./totals { Totals }
 
 type Form = new_extra | charge(ChargeId) | new_bill | bill(BillId)
 

@@ -10,5 +10,5 @@ dt { font-size: inherit; color: var(--muted-foreground) }
 dd { margin: 0 }
 
 @media (max-width: 56rem) {
-  aside.panel { position: static }
+  aside.panel { position: static; scroll-margin-block: 4.5rem }
 }

@@ -40,7 +40,7 @@ fn change_room(party: PartyId, take guest: Guest, night: Night, room: RoomId) {
 pub view Explanation(party: PartyId, guest: Guest, night: Night) {
   live month = night.date.year_month()
 
-  <aside class="panel" aria-label="Why this night is charged or exempt">
+  <aside id="explanation" class="panel" aria-label="Why this night is charged or exempt">
     <div class="stack" aria-live="polite">
       <hgroup><h3>{guest.name}</h3><p>{locale.date(night.date, :full)}</p></hgroup>
       <p class="verdict">

@@ -162,9 +162,6 @@ view GuestFields(edit entry: GuestEntry) {
   </div>
   <label>
     "Exempt from tax because"
-    <input
-      placeholder="Leave blank unless there’s a reason besides age"
-      value={edit @entry.exemption}
-    />
+    <input placeholder="Only for a reason other than age" value={edit @entry.exemption}/>
   </label>
 }

@@ -19,7 +19,7 @@ tbody tr:first-child > * { border-top: 1px solid var(--border); padding-top: 0.4
 .room { max-width: 0; padding-bottom: 0.5rem }
 
 .room div {
-  overflow: hidden;
+  overflow: clip;
   padding: 0 0.3rem;
   border-top: 2px solid var(--brick);
   border-radius: 0 0 0.4rem 0.4rem;
@@ -31,8 +31,13 @@ tbody tr:first-child > * { border-top: 1px solid var(--border); padding-top: 0.4
   white-space: nowrap;
 }
 
+/* A room's name stays in sight while a long stay is scrolled. */
+.room span { position: sticky; inset-inline: 9rem 4.5rem }
+
 @media (max-width: 56rem) {
   .with-explanation { grid-template-columns: minmax(0, 1fr) }
-  .guest { min-width: 5.5rem }
+  .guest { min-width: 6.25rem }
+  .guest small { display: none }
+  .room span { inset-inline: 6.5rem 0.5rem }
   .sum { position: static }
 }

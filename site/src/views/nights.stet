@@ -26,6 +26,14 @@ pub view Nights(party: Party) {
   var picked: Spot? = none
   var is_adding = false
 
+  fn pick(spot: Spot) {
+    @picked = spot
+
+    // At this width nights.css puts the explanation below the windows, where it may be out of
+    // sight.
+    if Window.matches_media("(max-width: 56rem)") { Window.scroll_into_view("explanation") }
+  }
+
   <section>
     <header>
       <p class="muted">"Each window is a night. Pick one to see why it’s charged or exempt."</p>
@@ -40,7 +48,7 @@ pub view Nights(party: Party) {
           <Facade
             party={party}
             shown={Spot { guest: guest.id, date: night.date }}
-            on.pick={@picked = value}
+            on.pick={pick(value)}
           />
           <Legend/>
         </div>
@@ -118,7 +126,7 @@ view Floor(guest: Guest, dates: [Date], shown: Spot, on.pick: Spot, on.open) {
     <tr>
       for run in @nights.chunks_by(night => guest.room_on(night.date)) key run[0].date {
         room = guest.room_on(run[0].date) else continue
-        <td class="room" colspan={run.size}><div>{desk.book.room_name(room)}</div></td>
+        <td class="room" colspan={run.size}><div><span>{desk.book.room_name(room)}</span></div></td>
       }
     </tr>
   </tbody>

@@ -10,6 +10,7 @@ svg { width: 2.6rem; height: 3.7rem; fill: none; stroke: var(--brick); stroke-wi
 .paper :global(h3) { margin-bottom: 0.25rem; font: 600 1.15rem var(--font-heading); break-after: avoid }
 .paper :global(table) { width: 100% }
 .paper :global(:is(th, td)) { height: auto; padding-block: 0.3rem; white-space: normal }
+.paper :global(td.number) { white-space: nowrap }
 .paper :global(tr) { break-inside: avoid }
 
 @media screen {
@@ -22,4 +23,9 @@ svg { width: 2.6rem; height: 3.7rem; fill: none; stroke: var(--brick); stroke-wi
     background: var(--card);
     box-shadow: 0 0.4rem 1.5rem #3d290018;
   }
+}
+
+@media screen and (max-width: 32rem) {
+  .paper :global(:is(th, td)) { padding-inline: 0.2rem; font-size: 0.75rem }
+  .house strong, h2 { font-size: 1.15rem }
 }

@@ -42,8 +42,12 @@ fn row_for(party: Party) -> Row {
   }
 }
 
+fn days_from_today(row: Row) -> Int {
+  time.days_between(desk.today, row.arrival else desk.today).abs()
+}
+
 pub view PartyList() {
-  live rows = desk.book.parties.map(party => row_for(party))
+  live rows = desk.book.parties.map(party => row_for(party)).sorted_by(row => days_from_today(row))
   live columns = [
     column("name", "Party", cell_class: "wrap", also_shows: ["guests"]),
     column("stage", "Status", cell_class: "card-top"),
@@ -53,8 +57,7 @@ pub view PartyList() {
     column("total", "Total", searchable: false),
     column("due", "To pay", searchable: false),
   ]
-  live table =
-    data_table.table(@rows, row => "{row.number}", @columns, default_sort: "stage,-arrival")
+  live table = data_table.table(@rows, row => "{row.number}", @columns, default_sort: "stage")
 
   <section>
     <header>

@@ -3,17 +3,17 @@ import icons { Icon }
 import locale
 import widgets/tabs
 import ../desk
-import ../rules/charges
-import ../wording { euros }
-import ./bill_board { BillBoard }
 import ../rules/calendar { stage_of }
+import ../rules/charges
 import ../rules/ids { PartyId }
 import ../rules/party { Party }
+import ../rules/summary
+import ../wording { euros }
+import ./bill_board { BillBoard }
 import ./layout { Layout }
 import ./nights { Nights }
 import ./party_form { PartyForm }
 import ./tax_table { MissingRates }
-import ../rules/summary
 
 table Part | label: Str {
   nights   | "Guests and visitor tax"

@@ -22,7 +22,7 @@ view PrintedBills(number: Int) at "/parties/{number}/print" in Layout {
     <div class="row screen-only toolbar">
       <h1 class="sr-only">"Bills for {party.name}"</h1>
       <a class="button ghost" href="/parties/{number}?show=bills">
-        <Icon name={icons.arrow_left}/>"Back to the bills"
+        <Icon name={icons.arrow_left}/>"Back"
       </a>
       <select class="end" aria-label="Bills to print" value={edit @chosen}>
         <option value="">"All bills"</option>
