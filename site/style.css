@@ -27,7 +27,9 @@
 h1 { font-size: 2.1rem; letter-spacing: -0.01em }
 h2 { font: 600 1.45rem var(--font-heading) }
 
-main.flow > section { border-top: 0; padding-top: 0 }
+.alert { max-width: none }
+
+main.flow > section:not(.panel) { border-top: 0; padding-top: 0 }
 section > header > :has(input[type=search]), section > header > input { flex: 0 1 18rem }
 
 .panel {
@@ -95,5 +97,6 @@ section > header > :has(input[type=search]), section > header > input { flex: 0 
 @page { margin: 16mm }
 
 @media print {
+  :root { color-scheme: light }
   .shell > header, .screen-only { display: none }
 }

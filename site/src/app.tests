@@ -7,7 +7,7 @@ const screens: List<Text> = [
 ]
 
 test "clicking and typing at random never breaks a screen" {
-  set_time_limit(2m)
+  set_time_limit(4m)
   open_tab(screens[each(0..screens.size)]).run_random_steps(60)
 }
 

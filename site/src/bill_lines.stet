@@ -34,8 +34,9 @@ fn describe(book: Book, party: Party, charge: ChargeId) -> (Text, Text)? {
     }
     :extra(id) => {
       extra = try party.extra(id)
-      buyer = party.guests.first_where(it => it.id == extra.guest).map(it => ", for {it.name}")
-      (extra.name, "{extra.quantity} × {euros(extra.price.units)}{buyer else ""}")
+      buyer = party.guests.first_where(it => it.id == extra.guest)?.name
+      for_whom = buyer.map(name => ", for {name}") else ""
+      (extra.name, "{extra.quantity} × {euros(extra.price.units)}{for_whom}")
     }
     :tax(id) => {
       guest = try party.guest(id)
