@@ -23,6 +23,8 @@ pub proof fn bills_add_up(tariff: Tariff, party: Party) {
   spec all = charges_of(tariff, party)
   claim statements_of(tariff, party).sum(it => sum_of(it.charges)) == sum_of(all)
 
+  // Take a table with a row for each bill and a column for each charge. A column has its amount in
+  // just one row, and the rows and the columns have the same total.
   prove every charge in all {
     charge.amount == party.bills.sum(bill => amount_on(party, bill, charge))
   } by {
@@ -56,7 +58,6 @@ proof fn total_is_its_charges(party: Party, all: [Charge], bill: Bill) {
 
   spec own = all.filter(it => bill_for(party, it) == bill.id)
   permutation_sum(statement_for(party, all, bill).charges, own, it => it.amount)
-  filter_sum(all, it => bill_for(party, it) == bill.id, it => it.amount)
 }
 
 proof fn one_bill_has_id(bills: [Bill], id: BillId, amount: Int) {

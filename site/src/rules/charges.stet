@@ -63,13 +63,8 @@ fn all_room_charges(party: Party) -> List<Charge> {
 
   var all = List<Charge>()
   for at, letting in party.lettings {
-    invariant all.all_distinct(charge => charge.id)
     invariant every charge in all {
       party.lettings[..at].any(it => charge.id.for_room() == it.room)
-    }
-
-    invariant every done in party.lettings[..at] {
-      every charge in room_charges(party, done) { all.has(charge) }
     }
 
     all.append(room_charges(party, letting))

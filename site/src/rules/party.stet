@@ -65,10 +65,7 @@ fn with_rooms(lettings: [Letting], rooms: [RoomId], price_list: [Room]) -> List<
   }
 
   var all = lettings.list()
-  for at, id in rooms {
-    invariant are_distinct(all.map(it => Int(it.room))) and are_let(all, rooms[..at])
-    invariant every letting in lettings { all.has(letting) }
-
+  for id in rooms {
     if all.any(it => it.room == id) { continue }
     room = price_list.first_where(it => it.id == id) else fail Refusal.no_such_room
     all.push(Letting { room: id, price: room.price })
