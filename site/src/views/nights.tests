@@ -60,3 +60,11 @@ test "moving a guest to another room leaves their count and their tax alone" {
   expect rooms_on(tab, 3) == ["Giardino", "Rialto"]
   expect windows_on(tab, 3) == before and before[5] == "6 – Past limit"
 }
+
+test "windows stand under their dates when a party stays over the end of a month" {
+  tab = open_tab("/parties/4")
+  date = tab.bounding_box(css(".facade thead th", text: "Tue 2 Mar"))
+  for name in ["Inês Duarte", "Marta Reis", "Rui Costa"] {
+    expect date.x <= tab.bounding_box("{name}, 2 Mar").x < date.x + date.width
+  }
+}
