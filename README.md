@@ -48,7 +48,7 @@ the code returns. They don't say that it can't overflow or run out of memory.
 |-|-|-|
 | Changing rooms never restarts a guest's count | Nights are numbered from the arrival without a break. Each has the same number, reason and tax whatever rooms the guest sleeps in. Nobody pays for more nights of a stay than the table's highest limit. | The page refuses to enter the same person again for a stay that meets their first. |
 | Reductions follow the age on each night | An age goes up on the birthday. A night's tax is its period's rate, less the largest reduction for that night's age, to the nearest cent. It's zero if the guest is exempt, the limit is past or there's no period. It's never negative, or above the table's highest rate. | The reason that's given for a night. |
-| Every charge is on exactly one bill | Each charge is on one bill and no other, and the bills' charges add up to the party's. No two charges are for the same thing. Every guest's tax and every extra is charged, and every room that's slept in has a price. | Which nights a room is charged for, what each guest's share comes to, and which bill a charge starts on. |
+| Every charge is on exactly one bill | Each charge is on one bill and no other, and the bills' charges add up to the party's. No two charges are for the same thing. Every guest's tax and every extra has a charge, and every room that's slept in has a price. | Which rooms and nights are charged, each charge's amount, and which bill a charge starts on. |
 | Each taxed night is in exactly one month | Each night of each guest is in its own month and no other. The months add up to the tax on all guests' nights. | A month's subtotals, by reason and by guest. |
 
 All that's drawn, printed, typed, dragged or saved is only tested. The page tests compare what's

@@ -29,3 +29,7 @@ svg { width: 2.6rem; height: 3.7rem; fill: none; stroke: var(--brick); stroke-wi
   .paper :global(:is(th, td)) { padding-inline: 0.2rem; font-size: 0.75rem }
   .house strong, h2 { font-size: 1.15rem }
 }
+
+@media print {
+  .paper :global(a) { color: inherit; text-decoration: none }
+}
