@@ -38,7 +38,7 @@ fn tax_for(period: Period, reason: Reason) -> Cents {
 
 fn assess(tariff: Tariff, guest: Guest, date: Date) -> Night {
   claim result.date == date and result.number == time.days_between(guest.stay.arrival, date) + 1
-  claim is_right(tariff, guest, result)
+  claim is_right(tariff, guest, result) and is_explained(tariff, guest, result)
 
   number = time.days_between(guest.stay.arrival, date) + 1
   age = guest.born.map(born => age_on(born, date))
@@ -56,6 +56,7 @@ pub fn nights_of(tariff: Tariff, guest: Guest) -> List<Night> {
   }
 
   claim every night in result { is_right(tariff, guest, night) }
+  claim every night in result { is_explained(tariff, guest, night) }
 
   guest.stay.nights().map(date => assess(tariff, guest, date))
 }
@@ -72,6 +73,25 @@ spec fn is_right(tariff: Tariff, guest: Guest, night: Night) -> Bool {
   match period.reduction_at(age_on(born, night.date)) {
     some(reduction) => night.tax == reduced(period.rate, reduction.percent_off)
     none => night.tax == period.rate.units
+  }
+}
+
+// The age and the period that are shown are that night's. The reason is true of the guest, accounts
+// for the tax, and is the first one that fits.
+spec fn is_explained(tariff: Tariff, guest: Guest, night: Night) -> Bool {
+  if night.age != guest.born.map(born => age_on(born, night.date)) { return false }
+  if night.period != tariff.period_on(night.date) { return false }
+  period = night.period else return night.reason == :no_rate and night.tax == 0
+
+  is_liable = guest.exemption is none and night.number <= period.night_limit
+  reduction = if night.age is some(age) { period.reduction_at(age) } else { none }
+  match night.reason {
+    :no_rate => false
+    :exempt(why) => guest.exemption == why and night.tax == 0
+    :past_limit => guest.exemption is none and night.number > period.night_limit and night.tax == 0
+    :by_age(shown) =>
+      is_liable and reduction == shown and night.tax == reduced(period.rate, shown.percent_off)
+    :full_rate => is_liable and reduction is none and night.tax == period.rate.units
   }
 }
 

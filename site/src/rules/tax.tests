@@ -42,3 +42,17 @@ test "an exempt guest pays nothing, and one of unknown age pays in full" {
   expect taxes(Guest { ..guest, exemption: "Coach driver" }) == [0, 0]
   expect taxes(Guest { ..guest, born: none }) == [400, 400]
 }
+
+test "a night gives its own age and period, and the first reason that fits" {
+  child = Guest { ..adult(1, "2027-01-28", "2027-02-03"), born: day("2017-02-01") }
+  nights = nights_of(two_seasons(), child)
+  expect nights[3..].map(night => (night.age, night.period, night.reason)) == [
+    (9, low_season(), :by_age(Reduction { youngest: 0, oldest: 9, percent_off: 100 })),
+    (10, high_season(), :by_age(Reduction { youngest: 10, oldest: 16, percent_off: 50 })),
+    (10, high_season(), :past_limit),
+  ]
+
+  resident = nights_of(tariff_of([high_season()]), Guest { ..child, exemption: "Resident" })
+  expect resident[3..].map(night => (night.age, night.reason))
+    == [(9, :no_rate), (10, :exempt("Resident")), (10, :exempt("Resident"))]
+}
