@@ -31,6 +31,7 @@ pub data Guest is Json {
 pub fn Stay.nights(self) -> List<Date> {
   claim result.size == time.days_between(@arrival, @departure)
   claim every i, night in result { time.days_between(@arrival, night) == i }
+  claim every night: Date { result.has(night) == (@arrival <= night < @departure) }
 
   var dates = @arrival.through(@departure)
   dates.pop()
@@ -51,25 +52,77 @@ pub fn Guest.room_on(self, night: Date) -> RoomId? {
   claim (result is none) == (night < @stay.arrival or @stay.departure <= night)
   claim if result is some(room) { @rooms().has(room) }
 
+  // It's their first room until a change has been made, and then that of the latest change.
+  claim if result is some(room) {
+    if every change in @changes { night < change.first_night } {
+      room == @first_room
+    } else {
+      any change in @changes { change.room == room and is_latest(@changes, change, night) }
+    }
+  }
+
   if not @stay.has_night(night) { return none }
   made = @changes.filter(change => change.first_night <= night)
   made.max_by(change => change.first_night)?.room else @first_room
 }
 
+spec fn is_latest(changes: [RoomChange], change: RoomChange, night: Date) -> Bool {
+  change.first_night <= night
+    and every other in changes { not (change.first_night < other.first_night <= night) }
+}
+
 pub fn Guest.nights_in(self, room: RoomId) -> List<Date> {
+  claim every night: Date { result.has(night) == (@room_on(night) == room) }
+
   @stay.nights().filter(night => @room_on(night) == room)
 }
 
 // Puts the guest in a room from this night to the end of their stay.
 pub fn Guest.change_room(edit self, first_night: Date, room: RoomId) {
   claim identical(self, Guest { ..old self, first_room: @first_room, changes: @changes })
+  claim every night: Date {
+    if first_night <= night and @stay.has_night(night) {
+      @room_on(night) == room
+    } else {
+      @room_on(night) == (old self).room_on(night)
+    }
+  }
 
   @changes.retain(change => change.first_night < first_night)
+  spec kept = self
+  prove every night: Date {
+    if night < first_night { kept.room_on(night) == (old self).room_on(night) }
+  } by {
+    later_changes_dont_count(old @changes, first_night, night)
+  }
+
   if first_night <= @stay.arrival {
     @first_room = room
     @changes.clear()
   } else if @room_on(first_night) != room {
     @changes.push(RoomChange { first_night, room })
+    prove every night: Date {
+      if night < first_night { @room_on(night) == kept.room_on(night) }
+    }
+  }
+
+  prove every night: Date {
+    if @stay.arrival < first_night <= night < @stay.departure {
+      @room_on(night) == @room_on(first_night)
+    }
+  } by {
+    filter_all(@changes, it => it.first_night <= night)
+    filter_all(@changes, it => it.first_night <= first_night)
+  }
+}
+
+proof fn later_changes_dont_count(changes: [RoomChange], cutoff: Date, night: Date) {
+  require night < cutoff
+  claim changes.filter(it => it.first_night < cutoff).filter(it => it.first_night <= night)
+    == changes.filter(it => it.first_night <= night)
+
+  if changes.size > 0 {
+    later_changes_dont_count(changes[..changes.size - 1], cutoff, night)
   }
 }
 

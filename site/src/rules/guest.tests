@@ -22,3 +22,17 @@ test "a change of room lasts to the end of the stay, and replaces later ones" {
   guest.change_room(day("2027-02-01"), altana)
   expect days.map(it => guest.room_on(it)) == [none, altana, altana, altana, none]
 }
+
+test "a guest is in the room of their latest change, in whatever order those are listed" {
+  moves: List<RoomChange> = [
+    RoomChange { first_night: day("2027-02-02"), room: altana },
+    RoomChange { first_night: day("2027-02-04"), room: rialto },
+  ]
+  changes = if each(true, false) { moves } else { moves.reversed() }
+  var guest = Guest { ..adult(1, "2027-02-01", "2027-02-06"), changes }
+  nights = guest.stay.nights()
+
+  expect nights.map(it => guest.room_on(it)) == [rialto, altana, altana, rialto, rialto]
+  guest.change_room(day("2027-02-05"), altana)
+  expect nights.map(it => guest.room_on(it)) == [rialto, altana, altana, rialto, altana]
+}
