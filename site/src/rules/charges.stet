@@ -12,11 +12,20 @@ pub data Charge { key id: ChargeId, amount: Cents, guest: GuestId? }
 
 // Lists the nights on which anyone in the party sleeps in the room.
 pub fn nights_in(party: Party, room: RoomId) -> List<Date> {
+  claim every night: Date {
+    result.has(night) == party.guests.any(it => it.room_on(night) == room)
+  }
+
+  claim result.all_distinct(night => night)
+
   party.nights().filter(night => party.guests.any(guest => guest.room_on(night) == room))
 }
 
 pub fn guests_in(party: Party, room: RoomId) -> List<Guest> {
   claim result.all_distinct(guest => guest.id)
+  claim every guest in party.guests {
+    result.has(guest) == any night: Date { guest.room_on(night) == room }
+  }
 
   party.guests.filter(guest => not guest.nights_in(room).is_empty())
 }
@@ -24,8 +33,21 @@ pub fn guests_in(party: Party, room: RoomId) -> List<Guest> {
 // A night's price is divided evenly among those who sleep in the room that night. The cents that
 // are left over go to whoever is listed first.
 pub fn share_of_night(party: Party, letting: Letting, guest: Guest, night: Date) -> Cents {
+  // Nobody pays for a night that they spent elsewhere, or more than a cent over an even share.
+  spec people = party.guests.count(it => it.room_on(night) == letting.room)
+  claim if party.guests.has(guest) {
+    if guest.room_on(night) == letting.room {
+      people > 0 and 0 <= result - letting.price.units / people <= 1
+    } else {
+      result == 0
+    }
+  }
+
   sleepers = party.guests.filter(it => it.room_on(night) == letting.room)
   place = sleepers.find_where(it => it.id == guest.id) else return 0
+  prove party.guests.has(sleepers[place]) and sleepers[place].room_on(night) == letting.room
+  prove if party.guests.has(guest) { sleepers[place] == guest }
+  prove sleepers.size == people
   even_share(letting.price.units, sleepers.size, place)
 }
 
@@ -36,6 +58,10 @@ pub fn even_share(whole: Size, people: Size, place: Int) -> Cents {
 }
 
 pub fn share_charge(party: Party, letting: Letting, guest: Guest) -> Charge {
+  claim result.id == :share(letting.room, guest.id) and result.guest == guest.id
+  claim result.amount
+    == nights_in(party, letting.room).sum(night => share_of_night(party, letting, guest, night))
+
   amount = nights_in(party, letting.room).sum(night => share_of_night(party, letting, guest, night))
   Charge { id: :share(letting.room, guest.id), amount, guest: guest.id }
 }
@@ -43,6 +69,16 @@ pub fn share_charge(party: Party, letting: Letting, guest: Guest) -> Charge {
 pub fn room_charges(party: Party, letting: Letting) -> List<Charge> {
   claim result.all_distinct(charge => charge.id)
   claim every charge in result { charge.id.for_room() == letting.room }
+
+  // Each of a split room's guests has a share. A whole room is charged to the first who's listed.
+  spec sleepers = party.guests.filter(guest => not guest.nights_in(letting.room).is_empty())
+  claim if letting.is_split {
+    result == sleepers.map(guest => share_charge(party, letting, guest))
+  } else {
+    every charge in result {
+      charge.id == :room(letting.room) and charge.guest == sleepers.first()?.id
+    }
+  }
 
   guests = guests_in(party, letting.room)
   if letting.is_split {

@@ -1,5 +1,9 @@
 // Proves that a party is charged for all that it has had, and only once.
-import ./charges { charges_of, even_share, extra_charge, room_charges, share_of_night, tax_charge }
+import time { Date }
+import ./charges {
+  charges_of, even_share, extra_charge, guests_in, nights_in, room_charges, share_charge,
+  share_of_night, tax_charge,
+}
 import ./party { Letting, Party }
 import ./tariff { Tariff }
 
@@ -14,6 +18,83 @@ pub proof fn nothing_is_left_out(tariff: Tariff, party: Party) {
   claim every letting in party.lettings {
     every charge in room_charges(party, letting) { all.has(charge) }
   }
+}
+
+// Whole or split, a room costs its price once for each night on which anyone sleeps in it.
+pub proof fn each_night_is_charged_once(party: Party, letting: Letting) {
+  claim room_charges(party, letting).sum(charge => charge.amount)
+    == letting.price.units * nights_in(party, letting.room).size
+
+  spec guests = guests_in(party, letting.room)
+  spec nights = nights_in(party, letting.room)
+  prove if nights.first() is some(night) { nights.has(night) and not guests.is_empty() }
+
+  // Take a table of the shares, with a row for each guest and a column for each night.
+  if letting.is_split {
+    prove room_charges(party, letting) == guests.map(guest => share_charge(party, letting, guest))
+    prove every night in nights {
+      guests.sum(guest => share_of_night(party, letting, guest, night)) == letting.price.units
+    } by {
+      each_night_is_shared_in_full(party, letting, night)
+      only_its_guests_have_shares(party, letting, night)
+    }
+
+    sum_by_rows_or_columns(
+      guests,
+      nights,
+      (guest, night) => share_of_night(party, letting, guest, night),
+      guest => share_charge(party, letting, guest).amount,
+      _ => letting.price.units,
+    )
+    sum_bounds(nights, _ => letting.price.units, letting.price.units, letting.price.units)
+  }
+}
+
+proof fn only_its_guests_have_shares(party: Party, letting: Letting, night: Date) {
+  claim guests_in(party, letting.room).sum(guest => share_of_night(party, letting, guest, night))
+    == party.guests.sum(guest => share_of_night(party, letting, guest, night))
+
+  prove every guest in party.guests {
+    if guest.nights_in(letting.room).is_empty() {
+      share_of_night(party, letting, guest, night) == 0
+    }
+  } by {
+    prove not guest.nights_in(letting.room).has(night)
+  }
+
+  filter_sum(
+    party.guests,
+    guest => not guest.nights_in(letting.room).is_empty(),
+    guest => share_of_night(party, letting, guest, night),
+  )
+}
+
+// The shares of a night add up to the room's price.
+pub proof fn each_night_is_shared_in_full(party: Party, letting: Letting, night: Date) {
+  require party.guests.any(it => it.room_on(night) == letting.room)
+  claim party.guests.sum(guest => share_of_night(party, letting, guest, night))
+    == letting.price.units
+
+  spec sleepers = party.guests.filter(it => it.room_on(night) == letting.room)
+  prove sleepers.all_distinct(it => it.id)
+  prove every place, guest in sleepers {
+    share_of_night(party, letting, guest, night)
+      == even_share(letting.price.units, sleepers.size, place)
+  }
+
+  prove every guest in party.guests {
+    guest.room_on(night) == letting.room or share_of_night(party, letting, guest, night) == 0
+  }
+
+  filter_sum(
+    party.guests,
+    it => it.room_on(night) == letting.room,
+    guest => share_of_night(party, letting, guest, night),
+  )
+  prove sleepers.map(guest => share_of_night(party, letting, guest, night))
+    == range_list(0, sleepers.size)
+      .map(place => even_share(letting.price.units, sleepers.size, place))
+  shares_add_up(letting.price.units, sleepers.size)
 }
 
 // The even shares of a price add up to it exactly.

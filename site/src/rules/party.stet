@@ -91,7 +91,20 @@ pub fn Party.departure(self) -> Date? { @guests.map(it => it.stay.departure).max
 
 // Lists the nights on which any of the party is staying, in order.
 pub fn Party.nights(self) -> List<Date> {
-  Set.of(@guests.flat_map(it => it.stay.nights())).keys().sorted()
+  claim every night: Date {
+    result.has(night) == @guests.any(it => it.stay.has_night(night))
+  }
+
+  claim result.all_distinct(night => night)
+
+  dates = @guests.flat_map(it => it.stay.nights())
+  prove every guest in @guests {
+    every night: Date {
+      if guest.stay.has_night(night) { guest.stay.nights().has(night) and dates.has(night) }
+    }
+  }
+
+  Set.of(dates).keys().sorted()
 }
 
 pub fn Party.rename(edit self, name: Name) { @name = name }
