@@ -9,14 +9,30 @@ import ./tariff { Tariff }
 // A bill, with the charges that are on it now.
 pub data Statement { bill: Bill, charges: List<Charge> }
 
-pub fn Statement.total(self) -> Cents { @charges.sum(charge => charge.amount) }
+pub fn Statement.total(self) -> Cents {
+  // What's left after the tax is printed as "Rooms and extras".
+  claim result - @charges.sum(tax_part)
+    == @charges.filter(it => it.id is not :tax(_)).sum(it => it.amount)
+
+  @charges.sum(charge => charge.amount)
+}
 
 pub fn Statement.tax(self) -> Cents {
+  claim result == @charges.sum(tax_part)
+
   @charges.filter(charge => charge.id is :tax(_)).sum(charge => charge.amount)
 }
 
+pub spec fn tax_part(charge: Charge) -> Int {
+  if charge.id is :tax(_) { charge.amount } else { 0 }
+}
+
 // This is negative if the payer is owed a refund.
-pub fn Statement.balance(self) -> Cents { @total() - @bill.paid.units }
+pub fn Statement.balance(self) -> Cents {
+  claim @bill.paid.units + result == @charges.sum(charge => charge.amount)
+
+  @total() - @bill.paid.units
+}
 
 // A charge goes where it was put by hand, or else on its guest's bill, or else on the first one.
 // A bill that has been removed is passed over.

@@ -1,9 +1,10 @@
 // Proves that every charge appears on exactly one bill.
-import ./bills { bill_for, statement_for, statements_of }
-import ./charges { Charge, charges_of }
+import ./bills { bill_for, statement_for, statements_of, tax_part }
+import ./charges { Charge, charges_of, owed_by }
 import ./ids { BillId, are_distinct }
 import ./party { Bill, Party }
 import ./tariff { Tariff }
+import ./tax { tax_of }
 
 pub proof fn every_charge_is_on_exactly_one_bill(tariff: Tariff, party: Party, charge: Charge) {
   spec all = charges_of(tariff, party)
@@ -18,46 +19,61 @@ pub proof fn every_charge_is_on_exactly_one_bill(tariff: Tariff, party: Party, c
   one_bill_has_id(party.bills, home, 1)
 }
 
-// However the charges are moved, the payers together owe neither a cent more nor a cent less.
+// However the charges are moved, the payers together owe neither a cent more nor a cent less. Here
+// and below, `returns` only supposes that a bill's figure doesn't overflow.
 pub proof fn bills_add_up(tariff: Tariff, party: Party) {
   spec all = charges_of(tariff, party)
-  claim statements_of(tariff, party).sum(it => sum_of(it.charges)) == sum_of(all)
+  spec statements = statements_of(tariff, party)
+  claim statements.sum(it => it.charges.sum(charge => charge.amount)) == all.sum(it => it.amount)
+  claim if every it in statements { it.total() returns _ } {
+    statements.sum(it => it.total()) == owed_by(tariff, party)
+  }
 
-  // Take a table with a row for each bill and a column for each charge. A column has its amount in
+  sum_by_bills(party, all, it => it.amount)
+}
+
+// The bills' "Visitor tax" lines add up to the tax on the party's nights.
+pub proof fn tax_lines_add_up(tariff: Tariff, party: Party) {
+  spec statements = statements_of(tariff, party)
+  claim if every it in statements { it.tax() returns _ } {
+    statements.sum(it => it.tax()) == tax_of(tariff, party.guests)
+  }
+
+  spec all = charges_of(tariff, party)
+  sum_by_bills(party, all, tax_part)
+  filter_sum(all, it => it.id is :tax(_), it => it.amount)
+  prove all.sum(tax_part) == tax_of(tariff, party.guests)
+  prove statements.sum(it => it.charges.sum(tax_part)) == all.sum(tax_part)
+}
+
+proof fn sum_by_bills(party: Party, all: [Charge], worth: fn(Charge) -> Int) {
+  claim party.bills.sum(bill => statement_for(party, all, bill).charges.sum(worth))
+    == all.sum(worth)
+
+  // Take a table with a row for each bill and a column for each charge. A column has its worth in
   // just one row, and the rows and the columns have the same total.
   prove every charge in all {
-    charge.amount == party.bills.sum(bill => amount_on(party, bill, charge))
+    worth(charge)
+      == party.bills.sum(bill => if bill_for(party, charge) == bill.id { worth(charge) } else { 0 })
   } by {
-    one_bill_has_id(party.bills, bill_for(party, charge), charge.amount)
+    one_bill_has_id(party.bills, bill_for(party, charge), worth(charge))
   }
 
   prove every bill in party.bills {
-    sum_of(statement_for(party, all, bill).charges)
-      == all.sum(charge => amount_on(party, bill, charge))
+    statement_for(party, all, bill).charges.sum(worth)
+      == all.sum(charge => if bill_for(party, charge) == bill.id { worth(charge) } else { 0 })
   } by {
-    total_is_its_charges(party, all, bill)
+    spec own = all.filter(it => bill_for(party, it) == bill.id)
+    permutation_sum(statement_for(party, all, bill).charges, own, worth)
   }
 
   sum_by_rows_or_columns(
     party.bills,
     all,
-    (bill, charge) => amount_on(party, bill, charge),
-    bill => sum_of(statement_for(party, all, bill).charges),
-    charge => charge.amount,
+    (bill, charge) => if bill_for(party, charge) == bill.id { worth(charge) } else { 0 },
+    bill => statement_for(party, all, bill).charges.sum(worth),
+    worth,
   )
-}
-
-spec fn sum_of(charges: [Charge]) -> Int { charges.sum(it => it.amount) }
-
-spec fn amount_on(party: Party, bill: Bill, charge: Charge) -> Int {
-  if bill_for(party, charge) == bill.id { charge.amount } else { 0 }
-}
-
-proof fn total_is_its_charges(party: Party, all: [Charge], bill: Bill) {
-  claim sum_of(statement_for(party, all, bill).charges) == all.sum(it => amount_on(party, bill, it))
-
-  spec own = all.filter(it => bill_for(party, it) == bill.id)
-  permutation_sum(statement_for(party, all, bill).charges, own, it => it.amount)
 }
 
 proof fn one_bill_has_id(bills: [Bill], id: BillId, amount: Int) {

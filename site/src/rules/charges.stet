@@ -1,11 +1,12 @@
 // Works out all that a party owes, before any of it is put on a bill.
 import time { Date }
+import ./charges_proofs { each_night_is_charged_once }
 import ./guest { Guest }
 import ./ids { ChargeId, GuestId, RoomId }
 import ./money { Cents }
 import ./party { Extra, Letting, Party }
 import ./tariff { Tariff }
-import ./tax
+import ./tax { tax_of }
 
 // Unless it's moved, a charge goes on the bill of its `guest`.
 pub data Charge { key id: ChargeId, amount: Cents, guest: GuestId? }
@@ -97,12 +98,16 @@ fn all_room_charges(party: Party) -> List<Charge> {
     every charge in room_charges(party, letting) { result.has(charge) }
   }
 
+  claim result.sum(charge => charge.amount)
+    == party.lettings.sum(letting => cost_of(party, letting))
+
   var all = List<Charge>()
   for at, letting in party.lettings {
     invariant every charge in all {
       party.lettings[..at].any(it => charge.id.for_room() == it.room)
     }
 
+    proof each_night_is_charged_once(party, letting)
     all.append(room_charges(party, letting))
   }
 
@@ -110,15 +115,45 @@ fn all_room_charges(party: Party) -> List<Charge> {
 }
 
 pub fn extra_charge(extra: Extra) -> Charge {
+  claim result.id == :extra(extra.id) and result.guest == extra.guest
+  claim result.amount == extra.quantity * extra.price.units
+
   Charge { id: :extra(extra.id), amount: extra.price.units * extra.quantity, guest: extra.guest }
 }
 
 // A guest who owes no tax still gets a charge, so that a bill says why.
 pub fn tax_charge(tariff: Tariff, guest: Guest) -> Charge {
+  claim result.id == :tax(guest.id) and result.guest == guest.id
+  claim result.amount == tax.nights_of(tariff, guest).sum(night => night.tax)
+
   Charge { id: :tax(guest.id), amount: tax.total_of(tariff, guest), guest: guest.id }
 }
 
 pub fn charges_of(tariff: Tariff, party: Party) -> List<Charge> {
+  claim result.all_distinct(charge => charge.id)
+  claim result.filter(it => it.id is :tax(_)).sum(it => it.amount) == tax_of(tariff, party.guests)
+  claim result.sum(it => it.amount) == owed_by(tariff, party)
+
+  rooms = all_room_charges(party)
+  extras = party.extras.map(extra_charge)
   taxes = party.guests.map(guest => tax_charge(tariff, guest))
-  all_room_charges(party) + party.extras.map(extra_charge) + taxes
+  prove extras.all_distinct(charge => charge.id) and taxes.all_distinct(charge => charge.id)
+  prove (rooms + extras).all_distinct(charge => charge.id)
+  prove extras.sum(it => it.amount) == party.extras.sum(extra => extra.price.units * extra.quantity)
+  prove taxes.sum(it => it.amount) == tax_of(tariff, party.guests)
+  proof filter_none(rooms, it => it.id is :tax(_))
+  proof filter_none(extras, it => it.id is :tax(_))
+  proof filter_all(taxes, it => it.id is :tax(_))
+  rooms + extras + taxes
+}
+
+// A party owes for the nights that it had each room, for its extras and for its guests' tax.
+pub spec fn owed_by(tariff: Tariff, party: Party) -> Int {
+  party.lettings.sum(letting => cost_of(party, letting))
+    + party.extras.sum(extra => extra.price.units * extra.quantity)
+    + tax_of(tariff, party.guests)
+}
+
+spec fn cost_of(party: Party, letting: Letting) -> Int {
+  letting.price.units * nights_in(party, letting.room).size
 }

@@ -5,7 +5,7 @@ import ./guest { Guest }
 import ./party { Party }
 import ./summary { Entry, by_month, entries_of, entries_of_guest, entries_of_party, entry_for }
 import ./tariff { Tariff }
-import ./tax { Night, nights_of }
+import ./tax { Night, nights_of, tax_of }
 
 pub proof fn each_night_is_in_its_own_month_alone(
   book: Book,
@@ -41,10 +41,6 @@ pub proof fn months_add_up(book: Book) {
 }
 
 spec fn tax_in(entries: [Entry]) -> Int { entries.sum(it => it.night.tax) }
-
-spec fn tax_of(tariff: Tariff, guests: [Guest]) -> Int {
-  guests.sum(guest => nights_of(tariff, guest).sum(night => night.tax))
-}
 
 proof fn parties_add_up(tariff: Tariff, parties: [Party]) {
   require every party in parties { entries_of_party(tariff, party) returns _ }

@@ -62,7 +62,14 @@ pub fn nights_of(tariff: Tariff, guest: Guest) -> List<Night> {
 }
 
 pub fn total_of(tariff: Tariff, guest: Guest) -> Cents {
+  claim result == tax_of(tariff, [guest])
+
   nights_of(tariff, guest).sum(night => night.tax)
+}
+
+// What these guests' nights are taxed. Both the bills and the months are proved to add up to it.
+pub spec fn tax_of(tariff: Tariff, guests: [Guest]) -> Int {
+  guests.sum(guest => nights_of(tariff, guest).sum(night => night.tax))
 }
 
 // A night goes by the period that it's in, and by the guest's age on that same night.
