@@ -12,7 +12,7 @@ import ./tax { Night, Reason }
 pub data Entry { party: PartyId, guest: GuestId, name: Text, night: Night }
 
 // Nights that cost the same, and for the same reason.
-pub data Category { reason: Reason, nightly: Cents, nights: Int }
+pub data Category { reason: Reason, nightly: Cents, nights: Int, tax: Cents }
 
 // A guest's nights in one month.
 pub data Visit { first: Entry, last: Entry, nights: Int, taxed_nights: Int, tax: Cents }
@@ -43,20 +43,97 @@ pub fn taxed_nights(entries: [Entry]) -> Int { entries.count(entry => entry.nigh
 
 // The dearest come first.
 pub fn categories(entries: [Entry]) -> List<Category> {
-  groups = entries.group_by(entry => (entry.night.reason, entry.night.tax))
-  found =
-    groups.map((kind, group) => Category { reason: kind.0, nightly: kind.1, nights: group.size })
+  // The rows add up to the month's figures, and each counts all the nights of its own kind.
+  claim result.sum(row => row.tax) == entries.sum(it => it.night.tax)
+  claim result.sum(row => row.nights) == entries.size
+  claim every row in result { is_category_in(entries, row) }
+
+  by_kind = entries.group_by(entry => (entry.night.reason, entry.night.tax))
+  groups = by_kind.values()
+  var found = List<Category>()
+  for at, group in groups {
+    invariant found.sum(row => row.tax) == groups[..at].sum(done => done.sum(it => it.night.tax))
+    invariant found.sum(row => row.nights) == groups[..at].sum(done => done.sum(_ => 1))
+    invariant every row in found { is_category_in(entries, row) }
+
+    found.push(category_of(group))
+  }
+
+  proof sum_by_groups(entries, it => (it.night.reason, it.night.tax), by_kind, it => it.night.tax)
+  proof sum_by_groups(entries, it => (it.night.reason, it.night.tax), by_kind, _ => 1)
+  proof sum_bounds(entries, _ => 1, 1, 1)
+
   found.sorted_by(it => (-it.nightly, -it.nights))
 }
 
+fn category_of(group: [Entry]) -> Category {
+  proved require group.size > 0 and every it in group { it.night.tax == group[0].night.tax }
+  claim result.tax == group.sum(it => it.night.tax) and result.nights == group.sum(_ => 1)
+
+  night = group[0].night
+  proof sum_bounds(group, it => it.night.tax, night.tax, night.tax)
+  Category {
+    reason: night.reason,
+    nightly: night.tax,
+    nights: group.size,
+    tax: group.size * night.tax,
+  }
+}
+
+spec fn is_category_in(entries: [Entry], row: Category) -> Bool {
+  own = entries.filter(it => (it.night.reason, it.night.tax) == (row.reason, row.nightly))
+  row.nights == own.size and row.tax == row.nights * row.nightly
+}
+
 pub fn visits(entries: [Entry]) -> List<Visit> {
-  found = entries.group_by(entry => (entry.party, entry.guest)).map((_, own) => Visit {
+  // The rows add up to the month's figures, and each has all the nights of its own guest.
+  claim result.sum(row => row.tax) == entries.sum(it => it.night.tax)
+  claim result.sum(row => row.nights) == entries.size
+  claim result.sum(row => row.taxed_nights) == entries.count(it => it.night.tax > 0)
+  claim every row in result { is_visit_in(entries, row) }
+
+  by_guest = entries.group_by(entry => (entry.party, entry.guest))
+  groups = by_guest.values()
+  var found = List<Visit>()
+  for at, own in groups {
+    invariant found.sum(row => row.tax) == groups[..at].sum(done => done.sum(it => it.night.tax))
+    invariant found.sum(row => row.nights) == groups[..at].sum(done => done.sum(_ => 1))
+    invariant found.sum(row => row.taxed_nights) == groups[..at].sum(done => done.sum(one_if_taxed))
+    invariant every row in found { is_visit_in(entries, row) }
+
+    found.push(visit_of(own))
+  }
+
+  proof sum_by_groups(entries, it => (it.party, it.guest), by_guest, it => it.night.tax)
+  proof sum_by_groups(entries, it => (it.party, it.guest), by_guest, _ => 1)
+  proof sum_by_groups(entries, it => (it.party, it.guest), by_guest, one_if_taxed)
+  proof sum_bounds(entries, _ => 1, 1, 1)
+
+  found.sorted_by(visit => visit.first.night.date)
+}
+
+fn visit_of(own: [Entry]) -> Visit {
+  claim result.tax == own.sum(it => it.night.tax) and result.nights == own.sum(_ => 1)
+  claim result.taxed_nights == own.sum(one_if_taxed)
+
+  Visit {
     first: own[0],
     last: own[own.size - 1],
     nights: own.size,
     taxed_nights: taxed_nights(own),
     tax: total(own),
-  })
+  }
+}
 
-  found.sorted_by(visit => visit.first.night.date)
+spec fn one_if_taxed(entry: Entry) -> Int {
+  if entry.night.tax > 0 { 1 } else { 0 }
+}
+
+spec fn is_visit_in(entries: [Entry], row: Visit) -> Bool {
+  own = entries.filter(it => (it.party, it.guest) == (row.first.party, row.first.guest))
+  own.first() == row.first
+    and own.last() == row.last
+    and row.nights == own.size
+    and row.taxed_nights == own.count(it => it.night.tax > 0)
+    and row.tax == own.sum(it => it.night.tax)
 }

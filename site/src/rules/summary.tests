@@ -25,7 +25,8 @@ test "the same month of another year is another summary" {
 test "a month's nights are counted by reason and by guest" {
   months = by_month(over_the_month_end())
   kinds = categories(months.get(february) else [])
-  expect kinds.map(it => (it.nightly, it.nights)) == [(400, 2), (200, 1), (0, 1)]
+  expect kinds.map(it => (it.nightly, it.nights, it.tax))
+    == [(400, 2, 800), (200, 1, 200), (0, 1, 0)]
   expect kinds[2].reason == :past_limit
 
   guests = visits(months.get(january) else [])

@@ -50,7 +50,7 @@ view ByReason(entries: [Entry]) {
             <td>{wording.reason(category.reason)}</td>
             <td class="number">"{category.nights}"</td>
             <td class="number">{euros(category.nightly)}</td>
-            <td class="number">{euros(category.nightly * category.nights)}</td>
+            <td class="number">{euros(category.tax)}</td>
           </tr>
         }
       </tbody>
