@@ -11,6 +11,9 @@ import ./wording { euros }
 pub data Line { key id: ChargeId, title: Text, detail: Text, amount: Cents }
 
 pub fn lines_for(book: Book, party: Party, billed: [Charge]) -> List<Line> {
+  claim result.size == billed.size
+  claim every i, line in result { line.id == billed[i].id and line.amount == billed[i].amount }
+
   billed.map(charge => {
     (title, detail) = describe(book, party, charge.id) else panic("that isn't this party's charge")
     Line { id: charge.id, title, detail, amount: charge.amount }

@@ -42,6 +42,16 @@ pub fn bill_for(party: Party, charge: Charge) -> BillId {
     if party.moved.get(charge.id) == bill.id { result == bill.id }
   }
 
+  spec is_moved = party.bills.any(bill => party.moved.get(charge.id) == bill.id)
+  spec owners = party.guests.filter(
+    guest => charge.guest == guest.id and party.bills.any(bill => bill.id == guest.bill)
+  )
+  claim if not is_moved {
+    every guest in owners { result == guest.bill }
+  }
+
+  claim if not is_moved and owners.is_empty() { result == party.bills[0].id }
+
   if party.moved.get(charge.id) is some(id) and party.bill(id) is not none { return id }
   if charge.guest is some(id) and party.guest(id) is some(guest) {
     if party.bill(guest.bill) is not none { return guest.bill }
@@ -52,11 +62,20 @@ pub fn bill_for(party: Party, charge: Charge) -> BillId {
 
 // Charges that the owner has never put in order come last.
 pub fn statement_for(party: Party, charges: [Charge], bill: Bill) -> Statement {
+  claim result.bill == bill
+  claim is_permutation(result.charges, charges.filter(charge => bill_for(party, charge) == bill.id))
+
   own = charges.filter(charge => bill_for(party, charge) == bill.id)
   Statement { bill, charges: own.sorted_by(it => party.order.find(it.id) else party.order.size) }
 }
 
 pub fn statements_of(tariff: Tariff, party: Party) -> List<Statement> {
+  // Each payer has a statement, and nothing is on it that belongs on another's.
+  claim result.map(statement => statement.bill) == party.bills
+  claim every statement in result {
+    every charge in statement.charges { bill_for(party, charge) == statement.bill.id }
+  }
+
   all = charges_of(tariff, party)
   party.bills.map(bill => statement_for(party, all, bill))
 }

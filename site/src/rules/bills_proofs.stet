@@ -11,6 +11,13 @@ pub proof fn every_charge_is_on_exactly_one_bill(tariff: Tariff, party: Party, c
   spec holders = statements_of(tariff, party).count(it => it.charges.has(charge))
   claim holders == (if all.has(charge) { 1 } else { 0 })
 
+  one_bill_holds(party, all, charge)
+}
+
+proof fn one_bill_holds(party: Party, all: [Charge], charge: Charge) {
+  spec statements = party.bills.map(bill => statement_for(party, all, bill))
+  claim statements.count(it => it.charges.has(charge)) == (if all.has(charge) { 1 } else { 0 })
+
   spec home = bill_for(party, charge)
   prove every bill in party.bills {
     statement_for(party, all, bill).charges.has(charge) == (all.has(charge) and bill.id == home)

@@ -155,4 +155,11 @@ pub fn Party.remove_bill(edit self, id: BillId) {
   @bills.remove(at)
 }
 
-pub fn Party.move_charge(edit self, charge: ChargeId, bill: BillId) { @moved[charge] = bill }
+pub fn Party.move_charge(edit self, charge: ChargeId, bill: BillId) {
+  claim identical(self, Party { ..old self, moved: @moved }) and @moved.get(charge) == bill
+  claim every other: ChargeId {
+    other == charge or @moved.get(other) == (old @moved).get(other)
+  }
+
+  @moved[charge] = bill
+}
