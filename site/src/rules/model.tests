@@ -1,12 +1,11 @@
-// Compares the bills and the monthly summaries with a plain model that walks through the calendar,
-// after any series of changes to a party.
+// Compares each bill and each month with a plain model, after every one of a series of changes to a
+// party. The model keeps its own record of those changes, and calls none of the rules.
 import time { Date }
 import ./bills
-import ./calendar { shift }
-import ./charges
 import ./fixtures { adult, book_of, day, party_of, price_list, two_seasons }
 import ./guest { Guest, Stay }
-import ./ids { BillId, ExtraId, GuestId, RoomId }
+import ./ids { BillId, ChargeId, ExtraId, GuestId, RoomId }
+import ./money { Euros }
 import ./party { Bill, Extra, Letting, Party }
 import ./summary
 
@@ -17,87 +16,212 @@ type Days = Int where 1 <= it <= 9
 type Step =
   | book(guest: Id, arrives: Days, nights: Days, turns_ten: Bool, birthday: Days, bill: Id)
   | change_room(guest: Id, night: Days, room: RoomNumber)
+  | exempt(Id)
   | remove_guest(Id)
   | split(RoomNumber, Bool)
-  | sell(extra: Id, guest: Id)
+  | reprice(RoomNumber, u16)
+  | sell(extra: Id, guest: Id?)
+  | remove_extra(Id)
   | add_bill(Id)
   | remove_bill(Id)
   | move(charge: Days, bill: Id)
 
-// Stays lie around February 1, where both the month and the season change.
-fn date(days: Int) -> Date { shift(day("2027-01-25"), days) }
+// Stays lie around February 1, which is day 7. Both the month and the season change there.
+fn date(days: Int) -> Date { day("2027-01-25").plus_days(days) else panic("it's in 2027") }
 
-fn apply(edit it: Party, step: Step) {
+// `beds` has the room for each day on which they sleep here.
+data Lodger {
+  arrives: Int,
+  beds: Map<Int, Int>,
+  turns: Int,
+  birthday: Int,
+  bill: Int,
+  is_exempt: Bool = false,
+}
+
+data Terms { cents: Int, is_split: Bool = false }
+data Item { id: ChargeId, cents: Int, guest: Int? }
+
+data Model {
+  guests: Map<Int, Lodger> = Map(),
+  rooms: Map<Int, Terms> = Map(),
+  buyers: Map<Int, Int?> = Map(),
+  bills: List<Int> = [1, 2],
+  moved: Map<ChargeId, Int> = Map(),
+}
+
+fn Lodger.tax_on(self, night: Int) -> Int {
+  if not @beds.has(night) or @is_exempt or night >= @arrives + 5 { return 0 }
+  age = if night < @birthday { @turns - 1 } else { @turns }
+  rate = if night < 7 { 280 } else { 400 }
+  if age < 10 { 0 } else if age < 17 { rate / 2 } else { rate }
+}
+
+fn Lodger.tax_between(self, first: Int, end: Int) -> Int {
+  List.filled_by(end - first, at => @tax_on(first + at)).sum()
+}
+
+fn Model.room_items(self, room: Int, terms: Terms) -> List<Item> {
+  var shares = Map<Int, Int>()
+  for night in 0..20 {
+    sleepers = @guests.keys().filter(id => @guests[id].beds.get(night) == room)
+    var left = terms.cents
+    for at, id in sleepers {
+      share = left.ceil_div(sleepers.size - at)
+      shares.get_or_insert(id, 0) += share
+      left -= share
+    }
+  }
+
+  ids = @guests.keys().filter(id => shares.has(id))
+  if terms.is_split {
+    return ids.map(id => Item {
+      id: :share(RoomId(room), GuestId(id)),
+      cents: shares[id],
+      guest: id,
+    })
+  }
+
+  first = ids.first() else return []
+  [Item { id: :room(RoomId(room)), cents: shares.values().sum(), guest: first }]
+}
+
+fn Model.items(self) -> List<Item> {
+  @rooms.map((room, terms) => @room_items(room, terms)).flatten()
+    + @buyers.map((id, buyer) => Item { id: :extra(ExtraId(id)), cents: 750, guest: buyer })
+    + @guests.map((id, it) => Item {
+      id: :tax(GuestId(id)),
+      cents: it.tax_between(0, 20),
+      guest: id,
+    })
+}
+
+fn Model.payer(self, item: Item) -> Int {
+  if @moved.get(item.id) is some(bill) and @bills.has(bill) { return bill }
+  if item.guest is some(id) and @guests.get(id) is some(it) and @bills.has(it.bill) {
+    return it.bill
+  }
+
+  @bills[0]
+}
+
+fn Model.take_room(edit self, room: Int) {
+  if not @rooms.has(room) {
+    @rooms[room] = Terms { cents: if room == 1 { 10_000 } else { 8000 } }
+  }
+}
+
+// Takes the step in both the party and the model.
+fn apply(edit it: Party, edit model: Model, step: Step) {
   match step {
     :book(id, arrives, nights, turns_ten, birthday, bill) => {
-      born = date(birthday).plus_months(if turns_ten { -120 } else { -204 })
+      turns = if turns_ten { 10 } else { 17 }
+      born = date(birthday).plus_months(-12 * turns)
       stay = Stay { arrival: date(arrives), departure: date(arrives + nights) }
       it.put_guest(
         Guest { ..adult(id, "2027-01-01", "2027-01-02"), born, stay, bill: BillId(bill) },
         price_list(),
       )
+
+      var beds = Map<Int, Int>()
+      for night in arrives..arrives + nights { beds[night] = 1 }
+      model.guests[id] = Lodger { arrives, beds, turns, birthday, bill }
+      model.take_room(1)
     }
-    :change_room(id, night, room) => {
+    :change_room(id, first_night, room) => {
       var mover = it.guest(GuestId(id)) else return
-      mover.change_room(date(night), RoomId(room))
+      mover.change_room(date(first_night), RoomId(room))
       it.put_guest(mover, price_list())
+
+      edit beds = model.guests[id].beds
+      for night in first_night..20 {
+        if beds.has(night) { beds[night] = room }
+      }
+
+      model.take_room(room)
     }
-    :remove_guest(id) => it.remove_guest(GuestId(id))
+    :exempt(id) => {
+      member = it.guest(GuestId(id)) else return
+      it.put_guest(Guest { ..member, exemption: "Resident" }, price_list())
+      model.guests[id].is_exempt = true
+    }
+    :remove_guest(id) => {
+      it.remove_guest(GuestId(id))
+      model.guests.retain((other, _) => other != id)
+    }
     :split(room, is_split) => if it.letting(RoomId(room)) is some(letting) {
       it.change_letting(Letting { ..letting, is_split })
+      model.rooms[room].is_split = is_split
     }
-    :sell(id, buyer) => it.put_extra(Extra {
-      id: ExtraId(id),
-      name: "Tea",
-      quantity: 3,
-      price: 2.50,
-      guest: GuestId(buyer),
-    })
-    :add_bill(id) => it.put_bill(Bill { id: BillId(id), payer: "Payer" })
-    :remove_bill(id) => if it.bills.size > 1 { it.remove_bill(BillId(id)) }
-    :move(at, bill) => if charges.charges_of(two_seasons(), it).get(at - 1) is some(charge) {
-      it.move_charge(charge.id, BillId(bill))
+    :reprice(room, cents) => if it.letting(RoomId(room)) is some(letting) {
+      it.change_letting(Letting { ..letting, price: Euros.units(cents) })
+      model.rooms[room].cents = cents
+    }
+    :sell(id, buyer) => {
+      it.put_extra(Extra {
+        id: ExtraId(id),
+        name: "Tea",
+        quantity: 3,
+        price: 2.50,
+        guest: buyer.map(number => GuestId(number)),
+      })
+
+      model.buyers[id] = buyer
+    }
+    :remove_extra(id) => {
+      it.remove_extra(ExtraId(id))
+      model.buyers.retain((other, _) => other != id)
+    }
+    :add_bill(id) => {
+      it.put_bill(Bill { id: BillId(id), payer: "Payer" })
+      if not model.bills.has(id) { model.bills.push(id) }
+    }
+    :remove_bill(id) => if model.bills.size > 1 {
+      it.remove_bill(BillId(id))
+      model.bills.retain(other => other != id)
+    }
+    :move(at, bill) => if model.items().get(at - 1) is some(item) {
+      it.move_charge(item.id, BillId(bill))
+      model.moved[item.id] = bill
     }
   }
 }
 
-// Returns the tax for January and for February.
-fn model_tax(guests: [Guest]) -> List<Int> {
-  var months: List<Int> = [0, 0]
-  for member in guests {
-    for count in 0..5 {
-      night = shift(member.stay.arrival, count)
-      if night >= member.stay.departure { break }
-      age = (member.born else panic("each has a date of birth")).months_until(night) / 12
-      rate = if night.month == 1 { 280 } else { 400 }
-      months[night.month - 1] += if age < 10 { 0 } else if age < 17 { rate / 2 } else { rate }
-    }
-  }
-
-  months
-}
-
-fn model_rooms(guests: [Guest]) -> Int {
-  var total = 0
-  for days in 0..20 {
-    for room in price_list() {
-      if guests.any(it => it.room_on(date(days)) == room.id) { total += room.price.units }
-    }
-  }
-
-  total
-}
-
-test "the bills and the summaries agree with the model" (steps: List<Step>) {
-  var changed = party_of([1, 2, 3].map(id => adult(id, "{date(id)}", "2027-02-03")))
-  for step in steps { apply(edit changed, step) }
-
-  taxes = model_tax(changed.guests)
+fn compare(changed: Party, model: Model) {
+  items = model.items()
   statements = bills.statements_of(two_seasons(), changed)
-  expect statements.sum(it => it.tax()) == taxes.sum()
-  expect statements.sum(it => it.total())
-    == model_rooms(changed.guests) + 750 * changed.extras.size + taxes.sum()
+  expect statements.map(it => Int(it.bill.id)) == model.bills
+  for statement in statements {
+    own = items.filter(item => model.payer(item) == Int(statement.bill.id))
+    expect statement.charges.map(it => (it.id, it.amount)) == own.map(it => (it.id, it.cents))
+    expect statement.total() == own.sum(it => it.cents)
+    expect statement.tax() == own.filter(it => it.id is :tax(_)).sum(it => it.cents)
+  }
 
   months = summary.by_month(book_of([changed]))
-  expect [0, 10].map(days => summary.total(months.get(date(days).year_month()) else [])) == taxes
+  for (first, end) in [(0, 7), (7, 20)] {
+    entries = months.get(date(first).year_month()) else []
+    due = model.guests.values().sum(it => it.tax_between(first, end))
+    expect summary.total(entries) == due and summary.categories(entries).sum(it => it.tax) == due
+
+    present = model.guests.keys()
+      .filter(id => model.guests[id].beds.any((night, _) => first <= night < end))
+    expect summary.visits(entries).map(it => (Int(it.first.guest), it.tax)).sorted()
+      == present.map(id => (id, model.guests[id].tax_between(first, end))).sorted()
+  }
+}
+
+// Three guests share a room to begin with, and the first two have different payers.
+const opening: List<Step> = [
+  :book(1, 1, 8, false, 1, 2),
+  :book(2, 2, 7, false, 1, 1),
+  :book(3, 3, 6, false, 1, 1),
+]
+
+test "the bills and the summaries agree with the model" (steps: List<Step>) {
+  var changed = party_of([]), model = Model {}
+  for step in opening + steps {
+    apply(edit changed, edit model, step)
+    compare(changed, model)
+  }
 }
