@@ -2,6 +2,7 @@
 import locale
 import time { Date, YearMonth }
 import ./rules/money { Cents }
+import ./rules/people { DoubleStay, Listing }
 import ./rules/tariff { Reduction }
 import ./rules/tax { Reason }
 
@@ -30,4 +31,12 @@ pub fn reason(it: Reason) -> Text {
     :past_limit => "Past the limit of taxable nights"
     :no_rate => "No rate in the tax table"
   }
+}
+
+pub fn double_stay(it: DoubleStay) -> Text {
+  "{it.first.guest.name} has two stays that meet: {stay(it.first)} and {stay(it.second)}."
+}
+
+fn stay(it: Listing) -> Text {
+  "{days(it.guest.stay.arrival, it.guest.stay.departure)} in “{it.party_name}”"
 }

@@ -2,11 +2,11 @@
 // always worked out from it.
 import json { Json }
 import time { Date, YearMonth }
-import unicode
 import ./guest { Guest, Name }
 import ./ids { PartyId, RoomId }
 import ./money { Price }
 import ./party { Bill, Party, Payment, Room }
+import ./people { find_double_stay, is_double_stay, stays_are_apart }
 import ./tariff { Tariff }
 
 pub data House is Json { name: Name, address: Text = "" }
@@ -46,21 +46,13 @@ pub fn Book.add_party(edit self, name: Name, first_bill: Bill) -> PartyId {
   id
 }
 
-// Adults are often entered with no date of birth, so a name is enough unless two such dates differ.
-fn is_same_person(a: Guest, b: Guest) -> Bool {
-  may_be_same = a.born is none or b.born is none or a.born == b.born
-  may_be_same and unicode.name_key(a.name) == unicode.name_key(b.name)
-}
-
 // Refuses a second stay that runs on from the same person's first. That's how a change of room
 // might be entered by mistake, and it would count their nights from 1 again.
 pub fn Book.put_guest(edit self, id: PartyId, guest: Guest) {
   for party in @parties {
     for other in party.guests {
       if party.id == id and other.id == guest.id { continue }
-      if other.stay.meets(guest.stay) and is_same_person(other, guest) {
-        fail AlreadyStaying { party: party.name, guest: other }
-      }
+      if is_double_stay(other, guest) { fail AlreadyStaying { party: party.name, guest: other } }
     }
   }
 
@@ -103,7 +95,8 @@ pub fn Book.remove_samples(edit self) {
   }
 }
 
-// Reads a saved book or a backup, and returns none if it's damaged.
+// Returns none if the text is damaged. A book with a double stay is still read, since the owner
+// could neither use nor mend a saved book that didn't open.
 pub fn read_book(text: Str) -> Book? {
   book = try json.try_decode<Book>(text)
   are_ids_distinct = Set.of(book.parties.map(it => it.id)).size == book.parties.size
@@ -111,4 +104,14 @@ pub fn read_book(text: Str) -> Book? {
     and Set.of(book.offers.map(it => it.id)).size == book.offers.size
   is_next_number_free = book.parties.all(it => Int(it.id) <= book.last_party_number)
   if are_ids_distinct and is_next_number_free { book } else { none }
+}
+
+// Returns none if the backup is damaged, and fails with a DoubleStay if it has one.
+pub fn read_backup(text: Str) -> Book? {
+  claim fails == (read_book(text) is some(book) and not stays_are_apart(book.parties))
+  claim if succeeds { result == read_book(text) }
+
+  backup = try read_book(text)
+  if find_double_stay(backup.parties) is some(found) { fail found }
+  backup
 }

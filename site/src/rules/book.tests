@@ -45,3 +45,24 @@ test "a book in which two parties have one number, or soon would, isn't read" {
   expect read_book(json.encode(book_of([party_of([]), party_of([])]))) is none
   expect read_book(json.encode(book_of([party_of([], id: 2)]))) is none
 }
+
+test "a backup is refused if one person's stays overlap or touch, in any party" {
+  first = anna(1, "2027-02-01", "2027-02-05")
+  again = Guest { ..anna(2, each("2027-02-03", "2027-02-05"), "2027-02-08"), name: "ANNA Weiß " }
+  book = if each(true, false) {
+    book_of([party_of([first, again])])
+  } else {
+    book_of([party_of([first]), party_of([Guest { ..again, id: first.id }], id: 2)])
+  }
+
+  expect read_backup(json.encode(book)) fails people.DoubleStay { .. }
+  expect read_book(json.encode(book)) == book
+}
+
+test "a backup with a guest who comes back, or a namesake, is restored" {
+  namesake = Guest { ..anna(1, "2027-02-01", "2027-02-05"), born: day("2015-01-01") }
+  var book = with_anna()
+  book.put_guest(PartyId(2), namesake)
+  book.put_guest(PartyId(2), anna(2, "2027-02-06", "2027-02-08"))
+  expect read_backup(json.encode(book)) == book
+}

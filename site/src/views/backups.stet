@@ -6,7 +6,8 @@ import uploads
 import widgets/dialog
 import widgets/toasts
 import ../desk
-import ../rules/book { Book, read_book }
+import ../rules/book { Book, read_backup }
+import ../wording
 
 fn download() {
   Files.download(File([json.encode(desk.book)], "guesthouse-{desk.today}.json"))
@@ -23,7 +24,12 @@ pub view Backups() {
     restart if running
 
     text = await Files.read_text(file)
-    @opened = read_book(text else "")
+    @opened = read_backup(text else "") catch found {
+      @opened = none
+      toasts.show("That backup wasn’t restored. In it, {wording.double_stay(found)}", kind: :error)
+      return
+    }
+
     if @opened is none {
       toasts.show("That file isn’t a backup from this page, so nothing was changed.", kind: :error)
     }

@@ -1,4 +1,4 @@
-import test_tabs { css, open_tab }
+import test_tabs { BrowserTab, css, open_tab }
 
 with test_tabs
 
@@ -33,4 +33,31 @@ test "the page says if the saved book can't be read" {
   tab.store(:unsent, "guesthouse", "damaged")
   tab.reload()
   expect tab.has_text(css(".alert.danger"), "Your saved book couldn’t be read")
+}
+
+const claires_stays = "Claire Moreau has two stays that meet: "
+  + "23 Feb – 26 Feb in “Dr Novak” and 22 Feb – 1 Mar in “Moreau reunion”."
+
+fn backup_with_claire_twice(tab: BrowserTab) -> Text {
+  tab.click("Download a backup")
+  tab.downloads()[0].text().replace("Maja Novak", "Claire Moreau")
+}
+
+test "a backup that would tax a guest for two stays at once is refused, with their name" {
+  tab = open_tab("/house")
+  tab.add_file("twice.json", "application/json", backup_with_claire_twice(tab).bytes)
+  tab.type("Restore a backup", "twice.json")
+  expect tab.is_visible("That backup wasn’t restored. In it, {claires_stays}")
+  expect not tab.is_visible("Replace") and tab.stored(:unsent, "guesthouse") is none
+}
+
+test "a book that was already saved with a double stay opens, and says so until it's mended" {
+  tab = open_tab("/house")
+  tab.store(:unsent, "guesthouse", backup_with_claire_twice(tab))
+  tab.visit("/parties/2")
+  tab.reload()
+  expect tab.has_text(css(".alert.danger"), claires_stays)
+  tab.click("Edit Claire Moreau")
+  tab.click("Remove guest")
+  expect tab.count(css(".alert.danger")) == 0
 }

@@ -5,6 +5,8 @@ import widgets/shortcuts { Command }
 import widgets/toasts
 import widgets/tooltips
 import ../desk
+import ../rules/people { find_double_stay }
+import ../wording
 
 type Step = back | forward
 
@@ -48,11 +50,24 @@ pub view Layout(children: view()) {
           "Your saved book couldn’t be read, so this is the sample. Restore a backup under House."
         </p>
       }
+      <DoubleStayAlert/>
       children()
     </main>
     <toasts.ToastList/>
     <tooltips.Tooltips/>
   </div>
+}
+
+// No change makes a double stay, but an earlier version of the page may have restored one.
+view DoubleStayAlert() {
+  live found = find_double_stay(desk.book.parties)
+
+  if @found is some(found) {
+    <p class="alert danger screen-only">
+      "{wording.double_stay(found)} Their tax may be too high until you remove one, and give its "
+      "nights to the other."
+    </p>
+  }
 }
 
 view UndoButtons() {

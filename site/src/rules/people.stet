@@ -1,0 +1,143 @@
+// Tells when one person has been entered with two stays that meet. Their nights would be counted
+// from 1 twice, so they could be taxed for more nights than the limit.
+import time
+import unicode
+import ./guest { Guest, Name }
+import ./ids { PartyId }
+import ./party { Party }
+import ./tariff { Tariff }
+import ./tax { Night, nights_of }
+
+// A guest, and the party that they're listed in.
+pub data Listing { party: PartyId, party_name: Name, guest: Guest }
+
+pub data DoubleStay { first: Listing, second: Listing }
+
+// Adults are often entered with no date of birth, so a name is enough unless two such dates differ.
+fn is_same_person(a: Guest, b: Guest) -> Bool {
+  claim if a.name == b.name and (a.born == b.born or a.born is none or b.born is none) { result }
+
+  may_be_same = a.born is none or b.born is none or a.born == b.born
+  may_be_same and unicode.name_key(a.name) == unicode.name_key(b.name)
+}
+
+pub fn is_double_stay(a: Guest, b: Guest) -> Bool { a.stay.meets(b.stay) and is_same_person(a, b) }
+
+pub spec fn stays_are_apart(parties: [Party]) -> Bool {
+  every one in parties {
+    every other in parties {
+      every a in one.guests {
+        every b in other.guests {
+          (one.id == other.id and a.id == b.id) or not is_double_stay(a, b)
+        }
+      }
+    }
+  }
+}
+
+pub fn find_double_stay(parties: [Party]) -> DoubleStay? {
+  claim (result is none) == stays_are_apart(parties)
+
+  find_by_name(listings_in(parties))
+}
+
+fn listings_in(parties: [Party]) -> List<Listing> {
+  claim every party in parties {
+    every guest in party.guests {
+      result.has(Listing { party: party.id, party_name: party.name, guest })
+    }
+  }
+
+  claim every listing in result {
+    any party in parties {
+      party.id == listing.party and party.guests.has(listing.guest)
+    }
+  }
+
+  var all = List<Listing>()
+  for party in parties {
+    for guest in party.guests {
+      all.push(Listing { party: party.id, party_name: party.name, guest })
+    }
+  }
+
+  all
+}
+
+// Only namesakes are compared, so this stays quick in a book of many years.
+fn find_by_name(listings: [Listing]) -> DoubleStay? {
+  claim is_answer(listings, result)
+
+  groups = listings.group_by(name_key)
+  for _, namesakes in groups {
+    invariant every key, done in groups { _rest.has(key) or are_apart(done) }
+
+    if find_among(namesakes) is some(found) { return found }
+  }
+
+  prove every a in listings {
+    every b in listings { not clash(a, b) }
+  } by {
+    prove groups.has(name_key(a))
+    spec namesakes = groups[name_key(a)]
+    prove are_apart(namesakes)
+    prove namesakes.has(a)
+    prove every it in listings {
+      if clash(a, it) { namesakes.has(it) }
+    }
+  }
+
+  none
+}
+
+fn name_key(listing: Listing) -> Text { unicode.name_key(listing.guest.name) }
+
+fn find_among(listings: [Listing]) -> DoubleStay? {
+  claim is_answer(listings, result)
+
+  for first in listings {
+    if listings.first_where(it => clash(first, it)) is some(second) {
+      return DoubleStay { first, second }
+    }
+  }
+
+  none
+}
+
+spec fn is_answer(listings: [Listing], answer: DoubleStay?) -> Bool {
+  found = answer else return are_apart(listings)
+  listings.has(found.first) and listings.has(found.second) and clash(found.first, found.second)
+}
+
+spec fn are_apart(listings: [Listing]) -> Bool {
+  every a in listings {
+    every b in listings { not clash(a, b) }
+  }
+}
+
+fn clash(a: Listing, b: Listing) -> Bool {
+  (a.party != b.party or a.guest.id != b.guest.id) and is_double_stay(a.guest, b.guest)
+}
+
+// Nobody has the same night twice, and while they sleep here night after night, their count goes
+// on.
+pub proof fn a_person_has_one_count(
+  tariff: Tariff,
+  parties: [Party],
+  one: Party,
+  other: Party,
+  a: Guest,
+  b: Guest,
+  night: Night,
+  next: Night,
+) {
+  require stays_are_apart(parties) and parties.all_distinct(party => party.id)
+  require parties.has(one) and parties.has(other)
+  require one.guests.has(a) and other.guests.has(b) and is_same_person(a, b)
+  require nights_of(tariff, a).has(night) and nights_of(tariff, b).has(next)
+
+  spec days = time.days_between(night.date, next.date)
+  claim if 0 <= days <= 1 {
+    one.id == other.id and a.id == b.id and next.number == night.number + days
+  }
+}
