@@ -41,7 +41,7 @@ pub fn change<E>(make_change: pure fn(edit Book) fails E) fails E {
 
 // This does nothing if another tab has removed the party.
 pub fn change_party<E>(id: PartyId, make_change: pure fn(edit Party) fails E) fails E {
-  change(newest => if edit newest.party(id) is some(party) { make_change(edit party) })
+  change(newest => newest.change_party(id, make_change))
 }
 
 pub fn step_back() {

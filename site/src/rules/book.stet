@@ -17,23 +17,47 @@ pub data Offer is Json { key id: Int, name: Name, price: Price }
 // What was handed over for a month, so that a later change to its tax can be noticed.
 pub data Handover is Json { date: Date, amount: Payment }
 
-pub data Book is Json {
-  house: House,
-  tariff: Tariff,
-  rooms: List<Room>,
-  offers: List<Offer> = [],
-  parties: List<Party> = [],
+pub type Book {
+  pub house: House,
+  pub tariff: Tariff,
+  pub rooms: List<Room>,
+  pub offers: List<Offer> = [],
+  pub readonly parties: List<Party> = [],
   // A party's number is printed on its bills, so that of a removed party is never used again.
-  last_party_number: Size = 0,
-  handovers: Map<YearMonth, Handover> = Map(),
+  pub readonly last_party_number: Size = 0,
+  pub handovers: Map<YearMonth, Handover> = Map(),
   // The made-up parties that a new book starts with.
-  samples: List<PartyId> = [],
+  pub samples: List<PartyId> = [],
 } where not rooms.is_empty()
+  // No change gives anyone two stays that meet, or two parties one number. The first is claimed of
+  // changes and not of every Book, since a saved one that broke it then wouldn't open.
+  claim every method {
+    if stays_are_apart(old @parties) { stays_are_apart(@parties) }
+  }
+  claim every method {
+    if are_numbered(old @parties, old @last_party_number) {
+      are_numbered(@parties, @last_party_number)
+    }
+  }
+
+pub Book is Json
+
+spec fn are_numbered(parties: [Party], last: Int) -> Bool {
+  parties.all_distinct(it => it.id) and parties.all(it => Int(it.id) <= last)
+}
 
 // This person already has a stay that meets or overlaps the new one.
 pub data AlreadyStaying { party: Name, guest: Guest }
 
-pub fn Book.party(self, id: PartyId) -> edit Party? { @parties.first_where(it => it.id == id) }
+pub fn Book.new(house: House, tariff: Tariff, rooms: List<Room>, parties: List<Party>) -> Book {
+  require find_double_stay(parties) is none
+  require every at, party in parties { Int(party.id) == at + 1 }
+  claim stays_are_apart(result.parties) and are_numbered(result.parties, result.last_party_number)
+
+  Book { house, tariff, rooms, last_party_number: parties.size, parties }
+}
+
+pub fn Book.party(self, id: PartyId) -> read Party? { @parties.first_where(it => it.id == id) }
 
 pub fn Book.room_name(self, id: RoomId) -> Text {
   @rooms.first_where(it => it.id == id)?.name else "Unknown room"
@@ -46,9 +70,37 @@ pub fn Book.add_party(edit self, name: Name, first_bill: Bill) -> PartyId {
   id
 }
 
+pub fn Book.remove_party(edit self, id: PartyId) { @parties.retain(it => it.id != id) }
+
+// A guest can be removed here, but only `put_guest` may add or edit one.
+pub fn Book.change_party<E>(edit self, id: PartyId, make_change: pure fn(edit Party) fails E)
+    fails E {
+  at = @parties.find_where(it => it.id == id) else return
+  var changed = copy @parties[at]
+  make_change(edit changed)
+  if changed.id != id or not changed.guests.all(guest => @parties[at].guests.has(guest)) {
+    panic("a guest has to be entered by Book.put_guest")
+  }
+
+  @parties[at] = changed
+}
+
 // Refuses a second stay that runs on from the same person's first. That's how a change of room
 // might be entered by mistake, and it would count their nights from 1 again.
 pub fn Book.put_guest(edit self, id: PartyId, guest: Guest) {
+  spec is_free = every party in old @parties {
+    every other in party.guests {
+      (party.id == id and other.id == guest.id) or not is_double_stay(other, guest)
+    }
+  }
+
+  claim if not is_free { fails }
+  claim if is_free and guest.rooms().all(room => @rooms.any(it => it.id == room)) { succeeds }
+  claim if fails { identical(self, old self) }
+  claim if succeeds and (old @parties).any(it => it.id == id) {
+    @parties.any(it => it.id == id and it.guests.has(guest))
+  }
+
   for party in @parties {
     for other in party.guests {
       if party.id == id and other.id == guest.id { continue }
@@ -56,8 +108,8 @@ pub fn Book.put_guest(edit self, id: PartyId, guest: Guest) {
     }
   }
 
-  price_list = @rooms
-  if edit @party(id) is some(party) { party.put_guest(guest, price_list) }
+  at = @parties.find_where(it => it.id == id) else return
+  @parties[at].put_guest(guest, @rooms)
 }
 
 pub fn Book.put_room(edit self, room: Room) {
@@ -98,6 +150,8 @@ pub fn Book.remove_samples(edit self) {
 // Returns none if the text is damaged. A book with a double stay is still read, since the owner
 // could neither use nor mend a saved book that didn't open.
 pub fn read_book(text: Str) -> Book? {
+  claim if result is some(book) { are_numbered(book.parties, book.last_party_number) }
+
   book = try json.try_decode<Book>(text)
   are_ids_distinct = Set.of(book.parties.map(it => it.id)).size == book.parties.size
     and Set.of(book.rooms.map(it => it.id)).size == book.rooms.size

@@ -1,4 +1,4 @@
-import ./fixtures { adult, book_of, day, party_of }
+import ./fixtures { adult, book_of, day, party_of, price_list }
 
 fn anna(id: Int, arrival: Str, departure: Str) -> Guest {
   Guest { ..adult(id, arrival, departure), name: "Anna Weiß" }
@@ -6,6 +6,10 @@ fn anna(id: Int, arrival: Str, departure: Str) -> Guest {
 
 fn with_anna() -> Book {
   book_of([party_of([anna(1, "2027-02-01", "2027-02-05")]), party_of([], id: 2)])
+}
+
+fn edited_by_hand(parties: List<Party>) -> Book {
+  Book { ..book_of([]), last_party_number: parties.size, parties }
 }
 
 test "a second stay can't run on from the first, in any party" {
@@ -42,17 +46,17 @@ test "a book reads back as it was saved" {
 
 test "a book in which two parties have one number, or soon would, isn't read" {
   expect read_book(json.encode(with_anna())) == with_anna()
-  expect read_book(json.encode(book_of([party_of([]), party_of([])]))) is none
-  expect read_book(json.encode(book_of([party_of([], id: 2)]))) is none
+  expect read_book(json.encode(edited_by_hand([party_of([]), party_of([])]))) is none
+  expect read_book(json.encode(edited_by_hand([party_of([], id: 2)]))) is none
 }
 
 test "a backup is refused if one person's stays overlap or touch, in any party" {
   first = anna(1, "2027-02-01", "2027-02-05")
   again = Guest { ..anna(2, each("2027-02-03", "2027-02-05"), "2027-02-08"), name: "ANNA Weiß " }
   book = if each(true, false) {
-    book_of([party_of([first, again])])
+    edited_by_hand([party_of([first, again])])
   } else {
-    book_of([party_of([first]), party_of([Guest { ..again, id: first.id }], id: 2)])
+    edited_by_hand([party_of([first]), party_of([Guest { ..again, id: first.id }], id: 2)])
   }
 
   expect read_backup(json.encode(book)) fails people.DoubleStay { .. }
@@ -65,4 +69,17 @@ test "a backup with a guest who comes back, or a namesake, is restored" {
   book.put_guest(PartyId(2), namesake)
   book.put_guest(PartyId(2), anna(2, "2027-02-06", "2027-02-08"))
   expect read_backup(json.encode(book)) == book
+}
+
+test "a guest can be entered again once their first stay, or its party, is removed" {
+  var book = with_anna()
+  if each(true, false) {
+    book.change_party(PartyId(1), it => it.remove_guest(ids.GuestId(1)))
+  } else {
+    book.remove_party(PartyId(1))
+  }
+
+  again = anna(2, "2027-02-05", "2027-02-08")
+  book.put_guest(PartyId(2), again)
+  expect book.parties.flat_map(it => it.guests) == [again]
 }

@@ -70,11 +70,5 @@ pub fn party_of(guests: [Guest], id: Int = 1) -> Party {
 }
 
 pub fn book_of(parties: List<Party>) -> Book {
-  Book {
-    house: House { name: "Casa Prova", address: "Dorsoduro 1" },
-    tariff: two_seasons(),
-    rooms: price_list(),
-    last_party_number: parties.size,
-    parties,
-  }
+  Book(House { name: "Casa Prova", address: "Dorsoduro 1" }, two_seasons(), price_list(), parties)
 }

@@ -64,6 +64,14 @@ fn with_rooms(lettings: [Letting], rooms: [RoomId], price_list: [Room]) -> List<
     every letting in lettings { result.has(letting) }
   }
 
+  claim if rooms.all(room => price_list.any(it => it.id == room)) { succeeds }
+  claim if succeeds {
+    every letting in result {
+      lettings.has(letting)
+        or price_list.any(it => it.id == letting.room and it.price == letting.price)
+    }
+  }
+
   var all = lettings.list()
   for id in rooms {
     if all.any(it => it.room == id) { continue }
@@ -113,6 +121,10 @@ pub fn Party.rename(edit self, name: Name) { @name = name }
 // the party.
 pub fn Party.put_guest(edit self, guest: Guest, price_list: [Room]) {
   claim if fails { identical(self, old self) } else { @guests.has(guest) }
+  claim if guest.rooms().all(room => price_list.any(it => it.id == room)) { succeeds }
+  claim identical(self, Party { ..old self, guests: @guests, lettings: @lettings })
+  claim every other in @guests { other == guest or (old @guests).has(other) }
+  claim every other in old @guests { other.id == guest.id or @guests.has(other) }
 
   @lettings = with_rooms(@lettings, guest.rooms(), price_list)
   match @guests.find_where(it => it.id == guest.id) {

@@ -29,15 +29,11 @@ pub fn sample_book(today: Date) -> Book {
     friends(today),
     okafors(today),
   ]
-  Book {
-    house: House { name: "Ca’ dei Gabbiani", address: "Fondamenta dei Gabbiani 12\n30123 Venezia" },
-    tariff: sample_tariff(today),
-    rooms,
-    offers: [breakfast, taxi, prosecco, laundry],
-    last_party_number: parties.size,
-    samples: parties.map(party => party.id),
-    parties,
-  }
+  house = House { name: "Ca’ dei Gabbiani", address: "Fondamenta dei Gabbiani 12\n30123 Venezia" }
+  var made = Book(house, sample_tariff(today), rooms, parties)
+  made.offers = [breakfast, taxi, prosecco, laundry]
+  made.samples = parties.map(party => party.id)
+  made
 }
 
 fn sample_tariff(today: Date) -> Tariff {

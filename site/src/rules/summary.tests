@@ -7,7 +7,7 @@ fn over_the_month_end() -> Book {
   teenager = Guest { ..adult(2, "2027-01-31", "2027-02-02"), born: day("2013-05-05") }
   book_of([
     party_of([adult(1, "2027-01-29", "2027-02-04"), teenager]),
-    party_of([adult(1, "2027-01-27", "2027-02-01")], id: 2),
+    party_of([Guest { ..adult(1, "2027-01-27", "2027-02-01"), name: "Someone else" }], id: 2),
   ])
 }
 

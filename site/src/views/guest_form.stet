@@ -51,8 +51,11 @@ pub view GuestForm(party: Party, guest: Guest?, on.close) {
     party_id = party.id
     desk.change(book => {
       enter(edit book, party_id, entered)
-      if needs_bill and edit book.party(party_id) is some(changed) {
-        changed.put_bill(Bill { id: entered.bill, payer: entered.name })
+      if needs_bill {
+        book.change_party(party_id, it => it.put_bill(Bill {
+          id: entered.bill,
+          payer: entered.name,
+        }))
       }
     })
   }

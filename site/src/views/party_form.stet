@@ -15,7 +15,7 @@ pub view PartyForm(party: Party, on.close) {
 
   fn remove() {
     id = party.id
-    desk.change(book => book.parties.retain(it => it.id != id))
+    desk.change(book => book.remove_party(id))
     desk.offer_undo("“{party.name}” was removed, with its bills and its tax.")
     router.replace("/")
   }
