@@ -54,6 +54,10 @@ fn are_let(lettings: [Letting], rooms: [RoomId]) -> Bool {
   rooms.all(room => lettings.any(it => it.room == room))
 }
 
+spec fn is_listed(letting: Letting, price_list: [Room]) -> Bool {
+  price_list.any(room => room.id == letting.room and room.price == letting.price)
+}
+
 fn with_rooms(lettings: [Letting], rooms: [RoomId], price_list: [Room]) -> List<Letting> {
   proved require are_distinct(lettings.map(it => Int(it.room)))
   claim if succeeds {
@@ -66,10 +70,7 @@ fn with_rooms(lettings: [Letting], rooms: [RoomId], price_list: [Room]) -> List<
 
   claim if rooms.all(room => price_list.any(it => it.id == room)) { succeeds }
   claim if succeeds {
-    every letting in result {
-      lettings.has(letting)
-        or price_list.any(it => it.id == letting.room and it.price == letting.price)
-    }
+    every letting in result { lettings.has(letting) or is_listed(letting, price_list) }
   }
 
   var all = lettings.list()
@@ -125,6 +126,12 @@ pub fn Party.put_guest(edit self, guest: Guest, price_list: [Room]) {
   claim identical(self, Party { ..old self, guests: @guests, lettings: @lettings })
   claim every other in @guests { other == guest or (old @guests).has(other) }
   claim every other in old @guests { other.id == guest.id or @guests.has(other) }
+
+  // The party keeps its terms for the rooms that it had, and takes any others at the list's price.
+  claim every letting in old @lettings { @lettings.has(letting) }
+  claim every letting in @lettings {
+    (old @lettings).has(letting) or is_listed(letting, price_list)
+  }
 
   @lettings = with_rooms(@lettings, guest.rooms(), price_list)
   match @guests.find_where(it => it.id == guest.id) {

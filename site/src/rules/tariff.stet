@@ -63,10 +63,22 @@ pub fn Tariff.period_on(self, date: Date) -> Period? {
 // Adds a period, in place of the one that starts on `replaced` if that's given.
 pub fn Tariff.put(edit self, period: Period, replaced: Date? = none) {
   claim if fails { identical(self, old self) } else { @periods.has(period) }
+  claim if succeeds {
+    every other: Period {
+      @periods.has(other)
+        == (other == period or ((old @periods).has(other) and other.starts != replaced))
+    }
+  }
 
   others = @periods.filter(it => it.starts != replaced)
   if others.any(it => it.starts == period.starts) { fail DateTaken {} }
   @periods = others + [period]
 }
 
-pub fn Tariff.remove(edit self, starts: Date) { @periods.retain(it => it.starts != starts) }
+pub fn Tariff.remove(edit self, starts: Date) {
+  claim every other: Period {
+    @periods.has(other) == ((old @periods).has(other) and other.starts != starts)
+  }
+
+  @periods.retain(it => it.starts != starts)
+}

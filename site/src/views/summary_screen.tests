@@ -66,3 +66,21 @@ test "the CSV has a row for each night" {
   expect file.name == "visitor-tax-2027-02.csv" and text.lines().size == 1 + 38
   expect text.contains("2027-02-24,3,Léa Moreau,3,10,Ages 10–16: 50% off,2.00")
 }
+
+test "the tax on the printed bills comes to the tax in the months, after a charge is moved" {
+  tab = open_tab("/parties/3?show=bills")
+  tab.click("Options for Tax: Léa Moreau")
+  tab.click("Move to Paolo Bassi")
+
+  var billed = List<Text>()
+  for number in 1..=5 {
+    tab.visit("/parties/{number}/print")
+    billed.append(tab.texts(css(".totals div:nth-of-type(2) dd")))
+  }
+
+  // Each list comes to €174.80.
+  expect billed
+    == ["€32.80", "€12.00", "€20.00", "€32.00", "€6.00", "€20.00", "€20.00", "€8.00", "€24.00"]
+  tab.visit("/summary")
+  expect tab.texts(css(".month .number")).filter(it => it != "–") == ["€16.80", "€98.00", "€60.00"]
+}
