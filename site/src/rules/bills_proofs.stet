@@ -66,6 +66,7 @@ proof fn sum_by_bills(party: Party, all: [Charge], worth: fn(Charge) -> Int) {
     one_bill_has_id(party.bills, bill_for(party, charge), worth(charge))
   }
 
+  // A row has its bill's charges, in whatever order they're shown.
   prove every bill in party.bills {
     statement_for(party, all, bill).charges.sum(worth)
       == all.sum(charge => if bill_for(party, charge) == bill.id { worth(charge) } else { 0 })

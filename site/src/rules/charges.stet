@@ -48,7 +48,6 @@ pub fn share_of_night(party: Party, letting: Letting, guest: Guest, night: Date)
   place = sleepers.find_where(it => it.id == guest.id) else return 0
   prove party.guests.has(sleepers[place]) and sleepers[place].room_on(night) == letting.room
   prove if party.guests.has(guest) { sleepers[place] == guest }
-  prove sleepers.size == people
   even_share(letting.price.units, sleepers.size, place)
 }
 

@@ -58,15 +58,7 @@ proof fn only_its_guests_have_shares(party: Party, letting: Letting, night: Date
     if guest.nights_in(letting.room).is_empty() {
       share_of_night(party, letting, guest, night) == 0
     }
-  } by {
-    prove not guest.nights_in(letting.room).has(night)
   }
-
-  filter_sum(
-    party.guests,
-    guest => not guest.nights_in(letting.room).is_empty(),
-    guest => share_of_night(party, letting, guest, night),
-  )
 }
 
 // The shares of a night add up to the room's price.

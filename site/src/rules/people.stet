@@ -78,7 +78,6 @@ fn find_by_name(listings: [Listing]) -> DoubleStay? {
   prove every a in listings {
     every b in listings { not clash(a, b) }
   } by {
-    prove groups.has(name_key(a))
     spec namesakes = groups[name_key(a)]
     prove are_apart(namesakes)
     prove namesakes.has(a)

@@ -71,7 +71,6 @@ fn category_of(group: [Entry]) -> Category {
   claim result.tax == group.sum(it => it.night.tax) and result.nights == group.sum(_ => 1)
 
   night = group[0].night
-  proof sum_bounds(group, it => it.night.tax, night.tax, night.tax)
   Category {
     reason: night.reason,
     nightly: night.tax,

@@ -39,8 +39,6 @@ pub proof fn a_month_has_its_own_tax(book: Book, month: YearMonth) {
 
   parties_add_up(book.tariff, book.parties, it => tax_if_in(month, it))
   spec own = entries_of(book).filter(it => it.night.date.year_month() == month)
-  prove (by_month(book).get(month) else []) == own
-  filter_sum(entries_of(book), it => it.night.date.year_month() == month, it => it.night.tax)
   sum_same(
     entries_of(book),
     it => if it.night.date.year_month() == month { it.night.tax } else { 0 },
