@@ -18,6 +18,10 @@ pub data Category { reason: Reason, nightly: Cents, nights: Int, tax: Cents }
 pub data Visit { first: Entry, last: Entry, nights: Int, taxed_nights: Int, tax: Cents }
 
 pub fn entry_for(party: Party, guest: Guest, night: Night) -> Entry {
+  // The proofs about months rely on this to list a night under the right guest.
+  claim (result.party, result.guest) == (party.id, guest.id)
+  claim result.name == guest.name and identical(result.night, night)
+
   Entry { party: party.id, guest: guest.id, name: guest.name, night }
 }
 

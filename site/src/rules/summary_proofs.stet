@@ -108,7 +108,11 @@ proof fn guests_add_up(tariff: Tariff, party: Party, guests: [Guest], worth: fn(
   claim guests.flat_map(guest => entries_of_guest(tariff, party, guest)).sum(it => worth(it.night))
     == sum_of_nights(tariff, guests, worth)
 
-  if guests.size > 0 {
+  if guests.last() is some(guest) {
     guests_add_up(tariff, party, guests[..guests.size - 1], worth)
+
+    // The last guest's entries are their nights.
+    prove entries_of_guest(tariff, party, guest).sum(it => worth(it.night))
+      == nights_of(tariff, guest).sum(worth)
   }
 }
