@@ -42,6 +42,9 @@ pub fn Stay.has_night(self, night: Date) -> Bool { @arrival <= night < @departur
 
 // Two stays meet if they overlap, or if one begins on the day that the other ends.
 pub fn Stay.meets(self, other: Stay) -> Bool {
+  spec first_day = if @arrival < other.arrival { other.arrival } else { @arrival }
+  claim result == (first_day <= @departure and first_day <= other.departure)
+
   @arrival <= other.departure and other.arrival <= @departure
 }
 

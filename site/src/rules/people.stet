@@ -16,6 +16,7 @@ pub data DoubleStay { first: Listing, second: Listing }
 // Adults are often entered with no date of birth, so a name is enough unless two such dates differ.
 fn is_same_person(a: Guest, b: Guest) -> Bool {
   claim if a.name == b.name and (a.born == b.born or a.born is none or b.born is none) { result }
+  claim if a.born is not none and b.born is not none and a.born != b.born { not result }
 
   may_be_same = a.born is none or b.born is none or a.born == b.born
   may_be_same and unicode.name_key(a.name) == unicode.name_key(b.name)
