@@ -38,22 +38,71 @@ The brief doesn't settle these. The page does what's said here, so check it agai
 - **Which month is the night of 31 January in?** January, whenever its bill is paid, and even if
   it's never paid.
 - **When does someone born on 29 February get older?** On 1 March, in a common year.
+- **What if a backup has two stays of one person that meet?** It's refused, and the page names the
+  person and the stays. It doesn't guess which is right, so the file has to be mended first.
 
 ## The rules, and what's proved
 
 The rules are in site/src/rules, which has no vars or views. The proofs cover every input for which
 the code returns. They don't say that it can't overflow or run out of memory.
 
-| Rule | Proved | Only tested |
-|-|-|-|
-| Changing rooms never restarts a guest's count | Nights are numbered from the arrival without a break. Each has the same number, reason and tax whatever rooms the guest sleeps in. Nobody pays for more nights of a stay than the table's highest limit. | The page refuses to enter the same person again for a stay that meets their first. |
-| Reductions follow the age on each night | An age goes up on the birthday. A night's tax is its period's rate, less the largest reduction for that night's age, to the nearest cent. It's zero if the guest is exempt, the limit is past or there's no period. It's never negative, or above the table's highest rate. | The reason that's given for a night. |
-| Every charge is on exactly one bill | Each charge is on one bill and no other, and the bills' charges add up to the party's. No two charges are for the same thing. Every guest's tax and every extra has a charge, and every room that's slept in has a price. | Which rooms and nights are charged, each charge's amount, and which bill a charge starts on. |
-| Each taxed night is in exactly one month | Each night of each guest is in its own month and no other. The months add up to the tax on all guests' nights. | A month's subtotals, by reason and by guest. |
+### Changing rooms never restarts a guest's count
 
-All that's drawn, printed, typed, dragged or saved is only tested. The page tests compare what's
-shown with figures that were worked out by hand, and rules/model.tests compares the totals with a
-plain model after random changes to a party.
+- **Proved.** Nights are numbered from the arrival without a break. Each has the same number, reason
+  and tax whatever rooms the guest sleeps in. Nobody pays for more nights of a stay than the table's
+  highest limit.
+- **Proved.** If nobody in the book has two stays that overlap or touch, each person's count goes on
+  for as long as they sleep here night after night, and no edit to the book gives anyone two such
+  stays. A guest or a backup that would is refused. Any other guest is accepted if their rooms are
+  the house's, and so is any other backup that can be read.
+- **Checked on every call.** An edit to a party's bills, extras or name doesn't add or alter a
+  guest, and a new book has no such stays. The proof rests on those two checks.
+- **Only tested.** Names that differ only in capitals or outer spaces are the same person's. The
+  page restores only the backups that were accepted. A book that was already saved with two such
+  stays opens with a warning, and both are taxed until the owner mends it.
+
+### Reductions follow the age on each night
+
+- **Proved.** An age goes up on the birthday. A night's tax is its period's rate, less the largest
+  reduction for that night's age, to the nearest cent. It's zero if the guest is exempt, the limit
+  is past or there's no period. It's never negative, or above the table's highest rate.
+- **Proved.** The age and the period that explain a night are that night's. Its reason is true, and
+  is the first that fits of no rate, an exemption, the limit, an age reduction and the full rate.
+- **Only tested.** The words for all that, and the mark on a birthday.
+
+### Every charge is on exactly one bill
+
+- **Proved.** A guest is in their first room until a change, and then in that of the latest change.
+  A change of room lasts to the end of the stay, and leaves the earlier nights alone.
+- **Proved.** Whole or split, a room costs the party's price for it once for each night on which any
+  of them sleeps there. A night's shares add up to that price, each is within a cent of an even
+  share, and nobody has one for a night that they spent elsewhere.
+- **Proved.** An extra is charged at its price times its quantity, and a guest's tax at the sum of
+  their nights. Nothing is left out, and no two charges are for the same thing.
+- **Proved.** Each charge is on one bill and no other. That's the one that it was moved to, or else
+  its guest's, or else the first. A bill's total, tax and balance follow from its own charges and
+  payment, and the bills' totals add up to the party's rooms, extras and tax.
+- **Only tested.** Who gets a share's odd cent, the order of a bill's lines, the sums that are
+  spelled out in a line's details and in the working of the tax, and the figures at the top of a
+  party's screen.
+
+### Each taxed night is in exactly one month
+
+- **Proved.** Each night of each guest is in its own month and no other, and a month's total is the
+  tax on its own nights.
+- **Proved.** The totals of all the months come to the same as the tax on all the bills. That's what
+  was billed, whether or not it has been paid.
+- **Proved.** A month's rows add up to its tax and its nights, both by reason and by guest, and each
+  row has just the nights of its own reason and rate, or of its own guest.
+- **Only tested.** The order of the rows, the CSV file, and the record of what was handed over.
+
+### Where the proofs stop
+
+They stop at the figures that the views are given. All that's drawn, printed, typed, dragged or
+saved is only tested, and so is the effect of editing an extra, a bill or a room's terms, and of
+removing a guest or a party. The page tests compare what's shown with figures that were worked out
+by hand. rules/model.tests makes random changes to a party, and after each one compares every bill's
+charges and every month's tax with a plain model that calls none of the rules.
 
 ## Other rules that you'd notice
 
