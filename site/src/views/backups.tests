@@ -61,3 +61,21 @@ test "a book that was already saved with a double stay opens, and says so until 
   tab.click("Remove guest")
   expect tab.count(css(".alert.danger")) == 0
 }
+
+test "namesakes who were taken for one person can still change rooms, and be told apart" {
+  tab = open_tab("/house")
+  tab.click("Download a backup")
+  saved = tab.downloads()[0].text().replace("Maja Novak", "Astrid Lindqvist")
+  tab.store(:unsent, "guesthouse", saved)
+  for (address, born) in [("/parties/2", "1950-01-01"), ("/parties/3", "1980-01-01")] {
+    tab.visit(address)
+    expect tab.has_text(css(".alert.danger"), "Astrid Lindqvist has two stays that meet")
+    tab.click("Edit Astrid Lindqvist")
+    tab.type("Date of birth", born)
+    tab.type("Room", "Laguna")
+    tab.click("Save")
+    expect tab.texts(css(".form-error")) == []
+  }
+
+  expect tab.count(css(".alert.danger")) == 0
+}
