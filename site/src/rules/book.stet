@@ -88,9 +88,13 @@ pub fn Book.change_party<E>(edit self, id: PartyId, make_change: pure fn(edit Pa
 // Refuses a second stay that runs on from the same person's first. That's how a change of room
 // might be entered by mistake, and it would count their nights from 1 again.
 pub fn Book.put_guest(edit self, id: PartyId, guest: Guest) {
+  // Two stays that already meet can be edited, or the owner couldn't mend them.
+  spec before = (old @parties).first_where(it => it.id == id)?.guest(guest.id)
   spec is_free = every party in old @parties {
     every other in party.guests {
-      (party.id == id and other.id == guest.id) or not is_double_stay(other, guest)
+      (party.id == id and other.id == guest.id)
+        or not is_double_stay(other, guest)
+        or (before is some(was) and is_double_stay(other, was))
     }
   }
 
