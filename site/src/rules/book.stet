@@ -105,10 +105,21 @@ pub fn Book.put_guest(edit self, id: PartyId, guest: Guest) {
     @parties.any(it => it.id == id and it.guests.has(guest))
   }
 
+  unedited = @party(id)?.guest(guest.id)
   for party in @parties {
     for other in party.guests {
       if party.id == id and other.id == guest.id { continue }
+      if unedited is some(was) and is_double_stay(other, was) { continue }
       if is_double_stay(other, guest) { fail AlreadyStaying { party: party.name, guest: other } }
+    }
+  }
+
+  // In a book with no double stay, the loop passed over nobody else.
+  prove if stays_are_apart(@parties) {
+    every party in @parties {
+      every other in party.guests {
+        (party.id == id and other.id == guest.id) or not is_double_stay(other, guest)
+      }
     }
   }
 

@@ -65,7 +65,7 @@ view DoubleStayAlert() {
   if @found is some(found) {
     <p class="alert danger screen-only">
       "{wording.double_stay(found)} Their tax may be too high until you remove one, and give its "
-      "nights to the other."
+      "nights to the other. If they’re two people, give them both a date of birth."
     </p>
   }
 }
