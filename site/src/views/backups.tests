@@ -79,3 +79,21 @@ test "namesakes who were taken for one person can still change rooms, and be tol
 
   expect tab.count(css(".alert.danger")) == 0
 }
+
+test "a book with a double stay can be restored from its own backup, after a warning" {
+  tab = open_tab("/house")
+  tab.store(:unsent, "guesthouse", backup_with_claire_twice(tab))
+  tab.click("Download a backup")
+
+  other = open_tab("/house", browser: "laptop")
+  other.add_file("backup.json", "application/json", tab.downloads()[1].body)
+  other.type("Restore a backup", "backup.json")
+  expect other.is_visible("Replace") and other.has_text(css("dialog"), claires_stays)
+  other.click("Cancel")
+  expect other.stored(:unsent, "guesthouse") is none
+
+  other.type("Restore a backup", "backup.json")
+  other.click("Replace")
+  other.visit("/summary")
+  expect other.has_text(css(".alert.danger"), claires_stays)
+}
