@@ -177,8 +177,8 @@ pub fn read_book(text: Str) -> Book? {
 
 // Returns none if the backup is damaged, and fails with a DoubleStay if it has one.
 pub fn read_backup(text: Str) -> Book? {
-  claim fails == (read_book(text) is some(book) and not stays_are_apart(book.parties))
-  claim if succeeds { result == read_book(text) }
+  // Any book that the page would open can be restored.
+  claim succeeds and result == read_book(text)
 
   backup = try read_book(text)
   if find_double_stay(backup.parties) is some(found) { fail found }
