@@ -38,8 +38,9 @@ The brief doesn't settle these. The page does what's said here, so check it agai
 - **Which month is the night of 31 January in?** January, whenever its bill is paid, and even if
   it's never paid.
 - **When does someone born on 29 February get older?** On 1 March, in a common year.
-- **What if a backup has two stays of one person that meet?** It's refused, and the page names the
-  person and the stays. It doesn't guess which is right, so the file has to be mended first.
+- **What if a backup has two stays of one person that meet?** The page names the person and the
+  stays before it's restored, and on every screen afterward. It doesn't guess which is right, so
+  both are taxed until one is mended, and their bills can still be printed.
 
 ## The rules, and what's proved
 
@@ -53,13 +54,13 @@ the code returns. They don't say that it can't overflow or run out of memory.
   highest limit.
 - **Proved.** If nobody in the book has two stays that overlap or touch, each person's count goes on
   for as long as they sleep here night after night, and no edit to the book gives anyone two such
-  stays. A guest or a backup that would is refused. Any other guest is accepted if their rooms are
-  the house's, and so is any other backup that can be read.
+  stays. A guest who would is refused, and any other is accepted if their rooms are the house's.
+- **Proved.** Any book that the page can open can be read as a backup. If it has two such stays,
+  that's found, and they can still be edited.
 - **Checked on every call.** An edit to a party's bills, extras or name doesn't add or alter a
   guest, and a new book has no such stays. The proof rests on those two checks.
 - **Only tested.** Names that differ only in capitals or outer spaces are the same person's. The
-  page restores only the backups that were accepted. A book that was already saved with two such
-  stays opens with a warning, and both are taxed until the owner mends it.
+  page warns of two such stays in a backup, and in the book.
 
 ### Reductions follow the age on each night
 

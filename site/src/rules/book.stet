@@ -6,7 +6,7 @@ import ./guest { Guest, Name }
 import ./ids { PartyId, RoomId }
 import ./money { Price }
 import ./party { Bill, Party, Payment, Room }
-import ./people { find_double_stay, is_double_stay, stays_are_apart }
+import ./people { DoubleStay, find_double_stay, is_double_stay, stays_are_apart }
 import ./tariff { Tariff }
 
 pub data House is Json { name: Name, address: Text = "" }
@@ -175,12 +175,16 @@ pub fn read_book(text: Str) -> Book? {
   if are_ids_distinct and is_next_number_free { book } else { none }
 }
 
-// Returns none if the backup is damaged, and fails with a DoubleStay if it has one.
-pub fn read_backup(text: Str) -> Book? {
-  // Any book that the page would open can be restored.
-  claim succeeds and result == read_book(text)
+// The owner is told of a double stay before she restores the book that has it.
+pub type Backup { pub readonly book: Book, pub readonly double_stay: DoubleStay? }
 
-  backup = try read_book(text)
-  if find_double_stay(backup.parties) is some(found) { fail found }
-  backup
+pub fn read_backup(text: Str) -> Backup? {
+  // Any book that the page would open can be restored.
+  claim result?.book == read_book(text)
+  claim if result is some(backup) {
+    (backup.double_stay is none) == stays_are_apart(backup.book.parties)
+  }
+
+  book = try read_book(text)
+  Backup { double_stay: find_double_stay(book.parties), book }
 }

@@ -6,7 +6,7 @@ import uploads
 import widgets/dialog
 import widgets/toasts
 import ../desk
-import ../rules/book { Book, read_backup }
+import ../rules/book { Backup, Book, read_backup }
 import ../wording
 
 fn download() {
@@ -18,18 +18,13 @@ fn parties_in(it: Book) -> Text { it.parties.size.with_noun("party", "parties") 
 fn restore(backup: Book) { desk.change(it => it = backup) }
 
 pub view Backups() {
-  var opened: Book? = none
+  var opened: Backup? = none
 
   action open(file: File) {
     restart if running
 
     text = await Files.read_text(file)
-    @opened = read_backup(text else "") catch found {
-      @opened = none
-      toasts.show("That backup wasn’t restored. In it, {wording.double_stay(found)}", kind: :error)
-      return
-    }
-
+    @opened = read_backup(text else "")
     if @opened is none {
       toasts.show("That file isn’t a backup from this page, so nothing was changed.", kind: :error)
     }
@@ -60,16 +55,23 @@ pub view Backups() {
 }
 
 // This isn't a `dialog.confirm`, which is dismissed when the file field that asked it is reset.
-view AskToRestore(backup: Book, on.close) {
+view AskToRestore(backup: Backup, on.close) {
   <dialog.AlertDialog aria-labelledby="restore-question" on.close={on.close()}>
     <form
       on.submit={
-        restore(backup)
+        restore(backup.book)
         on.close()
       }
     >
       <h2 id="restore-question">"Replace everything with this backup?"</h2>
-      <p>"The backup has {parties_in(backup)}, and the book now has {parties_in(desk.book)}."</p>
+      <p>
+        "The backup has {parties_in(backup.book)}, and the book now has {parties_in(desk.book)}."
+      </p>
+      if backup.double_stay is some(found) {
+        <p class="alert danger">
+          "In the backup, {wording.double_stay(found)} Both will be taxed until you mend them."
+        </p>
+      }
       <footer>
         <button type="button" on.click={on.close()}>"Cancel"</button>
         <button class="danger">"Replace"</button>

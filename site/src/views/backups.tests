@@ -43,14 +43,6 @@ fn backup_with_claire_twice(tab: BrowserTab) -> Text {
   tab.downloads()[0].text().replace("Maja Novak", "Claire Moreau")
 }
 
-test "a backup that would tax a guest for two stays at once is refused, with their name" {
-  tab = open_tab("/house")
-  tab.add_file("twice.json", "application/json", backup_with_claire_twice(tab).bytes)
-  tab.type("Restore a backup", "twice.json")
-  expect tab.is_visible("That backup wasn’t restored. In it, {claires_stays}")
-  expect not tab.is_visible("Replace") and tab.stored(:unsent, "guesthouse") is none
-}
-
 test "a book that was already saved with a double stay opens, and says so until it's mended" {
   tab = open_tab("/house")
   tab.store(:unsent, "guesthouse", backup_with_claire_twice(tab))

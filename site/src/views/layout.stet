@@ -58,7 +58,7 @@ pub view Layout(children: view()) {
   </div>
 }
 
-// No change makes a double stay, but an earlier version of the page may have restored one.
+// No change makes a double stay, but a backup may have brought one.
 view DoubleStayAlert() {
   live found = find_double_stay(desk.book.parties)
 
