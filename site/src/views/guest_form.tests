@@ -99,3 +99,14 @@ test "a removed guest can be put back, until something else changes" {
   tab.click("Save")
   expect guest_taxes(tab) == ["€4.00"] and not tab.is_visible("Put back")
 }
+
+test "a guest can't be entered again with their name typed another way" {
+  tab = open_tab("/parties/3")
+  tab.click("Add guest")
+  tab.type("Name", each("Léa  Moreau", "Lea Moreau", "MOREAU Léa"))
+  tab.type("Date of birth", "2017-02-24")
+  tab.type("Arrival", "2027-03-01")
+  tab.type("Departure", "2027-03-03")
+  tab.click("Save")
+  expect tab.count(css(".form-error"), showing: "Léa Moreau is already in") == 1
+}
