@@ -59,8 +59,9 @@ the code returns. They don't say that it can't overflow or run out of memory.
   that's found, and they can still be edited.
 - **Checked on every call.** An edit to a party's bills, extras or name doesn't add or alter a
   guest, and a new book has no such stays. The proof rests on those two checks.
-- **Only tested.** Names that differ only in capitals or outer spaces are the same person's. The
-  page warns of two such stays in a backup, and in the book.
+- **Only tested.** Which names are the same person's (see below). The proofs take that on trust, so
+  someone who is entered again under a misspelled name, or with another date of birth, is counted
+  afresh. The warnings of two such stays, in a backup and in the book, are only tested too.
 
 ### Reductions follow the age on each night
 
@@ -113,6 +114,7 @@ charges and every month's tax with a plain model that calls none of the rules.
   who's listed in it. Once a charge has been moved by hand, it stays there while that bill exists.
 - A guest with no date of birth gets no age reduction. Half a cent of tax rounds up.
 - Two guests with one name are taken for the same person, unless their dates of birth differ.
+  Capitals, accents, apostrophes, the order of the words and what's between them make no difference.
 - A stay lasts from 1 to 366 nights.
 - A double booking, or a night with no rate, is allowed and pointed out.
 - Nothing is locked when a bill is paid or a month is handed over. The amount is recorded, and a

@@ -1,5 +1,6 @@
 // Tells when one person has been entered with two stays that meet. Their nights would be counted
 // from 1 twice, so they could be taxed for more nights than the limit.
+import text_search
 import time
 import unicode
 import ./guest { Guest, Name }
@@ -19,8 +20,18 @@ fn is_same_person(a: Guest, b: Guest) -> Bool {
   claim if a.born is not none and b.born is not none and a.born != b.born { not result }
 
   may_be_same = a.born is none or b.born is none or a.born == b.born
-  may_be_same and unicode.name_key(a.name) == unicode.name_key(b.name)
+  may_be_same and name_key(a.name) == name_key(b.name)
 }
+
+// A name may be typed once from a booking and once from a passport, which puts the surname first
+// and drops the accents.
+fn name_key(name: Str) -> Text {
+  letters = unicode.split_where(text_search.fold(unicode.name_key(name)), is_silent).join("")
+  unicode.words(unicode.split_where(letters, is_gap).join(" ")).sorted().join(" ")
+}
+
+fn is_silent(it: Char) -> Bool { it is '\'' | '’' or unicode.is_default_ignorable(it) }
+fn is_gap(it: Char) -> Bool { it is '-' | ',' | '.' }
 
 pub fn is_double_stay(a: Guest, b: Guest) -> Bool { a.stay.meets(b.stay) and is_same_person(a, b) }
 
@@ -69,7 +80,7 @@ fn listings_in(parties: [Party]) -> List<Listing> {
 fn find_by_name(listings: [Listing]) -> DoubleStay? {
   claim is_answer(listings, result)
 
-  groups = listings.group_by(name_key)
+  groups = listings.group_by(listed_name)
   for _, namesakes in groups {
     invariant every key, done in groups { _rest.has(key) or are_apart(done) }
 
@@ -79,7 +90,7 @@ fn find_by_name(listings: [Listing]) -> DoubleStay? {
   prove every a in listings {
     every b in listings { not clash(a, b) }
   } by {
-    spec namesakes = groups[name_key(a)]
+    spec namesakes = groups[listed_name(a)]
     prove are_apart(namesakes)
     prove namesakes.has(a)
     prove every it in listings {
@@ -90,7 +101,7 @@ fn find_by_name(listings: [Listing]) -> DoubleStay? {
   none
 }
 
-fn name_key(listing: Listing) -> Text { unicode.name_key(listing.guest.name) }
+fn listed_name(listing: Listing) -> Text { name_key(listing.guest.name) }
 
 fn find_among(listings: [Listing]) -> DoubleStay? {
   claim is_answer(listings, result)
