@@ -49,3 +49,13 @@ test "a deposit is taken off, and keeps its bill from being removed" {
   expect tab.is_visible("A bill with a payment can’t be removed.")
     and not tab.is_visible("Remove bill")
 }
+
+test "a form that was left open doesn't erase a payment that another tab has taken" {
+  first = open_tab("/parties/3?show=bills")
+  second = open_tab("/parties/3?show=bills")
+  first.click("Edit the bill for Paolo Bassi")
+  second.click("Mark as paid: Paolo Bassi")
+  first.type("Address or tax code to print", "Castello 1")
+  first.press_in("Payer", "enter")
+  expect second.texts(css(".balance")) == ["Left to pay €0.00"]
+}
