@@ -119,6 +119,8 @@ charges and every month's tax with a plain model that calls none of the rules.
 - A double booking, or a night with no rate, is allowed and pointed out.
 - Nothing is locked when a bill is paid or a month is handed over. The amount is recorded, and a
   later change shows as a difference.
+- If another tab changes what an open form is editing, the form says so, and isn't saved until the
+  owner chooses her own version.
 - Bills aren't fiscal invoices, and have no VAT.
 
 ## Stet's parts

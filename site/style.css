@@ -28,6 +28,7 @@ h1 { font-size: 2.1rem; letter-spacing: -0.01em }
 h2 { font: 600 1.45rem var(--font-heading) }
 
 .alert { max-width: none }
+.alert:has(> button) { flex-wrap: wrap; align-items: center }
 
 main.flow > section:not(.panel) { border-top: 0; padding-top: 0 }
 section > header > :has(input[type=search]), section > header > input { flex: 0 1 18rem }

@@ -30,6 +30,7 @@ pub view BillForm(party: Party, bill: Bill?, on.close) {
 
   <FormDialog
     title={if bill is none { "Add a bill" } else { "Edit bill" }}
+    replaces={bill}
     on.save={save()}
     on.close={on.close()}
   >

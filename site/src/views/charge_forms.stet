@@ -28,6 +28,7 @@ pub view ExtraForm(party: Party, extra: Extra?, on.close) {
 
   <FormDialog
     title={if extra is none { "Add an extra" } else { "Edit extra" }}
+    replaces={extra}
     on.save={save()}
     on.close={on.close()}
   >
@@ -82,6 +83,7 @@ pub view RoomPriceForm(party: Party, letting: Letting, on.close) {
 
   <FormDialog
     title="Price of {desk.book.room_name(letting.room)}"
+    replaces={letting}
     on.save={save()}
     on.close={on.close()}
   >

@@ -35,14 +35,26 @@ fn Editor.begin(self, typed: Str) -> BrowserTab {
 }
 
 test "no form replaces what another tab has saved since it opened, unless the owner agrees" {
-  set_time_limit(2m)
+  set_time_limit(4m)
   editor = editors[each(0..editors.size)]
   first = editor.begin("11")
   second = editor.begin("22")
-  second.click("Save")
+  always(() => not second.is_visible("Use mine instead"), () => second.click("Save"))
   saved = second.stored(:unsent, "guesthouse") else panic("the second tab has saved")
 
   first.press_in(editor.field, "enter")
   expect first.stored(:unsent, "guesthouse") == saved
   expect first.value(editor.field) == "11"
+
+  first.click("Use mine instead")
+  first.click("Save")
+  expect first.stored(:unsent, "guesthouse") != saved
+}
+
+test "a form is saved as usual if another tab has changed something else" {
+  first = editors[2].begin("50")
+  second = editors[3].begin("1")
+  second.click("Save")
+  first.click("Save")
+  expect first.is_visible("1 × €24.00") and first.is_visible("€50.00")
 }

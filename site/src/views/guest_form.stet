@@ -68,6 +68,7 @@ pub view GuestForm(party: Party, guest: Guest?, on.close) {
 
   <FormDialog
     title={if guest is none { "Add a guest" } else { "Edit guest" }}
+    replaces={guest}
     on.save={save()}
     on.close={on.close()}
   >
@@ -105,7 +106,7 @@ pub view NewPartyForm(arrival: Date, room: RoomId, on.close) {
     router.push("/parties/{desk.book.last_party_number}")
   }
 
-  <FormDialog title="Enter a new party" on.save={save()} on.close={on.close()}>
+  <FormDialog title="Enter a new party" replaces={()} on.save={save()} on.close={on.close()}>
     <p class="muted">
       "Begin with one guest. You can add the others next, each with their own dates."
     </p>

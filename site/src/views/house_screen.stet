@@ -70,7 +70,7 @@ view HouseForm(on.close) {
     desk.change(it => it.house = entered)
   }
 
-  <FormDialog title="Letterhead" on.save={save()} on.close={on.close()}>
+  <FormDialog title="Letterhead" replaces={desk.book.house} on.save={save()} on.close={on.close()}>
     <label>"Name of the house" <input name="name" autofocus value={edit @name}/></label>
     <label>"Address and other details" <textarea rows="3" value={edit @address}></textarea></label>
   </FormDialog>

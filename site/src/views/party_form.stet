@@ -20,7 +20,7 @@ pub view PartyForm(party: Party, on.close) {
     router.replace("/")
   }
 
-  <FormDialog title="Edit party" on.save={save()} on.close={on.close()}>
+  <FormDialog title="Edit party" replaces={party.name} on.save={save()} on.close={on.close()}>
     <label>
       "Party’s name" <input name="name" autofocus autocomplete="off" value={edit @name}/>
     </label>

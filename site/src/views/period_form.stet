@@ -69,6 +69,7 @@ pub view PeriodForm(period: Period?, on.close) {
 
   <FormDialog
     title={if period is none { "Add a period" } else { "Edit period" }}
+    replaces={desk.book.tariff.periods.first_where(it => it.starts == period?.starts)}
     on.save={save()}
     on.close={on.close()}
   >

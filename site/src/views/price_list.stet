@@ -80,6 +80,7 @@ view ItemForm(id: Int, noun: Str, items: [Item], on.put: Item, on.remove, on.clo
 
   <FormDialog
     title={if @item is none { "New {noun}" } else { "Edit {noun}" }}
+    replaces={@item.map(it => (it.name, it.price))}
     on.save={save()}
     on.close={on.close()}
   >
