@@ -32,3 +32,14 @@ test "Undo doesn't erase a save that this tab hasn't yet heard of" {
   tab.click("Undo")
   expect tab.is_visible("Prof Novak")
 }
+
+const unsaved = "Your latest changes aren’t saved"
+
+test "the page goes on saying that it can't save, after the first notice is dismissed" {
+  tab = open_tab("/parties/3?show=bills")
+  tab.set_storage_full(true)
+  tab.click("Mark as paid: Paolo Bassi")
+  tab.click("Dismiss")
+  tab.click("Mark as paid: Astrid Lindqvist")
+  expect tab.screen().contains(unsaved)
+}
