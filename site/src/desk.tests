@@ -43,3 +43,31 @@ test "the page goes on saying that it can't save, after the first notice is dism
   tab.click("Mark as paid: Astrid Lindqvist")
   expect tab.screen().contains(unsaved)
 }
+
+type Event = fill | free | dismiss | undo | reload | change_room
+
+test "whenever a reload would lose something, the page has said so" (events: List<Event>) {
+  set_time_limit(2m)
+  tab = open_tab("/parties/2")
+  var is_full = false
+  for event in events + [:reload] {
+    match event {
+      :fill | :free => {
+        is_full = event == :fill
+        tab.set_storage_full(is_full)
+      }
+      :dismiss => if tab.is_visible("Dismiss") { tab.click("Dismiss") }
+      :undo => if tab.is_enabled("Undo") { tab.click("Undo") }
+      :change_room => {
+        room = if rooms_on(tab, 1) == ["Laguna"] { "Altana" } else { "Laguna" }
+        tab.type("Room from this night on", room)
+        expect tab.screen().contains(unsaved) == is_full
+      }
+      :reload => {
+        (rooms, was_warned) = (rooms_on(tab, 1), tab.screen().contains(unsaved))
+        tab.reload()
+        expect was_warned or rooms_on(tab, 1) == rooms
+      }
+    }
+  }
+}
