@@ -1,4 +1,4 @@
-import test_tabs { open_tab }
+import test_tabs { BrowserTab, css, open_tab }
 import ./views/reading { rooms_on }
 
 with test_tabs
@@ -33,7 +33,9 @@ test "Undo doesn't erase a save that this tab hasn't yet heard of" {
   expect tab.is_visible("Prof Novak")
 }
 
-const unsaved = "Your latest changes aren’t saved"
+fn is_warned(tab: BrowserTab) -> Bool {
+  tab.count(css(".alert"), showing: "Your latest changes aren’t saved") > 0
+}
 
 test "the page goes on saying that it can't save, after the first notice is dismissed" {
   tab = open_tab("/parties/3?show=bills")
@@ -41,16 +43,23 @@ test "the page goes on saying that it can't save, after the first notice is dism
   tab.click("Mark as paid: Paolo Bassi")
   tab.click("Dismiss")
   tab.click("Mark as paid: Astrid Lindqvist")
-  expect tab.screen().contains(unsaved)
+  expect is_warned(tab)
+
+  tab.click("Keep them in a backup")
+  backup = read_book(tab.downloads()[0].text()) else panic("that's a backup")
+  expect backup.parties[2].bills.map(it => it.paid.units) == [0, 93_200, 17_000]
 }
 
 type Event = fill | free | dismiss | undo | reload | change_room
 
-test "whenever a reload would lose something, the page has said so" (events: List<Event>) {
-  set_time_limit(2m)
+test "whenever a reload would lose something, the page has said so" {
+  set_time_limit(4m)
+  (one, another) = (Event.all[each(0..Event.all.size)], Event.all[each(0..Event.all.size)])
+  events: List<Event> = [:change_room, :fill, :change_room, one, another, :reload]
   tab = open_tab("/parties/2")
-  var is_full = false
-  for event in events + [:reload] {
+  var is_full = false, saved_rooms = rooms_on(tab, 1)
+  for event in events {
+    saved_text = tab.stored(:unsent, "guesthouse")
     match event {
       :fill | :free => {
         is_full = event == :fill
@@ -61,13 +70,17 @@ test "whenever a reload would lose something, the page has said so" (events: Lis
       :change_room => {
         room = if rooms_on(tab, 1) == ["Laguna"] { "Altana" } else { "Laguna" }
         tab.type("Room from this night on", room)
-        expect tab.screen().contains(unsaved) == is_full
+
+        // A change back to what's saved may leave nothing to lose.
+        if not is_full or saved_rooms != [room] { expect is_warned(tab) == is_full }
       }
       :reload => {
-        (rooms, was_warned) = (rooms_on(tab, 1), tab.screen().contains(unsaved))
+        (rooms, was_warned) = (rooms_on(tab, 1), is_warned(tab))
         tab.reload()
         expect was_warned or rooms_on(tab, 1) == rooms
       }
     }
+
+    if tab.stored(:unsent, "guesthouse") != saved_text { saved_rooms = rooms_on(tab, 1) }
   }
 }

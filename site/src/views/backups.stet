@@ -54,6 +54,19 @@ pub view Backups() {
   </section>
 }
 
+// The storage's own notice comes only once, however many saves fail after it.
+pub view UnsavedAlert() {
+  if desk.is_unsaved {
+    <div class="alert danger screen-only">
+      <span>
+        "Your latest changes aren’t saved, since this browser’s storage is full or blocked. "
+        "They’ll be lost when this page is closed."
+      </span>
+      <button class="small" on.click={download()}>"Keep them in a backup"</button>
+    </div>
+  }
+}
+
 // This isn't a `dialog.confirm`, which is dismissed when the file field that asked it is reset.
 view AskToRestore(backup: Backup, on.close) {
   <dialog.AlertDialog aria-labelledby="restore-question" on.close={on.close()}>

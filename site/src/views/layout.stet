@@ -7,6 +7,7 @@ import widgets/tooltips
 import ../desk
 import ../rules/people { find_double_stay }
 import ../wording
+import ./backups { UnsavedAlert }
 
 type Step = back | forward
 
@@ -50,6 +51,7 @@ pub view Layout(children: view()) {
           "Your saved book couldn’t be read, so this is the sample. Restore a backup under House."
         </p>
       }
+      <UnsavedAlert/>
       <DoubleStayAlert/>
       children()
     </main>
