@@ -89,3 +89,13 @@ test "a book with a double stay can be restored from its own backup, after a war
   other.visit("/summary")
   expect other.has_text(css(".alert.danger"), claires_stays)
 }
+
+test "a saved book that can't be read can be downloaded, even after the sample has been changed" {
+  tab = open_tab("/parties/3?show=bills")
+  tab.store(:unsent, "guesthouse", "damaged")
+  tab.reload()
+  tab.click("Mark as paid: Paolo Bassi")
+  tab.click("House")
+  tab.click("Download the unreadable book")
+  expect tab.downloads()[0].text() == "damaged"
+}
