@@ -90,12 +90,26 @@ test "a book with a double stay can be restored from its own backup, after a war
   expect other.has_text(css(".alert.danger"), claires_stays)
 }
 
-test "a saved book that can't be read can be downloaded, even after the sample has been changed" {
-  tab = open_tab("/parties/3?show=bills")
-  tab.store(:unsent, "guesthouse", "damaged")
+test "a saved book that can't be read can be downloaded, whatever has been saved since" {
+  tab = open_tab("/house")
+  tab.click("Download a backup")
+  backup = tab.downloads()[0].text()
+  damaged = each(backup.first_bytes(900), backup.replace("2027-02-23", "2027-02-32"))
+  tab.store(:unsent, "guesthouse", damaged)
   tab.reload()
-  tab.click("Mark as paid: Paolo Bassi")
-  tab.click("House")
+
+  if each(false, true) {
+    tab.visit("/parties/3?show=bills")
+    tab.click("Mark as paid: Paolo Bassi")
+    tab.click("House")
+  }
+
+  if each(false, true) {
+    tab.add_file("backup.json", "application/json", backup.bytes)
+    tab.type("Restore a backup", "backup.json")
+    tab.click("Replace")
+  }
+
   tab.click("Download the unreadable book")
-  expect tab.downloads()[0].text() == "damaged"
+  expect tab.downloads()[1].text() == damaged
 }
