@@ -122,6 +122,7 @@ charges and every month's tax with a plain model that calls none of the rules.
 - If another tab changes what an open form is editing, the form says so, and isn't saved until the
   owner chooses her own version.
 - While a change can't be saved, every screen says so and offers a backup that has it.
+- If the saved book can't be read, the page shows the sample, and House offers the old text.
 - Bills aren't fiscal invoices, and have no VAT.
 
 ## Stet's parts

@@ -10,12 +10,14 @@ import ./rules/ids { PartyId }
 import ./rules/party { Party }
 import ./rules/sample { sample_book }
 
+const storage_key = "guesthouse"
+
 pub var today = local_today()
 var history = History<Book>.new(max_steps: 30)
 
 // The area :unsent survives a browser that's killed, which could otherwise lose the last minute.
 live saved = storage.slot(
-  "guesthouse",
+  storage_key,
   sample_book(@today),
   from_text: read_book,
   area: :unsent,
@@ -71,6 +73,11 @@ pub action offer_undo(news: Text) {
   restart if running
 
   if await toasts.show_with_button(news, "Put back") { step_back() }
+}
+
+// Returns a saved book that couldn't be read. The slot moves it to another key at the next save.
+pub fn unreadable_text() -> Text? {
+  Storage.get(:unsent, if @is_unreadable { storage_key } else { "{storage_key}.unread" })
 }
 
 // Ids are random, so that forms that are open in two tabs can't choose the same one.

@@ -19,6 +19,7 @@ fn restore(backup: Book) { desk.change(it => it = backup) }
 
 pub view Backups() {
   var opened: Backup? = none
+  var unreadable = desk.unreadable_text()
 
   action open(file: File) {
     restart if running
@@ -48,6 +49,16 @@ pub view Backups() {
     <p class="muted">
       "Everything is kept in this browser and nowhere else, so clearing its data would erase your book."
     </p>
+    if @unreadable is some(text) {
+      <div class="row">
+        <span>
+          "This browser also has a book that couldn’t be read. It may be possible to mend it."
+        </span>
+        <button class="small" on.click={Files.download(File([text], "guesthouse-unreadable.json"))}>
+          "Download the unreadable book"
+        </button>
+      </div>
+    }
     if @opened is some(backup) {
       <AskToRestore backup={backup} on.close={@opened = none}/>
     }

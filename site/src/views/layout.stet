@@ -48,7 +48,8 @@ pub view Layout(children: view()) {
     <main class="flow">
       if desk.is_unreadable {
         <p class="alert danger">
-          "Your saved book couldn’t be read, so this is the sample. Restore a backup under House."
+          "Your saved book couldn’t be read, so this is the sample. "
+          "Under House, you can restore a backup or download what was saved."
         </p>
       }
       <UnsavedAlert/>
