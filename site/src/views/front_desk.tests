@@ -24,3 +24,15 @@ test "with the samples gone, the screens say that they're empty" {
   expect tab.texts(css(".figures dd")) == ["0", "0", "0", "€0.00"]
   expect tab.is_visible("This month hasn’t been handed over.")
 }
+
+test "removing the samples keeps a guest whom the owner has entered in one of them" {
+  tab = open_tab("/parties/5")
+  tab.click(each("Edit Ngozi Okafor", "Add guest"))
+  tab.type("Name", "Eva Berg")
+  tab.click("Save")
+  tab.click("Front desk")
+  tab.click("Remove the sample parties")
+  expect tab.texts(css("[aria-label=Parties] .named small")) == ["Eva Berg"]
+  tab.visit("/summary?month=2027-03")
+  expect tab.texts(css(".figures dd")) == ["1", "4", "4", "€16.00"]
+}
