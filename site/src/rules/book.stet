@@ -153,7 +153,23 @@ pub fn Book.put_offer(edit self, offer: Offer) {
 
 // The rooms and the tax table stay, as something to edit. If no party is left, any month that was
 // marked as handed over was only a trial, and the numbers can start again.
-pub fn Book.remove_samples(edit self) {
+pub fn Book.remove_samples(edit self, made_up: [Name]) {
+  // The owner keeps every guest that she has entered, and is left with no made-up one to pay for.
+  claim every party in old @parties {
+    every guest in party.guests {
+      ((old @samples).has(party.id) and made_up.has(guest.name))
+        or @parties.any(
+          it => it.id == party.id and it.guests.has(guest) and it.bills == party.bills
+        )
+    }
+  }
+
+  claim every party in @parties {
+    every guest in party.guests {
+      not ((old @samples).has(party.id) and made_up.has(guest.name))
+    }
+  }
+
   samples = @samples.take()
   @parties.retain(party => not samples.has(party.id))
   if @parties.is_empty() {

@@ -36,6 +36,10 @@ pub fn sample_book(today: Date) -> Book {
   made
 }
 
+pub fn made_up_names(today: Date) -> List<Name> {
+  sample_book(today).parties.flat_map(party => party.guests).map(guest => guest.name)
+}
+
 fn sample_tariff(today: Date) -> Tariff {
   var made = Tariff()
   add_season(edit made, today.year - 1, 2, "High season", 4.00)

@@ -2,6 +2,7 @@
 import icons { Icon }
 import locale
 import ../desk
+import ../rules/sample { made_up_names }
 import ./guest_form { NewPartyForm }
 import ./layout { Layout }
 import ./party_list { PartyList }
@@ -38,7 +39,8 @@ view SampleNotice() {
     desk.book.parties.filter(it => desk.book.samples.has(it.id)).max_by(it => it.guests.size)?.id
 
   fn remove_samples() {
-    desk.change(it => it.remove_samples())
+    made_up = made_up_names(desk.today)
+    desk.change(it => it.remove_samples(made_up))
     desk.offer_undo("The sample parties were removed. Now enter your own rooms and tax table.")
   }
 
