@@ -123,6 +123,8 @@ charges and every month's tax with a plain model that calls none of the rules.
   owner chooses her own version.
 - While a change can't be saved, every screen says so and offers a backup that has it.
 - If the saved book can't be read, the page shows the sample, and House offers the old text.
+- Removing the samples removes their made-up guests. A sample party stays if it has a guest of any
+  other name, with its bills and extras.
 - Bills aren't fiscal invoices, and have no VAT.
 
 ## Stet's parts

@@ -6,7 +6,9 @@ import ./guest { Guest, Name }
 import ./ids { PartyId, RoomId }
 import ./money { Price }
 import ./party { Bill, Party, Payment, Room }
-import ./people { DoubleStay, find_double_stay, is_double_stay, stays_are_apart }
+import ./people {
+  DoubleStay, fewer_guests_stay_apart, find_double_stay, is_double_stay, stays_are_apart,
+}
 import ./tariff { Tariff }
 
 pub data House is Json { name: Name, address: Text = "" }
@@ -171,7 +173,10 @@ pub fn Book.remove_samples(edit self, made_up: [Name]) {
   }
 
   samples = @samples.take()
-  @parties.retain(party => not samples.has(party.id))
+  @parties =
+    @parties.map(party => if samples.has(party.id) { party.without(made_up) } else { party })
+  @parties.retain(party => not samples.has(party.id) or not party.guests.is_empty())
+  proof fewer_guests_stay_apart(old @parties, @parties)
   if @parties.is_empty() {
     @handovers = Map()
     @last_party_number = 0

@@ -143,6 +143,10 @@ pub fn Party.put_guest(edit self, guest: Guest, price_list: [Room]) {
 // Their extras stay, as the whole party's.
 pub fn Party.remove_guest(edit self, id: GuestId) { @guests.retain(it => it.id != id) }
 
+pub fn Party.without(self, names: [Name]) -> Party {
+  Party { ..self, guests: @guests.filter(it => not names.has(it.name)) }
+}
+
 pub fn Party.change_letting(edit self, letting: Letting) {
   at = @lettings.find_where(it => it.room == letting.room) else return
   @lettings[at] = letting

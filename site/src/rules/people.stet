@@ -47,6 +47,16 @@ pub spec fn stays_are_apart(parties: [Party]) -> Bool {
   }
 }
 
+pub proof fn fewer_guests_stay_apart(before: [Party], after: [Party]) {
+  require every party in after {
+    any was in before {
+      was.id == party.id and every guest in party.guests { was.guests.has(guest) }
+    }
+  }
+
+  claim if stays_are_apart(before) { stays_are_apart(after) }
+}
+
 pub fn find_double_stay(parties: [Party]) -> DoubleStay? {
   claim (result is none) == stays_are_apart(parties)
 

@@ -39,9 +39,16 @@ view SampleNotice() {
     desk.book.parties.filter(it => desk.book.samples.has(it.id)).max_by(it => it.guests.size)?.id
 
   fn remove_samples() {
+    samples = copy desk.book.samples
     made_up = made_up_names(desk.today)
     desk.change(it => it.remove_samples(made_up))
-    desk.offer_undo("The sample parties were removed. Now enter your own rooms and tax table.")
+
+    var news = "The sample parties were removed. Now enter your own rooms and tax table."
+    for kept in desk.book.parties.filter(it => samples.has(it.id)) {
+      news += " “{kept.name}” stays, since it has a guest of yours, so check its bills."
+    }
+
+    desk.offer_undo(news)
   }
 
   <div class="panel sample">

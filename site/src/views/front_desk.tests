@@ -33,6 +33,7 @@ test "removing the samples keeps a guest whom the owner has entered in one of th
   tab.click("Front desk")
   tab.click("Remove the sample parties")
   expect tab.texts(css("[aria-label=Parties] .named small")) == ["Eva Berg"]
+  expect tab.has_text(css("body"), "“Okafor family” stays, since it has a guest of yours")
   tab.visit("/summary?month=2027-03")
   expect tab.texts(css(".figures dd")) == ["1", "4", "4", "€16.00"]
 }
