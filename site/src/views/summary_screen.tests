@@ -1,4 +1,4 @@
-import test_tabs { css, open_tab }
+import test_tabs { css, open_tab, wait }
 import ./reading { rows_of }
 
 with test_tabs
@@ -83,4 +83,24 @@ test "the tax on the printed bills comes to the tax in the months, after a charg
     == ["€32.80", "€12.00", "€20.00", "€32.00", "€6.00", "€20.00", "€20.00", "€8.00", "€24.00"]
   tab.visit("/summary")
   expect tab.texts(css(".month .number")).filter(it => it != "–") == ["€16.80", "€98.00", "€60.00"]
+}
+
+test "settling a difference keeps the record of what was handed over before" {
+  tab = open_tab("/summary")
+  tab.click("Mark as handed over")
+  for departure in ["2027-02-27", "2027-02-25"] {
+    wait(24h)
+    tab.click("Maja Novak")
+    tab.click("Edit Maja Novak")
+    tab.type("Departure", departure)
+    tab.click("Save")
+    tab.click("February 2027")
+    tab.click("Mark the difference as settled")
+  }
+
+  tab.reload()
+  expect tab.texts(css(".handover p")) == [
+    "You handed over €98.00 on 1 Mar 2027. You handed over €4.00 on 2 Mar 2027. "
+      + "You got back €8.00 on 3 Mar 2027.",
+  ]
 }
