@@ -4,7 +4,7 @@ import json { Json }
 import time { Date, YearMonth }
 import ./guest { Guest, Name }
 import ./ids { PartyId, RoomId }
-import ./money { Price }
+import ./money { Cents, Price }
 import ./party { Bill, Party, Payment, Room }
 import ./people {
   DoubleStay, fewer_guests_stay_apart, find_double_stay, is_double_stay, stays_are_apart,
@@ -18,6 +18,25 @@ pub data Offer is Json { key id: Int, name: Name, price: Price }
 
 // What was handed over for a month, so that a later change to its tax can be noticed.
 pub data Handover is Json { date: Date, amount: Payment }
+
+// The amount is negative if it came back to the owner.
+pub data Instalment is Json { date: Date, amount: Cents }
+
+pub fn Handover.instalments(self) -> List<Instalment> {
+  claim result.sum(it => it.amount) == @amount.units
+
+  [Instalment { date: @date, amount: @amount.units }]
+}
+
+// Brings what has been handed over to `total`, and keeps the record of all that was paid before.
+pub fn Handover.settle(edit self, date: Date, total: Payment) {
+  claim @amount == total
+  claim @instalments().size == (old self).instalments().size + 1
+  claim every at, paid in (old self).instalments() { @instalments()[at] == paid }
+  claim @instalments().last()?.date == date
+
+  self = Handover { date, amount: total }
+}
 
 pub type Book {
   pub house: House,

@@ -95,8 +95,14 @@ view HandoverMark(month: YearMonth, total: Cents) {
 }
 
 fn record(month: YearMonth, total: Cents) {
-  handover = Handover { date: desk.today, amount: Euros.units(total) }
-  desk.change(book => book.handovers[month] = handover)
+  (date, amount) = (desk.today, Euros.units(total))
+  desk.change(book => {
+    if edit book.handovers.get(month) is some(handover) {
+      handover.settle(date, amount)
+    } else {
+      book.handovers[month] = Handover { date, amount }
+    }
+  })
 }
 
 fn forget(month: YearMonth) {
