@@ -96,7 +96,10 @@ the code returns. They don't say that it can't overflow or run out of memory.
   was billed, whether or not it has been paid.
 - **Proved.** A month's rows add up to its tax and its nights, both by reason and by guest, and each
   row has just the nights of its own reason and rate, or of its own guest.
-- **Only tested.** The order of the rows, the CSV file, and the record of what was handed over.
+- **Proved.** Settling a month's difference keeps the date and amount of each earlier payment, and
+  the payments add up to the new total.
+- **Only tested.** The order of the rows, the CSV file, and which month and total a handover is
+  recorded with.
 
 ### Where the proofs stop
 

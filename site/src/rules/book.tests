@@ -85,3 +85,8 @@ test "a guest can be entered again once their first stay, or its party, is remov
   book.put_guest(PartyId(2), again)
   expect book.parties.flat_map(it => it.guests) == [again]
 }
+
+test "a handover that was saved with no instalments is one payment" {
+  saved = json.decode<Handover>(`{"date":"2027-03-01","amount":"98.00"}`)
+  expect saved.instalments() == [Instalment { date: day("2027-03-01"), amount: 9800 }]
+}

@@ -5,7 +5,7 @@ import locale
 import time { YearMonth }
 import ../desk
 import ../nights_csv
-import ../rules/book { Handover }
+import ../rules/book { Handover, Instalment }
 import ../rules/money { Cents, Euros }
 import ../rules/summary { Entry }
 import ../wording { euros }
@@ -109,12 +109,17 @@ fn forget(month: YearMonth) {
   desk.change(book => book.handovers.retain((other, _) => other != month))
 }
 
+fn in_words(it: Instalment) -> Text {
+  verb = if it.amount < 0 { "got back" } else { "handed over" }
+  "You {verb} {euros(it.amount.abs())} on {locale.date(it.date)}."
+}
+
 view HandoverNote(month: YearMonth, total: Cents) {
   <div class="panel handover screen-only">
     if desk.book.handovers.get(month) is some(handover) {
       difference = total - handover.amount.units
       <p>
-        "You handed over {euros(handover.amount.units)} on {locale.date(handover.date)}."
+        {handover.instalments().map(it => in_words(it)).join(" ")}
         if difference != 0 {
           <strong class="warning">
             " The tax is now {euros(difference.abs())} {if difference > 0 { "more" } else { "less" }}."

@@ -45,7 +45,8 @@ test "a change to a month that was handed over is pointed out" {
   expect tab.texts(css(".handover p"))
     == ["You handed over €98.00 on 1 Mar 2027. The tax is now €4.00 more."]
   tab.click("Mark the difference as settled")
-  expect tab.texts(css(".handover p")) == ["You handed over €102.00 on 1 Mar 2027."]
+  expect tab.texts(css(".handover p"))
+    == ["You handed over €98.00 on 1 Mar 2027. You handed over €4.00 on 1 Mar 2027."]
   tab.click("Unmark")
   expect tab.is_visible("This month hasn’t been handed over.")
 }
