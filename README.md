@@ -101,13 +101,21 @@ the code returns. They don't say that it can't overflow or run out of memory.
 - **Only tested.** The order of the rows, the CSV file, and which month and total a handover is
   recorded with.
 
+### An edit leaves the rest alone
+
+- **Proved.** Adding, editing or removing a guest, an extra or a bill, or changing a room's terms,
+  does so and keeps the party's others as they were. Adding, editing or removing a party keeps the
+  other parties.
+- **Proved.** A bill can be removed unless it's the last or has a payment, and a period is refused
+  only if another starts on its day.
+
 ### Where the proofs stop
 
 They stop at the figures that the views are given. All that's drawn, printed, typed, dragged or
-saved is only tested, and so is the effect of editing an extra, a bill or a room's terms, and of
-removing a guest or a party. The page tests compare what's shown with figures that were worked out
-by hand. rules/model.tests makes random changes to a party, and after each one compares every bill's
-charges and every month's tax with a plain model that calls none of the rules.
+saved is only tested, and so are Undo, the use of several tabs, and that a form's edit reaches the
+book. The page tests compare what's shown with figures that were worked out by hand.
+rules/model.tests makes random changes to a party, and after each one compares every bill's charges
+and every month's tax with a plain model that calls none of the rules.
 
 ## Other rules that you'd notice
 

@@ -69,6 +69,11 @@ spec fn are_numbered(parties: [Party], last: Int) -> Bool {
   parties.all_distinct(it => it.id) and parties.all(it => Int(it.id) <= last)
 }
 
+spec fn changes_only(id: PartyId, before: Book, after: Book) -> Bool {
+  identical(after, Book { ..before, parties: after.parties })
+    and every party in before.parties { party.id == id or after.parties.has(party) }
+}
+
 // This person already has a stay that meets or overlaps the new one.
 pub data AlreadyStaying { party: Name, guest: Guest }
 
@@ -87,17 +92,25 @@ pub fn Book.room_name(self, id: RoomId) -> Text {
 }
 
 pub fn Book.add_party(edit self, name: Name, first_bill: Bill) -> PartyId {
+  claim every party in old @parties { @parties.has(party) }
+
   @last_party_number += 1
   id = PartyId(@last_party_number)
   @parties.push(Party(id, name, first_bill))
   id
 }
 
-pub fn Book.remove_party(edit self, id: PartyId) { @parties.retain(it => it.id != id) }
+pub fn Book.remove_party(edit self, id: PartyId) {
+  claim changes_only(id, old self, self) and @parties.all(it => it.id != id)
+
+  @parties.retain(it => it.id != id)
+}
 
 // A guest can be removed here, but only `put_guest` may add or edit one.
 pub fn Book.change_party<E>(edit self, id: PartyId, make_change: pure fn(edit Party) fails E)
     fails E {
+  claim changes_only(id, old self, self)
+
   at = @parties.find_where(it => it.id == id) else return
   var changed = copy @parties[at]
   make_change(edit changed)
@@ -124,6 +137,7 @@ pub fn Book.put_guest(edit self, id: PartyId, guest: Guest) {
   claim if not is_free { fails }
   claim if is_free and guest.rooms().all(room => @rooms.any(it => it.id == room)) { succeeds }
   claim if fails { identical(self, old self) }
+  claim changes_only(id, old self, self)
   claim if succeeds and (old @parties).any(it => it.id == id) {
     @parties.any(it => it.id == id and it.guests.has(guest))
   }

@@ -141,27 +141,52 @@ pub fn Party.put_guest(edit self, guest: Guest, price_list: [Room]) {
 }
 
 // Their extras stay, as the whole party's.
-pub fn Party.remove_guest(edit self, id: GuestId) { @guests.retain(it => it.id != id) }
+pub fn Party.remove_guest(edit self, id: GuestId) {
+  claim identical(self, Party { ..old self, guests: @guests })
+  claim every other: Guest {
+    @guests.has(other) == ((old @guests).has(other) and other.id != id)
+  }
+
+  @guests.retain(it => it.id != id)
+}
 
 pub fn Party.without(self, names: [Name]) -> Party {
   Party { ..self, guests: @guests.filter(it => not names.has(it.name)) }
 }
 
 pub fn Party.change_letting(edit self, letting: Letting) {
+  claim identical(self, Party { ..old self, lettings: @lettings })
+  claim @lettings == (old @lettings).map(it => if it.room == letting.room { letting } else { it })
+
   at = @lettings.find_where(it => it.room == letting.room) else return
   @lettings[at] = letting
 }
 
 pub fn Party.put_extra(edit self, extra: Extra) {
+  claim identical(self, Party { ..old self, extras: @extras }) and @extras.has(extra)
+  claim every other in @extras { other == extra or (old @extras).has(other) }
+  claim every other in old @extras { other.id == extra.id or @extras.has(other) }
+
   match @extras.find_where(it => it.id == extra.id) {
     some(at) => @extras[at] = extra
     none => @extras.push(extra)
   }
 }
 
-pub fn Party.remove_extra(edit self, id: ExtraId) { @extras.retain(it => it.id != id) }
+pub fn Party.remove_extra(edit self, id: ExtraId) {
+  claim identical(self, Party { ..old self, extras: @extras })
+  claim every other: Extra {
+    @extras.has(other) == ((old @extras).has(other) and other.id != id)
+  }
+
+  @extras.retain(it => it.id != id)
+}
 
 pub fn Party.put_bill(edit self, bill: Bill) {
+  claim identical(self, Party { ..old self, bills: @bills }) and @bills.has(bill)
+  claim every other in @bills { other == bill or (old @bills).has(other) }
+  claim every other in old @bills { other.id == bill.id or @bills.has(other) }
+
   match @bills.find_where(it => it.id == bill.id) {
     some(at) => @bills[at] = bill
     none => @bills.push(bill)
@@ -171,6 +196,10 @@ pub fn Party.put_bill(edit self, bill: Bill) {
 // A bill that has been paid stays, or the record of that money would go with it.
 pub fn Party.remove_bill(edit self, id: BillId) {
   claim @bills.sum(it => it.paid.units) == (old @bills).sum(it => it.paid.units)
+  claim fails == (old @bills).any(it => it.id == id and (it.paid > 0 or (old @bills).size == 1))
+  claim if fails { identical(self, old self) } else { @bills.all(it => it.id != id) }
+  claim identical(self, Party { ..old self, bills: @bills })
+  claim every other in old @bills { other.id == id or @bills.has(other) }
 
   at = @bills.find_where(it => it.id == id) else return
   if @bills.size == 1 { fail Refusal.last_bill }

@@ -62,6 +62,8 @@ pub fn Tariff.period_on(self, date: Date) -> Period? {
 
 // Adds a period, in place of the one that starts on `replaced` if that's given.
 pub fn Tariff.put(edit self, period: Period, replaced: Date? = none) {
+  claim fails
+    == (period.starts != replaced and (old @periods).any(it => it.starts == period.starts))
   claim if fails { identical(self, old self) } else { @periods.has(period) }
   claim if succeeds {
     every other: Period {
