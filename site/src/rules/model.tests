@@ -1,7 +1,9 @@
 // Compares each bill and each month with a plain model, after every one of a series of changes to a
 // party. The model keeps its own record of those changes, and calls none of the rules.
+import json
 import time { Date }
 import ./bills
+import ./book { read_book }
 import ./fixtures { adult, book_of, day, party_of, price_list, two_seasons }
 import ./guest { Guest, Stay }
 import ./ids { BillId, ChargeId, ExtraId, GuestId, RoomId }
@@ -224,4 +226,11 @@ test "the bills and the summaries agree with the model" (steps: List<Step>) {
     apply(edit changed, edit model, step)
     compare(changed, model)
   }
+}
+
+test "whatever has been done to a party, its book reads back as it was saved" (steps: List<Step>) {
+  var changed = party_of([]), model = Model {}
+  for step in opening + steps { apply(edit changed, edit model, step) }
+  saved = book_of([changed])
+  expect read_book(json.encode(saved)) == saved
 }
