@@ -41,6 +41,21 @@ The brief doesn't settle these. The page does what's said here, so check it agai
 - **What if a backup has two stays of one person that meet?** The page names the person and the
   stays before it's restored, and on every screen afterward. It doesn't guess which is right, so
   both are taxed until one is mended, and their bills can still be printed.
+- **Who pays for a room that passes from one payer to another?** It's one charge, on the bill of the
+  first guest who's listed in it, until the owner splits it. So if Paolo takes Rialto after Claire
+  has left it, she's billed for his nights. It could start out split instead.
+- **May a party that has paid be removed?** It may, with no question but an offer to put it back.
+  Its payments go, and its tax leaves the monthly summary, as a removed guest's does. It could be
+  refused instead, as a paid bill is.
+- **Does a room that was picked by mistake keep its price?** It does. If the party takes it after
+  all, they pay the earlier price even though the list has changed. Forgetting it would lose an
+  agreed price whenever a guest was moved out and back.
+- **Should the samples count in a month's tax?** They do until they're removed, and only the front
+  desk says that they're made up. The sample rates stay after that, with no mark on them.
+- **May a stay number be used twice?** Restoring an older backup takes the numbers back with it, so
+  a new party can get one that's already on a printed bill.
+- **What about old years?** The browser holds about 5 MB, or at most some 7,000 parties like the
+  samples. There's no archive, and removing a party to make room changes its months' tax.
 
 ## The rules, and what's proved
 
@@ -123,9 +138,13 @@ and every month's tax with a plain model that calls none of the rules.
 - A split room is shared evenly each night, and odd cents go to the guests who are listed first.
 - A charge starts on its guest's bill, or else on the first. A whole room goes with the first guest
   who's listed in it. Once a charge has been moved by hand, it stays there while that bill exists.
+  A room's shares are new charges, so splitting a room that was moved sends them to their guests.
 - A guest with no date of birth gets no age reduction. Half a cent of tax rounds up.
 - Two guests with one name are taken for the same person, unless their dates of birth differ.
   Capitals, accents, apostrophes, the order of the words and what's between them make no difference.
+- A month's "Guests" counts stays, so someone who comes twice is counted twice.
+- Only the guest form checks a date of birth. In a backup that was edited by hand, one that's after
+  the stay counts as age 0.
 - A stay lasts from 1 to 366 nights.
 - A double booking, or a night with no rate, is allowed and pointed out.
 - Nothing is locked when a bill is paid or a month is handed over. The amount is recorded, and a
@@ -147,3 +166,5 @@ uploads, and the widgets dialog, menus, shortcuts, tabs, toasts and tooltips. It
   and for the nights and the room chart, where a room spans several days' columns.
 - `dialog.confirm` for restoring a backup, since it's dismissed when the file field is reset. That
   question is a `dialog.AlertDialog`.
+- `editing.Draft`, which merges two people's edits. It needs each form to draw its own `<form>`,
+  and these share one frame, which asks the owner to choose between two tabs' versions.
