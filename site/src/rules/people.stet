@@ -101,7 +101,6 @@ fn find_by_name(listings: [Listing]) -> DoubleStay? {
     every b in listings { not clash(a, b) }
   } by {
     spec namesakes = groups[listed_name(a)]
-    prove are_apart(namesakes)
     prove namesakes.has(a)
     prove every it in listings {
       if clash(a, it) { namesakes.has(it) }
