@@ -1,8 +1,9 @@
 // Proves that every charge appears on exactly one bill.
 import ./bills { bill_for, statement_for, statements_of, tax_part }
-import ./charges { Charge, charges_of, owed_by }
+import ./charges { Charge, charges_of, nights_in, owed_by, room_charges }
+import ./guest { Guest }
 import ./ids { BillId, are_distinct }
-import ./party { Bill, Party }
+import ./party { Bill, Letting, Party }
 import ./tariff { Tariff }
 import ./tax { tax_of }
 
@@ -24,6 +25,24 @@ proof fn one_bill_holds(party: Party, all: [Charge], charge: Charge) {
   }
 
   one_bill_has_id(party.bills, home, 1)
+}
+
+// Unless the owner moves a room's charge, a bill pays only for nights on which its own guests slept
+// there. `share_of_night` says as much of a room that's split.
+pub proof fn nobody_pays_for_anothers_nights(party: Party, letting: Letting, bill: Bill) {
+  require not letting.is_split
+  require room_charges(party, letting).all(it => not party.moved.has(it.id))
+
+  spec own_nights = nights_in(party, letting.room).filter(
+    night => party.guests.any(it => it.room_on(night) == letting.room and pays(party, bill, it))
+  )
+  claim room_charges(party, letting).filter(it => bill_for(party, it) == bill.id).sum(it => it.amount)
+    <= letting.price.units * own_nights.size
+}
+
+spec fn pays(party: Party, bill: Bill, guest: Guest) -> Bool {
+  guest.bill == bill.id
+    or (bill.id == party.bills[0].id and party.bills.all(it => it.id != guest.bill))
 }
 
 // However the charges are moved, the payers together owe neither a cent more nor a cent less. Here

@@ -63,6 +63,10 @@ fn Lodger.tax_between(self, first: Int, end: Int) -> Int {
   List.filled_by(end - first, at => @tax_on(first + at)).sum()
 }
 
+fn Model.bill_of(self, lodger: Lodger) -> Int {
+  if @bills.has(lodger.bill) { lodger.bill } else { @bills[0] }
+}
+
 fn Model.room_items(self, room: Int, terms: Terms) -> List<Item> {
   var shares = Map<Int, Int>()
   for night in 0..20 {
@@ -225,6 +229,21 @@ test "the bills and the summaries agree with the model" (steps: List<Step>) {
   for step in opening + steps {
     apply(edit changed, edit model, step)
     compare(changed, model)
+  }
+}
+
+test "unless a charge is moved, a bill pays only for its own guests' nights" (steps: List<Step>) {
+  var changed = party_of([]), model = Model {}
+  for step in opening + steps.filter(it => it is not :move(_, _)) {
+    apply(edit changed, edit model, step)
+    for statement in bills.statements_of(two_seasons(), changed) {
+      own = model.guests.values().filter(it => model.bill_of(it) == Int(statement.bill.id))
+      for room, terms in model.rooms {
+        slept = List.filled_by(20, night => own.any(it => it.beds.get(night) == room))
+        billed = statement.charges.filter(it => it.id.for_room() == RoomId(room))
+        expect billed.sum(it => it.amount) <= terms.cents * slept.count(it => it)
+      }
+    }
   }
 }
 
