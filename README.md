@@ -41,9 +41,6 @@ The brief doesn't settle these. The page does what's said here, so check it agai
 - **What if a backup has two stays of one person that meet?** The page names the person and the
   stays before it's restored, and on every screen afterward. It doesn't guess which is right, so
   both are taxed until one is mended, and their bills can still be printed.
-- **Who pays for a room that passes from one payer to another?** It's one charge, on the bill of the
-  first guest who's listed in it, until the owner splits it. So if Paolo takes Rialto after Claire
-  has left it, she's billed for his nights. It could start out split instead.
 - **May a party that has paid be removed?** It may, with no question but an offer to put it back.
   Its payments go, and its tax leaves the monthly summary, as a removed guest's does. It could be
   refused instead, as a paid bill is.
@@ -94,11 +91,16 @@ the code returns. They don't say that it can't overflow or run out of memory.
 - **Proved.** Whole or split, a room costs the party's price for it once for each night on which any
   of them sleeps there. A night's shares add up to that price, each is within a cent of an even
   share, and nobody has one for a night that they spent elsewhere.
+- **Proved.** Each night of a room that isn't split is in just one charge, which starts on the bill
+  of the first-listed guest who sleeps there that night. Unless one of the room's charges is moved,
+  no bill pays for more of its nights than that bill's own guests slept there.
 - **Proved.** An extra is charged at its price times its quantity, and a guest's tax at the sum of
   their nights. Nothing is left out, and no two charges are for the same thing.
 - **Proved.** Each charge is on one bill and no other. That's the one that it was moved to, or else
-  its guest's, or else the first. A bill's total, tax and balance follow from its own charges and
-  payment, and the bills' totals add up to the party's rooms, extras and tax.
+  the one where its nights start, or else its guest's, or else the first. A bill's total, tax and
+  balance follow from its own charges and payment, and the bills' totals add up to the party's
+  rooms, extras and tax.
+- **Only tested.** That a book which was saved with whole rooms keeps each bill's total.
 - **Only tested.** Who gets a share's odd cent, the order of a bill's lines, the sums that are
   spelled out in a line's details and in the working of the tax, and the figures at the top of a
   party's screen.
@@ -136,9 +138,16 @@ and every month's tax with a plain model that calls none of the rules.
 
 - A room's price is for the whole room. A party keeps the price at which it took the room.
 - A split room is shared evenly each night, and odd cents go to the guests who are listed first.
-- A charge starts on its guest's bill, or else on the first. A whole room goes with the first guest
-  who's listed in it. Once a charge has been moved by hand, it stays there while that bill exists.
-  A room's shares are new charges, so splitting a room that was moved sends them to their guests.
+- Each night of a room that isn't split starts on the bill of the first-listed guest who sleeps
+  there. The nights that start on one bill make one line, which is moved by itself. Splitting,
+  joining and changing the price apply to the whole room.
+- Any other charge starts on its guest's bill, or else on the first. A guest whose bill is removed
+  is on the first.
+- Once a charge has been moved by hand, it stays there while that bill exists. A room's shares are
+  new charges, so splitting a room that was moved sends them to their guests.
+- A book that was saved when a whole room was one charge opens with the same totals. Each of the
+  room's lines is on the bill that had the room, as if it had been moved there. That earlier version
+  of the page can't read a book that this one has saved.
 - A guest with no date of birth gets no age reduction. Half a cent of tax rounds up.
 - Two guests with one name are taken for the same person, unless their dates of birth differ.
   Capitals, accents, apostrophes, the order of the words and what's between them make no difference.

@@ -22,8 +22,8 @@ pub fn lines_for(book: Book, party: Party, billed: [Charge]) -> List<Line> {
 
 fn describe(book: Book, party: Party, charge: ChargeId) -> (Text, Text)? {
   match charge {
-    :room(room) => {
-      nights = charges.nights_in(party, room)
+    :room(room, bill) => {
+      nights = charges.nights_starting_on(party, room, bill)
       price = euros((try party.letting(room)).price.units)
       detail = "{wording.nights(nights.size)} × {price}, from {wording.day(try nights.first())}"
       ("Room {book.room_name(room)}", detail)

@@ -34,8 +34,8 @@ pub fn Statement.balance(self) -> Cents {
   @total() - @bill.paid.units
 }
 
-// A charge goes where it was put by hand, or else on its guest's bill, or else on the first one.
-// A bill that has been removed is passed over.
+// A charge goes where it was put by hand, or else on the bill where its nights start, or else on
+// its guest's bill, or else on the first one. A bill that has been removed is passed over.
 pub fn bill_for(party: Party, charge: Charge) -> BillId {
   claim party.bills.any(bill => bill.id == result)
   claim every bill in party.bills {
@@ -43,20 +43,23 @@ pub fn bill_for(party: Party, charge: Charge) -> BillId {
   }
 
   spec is_moved = party.bills.any(bill => party.moved.get(charge.id) == bill.id)
+  spec starts = party.bills.filter(bill => charge.id is :room(_, id) and id == bill.id)
   spec owners = party.guests.filter(
     guest => charge.guest == guest.id and party.bills.any(bill => bill.id == guest.bill)
   )
   claim if not is_moved {
+    every bill in starts { result == bill.id }
+  }
+
+  claim if not is_moved and starts.is_empty() {
     every guest in owners { result == guest.bill }
   }
 
-  claim if not is_moved and owners.is_empty() { result == party.bills[0].id }
+  claim if not is_moved and starts.is_empty() and owners.is_empty() { result == party.bills[0].id }
 
   if party.moved.get(charge.id) is some(id) and party.bill(id) is not none { return id }
-  if charge.guest is some(id) and party.guest(id) is some(guest) {
-    if party.bill(guest.bill) is not none { return guest.bill }
-  }
-
+  if charge.id is :room(_, id) and party.bill(id) is not none { return id }
+  if charge.guest is some(id) and party.guest(id) is some(guest) { return party.bill_of(guest) }
   party.bills[0].id
 }
 

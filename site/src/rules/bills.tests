@@ -3,7 +3,7 @@ import ./guest { Guest }
 import ./ids { ChargeId, ExtraId, GuestId }
 import ./party { Extra }
 
-const room = ChargeId.room(rialto)
+const room = ChargeId.room(rialto, BillId(1))
 const taxi = ChargeId.extra(ExtraId(1))
 const first_tax = ChargeId.tax(GuestId(1))
 const second_tax = ChargeId.tax(GuestId(2))

@@ -1,6 +1,10 @@
 // Proves that every charge appears on exactly one bill.
+import time { Date }
 import ./bills { bill_for, statement_for, statements_of, tax_part }
-import ./charges { Charge, charges_of, nights_in, owed_by, room_charges }
+import ./charges {
+  Charge, charges_of, nights_charge, nights_in, nights_starting_on, owed_by, room_charges,
+}
+import ./charges_proofs { listed_once }
 import ./guest { Guest }
 import ./ids { BillId, are_distinct }
 import ./party { Bill, Letting, Party }
@@ -13,6 +17,26 @@ pub proof fn every_charge_is_on_exactly_one_bill(tariff: Tariff, party: Party, c
   claim holders == (if all.has(charge) { 1 } else { 0 })
 
   one_bill_holds(party, all, charge)
+}
+
+// Each night on which anyone sleeps in a whole room is in one of its charges, and no other night
+// is.
+pub proof fn each_night_is_in_one_charge(party: Party, letting: Letting, night: Date) {
+  require not letting.is_split
+
+  spec holders = room_charges(party, letting)
+    .filter(it => it.id is :room(room, bill) and nights_starting_on(party, room, bill).has(night))
+  claim holders.is_empty() == party.guests.all(it => it.room_on(night) != letting.room)
+  claim every one in holders {
+    every other in holders { one == other }
+  }
+
+  if party.starting_bill(letting.room, night) is some(bill) {
+    prove party.starting_bills(letting.room).has(bill)
+    prove room_charges(party, letting).has(nights_charge(party, letting, bill))
+    prove holders.has(nights_charge(party, letting, bill))
+    prove every it in holders { it == nights_charge(party, letting, bill) }
+  }
 }
 
 proof fn one_bill_holds(party: Party, all: [Charge], charge: Charge) {
@@ -36,8 +60,40 @@ pub proof fn nobody_pays_for_anothers_nights(party: Party, letting: Letting, bil
   spec own_nights = nights_in(party, letting.room).filter(
     night => party.guests.any(it => it.room_on(night) == letting.room and pays(party, bill, it))
   )
-  claim room_charges(party, letting).filter(it => bill_for(party, it) == bill.id).sum(it => it.amount)
+  claim room_charges(party, letting)
+      .filter(it => bill_for(party, it) == bill.id)
+      .sum(it => it.amount)
     <= letting.price.units * own_nights.size
+
+  // The bill has one charge at most, for the nights that start on it.
+  spec bills = party.starting_bills(letting.room)
+  spec amount = nights_charge(party, letting, bill.id).amount
+  spec all = room_charges(party, letting)
+  prove every id in bills { bill_for(party, nights_charge(party, letting, id)) == id } by {
+    prove all.has(nights_charge(party, letting, id))
+    prove party.bills.any(it => it.id == id)
+  }
+
+  filter_sum(all, it => bill_for(party, it) == bill.id, it => it.amount)
+  prove all.sum(it => if bill_for(party, it) == bill.id { it.amount } else { 0 })
+    == bills.sum(id => if bill.id == id { amount } else { 0 })
+  listed_once(bills, bill.id, amount)
+
+  // One of its guests slept there on each of those.
+  fewer_pass(
+    nights_in(party, letting.room),
+    night => party.starting_bill(letting.room, night) == bill.id,
+    night => party.guests.any(it => it.room_on(night) == letting.room and pays(party, bill, it)),
+  )
+  prove nights_starting_on(party, letting.room, bill.id).size <= own_nights.size
+  prove 0 <= amount <= letting.price.units * own_nights.size
+}
+
+proof fn fewer_pass(nights: [Date], narrow: fn(Date) -> Bool, wide: fn(Date) -> Bool) {
+  require every night in nights { not narrow(night) or wide(night) }
+  claim nights.filter(narrow).size <= nights.filter(wide).size
+
+  if nights.size > 0 { fewer_pass(nights[..nights.size - 1], narrow, wide) }
 }
 
 spec fn pays(party: Party, bill: Bill, guest: Guest) -> Bool {

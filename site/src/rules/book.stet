@@ -63,7 +63,7 @@ pub type Book {
     }
   }
 
-pub Book is Json
+pub Book is Json { is_saved = true }
 
 spec fn are_numbered(parties: [Party], last: Int) -> Bool {
   parties.all_distinct(it => it.id) and parties.all(it => Int(it.id) <= last)

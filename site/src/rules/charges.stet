@@ -2,13 +2,13 @@
 import time { Date }
 import ./charges_proofs { each_night_is_charged_once }
 import ./guest { Guest }
-import ./ids { ChargeId, GuestId, RoomId }
+import ./ids { BillId, ChargeId, GuestId, RoomId }
 import ./money { Cents }
 import ./party { Extra, Letting, Party }
 import ./tariff { Tariff }
 import ./tax { tax_of }
 
-// Unless it's moved, a charge goes on the bill of its `guest`.
+// Unless it's moved, a charge goes on the bill that its id names, or else on that of its `guest`.
 pub data Charge { key id: ChargeId, amount: Cents, guest: GuestId? }
 
 // Lists the nights on which anyone in the party sleeps in the room.
@@ -20,6 +20,17 @@ pub fn nights_in(party: Party, room: RoomId) -> List<Date> {
   claim result.all_distinct(night => night)
 
   party.nights().filter(night => party.guests.any(guest => guest.room_on(night) == room))
+}
+
+// Lists the room's nights that start on this bill, in order.
+pub fn nights_starting_on(party: Party, room: RoomId, bill: BillId) -> List<Date> {
+  claim every night: Date {
+    result.has(night) == (party.starting_bill(room, night) == bill)
+  }
+
+  claim result.all_distinct(night => night)
+
+  nights_in(party, room).filter(night => party.starting_bill(room, night) == bill)
 }
 
 pub fn guests_in(party: Party, room: RoomId) -> List<Guest> {
@@ -66,28 +77,32 @@ pub fn share_charge(party: Party, letting: Letting, guest: Guest) -> Charge {
   Charge { id: :share(letting.room, guest.id), amount, guest: guest.id }
 }
 
+pub fn nights_charge(party: Party, letting: Letting, bill: BillId) -> Charge {
+  claim result.id == :room(letting.room, bill)
+  claim result.amount == letting.price.units * nights_starting_on(party, letting.room, bill).size
+
+  amount = letting.price.units * nights_starting_on(party, letting.room, bill).size
+  Charge { id: :room(letting.room, bill), amount, guest: none }
+}
+
 pub fn room_charges(party: Party, letting: Letting) -> List<Charge> {
   claim result.all_distinct(charge => charge.id)
   claim every charge in result { charge.id.for_room() == letting.room }
 
-  // Each of a split room's guests has a share. A whole room is charged to the first who's listed.
+  // Each of a split room's guests has a share. Any other room has a charge for each bill on which
+  // its nights start.
   spec sleepers = party.guests.filter(guest => not guest.nights_in(letting.room).is_empty())
   claim if letting.is_split {
     result == sleepers.map(guest => share_charge(party, letting, guest))
   } else {
-    every charge in result {
-      charge.id == :room(letting.room) and charge.guest == sleepers.first()?.id
-    }
+    result == party.starting_bills(letting.room).map(bill => nights_charge(party, letting, bill))
   }
 
-  guests = guests_in(party, letting.room)
   if letting.is_split {
-    return guests.map(guest => share_charge(party, letting, guest))
+    guests_in(party, letting.room).map(guest => share_charge(party, letting, guest))
+  } else {
+    party.starting_bills(letting.room).map(bill => nights_charge(party, letting, bill))
   }
-
-  first = guests.first() else return []
-  amount = letting.price.units * nights_in(party, letting.room).size
-  [Charge { id: :room(letting.room), amount, guest: first.id }]
 }
 
 fn all_room_charges(party: Party) -> List<Charge> {

@@ -1,9 +1,10 @@
 // Proves that a party is charged for all that it has had, and only once.
 import time { Date }
 import ./charges {
-  charges_of, even_share, extra_charge, guests_in, nights_in, room_charges, share_charge,
-  share_of_night, tax_charge,
+  charges_of, even_share, extra_charge, guests_in, nights_charge, nights_in, nights_starting_on,
+  room_charges, share_charge, share_of_night, tax_charge,
 }
+import ./ids { BillId }
 import ./party { Letting, Party }
 import ./tariff { Tariff }
 
@@ -27,7 +28,6 @@ pub proof fn each_night_is_charged_once(party: Party, letting: Letting) {
 
   spec guests = guests_in(party, letting.room)
   spec nights = nights_in(party, letting.room)
-  prove if nights.first() is some(night) { nights.has(night) and not guests.is_empty() }
 
   // Take a table of the shares, with a row for each guest and a column for each night.
   if letting.is_split {
@@ -47,7 +47,54 @@ pub proof fn each_night_is_charged_once(party: Party, letting: Letting) {
       _ => letting.price.units,
     )
     sum_bounds(nights, _ => letting.price.units, letting.price.units, letting.price.units)
+  } else {
+    each_night_starts_on_one_bill(party, letting)
   }
+}
+
+proof fn each_night_starts_on_one_bill(party: Party, letting: Letting) {
+  spec bills = party.starting_bills(letting.room)
+  spec nights = nights_in(party, letting.room)
+  spec price = letting.price.units
+  claim bills.sum(bill => nights_charge(party, letting, bill).amount) == price * nights.size
+
+  // Take a table with a row for each bill, in which each night has its price in just one row.
+  prove every night in nights {
+    bills.sum(bill => if party.starting_bill(letting.room, night) == bill { price } else { 0 })
+      == price
+  } by {
+    prove party.starting_bill(letting.room, night) is some(bill) and bills.has(bill)
+    listed_once(bills, party.starting_bill(letting.room, night), price)
+  }
+
+  prove every bill in bills {
+    nights_charge(party, letting, bill).amount
+      == nights.sum(night => if party.starting_bill(letting.room, night) == bill {
+        price
+      } else {
+        0
+      })
+  } by {
+    filter_sum(nights, night => party.starting_bill(letting.room, night) == bill, _ => price)
+    sum_bounds(nights_starting_on(party, letting.room, bill), _ => price, price, price)
+  }
+
+  sum_by_rows_or_columns(
+    bills,
+    nights,
+    (bill, night) => if party.starting_bill(letting.room, night) == bill { price } else { 0 },
+    bill => nights_charge(party, letting, bill).amount,
+    _ => price,
+  )
+  sum_bounds(nights, _ => price, price, price)
+}
+
+pub proof fn listed_once(bills: [BillId], wanted: BillId?, amount: Int) {
+  require bills.all_distinct(bill => bill)
+  claim bills.sum(bill => if wanted == bill { amount } else { 0 })
+    == (if bills.any(bill => wanted == bill) { amount } else { 0 })
+
+  if bills.size > 0 { listed_once(bills[..bills.size - 1], wanted, amount) }
 }
 
 proof fn only_its_guests_have_shares(party: Party, letting: Letting, night: Date) {

@@ -7,13 +7,14 @@ pub type RoomId = distinct Int
 pub type ExtraId = distinct Int
 pub type BillId = distinct Int
 
-// Charges are worked out afresh after every change, so each is known by what it's for.
-pub type ChargeId = room(RoomId) | share(RoomId, GuestId) | extra(ExtraId) | tax(GuestId)
+// Charges are worked out afresh after every change, so each is known by what it's for. A room
+// that isn't split has a charge for each bill on which some of its nights start.
+pub type ChargeId = room(RoomId, BillId) | share(RoomId, GuestId) | extra(ExtraId) | tax(GuestId)
 pub ChargeId is Json
 
 pub fn ChargeId.for_room(self) -> RoomId? {
   match self {
-    :room(room) | :share(room, _) => room
+    :room(room, _) | :share(room, _) => room
     :extra(_) | :tax(_) => none
   }
 }

@@ -8,6 +8,7 @@ import ./fixtures { adult, book_of, day, party_of, price_list, two_seasons }
 import ./guest { Guest, Stay }
 import ./ids { BillId, ChargeId, ExtraId, GuestId, RoomId }
 import ./money { Euros }
+import ./old_party { ChargeIdV1 }
 import ./party { Bill, Extra, Letting, Party }
 import ./summary
 
@@ -68,9 +69,12 @@ fn Model.bill_of(self, lodger: Lodger) -> Int {
 }
 
 fn Model.room_items(self, room: Int, terms: Terms) -> List<Item> {
-  var shares = Map<Int, Int>()
+  var shares = Map<Int, Int>(), by_bill = Map<Int, Int>()
   for night in 0..20 {
     sleepers = @guests.keys().filter(id => @guests[id].beds.get(night) == room)
+    first = sleepers.first() else continue
+    by_bill.get_or_insert(@bill_of(@guests[first]), 0) += terms.cents
+
     var left = terms.cents
     for at, id in sleepers {
       share = left.ceil_div(sleepers.size - at)
@@ -88,8 +92,7 @@ fn Model.room_items(self, room: Int, terms: Terms) -> List<Item> {
     })
   }
 
-  first = ids.first() else return []
-  [Item { id: :room(RoomId(room)), cents: shares.values().sum(), guest: first }]
+  by_bill.map((bill, cents) => Item { id: :room(RoomId(room), BillId(bill)), cents, guest: none })
 }
 
 fn Model.items(self) -> List<Item> {
@@ -104,6 +107,7 @@ fn Model.items(self) -> List<Item> {
 
 fn Model.payer(self, item: Item) -> Int {
   if @moved.get(item.id) is some(bill) and @bills.has(bill) { return bill }
+  if item.id is :room(_, bill) { return Int(bill) }
   if item.guest is some(id) and @guests.get(id) is some(it) and @bills.has(it.bill) {
     return it.bill
   }
@@ -252,4 +256,44 @@ test "whatever has been done to a party, its book reads back as it was saved" (s
   for step in opening + steps { apply(edit changed, edit model, step) }
   saved = book_of([changed])
   expect read_book(json.encode(saved)) == saved
+}
+
+fn old_id(id: ChargeId) -> ChargeIdV1 {
+  match id {
+    :room(room, _) => :room(room)
+    :share(room, guest) => :share(room, guest)
+    :extra(extra) => :extra(extra)
+    :tax(guest) => :tax(guest)
+  }
+}
+
+// A whole room used to be moved as one, and otherwise went with the first guest listed in it.
+fn Model.old_payer(self, item: Item, moved: Map<ChargeIdV1, BillId>) -> Int {
+  if moved.get(old_id(item.id)) is some(bill) and @bills.has(Int(bill)) { return Int(bill) }
+  :room(room, _) = item.id else return @payer(item)
+  @bill_of(@guests.values().filter(it => it.beds.values().has(Int(room)))[0])
+}
+
+test "a party that was saved with whole rooms keeps each bill's total" (
+  steps: List<Step>,
+  moves: List<(Days, Id)>,
+) {
+  var changed = party_of([]), model = Model {}, moved = Map<ChargeIdV1, BillId>()
+  for step in opening + steps.filter(it => it is not :move(_, _)) {
+    apply(edit changed, edit model, step)
+  }
+
+  items = model.items()
+  for (at, bill) in moves {
+    if items.get(at - 1) is some(item) { moved[old_id(item.id)] = BillId(bill) }
+  }
+
+  saved = json.encode(book_of([changed]))
+    .replace(`"stet_version":2,`, "")
+    .replace(`"moved":[]`, `"moved":` + json.encode(moved))
+  opened = read_book(saved) else panic("an old book still opens")
+  expect bills.statements_of(two_seasons(), opened.parties[0]).map(it => it.total())
+    == model.bills.map(
+      bill => items.filter(it => model.old_payer(it, moved) == bill).sum(it => it.cents)
+    )
 }

@@ -4,6 +4,7 @@ import time { Date }
 import ./guest { Guest, Name }
 import ./ids { BillId, ChargeId, ExtraId, GuestId, PartyId, RoomId, are_distinct }
 import ./money { Euros, Price }
+import ./old_party { PartyV1 }
 
 pub type Quantity = Int where 1 <= it <= 9_999, "Enter a quantity from 1 to 9,999."
 pub type Payment = Euros where 0 <= it <= 1_000_000_000_000, "Enter an amount of 0 or more."
@@ -46,11 +47,28 @@ pub type Party {
   // allow(slow-guard): A party has only a few rooms.
   claim every guest in @guests { are_let(@lettings, guest.rooms()) }
 
-pub Party is Json
+pub Party is Json {
+  version = 2
+
+  fn upgrade(take old: PartyV1) -> Party { from_version_1(old) }
+}
+
+fn from_version_1(saved: PartyV1) -> Party {
+  party = Party {
+    id: saved.id,
+    name: saved.name,
+    guests: saved.guests,
+    lettings: saved.lettings,
+    extras: saved.extras,
+    bills: saved.bills,
+  }
+
+  Party { ..party, moved: saved.moves_for(party), order: saved.order_for(party) }
+}
 
 pub type Refusal = no_such_room | last_bill | has_payment
 
-fn are_let(lettings: [Letting], rooms: [RoomId]) -> Bool {
+pub fn are_let(lettings: [Letting], rooms: [RoomId]) -> Bool {
   rooms.all(room => lettings.any(it => it.room == room))
 }
 
@@ -114,6 +132,37 @@ pub fn Party.nights(self) -> List<Date> {
   }
 
   Set.of(dates).keys().sorted()
+}
+
+// A guest whose bill has been removed is on the first.
+pub fn Party.bill_of(self, guest: Guest) -> BillId {
+  claim @bills.any(it => it.id == result)
+  claim result == (if @bills.any(it => it.id == guest.bill) { guest.bill } else { @bills[0].id })
+
+  @bill(guest.bill)?.id else @bills[0].id
+}
+
+// A night of a room that isn't split starts on the bill of the first-listed guest who sleeps there.
+pub fn Party.starting_bill(self, room: RoomId, night: Date) -> BillId? {
+  claim (result is none) == @guests.all(it => it.room_on(night) != room)
+  claim every at, guest in @guests {
+    if guest.room_on(night) == room and @guests[..at].all(it => it.room_on(night) != room) {
+      result == @bill_of(guest)
+    }
+  }
+
+  @bill_of(try @guests.first_where(it => it.room_on(night) == room))
+}
+
+// Lists the bills on which any night of the room starts.
+pub fn Party.starting_bills(self, room: RoomId) -> List<BillId> {
+  claim every bill: BillId {
+    result.has(bill) == any night: Date { @starting_bill(room, night) == bill }
+  }
+
+  claim result.all_distinct(bill => bill)
+
+  Set.of(@nights().filter_map(night => @starting_bill(room, night))).keys()
 }
 
 pub fn Party.rename(edit self, name: Name) { @name = name }

@@ -15,7 +15,9 @@ pub view ChargeCard(party: Party, line: Line, bill: BillId, on.open) {
 
   <div class="charge">
     match line.id {
-      :room(_) | :share(_, _) => <span class="kind for-room"><Icon name={icons.bed_double}/></span>
+      :room(_, _) | :share(_, _) => <span class="kind for-room">
+        <Icon name={icons.bed_double}/>
+      </span>
       :extra(_) => <span class="kind for-extra"><Icon name={icons.wine}/></span>
       :tax(_) => <span class="kind for-tax"><Icon name={icons.landmark}/></span>
     }

@@ -33,11 +33,7 @@ fn first_entry(party: Party, guest: Guest?) -> GuestEntry {
     bill: party.bills[0].id,
   }
 
-  entry = GuestEntry {
-    ..GuestEntry.of(model),
-    bill: party.bill(model.bill)?.id else party.bills[0].id,
-  }
-
+  entry = GuestEntry { ..GuestEntry.of(model), bill: party.bill_of(model) }
   if guest is none { GuestEntry { ..entry, name: "", born: none, exemption: "" } } else { entry }
 }
 

@@ -1,6 +1,7 @@
 // A room that passes from one payer to another.
-import test_tabs { BrowserTab, css, open_tab }
+import test_tabs { BrowserTab, css, open_tab, wait }
 import ./reading { bill_totals }
+import ./restoring { restore, restored_elsewhere }
 
 with test_tabs
 
@@ -8,6 +9,11 @@ fn bill_of(payer: Str) -> Text { "[aria-label='Bill for {payer}']" }
 
 fn rialto_on(tab: BrowserTab, payer: Str) -> List<Text> {
   tab.texts(css("{bill_of(payer)} .charge", showing: "Room Rialto"))
+}
+
+fn choose_for_rialto(tab: BrowserTab, payer: Str, choice: Str) {
+  tab.click(css("{bill_of(payer)} [aria-label='Options for Room Rialto']"))
+  tab.click(choice)
 }
 
 fn put_paolo_in_rialto() -> BrowserTab {
@@ -31,4 +37,128 @@ test "a guest who takes over another payer's room is billed for his own nights" 
     "Room Rialto 4 nights × €160.00, from 22 Feb €640.00",
     "Room Rialto 2 nights × €160.00, from 27 Feb €320.00",
   ]
+}
+
+test "one payer's nights are moved by themselves, by their menu or by dragging" {
+  set_time_limit(2m)
+  tab = put_paolo_in_rialto()
+  if each(true, false) {
+    choose_for_rialto(tab, "Paolo Bassi", "Move to Astrid Lindqvist")
+  } else {
+    line = css("{bill_of("Paolo Bassi")} .title", text: "Room Rialto")
+    tab.drag(line, css("[aria-label='Charges for Astrid Lindqvist']"))
+    wait(1s)
+  }
+
+  tab.reload()
+  expect bill_totals(tab) == ["€1,476.00", "€1,252.00", "€0.00"]
+}
+
+fn enter_anna() -> BrowserTab {
+  tab = open_tab("/")
+  tab.click("New party")
+  tab.type("Name", "Anna")
+  tab.type("Arrival", "2027-04-01")
+  tab.type("Departure", "2027-04-05")
+  tab.type("Room", "Rialto")
+  tab.click("Save")
+  tab.click("Bills")
+  tab
+}
+
+fn add_bea(tab: BrowserTab, payer: Str) {
+  tab.click("Guests and visitor tax")
+  tab.click("Add guest")
+  tab.type("Name", "Bea")
+  tab.type("Arrival", "2027-04-03")
+  tab.type("Departure", "2027-04-08")
+  tab.type("Paid by", payer)
+  tab.click("Save")
+  tab.click("Bills")
+}
+
+fn edit_anna(tab: BrowserTab, field: Str, typed: Str) {
+  tab.click("Guests and visitor tax")
+  tab.click("Edit Anna")
+  tab.type(field, typed)
+  tab.click("Save")
+  tab.click("Bills")
+}
+
+fn move_annas_room_to_acme(tab: BrowserTab) {
+  tab.click("Add bill")
+  tab.type("Payer", "Acme")
+  tab.click("Save")
+  choose_for_rialto(tab, "Anna", "Move to Acme")
+}
+
+const own_bill = "A new bill of their own"
+
+test "a shared night goes to its first guest, and either line splits or prices the whole room" {
+  tab = enter_anna()
+  add_bea(tab, own_bill)
+  expect rialto_on(tab, "Anna") == ["Room Rialto 4 nights × €160.00, from 1 Apr €640.00"]
+  expect rialto_on(tab, "Bea") == ["Room Rialto 3 nights × €160.00, from 5 Apr €480.00"]
+  expect bill_totals(tab) == ["€656.00", "€500.00"]
+
+  payer = each("Anna", "Bea")
+  choose_for_rialto(tab, payer, "Split among its guests")
+  expect bill_totals(tab) == ["€496.00", "€660.00"]
+  tab.click("Options for Share of Rialto: {payer}")
+  tab.click("Join the shares into one charge")
+  expect bill_totals(tab) == ["€656.00", "€500.00"]
+
+  choose_for_rialto(tab, payer, "Change the price…")
+  tab.type("Price a night (€)", "100")
+  tab.click("Save")
+  expect bill_totals(tab) == ["€416.00", "€320.00"]
+}
+
+test "the nights of two guests with one payer make one line" {
+  tab = enter_anna()
+  add_bea(tab, "Anna")
+  expect rialto_on(tab, "Anna") == ["Room Rialto 7 nights × €160.00, from 1 Apr €1,120.00"]
+  expect bill_totals(tab) == ["€1,156.00"]
+}
+
+test "a line stays where it was moved when dates change, and takes no other payer's nights" {
+  tab = enter_anna()
+  move_annas_room_to_acme(tab)
+  add_bea(tab, own_bill)
+  expect bill_totals(tab) == ["€16.00", "€640.00", "€500.00"]
+  edit_anna(tab, "Departure", "2027-04-06")
+  expect bill_totals(tab) == ["€20.00", "€800.00", "€340.00"]
+}
+
+// The page wrote this when a room that wasn't split was one charge.
+const old_backup: [u8] = embed "old_backups/paolo_in_rialto.json"
+
+test "an old book or backup keeps its totals, through a reload and a new backup" {
+  totals: List<Text> = ["€1,796.00", "€932.00", "€0.00"]
+  tab = open_tab("/house")
+  if each(true, false) {
+    restore(tab, old_backup)
+  } else {
+    tab.store(:unsent, "guesthouse", old_backup.utf8_lossy())
+  }
+
+  tab.visit("/parties/3?show=bills")
+  expect bill_totals(tab) == totals
+  tab.reload()
+  expect bill_totals(tab) == totals
+
+  other = restored_elsewhere(tab)
+  other.visit("/parties/3?show=bills")
+  expect bill_totals(other) == totals
+}
+
+test "a new book isn't taken for an old one, after a reload or from its backup" {
+  totals: List<Text> = ["€1,476.00", "€932.00", "€320.00"]
+  tab = put_paolo_in_rialto()
+  tab.reload()
+  expect bill_totals(tab) == totals
+
+  other = restored_elsewhere(tab)
+  other.visit("/parties/3?show=bills")
+  expect bill_totals(other) == totals
 }
