@@ -145,6 +145,9 @@ and every month's tax with a plain model that calls none of the rules.
   is on the first.
 - Once a charge has been moved by hand, it stays there while that bill exists. A room's shares are
   new charges, so splitting a room that was moved sends them to their guests.
+- A room's line that was moved stays put when its guests' dates change, and when they all get another
+  bill. If only some do, their nights are a new line. If that bill already has a line for the room,
+  they join it.
 - A book that was saved when a whole room was one charge opens with the same totals. Each of the
   room's lines is on the bill that had the room, as if it had been moved there. That earlier version
   of the page can't read a book that this one has saved.

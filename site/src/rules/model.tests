@@ -121,8 +121,25 @@ fn Model.take_room(edit self, room: Int) {
   }
 }
 
+// A moved line stays put if one of its room's guests changes bills, and that replaces it with a new
+// line.
+fn Model.follow_lines(edit self, before: Model) {
+  for id, was in before.guests {
+    now = @guests.get(id) else continue
+    for room in was.beds.values() {
+      from = ChargeId.room(RoomId(room), BillId(before.bill_of(was)))
+      to = ChargeId.room(RoomId(room), BillId(@bill_of(now)))
+      (had, has) = (before.items().map(it => it.id), @items().map(it => it.id))
+      if had.has(from) and not has.has(from) and has.has(to) and not had.has(to) {
+        if @moved.swap_remove(from) is some(bill) { @moved[to] = bill }
+      }
+    }
+  }
+}
+
 // Takes the step in both the party and the model.
 fn apply(edit it: Party, edit model: Model, step: Step) {
+  before = copy model
   match step {
     :book(id, arrives, nights, turns_ten, birthday, bill) => {
       turns = if turns_ten { 10 } else { 17 }
@@ -195,6 +212,8 @@ fn apply(edit it: Party, edit model: Model, step: Step) {
       model.moved[item.id] = bill
     }
   }
+
+  if step is :book(_, _, _, _, _, _) | :remove_bill(_) { model.follow_lines(before) }
 }
 
 fn compare(changed: Party, model: Model) {

@@ -172,7 +172,8 @@ pub fn Party.rename(edit self, name: Name) { @name = name }
 pub fn Party.put_guest(edit self, guest: Guest, price_list: [Room]) {
   claim if fails { identical(self, old self) } else { @guests.has(guest) }
   claim if guest.rooms().all(room => price_list.any(it => it.id == room)) { succeeds }
-  claim identical(self, Party { ..old self, guests: @guests, lettings: @lettings })
+  claim identical(self, Party { ..old self, guests: @guests, lettings: @lettings, moved: @moved })
+  claim keeps_moves(old self, self)
   claim every other in @guests { other == guest or (old @guests).has(other) }
   claim every other in old @guests { other.id == guest.id or @guests.has(other) }
 
@@ -182,10 +183,46 @@ pub fn Party.put_guest(edit self, guest: Guest, price_list: [Room]) {
     (old @lettings).has(letting) or is_listed(letting, price_list)
   }
 
+  before = copy self
   @lettings = with_rooms(@lettings, guest.rooms(), price_list)
   match @guests.find_where(it => it.id == guest.id) {
     some(at) => @guests[at] = guest
     none => @guests.push(guest)
+  }
+
+  @moved = carried_moves(before, self)
+}
+
+// A room's charge is known by the bill where it starts. If its guests get another bill, it's still
+// the same charge, and stays where it was put. That isn't so if it divides, or joins another.
+fn carried_moves(before: Party, after: Party) -> Map<ChargeId, BillId> {
+  claim keeps_moves(before, Party { ..after, moved: result })
+
+  var moved = copy before.moved
+  for guest in before.guests {
+    (from, to) = (before.bill_of(guest), after.bill_of(after.guest(guest.id) else continue))
+    if from == to { continue }
+    for room in guest.rooms() {
+      (had, has) = (before.starting_bills(room), after.starting_bills(room))
+      is_same_charge = had.has(from) and has.has(to) and not had.has(to) and not has.has(from)
+      if is_same_charge and moved.swap_remove(:room(room, from)) is some(bill) {
+        moved[:room(room, to)] = bill
+      }
+    }
+  }
+
+  moved
+}
+
+// Only a room's moves can change, and only when a guest gets another bill.
+spec fn keeps_moves(before: Party, after: Party) -> Bool {
+  have_same_bills = every was in before.guests {
+    every now in after.guests { was.id != now.id or before.bill_of(was) == after.bill_of(now) }
+  }
+
+  every charge: ChargeId {
+    after.moved.get(charge) == before.moved.get(charge)
+      or (charge is :room(_, _) and not have_same_bills)
   }
 }
 
@@ -247,13 +284,16 @@ pub fn Party.remove_bill(edit self, id: BillId) {
   claim @bills.sum(it => it.paid.units) == (old @bills).sum(it => it.paid.units)
   claim fails == (old @bills).any(it => it.id == id and (it.paid > 0 or (old @bills).size == 1))
   claim if fails { identical(self, old self) } else { @bills.all(it => it.id != id) }
-  claim identical(self, Party { ..old self, bills: @bills })
+  claim identical(self, Party { ..old self, bills: @bills, moved: @moved })
+  claim keeps_moves(old self, self)
   claim every other in old @bills { other.id == id or @bills.has(other) }
 
   at = @bills.find_where(it => it.id == id) else return
   if @bills.size == 1 { fail Refusal.last_bill }
   if @bills[at].paid > 0 { fail Refusal.has_payment }
+  before = copy self
   @bills.remove(at)
+  @moved = carried_moves(before, self)
 }
 
 pub fn Party.move_charge(edit self, charge: ChargeId, bill: BillId) {

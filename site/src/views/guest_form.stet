@@ -46,13 +46,15 @@ pub view GuestForm(party: Party, guest: Guest?, on.close) {
     needs_bill = @entry.bill is none
     party_id = party.id
     desk.change(book => {
-      enter(edit book, party_id, entered)
+      // The bill comes first, or the guest would pass through another on the way to it.
       if needs_bill {
         book.change_party(party_id, it => it.put_bill(Bill {
           id: entered.bill,
           payer: entered.name,
         }))
       }
+
+      enter(edit book, party_id, entered)
     })
   }
 

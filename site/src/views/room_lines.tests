@@ -77,9 +77,9 @@ fn add_bea(tab: BrowserTab, payer: Str) {
   tab.click("Bills")
 }
 
-fn edit_anna(tab: BrowserTab, field: Str, typed: Str) {
+fn edit_guest(tab: BrowserTab, name: Str, field: Str, typed: Str) {
   tab.click("Guests and visitor tax")
-  tab.click("Edit Anna")
+  tab.click("Edit {name}")
   tab.type(field, typed)
   tab.click("Save")
   tab.click("Bills")
@@ -126,8 +126,41 @@ test "a line stays where it was moved when dates change, and takes no other paye
   move_annas_room_to_acme(tab)
   add_bea(tab, own_bill)
   expect bill_totals(tab) == ["€16.00", "€640.00", "€500.00"]
-  edit_anna(tab, "Departure", "2027-04-06")
+  edit_guest(tab, "Anna", "Departure", "2027-04-06")
   expect bill_totals(tab) == ["€20.00", "€800.00", "€340.00"]
+}
+
+test "a line stays where it was moved when its guest gets another bill, or loses hers" {
+  tab = enter_anna()
+  tab.click("Add bill")
+  tab.type("Payer", "Anna’s aunt")
+  tab.click("Save")
+  move_annas_room_to_acme(tab)
+  if each(true, false) {
+    edit_guest(tab, "Anna", "Paid by", each("Anna’s aunt", own_bill))
+  } else {
+    tab.click("Edit the bill for Anna")
+    tab.click("Remove bill")
+  }
+
+  edit_guest(tab, "Anna", "Departure", "2027-04-06")
+  expect rialto_on(tab, "Acme") == ["Room Rialto 5 nights × €160.00, from 1 Apr €800.00"]
+}
+
+test "a guest who leaves a moved line for a bill of her own takes her nights with her" {
+  tab = enter_anna()
+  add_bea(tab, "Anna")
+  move_annas_room_to_acme(tab)
+  edit_guest(tab, "Bea", "Paid by", own_bill)
+  expect bill_totals(tab) == ["€16.00", "€640.00", "€500.00"]
+}
+
+test "a moved line isn't lost to another payer's, as its guest gets a new bill" {
+  tab = enter_anna()
+  add_bea(tab, own_bill)
+  choose_for_rialto(tab, "Bea", "Move to Anna")
+  edit_guest(tab, "Bea", "Paid by", own_bill)
+  expect bill_totals(tab) == ["€1,136.00", "€0.00", "€20.00"]
 }
 
 // The page wrote this when a room that wasn't split was one charge.
