@@ -1,6 +1,8 @@
 import test_tabs { css, open_tab }
 
-test "a party can be renamed, removed and put back" with test_tabs {
+with test_tabs
+
+test "a party can be renamed, removed and put back" {
   tab = open_tab("/parties/2")
   tab.click("Dr Novak")
   tab.type("Party’s name", "Conference")
@@ -10,4 +12,24 @@ test "a party can be renamed, removed and put back" with test_tabs {
   expect tab.address() == "/" and tab.count(css(".row-link")) == 4
   tab.click("Put back")
   expect tab.texts(css(".row-link")).has("Conference")
+}
+
+const refusal = "A party with a payment on any of its bills can’t be removed."
+
+test "a party that has paid can't be removed, until its payment is taken off" {
+  tab = open_tab("/parties/2")
+  tab.click("Dr Novak")
+  expect not tab.is_visible("Remove party") and tab.is_visible(refusal)
+  tab.visit("/summary")
+  expect tab.texts(css(".figures dd"))[3] == "€98.00"
+
+  tab.visit("/parties/2?show=bills")
+  tab.click("Edit the bill for University of Ljubljana")
+  tab.type("Paid so far (€)", "0")
+  tab.click("Save")
+  tab.click("Dr Novak")
+  expect not tab.is_visible(refusal)
+  tab.click("Remove party")
+  tab.click("Monthly tax")
+  expect tab.texts(css(".figures dd"))[3] == "€86.00"
 }
