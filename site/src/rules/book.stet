@@ -50,7 +50,7 @@ pub type Book {
   pub readonly last_party_number: Size = 0,
   pub handovers: Map<YearMonth, Handover> = Map(),
   // The made-up parties that a new book starts with.
-  pub samples: List<PartyId> = [],
+  pub readonly samples: List<PartyId> = [],
 } where not rooms.is_empty()
   // No change gives anyone two stays that meet, or two parties one number. The first is claimed of
   // changes and not of every Book, since a saved one that broke it then wouldn't open.
@@ -60,6 +60,14 @@ pub type Book {
   claim every method {
     if are_numbered(old @parties, old @last_party_number) {
       are_numbered(@parties, @last_party_number)
+    }
+  }
+  // A payment to one of the owner's own parties goes only if she edits that party's bills.
+  claim every method except [change_party] {
+    every party in old @parties {
+      (old @samples).has(party.id)
+        or party.bills.all(bill => bill.paid == 0)
+        or @parties.any(it => it.id == party.id and it.bills == party.bills)
     }
   }
 
@@ -77,12 +85,18 @@ spec fn changes_only(id: PartyId, before: Book, after: Book) -> Bool {
 // This person already has a stay that meets or overlaps the new one.
 pub data AlreadyStaying { party: Name, guest: Guest }
 
-pub fn Book.new(house: House, tariff: Tariff, rooms: List<Room>, parties: List<Party>) -> Book {
+pub fn Book.new(
+  house: House,
+  tariff: Tariff,
+  rooms: List<Room>,
+  parties: List<Party>,
+  samples: List<PartyId> = [],
+) -> Book {
   require find_double_stay(parties) is none
   require every at, party in parties { Int(party.id) == at + 1 }
   claim stays_are_apart(result.parties) and are_numbered(result.parties, result.last_party_number)
 
-  Book { house, tariff, rooms, last_party_number: parties.size, parties }
+  Book { house, tariff, rooms, last_party_number: parties.size, parties, samples }
 }
 
 pub fn Book.party(self, id: PartyId) -> read Party? { @parties.first_where(it => it.id == id) }

@@ -217,7 +217,9 @@ fn carried_moves(before: Party, after: Party) -> Map<ChargeId, BillId> {
 // Only a room's moves can change, and only when a guest gets another bill.
 spec fn keeps_moves(before: Party, after: Party) -> Bool {
   have_same_bills = every was in before.guests {
-    every now in after.guests { was.id != now.id or before.bill_of(was) == after.bill_of(now) }
+    every now in after.guests {
+      was.id != now.id or before.bill_of(was) == after.bill_of(now)
+    }
   }
 
   every charge: ChargeId {

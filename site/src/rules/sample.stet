@@ -30,9 +30,8 @@ pub fn sample_book(today: Date) -> Book {
     okafors(today),
   ]
   house = House { name: "Ca’ dei Gabbiani", address: "Fondamenta dei Gabbiani 12\n30123 Venezia" }
-  var made = Book(house, sample_tariff(today), rooms, parties)
+  var made = Book(house, sample_tariff(today), rooms, parties, samples: parties.map(it => it.id))
   made.offers = [breakfast, taxi, prosecco, laundry]
-  made.samples = parties.map(party => party.id)
   made
 }
 
