@@ -41,9 +41,6 @@ The brief doesn't settle these. The page does what's said here, so check it agai
 - **What if a backup has two stays of one person that meet?** The page names the person and the
   stays before it's restored, and on every screen afterward. It doesn't guess which is right, so
   both are taxed until one is mended, and their bills can still be printed.
-- **May a party that has paid be removed?** It may, with no question but an offer to put it back.
-  Its payments go, and its tax leaves the monthly summary, as a removed guest's does. It could be
-  refused instead, as a paid bill is.
 - **Does a room that was picked by mistake keep its price?** It does. If the party takes it after
   all, they pay the earlier price even though the list has changed. Forgetting it would lose an
   agreed price whenever a guest was moved out and back.
@@ -125,6 +122,8 @@ the code returns. They don't say that it can't overflow or run out of memory.
   other parties.
 - **Proved.** A bill can be removed unless it's the last or has a payment, and a period is refused
   only if another starts on its day.
+- **Proved.** A party can be removed unless one of its bills has a payment. Removing the samples, or
+  any other party, leaves the payments of the owner's own parties as they were.
 
 ### Where the proofs stop
 
@@ -167,6 +166,8 @@ and every month's tax with a plain model that calls none of the rules.
 - If the saved book can't be read, the page shows the sample, and House offers the old text.
 - Removing the samples removes their made-up guests. A sample party stays if it has a guest of any
   other name, with its bills and extras.
+- A party can't be removed while any of its bills has a payment. Its guests can be, and "Remove the
+  sample parties" takes the samples whether or not they've paid.
 - Bills aren't fiscal invoices, and have no VAT.
 
 ## Stet's parts

@@ -5,7 +5,7 @@ import time { Date, YearMonth }
 import ./guest { Guest, Name }
 import ./ids { PartyId, RoomId }
 import ./money { Cents, Price }
-import ./party { Bill, Party, Payment, Room }
+import ./party { Bill, Party, Payment, Refusal, Room }
 import ./people {
   DoubleStay, fewer_guests_stay_apart, find_double_stay, is_double_stay, stays_are_apart,
 }
@@ -114,9 +114,13 @@ pub fn Book.add_party(edit self, name: Name, first_bill: Bill) -> PartyId {
   id
 }
 
+// A party that has paid stays, or the record of that money and of its tax would go with it.
 pub fn Book.remove_party(edit self, id: PartyId) {
-  claim changes_only(id, old self, self) and @parties.all(it => it.id != id)
+  claim fails == (old @parties).any(it => it.id == id and it.bills.any(bill => bill.paid > 0))
+  claim if fails { identical(self, old self) } else { @parties.all(it => it.id != id) }
+  claim changes_only(id, old self, self)
 
+  if @parties.any(it => it.id == id and it.has_payment()) { fail Refusal.has_payment }
   @parties.retain(it => it.id != id)
 }
 

@@ -113,6 +113,8 @@ pub fn Party.letting(self, room: RoomId) -> Letting? {
   @lettings.first_where(it => it.room == room)
 }
 
+pub fn Party.has_payment(self) -> Bool { @bills.any(it => it.paid > 0) }
+
 pub fn Party.arrival(self) -> Date? { @guests.map(it => it.stay.arrival).min() }
 pub fn Party.departure(self) -> Date? { @guests.map(it => it.stay.departure).max() }
 

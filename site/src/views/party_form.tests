@@ -3,8 +3,8 @@ import test_tabs { css, open_tab }
 with test_tabs
 
 test "a party can be renamed, removed and put back" {
-  tab = open_tab("/parties/2")
-  tab.click("Dr Novak")
+  tab = open_tab("/parties/5")
+  tab.click("Okafor family")
   tab.type("Party’s name", "Conference")
   tab.click("Save")
   tab.click("Conference")
@@ -32,4 +32,15 @@ test "a party that has paid can't be removed, until its payment is taken off" {
   tab.click("Remove party")
   tab.click("Monthly tax")
   expect tab.texts(css(".figures dd"))[3] == "€86.00"
+}
+
+test "a payment on any one bill keeps the party, even if this tab hasn't yet heard of it" {
+  tab = open_tab("/parties/3?show=bills")
+  tab.click("Mark as paid: Paolo Bassi")
+  paid = tab.stored(:unsent, "guesthouse") else panic("the payment was saved")
+  tab.click("Undo")
+  tab.click("Moreau reunion")
+  tab.store(:unsent, "guesthouse", paid, is_heard: false)
+  tab.click("Remove party")
+  expect tab.has_text(css("dialog"), refusal) and tab.stored(:unsent, "guesthouse") == paid
 }
