@@ -1,4 +1,5 @@
-import test_tabs { css, open_tab, wait }
+import test_tabs { BrowserTab, css, open_tab, wait }
+import ./entering { enter_eva }
 import ./reading { rows_of }
 
 with test_tabs
@@ -104,4 +105,25 @@ test "settling a difference keeps the record of what was handed over before" {
     "You handed over €98.00 on 1 Mar 2027. You handed over €4.00 on 2 Mar 2027. "
       + "You got back €8.00 on 3 Mar 2027.",
   ]
+}
+
+fn words_on_made_up(tab: BrowserTab) -> List<Text> {
+  tab.texts(css(".paper .alert", showing: "made-up"))
+}
+
+test "a month says how much of its tax is made up, on screen and on paper" {
+  tab = open_tab("/")
+  enter_eva(tab)
+  tab.visit("/summary?month=2027-03")
+  for is_printing in [true, false] {
+    tab.set_printing(is_printing)
+    expect tab.texts(css(".figures dd"))[3] == "€68.00"
+    expect words_on_made_up(tab)
+      == ["This includes 18 nights of made-up guests from the sample, with €60.00 of tax."]
+  }
+
+  tab.click("Front desk")
+  tab.click("Remove the sample parties")
+  tab.visit("/summary?month=2027-03")
+  expect tab.texts(css(".figures dd"))[3] == "€8.00" and words_on_made_up(tab) == []
 }
