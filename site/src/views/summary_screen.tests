@@ -127,3 +127,46 @@ test "a month says how much of its tax is made up, on screen and on paper" {
   tab.visit("/summary?month=2027-03")
   expect tab.texts(css(".figures dd"))[3] == "€8.00" and words_on_made_up(tab) == []
 }
+
+// Returns a month's nights, and its tax in cents.
+fn figures_for(tab: BrowserTab, month: Str) -> (Int, Int) {
+  tab.visit("/summary?month={month}")
+  figures =
+    tab.texts(css(".figures dd")).filter_map(it => it.replace("€", "").replace(".", "").to_int())
+  (figures[1], figures[3])
+}
+
+test "a month calls made up just what removing the samples would take from it" {
+  set_time_limit(2m)
+  tab = open_tab("/parties/5")
+  tab.click(each("Edit Ngozi Okafor", "Add guest"))
+  tab.type("Name", each("Eva Berg", "Maja Novak"))
+  tab.type("Departure", "2027-04-02")
+  tab.click("Save")
+
+  // A guest of the owner's own party may happen to have a sample's name.
+  tab.click("Front desk")
+  tab.click("New party")
+  tab.type("Name", "Yui Tanaka")
+  tab.type("Arrival", "2027-03-30")
+  tab.type("Departure", "2027-05-02")
+  tab.click("Save")
+
+  months = ["2027-01", "2027-02", "2027-03", "2027-04", "2027-05"]
+  before = months.map(month => (figures_for(tab, month), words_on_made_up(tab)))
+  tab.click("Front desk")
+  tab.click("Remove the sample parties")
+  for at, month in months {
+    ((nights, tax), words) = before[at]
+    (nights_left, tax_left) = figures_for(tab, month)
+    expect words_on_made_up(tab) == []
+    if nights == nights_left {
+      expect words == []
+    } else {
+      (count, amount) = (nights - nights_left, Euros.units(tax - tax_left))
+      expect words == [
+        "This includes {count} nights of made-up guests from the sample, with €{amount} of tax.",
+      ]
+    }
+  }
+}
