@@ -44,8 +44,7 @@ The brief doesn't settle these. The page does what's said here, so check it agai
 - **Does a room that was picked by mistake keep its price?** It does. If the party takes it after
   all, they pay the earlier price even though the list has changed. Forgetting it would lose an
   agreed price whenever a guest was moved out and back.
-- **Should the samples count in a month's tax?** They do until they're removed, and only the front
-  desk says that they're made up. The sample rates stay after that, with no mark on them.
+- **Should the sample rates be marked?** They stay once the samples are removed, with no mark.
 - **May a stay number be used twice?** Restoring an older backup takes the numbers back with it, so
   a new party can get one that's already on a printed bill.
 - **What about old years?** The browser holds about 5 MB, or at most some 7,000 parties like the
@@ -112,8 +111,8 @@ the code returns. They don't say that it can't overflow or run out of memory.
   row has just the nights of its own reason and rate, or of its own guest.
 - **Proved.** Settling a month's difference keeps the date and amount of each earlier payment, and
   the payments add up to the new total.
-- **Only tested.** The order of the rows, the CSV file, and which month and total a handover is
-  recorded with.
+- **Only tested.** The order of the rows, the CSV file, which month and total a handover is
+  recorded with, and how much of a month is said to be made up.
 
 ### An edit leaves the rest alone
 
@@ -166,6 +165,8 @@ and every month's tax with a plain model that calls none of the rules.
 - If the saved book can't be read, the page shows the sample, and House offers the old text.
 - Removing the samples removes their made-up guests. A sample party stays if it has a guest of any
   other name, with its bills and extras.
+- Made-up guests count in a month's figures and its CSV until they're removed. Its summary says so,
+  on screen and on paper, with the amount of their tax.
 - A party can't be removed while any of its bills has a payment. Its guests can be, and "Remove the
   sample parties" takes the samples whether or not they've paid.
 - Bills aren't fiscal invoices, and have no VAT.

@@ -1,7 +1,7 @@
 // Sorts the nights of every stay into months, for the tax that's handed over.
 import time { YearMonth }
 import ./book { Book }
-import ./guest { Guest }
+import ./guest { Guest, Name }
 import ./ids { GuestId, PartyId }
 import ./money { Cents }
 import ./party { Party }
@@ -44,6 +44,11 @@ pub fn by_month(book: Book) -> Map<YearMonth, List<Entry>> {
 
 pub fn total(entries: [Entry]) -> Cents { entries.sum(entry => entry.night.tax) }
 pub fn taxed_nights(entries: [Entry]) -> Int { entries.count(entry => entry.night.tax > 0) }
+
+// Picks out the nights of the guests whom `Book.remove_samples` would remove.
+pub fn made_up_among(book: Book, entries: [Entry], made_up: [Name]) -> List<Entry> {
+  entries.filter(entry => book.samples.has(entry.party) and made_up.any(it => it == entry.name))
+}
 
 // The dearest come first.
 pub fn categories(entries: [Entry]) -> List<Category> {

@@ -1,6 +1,7 @@
 // A month's summary as it's printed.
 import time { YearMonth }
 import ../desk
+import ../rules/sample { made_up_names }
 import ../rules/summary { Entry, Visit }
 import ../wording { euros }
 import ./paper { Paper }
@@ -9,6 +10,7 @@ import ./tax_table { MissingRates }
 pub view PrintedSummary(month: YearMonth, entries: [Entry]) {
   live visits = summary.visits(entries)
   live ahead = entries.count(entry => entry.night.date >= desk.today)
+  live made_up = summary.made_up_among(desk.book, entries, made_up_names(desk.today))
 
   <Paper title="Visitor tax" subtitle={wording.month_name(month)}>
     <dl class="figures spread">
@@ -17,6 +19,12 @@ pub view PrintedSummary(month: YearMonth, entries: [Entry]) {
       <div><dt>"Taxed nights"</dt><dd>"{summary.taxed_nights(entries)}"</dd></div>
       <div><dt>"To hand over"</dt><dd>{euros(summary.total(entries))}</dd></div>
     </dl>
+    if not @made_up.is_empty() {
+      <p class="alert danger">
+        "This includes {wording.nights(@made_up.size)} of made-up guests from the sample, "
+        "with {euros(summary.total(@made_up))} of tax."
+      </p>
+    }
     <MissingRates count={entries.count(entry => entry.night.reason is :no_rate)}/>
     if @ahead > 0 {
       <p class="alert warning">

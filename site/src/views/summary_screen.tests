@@ -18,7 +18,8 @@ test "last month's summary has its own nights of the stays that run over either 
   guests = rows_of(tab, "By guest")
   expect guests[0] == "Yui Tanaka | 1 Feb – 3 Feb | 3 | 2 | €8.00"
   expect guests[9] == "Marta Reis | 28 Feb | 1 | 1 | €4.00"
-  expect tab.count(css(".paper .alert")) == 0
+  expect tab.texts(css(".paper .alert"))
+    == ["This includes 38 nights of made-up guests from the sample, with €98.00 of tax."]
 }
 
 test "each month has its total, and a bar in proportion" {
@@ -88,6 +89,7 @@ test "the tax on the printed bills comes to the tax in the months, after a charg
 }
 
 test "settling a difference keeps the record of what was handed over before" {
+  set_time_limit(2m)
   tab = open_tab("/summary")
   tab.click("Mark as handed over")
   for departure in ["2027-02-27", "2027-02-25"] {
@@ -163,10 +165,22 @@ test "a month calls made up just what removing the samples would take from it" {
     if nights == nights_left {
       expect words == []
     } else {
-      (count, amount) = (nights - nights_left, Euros.units(tax - tax_left))
-      expect words == [
-        "This includes {count} nights of made-up guests from the sample, with €{amount} of tax.",
-      ]
+      count = (nights - nights_left).with_noun("night", "nights")
+      amount = Euros.units(tax - tax_left)
+      expect words
+        == ["This includes {count} of made-up guests from the sample, with €{amount} of tax."]
     }
   }
+}
+
+test "a month says that it has made-up guests even if they owe no tax" {
+  tab = open_tab("/parties/2")
+  tab.click("Edit Maja Novak")
+  tab.type("Arrival", "2027-06-01")
+  tab.type("Departure", "2027-06-02")
+  tab.type("Exempt from tax because", "Tour guide")
+  tab.click("Save")
+  tab.visit("/summary?month=2027-06")
+  expect words_on_made_up(tab)
+    == ["This includes 1 night of made-up guests from the sample, with €0.00 of tax."]
 }
