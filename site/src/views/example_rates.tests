@@ -1,0 +1,45 @@
+import test_tabs { BrowserTab, css, open_tab }
+import ./entering { enter_eva }
+import ./reading { bill_totals }
+
+with test_tabs
+
+fn is_warned(tab: BrowserTab) -> Bool {
+  tab.is_visible(css(".alert", showing: "The tax rates began as examples, and need checking."))
+}
+
+// Returns those of the screens that should warn of example rates that do.
+fn warnings(tab: BrowserTab) -> List<Text> {
+  screens.filter(address => {
+    tab.visit(address)
+    is_warned(tab)
+  })
+}
+
+const screens: List<Text> = ["/parties/1", "/parties/1?show=bills", "/summary", "/rates"]
+
+fn with_eva_alone() -> BrowserTab {
+  tab = open_tab("/")
+  tab.click("Remove the sample parties")
+  enter_eva(tab)
+  tab
+}
+
+fn raise_the_rate(tab: BrowserTab) {
+  tab.click("Tax table")
+  tab.click("Edit the period from 1 Feb 2027")
+  tab.type("Rate a night (€)", "4.50")
+  tab.click("Save")
+}
+
+test "the example rates are pointed out after the samples have gone, but not on paper" {
+  set_time_limit(2m)
+  tab = with_eva_alone()
+  raise_the_rate(tab)
+  expect warnings(tab) == screens
+
+  tab.visit("/parties/1/print")
+  expect bill_totals(tab) == ["€179.00"] and not is_warned(tab)
+  tab.set_printing(true)
+  expect warnings(tab) == []
+}
