@@ -1,6 +1,7 @@
 import test_tabs { BrowserTab, css, open_tab }
 import ./entering { enter_eva }
 import ./reading { bill_totals }
+import ./restoring { restored_elsewhere }
 
 with test_tabs
 
@@ -42,4 +43,34 @@ test "the example rates are pointed out after the samples have gone, but not on 
   expect bill_totals(tab) == ["€179.00"] and not is_warned(tab)
   tab.set_printing(true)
   expect warnings(tab) == []
+}
+
+type Edit = nothing | edit_period | add_period | remove_period | hand_over | restore_elsewhere
+
+test "nothing that's done to the samples, the periods or the book passes for a confirmation" {
+  set_time_limit(2m)
+  var tab = if each(true, false) { with_eva_alone() } else { open_tab("/") }
+  match Edit.all[each(0..Edit.all.size)] {
+    :nothing => {}
+    :edit_period => raise_the_rate(tab)
+    :add_period => {
+      tab.click("Tax table")
+      tab.click("Add period")
+      tab.type("Name", "Summer")
+      tab.type("First night", "2027-06-01")
+      tab.click("Save")
+    }
+    :remove_period => {
+      tab.click("Tax table")
+      tab.click("Edit the period from 1 Feb 2027")
+      tab.click("Remove period")
+    }
+    :hand_over => {
+      tab.click("Monthly tax")
+      tab.click("Mark as handed over")
+    }
+    :restore_elsewhere => tab = restored_elsewhere(tab)
+  }
+
+  expect warnings(tab) == screens
 }
