@@ -12,7 +12,8 @@ Chromium.
 
 ## Using it
 
-A first visit shows a sample house. **Its tax rates are examples, so enter your own.**
+A first visit shows a sample house. **Its tax rates are examples, so enter your own,** and then
+confirm them on Tax table.
 
 - **Front desk** has a chart of the rooms and a list of the parties. Press "New party", or a free
   night on the chart.
@@ -44,7 +45,6 @@ The brief doesn't settle these. The page does what's said here, so check it agai
 - **Does a room that was picked by mistake keep its price?** It does. If the party takes it after
   all, they pay the earlier price even though the list has changed. Forgetting it would lose an
   agreed price whenever a guest was moved out and back.
-- **Should the sample rates be marked?** They stay once the samples are removed, with no mark.
 - **May a stay number be used twice?** Restoring an older backup takes the numbers back with it, so
   a new party can get one that's already on a printed bill.
 - **What about old years?** The browser holds about 5 MB, or at most some 7,000 parties like the
@@ -123,6 +123,8 @@ the code returns. They don't say that it can't overflow or run out of memory.
   only if another starts on its day.
 - **Proved.** A party can be removed unless one of its bills has a payment. Removing the samples, or
   any other party, leaves the payments of the owner's own parties as they were.
+- **Proved.** Confirming the rates changes nothing else, and no other edit to the book confirms them.
+  The notice, and which older books count as confirmed, are only tested.
 
 ### Where the proofs stop
 
@@ -169,6 +171,11 @@ and every month's tax with a plain model that calls none of the rules.
   on screen and on paper, with the amount of their tax.
 - A party can't be removed while any of its bills has a payment. Its guests can be, and "Remove the
   sample parties" takes the samples whether or not they've paid.
+- Until the rates are confirmed, Tax table, Monthly tax and each party's screen say that they began
+  as examples and need checking. That isn't printed. A confirmation is saved, goes with a backup,
+  and is taken back by Undo.
+- A book that was saved before rates could be confirmed counts as confirmed, unless its front desk
+  still offered "Remove the sample parties".
 - Bills aren't fiscal invoices, and have no VAT.
 
 ## Stet's parts

@@ -51,6 +51,8 @@ pub type Book {
   pub handovers: Map<YearMonth, Handover> = Map(),
   // The made-up parties that a new book starts with.
   pub readonly samples: List<PartyId> = [],
+  // A new book's tax rates are examples, until the owner says that she has checked them.
+  pub readonly are_rates_confirmed: Bool = false,
 } where not rooms.is_empty()
   // No change gives anyone two stays that meet, or two parties one number. The first is claimed of
   // changes and not of every Book, since a saved one that broke it then wouldn't open.
@@ -70,8 +72,41 @@ pub type Book {
         or @parties.any(it => it.id == party.id and it.bills == party.bills)
     }
   }
+  claim every method except [confirm_rates] { @are_rates_confirmed == old @are_rates_confirmed }
 
-pub Book is Json { is_saved = true }
+pub Book is Json {
+  is_saved = true
+  version = 2
+
+  // An owner who had removed the samples is taken to have entered her own rates.
+  fn upgrade(take old: BookV1) -> Book {
+    Book {
+      are_rates_confirmed: old.samples.is_empty(),
+      house: old.house,
+      tariff: old.tariff,
+      rooms: old.rooms,
+      offers: old.offers,
+      parties: old.parties,
+      last_party_number: old.last_party_number,
+      handovers: old.handovers,
+      samples: old.samples,
+    }
+  }
+}
+
+// A book as it was saved before its rates could be confirmed.
+data BookV1 {
+  house: House,
+  tariff: Tariff,
+  rooms: List<Room>,
+  offers: List<Offer> = [],
+  parties: List<Party> = [],
+  last_party_number: Size = 0,
+  handovers: Map<YearMonth, Handover> = Map(),
+  samples: List<PartyId> = [],
+} where not rooms.is_empty()
+
+pub BookV1 is Json
 
 spec fn are_numbered(parties: [Party], last: Int) -> Bool {
   parties.all_distinct(it => it.id) and parties.all(it => Int(it.id) <= last)
@@ -180,6 +215,12 @@ pub fn Book.put_guest(edit self, id: PartyId, guest: Guest) {
 
   at = @parties.find_where(it => it.id == id) else return
   @parties[at].put_guest(guest, @rooms)
+}
+
+pub fn Book.confirm_rates(edit self) {
+  claim identical(self, Book { ..old self, are_rates_confirmed: true })
+
+  @are_rates_confirmed = true
 }
 
 pub fn Book.put_room(edit self, room: Room) {

@@ -1,7 +1,7 @@
 import test_tabs { BrowserTab, css, open_tab }
 import ./entering { enter_eva }
 import ./reading { bill_totals }
-import ./restoring { restored_elsewhere }
+import ./restoring { restore, restored_elsewhere }
 
 with test_tabs
 
@@ -72,5 +72,49 @@ test "nothing that's done to the samples, the periods or the book passes for a c
     :restore_elsewhere => tab = restored_elsewhere(tab)
   }
 
+  expect warnings(tab) == screens
+}
+
+test "a confirmation can be undone, is saved, and goes with a backup" {
+  set_time_limit(2m)
+  tab = with_eva_alone()
+  raise_the_rate(tab)
+  tab.click("Confirm the rates")
+  expect not is_warned(tab)
+  tab.click("Undo")
+  expect is_warned(tab)
+
+  tab.click("Confirm the rates")
+  tab.reload()
+  expect warnings(tab) == [] and warnings(restored_elsewhere(tab)) == []
+}
+
+test "rates that are confirmed before the samples are removed stay so" {
+  tab = open_tab("/rates")
+  tab.click("Confirm the rates")
+  tab.reload()
+  expect warnings(tab) == []
+  tab.click("Front desk")
+  tab.click("Remove the sample parties")
+  enter_eva(tab)
+  expect warnings(tab) == []
+}
+
+// The page wrote these before its rates could be confirmed.
+const old_with_samples: [u8] = embed "old_backups/paolo_in_rialto.json"
+const old_without_samples: [u8] = embed "old_backups/samples_removed.json"
+
+test "an old book counts as confirmed, unless it still had its samples" {
+  set_time_limit(2m)
+  tab = open_tab("/")
+  restore(tab, old_without_samples)
+  expect warnings(tab) == []
+
+  restore(tab, old_with_samples)
+  expect warnings(tab) == screens
+  tab.click("Front desk")
+  tab.click("Remove the sample parties")
+  enter_eva(tab)
+  tab.reload()
   expect warnings(tab) == screens
 }

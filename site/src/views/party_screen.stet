@@ -13,7 +13,7 @@ import ./bill_board { BillBoard }
 import ./layout { Layout }
 import ./nights { Nights }
 import ./party_form { PartyForm }
-import ./tax_table { MissingRates }
+import ./tax_table { ExampleRates, MissingRates }
 
 table Part | label: Str {
   nights   | "Guests and visitor tax"
@@ -60,6 +60,7 @@ view PartyDetails(party: Party, edit part: Part) {
   if @is_editing {
     <PartyForm key={party.id} party={party} on.close={@is_editing = false}/>
   }
+  <ExampleRates/>
   <MissingRates count={@entries.count(entry => entry.night.reason is :no_rate)}/>
   <Clashes party={party}/>
   <tabs.Tabs

@@ -12,6 +12,7 @@ import ../wording { euros }
 import ./layout { Layout }
 import ./paper { PrintButton }
 import ./printed_summary { PrintedSummary }
+import ./tax_table { ExampleRates }
 
 view SummaryScreen(month: YearMonth? = none) at "/summary" in Layout {
   live months = summary.by_month(desk.book)
@@ -35,6 +36,7 @@ view SummaryScreen(month: YearMonth? = none) at "/summary" in Layout {
     </button>
     <PrintButton/>
   </header>
+  <ExampleRates/>
   <div class="year-and-month">
     <Year months={@months} shown={@shown}/>
     <div>

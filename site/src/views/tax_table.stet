@@ -57,6 +57,11 @@ view TaxTable() at "/rates" in Layout {
       <Icon name={icons.plus}/>"Add period"
     </button>
   </header>
+  <ExampleRates>
+    <button class="small" on.click={desk.change(it => it.confirm_rates())}>
+      "Confirm the rates"
+    </button>
+  </ExampleRates>
   if @is_adding {
     <PeriodForm key="new" period={none} on.close={@is_adding = false}/>
   }
@@ -118,6 +123,16 @@ view HowItIsApplied() {
       </div>
     </div>
   </section>
+}
+
+// `children` is the way on to confirming them.
+pub view ExampleRates(children: view() = view() { <a href="/rates">"Open the tax table"</a> }) {
+  if not desk.book.are_rates_confirmed {
+    <div class="alert warning screen-only">
+      <span>"The tax rates began as examples, and need checking."</span>
+      children()
+    </div>
+  }
 }
 
 pub view MissingRates(count: Int) {
