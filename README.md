@@ -27,28 +27,25 @@ confirm them on Tax table.
 
 The last 30 changes can be undone, until the page is reloaded or another tab saves.
 
-## Open questions
+## Rules that the owner has settled
 
-The brief doesn't settle these. The page does what's said here, so check it against the local rules.
-
-- **Do free nights count toward the limit?** They do. With a limit of five, a child who turns ten on
-  their sixth night pays nothing.
-- **Does a night away restart the count?** It does, since that's entered as a new stay.
-- **What if the table changes during a stay?** Each night goes by its own period's rate, reductions
-  and limit, and the count goes on.
-- **Which month is the night of 31 January in?** January, whenever its bill is paid, and even if
-  it's never paid.
-- **When does someone born on 29 February get older?** On 1 March, in a common year.
-- **What if a backup has two stays of one person that meet?** The page names the person and the
-  stays before it's restored, and on every screen afterward. It doesn't guess which is right, so
-  both are taxed until one is mended, and their bills can still be printed.
-- **Does a room that was picked by mistake keep its price?** It does. If the party takes it after
-  all, they pay the earlier price even though the list has changed. Forgetting it would lose an
-  agreed price whenever a guest was moved out and back.
-- **May a stay number be used twice?** Restoring an older backup takes the numbers back with it, so
-  a new party can get one that's already on a printed bill.
-- **What about old years?** The browser holds about 5 MB, or at most some 7,000 parties like the
-  samples. There's no archive, and removing a party to make room changes its months' tax.
+- **Free nights count toward the limit.** With a limit of five, a child who turns ten on their sixth
+  night pays nothing.
+- **A night away restarts the count,** since that's entered as a new stay.
+- **Each night goes by its own period's** rate, reductions and limit. If the table changes during a
+  stay, the count goes on.
+- **Each night is in its evening's month.** The night of 31 January is January's, whenever its bill
+  is paid, and even if it's never paid.
+- **Someone born on 29 February gets older on 1 March** in a common year.
+- **A backup with a double stay is restored after a warning.** The page names the person and the
+  stays before it's restored, and on every screen afterward. Both are taxed until one is mended, and
+  their bills can still be printed.
+- **A party keeps the price at which it first took a room,** even if that was picked by mistake and
+  the list has changed since.
+- **Restoring an older backup, or Undo, takes the stay numbers back with it.** So a new party can
+  get one that's already on a printed bill.
+- **There is no archive.** The browser holds about 5 MB, or at most some 7,000 parties like the
+  samples. Removing a party to make room changes its months' tax.
 
 ## The rules, and what's proved
 
@@ -136,7 +133,7 @@ and every month's tax with a plain model that calls none of the rules.
 
 ## Other rules that you'd notice
 
-- A room's price is for the whole room. A party keeps the price at which it took the room.
+- A room's price is for the whole room.
 - A split room is shared evenly each night, and odd cents go to the guests who are listed first.
 - Each night of a room that isn't split starts on the bill of the first-listed guest who sleeps
   there. The nights that start on one bill make one line, which is moved by itself. Splitting,
