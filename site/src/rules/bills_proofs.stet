@@ -34,8 +34,6 @@ pub proof fn each_night_is_in_one_charge(party: Party, letting: Letting, night: 
   if party.starting_bill(letting.room, night) is some(bill) {
     prove party.starting_bills(letting.room).has(bill)
     prove room_charges(party, letting).has(nights_charge(party, letting, bill))
-    prove holders.has(nights_charge(party, letting, bill))
-    prove every it in holders { it == nights_charge(party, letting, bill) }
   }
 }
 
