@@ -93,7 +93,10 @@ the code returns. They don't say that it can't overflow or run out of memory.
   the one where its nights start, or else its guest's, or else the first. A bill's total, tax and
   balance follow from its own charges and payment, and the bills' totals add up to the party's
   rooms, extras and tax.
-- **Only tested.** That a book which was saved with whole rooms keeps each bill's total.
+- **Proved.** Editing a guest or removing a bill forgets no move, except that a room's may change if
+  a guest gets another bill.
+- **Only tested.** That a moved room then stays put, and that a book which was saved with whole
+  rooms keeps each bill's total.
 - **Only tested.** Who gets a share's odd cent, the order of a bill's lines, the sums that are
   spelled out in a line's details and in the working of the tax, and the figures at the top of a
   party's screen.
@@ -120,8 +123,8 @@ the code returns. They don't say that it can't overflow or run out of memory.
   only if another starts on its day.
 - **Proved.** A party can be removed unless one of its bills has a payment. Removing the samples, or
   any other party, leaves the payments of the owner's own parties as they were.
-- **Proved.** Confirming the rates changes nothing else, and no other edit to the book confirms them.
-  The notice, and which older books count as confirmed, are only tested.
+- **Proved.** Confirming the rates changes nothing else, and no other edit confirms them. The
+  notice, and which older books count as confirmed, are only tested.
 
 ### Where the proofs stop
 
@@ -142,9 +145,9 @@ and every month's tax with a plain model that calls none of the rules.
   is on the first.
 - Once a charge has been moved by hand, it stays there while that bill exists. A room's shares are
   new charges, so splitting a room that was moved sends them to their guests.
-- A room's line that was moved stays put when its guests' dates change, and when they all get another
-  bill. If only some do, their nights are a new line. If that bill already has a line for the room,
-  they join it.
+- A room's line that was moved stays put when its guests' dates change, and when all its nights come
+  to start on another bill, through "Paid by" or a bill's removal. If only some do, they're a new
+  line. If that bill already has a line for the room, they join it.
 - A book that was saved when a whole room was one charge opens with the same totals. Each of the
   room's lines is on the bill that had the room, as if it had been moved there. That earlier version
   of the page can't read a book that this one has saved.
