@@ -25,8 +25,10 @@ test "a free night starts a party there, and a double booking is pointed out" {
   tab.type("Departure", "2027-03-01")
   tab.click("Save")
   expect tab.is_visible("25 Feb 2027 to 1 Mar 2027")
-  expect tab.texts(css(".alert"))
-    == ["Laguna is also let to “Friends from Porto” for 2 nights, from 27 Feb."]
+  expect tab.texts(css(".alert")) == [
+    "The tax rates began as examples, and need checking. Open the tax table",
+    "Laguna is also let to “Friends from Porto” for 2 nights, from 27 Feb.",
+  ]
 
   tab.click("Front desk")
   bars = tab.bounding_boxes(css("[aria-label=Laguna] .booking"))
