@@ -144,7 +144,8 @@ and every month's tax with a plain model that calls none of the rules.
 - Any other charge starts on its guest's bill, or else on the first. A guest whose bill is removed
   is on the first.
 - Once a charge has been moved by hand, it stays there while that bill exists. A room's shares are
-  new charges, so splitting a room that was moved sends them to their guests.
+  new charges, so splitting a room that was moved sends them to their guests. Joining them brings
+  its lines back where they were put.
 - A room's line that was moved stays put when its guests' dates change, and when all its nights come
   to start on another bill, through "Paid by" or a bill's removal. If only some do, they're a new
   line. If that bill already has a line for the room, they join it.

@@ -121,6 +121,11 @@ fn Model.take_room(edit self, room: Int) {
   }
 }
 
+// Lists the lines that the room has, or would have if it were joined.
+fn Model.lines_of(self, room: Int) -> List<ChargeId> {
+  @room_items(room, Terms { ..@rooms[room], is_split: false }).map(it => it.id)
+}
+
 // A moved line stays put if one of its room's guests changes bills, and that replaces it with a new
 // line.
 fn Model.follow_lines(edit self, before: Model) {
@@ -129,7 +134,7 @@ fn Model.follow_lines(edit self, before: Model) {
     for room in was.beds.values() {
       from = ChargeId.room(RoomId(room), BillId(before.bill_of(was)))
       to = ChargeId.room(RoomId(room), BillId(@bill_of(now)))
-      (had, has) = (before.items().map(it => it.id), @items().map(it => it.id))
+      (had, has) = (before.lines_of(room), @lines_of(room))
       if had.has(from) and not has.has(from) and has.has(to) and not had.has(to) {
         if @moved.swap_remove(from) is some(bill) { @moved[to] = bill }
       }
@@ -247,12 +252,27 @@ const opening: List<Step> = [
   :book(3, 3, 6, false, 1, 1),
 ]
 
-test "the bills and the summaries agree with the model" (steps: List<Step>) {
+fn compare_after_each(steps: [Step]) {
   var changed = party_of([]), model = Model {}
   for step in opening + steps {
     apply(edit changed, edit model, step)
     compare(changed, model)
   }
+}
+
+test "the bills and the summaries agree with the model" (steps: List<Step>) {
+  compare_after_each(steps)
+}
+
+test "they agree when a moved room is split, loses its guests' bill and is joined again" {
+  compare_after_each([
+    :book(1, 1, 1, false, 1, 1),
+    :move(1, 3),
+    :split(1, true),
+    :remove_bill(1),
+    :add_bill(3),
+    :split(1, false),
+  ])
 }
 
 test "unless a charge is moved, a bill pays only for its own guests' nights" (steps: List<Step>) {
