@@ -275,6 +275,16 @@ test "they agree when a moved room is split, loses its guests' bill and is joine
   ])
 }
 
+test "they agree when a guest with another payer takes over every night of a moved room" {
+  compare_after_each([
+    :move(1, 1),
+    :book(1, 1, 1, false, 1, 1),
+    :change_room(1, 1, 2),
+    :change_room(1, 2, 1),
+    :book(1, 1, 8, false, 1, 2),
+  ])
+}
+
 test "unless a charge is moved, a bill pays only for its own guests' nights" (steps: List<Step>) {
   var changed = party_of([]), model = Model {}
   for step in opening + steps.filter(it => it is not :move(_, _)) {

@@ -205,6 +205,7 @@ fn carried_moves(before: Party, after: Party) -> Map<ChargeId, BillId> {
     (from, to) = (before.bill_of(guest), after.bill_of(after.guest(guest.id) else continue))
     if from == to { continue }
     for room in guest.rooms() {
+      if guest.nights_in(room).is_empty() { continue }
       (had, has) = (before.starting_bills(room), after.starting_bills(room))
       is_same_charge = had.has(from) and has.has(to) and not had.has(to) and not has.has(from)
       if is_same_charge and moved.swap_remove(:room(room, from)) is some(bill) {
