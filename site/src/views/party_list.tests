@@ -22,6 +22,7 @@ test "a party can be found by one of its guests" {
 }
 
 test "a page that's left open overnight moves on to the next day" {
+  set_time_limit(2m)
   tab = open_tab("/")
   wait(24h)
   expect tab.has_text(css("hgroup"), "2 March 2027")

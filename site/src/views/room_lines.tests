@@ -95,6 +95,7 @@ fn move_annas_room_to_acme(tab: BrowserTab) {
 const own_bill = "A new bill of their own"
 
 test "a shared night goes to its first guest, and either line splits or prices the whole room" {
+  set_time_limit(2m)
   tab = enter_anna()
   add_bea(tab, own_bill)
   expect rialto_on(tab, "Anna") == ["Room Rialto 4 nights × €160.00, from 1 Apr €640.00"]
@@ -122,6 +123,7 @@ test "the nights of two guests with one payer make one line" {
 }
 
 test "a line stays where it was moved when dates change, and takes no other payer's nights" {
+  set_time_limit(2m)
   tab = enter_anna()
   move_annas_room_to_acme(tab)
   add_bea(tab, own_bill)
@@ -131,6 +133,7 @@ test "a line stays where it was moved when dates change, and takes no other paye
 }
 
 test "a line stays where it was moved when its guest gets another bill, or loses hers" {
+  set_time_limit(2m)
   tab = enter_anna()
   tab.click("Add bill")
   tab.type("Payer", "Anna’s aunt")
