@@ -40,8 +40,13 @@ The last 30 changes can be undone, until the page is reloaded or another tab sav
 - **A backup with a double stay is restored after a warning.** The page names the person and the
   stays before it's restored, and on every screen afterward. Both are taxed until one is mended, and
   their bills can still be printed.
-- **A party keeps the price at which it first took a room,** even if that was picked by mistake and
-  the list has changed since.
+- **A night's price is fixed when a party first takes that room for that night,** even if that was
+  by mistake and the list has changed since. A night that's added later takes the list's price as it
+  then stands, and one that's dropped and taken again has its earlier price. Only "Change the
+  price…" changes it.
+- **The shortest season counts,** of those that cover a night and price the room, and in a tie the
+  one that starts later. With none, the room's own prices apply. A weekend price is for Friday and
+  Saturday nights, and a season that has none keeps its own price then.
 - **Restoring an older backup, or Undo, takes the stay numbers back with it.** So a new party can
   get one that's already on a printed bill.
 - **There is no archive.** The browser holds about 5 MB, or at most some 7,000 parties like the
@@ -137,7 +142,20 @@ and every month's tax with a plain model that calls none of the rules.
 ## Other rules that you'd notice
 
 - A room's price is for the whole room.
-- A split room is shared evenly each night, and odd cents go to the guests who are listed first.
+- A season is refused if it ends before it starts, has another's exact dates, or gives a room only a
+  weekend price. It may price no room at all. A room that's removed is taken out of every season.
+- An agreed price replaces all of the room's earlier prices, even those of nights that were dropped,
+  and holds for nights that are added later. It's shown as set by hand.
+- A price for some nights goes to those that the party has in the room at the time, and is refused
+  if there are none. A night in that range that's added, or taken again, later doesn't get it.
+- A return to the list prices the room's nights afresh, and forgets its agreed price and its dropped
+  nights.
+- In a book that was saved when a party had one price for a room, that price counts as agreed. That
+  earlier version of the page can't read a book with a party that this one has saved.
+- A whole room's line lists each run of consecutive nights at one price, whatever the price came
+  from. A night away from the line starts a new run.
+- A split room shares each night's own price evenly, and odd cents go to the guests who are listed
+  first.
 - Each night of a room that isn't split starts on the bill of the first-listed guest who sleeps
   there. The nights that start on one bill make one line, which is moved by itself. Splitting,
   joining and changing the price apply to the whole room.
