@@ -8,6 +8,12 @@ import ./rules/tax { Reason }
 
 pub fn euros(amount: Cents) -> Text { locale.money_minor(amount, "EUR") }
 
+// Where there's little room, whole euros go without their cents.
+pub fn short_euros(amount: Cents) -> Text {
+  full = euros(amount)
+  full.strip_suffix(".00") else full
+}
+
 pub fn nights(count: Int) -> Text { count.with_noun("night", "nights") }
 
 pub fn day(date: Date) -> Text { locale.date(date, :month_and_day) }

@@ -5,10 +5,11 @@ import time { Date, YearMonth }
 import ./guest { Guest, Name }
 import ./ids { PartyId, RoomId }
 import ./money { Cents, Price }
-import ./party { Bill, Party, Payment, Refusal, Room }
+import ./party { Bill, Party, Payment, Refusal }
 import ./people {
   DoubleStay, fewer_guests_stay_apart, find_double_stay, is_double_stay, stays_are_apart,
 }
+import ./prices { PriceList, Room }
 import ./tariff { Tariff }
 
 pub data House is Json { name: Name, address: Text = "" }
@@ -139,6 +140,8 @@ pub fn Book.party(self, id: PartyId) -> read Party? { @parties.first_where(it =>
 pub fn Book.room_name(self, id: RoomId) -> Text {
   @rooms.first_where(it => it.id == id)?.name else "Unknown room"
 }
+
+pub fn Book.price_list(self) -> PriceList { PriceList { rooms: @rooms } }
 
 pub fn Book.add_party(edit self, name: Name, first_bill: Bill) -> PartyId {
   claim every party in old @parties { @parties.has(party) }

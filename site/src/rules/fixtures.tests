@@ -3,7 +3,8 @@ import time { Date }
 import ./book { Book, House }
 import ./guest { Guest, Stay }
 import ./ids { BillId, GuestId, PartyId, RoomId }
-import ./party { Bill, Party, Room }
+import ./party { Bill, Party }
+import ./prices { Room }
 import ./tariff { Period, Reduction, Tariff }
 
 pub fn day(text: Str) -> Date { Date.parse(text) else panic("that isn't a date") }

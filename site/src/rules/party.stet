@@ -5,11 +5,10 @@ import ./guest { Guest, Name }
 import ./ids { BillId, ChargeId, ExtraId, GuestId, PartyId, RoomId, are_distinct }
 import ./money { Euros, Price }
 import ./old_party { PartyV1 }
+import ./prices { Room }
 
 pub type Quantity = Int where 1 <= it <= 9_999, "Enter a quantity from 1 to 9,999."
 pub type Payment = Euros where 0 <= it <= 1_000_000_000_000, "Enter an amount of 0 or more."
-
-pub data Room is Json { key id: RoomId, name: Name, price: Price }
 
 // The terms on which a party has a room. The price is for the whole room for one night. It's copied
 // when they first take the room, so that a new price list doesn't change old bills.

@@ -6,7 +6,8 @@ import ./calendar { shift }
 import ./guest { Guest, Name, Stay }
 import ./ids { BillId, ExtraId, GuestId, PartyId, RoomId }
 import ./money { Euros, Price }
-import ./party { Bill, Extra, Letting, Party, Quantity, Room }
+import ./party { Bill, Extra, Letting, Party, Quantity }
+import ./prices { Room }
 import ./tariff { Period, Reduction, Tariff }
 
 const rialto = Room { id: RoomId(1), name: "Rialto", price: 160.00 }

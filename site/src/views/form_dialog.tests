@@ -24,6 +24,7 @@ const editors: List<Editor> = [
   },
   Editor { address: "/house", clicks: ["Edit letterhead"], field: "Name of the house" },
   Editor { address: "/house", clicks: ["Edit Rialto"], field: "Price (€)" },
+  Editor { address: "/house", clicks: ["Edit Rialto"], field: "Weekend price (€)" },
   Editor { address: "/house", clicks: ["Edit Breakfast"], field: "Price (€)" },
 ]
 

@@ -4,14 +4,19 @@ import ../desk
 import ../guest_entry { read_name }
 import ../rules/book { House, Offer }
 import ../rules/ids { RoomId }
-import ../rules/party { Room }
+import ../rules/prices { Room }
 import ./backups { Backups }
 import ./form_dialog { FormDialog }
 import ./layout { Layout }
 import ./price_list { Item, PriceList }
 
 fn put_room(item: Item) {
-  desk.change(it => it.put_room(Room { id: RoomId(item.id), name: item.name, price: item.price }))
+  desk.change(it => it.put_room(Room {
+    id: RoomId(item.id),
+    name: item.name,
+    price: item.price,
+    weekend_price: item.weekend_price,
+  }))
 }
 
 fn put_offer(item: Item) {
@@ -27,6 +32,7 @@ view HouseScreen() at "/house" in Layout {
     id: Int(it.id),
     name: it.name,
     price: it.price,
+    weekend_price: it.weekend_price,
     can_remove: desk.book.can_remove_room(it.id),
   })
 
@@ -46,6 +52,7 @@ view HouseScreen() at "/house" in Layout {
       noun="room"
       note="A party keeps the nightly price at which it took its room."
       items={@rooms}
+      has_weekends={true}
       on.put={put_room(value)}
       on.remove={remove_room(value)}
     />

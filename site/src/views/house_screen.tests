@@ -48,3 +48,20 @@ test "the usual extras are offered at their latest prices" {
   tab.click("Breakfast")
   expect tab.value("Each (€)") == "14.50" and not tab.is_visible("Laundry")
 }
+
+test "a room can be given a weekend price, and lose it again" {
+  tab = open_tab("/house")
+  tab.click("Edit Rialto")
+  tab.type("Weekend price (€)", "200")
+  tab.click("Save")
+  tab.reload()
+  expect tab.texts(css("[aria-label=Rooms] li"))[0] == "Rialto €200.00 at weekends €160.00"
+
+  tab.click("Edit Rialto")
+  expect tab.value("Weekend price (€)") == "200.00"
+  tab.type("Weekend price (€)", "")
+  tab.click("Save")
+  expect tab.texts(css("[aria-label=Rooms] li"))[0] == "Rialto €160.00"
+  tab.click("Edit Breakfast")
+  expect not tab.is_visible("Weekend price (€)")
+}

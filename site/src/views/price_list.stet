@@ -8,9 +8,9 @@ import ../rules/money { Price }
 import ../wording { euros }
 import ./form_dialog { FormDialog }
 
-pub data Item { key id: Int, name: Name, price: Price, can_remove: Bool = true }
+pub data Item { key id: Int, name: Name, price: Price, weekend_price: Price? = none, can_remove: Bool = true }
 
-pub view PriceList(title: Str, noun: Str, note: Str, items: [Item], on.put: Item, on.remove: Int) {
+pub view PriceList(title: Str, noun: Str, note: Str, items: [Item], has_weekends: Bool = false, on.put: Item, on.remove: Int) {
   var opened: Int? = none
 
   <section class="panel roomy" aria-label={title}>
@@ -32,6 +32,9 @@ pub view PriceList(title: Str, noun: Str, note: Str, items: [Item], on.put: Item
             >
               {item.name}<Icon name={icons.pencil}/>
             </button>
+            if item.weekend_price is some(price) {
+              <small>"{euros(price.units)} at weekends"</small>
+            }
           </div>
           <span class="number">{euros(item.price.units)}</span>
         </li>
@@ -44,6 +47,7 @@ pub view PriceList(title: Str, noun: Str, note: Str, items: [Item], on.put: Item
         id={id}
         noun={noun}
         items={items}
+        has_weekends={has_weekends}
         on.put={on.put(value)}
         on.remove={on.remove(id)}
         on.close={@opened = none}
@@ -52,16 +56,18 @@ pub view PriceList(title: Str, noun: Str, note: Str, items: [Item], on.put: Item
   </section>
 }
 
-view ItemForm(id: Int, noun: Str, items: [Item], on.put: Item, on.remove, on.close) {
+view ItemForm(id: Int, noun: Str, items: [Item], has_weekends: Bool, on.put: Item, on.remove, on.close) {
   live item: Item? = items.first_where(it => it.id == id)
   var name: Text = @item?.name else ""
   var price: Price? = @item?.price
+  var weekend_price: Price? = @item?.weekend_price
 
   fn save() {
     entered = Item {
       id,
       name: read_name(@name),
       price: @price else fail invalid("Enter a price.", field: "price"),
+      weekend_price: @weekend_price,
     }
 
     if items.any(it => it.id != id and it.name == entered.name) {
@@ -80,7 +86,7 @@ view ItemForm(id: Int, noun: Str, items: [Item], on.put: Item, on.remove, on.clo
 
   <FormDialog
     title={if @item is none { "New {noun}" } else { "Edit {noun}" }}
-    replaces={@item.map(it => (it.name, it.price))}
+    replaces={@item.map(it => (it.name, it.price, it.weekend_price))}
     on.save={save()}
     on.close={on.close()}
   >
@@ -90,6 +96,16 @@ view ItemForm(id: Int, noun: Str, items: [Item], on.put: Item, on.remove, on.clo
       </label>
       <label>"Price (€)" <input name="price" inputmode="decimal" value={edit @price}/></label>
     </div>
+    if has_weekends {
+      <label>
+        "Weekend price (€)"
+        <input
+          inputmode="decimal"
+          placeholder="Only if Friday and Saturday nights differ"
+          value={edit @weekend_price}
+        />
+      </label>
+    }
     view other_action() {
       if @item is some(saved) {
         if saved.can_remove {

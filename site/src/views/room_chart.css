@@ -16,6 +16,10 @@ h2 small { margin-left: 0.4rem; font: 400 0.875rem var(--font-sans); letter-spac
 .track button.today { background: #f0bd5530 }
 .track button:hover { background: var(--selected) }
 
+/* A free night's price stands below the bars, one of which may cover its morning. */
+.track .days, .track button { display: grid; grid-row: 1 / 3; grid-template-rows: subgrid; row-gap: 0 }
+.quote { grid-row: 2; place-self: end center; margin-bottom: 0.15rem; color: var(--muted-foreground); font-size: 0.75rem; font-weight: 400; line-height: 1.2 }
+
 .bookings { display: grid; grid-auto-flow: dense; grid-template-columns: repeat(30, minmax(0, 1fr)); row-gap: 2px; min-height: 2.5rem; padding-block: 0.3rem; pointer-events: none }
 
 .booking {
@@ -33,6 +37,11 @@ h2 small { margin-left: 0.4rem; font: 400 0.875rem var(--font-sans); letter-spac
 }
 
 .booking:hover { border-color: currentColor }
+
+/* Here a day is narrower than its price, which is turned on its side to stay whole. */
+@media (max-width: 60rem) {
+  .quote { writing-mode: vertical-rl; rotate: 180deg }
+}
 
 @media (max-width: 44rem) {
   .chart { grid-template-columns: minmax(0, 1fr); font-size: 0.75rem }

@@ -5,8 +5,10 @@ import locale
 import time { Date }
 import ../desk
 import ../rules/calendar { Booking, shift }
+import ../rules/charges
 import ../rules/ids { RoomId }
-import ../rules/party { Party, Room }
+import ../rules/party { Party }
+import ../rules/prices { Room }
 import ../wording
 
 // room_chart.css has a column for each of these days.
@@ -54,18 +56,26 @@ pub view RoomChart(on.choose: Vacancy) {
 }
 
 view RoomRow(room: Room, days: [Date], parties: [Party], on.choose: Vacancy) {
+  live prices = desk.book.price_list()
+  live taken = Set.of(parties.flat_map(party => charges.nights_in(party, room.id)))
+
   <strong class="room-name">{room.name}</strong>
   <div class="track" role="group" aria-label={room.name}>
     <div class="days">
       // These are a shortcut for the pointer. With a keyboard, "New party" does the same.
       for night in days key night {
+        price = if @taken.has(night) { none } else { @prices.price_on(room.id, night) }
+        quote = price.map(it => wording.short_euros(it.amount().units))
         <button
           class="plain"
           class.today={night == desk.today}
           tabindex="-1"
           aria-label="New party in {room.name} on {wording.day(night)}"
+          aria-description={quote}
           on.click={on.choose(Vacancy { room: room.id, night })}
-        ></button>
+        >
+          if quote is some(text) { <span class="quote">{text}</span> }
+        </button>
       }
     </div>
     <div class="bookings">

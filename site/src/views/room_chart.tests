@@ -34,3 +34,17 @@ test "a free night starts a party there, and a double booking is pointed out" {
   bars = tab.bounding_boxes(css("[aria-label=Laguna] .booking"))
   expect bars.size == 2 and not bars[0].overlaps(bars[1])
 }
+
+test "each free night shows its list price, and no other night does" {
+  tab = open_tab("/house")
+  tab.click("Edit Rialto")
+  tab.type("Weekend price (€)", "200.05")
+  tab.click("Save")
+  tab.click("Front desk")
+
+  // The chart starts on Monday 22 February. The Moreaus leave on the 26th, and the Okafors stay
+  // from 3 to 7 March.
+  expect tab.texts(css("[aria-label=Rialto] button")) == [
+    "", "", "", "", "€200.05", "€200.05", "€160", "€160", "€160", "", "", "", "", "€160", "€160",
+  ]
+}
