@@ -3,13 +3,13 @@
 import json { Json }
 import time { Date, YearMonth }
 import ./guest { Guest, Name }
-import ./ids { PartyId, RoomId }
+import ./ids { PartyId, RoomId, SeasonId }
 import ./money { Cents, Price }
 import ./party { Bill, Party, Payment, Refusal }
 import ./people {
   DoubleStay, fewer_guests_stay_apart, find_double_stay, is_double_stay, stays_are_apart,
 }
-import ./prices { PriceList, Room }
+import ./prices { PriceList, Room, Season }
 import ./tariff { Tariff }
 
 pub data House is Json { name: Name, address: Text = "" }
@@ -45,6 +45,7 @@ pub type Book {
   pub house: House,
   pub tariff: Tariff,
   pub rooms: List<Room>,
+  pub readonly seasons: List<Season> = [],
   pub offers: List<Offer> = [],
   pub readonly parties: List<Party> = [],
   // A party's number is printed on its bills, so that of a removed party is never used again.
@@ -118,6 +119,14 @@ spec fn changes_only(id: PartyId, before: Book, after: Book) -> Bool {
     and every party in before.parties { party.id == id or after.parties.has(party) }
 }
 
+// Bills are worked out from the parties and the tax table, so such a change alters none of them.
+spec fn changes_only_the_price_list(before: Book, after: Book) -> Bool {
+  identical(after, Book { ..before, rooms: after.rooms, seasons: after.seasons })
+}
+
+// Another season has exactly these dates.
+pub data DatesTaken { season: Name }
+
 // This person already has a stay that meets or overlaps the new one.
 pub data AlreadyStaying { party: Name, guest: Guest }
 
@@ -141,7 +150,7 @@ pub fn Book.room_name(self, id: RoomId) -> Text {
   @rooms.first_where(it => it.id == id)?.name else "Unknown room"
 }
 
-pub fn Book.price_list(self) -> PriceList { PriceList { rooms: @rooms } }
+pub fn Book.price_list(self) -> PriceList { PriceList { rooms: @rooms, seasons: @seasons } }
 
 pub fn Book.add_party(edit self, name: Name, first_bill: Bill) -> PartyId {
   claim every party in old @parties { @parties.has(party) }
@@ -227,6 +236,8 @@ pub fn Book.confirm_rates(edit self) {
 }
 
 pub fn Book.put_room(edit self, room: Room) {
+  claim changes_only_the_price_list(old self, self)
+
   match @rooms.find_where(it => it.id == room.id) {
     some(at) => @rooms[at] = room
     none => @rooms.push(room)
@@ -240,7 +251,40 @@ pub fn Book.can_remove_room(self, id: RoomId) -> Bool {
 }
 
 pub fn Book.remove_room(edit self, id: RoomId) {
-  if @can_remove_room(id) { @rooms.retain(it => it.id != id) }
+  claim changes_only_the_price_list(old self, self)
+
+  if not @can_remove_room(id) { return }
+  @rooms.retain(it => it.id != id)
+  for edit season in @seasons { season.prices.swap_remove(id) }
+}
+
+// Adds a season, or replaces the one with the same id. Two with the same dates would tie for every
+// night, with nothing to choose between them.
+pub fn Book.put_season(edit self, season: Season) {
+  claim changes_only_the_price_list(old self, self)
+  claim fails == (old @seasons).any(
+    it => it.id != season.id
+      and (it.first_night, it.last_night) == (season.first_night, season.last_night)
+  )
+  claim if fails { identical(self, old self) } else { @seasons.has(season) }
+  claim every other in @seasons { other == season or (old @seasons).has(other) }
+  claim every other in old @seasons { other.id == season.id or @seasons.has(other) }
+
+  if @seasons.first_where(it => it.id != season.id and it.has_dates_of(season)) is some(other) {
+    fail DatesTaken { season: other.name }
+  }
+
+  match @seasons.find_where(it => it.id == season.id) {
+    some(at) => @seasons[at] = season
+    none => @seasons.push(season)
+  }
+}
+
+pub fn Book.remove_season(edit self, id: SeasonId) {
+  claim changes_only_the_price_list(old self, self)
+  claim @seasons == (old @seasons).filter(it => it.id != id)
+
+  @seasons.retain(it => it.id != id)
 }
 
 pub fn Book.put_offer(edit self, offer: Offer) {
@@ -288,6 +332,7 @@ pub fn read_book(text: Str) -> Book? {
   book = try json.try_decode<Book>(text)
   are_ids_distinct = Set.of(book.parties.map(it => it.id)).size == book.parties.size
     and Set.of(book.rooms.map(it => it.id)).size == book.rooms.size
+    and Set.of(book.seasons.map(it => it.id)).size == book.seasons.size
     and Set.of(book.offers.map(it => it.id)).size == book.offers.size
   is_next_number_free = book.parties.all(it => Int(it.id) <= book.last_party_number)
   if are_ids_distinct and is_next_number_free { book } else { none }

@@ -1,4 +1,4 @@
-import ./fixtures { adult, book_of, day, party_of, price_list }
+import ./fixtures { adult, book_of, day, party_of, price_list, rialto, season }
 
 fn anna(id: Int, arrival: Str, departure: Str) -> Guest {
   Guest { ..adult(id, arrival, departure), name: "Anna Weiß" }
@@ -89,4 +89,25 @@ test "a guest can be entered again once their first stay, or its party, is remov
 test "a handover that was saved with no instalments is one payment" {
   saved = json.decode<Handover>(`{"date":"2027-03-01","amount":"98.00"}`)
   expect saved.instalments() == [Instalment { date: day("2027-03-01"), amount: 9800 }]
+}
+
+test "a season can keep its own dates, but can't have another's" {
+  var book = with_anna()
+  book.put_season(season(1, "2027-04-08", "2027-04-09", 300.00))
+  book.put_season(season(1, "2027-04-08", "2027-04-09", 310.00))
+  book.put_season(season(2, "2027-04-08", "2027-04-10", 250.00))
+  expect book.put_season(season(each(2, 3), "2027-04-08", "2027-04-09", 1.00)) fails DatesTaken {
+    season: "Season 1",
+  }
+
+  expect book.seasons.map(it => it.prices[rialto].price.units) == [31_000, 25_000]
+  expect read_book(json.encode(book)) == book
+  expect read_book(json.encode(Book { ..book, seasons: book.seasons.repeat(2) })) is none
+}
+
+test "a room that's removed is taken out of its seasons" {
+  var book = book_of([])
+  book.put_season(season(1, "2027-04-08", "2027-04-09", 300.00))
+  book.remove_room(rialto)
+  expect book.seasons.map(it => it.prices.size) == [0]
 }

@@ -2,9 +2,10 @@
 import time { Date }
 import ./book { Book, House }
 import ./guest { Guest, Stay }
-import ./ids { BillId, GuestId, PartyId, RoomId }
+import ./ids { BillId, GuestId, PartyId, RoomId, SeasonId }
+import ./money { Price }
 import ./party { Bill, Party }
-import ./prices { Room }
+import ./prices { Room, Season, SeasonPrice }
 import ./tariff { Period, Reduction, Tariff }
 
 pub fn day(text: Str) -> Date { Date.parse(text) else panic("that isn't a date") }
@@ -57,6 +58,17 @@ pub fn price_list() -> List<Room> {
     Room { id: rialto, name: "Rialto", price: 100.00 },
     Room { id: altana, name: "Altana", price: 80.00 },
   ]
+}
+
+// It prices Rialto alone.
+pub fn season(id: Int, first: Str, last: Str, price: Price, weekend_price: Price? = none) -> Season {
+  Season {
+    id: SeasonId(id),
+    name: "Season {id}",
+    first_night: day(first),
+    last_night: day(last),
+    prices: Map.of([rialto], room => (room, SeasonPrice { price, weekend_price })),
+  }
 }
 
 // The party has two bills, whose ids are 1 and 2.
