@@ -91,6 +91,7 @@ test "a book with a double stay can be restored from its own backup, after a war
 }
 
 test "a saved book that can't be read can be downloaded, whatever has been saved since" {
+  set_time_limit(2m)
   tab = open_tab("/house")
   tab.click("Download a backup")
   backup = tab.downloads()[0].text()

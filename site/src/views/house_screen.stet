@@ -9,6 +9,7 @@ import ./backups { Backups }
 import ./form_dialog { FormDialog }
 import ./layout { Layout }
 import ./price_list { Item, PriceList }
+import ./seasons { Seasons }
 
 fn put_room(item: Item) {
   desk.change(it => it.put_room(Room {
@@ -65,6 +66,7 @@ view HouseScreen() at "/house" in Layout {
       on.remove={remove_offer(value)}
     />
   </div>
+  <Seasons/>
   <Backups/>
 }
 
