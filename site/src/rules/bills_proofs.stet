@@ -2,12 +2,14 @@
 import time { Date }
 import ./bills { bill_for, statement_for, statements_of, tax_part }
 import ./charges {
-  Charge, charges_of, nights_charge, nights_in, nights_starting_on, owed_by, room_charges,
+  Charge, cents_of, price_of, charges_of, nights_charge, nights_in, nights_starting_on, owed_by,
+  room_charges,
 }
 import ./charges_proofs { listed_once }
 import ./guest { Guest }
 import ./ids { BillId, are_distinct }
-import ./party { Bill, Letting, Party }
+import ./letting { Letting }
+import ./party { Bill, Party }
 import ./tariff { Tariff }
 import ./tax { tax_of }
 
@@ -22,7 +24,7 @@ pub proof fn every_charge_is_on_exactly_one_bill(tariff: Tariff, party: Party, c
 // Each night on which anyone sleeps in a whole room is in one of its charges, and no other night
 // is.
 pub proof fn each_night_is_in_one_charge(party: Party, letting: Letting, night: Date) {
-  require not letting.is_split
+  require party.lettings.has(letting) and not letting.is_split
 
   spec holders = room_charges(party, letting)
     .filter(it => it.id is :room(room, bill) and nights_starting_on(party, room, bill).has(night))
@@ -52,7 +54,7 @@ proof fn one_bill_holds(party: Party, all: [Charge], charge: Charge) {
 // Unless the owner moves a room's charge, a bill pays only for nights on which its own guests slept
 // there. `share_of_night` says as much of a room that's split.
 pub proof fn nobody_pays_for_anothers_nights(party: Party, letting: Letting, bill: Bill) {
-  require not letting.is_split
+  require party.lettings.has(letting) and not letting.is_split
   require room_charges(party, letting).all(it => not party.moved.has(it.id))
 
   spec own_nights = nights_in(party, letting.room).filter(
@@ -61,7 +63,7 @@ pub proof fn nobody_pays_for_anothers_nights(party: Party, letting: Letting, bil
   claim room_charges(party, letting)
       .filter(it => bill_for(party, it) == bill.id)
       .sum(it => it.amount)
-    <= letting.price.units * own_nights.size
+    <= price_of(letting, own_nights)
 
   // The bill has one charge at most, for the nights that start on it.
   spec bills = party.starting_bills(letting.room)
@@ -78,20 +80,27 @@ pub proof fn nobody_pays_for_anothers_nights(party: Party, letting: Letting, bil
   listed_once(bills, bill.id, amount)
 
   // One of its guests slept there on each of those.
-  fewer_pass(
+  fewer_cost_less(
+    letting,
     nights_in(party, letting.room),
     night => party.starting_bill(letting.room, night) == bill.id,
     night => party.guests.any(it => it.room_on(night) == letting.room and pays(party, bill, it)),
   )
-  prove nights_starting_on(party, letting.room, bill.id).size <= own_nights.size
-  prove 0 <= amount <= letting.price.units * own_nights.size
+  prove 0 <= amount <= price_of(letting, own_nights)
 }
 
-proof fn fewer_pass(nights: [Date], narrow: fn(Date) -> Bool, wide: fn(Date) -> Bool) {
+proof fn fewer_cost_less(
+  letting: Letting,
+  nights: [Date],
+  narrow: fn(Date) -> Bool,
+  wide: fn(Date) -> Bool,
+) {
   require every night in nights { not narrow(night) or wide(night) }
-  claim nights.filter(narrow).size <= nights.filter(wide).size
+  claim 0 <= price_of(letting, nights.filter(narrow)) <= price_of(letting, nights.filter(wide))
 
-  if nights.size > 0 { fewer_pass(nights[..nights.size - 1], narrow, wide) }
+  if nights.size > 0 {
+    fewer_cost_less(letting, nights[..nights.size - 1], narrow, wide)
+  }
 }
 
 spec fn pays(party: Party, bill: Bill, guest: Guest) -> Bool {

@@ -226,7 +226,8 @@ pub fn Book.put_guest(edit self, id: PartyId, guest: Guest) {
   }
 
   at = @parties.find_where(it => it.id == id) else return
-  @parties[at].put_guest(guest, @rooms)
+  list = @price_list()
+  @parties[at].put_guest(guest, list)
 }
 
 pub fn Book.confirm_rates(edit self) {

@@ -3,8 +3,9 @@ import time { Date }
 import ./charges_proofs { each_night_is_charged_once }
 import ./guest { Guest }
 import ./ids { BillId, ChargeId, GuestId, RoomId }
+import ./letting { Letting }
 import ./money { Cents }
-import ./party { Extra, Letting, Party }
+import ./party { Extra, Party }
 import ./tariff { Tariff }
 import ./tax { tax_of }
 
@@ -49,7 +50,7 @@ pub fn share_of_night(party: Party, letting: Letting, guest: Guest, night: Date)
   spec people = party.guests.count(it => it.room_on(night) == letting.room)
   claim if party.guests.has(guest) {
     if guest.room_on(night) == letting.room {
-      people > 0 and 0 <= result - letting.price.units / people <= 1
+      people > 0 and 0 <= result - letting.cents_on(night) / people <= 1
     } else {
       result == 0
     }
@@ -59,7 +60,7 @@ pub fn share_of_night(party: Party, letting: Letting, guest: Guest, night: Date)
   place = sleepers.find_where(it => it.id == guest.id) else return 0
   prove party.guests.has(sleepers[place]) and sleepers[place].room_on(night) == letting.room
   prove if party.guests.has(guest) { sleepers[place] == guest }
-  even_share(letting.price.units, sleepers.size, place)
+  even_share(letting.cents_on(night), sleepers.size, place)
 }
 
 pub fn even_share(whole: Size, people: Size, place: Int) -> Cents {
@@ -79,9 +80,9 @@ pub fn share_charge(party: Party, letting: Letting, guest: Guest) -> Charge {
 
 pub fn nights_charge(party: Party, letting: Letting, bill: BillId) -> Charge {
   claim result.id == :room(letting.room, bill)
-  claim result.amount == letting.price.units * nights_starting_on(party, letting.room, bill).size
+  claim result.amount == price_of(letting, nights_starting_on(party, letting.room, bill))
 
-  amount = letting.price.units * nights_starting_on(party, letting.room, bill).size
+  amount = nights_starting_on(party, letting.room, bill).sum(night => letting.cents_on(night))
   Charge { id: :room(letting.room, bill), amount, guest: none }
 }
 
@@ -169,5 +170,16 @@ pub spec fn owed_by(tariff: Tariff, party: Party) -> Int {
 }
 
 spec fn cost_of(party: Party, letting: Letting) -> Int {
-  letting.price.units * nights_in(party, letting.room).size
+  price_of(letting, nights_in(party, letting.room))
+}
+
+pub spec fn price_of(letting: Letting, nights: [Date]) -> Int {
+  nights.sum(night => cents_of(letting, night))
+}
+
+pub spec fn cents_of(letting: Letting, night: Date) -> Int {
+  match letting.price_on(night) {
+    some(price) => price.amount().units
+    none => 0
+  }
 }

@@ -27,7 +27,7 @@ test "a room is charged once a night, however many sleep in it" {
 
 test "a split room is shared night by night among those who sleep in it" {
   var party = staggered_party()
-  party.change_letting(Letting { room: rialto, price: 100.00, is_split: true })
+  party.set_split(rialto, true)
   expect amounts(party)[..4] == [
     (:share(rialto, GuestId(1)), 10_000 + 5000 + 3334),
     (:share(rialto, GuestId(2)), 5000 + 3333),

@@ -1,11 +1,12 @@
 // Proves that a party is charged for all that it has had, and only once.
 import time { Date }
 import ./charges {
-  charges_of, even_share, extra_charge, guests_in, nights_charge, nights_in, nights_starting_on,
-  room_charges, share_charge, share_of_night, tax_charge,
+  cents_of, price_of, charges_of, even_share, extra_charge, guests_in, nights_charge, nights_in,
+  nights_starting_on, room_charges, share_charge, share_of_night, tax_charge,
 }
 import ./ids { BillId }
-import ./party { Letting, Party }
+import ./letting { Letting }
+import ./party { Party }
 import ./tariff { Tariff }
 
 pub proof fn nothing_is_charged_twice(tariff: Tariff, party: Party) {
@@ -21,10 +22,11 @@ pub proof fn nothing_is_left_out(tariff: Tariff, party: Party) {
   }
 }
 
-// Whole or split, a room costs its price once for each night on which anyone sleeps in it.
+// Whole or split, a room costs the price of each night on which anyone sleeps in it, once.
 pub proof fn each_night_is_charged_once(party: Party, letting: Letting) {
+  require party.lettings.has(letting)
   claim room_charges(party, letting).sum(charge => charge.amount)
-    == letting.price.units * nights_in(party, letting.room).size
+    == price_of(letting, nights_in(party, letting.room))
 
   spec guests = guests_in(party, letting.room)
   spec nights = nights_in(party, letting.room)
@@ -33,7 +35,7 @@ pub proof fn each_night_is_charged_once(party: Party, letting: Letting) {
   if letting.is_split {
     prove room_charges(party, letting) == guests.map(guest => share_charge(party, letting, guest))
     prove every night in nights {
-      guests.sum(guest => share_of_night(party, letting, guest, night)) == letting.price.units
+      guests.sum(guest => share_of_night(party, letting, guest, night)) == cents_of(letting, night)
     } by {
       each_night_is_shared_in_full(party, letting, night)
       only_its_guests_have_shares(party, letting, night)
@@ -44,49 +46,50 @@ pub proof fn each_night_is_charged_once(party: Party, letting: Letting) {
       nights,
       (guest, night) => share_of_night(party, letting, guest, night),
       guest => share_charge(party, letting, guest).amount,
-      _ => letting.price.units,
+      night => cents_of(letting, night),
     )
-    sum_bounds(nights, _ => letting.price.units, letting.price.units, letting.price.units)
   } else {
     each_night_starts_on_one_bill(party, letting)
   }
 }
 
 proof fn each_night_starts_on_one_bill(party: Party, letting: Letting) {
+  require party.lettings.has(letting)
+
   spec bills = party.starting_bills(letting.room)
   spec nights = nights_in(party, letting.room)
-  spec price = letting.price.units
-  claim bills.sum(bill => nights_charge(party, letting, bill).amount) == price * nights.size
+  claim bills.sum(bill => nights_charge(party, letting, bill).amount) == price_of(letting, nights)
 
   // Take a table with a row for each bill, in which each night has its price in just one row.
   prove every night in nights {
-    bills.sum(bill => if party.starting_bill(letting.room, night) == bill { price } else { 0 })
-      == price
+    bills.sum(bill => part_on(party, letting, bill, night)) == cents_of(letting, night)
   } by {
     prove party.starting_bill(letting.room, night) is some(bill) and bills.has(bill)
-    listed_once(bills, party.starting_bill(letting.room, night), price)
+    listed_once(bills, party.starting_bill(letting.room, night), cents_of(letting, night))
   }
 
   prove every bill in bills {
     nights_charge(party, letting, bill).amount
-      == nights.sum(night => if party.starting_bill(letting.room, night) == bill {
-        price
-      } else {
-        0
-      })
+      == nights.sum(night => part_on(party, letting, bill, night))
   } by {
-    filter_sum(nights, night => party.starting_bill(letting.room, night) == bill, _ => price)
-    sum_bounds(nights_starting_on(party, letting.room, bill), _ => price, price, price)
+    filter_sum(
+      nights,
+      night => party.starting_bill(letting.room, night) == bill,
+      night => cents_of(letting, night),
+    )
   }
 
   sum_by_rows_or_columns(
     bills,
     nights,
-    (bill, night) => if party.starting_bill(letting.room, night) == bill { price } else { 0 },
+    (bill, night) => part_on(party, letting, bill, night),
     bill => nights_charge(party, letting, bill).amount,
-    _ => price,
+    night => cents_of(letting, night),
   )
-  sum_bounds(nights, _ => price, price, price)
+}
+
+spec fn part_on(party: Party, letting: Letting, bill: BillId, night: Date) -> Int {
+  if party.starting_bill(letting.room, night) == bill { cents_of(letting, night) } else { 0 }
 }
 
 pub proof fn listed_once(bills: [BillId], wanted: BillId?, amount: Int) {
@@ -98,6 +101,7 @@ pub proof fn listed_once(bills: [BillId], wanted: BillId?, amount: Int) {
 }
 
 proof fn only_its_guests_have_shares(party: Party, letting: Letting, night: Date) {
+  require party.lettings.has(letting)
   claim guests_in(party, letting.room).sum(guest => share_of_night(party, letting, guest, night))
     == party.guests.sum(guest => share_of_night(party, letting, guest, night))
 
@@ -108,17 +112,18 @@ proof fn only_its_guests_have_shares(party: Party, letting: Letting, night: Date
   }
 }
 
-// The shares of a night add up to the room's price.
+// The shares of a night add up to that night's price.
 pub proof fn each_night_is_shared_in_full(party: Party, letting: Letting, night: Date) {
+  require party.lettings.has(letting)
   require party.guests.any(it => it.room_on(night) == letting.room)
   claim party.guests.sum(guest => share_of_night(party, letting, guest, night))
-    == letting.price.units
+    == cents_of(letting, night)
 
   spec sleepers = party.guests.filter(it => it.room_on(night) == letting.room)
   prove sleepers.all_distinct(it => it.id)
   prove every place, guest in sleepers {
     share_of_night(party, letting, guest, night)
-      == even_share(letting.price.units, sleepers.size, place)
+      == even_share(letting.cents_on(night), sleepers.size, place)
   }
 
   prove every guest in party.guests {
@@ -132,8 +137,8 @@ pub proof fn each_night_is_shared_in_full(party: Party, letting: Letting, night:
   )
   prove sleepers.map(guest => share_of_night(party, letting, guest, night))
     == range_list(0, sleepers.size)
-      .map(place => even_share(letting.price.units, sleepers.size, place))
-  shares_add_up(letting.price.units, sleepers.size)
+      .map(place => even_share(letting.cents_on(night), sleepers.size, place))
+  shares_add_up(letting.cents_on(night), sleepers.size)
 }
 
 // The even shares of a price add up to it exactly.

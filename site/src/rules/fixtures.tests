@@ -5,7 +5,7 @@ import ./guest { Guest, Stay }
 import ./ids { BillId, GuestId, PartyId, RoomId, SeasonId }
 import ./money { Price }
 import ./party { Bill, Party }
-import ./prices { Room, Season, SeasonPrice }
+import ./prices { PriceList, Room, Season, SeasonPrice }
 import ./tariff { Period, Reduction, Tariff }
 
 pub fn day(text: Str) -> Date { Date.parse(text) else panic("that isn't a date") }
@@ -53,15 +53,23 @@ pub fn adult(id: Int, arrival: Str, departure: Str) -> Guest {
   }
 }
 
-pub fn price_list() -> List<Room> {
-  [
-    Room { id: rialto, name: "Rialto", price: 100.00 },
-    Room { id: altana, name: "Altana", price: 80.00 },
-  ]
+pub fn price_list() -> PriceList {
+  PriceList {
+    rooms: [
+      Room { id: rialto, name: "Rialto", price: 100.00 },
+      Room { id: altana, name: "Altana", price: 80.00 },
+    ],
+  }
 }
 
 // It prices Rialto alone.
-pub fn season(id: Int, first: Str, last: Str, price: Price, weekend_price: Price? = none) -> Season {
+pub fn season(
+  id: Int,
+  first: Str,
+  last: Str,
+  price: Price,
+  weekend_price: Price? = none,
+) -> Season {
   Season {
     id: SeasonId(id),
     name: "Season {id}",
@@ -83,5 +91,10 @@ pub fn party_of(guests: [Guest], id: Int = 1) -> Party {
 }
 
 pub fn book_of(parties: List<Party>) -> Book {
-  Book(House { name: "Casa Prova", address: "Dorsoduro 1" }, two_seasons(), price_list(), parties)
+  Book(
+    House { name: "Casa Prova", address: "Dorsoduro 1" },
+    two_seasons(),
+    price_list().rooms,
+    parties,
+  )
 }

@@ -6,15 +6,18 @@ import ./bills
 import ./book { read_book }
 import ./fixtures { adult, book_of, day, party_of, price_list, two_seasons }
 import ./guest { Guest, Stay }
-import ./ids { BillId, ChargeId, ExtraId, GuestId, RoomId }
+import ./ids { BillId, ChargeId, ExtraId, GuestId, RoomId, SeasonId }
 import ./money { Euros }
 import ./old_party { ChargeIdV1 }
-import ./party { Bill, Extra, Letting, Party }
+import ./party { Bill, Extra, Party }
+import ./prices { PriceList, Season, SeasonPrice }
 import ./summary
 
 type Id = Int where 1 <= it <= 4
 type RoomNumber = Int where 1 <= it <= 2
 type Days = Int where 1 <= it <= 9
+
+data Rate { cents: u16, at_weekends: u16? }
 
 type Step =
   | book(guest: Id, arrives: Days, nights: Days, turns_ten: Bool, birthday: Days, bill: Id)
@@ -22,7 +25,9 @@ type Step =
   | exempt(Id)
   | remove_guest(Id)
   | split(RoomNumber, Bool)
-  | reprice(RoomNumber, u16)
+  | agree(RoomNumber, u16)
+  | list_room(RoomNumber, Rate)
+  | list_season(first: Days, nights: Id, room: RoomNumber, rate: Rate?)
   | sell(extra: Id, guest: Id?)
   | remove_extra(Id)
   | add_bill(Id)
@@ -42,7 +47,9 @@ data Lodger {
   is_exempt: Bool = false,
 }
 
-data Terms { cents: Int, is_split: Bool = false }
+// `cents` has each night that has been taken.
+data Terms { cents: Map<Int, Int> = Map(), agreed: Int? = none, is_split: Bool = false }
+
 data Item { id: ChargeId, cents: Int, guest: Int? }
 
 data Model {
@@ -51,6 +58,52 @@ data Model {
   buyers: Map<Int, Int?> = Map(),
   bills: List<Int> = [1, 2],
   moved: Map<ChargeId, Int> = Map(),
+  rates: List<Rate> = [
+    Rate { cents: 10_000, at_weekends: 12_001 },
+    Rate { cents: 8000, at_weekends: none },
+  ],
+  // Each is known by its room, its first night and its number of nights.
+  seasons: Map<(Int, Int, Int), Rate> = Map(),
+}
+
+// Day 0 is a Monday.
+fn Rate.on(self, night: Int) -> Int {
+  if night % 7 is 4 | 5 { @at_weekends else @cents } else { @cents }
+}
+
+fn Model.listed(self, room: Int, night: Int) -> Int {
+  for nights in 1..=4 {
+    for first in reverse night - nights + 1..night + 1 {
+      if @seasons.get((room, first, nights)) is some(rate) { return rate.on(night) }
+    }
+  }
+
+  @rates[room - 1].on(night)
+}
+
+// Writes the model's rates as the rules take them.
+fn Model.price_list(self) -> PriceList {
+  var list = price_list()
+  for at, rate in @rates {
+    list.rooms[at].price = Euros.units(rate.cents)
+    list.rooms[at].weekend_price = rate.at_weekends.map(cents => Euros.units(cents))
+  }
+
+  for (room, first, nights), rate in @seasons {
+    id = SeasonId(first * 10 + nights)
+    if list.seasons.all(it => it.id != id) {
+      (first_night, last_night) = (date(first), date(first + nights - 1))
+      list.seasons.push(Season { id, name: "Fair", first_night, last_night, prices: Map() })
+    }
+
+    edit season = list.seasons.first_where(it => it.id == id) else panic("it was just added")
+    season.prices[RoomId(room)] = SeasonPrice {
+      price: Euros.units(rate.cents),
+      weekend_price: rate.at_weekends.map(cents => Euros.units(cents)),
+    }
+  }
+
+  list
 }
 
 fn Lodger.tax_on(self, night: Int) -> Int {
@@ -73,9 +126,9 @@ fn Model.room_items(self, room: Int, terms: Terms) -> List<Item> {
   for night in 0..20 {
     sleepers = @guests.keys().filter(id => @guests[id].beds.get(night) == room)
     first = sleepers.first() else continue
-    by_bill.get_or_insert(@bill_of(@guests[first]), 0) += terms.cents
+    by_bill.get_or_insert(@bill_of(@guests[first]), 0) += terms.cents[night]
 
-    var left = terms.cents
+    var left = terms.cents[night]
     for at, id in sleepers {
       share = left.ceil_div(sleepers.size - at)
       shares.get_or_insert(id, 0) += share
@@ -116,9 +169,14 @@ fn Model.payer(self, item: Item) -> Int {
 }
 
 fn Model.take_room(edit self, room: Int) {
-  if not @rooms.has(room) {
-    @rooms[room] = Terms { cents: if room == 1 { 10_000 } else { 8000 } }
+  var terms = @rooms.get(room) else Terms {}
+  for night in 0..20 {
+    if not terms.cents.has(night) and @guests.any((_, it) => it.beds.get(night) == room) {
+      terms.cents[night] = terms.agreed else @listed(room, night)
+    }
   }
+
+  @rooms[room] = terms
 }
 
 // Lists the lines that the room has, or would have if it were joined.
@@ -152,7 +210,7 @@ fn apply(edit it: Party, edit model: Model, step: Step) {
       stay = Stay { arrival: date(arrives), departure: date(arrives + nights) }
       it.put_guest(
         Guest { ..adult(id, "2027-01-01", "2027-01-02"), born, stay, bill: BillId(bill) },
-        price_list(),
+        model.price_list(),
       )
 
       var beds = Map<Int, Int>()
@@ -163,7 +221,7 @@ fn apply(edit it: Party, edit model: Model, step: Step) {
     :change_room(id, first_night, room) => {
       var mover = it.guest(GuestId(id)) else return
       mover.change_room(date(first_night), RoomId(room))
-      it.put_guest(mover, price_list())
+      it.put_guest(mover, model.price_list())
 
       edit beds = model.guests[id].beds
       for night in first_night..20 {
@@ -174,21 +232,25 @@ fn apply(edit it: Party, edit model: Model, step: Step) {
     }
     :exempt(id) => {
       member = it.guest(GuestId(id)) else return
-      it.put_guest(Guest { ..member, exemption: "Resident" }, price_list())
+      it.put_guest(Guest { ..member, exemption: "Resident" }, model.price_list())
       model.guests[id].is_exempt = true
     }
     :remove_guest(id) => {
       it.remove_guest(GuestId(id))
       model.guests.retain((other, _) => other != id)
     }
-    :split(room, is_split) => if it.letting(RoomId(room)) is some(letting) {
-      it.change_letting(Letting { ..letting, is_split })
+    :split(room, is_split) => if model.rooms.has(room) {
+      it.set_split(RoomId(room), is_split)
       model.rooms[room].is_split = is_split
     }
-    :reprice(room, cents) => if it.letting(RoomId(room)) is some(letting) {
-      it.change_letting(Letting { ..letting, price: Euros.units(cents) })
-      model.rooms[room].cents = cents
+    :agree(room, cents) => if edit model.rooms.get(room) is some(terms) {
+      it.change_price(RoomId(room), Euros.units(cents))
+      terms.agreed = cents
+      for night in terms.cents.keys() { terms.cents[night] = cents }
     }
+    :list_room(room, rate) => model.rates[room - 1] = rate
+    :list_season(first, nights, room, some(rate)) => model.seasons[(room, first, nights)] = rate
+    :list_season(first, nights, room, none) => _ = model.seasons.swap_remove((room, first, nights))
     :sell(id, buyer) => {
       it.put_extra(Extra {
         id: ExtraId(id),
@@ -292,9 +354,9 @@ test "unless a charge is moved, a bill pays only for its own guests' nights" (st
     for statement in bills.statements_of(two_seasons(), changed) {
       own = model.guests.values().filter(it => model.bill_of(it) == Int(statement.bill.id))
       for room, terms in model.rooms {
-        slept = List.filled_by(20, night => own.any(it => it.beds.get(night) == room))
+        slept = terms.cents.filter((night, _) => own.any(it => it.beds.get(night) == room))
         billed = statement.charges.filter(it => it.id.for_room() == RoomId(room))
-        expect billed.sum(it => it.amount) <= terms.cents * slept.count(it => it)
+        expect billed.sum(it => it.amount) <= slept.values().sum()
       }
     }
   }
@@ -332,6 +394,9 @@ test "a party that was saved with whole rooms keeps each bill's total" (
     apply(edit changed, edit model, step)
   }
 
+  // It had one price for each room, too.
+  for room in model.rooms.keys() { apply(edit changed, edit model, :agree(room, 9001)) }
+
   items = model.items()
   for (at, bill) in moves {
     if items.get(at - 1) is some(item) { moved[old_id(item.id)] = BillId(bill) }
@@ -339,6 +404,7 @@ test "a party that was saved with whole rooms keeps each bill's total" (
 
   saved = json.encode(book_of([changed]))
     .replace(`"stet_version":2,`, "")
+    .replace(`"nights":{},"agreed":`, `"price":`)
     .replace(`"moved":[]`, `"moved":` + json.encode(moved))
   opened = read_book(saved) else panic("an old book still opens")
   expect bills.statements_of(two_seasons(), opened.parties[0]).map(it => it.total())

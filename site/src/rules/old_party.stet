@@ -3,7 +3,8 @@
 import json { Json }
 import ./guest { Guest, Name }
 import ./ids { BillId, ChargeId, ExtraId, GuestId, PartyId, RoomId, are_distinct }
-import ./party { Bill, Extra, Letting, Party, are_let }
+import ./letting { Letting }
+import ./party { Bill, Extra, Party, are_let, are_priced }
 
 pub type ChargeIdV1 = room(RoomId) | share(RoomId, GuestId) | extra(ExtraId) | tax(GuestId)
 pub ChargeIdV1 is Json
@@ -25,6 +26,8 @@ pub type PartyV1 {
   claim are_distinct(@lettings.map(it => Int(it.room)))
   // allow(slow-guard): A party has only a few rooms.
   claim every guest in @guests { are_let(@lettings, guest.rooms()) }
+  // allow(slow-guard): A party has only a few rooms.
+  claim every guest in @guests { are_priced(@lettings, guest) }
 
 pub PartyV1 is Json
 

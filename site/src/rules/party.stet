@@ -3,16 +3,13 @@ import json { Json }
 import time { Date }
 import ./guest { Guest, Name }
 import ./ids { BillId, ChargeId, ExtraId, GuestId, PartyId, RoomId, are_distinct }
+import ./letting { Letting }
 import ./money { Euros, Price }
 import ./old_party { PartyV1 }
-import ./prices { Room }
+import ./prices { PriceList }
 
 pub type Quantity = Int where 1 <= it <= 9_999, "Enter a quantity from 1 to 9,999."
 pub type Payment = Euros where 0 <= it <= 1_000_000_000_000, "Enter an amount of 0 or more."
-
-// The terms on which a party has a room. The price is for the whole room for one night. It's copied
-// when they first take the room, so that a new price list doesn't change old bills.
-pub data Letting is Json { room: RoomId, price: Price, is_split: Bool = false }
 
 pub data Extra is Json {
   key id: ExtraId,
@@ -42,9 +39,12 @@ pub type Party {
   claim are_distinct(@guests.map(it => Int(it.id)))
   claim are_distinct(@extras.map(it => Int(it.id)))
   claim are_distinct(@lettings.map(it => Int(it.room)))
-  // Nobody sleeps in a room that has no price.
+  // Nobody sleeps in a room on a night that has no price.
   // allow(slow-guard): A party has only a few rooms.
   claim every guest in @guests { are_let(@lettings, guest.rooms()) }
+  // allow(slow-guard): A party has only a few rooms.
+  claim every guest in @guests { are_priced(@lettings, guest) }
+  claim every method except [change_price] { keeps_prices(old @lettings, @lettings) }
 
 pub Party is Json {
   version = 2
@@ -71,30 +71,43 @@ pub fn are_let(lettings: [Letting], rooms: [RoomId]) -> Bool {
   rooms.all(room => lettings.any(it => it.room == room))
 }
 
-spec fn is_listed(letting: Letting, price_list: [Room]) -> Bool {
-  price_list.any(room => room.id == letting.room and room.price == letting.price)
+pub fn are_priced(lettings: [Letting], guest: Guest) -> Bool {
+  lettings.all(
+    it => it.agreed is not none or guest.nights_in(it.room).all(night => it.nights.has(night))
+  )
 }
 
-fn with_rooms(lettings: [Letting], rooms: [RoomId], price_list: [Room]) -> List<Letting> {
+// Each night that had a price still has it, from the same source.
+pub spec fn keeps_prices(before: [Letting], after: [Letting]) -> Bool {
+  before.size <= after.size and every at, was in before {
+    after[at].room == was.room and after[at].agreed == was.agreed and every night: Date {
+      not was.has_price_on(night) or after[at].price_on(night) == was.price_on(night)
+    }
+  }
+}
+
+fn with_rooms(lettings: [Letting], rooms: [RoomId], list: PriceList) -> List<Letting> {
   proved require are_distinct(lettings.map(it => Int(it.room)))
   claim if succeeds {
     are_distinct(result.map(it => Int(it.room))) and are_let(result, rooms)
   }
 
+  claim if rooms.all(room => list.rooms.any(it => it.id == room)) { succeeds }
   claim if succeeds {
-    every letting in lettings { result.has(letting) }
-  }
-
-  claim if rooms.all(room => price_list.any(it => it.id == room)) { succeeds }
-  claim if succeeds {
-    every letting in result { lettings.has(letting) or is_listed(letting, price_list) }
+    lettings.size <= result.size and every at, letting in result {
+      if at < lettings.size {
+        identical(letting, lettings[at])
+      } else {
+        rooms.has(letting.room) and letting == Letting { room: letting.room }
+      }
+    }
   }
 
   var all = lettings.list()
-  for id in rooms {
-    if all.any(it => it.room == id) { continue }
-    room = price_list.first_where(it => it.id == id) else fail Refusal.no_such_room
-    all.push(Letting { room: id, price: room.price })
+  for room in rooms {
+    if all.any(it => it.room == room) { continue }
+    if list.rooms.all(it => it.id != room) { fail Refusal.no_such_room }
+    all.push(Letting { room })
   }
 
   all
@@ -108,7 +121,7 @@ pub fn Party.guest(self, id: GuestId) -> Guest? { @guests.first_where(it => it.i
 pub fn Party.extra(self, id: ExtraId) -> Extra? { @extras.first_where(it => it.id == id) }
 pub fn Party.bill(self, id: BillId) -> Bill? { @bills.first_where(it => it.id == id) }
 
-pub fn Party.letting(self, room: RoomId) -> Letting? {
+pub fn Party.letting(self, room: RoomId) -> read Letting? {
   @lettings.first_where(it => it.room == room)
 }
 
@@ -168,30 +181,42 @@ pub fn Party.starting_bills(self, room: RoomId) -> List<BillId> {
 
 pub fn Party.rename(edit self, name: Name) { @name = name }
 
-// Adds a guest, or replaces the one with the same id. `price_list` prices any room that's new to
-// the party.
-pub fn Party.put_guest(edit self, guest: Guest, price_list: [Room]) {
+// Adds a guest, or replaces the one with the same id. `list` prices any night on which the party
+// has never had that room.
+pub fn Party.put_guest(edit self, guest: Guest, list: PriceList) {
   claim if fails { identical(self, old self) } else { @guests.has(guest) }
-  claim if guest.rooms().all(room => price_list.any(it => it.id == room)) { succeeds }
+  claim if guest.rooms().all(room => list.rooms.any(it => it.id == room)) { succeeds }
   claim identical(self, Party { ..old self, guests: @guests, lettings: @lettings, moved: @moved })
   claim keeps_moves(old self, self)
   claim every other in @guests { other == guest or (old @guests).has(other) }
   claim every other in old @guests { other.id == guest.id or @guests.has(other) }
 
-  // The party keeps its terms for the rooms that it had, and takes any others at the list's price.
-  claim every letting in old @lettings { @lettings.has(letting) }
-  claim every letting in @lettings {
-    (old @lettings).has(letting) or is_listed(letting, price_list)
+  // The party keeps its terms for the nights that it had. The guest's others, and no more, are
+  // taken at the list's prices.
+  claim keeps_prices(old @lettings, @lettings)
+  claim if succeeds {
+    every at, now in @lettings {
+      is_taken_as_listed((old @lettings).get(at) else Letting { room: now.room }, now, guest, list)
+    }
   }
 
   before = copy self
-  @lettings = with_rooms(@lettings, guest.rooms(), price_list)
+  @lettings = with_rooms(@lettings, guest.rooms(), list)
+    .map(it => it.with_nights(guest.nights_in(it.room), list))
   match @guests.find_where(it => it.id == guest.id) {
     some(at) => @guests[at] = guest
     none => @guests.push(guest)
   }
 
   @moved = carried_moves(before, self)
+}
+
+spec fn is_taken_as_listed(was: Letting, now: Letting, guest: Guest, list: PriceList) -> Bool {
+  now.is_split == was.is_split and now.agreed == was.agreed and every night: Date {
+    was.has_price_on(night)
+      or now.price_on(night)
+        == if guest.room_on(night) == now.room { list.price_on(now.room, night) } else { none }
+  }
 }
 
 // A room's charge is known by the bill where it starts. If its guests get another bill, it's still
@@ -244,12 +269,20 @@ pub fn Party.without(self, names: [Name]) -> Party {
   Party { ..self, guests: @guests.filter(it => not names.has(it.name)) }
 }
 
-pub fn Party.change_letting(edit self, letting: Letting) {
+pub fn Party.set_split(edit self, room: RoomId, is_split: Bool) {
   claim identical(self, Party { ..old self, lettings: @lettings })
-  claim @lettings == (old @lettings).map(it => if it.room == letting.room { letting } else { it })
+  claim @lettings
+    == (old @lettings).map(it => if it.room == room { Letting { ..it, is_split } } else { it })
 
-  at = @lettings.find_where(it => it.room == letting.room) else return
-  @lettings[at] = letting
+  at = @lettings.find_where(it => it.room == room) else return
+  @lettings[at].is_split = is_split
+}
+
+pub fn Party.change_price(edit self, room: RoomId, agreed: Price) {
+  claim identical(self, Party { ..old self, lettings: @lettings })
+
+  at = @lettings.find_where(it => it.room == room) else return
+  @lettings[at] = Letting { room, agreed, is_split: @lettings[at].is_split }
 }
 
 pub fn Party.put_extra(edit self, extra: Extra) {

@@ -24,10 +24,14 @@ pub type NightPrice =
   | weekend(Price)
   | season(Price, name: Text)
   | season_weekend(Price, name: Text)
+  | by_hand(Price)
+
+pub NightPrice is Json
 
 pub fn NightPrice.amount(self) -> Price {
   match self {
-    :usual(price) | :weekend(price) | :season(price, _) | :season_weekend(price, _) => price
+    :usual(price) | :weekend(price) | :by_hand(price) => price
+    :season(price, _) | :season_weekend(price, _) => price
   }
 }
 

@@ -6,8 +6,8 @@ import ./calendar { shift }
 import ./guest { Guest, Name, Stay }
 import ./ids { BillId, ExtraId, GuestId, PartyId, RoomId }
 import ./money { Euros, Price }
-import ./party { Bill, Extra, Letting, Party, Quantity }
-import ./prices { Room }
+import ./party { Bill, Extra, Party, Quantity }
+import ./prices { PriceList, Room }
 import ./tariff { Period, Reduction, Tariff }
 
 const rialto = Room { id: RoomId(1), name: "Rialto", price: 160.00 }
@@ -86,7 +86,7 @@ fn friends(today: Date) -> Party {
   add(edit party, person(1, "Inês Duarte", stay(today, -2, 4), laguna))
   add(edit party, person(2, "Marta Reis", stay(today, -1, 4), laguna, bill: 2))
   add(edit party, person(3, "Rui Costa", stay(today, 1, 3), laguna, bill: 3))
-  party.change_letting(Letting { room: laguna.id, price: laguna.price, is_split: true })
+  party.set_split(laguna.id, true)
   party
 }
 
@@ -131,7 +131,9 @@ fn stay(day: Date, arrives_in: Int, leaves_in: Int) -> Stay {
 fn birth(birthday: Date, age: Int) -> Date? { birthday.plus_months(-12 * age) }
 
 fn add(edit party: Party, member: Guest) {
-  party.put_guest(member, rooms) catch _ { panic("the sample uses only its own rooms") }
+  party.put_guest(member, PriceList { rooms }) catch _ {
+    panic("the sample uses only its own rooms")
+  }
 }
 
 fn sell(edit party: Party, offer: Offer, quantity: Quantity, buyer: GuestId?) {

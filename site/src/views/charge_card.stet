@@ -3,8 +3,8 @@ import icons { Icon }
 import widgets/menus { Menu, MenuItem }
 import ../bill_lines { Line }
 import ../desk
-import ../rules/ids { BillId, ChargeId }
-import ../rules/party { Extra, Letting, Party }
+import ../rules/ids { BillId, ChargeId, RoomId }
+import ../rules/party { Extra, Party }
 import ../wording { euros }
 
 pub view ChargeCard(party: Party, line: Line, bill: BillId, on.open) {
@@ -22,7 +22,9 @@ pub view ChargeCard(party: Party, line: Line, bill: BillId, on.open) {
       :tax(_) => <span class="kind for-tax"><Icon name={icons.landmark}/></span>
     }
     <span class="title">{line.title}</span>
-    <small>{line.detail}</small>
+    <small>
+      for at, detail in line.details key at { <div>{detail}</div> }
+    </small>
     <span class="number">{euros(line.amount)}</span>
     <Menu class="menu ghost icon small" aria-label="Options for {line.title}">
       view label() { <Icon name={icons.ellipsis_vertical}/> }
@@ -37,11 +39,8 @@ pub view ChargeCard(party: Party, line: Line, bill: BillId, on.open) {
 }
 
 view Actions(party: Party, charge: ChargeId, on.open) {
-  fn toggle_split(letting: Letting) {
-    desk.change_party(party.id, it => it.change_letting(Letting {
-      ..letting,
-      is_split: not letting.is_split,
-    }))
+  fn set_split(room: RoomId, is_split: Bool) {
+    desk.change_party(party.id, it => it.set_split(room, is_split))
   }
 
   fn remove(extra: Extra) {
@@ -50,7 +49,7 @@ view Actions(party: Party, charge: ChargeId, on.open) {
   }
 
   if charge.for_room() is some(room) and party.letting(room) is some(letting) {
-    <MenuItem on.click={toggle_split(letting)}>
+    <MenuItem on.click={set_split(room, not letting.is_split)}>
       if letting.is_split { "Join the shares into one charge" } else { "Split among its guests" }
     </MenuItem>
     <MenuItem on.click={on.open()}>"Change the price…"</MenuItem>

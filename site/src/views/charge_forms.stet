@@ -3,8 +3,9 @@ import calls { invalid }
 import ../desk
 import ../guest_entry { read_name }
 import ../rules/ids { ExtraId, GuestId }
+import ../rules/letting { Letting }
 import ../rules/money { Price }
-import ../rules/party { Extra, Letting, Party, Quantity }
+import ../rules/party { Extra, Party, Quantity }
 import ./form_dialog { FormDialog }
 
 pub view ExtraForm(party: Party, extra: Extra?, on.close) {
@@ -70,15 +71,12 @@ pub view ExtraForm(party: Party, extra: Extra?, on.close) {
 }
 
 pub view RoomPriceForm(party: Party, letting: Letting, on.close) {
-  var price: Price? = letting.price
+  var price: Price? = letting.agreed
 
   fn save() {
-    entered = Letting {
-      ..letting,
-      price: @price else fail invalid("Enter a price.", field: "price"),
-    }
-
-    desk.change_party(party.id, it => it.change_letting(entered))
+    agreed = @price else fail invalid("Enter a price.", field: "price")
+    room = letting.room
+    desk.change_party(party.id, it => it.change_price(room, agreed))
   }
 
   <FormDialog

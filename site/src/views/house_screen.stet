@@ -51,7 +51,7 @@ view HouseScreen() at "/house" in Layout {
     <PriceList
       title="Rooms"
       noun="room"
-      note="A party keeps the nightly price at which it took its room."
+      note="A party keeps the price at which it took each night, whatever is changed here."
       items={@rooms}
       has_weekends={true}
       on.put={put_room(value)}

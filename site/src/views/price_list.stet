@@ -8,9 +8,23 @@ import ../rules/money { Price }
 import ../wording { euros }
 import ./form_dialog { FormDialog }
 
-pub data Item { key id: Int, name: Name, price: Price, weekend_price: Price? = none, can_remove: Bool = true }
+pub data Item {
+  key id: Int,
+  name: Name,
+  price: Price,
+  weekend_price: Price? = none,
+  can_remove: Bool = true,
+}
 
-pub view PriceList(title: Str, noun: Str, note: Str, items: [Item], has_weekends: Bool = false, on.put: Item, on.remove: Int) {
+pub view PriceList(
+  title: Str,
+  noun: Str,
+  note: Str,
+  items: [Item],
+  has_weekends: Bool = false,
+  on.put: Item,
+  on.remove: Int,
+) {
   var opened: Int? = none
 
   <section class="panel roomy" aria-label={title}>
@@ -56,7 +70,15 @@ pub view PriceList(title: Str, noun: Str, note: Str, items: [Item], has_weekends
   </section>
 }
 
-view ItemForm(id: Int, noun: Str, items: [Item], has_weekends: Bool, on.put: Item, on.remove, on.close) {
+view ItemForm(
+  id: Int,
+  noun: Str,
+  items: [Item],
+  has_weekends: Bool,
+  on.put: Item,
+  on.remove,
+  on.close,
+) {
   live item: Item? = items.first_where(it => it.id == id)
   var name: Text = @item?.name else ""
   var price: Price? = @item?.price

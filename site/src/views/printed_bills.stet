@@ -59,7 +59,9 @@ view PrintedBill(party: Party, statement: Statement) {
         for line in lines_for(desk.book, party, statement.charges) {
           <tr>
             <td>{line.title}</td>
-            <td class="muted">{line.detail}</td>
+            <td class="muted">
+              for at, detail in line.details key at { <div>{detail}</div> }
+            </td>
             <td class="number">{euros(line.amount)}</td>
           </tr>
         }

@@ -13,7 +13,12 @@ data PriceEntry { key room: RoomId, name: Text, price: Price?, weekend_price: Pr
 
 fn PriceEntry.of(room: Room, season: Season?) -> PriceEntry {
   own = season?.prices.get(room.id)
-  PriceEntry { room: room.id, name: room.name, price: own?.price, weekend_price: own?.weekend_price }
+  PriceEntry {
+    room: room.id,
+    name: room.name,
+    price: own?.price,
+    weekend_price: own?.weekend_price,
+  }
 }
 
 fn read_prices(entries: [PriceEntry]) -> Map<RoomId, SeasonPrice> {
@@ -40,7 +45,10 @@ pub view SeasonForm(id: SeasonId, on.close) {
     title = read_name(@name)
     first = @first_night else fail invalid("Enter its first night.", field: "first")
     last = @last_night else fail invalid("Enter its last night.", field: "last")
-    if last < first { fail invalid("A season can’t end before it starts.", field: "last") }
+    if last < first {
+      fail invalid("A season can’t end before it starts.", field: "last")
+    }
+
     entered = Season {
       id,
       name: title,

@@ -1,0 +1,74 @@
+// The terms on which a party has a room. A night's price is copied when they first take that night,
+// so that a new price list doesn't change old bills.
+import json { Json }
+import time { Date }
+import ./ids { RoomId }
+import ./money { Cents, Price }
+import ./party { Refusal }
+import ./prices { NightPrice, PriceList }
+
+pub data Letting {
+  room: RoomId,
+  // A night that's dropped stays here, so that it has the same price if it's taken again.
+  nights: Map<Date, NightPrice> = Map(),
+  // This is the price of every night that has none of its own.
+  agreed: Price? = none,
+  is_split: Bool = false,
+}
+
+pub Letting is Json {
+  version = 2
+
+  fn upgrade(take old: LettingV1) -> Letting {
+    Letting { room: old.room, agreed: old.price, is_split: old.is_split }
+  }
+}
+
+// A letting as it was saved when a party had one price for a room.
+data LettingV1 { room: RoomId, price: Price, is_split: Bool = false }
+
+pub LettingV1 is Json
+
+// Returns none if the party has never taken this night, and no price is agreed.
+pub fn Letting.price_on(self, night: Date) -> NightPrice? {
+  if @nights.get(night) is some(own) { return own }
+  :by_hand(try @agreed)
+}
+
+pub fn Letting.has_price_on(self, night: Date) -> Bool {
+  claim result == (@price_on(night) is not none)
+
+  @agreed is not none or @nights.has(night)
+}
+
+// Party claims that a night on which any of them sleeps here has a price.
+pub fn Letting.cents_on(self, night: Date) -> Cents {
+  (@price_on(night) else panic("the party hasn't taken that night")).amount().units
+}
+
+// Gives each of these nights its list price, unless it already has a price.
+pub fn Letting.with_nights(self, taken: [Date], list: PriceList) -> Letting {
+  claim if taken.is_empty() or list.rooms.any(it => it.id == @room) { succeeds }
+  claim if succeeds { identical(result, Letting { ..self, nights: result.nights }) }
+  claim if succeeds {
+    every night in taken { result.has_price_on(night) }
+  }
+
+  claim if succeeds {
+    every night: Date {
+      if taken.has(night) and not @has_price_on(night) {
+        result.price_on(night) == list.price_on(@room, night)
+      } else {
+        result.price_on(night) == @price_on(night)
+      }
+    }
+  }
+
+  var nights = copy @nights
+  for night in taken {
+    if @has_price_on(night) { continue }
+    nights[night] = list.price_on(@room, night) else fail Refusal.no_such_room
+  }
+
+  Letting { ..self, nights }
+}
