@@ -29,6 +29,9 @@ data LettingV1 { room: RoomId, price: Price, is_split: Bool = false }
 
 pub LettingV1 is Json
 
+// Both nights of a range are included.
+pub type PriceChange = agree(Price) | set_between(first: Date, last: Date, Price) | return_to_list
+
 // Returns none if the party has never taken this night, and no price is agreed.
 pub fn Letting.price_on(self, night: Date) -> NightPrice? {
   if @nights.get(night) is some(own) { return own }
@@ -48,7 +51,8 @@ pub fn Letting.cents_on(self, night: Date) -> Cents {
 
 // Gives each of these nights its list price, unless it already has a price.
 pub fn Letting.with_nights(self, taken: [Date], list: PriceList) -> Letting {
-  claim if taken.is_empty() or list.rooms.any(it => it.id == @room) { succeeds }
+  claim succeeds
+    == (list.rooms.any(it => it.id == @room) or taken.all(night => @has_price_on(night)))
   claim if succeeds { identical(result, Letting { ..self, nights: result.nights }) }
   claim if succeeds {
     every night in taken { result.has_price_on(night) }
@@ -71,4 +75,50 @@ pub fn Letting.with_nights(self, taken: [Date], list: PriceList) -> Letting {
   }
 
   Letting { ..self, nights }
+}
+
+// `slept` has the nights on which the party has the room now.
+pub fn Letting.repriced(self, change: PriceChange, slept: [Date], list: PriceList) -> Letting {
+  claim fails == is_refused(change, @room, slept, list)
+  claim if succeeds { is_repriced(self, result, change, slept, list) }
+
+  match change {
+    :agree(price) => Letting { ..self, nights: Map(), agreed: price }
+    :set_between(first, last, price) => {
+      chosen = slept.filter(night => first <= night <= last)
+      if chosen.is_empty() { fail Refusal.no_such_night }
+      var nights = copy @nights
+      for night in chosen { nights[night] = :by_hand(price) }
+      Letting { ..self, nights }
+    }
+    :return_to_list => Letting { ..self, nights: Map(), agreed: none }.with_nights(slept, list)
+  }
+}
+
+pub spec fn is_refused(change: PriceChange, room: RoomId, slept: [Date], list: PriceList) -> Bool {
+  match change {
+    :agree(_) => false
+    :set_between(first, last, _) => slept.all(night => night < first or last < night)
+    :return_to_list => not slept.is_empty() and list.rooms.all(it => it.id != room)
+  }
+}
+
+// This speaks of every date, so it covers the nights that were dropped and those that are to come.
+pub spec fn is_repriced(
+  was: Letting,
+  now: Letting,
+  change: PriceChange,
+  slept: [Date],
+  list: PriceList,
+) -> Bool {
+  now.room == was.room and now.is_split == was.is_split and every night: Date {
+    now.price_on(night) == match change {
+      :agree(price) => some(NightPrice.by_hand(price))
+      :set_between(first, last, price) if slept.has(night) and first <= night <= last => {
+        some(NightPrice.by_hand(price))
+      }
+      :set_between(_, _, _) => was.price_on(night)
+      :return_to_list => if slept.has(night) { list.price_on(was.room, night) } else { none }
+    }
+  }
 }

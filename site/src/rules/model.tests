@@ -7,9 +7,10 @@ import ./book { read_book }
 import ./fixtures { adult, book_of, day, party_of, price_list, two_seasons }
 import ./guest { Guest, Stay }
 import ./ids { BillId, ChargeId, ExtraId, GuestId, RoomId, SeasonId }
+import ./letting { PriceChange }
 import ./money { Euros }
 import ./old_party { ChargeIdV1 }
-import ./party { Bill, Extra, Party }
+import ./party { Bill, Extra, Party, Refusal }
 import ./prices { PriceList, Season, SeasonPrice }
 import ./summary
 
@@ -26,6 +27,8 @@ type Step =
   | remove_guest(Id)
   | split(RoomNumber, Bool)
   | agree(RoomNumber, u16)
+  | set_between(RoomNumber, first: Days, last: Days, cents: u16)
+  | return_to_list(RoomNumber)
   | list_room(RoomNumber, Rate)
   | list_season(first: Days, nights: Id, room: RoomNumber, rate: Rate?)
   | sell(extra: Id, guest: Id?)
@@ -168,12 +171,16 @@ fn Model.payer(self, item: Item) -> Int {
   @bills[0]
 }
 
+fn Model.nights_in(self, room: Int) -> List<Int> {
+  List
+    .filled_by(20, night => night)
+    .filter(night => @guests.any((_, it) => it.beds.get(night) == room))
+}
+
 fn Model.take_room(edit self, room: Int) {
   var terms = @rooms.get(room) else Terms {}
-  for night in 0..20 {
-    if not terms.cents.has(night) and @guests.any((_, it) => it.beds.get(night) == room) {
-      terms.cents[night] = terms.agreed else @listed(room, night)
-    }
+  for night in @nights_in(room) {
+    if not terms.cents.has(night) { terms.cents[night] = terms.agreed else @listed(room, night) }
   }
 
   @rooms[room] = terms
@@ -243,10 +250,27 @@ fn apply(edit it: Party, edit model: Model, step: Step) {
       it.set_split(RoomId(room), is_split)
       model.rooms[room].is_split = is_split
     }
-    :agree(room, cents) => if edit model.rooms.get(room) is some(terms) {
-      it.change_price(RoomId(room), Euros.units(cents))
+    :agree(room, cents) => if model.rooms.has(room) {
+      it.change_price(RoomId(room), :agree(Euros.units(cents)), model.price_list())
+      edit terms = model.rooms[room]
       terms.agreed = cents
       for night in terms.cents.keys() { terms.cents[night] = cents }
+    }
+    :set_between(room, first, last, cents) => if model.rooms.has(room) {
+      change = PriceChange.set_between(date(first), date(last), Euros.units(cents))
+      nights = model.nights_in(room).filter(night => first <= night <= last)
+      if nights.is_empty() {
+        expect it.change_price(RoomId(room), change, model.price_list()) fails Refusal.no_such_night
+      } else {
+        it.change_price(RoomId(room), change, model.price_list())
+      }
+
+      for night in nights { model.rooms[room].cents[night] = cents }
+    }
+    :return_to_list(room) => if model.rooms.has(room) {
+      it.change_price(RoomId(room), :return_to_list, model.price_list())
+      model.rooms[room] = Terms { is_split: model.rooms[room].is_split }
+      model.take_room(room)
     }
     :list_room(room, rate) => model.rates[room - 1] = rate
     :list_season(first, nights, room, some(rate)) => model.seasons[(room, first, nights)] = rate
@@ -344,6 +368,19 @@ test "they agree when a guest with another payer takes over every night of a mov
     :change_room(1, 1, 2),
     :change_room(1, 2, 1),
     :book(1, 1, 8, false, 1, 2),
+  ])
+}
+
+test "they agree when dropped nights are taken again after each change of price" {
+  changes: List<Step> = [:agree(1, 5000), :set_between(1, 1, 9, 5000), :return_to_list(1)]
+  compare_after_each([
+    :change_room(1, 4, 2),
+    :change_room(2, 4, 2),
+    :remove_guest(3),
+    :list_season(3, 4, 1, Rate { cents: 30_000, at_weekends: none }),
+    changes[each(0..3)],
+    :list_season(5, 2, 1, Rate { cents: 20_000, at_weekends: 25_001 }),
+    :book(1, 1, 9, false, 1, 2),
   ])
 }
 

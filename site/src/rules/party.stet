@@ -1,9 +1,10 @@
 // A party is the people who booked together, with their rooms, their extras and their bills.
 import json { Json }
 import time { Date }
+import ./charges { nights_in }
 import ./guest { Guest, Name }
 import ./ids { BillId, ChargeId, ExtraId, GuestId, PartyId, RoomId, are_distinct }
-import ./letting { Letting }
+import ./letting { Letting, PriceChange, is_refused, is_repriced }
 import ./money { Euros, Price }
 import ./old_party { PartyV1 }
 import ./prices { PriceList }
@@ -65,7 +66,7 @@ fn from_version_1(saved: PartyV1) -> Party {
   Party { ..party, moved: saved.moves_for(party), order: saved.order_for(party) }
 }
 
-pub type Refusal = no_such_room | last_bill | has_payment
+pub type Refusal = no_such_room | no_such_night | last_bill | has_payment
 
 pub fn are_let(lettings: [Letting], rooms: [RoomId]) -> Bool {
   rooms.all(room => lettings.any(it => it.room == room))
@@ -278,11 +279,25 @@ pub fn Party.set_split(edit self, room: RoomId, is_split: Bool) {
   @lettings[at].is_split = is_split
 }
 
-pub fn Party.change_price(edit self, room: RoomId, agreed: Price) {
+// Nothing else changes the price of a night that has one.
+pub fn Party.change_price(edit self, room: RoomId, change: PriceChange, list: PriceList) {
   claim identical(self, Party { ..old self, lettings: @lettings })
+  claim if fails { identical(self, old self) }
+
+  spec slept = nights_in(old self, room)
+  claim fails == (old @lettings).any(it => it.room == room and is_refused(change, room, slept, list))
+  claim if succeeds {
+    @lettings.size == (old @lettings).size and every at, was in old @lettings {
+      if was.room == room {
+        is_repriced(was, @lettings[at], change, slept, list)
+      } else {
+        identical(@lettings[at], was)
+      }
+    }
+  }
 
   at = @lettings.find_where(it => it.room == room) else return
-  @lettings[at] = Letting { room, agreed, is_split: @lettings[at].is_split }
+  @lettings[at] = @lettings[at].repriced(change, nights_in(self, room), list)
 }
 
 pub fn Party.put_extra(edit self, extra: Extra) {

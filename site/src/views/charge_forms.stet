@@ -75,8 +75,8 @@ pub view RoomPriceForm(party: Party, letting: Letting, on.close) {
 
   fn save() {
     agreed = @price else fail invalid("Enter a price.", field: "price")
-    room = letting.room
-    desk.change_party(party.id, it => it.change_price(room, agreed))
+    (room, list) = (letting.room, desk.book.price_list())
+    desk.change_party(party.id, it => it.change_price(room, :agree(agreed), list))
   }
 
   <FormDialog
