@@ -3,6 +3,7 @@ import locale
 import time { Date, YearMonth }
 import ./rules/money { Cents }
 import ./rules/people { DoubleStay, Listing }
+import ./rules/prices { NightPrice }
 import ./rules/tariff { Reduction }
 import ./rules/tax { Reason }
 
@@ -36,6 +37,16 @@ pub fn reason(it: Reason) -> Text {
     :exempt(why) => "Exempt: {why}"
     :past_limit => "Past the limit of taxable nights"
     :no_rate => "No rate in the tax table"
+  }
+}
+
+pub fn source(it: NightPrice) -> Text {
+  match it {
+    :usual(_) => "Usual price"
+    :weekend(_) => "Weekend price"
+    :season(_, name) => "Season: {name}"
+    :season_weekend(_, name) => "Season: {name}, weekend price"
+    :by_hand(_) => "Set by hand"
   }
 }
 

@@ -10,7 +10,8 @@ import ../rules/party { Bill, Party }
 import ../wording { euros }
 import ./bill_form { BillForm }
 import ./charge_card { ChargeCard }
-import ./charge_forms { ExtraForm, RoomPriceForm }
+import ./charge_forms { ExtraForm }
+import ./room_price_form { RoomPriceForm }
 import ./totals { Totals }
 
 type Form = new_extra | charge(ChargeId) | new_bill | bill(BillId)

@@ -1,9 +1,8 @@
-// The forms for an extra, and for the price at which a party has a room.
+// The form for an extra.
 import calls { invalid }
 import ../desk
 import ../guest_entry { read_name }
 import ../rules/ids { ExtraId, GuestId }
-import ../rules/letting { Letting }
 import ../rules/money { Price }
 import ../rules/party { Extra, Party, Quantity }
 import ./form_dialog { FormDialog }
@@ -67,27 +66,5 @@ pub view ExtraForm(party: Party, extra: Extra?, on.close) {
         for guest in party.guests { <option value="{Int(guest.id)}">{guest.name}</option> }
       </select>
     </label>
-  </FormDialog>
-}
-
-pub view RoomPriceForm(party: Party, letting: Letting, on.close) {
-  var price: Price? = letting.agreed
-
-  fn save() {
-    agreed = @price else fail invalid("Enter a price.", field: "price")
-    (room, list) = (letting.room, desk.book.price_list())
-    desk.change_party(party.id, it => it.change_price(room, :agree(agreed), list))
-  }
-
-  <FormDialog
-    title="Price of {desk.book.room_name(letting.room)}"
-    replaces={letting}
-    on.save={save()}
-    on.close={on.close()}
-  >
-    <p class="muted">
-      "This is for the whole room, and changes what this party pays and no other."
-    </p>
-    <label>"Price a night (€)" <input name="price" inputmode="decimal" value={edit @price}/></label>
   </FormDialog>
 }

@@ -1,7 +1,8 @@
 // Room prices that go by the night.
-import test_tabs { BrowserTab, css }
-import ./pricing { house_in_spring }
+import test_tabs { BrowserTab, css, open_tab }
+import ./pricing { add_season, enter_spring_prices, house_in_spring }
 import ./reading { bill_totals, rows_of }
+import ./restoring { restore }
 
 with test_tabs
 
@@ -21,6 +22,38 @@ fn line_for(tab: BrowserTab, room: Str) -> List<Text> {
   tab.texts(css(".charge:has([aria-label='Options for Room {room}']) :is(small div, .number)"))
 }
 
+fn rialto(tab: BrowserTab) -> Text { line_for(tab, "Rialto").last() else panic("it has a line") }
+
+fn leave_on(tab: BrowserTab, name: Str, departure: Str) {
+  tab.click("Guests and visitor tax")
+  tab.click("Edit {name}")
+  tab.type("Departure", departure)
+  tab.click("Save")
+  tab.click("Bills")
+}
+
+fn open_prices(tab: BrowserTab, line: Str = "Room Rialto") {
+  tab.click("Options for {line}")
+  tab.click("Change the price…")
+}
+
+fn set_nights(tab: BrowserTab, first: Str, last: Str, price: Str, line: Str = "Room Rialto") {
+  open_prices(tab, line)
+  tab.click("Set one price for some of its nights")
+  tab.type("First night", first)
+  tab.type("Last night", last)
+  tab.type("Price a night (€)", price)
+  tab.click("Save")
+}
+
+fn return_to_list(tab: BrowserTab) {
+  open_prices(tab)
+  tab.click("Return to the price list")
+  tab.click("Save")
+}
+
+const annas_bills = "/parties/6?show=bills"
+
 test "a weekend is billed at its own price, on screen and on paper, and old bills stay" {
   set_time_limit(2m)
   tab = house_in_spring()
@@ -38,4 +71,150 @@ test "a weekend is billed at its own price, on screen and on paper, and old bill
     tab.visit("/parties/{at + 1}")
     expect tab.texts(css(".figures dd"))[3] == total
   }
+}
+
+test "a stay runs through two seasons, and gets a new one only by a return to the list" {
+  set_time_limit(2m)
+  tab = house_in_spring()
+  enter_anna(tab, "2027-04-04", "2027-04-12")
+  runs: List<Text> = [
+    "1 night × €160.00, from 4 Apr",
+    "3 nights × €180.00, from 5 Apr",
+    "2 nights × €300.00, from 8 Apr",
+    "1 night × €220.00, from 10 Apr",
+    "1 night × €180.00, from 11 Apr",
+    "€1,700.00",
+  ]
+  expect line_for(tab, "Rialto") == runs
+
+  tab.click("House")
+  add_season(tab, "Regatta", "2027-04-09", "2027-04-10", [("Rialto (€)", "250")])
+  tab.visit(annas_bills)
+  expect line_for(tab, "Rialto") == runs
+  return_to_list(tab)
+  expect line_for(tab, "Rialto")[2..] == [
+    "1 night × €300.00, from 8 Apr",
+    "2 nights × €250.00, from 9 Apr",
+    "1 night × €180.00, from 11 Apr",
+    "€1,680.00",
+  ]
+}
+
+test "a split room shares each night's own price, and any share sets the whole room's" {
+  set_time_limit(2m)
+  tab = house_in_spring()
+  enter_anna(tab, "2027-04-01", "2027-04-05")
+  tab.click("Guests and visitor tax")
+  tab.click("Add guest")
+  tab.type("Name", "Bea")
+  tab.type("Arrival", "2027-04-03")
+  tab.type("Departure", "2027-04-08")
+  tab.type("Paid by", "A new bill of their own")
+  tab.click("Save")
+  tab.click("Bills")
+  expect bill_totals(tab) == ["€736.00", "€560.00"]
+
+  tab.click(css("[aria-label='Bill for Anna'] [aria-label='Options for Room Rialto']"))
+  tab.click("Split among its guests")
+  expect bill_totals(tab) == ["€556.00", "€740.00"]
+  set_nights(tab, "2027-04-03", "2027-04-05", "100.01", line: "Share of Rialto: Bea")
+  expect bill_totals(tab) == ["€476.02", "€580.01"]
+  expect tab.is_visible("2 nights × €50.00 + 1 night × €100.01 + 2 nights × €180.00")
+
+  open_prices(tab, "Share of Rialto: Bea")
+  expect rows_of(tab, "Prices") == [
+    "Thu 1 Apr | Usual price | €160.00",
+    "Fri 2 Apr | Weekend price | €200.00",
+    "Sat 3 Apr | Set by hand | €100.01",
+    "Sun 4 Apr | Set by hand | €100.01",
+    "Mon 5 Apr | Set by hand | €100.01",
+    "Tue 6 Apr | Season: Spring | €180.00",
+    "Wed 7 Apr | Season: Spring | €180.00",
+  ]
+  tab.click("Cancel")
+
+  tab.click("Options for Share of Rialto: Bea")
+  tab.click("Join the shares into one charge")
+  expect bill_totals(tab) == ["€576.02", "€480.01"]
+}
+
+test "an agreed price holds for later nights, until the room returns to the list" {
+  set_time_limit(2m)
+  tab = house_in_spring()
+  enter_anna(tab, "2027-04-01", "2027-04-04")
+  open_prices(tab)
+  tab.type("Price a night (€)", "150")
+  tab.click("Save")
+  expect line_for(tab, "Rialto") == ["3 nights × €150.00, from 1 Apr", "€450.00"]
+  set_nights(tab, "2027-04-02", "2027-04-02", "0")
+  expect tab.texts(css(".totals dd")) == ["€300.00", "€12.00", "€312.00"]
+  leave_on(tab, "Anna", "2027-04-06")
+  expect rialto(tab) == "€600.00"
+
+  set_nights(tab, "2027-04-20", "2027-04-21", "90")
+  expect tab.is_visible("This party has none of those nights in Rialto.")
+  expect tab.is_visible("A night that’s added costs the agreed €150.00.")
+  tab.type("Last night", "2027-04-02")
+  tab.click("Save")
+  expect tab.is_visible("The last night can’t be before the first.")
+  tab.click("Cancel")
+  expect rialto(tab) == "€600.00"
+
+  return_to_list(tab)
+  expect rialto(tab) == "€900.00"
+  leave_on(tab, "Anna", "2027-04-07")
+  expect rialto(tab) == "€1,080.00"
+}
+
+test "nights in another room break a run, and a moved line stays put at a new price" {
+  set_time_limit(2m)
+  tab = house_in_spring()
+  enter_anna(tab, "2027-04-28", "2027-05-06")
+  tab.click("Guests and visitor tax")
+  for (night, room) in [("30 Apr", "Laguna"), ("3 May", "Rialto")] {
+    tab.click("Anna, {night}")
+    tab.type("Room from this night on", room)
+  }
+
+  tab.click("Bills")
+  expect line_for(tab, "Rialto")
+    == ["2 nights × €180.00, from 28 Apr", "3 nights × €180.00, from 3 May", "€900.00"]
+  expect line_for(tab, "Laguna") == ["3 nights × €195.00, from 30 Apr", "€585.00"]
+  expect tab.texts(css(".totals dd")) == ["€1,485.00", "€20.00", "€1,505.00"]
+
+  tab.click("Add bill")
+  tab.type("Payer", "Acme")
+  tab.click("Save")
+  tab.click("Options for Room Rialto")
+  tab.click("Move to Acme")
+  set_nights(tab, "2027-05-04", "2027-05-04", "100")
+  expect bill_totals(tab) == ["€605.00", "€820.00"]
+
+  for (month, due) in [("2027-04", "€12.00"), ("2027-05", "€8.00")] {
+    tab.visit("/summary?month={month}")
+    expect tab.texts(css(".figures dd"))[3] == due
+  }
+}
+
+// The page wrote this when a party had one price for a room.
+const old_backup: [u8] = embed "old_backups/sample_one_price.json"
+
+test "in an old book or backup, each room's price counts as agreed" {
+  set_time_limit(2m)
+  tab = open_tab("/house")
+  if each(true, false) {
+    restore(tab, old_backup)
+  } else {
+    tab.store(:unsent, "guesthouse", old_backup.utf8_lossy())
+  }
+
+  enter_spring_prices(tab)
+  tab.visit("/parties/3?show=bills")
+  expect bill_totals(tab) == ["€1,476.00", "€932.00", "€170.00"]
+  tab.visit("/parties/5?show=bills")
+  expect bill_totals(tab) == ["€664.00"]
+  leave_on(tab, "Ngozi Okafor", "2027-03-13")
+  expect line_for(tab, "Rialto") == ["10 nights × €160.00, from 3 Mar", "€1,600.00"]
+  return_to_list(tab)
+  expect rialto(tab) == "€1,720.00"
 }
