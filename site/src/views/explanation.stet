@@ -1,8 +1,9 @@
-// Says in full why one night is charged or exempt.
+// Says in full why one night is charged or exempt, and what its room costs.
 import locale
 import ../desk
 import ../rules/guest { Guest }
 import ../rules/ids { PartyId, RoomId }
+import ../rules/party { Party }
 import ../rules/tax { Night }
 import ../wording { euros }
 import ./room_select { RoomSelect }
@@ -32,12 +33,18 @@ fn rate_text(night: Night) -> Text {
   "{euros(period.rate.units)} a night ({period.name}, from {locale.date(period.starts)})."
 }
 
+fn price_text(party: Party, guest: Guest, night: Night) -> Text? {
+  room = try guest.room_on(night.date)
+  price = try (try party.letting(room)).price_on(night.date)
+  "{euros(price.amount().units)} for {desk.book.room_name(room)}. {wording.source(price)}."
+}
+
 fn change_room(party: PartyId, take guest: Guest, night: Night, room: RoomId) {
   guest.change_room(night.date, room)
   desk.change(book => book.put_guest(party, guest))
 }
 
-pub view Explanation(party: PartyId, guest: Guest, night: Night) {
+pub view Explanation(party: Party, guest: Guest, night: Night) {
   live month = night.date.year_month()
 
   <aside id="explanation" class="panel" aria-label="Why this night is charged or exempt">
@@ -52,12 +59,13 @@ pub view Explanation(party: PartyId, guest: Guest, night: Night) {
       <dt>"Age"</dt><dd>{age_text(guest, night)}</dd>
       <dt>"Rate"</dt><dd>{rate_text(night)}</dd>
       <dt>"Month"</dt><dd><a href="/summary?month={@month}">{wording.month_name(@month)}</a></dd>
+      if price_text(party, guest, night) is some(text) { <dt>"Room"</dt><dd>{text}</dd> }
     </dl>
     if guest.room_on(night.date) is some(room) {
       <RoomSelect
         label="Room from this night on"
         chosen={room}
-        on.choose={change_room(party, guest, night, value)}
+        on.choose={change_room(party.id, guest, night, value)}
       />
     }
   </aside>

@@ -1,8 +1,8 @@
 // Room prices that go by the night.
 import test_tabs { BrowserTab, css, open_tab }
-import ./pricing { add_season, enter_spring_prices, house_in_spring }
+import ./pricing { add_season, enter_spring_prices, house_in_spring, price_rialto }
 import ./reading { bill_totals, rows_of }
-import ./restoring { restore }
+import ./restoring { restore, restored_elsewhere }
 
 with test_tabs
 
@@ -52,6 +52,15 @@ fn return_to_list(tab: BrowserTab) {
   tab.click("Save")
 }
 
+// Picks one of Anna's nights, and returns what's said of its room.
+fn explained(tab: BrowserTab, night: Str) -> Text {
+  tab.click("Guests and visitor tax")
+  tab.click("Anna, {night}")
+  said = tab.texts(css("aside dd"))[4]
+  tab.click("Bills")
+  said
+}
+
 const annas_bills = "/parties/6?show=bills"
 
 test "a weekend is billed at its own price, on screen and on paper, and old bills stay" {
@@ -61,6 +70,7 @@ test "a weekend is billed at its own price, on screen and on paper, and old bill
   expect line_for(tab, "Rialto")
     == ["1 night × €160.00, from 1 Apr", "2 nights × €200.00, from 2 Apr", "€560.00"]
   expect bill_totals(tab) == ["€572.00"]
+  expect explained(tab, "2 Apr") == "€200.00 for Rialto. Weekend price."
 
   tab.click("Print bills")
   expect rows_of(tab, "Charges")[0]
@@ -86,6 +96,7 @@ test "a stay runs through two seasons, and gets a new one only by a return to th
     "€1,700.00",
   ]
   expect line_for(tab, "Rialto") == runs
+  expect explained(tab, "10 Apr") == "€220.00 for Rialto. Season: Spring, weekend price."
 
   tab.click("House")
   add_season(tab, "Regatta", "2027-04-09", "2027-04-10", [("Rialto (€)", "250")])
@@ -98,6 +109,46 @@ test "a stay runs through two seasons, and gets a new one only by a return to th
     "1 night × €180.00, from 11 Apr",
     "€1,680.00",
   ]
+}
+
+test "a night keeps its price and its season's name, whatever becomes of the list" {
+  set_time_limit(3m)
+  tab = house_in_spring()
+  enter_anna(tab, "2027-04-01", "2027-04-04")
+  price_rialto(tab, "170", "210")
+  tab.visit(annas_bills)
+  expect rialto(tab) == "€560.00"
+
+  leave_on(tab, "Anna", "2027-04-06")
+  line: List<Text> = [
+    "1 night × €160.00, from 1 Apr",
+    "2 nights × €200.00, from 2 Apr",
+    "1 night × €170.00, from 4 Apr",
+    "1 night × €180.00, from 5 Apr",
+    "€910.00",
+  ]
+  expect line_for(tab, "Rialto") == line
+  leave_on(tab, "Anna", "2027-04-02")
+  expect rialto(tab) == "€160.00"
+  leave_on(tab, "Anna", "2027-04-06")
+  expect line_for(tab, "Rialto") == line
+  return_to_list(tab)
+  expect rialto(tab) == "€940.00"
+  tab.click("Undo")
+  expect line_for(tab, "Rialto") == line
+
+  tab.click("House")
+  tab.click("Edit the season Spring")
+  tab.click("Remove season")
+  for shown in [tab, restored_elsewhere(tab)] {
+    shown.visit(annas_bills)
+    shown.reload()
+    expect line_for(shown, "Rialto") == line
+    expect explained(shown, "5 Apr") == "€180.00 for Rialto. Season: Spring."
+    shown.click("House")
+    expect rows_of(shown, "Seasons") == ["Festival | 8 Apr 2027 | 9 Apr 2027 | Rialto €300.00"]
+    expect shown.is_visible("€210.00 at weekends")
+  }
 }
 
 test "a split room shares each night's own price, and any share sets the whole room's" {
@@ -148,6 +199,7 @@ test "an agreed price holds for later nights, until the room returns to the list
   expect line_for(tab, "Rialto") == ["3 nights × €150.00, from 1 Apr", "€450.00"]
   set_nights(tab, "2027-04-02", "2027-04-02", "0")
   expect tab.texts(css(".totals dd")) == ["€300.00", "€12.00", "€312.00"]
+  expect explained(tab, "2 Apr") == "€0.00 for Rialto. Set by hand."
   leave_on(tab, "Anna", "2027-04-06")
   expect rialto(tab) == "€600.00"
 

@@ -52,7 +52,7 @@ pub view Nights(party: Party) {
           />
           <Legend/>
         </div>
-        <Explanation party={party.id} guest={guest} night={night}/>
+        <Explanation party={party} guest={guest} night={night}/>
       </div>
     } else {
       <p class="empty panel">"This party has no guests yet."</p>

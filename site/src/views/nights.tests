@@ -37,6 +37,7 @@ test "a birthday night is explained" {
     "Turns 10 on this day.",
     "€4.00 a night (High season, from 1 Feb 2027).",
     "February 2027",
+    "€160.00 for Rialto. Usual price.",
   ]
 }
 
