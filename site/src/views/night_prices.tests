@@ -182,6 +182,7 @@ test "a split room shares each night's own price, and any share sets the whole r
     "Tue 6 Apr | Season: Spring | €180.00",
     "Wed 7 Apr | Season: Spring | €180.00",
   ]
+  expect tab.is_visible("7 nights, €1,020.03 in all.")
   tab.click("Cancel")
 
   tab.click("Options for Share of Rialto: Bea")
@@ -246,6 +247,30 @@ test "nights in another room break a run, and a moved line stays put at a new pr
     tab.visit("/summary?month={month}")
     expect tab.texts(css(".figures dd"))[3] == due
   }
+}
+
+fn are_on_one_line_each(tab: BrowserTab, rows: Str) -> Bool {
+  boxes = tab.bounding_boxes(css(rows))
+  boxes.size == 12 and boxes.all(it => it.height < 24.0)
+}
+
+test "a month's stay fits a phone, with a line for each run" {
+  set_time_limit(2m)
+  tab = house_in_spring()
+  enter_anna(tab, "2027-04-01", "2027-05-02")
+  tab.resize(360, 740)
+  expect rialto(tab) == "€6,100.00"
+  expect are_on_one_line_each(tab, ".charge:has(.for-room) small div")
+  expect not tab.overflows_horizontally(css("html"))
+
+  open_prices(tab)
+  expect rows_of(tab, "Prices").size == 31
+  expect not tab.overflows_horizontally(css(".night-prices"))
+  tab.click("Cancel")
+
+  tab.click("Print bills")
+  expect are_on_one_line_each(tab, ".lines tbody tr:first-child div")
+  expect not tab.overflows_horizontally(css("html"))
 }
 
 // The page wrote this when a party had one price for a room.

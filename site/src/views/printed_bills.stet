@@ -53,7 +53,7 @@ view PrintedBill(party: Party, statement: Statement) {
       </div>
       <div><dt>"Stay no. {Int(party.id)}"</dt><dd>{party.name}</dd></div>
     </dl>
-    <table aria-label="Charges">
+    <table class="lines" aria-label="Charges">
       <thead><tr><th>"Charge"</th><th>"Details"</th><th class="number">"Amount"</th></tr></thead>
       <tbody>
         for line in lines_for(desk.book, party, statement.charges) {

@@ -72,10 +72,17 @@ pub view RoomPriceForm(party: Party, letting: Letting, on.close) {
     <p class="muted">
       "This is for the whole room, and changes what this party pays and no other."
     </p>
-    <NightTable rows={@rows}/>
-    if letting.agreed is some(agreed) {
-      <p class="muted">"A night that’s added costs the agreed {euros(agreed.units)}."</p>
-    }
+    <div>
+      <NightTable rows={@rows}/>
+      <p class="sum">
+        <strong>
+          "{wording.nights(@rows.size)}, {euros(@rows.sum(it => it.price.units))} in all."
+        </strong>
+        if letting.agreed is some(agreed) {
+          <span>" A night that’s added costs the agreed {euros(agreed.units)}."</span>
+        }
+      </p>
+    </div>
     <fieldset aria-label="What to change">
       for option in Choice.all {
         <label>
