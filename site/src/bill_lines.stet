@@ -1,9 +1,9 @@
 // Describes each charge as a line of a bill.
 import time { Date }
 import ./rules/book { Book }
-import ./rules/charges { Charge }
+import ./rules/charges { Charge, has_all_prices }
 import ./rules/guest { Guest }
-import ./rules/ids { ChargeId }
+import ./rules/ids { BillId, ChargeId }
 import ./rules/letting { Letting }
 import ./rules/money { Cents }
 import ./rules/party { Party }
@@ -26,8 +26,7 @@ pub fn lines_for(book: Book, party: Party, billed: [Charge]) -> List<Line> {
 fn describe(book: Book, party: Party, charge: ChargeId) -> (Text, List<Text>)? {
   match charge {
     :room(room, bill) => {
-      nights = charges.nights_starting_on(party, room, bill)
-      ("Room {book.room_name(room)}", runs(try party.letting(room), nights))
+      ("Room {book.room_name(room)}", runs(party, try party.letting(room), bill))
     }
     :share(room, id) => {
       guest = try party.guest(id)
@@ -54,9 +53,11 @@ fn describe(book: Book, party: Party, charge: ChargeId) -> (Text, List<Text>)? {
 data Run { first: Date, size: Int, price: Cents }
 
 // Describes each run of consecutive nights at one price, as in "2 nights × €200.00, from 2 Apr".
-fn runs(letting: Letting, nights: [Date]) -> List<Text> {
+fn runs(party: Party, letting: Letting, bill: BillId) -> List<Text> {
+  proved require has_all_prices(party, letting)
+
   var found = List<Run>()
-  for night in nights {
+  for night in charges.nights_starting_on(party, letting.room, bill) {
     price = letting.cents_on(night)
     if edit found.last() is some(run)
         and run.price == price
@@ -72,6 +73,8 @@ fn runs(letting: Letting, nights: [Date]) -> List<Text> {
 
 // Gives the sum behind a share, as in "1 night × €90.00 + 2 nights × €45.00".
 fn shares(party: Party, letting: Letting, guest: Guest) -> Text {
+  proved require has_all_prices(party, letting)
+
   nights = guest.nights_in(letting.room)
   by_share = nights.group_by(night => charges.share_of_night(party, letting, guest, night))
   by_share.map((share, dates) => "{wording.nights(dates.size)} × {euros(share)}").join(" + ")

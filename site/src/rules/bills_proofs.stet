@@ -2,8 +2,8 @@
 import time { Date }
 import ./bills { bill_for, statement_for, statements_of, tax_part }
 import ./charges {
-  Charge, cents_of, price_of, charges_of, nights_charge, nights_in, nights_starting_on, owed_by,
-  room_charges,
+  Charge, has_all_prices, line_price, price_of, charges_of, nights_charge, nights_in,
+  nights_starting_on, owed_by, room_charges,
 }
 import ./charges_proofs { listed_once }
 import ./guest { Guest }
@@ -24,7 +24,7 @@ pub proof fn every_charge_is_on_exactly_one_bill(tariff: Tariff, party: Party, c
 // Each night on which anyone sleeps in a whole room is in one of its charges, and no other night
 // is.
 pub proof fn each_night_is_in_one_charge(party: Party, letting: Letting, night: Date) {
-  require party.lettings.has(letting) and not letting.is_split
+  require has_all_prices(party, letting) and not letting.is_split
 
   spec holders = room_charges(party, letting)
     .filter(it => it.id is :room(room, bill) and nights_starting_on(party, room, bill).has(night))
@@ -36,6 +36,14 @@ pub proof fn each_night_is_in_one_charge(party: Party, letting: Letting, night: 
   if party.starting_bill(letting.room, night) is some(bill) {
     prove party.starting_bills(letting.room).has(bill)
     prove room_charges(party, letting).has(nights_charge(party, letting, bill))
+  } else {
+    prove every charge in room_charges(party, letting) { not holders.has(charge) } by {
+      prove charge.id is :room(room, bill)
+        and room == letting.room
+        and not nights_starting_on(party, room, bill).has(night)
+    }
+
+    prove holders.is_empty()
   }
 }
 
@@ -54,7 +62,7 @@ proof fn one_bill_holds(party: Party, all: [Charge], charge: Charge) {
 // Unless the owner moves a room's charge, a bill pays only for nights on which its own guests slept
 // there. `share_of_night` says as much of a room that's split.
 pub proof fn nobody_pays_for_anothers_nights(party: Party, letting: Letting, bill: Bill) {
-  require party.lettings.has(letting) and not letting.is_split
+  require has_all_prices(party, letting) and not letting.is_split
   require room_charges(party, letting).all(it => not party.moved.has(it.id))
 
   spec own_nights = nights_in(party, letting.room).filter(
@@ -67,16 +75,16 @@ pub proof fn nobody_pays_for_anothers_nights(party: Party, letting: Letting, bil
 
   // The bill has one charge at most, for the nights that start on it.
   spec bills = party.starting_bills(letting.room)
-  spec amount = nights_charge(party, letting, bill.id).amount
+  spec amount = line_price(party, letting, nights_in(party, letting.room), bill.id)
   spec all = room_charges(party, letting)
-  prove every id in bills { bill_for(party, nights_charge(party, letting, id)) == id } by {
-    prove all.has(nights_charge(party, letting, id))
-    prove party.bills.any(it => it.id == id)
+  prove every at, charge in all { bill_for(party, charge) == bills[at] } by {
+    prove bills.has(bills[at])
+    prove party.bills.any(it => it.id == bills[at])
   }
 
   filter_sum(all, it => bill_for(party, it) == bill.id, it => it.amount)
-  prove all.sum(it => if bill_for(party, it) == bill.id { it.amount } else { 0 })
-    == bills.sum(id => if bill.id == id { amount } else { 0 })
+  prove all.map(it => if bill_for(party, it) == bill.id { it.amount } else { 0 })
+    == bills.map(id => if bill.id == id { amount } else { 0 })
   listed_once(bills, bill.id, amount)
 
   // One of its guests slept there on each of those.
@@ -133,6 +141,15 @@ pub proof fn tax_lines_add_up(tariff: Tariff, party: Party) {
   filter_sum(all, it => it.id is :tax(_), it => it.amount)
   prove all.sum(tax_part) == tax_of(tariff, party.guests)
   prove statements.sum(it => it.charges.sum(tax_part)) == all.sum(tax_part)
+}
+
+// Whatever a party's rooms cost, it has the same charges for tax, on the same bills.
+pub proof fn prices_dont_change_tax(tariff: Tariff, one: Party, other: Party) {
+  require one.guests == other.guests and one.bills == other.bills and one.moved == other.moved
+
+  spec taxes = charges_of(tariff, one).filter(it => it.id is :tax(_))
+  claim charges_of(tariff, other).filter(it => it.id is :tax(_)) == taxes
+  claim every charge in taxes { bill_for(other, charge) == bill_for(one, charge) }
 }
 
 proof fn sum_by_bills(party: Party, all: [Charge], worth: fn(Charge) -> Int) {

@@ -5,7 +5,7 @@ import time { Date, YearMonth }
 import ./guest { Guest, Name }
 import ./ids { PartyId, RoomId, SeasonId }
 import ./money { Cents, Price }
-import ./party { Bill, Party, Payment, Refusal }
+import ./party { Bill, Party, Payment, Refusal, keeps_prices, takes_as_listed }
 import ./people {
   DoubleStay, fewer_guests_stay_apart, find_double_stay, is_double_stay, stays_are_apart,
 }
@@ -72,6 +72,13 @@ pub type Book {
       (old @samples).has(party.id)
         or party.bills.all(bill => bill.paid == 0)
         or @parties.any(it => it.id == party.id and it.bills == party.bills)
+    }
+  }
+  // Each party still has the prices that it had. Party says as much of what `change_party` can do.
+  claim every method except [change_party] {
+    every now in @parties {
+      now.lettings.is_empty()
+        or (old @parties).any(was => was.id == now.id and keeps_prices(was.lettings, now.lettings))
     }
   }
   claim every method except [confirm_rates] { @are_rates_confirmed == old @are_rates_confirmed }
@@ -205,6 +212,11 @@ pub fn Book.put_guest(edit self, id: PartyId, guest: Guest) {
   claim changes_only(id, old self, self)
   claim if succeeds and (old @parties).any(it => it.id == id) {
     @parties.any(it => it.id == id and it.guests.has(guest))
+  }
+
+  spec listed = PriceList { rooms: old @rooms, seasons: old @seasons }
+  claim if succeeds and (old @parties).find_where(it => it.id == id) is some(at) {
+    takes_as_listed((old @parties)[at].lettings, @parties[at].lettings, guest, listed)
   }
 
   unedited = @party(id)?.guest(guest.id)

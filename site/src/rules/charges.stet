@@ -1,9 +1,9 @@
 // Works out all that a party owes, before any of it is put on a bill.
 import time { Date }
-import ./charges_proofs { each_night_is_charged_once }
+import ./charges_proofs { each_night_has_a_price, each_night_is_charged_once }
 import ./guest { Guest }
 import ./ids { BillId, ChargeId, GuestId, RoomId }
-import ./letting { Letting }
+import ./letting { Letting, cents_of, covers }
 import ./money { Cents }
 import ./party { Extra, Party }
 import ./tariff { Tariff }
@@ -34,6 +34,11 @@ pub fn nights_starting_on(party: Party, room: RoomId, bill: BillId) -> List<Date
   nights_in(party, room).filter(night => party.starting_bill(room, night) == bill)
 }
 
+// This is so of each of the party's own lettings, as `each_night_has_a_price` proves.
+pub spec fn has_all_prices(party: Party, letting: Letting) -> Bool {
+  every guest in party.guests { covers(letting, guest) }
+}
+
 pub fn guests_in(party: Party, room: RoomId) -> List<Guest> {
   claim result.all_distinct(guest => guest.id)
   claim every guest in party.guests {
@@ -46,11 +51,14 @@ pub fn guests_in(party: Party, room: RoomId) -> List<Guest> {
 // A night's price is divided evenly among those who sleep in the room that night. The cents that
 // are left over go to whoever is listed first.
 pub fn share_of_night(party: Party, letting: Letting, guest: Guest, night: Date) -> Cents {
+  proved require has_all_prices(party, letting)
+  claim result == share_of(party, letting, guest, night)
+
   // Nobody pays for a night that they spent elsewhere, or more than a cent over an even share.
   spec people = party.guests.count(it => it.room_on(night) == letting.room)
   claim if party.guests.has(guest) {
     if guest.room_on(night) == letting.room {
-      people > 0 and 0 <= result - letting.cents_on(night) / people <= 1
+      people > 0 and 0 <= result - cents_of(letting, night) / people <= 1
     } else {
       result == 0
     }
@@ -70,23 +78,26 @@ pub fn even_share(whole: Size, people: Size, place: Int) -> Cents {
 }
 
 pub fn share_charge(party: Party, letting: Letting, guest: Guest) -> Charge {
+  proved require has_all_prices(party, letting)
   claim result.id == :share(letting.room, guest.id) and result.guest == guest.id
-  claim result.amount
-    == nights_in(party, letting.room).sum(night => share_of_night(party, letting, guest, night))
+  claim result.amount == share_price(party, letting, nights_in(party, letting.room), guest)
 
   amount = nights_in(party, letting.room).sum(night => share_of_night(party, letting, guest, night))
   Charge { id: :share(letting.room, guest.id), amount, guest: guest.id }
 }
 
 pub fn nights_charge(party: Party, letting: Letting, bill: BillId) -> Charge {
+  proved require has_all_prices(party, letting)
   claim result.id == :room(letting.room, bill)
   claim result.amount == price_of(letting, nights_starting_on(party, letting.room, bill))
+  claim result.amount == line_price(party, letting, nights_in(party, letting.room), bill)
 
   amount = nights_starting_on(party, letting.room, bill).sum(night => letting.cents_on(night))
   Charge { id: :room(letting.room, bill), amount, guest: none }
 }
 
 pub fn room_charges(party: Party, letting: Letting) -> List<Charge> {
+  proved require has_all_prices(party, letting)
   claim result.all_distinct(charge => charge.id)
   claim every charge in result { charge.id.for_room() == letting.room }
 
@@ -97,6 +108,22 @@ pub fn room_charges(party: Party, letting: Letting) -> List<Charge> {
     result == sleepers.map(guest => share_charge(party, letting, guest))
   } else {
     result == party.starting_bills(letting.room).map(bill => nights_charge(party, letting, bill))
+  }
+
+  spec nights = nights_in(party, letting.room)
+  claim result.sum(charge => charge.amount)
+    == if letting.is_split {
+      guests_in(party, letting.room).sum(guest => share_price(party, letting, nights, guest))
+    } else {
+      party.starting_bills(letting.room).sum(bill => line_price(party, letting, nights, bill))
+    }
+
+  spec bills = party.starting_bills(letting.room)
+  claim if not letting.is_split {
+    result.size == bills.size and every at, charge in result {
+      charge.id == :room(letting.room, bills[at])
+        and charge.amount == line_price(party, letting, nights, bills[at])
+    }
   }
 
   if letting.is_split {
@@ -116,6 +143,7 @@ fn all_room_charges(party: Party) -> List<Charge> {
   claim result.sum(charge => charge.amount)
     == party.lettings.sum(letting => cost_of(party, letting))
 
+  proof each_night_has_a_price(party)
   var all = List<Charge>()
   for at, letting in party.lettings {
     invariant every charge in all {
@@ -147,6 +175,8 @@ pub fn tax_charge(tariff: Tariff, guest: Guest) -> Charge {
 pub fn charges_of(tariff: Tariff, party: Party) -> List<Charge> {
   claim result.all_distinct(charge => charge.id)
   claim result.filter(it => it.id is :tax(_)).sum(it => it.amount) == tax_of(tariff, party.guests)
+  claim result.filter(it => it.id is :tax(_))
+    == party.guests.map(guest => tax_charge(tariff, guest))
   claim result.sum(it => it.amount) == owed_by(tariff, party)
 
   rooms = all_room_charges(party)
@@ -177,9 +207,17 @@ pub spec fn price_of(letting: Letting, nights: [Date]) -> Int {
   nights.sum(night => cents_of(letting, night))
 }
 
-pub spec fn cents_of(letting: Letting, night: Date) -> Int {
-  match letting.price_on(night) {
-    some(price) => price.amount().units
-    none => 0
-  }
+pub spec fn line_price(party: Party, letting: Letting, nights: [Date], bill: BillId) -> Int {
+  price_of(letting, nights.filter(night => party.starting_bill(letting.room, night) == bill))
+}
+
+pub spec fn share_price(party: Party, letting: Letting, nights: [Date], guest: Guest) -> Int {
+  nights.sum(night => share_of(party, letting, guest, night))
+}
+
+// Proofs add this up in place of `share_of_night`, which takes only a night that has a price.
+pub spec fn share_of(party: Party, letting: Letting, guest: Guest, night: Date) -> Int {
+  sleepers = party.guests.filter(it => it.room_on(night) == letting.room)
+  place = sleepers.find_where(it => it.id == guest.id) else return 0
+  even_share(cents_of(letting, night), sleepers.size, place)
 }

@@ -1,11 +1,12 @@
 // Proves that a party is charged for all that it has had, and only once.
 import time { Date }
 import ./charges {
-  cents_of, price_of, charges_of, even_share, extra_charge, guests_in, nights_charge, nights_in,
-  nights_starting_on, room_charges, share_charge, share_of_night, tax_charge,
+  has_all_prices, line_price, price_of, charges_of, even_share, extra_charge, guests_in,
+  nights_charge, nights_in, nights_starting_on, room_charges, share_charge, share_of, share_price,
+  tax_charge,
 }
-import ./ids { BillId }
-import ./letting { Letting }
+import ./ids { BillId, RoomId }
+import ./letting { Letting, cents_of }
 import ./party { Party }
 import ./tariff { Tariff }
 
@@ -22,9 +23,13 @@ pub proof fn nothing_is_left_out(tariff: Tariff, party: Party) {
   }
 }
 
+pub proof fn each_night_has_a_price(party: Party) {
+  claim every letting in party.lettings { has_all_prices(party, letting) }
+}
+
 // Whole or split, a room costs the price of each night on which anyone sleeps in it, once.
 pub proof fn each_night_is_charged_once(party: Party, letting: Letting) {
-  require party.lettings.has(letting)
+  require has_all_prices(party, letting)
   claim room_charges(party, letting).sum(charge => charge.amount)
     == price_of(letting, nights_in(party, letting.room))
 
@@ -35,7 +40,7 @@ pub proof fn each_night_is_charged_once(party: Party, letting: Letting) {
   if letting.is_split {
     prove room_charges(party, letting) == guests.map(guest => share_charge(party, letting, guest))
     prove every night in nights {
-      guests.sum(guest => share_of_night(party, letting, guest, night)) == cents_of(letting, night)
+      guests.sum(guest => share_of(party, letting, guest, night)) == cents_of(letting, night)
     } by {
       each_night_is_shared_in_full(party, letting, night)
       only_its_guests_have_shares(party, letting, night)
@@ -44,8 +49,8 @@ pub proof fn each_night_is_charged_once(party: Party, letting: Letting) {
     sum_by_rows_or_columns(
       guests,
       nights,
-      (guest, night) => share_of_night(party, letting, guest, night),
-      guest => share_charge(party, letting, guest).amount,
+      (guest, night) => share_of(party, letting, guest, night),
+      guest => share_price(party, letting, nights, guest),
       night => cents_of(letting, night),
     )
   } else {
@@ -54,11 +59,9 @@ pub proof fn each_night_is_charged_once(party: Party, letting: Letting) {
 }
 
 proof fn each_night_starts_on_one_bill(party: Party, letting: Letting) {
-  require party.lettings.has(letting)
-
   spec bills = party.starting_bills(letting.room)
   spec nights = nights_in(party, letting.room)
-  claim bills.sum(bill => nights_charge(party, letting, bill).amount) == price_of(letting, nights)
+  claim bills.sum(bill => line_price(party, letting, nights, bill)) == price_of(letting, nights)
 
   // Take a table with a row for each bill, in which each night has its price in just one row.
   prove every night in nights {
@@ -69,7 +72,7 @@ proof fn each_night_starts_on_one_bill(party: Party, letting: Letting) {
   }
 
   prove every bill in bills {
-    nights_charge(party, letting, bill).amount
+    line_price(party, letting, nights, bill)
       == nights.sum(night => part_on(party, letting, bill, night))
   } by {
     filter_sum(
@@ -83,7 +86,7 @@ proof fn each_night_starts_on_one_bill(party: Party, letting: Letting) {
     bills,
     nights,
     (bill, night) => part_on(party, letting, bill, night),
-    bill => nights_charge(party, letting, bill).amount,
+    bill => line_price(party, letting, nights, bill),
     night => cents_of(letting, night),
   )
 }
@@ -101,44 +104,46 @@ pub proof fn listed_once(bills: [BillId], wanted: BillId?, amount: Int) {
 }
 
 proof fn only_its_guests_have_shares(party: Party, letting: Letting, night: Date) {
-  require party.lettings.has(letting)
-  claim guests_in(party, letting.room).sum(guest => share_of_night(party, letting, guest, night))
-    == party.guests.sum(guest => share_of_night(party, letting, guest, night))
+  claim guests_in(party, letting.room).sum(guest => share_of(party, letting, guest, night))
+    == party.guests.sum(guest => share_of(party, letting, guest, night))
 
   prove every guest in party.guests {
-    if guest.nights_in(letting.room).is_empty() {
-      share_of_night(party, letting, guest, night) == 0
-    }
+    if guest.nights_in(letting.room).is_empty() { share_of(party, letting, guest, night) == 0 }
   }
 }
 
 // The shares of a night add up to that night's price.
 pub proof fn each_night_is_shared_in_full(party: Party, letting: Letting, night: Date) {
-  require party.lettings.has(letting)
   require party.guests.any(it => it.room_on(night) == letting.room)
-  claim party.guests.sum(guest => share_of_night(party, letting, guest, night))
+  claim party.guests.sum(guest => share_of(party, letting, guest, night))
     == cents_of(letting, night)
 
   spec sleepers = party.guests.filter(it => it.room_on(night) == letting.room)
-  prove sleepers.all_distinct(it => it.id)
+  sleepers_are_distinct(party, letting.room, night)
   prove every place, guest in sleepers {
-    share_of_night(party, letting, guest, night)
-      == even_share(letting.cents_on(night), sleepers.size, place)
+    share_of(party, letting, guest, night)
+      == even_share(cents_of(letting, night), sleepers.size, place)
   }
 
   prove every guest in party.guests {
-    guest.room_on(night) == letting.room or share_of_night(party, letting, guest, night) == 0
+    guest.room_on(night) == letting.room or share_of(party, letting, guest, night) == 0
   }
 
   filter_sum(
     party.guests,
     it => it.room_on(night) == letting.room,
-    guest => share_of_night(party, letting, guest, night),
+    guest => share_of(party, letting, guest, night),
   )
-  prove sleepers.map(guest => share_of_night(party, letting, guest, night))
+  prove sleepers.map(guest => share_of(party, letting, guest, night))
     == range_list(0, sleepers.size)
-      .map(place => even_share(letting.cents_on(night), sleepers.size, place))
-  shares_add_up(letting.cents_on(night), sleepers.size)
+      .map(place => even_share(cents_of(letting, night), sleepers.size, place))
+  shares_add_up(cents_of(letting, night), sleepers.size)
+}
+
+proof fn sleepers_are_distinct(party: Party, room: RoomId, night: Date) {
+  claim party.guests.filter(it => it.room_on(night) == room).all_distinct(it => it.id)
+
+  prove party.guests.all_distinct(it => it.id)
 }
 
 // The even shares of a price add up to it exactly.

@@ -2,6 +2,7 @@
 // so that a new price list doesn't change old bills.
 import json { Json }
 import time { Date }
+import ./guest { Guest }
 import ./ids { RoomId }
 import ./money { Cents, Price }
 import ./party { Refusal }
@@ -44,9 +45,29 @@ pub fn Letting.has_price_on(self, night: Date) -> Bool {
   @agreed is not none or @nights.has(night)
 }
 
-// Party claims that a night on which any of them sleeps here has a price.
 pub fn Letting.cents_on(self, night: Date) -> Cents {
+  proved require @has_price_on(night)
+  claim never panics
+  claim result == cents_of(self, night) and result >= 0
+
   (@price_on(night) else panic("the party hasn't taken that night")).amount().units
+}
+
+// Each night that the guest spends in the room has a price.
+pub spec fn covers(letting: Letting, guest: Guest) -> Bool {
+  every night: Date {
+    guest.room_on(night) != letting.room or letting.has_price_on(night)
+  }
+}
+
+// A night that the party has never taken costs it nothing.
+pub spec fn cents_of(letting: Letting, night: Date) -> Int {
+  claim 0 <= result <= 100_000_000
+
+  match letting.price_on(night) {
+    some(price) => price.amount().units
+    none => 0
+  }
 }
 
 // Gives each of these nights its list price, unless it already has a price.
@@ -69,7 +90,15 @@ pub fn Letting.with_nights(self, taken: [Date], list: PriceList) -> Letting {
   }
 
   var nights = copy @nights
-  for night in taken {
+  for at, night in taken {
+    invariant every date: Date {
+      if taken[..at].has(date) and not @has_price_on(date) {
+        nights.has(date) and nights.get(date) == list.price_on(@room, date)
+      } else {
+        nights.get(date) == @nights.get(date)
+      }
+    }
+
     if @has_price_on(night) { continue }
     nights[night] = list.price_on(@room, night) else fail Refusal.no_such_room
   }
@@ -88,7 +117,19 @@ pub fn Letting.repriced(self, change: PriceChange, slept: [Date], list: PriceLis
       chosen = slept.filter(night => first <= night <= last)
       if chosen.is_empty() { fail Refusal.no_such_night }
       var nights = copy @nights
-      for night in chosen { nights[night] = :by_hand(price) }
+      for at, night in chosen {
+        invariant every date: Date {
+          nights.get(date)
+            == if chosen[..at].has(date) {
+              some(NightPrice.by_hand(price))
+            } else {
+              @nights.get(date)
+            }
+        }
+
+        nights[night] = :by_hand(price)
+      }
+
       Letting { ..self, nights }
     }
     :return_to_list => Letting { ..self, nights: Map(), agreed: none }.with_nights(slept, list)

@@ -4,7 +4,7 @@ import time { Date }
 import ./charges { nights_in }
 import ./guest { Guest, Name }
 import ./ids { BillId, ChargeId, ExtraId, GuestId, PartyId, RoomId, are_distinct }
-import ./letting { Letting, PriceChange, is_refused, is_repriced }
+import ./letting { Letting, PriceChange, covers, is_refused, is_repriced }
 import ./money { Euros, Price }
 import ./old_party { PartyV1 }
 import ./prices { PriceList }
@@ -73,9 +73,19 @@ pub fn are_let(lettings: [Letting], rooms: [RoomId]) -> Bool {
 }
 
 pub fn are_priced(lettings: [Letting], guest: Guest) -> Bool {
-  lettings.all(
-    it => it.agreed is not none or guest.nights_in(it.room).all(night => it.nights.has(night))
-  )
+  claim result == has_prices(lettings, guest)
+
+  guest.stay.nights().all(night => {
+    room = guest.room_on(night)
+    lettings.any(it => it.room == room and it.has_price_on(night))
+  })
+}
+
+spec fn has_prices(lettings: [Letting], guest: Guest) -> Bool {
+  every night: Date {
+    guest.room_on(night) is none
+      or lettings.any(it => it.room == guest.room_on(night) and it.has_price_on(night))
+  }
 }
 
 // Each night that had a price still has it, from the same source.
@@ -99,7 +109,7 @@ fn with_rooms(lettings: [Letting], rooms: [RoomId], list: PriceList) -> List<Let
       if at < lettings.size {
         identical(letting, lettings[at])
       } else {
-        rooms.has(letting.room) and letting == Letting { room: letting.room }
+        rooms.has(letting.room) and identical(letting, Letting { room: letting.room })
       }
     }
   }
@@ -109,6 +119,31 @@ fn with_rooms(lettings: [Letting], rooms: [RoomId], list: PriceList) -> List<Let
     if all.any(it => it.room == room) { continue }
     if list.rooms.all(it => it.id != room) { fail Refusal.no_such_room }
     all.push(Letting { room })
+  }
+
+  all
+}
+
+fn with_nights_of(guest: Guest, lettings: [Letting], list: PriceList) -> List<Letting> {
+  claim if guest.rooms().all(room => list.rooms.any(it => it.id == room)) { succeeds }
+  claim if succeeds {
+    keeps_prices(lettings, result) and result.size == lettings.size
+  }
+
+  claim if succeeds {
+    every at, now in result {
+      covers(now, guest) and is_taken_as_listed(lettings[at], now, guest, list)
+    }
+  }
+
+  var all = List<Letting>()
+  for at, letting in lettings {
+    invariant all.size == at and keeps_prices(lettings[..at], all)
+    invariant every done, now in all {
+      covers(now, guest) and is_taken_as_listed(lettings[done], now, guest, list)
+    }
+
+    all.push(letting.with_nights(guest.nights_in(letting.room), list))
   }
 
   all
@@ -195,21 +230,32 @@ pub fn Party.put_guest(edit self, guest: Guest, list: PriceList) {
   // The party keeps its terms for the nights that it had. The guest's others, and no more, are
   // taken at the list's prices.
   claim keeps_prices(old @lettings, @lettings)
-  claim if succeeds {
-    every at, now in @lettings {
-      is_taken_as_listed((old @lettings).get(at) else Letting { room: now.room }, now, guest, list)
-    }
-  }
+  claim if succeeds { takes_as_listed(old @lettings, @lettings, guest, list) }
 
   before = copy self
-  @lettings = with_rooms(@lettings, guest.rooms(), list)
-    .map(it => it.with_nights(guest.nights_in(it.room), list))
+  lettings = with_nights_of(guest, with_rooms(@lettings, guest.rooms(), list), list)
+  prove keeps_prices(@lettings, lettings)
+  prove are_distinct(lettings.map(it => Int(it.room)))
+  prove every other in @guests { has_prices(lettings, other) }
+  prove has_prices(lettings, guest)
+  @lettings = lettings
   match @guests.find_where(it => it.id == guest.id) {
     some(at) => @guests[at] = guest
     none => @guests.push(guest)
   }
 
   @moved = carried_moves(before, self)
+}
+
+pub spec fn takes_as_listed(
+  before: [Letting],
+  after: [Letting],
+  guest: Guest,
+  list: PriceList,
+) -> Bool {
+  every at, now in after {
+    is_taken_as_listed(before.get(at) else Letting { room: now.room }, now, guest, list)
+  }
 }
 
 spec fn is_taken_as_listed(was: Letting, now: Letting, guest: Guest, list: PriceList) -> Bool {
@@ -285,7 +331,8 @@ pub fn Party.change_price(edit self, room: RoomId, change: PriceChange, list: Pr
   claim if fails { identical(self, old self) }
 
   spec slept = nights_in(old self, room)
-  claim fails == (old @lettings).any(it => it.room == room and is_refused(change, room, slept, list))
+  claim fails
+    == (old @lettings).any(it => it.room == room and is_refused(change, room, slept, list))
   claim if succeeds {
     @lettings.size == (old @lettings).size and every at, was in old @lettings {
       if was.room == room {

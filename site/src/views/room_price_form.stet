@@ -12,7 +12,7 @@ import ../rules/party { Party }
 import ../wording { euros }
 import ./form_dialog { FormDialog }
 
-table Choice | label: Str {
+table Choice     | label: Str {
   agree          | "Agree one price for all its nights"
   set_between    | "Set one price for some of its nights"
   return_to_list | "Return to the price list"
@@ -47,7 +47,10 @@ pub view RoomPriceForm(party: Party, letting: Letting, on.close) {
   fn entered_range() -> PriceChange {
     first = @first_night else fail invalid("Enter the first night.", field: "first")
     last = @last_night else fail invalid("Enter the last night.", field: "last")
-    if last < first { fail invalid("The last night can’t be before the first.", field: "last") }
+    if last < first {
+      fail invalid("The last night can’t be before the first.", field: "last")
+    }
+
     :set_between(first, last, entered_price())
   }
 
