@@ -9,6 +9,7 @@ import ./charges_proofs { listed_once }
 import ./guest { Guest }
 import ./ids { BillId, are_distinct }
 import ./letting { Letting }
+import ./moves_proofs { is_same_line, lines_stay_put }
 import ./party { Bill, Party }
 import ./tariff { Tariff }
 import ./tax { tax_of }
@@ -45,6 +46,25 @@ pub proof fn each_night_is_in_one_charge(party: Party, letting: Letting, night: 
 
     prove holders.is_empty()
   }
+}
+
+// `put_guest` and `remove_bill` claim `lines_stay_put`. So after either, a room's line is still on
+// the bill that it was moved to, unless that bill has gone, or the line has divided or joined
+// another.
+pub proof fn a_moved_room_stays_put(
+  before: Party,
+  after: Party,
+  was: Charge,
+  now: Charge,
+  bill: Bill,
+) {
+  require lines_stay_put(before, after)
+  require before.moved.get(was.id) == bill.id and after.bills.has(bill)
+  require was.id is :room(room, from)
+    and now.id is :room(same_room, to)
+    and room == same_room
+    and is_same_line(before, after, room, from, to)
+  claim bill_for(after, now) == bill.id
 }
 
 proof fn one_bill_holds(party: Party, all: [Charge], charge: Charge) {

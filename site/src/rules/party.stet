@@ -6,6 +6,10 @@ import ./guest { Guest, Name }
 import ./ids { BillId, ChargeId, ExtraId, GuestId, PartyId, RoomId, are_distinct }
 import ./letting { Letting, PriceChange, covers, is_refused, is_repriced }
 import ./money { Euros, Price }
+import ./moves_proofs {
+  carried, carried_lines_stay_put, carries, is_mover, is_replaced, lines_stay_put,
+  moves_dont_alter_lines, only_goes,
+}
 import ./old_party { PartyV1 }
 import ./prices { PriceList }
 
@@ -224,6 +228,7 @@ pub fn Party.put_guest(edit self, guest: Guest, list: PriceList) {
   claim if guest.rooms().all(room => list.rooms.any(it => it.id == room)) { succeeds }
   claim identical(self, Party { ..old self, guests: @guests, lettings: @lettings, moved: @moved })
   claim keeps_moves(old self, self)
+  claim lines_stay_put(old self, self)
   claim every other in @guests { other == guest or (old @guests).has(other) }
   claim every other in old @guests { other.id == guest.id or @guests.has(other) }
 
@@ -240,11 +245,12 @@ pub fn Party.put_guest(edit self, guest: Guest, list: PriceList) {
   prove has_prices(lettings, guest)
   @lettings = lettings
   match @guests.find_where(it => it.id == guest.id) {
-    some(at) => @guests[at] = guest
+    some(at) => {
+      @guests[at] = guest
+      @carry_moves(before, before.bill_of(before.guests[at]), @bill_of(guest))
+    }
     none => @guests.push(guest)
   }
-
-  @moved = carried_moves(before, self)
 }
 
 pub spec fn takes_as_listed(
@@ -268,37 +274,75 @@ spec fn is_taken_as_listed(was: Letting, now: Letting, guest: Guest, list: Price
 
 // A room's charge is known by the bill where it starts. If its guests get another bill, it's still
 // the same charge, and stays where it was put. That isn't so if it divides, or joins another.
-fn carried_moves(before: Party, after: Party) -> Map<ChargeId, BillId> {
-  claim keeps_moves(before, Party { ..after, moved: result })
+fn Party.carry_moves(edit self, before: Party, from: BillId, to: BillId) {
+  proved require only_goes(before, self, from, to)
+  claim identical(self, Party { ..old self, moved: @moved })
+  claim keeps_moves(before, self) and lines_stay_put(before, self)
 
   var moved = copy before.moved
-  for guest in before.guests {
-    (from, to) = (before.bill_of(guest), after.bill_of(after.guest(guest.id) else continue))
-    if from == to { continue }
-    for room in guest.rooms() {
-      if guest.nights_in(room).is_empty() { continue }
-      (had, has) = (before.starting_bills(room), after.starting_bills(room))
-      is_same_charge = had.has(from) and has.has(to) and not had.has(to) and not has.has(from)
-      if is_same_charge and moved.swap_remove(:room(room, from)) is some(bill) {
-        moved[:room(room, to)] = bill
-      }
+  for charge, bill in before.moved {
+    invariant every other: ChargeId {
+      moved.get(other)
+        == if other is :room(room, _) and not _rest.has(:room(room, from)) {
+          carried(before, old self, from, to, other)
+        } else {
+          before.moved.get(other)
+        }
+    }
+
+    if charge is :room(room, start) and start == from and takes_over(before, self, room, from, to) {
+      moved.swap_remove(charge)
+      moved[:room(room, to)] = bill
     }
   }
 
-  moved
+  prove carries(before, old self, from, to, moved)
+  @moved = moved
+  proof moves_dont_alter_lines(before, old self, self, from, to)
+  prove carries(before, self, from, to, @moved)
+  proof carried_lines_stay_put(before, self, from, to)
+  prove every room: RoomId {
+    if is_replaced(before, self, room, from, to) { not have_same_bills(before, self) }
+  }
+}
+
+fn takes_over(before: Party, after: Party, room: RoomId, from: BillId, to: BillId) -> Bool {
+  claim result == is_replaced(before, after, room, from, to)
+
+  (had, has) = (before.starting_bills(room), after.starting_bills(room))
+  if had.has(to) or has.has(from) or not had.has(from) or not has.has(to) { return false }
+  for at, was in before.guests {
+    invariant every done in before.guests[..at] {
+      not is_mover(before, after, room, from, to, done)
+    }
+
+    now = after.guest(was.id) else continue
+    if before.bill_of(was) != from or after.bill_of(now) != to { continue }
+    if was.nights_in(room).first() is some(night) {
+      prove was.nights_in(room).has(night)
+      prove was.room_on(night) == room
+      prove after.guests.any(it => it.id == was.id and after.bill_of(it) == to)
+      prove is_mover(before, after, room, from, to, was)
+      return true
+    }
+  }
+
+  false
 }
 
 // Only a room's moves can change, and only when a guest gets another bill.
 spec fn keeps_moves(before: Party, after: Party) -> Bool {
-  have_same_bills = every was in before.guests {
+  every charge: ChargeId {
+    after.moved.get(charge) == before.moved.get(charge)
+      or (charge is :room(_, _) and not have_same_bills(before, after))
+  }
+}
+
+spec fn have_same_bills(before: Party, after: Party) -> Bool {
+  every was in before.guests {
     every now in after.guests {
       was.id != now.id or before.bill_of(was) == after.bill_of(now)
     }
-  }
-
-  every charge: ChargeId {
-    after.moved.get(charge) == before.moved.get(charge)
-      or (charge is :room(_, _) and not have_same_bills)
   }
 }
 
@@ -385,6 +429,7 @@ pub fn Party.remove_bill(edit self, id: BillId) {
   claim if fails { identical(self, old self) } else { @bills.all(it => it.id != id) }
   claim identical(self, Party { ..old self, bills: @bills, moved: @moved })
   claim keeps_moves(old self, self)
+  claim lines_stay_put(old self, self)
   claim every other in old @bills { other.id == id or @bills.has(other) }
 
   at = @bills.find_where(it => it.id == id) else return
@@ -392,7 +437,7 @@ pub fn Party.remove_bill(edit self, id: BillId) {
   if @bills[at].paid > 0 { fail Refusal.has_payment }
   before = copy self
   @bills.remove(at)
-  @moved = carried_moves(before, self)
+  @carry_moves(before, id, @bills[0].id)
 }
 
 pub fn Party.move_charge(edit self, charge: ChargeId, bill: BillId) {
