@@ -249,6 +249,25 @@ test "nights in another room break a run, and a moved line stays put at a new pr
   }
 }
 
+test "an open form takes its prices from the list that another tab has just saved" {
+  set_time_limit(2m)
+  tab = open_tab("/parties/5?show=bills")
+  other = open_tab("/house")
+  open_prices(tab)
+  tab.click("Return to the price list")
+  price_rialto(other, "170", "210")
+  tab.click("Save")
+  expect rialto(tab) == "€760.00"
+
+  tab.click("Guests and visitor tax")
+  tab.click("Edit Ngozi Okafor")
+  tab.type("Departure", "2027-03-08")
+  price_rialto(other, "100", "")
+  tab.click("Save")
+  tab.click("Bills")
+  expect rialto(tab) == "€860.00"
+}
+
 fn are_on_one_line_each(tab: BrowserTab, rows: Str) -> Bool {
   boxes = tab.bounding_boxes(css(rows))
   boxes.size == 12 and boxes.all(it => it.height < 24.0)

@@ -60,3 +60,19 @@ test "the sample house has no seasons" {
   expect open_tab("/house")
     .is_visible("There are no seasons, so each room has its own prices all year.")
 }
+
+test "two tabs can't give two seasons the same dates, or overwrite each other's season" {
+  set_time_limit(2m)
+  first = house_in_spring()
+  second = open_tab("/house")
+  first.click("Edit the season Festival")
+  first.type("Last night", "2027-04-10")
+  add_season(second, "Regatta", "2027-04-08", "2027-04-10", [])
+  first.click("Save")
+  expect first.is_visible("“Regatta” already has exactly these dates.")
+
+  second.click("Edit the season Festival")
+  second.type("Rialto (€)", "310")
+  second.click("Save")
+  expect first.is_visible("Use mine instead") and first.is_disabled("Save")
+}
