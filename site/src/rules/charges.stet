@@ -150,8 +150,12 @@ fn all_room_charges(party: Party) -> List<Charge> {
       party.lettings[..at].any(it => charge.id.for_room() == it.room)
     }
 
+    invariant all.sum(charge => charge.amount) == party.lettings[..at].sum(it => cost_of(party, it))
+
     proof each_night_is_charged_once(party, letting)
-    all.append(room_charges(party, letting))
+    own = room_charges(party, letting)
+    prove own.sum(charge => charge.amount) == cost_of(party, letting)
+    all.append(own)
   }
 
   all
