@@ -36,14 +36,7 @@ pub proof fn each_night_is_in_one_charge(party: Party, letting: Letting, night: 
 
   if party.starting_bill(letting.room, night) is some(bill) {
     prove party.starting_bills(letting.room).has(bill)
-    prove room_charges(party, letting).has(nights_charge(party, letting, bill))
   } else {
-    prove every charge in room_charges(party, letting) { not holders.has(charge) } by {
-      prove charge.id is :room(room, bill)
-        and room == letting.room
-        and not nights_starting_on(party, room, bill).has(night)
-    }
-
     prove holders.is_empty()
   }
 }
@@ -114,7 +107,6 @@ pub proof fn nobody_pays_for_anothers_nights(party: Party, letting: Letting, bil
     night => party.starting_bill(letting.room, night) == bill.id,
     night => party.guests.any(it => it.room_on(night) == letting.room and pays(party, bill, it)),
   )
-  prove 0 <= amount <= price_of(letting, own_nights)
 }
 
 proof fn fewer_cost_less(

@@ -155,7 +155,6 @@ proof fn same_line_is_replaced(
   require from != to and is_same_line(before, after, room, from, to)
   claim is_replaced(before, after, room, from, to)
 
-  prove only_goes(after, before, to, from)
   prove every night: Date { before.starting_bill(room, night) != to } by {
     night_stays(before, after, room, from, to, night)
   }
@@ -177,6 +176,7 @@ proof fn night_stays(
   require from != to and only_goes(before, after, from, to)
   claim if before.starting_bill(room, night) == to { after.starting_bill(room, night) == to }
 
+  // The night's first guest is still there, and anyone who is now ahead of them has come to `to`.
   if before.guests.find_where(it => it.room_on(night) == room) is some(was_first) {
     prove before.starting_bill(room, night) == before.bill_of(before.guests[was_first])
     if before.starting_bill(room, night) == to {

@@ -320,9 +320,6 @@ fn takes_over(before: Party, after: Party, room: RoomId, from: BillId, to: BillI
     if before.bill_of(was) != from or after.bill_of(now) != to { continue }
     if was.nights_in(room).first() is some(night) {
       prove was.nights_in(room).has(night)
-      prove was.room_on(night) == room
-      prove after.guests.any(it => it.id == was.id and after.bill_of(it) == to)
-      prove is_mover(before, after, room, from, to, was)
       return true
     }
   }
