@@ -15,15 +15,16 @@ Chromium.
 A first visit shows a sample house. **Its tax rates are examples, so enter your own,** and then
 confirm them on Tax table.
 
-- **Front desk** has a chart of the rooms and a list of the parties. Press "New party", or a free
-  night on the chart.
+- **Front desk** has a chart of the rooms, with each free night's list price, and a list of the
+  parties. Press "New party", or a free night on the chart.
 - **A party's guests** each have their own dates, rooms and payer. Each night is a window, lit if
-  it's taxed. Pick one to see why, or to change rooms from that night on.
+  it's taxed. Pick one to see why and what its room costs, or to change rooms from that night on.
 - **A party's bills** stand side by side. Drag a charge from one to another. A charge's menu can
-  move it too, or split a room among those who slept in it. Then print them, and mark them paid.
+  move it too, split a room among those who slept in it, or change a room's price: for all its
+  nights, for some, or back to the list's. Then print them, and mark them paid.
 - **Monthly tax** has the summary to print and hand over, and its nights as a CSV file.
 - **Tax table** has a row for each period, with its rate, age reductions and most nights taxed.
-- **House** has the letterhead, the price lists and backups.
+- **House** has the letterhead, the price lists with their weekend prices and seasons, and backups.
 
 The last 30 changes can be undone, until the page is reloaded or another tab saves.
 
@@ -49,7 +50,7 @@ The last 30 changes can be undone, until the page is reloaded or another tab sav
   Saturday nights, and a season that has none keeps its own price then.
 - **Restoring an older backup, or Undo, takes the stay numbers back with it.** So a new party can
   get one that's already on a printed bill.
-- **There is no archive.** The browser holds about 5 MB, or at most some 7,000 parties like the
+- **There is no archive.** The browser holds about 5 MB, or at most some 5,400 parties like the
   samples. Removing a party to make room changes its months' tax.
 
 ## The rules, and what's proved
@@ -82,16 +83,36 @@ the code returns. They don't say that it can't overflow or run out of memory.
   is the first that fits of no rate, an exemption, the limit, an age reduction and the full rate.
 - **Only tested.** The words for all that, and the mark on a birthday.
 
+### A night keeps its price
+
+- **Proved.** A night's list price is that of the shortest season that covers it and prices the
+  room, or in a tie the later one, or else the room's own. It's the weekend price on a Friday or a
+  Saturday, if that season or room has one.
+- **Proved.** Each night on which anyone sleeps in a room has a price. Entering or editing a guest
+  gives the book's list price to just those of their nights that have none, agreed or their own.
+- **Proved.** No edit to a party but "Change the price…" alters a night's price or its source, even
+  if the night has been dropped. Editing or removing a room or a season changes nothing but the
+  price list, and no bill's figures are worked out from that. Undo and restoring a backup put back a
+  whole book, with the prices that it had.
+- **Proved.** An agreed price goes to every night, now or later. A price for some nights goes to
+  just the party's nights in that range, and is refused only if there are none. A return to the list
+  gives each night its list price, and forgets the rest. Each leaves the other rooms alone.
+- **Proved.** No room price changes a guest's tax, or the bill that it's on.
+- **Proved.** A season with its nights in order is refused just if another has its dates. Adding,
+  editing or removing one keeps the others.
+- **Only tested.** A season's other two refusals, the prices on the chart, in "Change the price…"
+  and for a night that's picked, and that an older book's prices count as agreed.
+
 ### Every charge is on exactly one bill
 
 - **Proved.** A guest is in their first room until a change, and then in that of the latest change.
   A change of room lasts to the end of the stay, and leaves the earlier nights alone.
-- **Proved.** Whole or split, a room costs the party's price for it once for each night on which any
-  of them sleeps there. A night's shares add up to that price, each is within a cent of an even
-  share, and nobody has one for a night that they spent elsewhere.
+- **Proved.** Whole or split, a room's charges add up to the party's prices for the nights on which
+  any of them sleeps there, each night once. A night's shares add up to its own price, each is
+  within a cent of an even share, and nobody has one for a night that they spent elsewhere.
 - **Proved.** Each night of a room that isn't split is in just one charge, which starts on the bill
   of the first-listed guest who sleeps there that night. Unless one of the room's charges is moved,
-  no bill pays for more of its nights than that bill's own guests slept there.
+  no bill pays more for it than the price of the nights on which its own guests slept there.
 - **Proved.** An extra is charged at its price times its quantity, and a guest's tax at the sum of
   their nights. Nothing is left out, and no two charges are for the same thing.
 - **Proved.** Each charge is on one bill and no other. That's the one that it was moved to, or else
@@ -100,10 +121,14 @@ the code returns. They don't say that it can't overflow or run out of memory.
   rooms, extras and tax.
 - **Proved.** Editing a guest or removing a bill forgets no move, except that a room's may change if
   a guest gets another bill.
-- **Only tested.** That a moved room then stays put, and that a book which was saved with whole
-  rooms keeps each bill's total.
-- **Only tested.** Who gets a share's odd cent, the order of a bill's lines, the sums that are
-  spelled out in a line's details and in the working of the tax, and the figures at the top of a
+- **Proved.** A room's line that was moved stays on that bill when a guest gets another bill, even
+  with new dates, or when some other bill is removed, so long as the line neither divides nor joins
+  another. It divides if only some of its nights come to start on another bill, and it joins another
+  if that bill's line has nights that were in a different one.
+- **Only tested.** Where a line goes if it divides or joins another, and that a book which was saved
+  with whole rooms keeps each bill's total.
+- **Only tested.** Who gets a share's odd cent, the order of a bill's lines, the runs and sums that
+  are spelled out in a line's details and in the working of the tax, and the figures at the top of a
   party's screen.
 
 ### Each taxed night is in exactly one month
@@ -121,9 +146,9 @@ the code returns. They don't say that it can't overflow or run out of memory.
 
 ### An edit leaves the rest alone
 
-- **Proved.** Adding, editing or removing a guest, an extra or a bill, or changing a room's terms,
-  does so and keeps the party's others as they were. Adding, editing or removing a party keeps the
-  other parties.
+- **Proved.** Adding, editing or removing a guest, an extra or a bill, or splitting or joining a
+  room, does so and keeps the party's others as they were. Adding, editing or removing a party keeps
+  the other parties.
 - **Proved.** A bill can be removed unless it's the last or has a payment, and a period is refused
   only if another starts on its day.
 - **Proved.** A party can be removed unless one of its bills has a payment. Removing the samples, or
@@ -136,8 +161,8 @@ the code returns. They don't say that it can't overflow or run out of memory.
 They stop at the figures that the views are given. All that's drawn, printed, typed, dragged or
 saved is only tested, and so are Undo, the use of several tabs, and that a form's edit reaches the
 book. The page tests compare what's shown with figures that were worked out by hand.
-rules/model.tests makes random changes to a party, and after each one compares every bill's charges
-and every month's tax with a plain model that calls none of the rules.
+rules/model.tests makes random changes to a party and to the price list, and after each one compares
+every bill's charges and every month's tax with a plain model that calls none of the rules.
 
 ## Other rules that you'd notice
 
@@ -154,6 +179,7 @@ and every month's tax with a plain model that calls none of the rules.
   earlier version of the page can't read a book with a party that this one has saved.
 - A whole room's line lists each run of consecutive nights at one price, whatever the price came
   from. A night away from the line starts a new run.
+- On the chart, a night is free if no party has the room for it, so a day of departure has a price.
 - A split room shares each night's own price evenly, and odd cents go to the guests who are listed
   first.
 - Each night of a room that isn't split starts on the bill of the first-listed guest who sleeps

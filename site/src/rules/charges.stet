@@ -110,6 +110,7 @@ pub fn room_charges(party: Party, letting: Letting) -> List<Charge> {
     result == party.starting_bills(letting.room).map(bill => nights_charge(party, letting, bill))
   }
 
+  // These give the same amounts in terms that can't overflow, for the lemmas to add up.
   spec nights = nights_in(party, letting.room)
   claim result.sum(charge => charge.amount)
     == if letting.is_split {
