@@ -19,6 +19,7 @@ confirm them on Tax table.
   parties. Press "New party", or a free night on the chart.
 - **A party's guests** each have their own dates, rooms and payer. Each night is a window, lit if
   it's taxed. Pick one to see why and what its room costs, or to change rooms from that night on.
+- **"Move the dates…"** takes a whole party to a new first arrival, later or earlier.
 - **A party's bills** stand side by side. Drag a charge from one to another. A charge's menu can
   move it too, split a room among those who slept in it, or change a room's price: for all its
   nights, for some, or back to the list's. Then print them, and mark them paid.
@@ -27,6 +28,14 @@ confirm them on Tax table.
 - **House** has the letterhead, the price lists with their weekend prices and seasons, and backups.
 
 The last 30 changes can be undone, until the page is reloaded or another tab saves.
+
+## A question for the owner
+
+**Should a move reprice the nights that the party already had?** You asked for a moved party to be
+priced from the list as it now stands, and earlier that a night's price changes only by "Change the
+price…". The two differ if the party moves by less than its stay, or back to dates that it once had.
+The earlier rule is kept, so those nights keep their prices, even ones set by hand, and the form
+says so. "Return to the price list" prices them afresh.
 
 ## Rules that the owner has settled
 
@@ -48,6 +57,10 @@ The last 30 changes can be undone, until the page is reloaded or another tab sav
 - **The shortest season counts,** of those that cover a night and price the room, and in a tie the
   one that starts later. With none, the room's own prices apply. A weekend price is for Friday and
   Saturday nights, and a season that has none keeps its own price then.
+- **A party moves as one.** Every arrival, departure and change of room moves by the same number of
+  days, or none does. New nights are priced from the list as it stands, unless a price is agreed,
+  and a price for some nights doesn't travel. The party keeps its number, bills, payments, extras,
+  split rooms and moved charges. A date that has a guest arrive before their birth is refused.
 - **Restoring an older backup, or Undo, takes the stay numbers back with it.** So a new party can
   get one that's already on a printed bill.
 - **There is no archive.** The browser holds about 5 MB, or at most some 5,400 parties like the
@@ -175,6 +188,10 @@ every bill's charges and every month's tax with a plain model that calls none of
   if there are none. A night in that range that's added, or taken again, later doesn't get it.
 - A return to the list prices the room's nights afresh, and forgets its agreed price and its dropped
   nights.
+- A price for some nights stays with those dates when the party moves. It applies if they still have
+  the room then, or move back.
+- A move is refused if a guest's stay would come to overlap or touch one of theirs in another party,
+  since that would restart their count. So is one that would run past the year 9999.
 - In a book that was saved when a party had one price for a room, that price counts as agreed. That
   earlier version of the page can't read a book with a party that this one has saved.
 - A whole room's line lists each run of consecutive nights at one price, whatever the price came
@@ -200,8 +217,8 @@ every bill's charges and every month's tax with a plain model that calls none of
 - Two guests with one name are taken for the same person, unless their dates of birth differ.
   Capitals, accents, apostrophes, the order of the words and what's between them make no difference.
 - A month's "Guests" counts stays, so someone who comes twice is counted twice.
-- Only the guest form checks a date of birth. In a backup that was edited by hand, one that's after
-  the stay counts as age 0.
+- Only the guest form and a move check a date of birth. In a backup that was edited by hand, one
+  that's after the stay counts as age 0.
 - A stay lasts from 1 to 366 nights.
 - A double booking, or a night with no rate, is allowed and pointed out.
 - Nothing is locked when a bill is paid or a month is handed over. The amount is recorded, and a
