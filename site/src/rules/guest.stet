@@ -129,6 +129,21 @@ proof fn later_changes_dont_count(changes: [RoomChange], cutoff: Date, night: Da
   }
 }
 
+// Returns none if one of their dates would be outside the calendar.
+pub fn Guest.shifted(self, days: Int) -> Guest? {
+  stay = Stay {
+    arrival: try @stay.arrival.plus_days(days),
+    departure: try @stay.departure.plus_days(days),
+  }
+
+  var changes = List<RoomChange>()
+  for change in @changes {
+    changes.push(RoomChange { ..change, first_night: try change.first_night.plus_days(days) })
+  }
+
+  Guest { ..self, stay, changes }
+}
+
 // Someone is a year older on the night of their birthday. If that's February 29, then in a common
 // year they're older from March 1.
 pub fn age_on(born: Date, night: Date) -> Int {

@@ -36,9 +36,13 @@ type Step =
   | add_bill(Id)
   | remove_bill(Id)
   | move(charge: Days, bill: Id)
+  | move_dates(arrives: Days)
 
 // Stays lie around February 1, which is day 7. Both the month and the season change there.
 fn date(days: Int) -> Date { day("2027-01-25").plus_days(days) else panic("it's in 2027") }
+
+// Every night is before this day, even if the party is moved as late as it can be.
+const end_day = 30
 
 // `beds` has the room for each day on which they sleep here.
 data Lodger {
@@ -126,7 +130,7 @@ fn Model.bill_of(self, lodger: Lodger) -> Int {
 
 fn Model.room_items(self, room: Int, terms: Terms) -> List<Item> {
   var shares = Map<Int, Int>(), by_bill = Map<Int, Int>()
-  for night in 0..20 {
+  for night in 0..end_day {
     sleepers = @guests.keys().filter(id => @guests[id].beds.get(night) == room)
     first = sleepers.first() else continue
     by_bill.get_or_insert(@bill_of(@guests[first]), 0) += terms.cents[night]
@@ -156,7 +160,7 @@ fn Model.items(self) -> List<Item> {
     + @buyers.map((id, buyer) => Item { id: :extra(ExtraId(id)), cents: 750, guest: buyer })
     + @guests.map((id, it) => Item {
       id: :tax(GuestId(id)),
-      cents: it.tax_between(0, 20),
+      cents: it.tax_between(0, end_day),
       guest: id,
     })
 }
@@ -173,7 +177,7 @@ fn Model.payer(self, item: Item) -> Int {
 
 fn Model.nights_in(self, room: Int) -> List<Int> {
   List
-    .filled_by(20, night => night)
+    .filled_by(end_day, night => night)
     .filter(night => @guests.any((_, it) => it.beds.get(night) == room))
 }
 
@@ -231,7 +235,7 @@ fn apply(edit it: Party, edit model: Model, step: Step) {
       it.put_guest(mover, model.price_list())
 
       edit beds = model.guests[id].beds
-      for night in first_night..20 {
+      for night in first_night..end_day {
         if beds.has(night) { beds[night] = room }
       }
 
@@ -302,6 +306,16 @@ fn apply(edit it: Party, edit model: Model, step: Step) {
       it.move_charge(item.id, BillId(bill))
       model.moved[item.id] = bill
     }
+    :move_dates(arrives) => {
+      it.move_to(date(arrives), model.price_list())
+      days = arrives - (model.guests.values().map(lodger => lodger.arrives).min() else return)
+      for id, was in before.guests {
+        beds = Map.of(was.beds.keys(), night => (night + days, was.beds[night]))
+        model.guests[id] = Lodger { ..was, arrives: was.arrives + days, beds }
+      }
+
+      for room in before.rooms.keys() { model.take_room(room) }
+    }
   }
 
   if step is :book(_, _, _, _, _, _) | :remove_bill(_) { model.follow_lines(before) }
@@ -319,7 +333,7 @@ fn compare(changed: Party, model: Model) {
   }
 
   months = summary.by_month(book_of([changed]))
-  for (first, end) in [(0, 7), (7, 20)] {
+  for (first, end) in [(0, 7), (7, end_day)] {
     entries = months.get(date(first).year_month()) else []
     due = model.guests.values().sum(it => it.tax_between(first, end))
     expect summary.total(entries) == due and summary.categories(entries).sum(it => it.tax) == due
@@ -381,6 +395,19 @@ test "they agree when dropped nights are taken again after each change of price"
     changes[each(0..3)],
     :list_season(5, 2, 1, Rate { cents: 20_000, at_weekends: 25_001 }),
     :book(1, 1, 9, false, 1, 2),
+  ])
+}
+
+test "they agree when a party moves over its own nights and back, after each change of price" {
+  changes: List<Step> = [:agree(1, 5000), :set_between(1, 3, 5, 5000), :split(1, true)]
+  compare_after_each([
+    :change_room(2, 6, 2),
+    :move(1, 1),
+    changes[each(0..3)],
+    :list_room(1, Rate { cents: 30_000, at_weekends: 35_001 }),
+    :move_dates(each(2, 9)),
+    :list_room(1, Rate { cents: 20_000, at_weekends: none }),
+    :move_dates(1),
   ])
 }
 

@@ -70,7 +70,10 @@ fn from_version_1(saved: PartyV1) -> Party {
   Party { ..party, moved: saved.moves_for(party), order: saved.order_for(party) }
 }
 
-pub type Refusal = no_such_room | no_such_night | last_bill | has_payment
+pub type Refusal = no_such_room | no_such_night | last_bill | has_payment | outside_calendar
+
+// This guest would arrive before their date of birth.
+pub data NotYetBorn { name: Name, born: Date }
 
 pub fn are_let(lettings: [Letting], rooms: [RoomId]) -> Bool {
   rooms.all(room => lettings.any(it => it.room == room))
@@ -351,6 +354,27 @@ pub fn Party.remove_guest(edit self, id: GuestId) {
   }
 
   @guests.retain(it => it.id != id)
+}
+
+// Takes the whole party to a new first arrival. As in `put_guest`, `list` prices only the nights on
+// which it has never had that room.
+pub fn Party.move_to(edit self, arrival: Date, list: PriceList) {
+  days = time.days_between(@arrival() else return, arrival)
+  if days == 0 { return }
+
+  var guests = List<Guest>(), lettings = copy @lettings
+  for was in @guests {
+    now = was.shifted(days) else fail Refusal.outside_calendar
+    if now.born is some(born) and now.stay.arrival < born {
+      fail NotYetBorn { name: now.name, born }
+    }
+
+    lettings = with_nights_of(now, lettings, list)
+    guests.push(now)
+  }
+
+  @lettings = lettings
+  @guests = guests
 }
 
 pub fn Party.without(self, names: [Name]) -> Party {
