@@ -178,7 +178,7 @@ pub fn Book.remove_party(edit self, id: PartyId) {
   @parties.retain(it => it.id != id)
 }
 
-// A guest can be removed here, but only `put_guest` may add or edit one.
+// A guest can be removed here, but only `put_guest` and `move_party` may add or edit one.
 pub fn Book.change_party<E>(edit self, id: PartyId, make_change: pure fn(edit Party) fails E)
     fails E {
   claim changes_only(id, old self, self)
@@ -240,6 +240,35 @@ pub fn Book.put_guest(edit self, id: PartyId, guest: Guest) {
   at = @parties.find_where(it => it.id == id) else return
   list = @price_list()
   @parties[at].put_guest(guest, list)
+}
+
+// Like `put_guest`, this refuses to make one person's stays meet, but lets be any that already do.
+// Those within the party stay as far apart as they were.
+pub fn Book.move_party(edit self, id: PartyId, arrival: Date) {
+  at = @parties.find_where(it => it.id == id) else return
+  var moved = copy @parties[at]
+  moved.move_to(arrival, @price_list())
+  for place, party in @parties {
+    if place == at { continue }
+    if newly_met(party.guests, @parties[at].guests, moved.guests) is some(guest) {
+      fail AlreadyStaying { party: party.name, guest }
+    }
+  }
+
+  @parties[at] = moved
+}
+
+// Finds one of `others` whose stay meets a guest's after a move, and didn't before it.
+fn newly_met(others: [Guest], before: [Guest], after: [Guest]) -> Guest? {
+  require before.size == after.size
+
+  for other in others {
+    for at, now in after {
+      if is_double_stay(other, now) and not is_double_stay(other, before[at]) { return other }
+    }
+  }
+
+  none
 }
 
 pub fn Book.confirm_rates(edit self) {
