@@ -173,6 +173,11 @@ pub fn Party.has_payment(self) -> Bool { @bills.any(it => it.paid > 0) }
 pub fn Party.arrival(self) -> Date? { @guests.map(it => it.stay.arrival).min() }
 pub fn Party.departure(self) -> Date? { @guests.map(it => it.stay.departure).max() }
 
+// Returns none if there's no guest, or it would be outside the calendar.
+pub fn Party.departure_if_moved_to(self, arrival: Date) -> Date? {
+  arrival.plus_days(time.days_between(try @arrival(), try @departure()))
+}
+
 // Lists the nights on which any of the party is staying, in order.
 pub fn Party.nights(self) -> List<Date> {
   claim every night: Date {

@@ -11,6 +11,7 @@ import ../rules/summary
 import ../wording { euros }
 import ./bill_board { BillBoard }
 import ./layout { Layout }
+import ./move_form { MoveForm }
 import ./nights { Nights }
 import ./party_form { PartyForm }
 import ./tax_table { ExampleRates, MissingRates }
@@ -37,6 +38,7 @@ pub view NoSuchParty() {
 
 view PartyDetails(party: Party, edit part: Part) {
   var is_editing = false
+  var is_moving = false
   live entries = summary.entries_of_party(desk.book.tariff, party)
   live stage = stage_of(party, desk.today)
 
@@ -52,6 +54,9 @@ view PartyDetails(party: Party, edit part: Part) {
         <span class="badge stage-{@stage.name}">{@stage.label}</span>
         if party.arrival() is some(arrival) and party.departure() is some(departure) {
           <span>"{locale.date(arrival)} to {locale.date(departure)}"</span>
+          <button class="small" on.click={@is_moving = true}>
+            <Icon name={icons.calendar_sync}/>"Move the dates…"
+          </button>
         }
       </p>
     </hgroup>
@@ -59,6 +64,9 @@ view PartyDetails(party: Party, edit part: Part) {
   </header>
   if @is_editing {
     <PartyForm key={party.id} party={party} on.close={@is_editing = false}/>
+  }
+  if @is_moving {
+    <MoveForm key={party.id} party={party} on.close={@is_moving = false}/>
   }
   <ExampleRates/>
   <MissingRates count={@entries.count(entry => entry.night.reason is :no_rate)}/>

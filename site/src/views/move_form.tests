@@ -1,0 +1,211 @@
+// Moving a whole party to other dates.
+import test_tabs { BrowserTab, css, open_tab }
+import ./pricing { add_season, price_rialto }
+import ./reading { bill_totals, guest_taxes, rooms_on }
+
+with test_tabs
+
+fn begin_move(tab: BrowserTab, arrival: Str) {
+  tab.click("Move the dates…")
+  tab.type("New first arrival", arrival)
+}
+
+fn move_to(tab: BrowserTab, arrival: Str) {
+  begin_move(tab, arrival)
+  tab.click("Save")
+}
+
+fn preview(tab: BrowserTab) -> List<Text> { tab.texts(css(".form-dialog [role=status]")) }
+fn stays(tab: BrowserTab) -> List<Text> { tab.texts(css(".facade .named small")) }
+
+// These are the party's rooms, extras, tax and total.
+fn figures(tab: BrowserTab) -> List<Text> { tab.texts(css(".figures dd")) }
+
+// Goes to Monthly tax, and returns January to April.
+fn months(tab: BrowserTab) -> List<Text> {
+  tab.click("Monthly tax")
+  tab.texts(css(".month"))[..4]
+}
+
+fn rialto(tab: BrowserTab) -> List<Text> {
+  tab.texts(css(".charge:has([aria-label='Options for Room Rialto']) small div"))
+}
+
+fn open_prices(tab: BrowserTab) {
+  tab.click("Options for Room Rialto")
+  tab.click("Change the price…")
+}
+
+fn give_away_4_march(tab: BrowserTab) {
+  open_prices(tab)
+  tab.click("Set one price for some of its nights")
+  tab.type("First night", "2027-03-04")
+  tab.type("Last night", "2027-03-04")
+  tab.type("Price a night (€)", "0")
+  tab.click("Save")
+}
+
+test "a move shows the last departure first, frees the room and takes the tax to its months" {
+  set_time_limit(2m)
+  tab = open_tab("/parties/5")
+  tab.click("Move the dates…")
+  expect tab.value("New first arrival") == "2027-03-03"
+  expect preview(tab) == ["New last departure: 7 Mar 2027"]
+  tab.type("New first arrival", "2027-03-29")
+  expect preview(tab) == ["New last departure: 2 Apr 2027"]
+  expect stays(tab) == ["3 Mar – 7 Mar", "3 Mar – 7 Mar"]
+  tab.click("Save")
+
+  if each(true, false) { tab.reload() }
+  expect stays(tab) == ["29 Mar – 2 Apr", "29 Mar – 2 Apr"]
+  tab.click("Bills")
+  expect bill_totals(tab) == ["€664.00"]
+  expect months(tab) == ["Jan €16.80", "Feb €98.00", "Mar €54.00", "Apr €6.00"]
+  tab.click("Front desk")
+  expect tab.texts(css("[aria-label=Rialto] .booking")) == ["Moreau reunion"]
+  expect tab.texts(css("[aria-label^='New party in Rialto on 4 Mar']")) == ["€160"]
+}
+
+test "each guest keeps their nights and rooms, and one Undo takes it all back" {
+  set_time_limit(2m)
+  tab = open_tab("/parties/3")
+  before = stays(tab)
+  move_to(tab, "2027-04-12")
+  expect stays(tab) == [
+    "12 Apr – 19 Apr", "12 Apr – 19 Apr", "13 Apr – 19 Apr", "15 Apr – 19 Apr", "17 Apr – 19 Apr",
+  ]
+  expect guest_taxes(tab) == ["€20.00", "€10.00", "€20.00", "€16.00", "€0.00"]
+  for at, name in ["Claire Moreau", "Léa Moreau"] {
+    expect rooms_on(tab, at + 1) == ["Rialto", "Altana"]
+    tab.click("Edit {name}")
+    expect tab.value("Changes room on") == "2027-04-16"
+    tab.click("Cancel")
+  }
+
+  tab.click("Bills")
+  expect bill_totals(tab) == ["€1,480.00", "€936.00", "€170.00"]
+  tab.click("Print bills")
+  expect bill_totals(tab) == ["€1,480.00", "€936.00", "€170.00"]
+  expect tab.count(css("dt", text: "Stay no. 3")) == 3
+  expect months(tab) == ["Jan €16.80", "Feb €40.00", "Mar €60.00", "Apr €66.00"]
+
+  tab.click("Undo")
+  expect tab.is_disabled("Undo")
+  expect months(tab) == ["Jan €16.80", "Feb €98.00", "Mar €60.00", "Apr –"]
+  tab.visit("/parties/3")
+  expect stays(tab) == before
+  tab.click("Bills")
+  expect bill_totals(tab) == ["€1,476.00", "€932.00", "€170.00"]
+}
+
+test "the new nights are priced from the list, or as agreed, and a night's own price stays behind" {
+  set_time_limit(2m)
+  tab = open_tab("/")
+  price_rialto(tab, "160", "200")
+  add_season(tab, "Spring", "2027-04-05", "2027-05-31", [
+    ("Rialto (€)", "180"),
+    ("Rialto at weekends (€)", "220"),
+  ])
+  tab.visit("/parties/5?show=bills")
+  give_away_4_march(tab)
+  expect bill_totals(tab) == ["€504.00"]
+
+  move_to(tab, "2027-04-08")
+  expect rialto(tab) == [
+    "1 night × €180.00, from 8 Apr",
+    "2 nights × €220.00, from 9 Apr",
+    "1 night × €180.00, from 11 Apr",
+  ]
+  expect bill_totals(tab) == ["€824.00"]
+
+  tab.click("Undo")
+  open_prices(tab)
+  tab.type("Price a night (€)", "150")
+  tab.click("Save")
+  move_to(tab, "2027-04-08")
+  expect rialto(tab) == ["4 nights × €150.00, from 8 Apr"]
+  expect bill_totals(tab) == ["€624.00"]
+}
+
+test "a move by one day leaves the prices of the nights that the party still has" {
+  set_time_limit(2m)
+  tab = open_tab("/")
+  price_rialto(tab, "170", "200")
+  tab.visit("/parties/5?show=bills")
+  give_away_4_march(tab)
+  move_to(tab, "2027-03-04")
+  expect rialto(tab) == [
+    "1 night × €0.00, from 4 Mar",
+    "2 nights × €160.00, from 5 Mar",
+    "1 night × €170.00, from 7 Mar",
+  ]
+}
+
+test "a split room, a moved share and a payment go with the party" {
+  set_time_limit(2m)
+  tab = open_tab("/parties/4?show=bills")
+  tab.click("Add bill")
+  tab.type("Payer", "Acme")
+  tab.click("Save")
+  tab.click("Options for Share of Laguna: Inês Duarte")
+  tab.click("Move to Acme")
+  tab.click("Edit the bill for Marta Reis")
+  tab.type("Paid so far (€)", "100")
+  tab.click("Save")
+
+  move_to(tab, "2027-05-06")
+  expect bill_totals(tab) == ["€20.00", "€399.16", "€124.66", "€554.18"]
+  expect tab.texts(css(".balance")) == ["Left to pay €299.16"]
+  tab.click("Options for Share of Laguna: Inês Duarte")
+  expect tab.is_visible("Join the shares into one charge")
+  tab.visit("/parties/4")
+  expect stays(tab) == ["6 May – 12 May", "7 May – 12 May", "9 May – 11 May"]
+}
+
+test "a party that has paid, in a month that's handed over, moves and shows the differences" {
+  set_time_limit(2m)
+  tab = open_tab("/summary?month=2027-01")
+  tab.click("Mark as handed over")
+  tab.visit("/parties/1?show=bills")
+  move_to(tab, "2027-02-08")
+  expect figures(tab) == ["€1,140.00", "€24.00", "€40.00", "€1,204.00"]
+  expect tab.texts(css(".balance")) == ["Left to pay €7.20"]
+
+  tab.visit("/summary?month=2027-01")
+  expect tab.texts(css(".handover p"))
+    == ["You handed over €16.80 on 1 Mar 2027. The tax is now €16.80 less."]
+  expect months(tab) == ["Jan –", "Feb €122.00", "Mar €60.00", "Apr –"]
+}
+
+test "a move onto another party's room is allowed and pointed out" {
+  tab = open_tab("/parties/2?show=bills")
+  move_to(tab, "2027-02-26")
+  expect tab.texts(css(".alert"))[1..]
+    == ["Campiello is also let to “Moreau reunion” for 2 nights, from 27 Feb."]
+  expect bill_totals(tab) == ["€267.00"] and tab.count(css(".stamp")) == 1
+  tab.visit("/parties/3?show=bills")
+  expect bill_totals(tab) == ["€1,476.00", "€932.00", "€170.00"]
+}
+
+test "a date is refused if it's before a guest's birth, empty or past the calendar's end" {
+  set_time_limit(2m)
+  tab = open_tab("/parties/5")
+  tab.click("Move the dates…")
+  for (typed, why) in [
+    ("2013-11-30", "Chidi Okafor would arrive before their date of birth, 1 Dec 2013."),
+    ("", "Enter the new first arrival."),
+    ("9999-12-28", "That runs off the end of the calendar. Check the year."),
+  ] {
+    tab.type("New first arrival", typed)
+    tab.click("Save")
+    expect tab.is_visible(why)
+    expect stays(tab) == ["3 Mar – 7 Mar", "3 Mar – 7 Mar"]
+    expect tab.is_visible("3 Mar 2027 to 7 Mar 2027")
+  }
+
+  expect preview(tab) == ["New last departure: –"]
+  tab.type("New first arrival", "2027-01-30")
+  tab.click("Save")
+  expect figures(tab) == ["€640.00", "€0.00", "€20.40", "€660.40"]
+  expect months(tab) == ["Jan €25.20", "Feb €110.00", "Mar €36.00", "Apr –"]
+}
