@@ -1,5 +1,5 @@
 // Moving a whole party to other dates.
-import test_tabs { BrowserTab, css, open_tab }
+import test_tabs { BrowserTab, css, open_blank_tab, open_tab }
 import ./pricing { add_season, price_rialto }
 import ./reading { bill_totals, guest_taxes, rooms_on }
 
@@ -208,4 +208,69 @@ test "a date is refused if it's before a guest's birth, empty or past the calend
   tab.click("Save")
   expect figures(tab) == ["€640.00", "€0.00", "€20.40", "€660.40"]
   expect months(tab) == ["Jan €25.20", "Feb €110.00", "Mar €36.00", "Apr –"]
+}
+
+test "saving the same date leaves nothing to undo, and a party with no guests can't be moved" {
+  tab = open_tab("/parties/2")
+  tab.click("Move the dates…")
+  tab.click("Save")
+  expect stays(tab) == ["23 Feb – 26 Feb"] and tab.is_disabled("Undo")
+  expect preview(tab).is_empty() and tab.is_visible("Move the dates…")
+
+  tab.click("Edit Maja Novak")
+  tab.click("Remove guest")
+  expect not tab.is_visible("Move the dates…")
+}
+
+test "a move that would run on from a guest's other stay is refused, and names it" {
+  set_time_limit(2m)
+  tab = open_tab("/parties/5")
+  tab.click("Edit Ngozi Okafor")
+  tab.type("Name", "Maja Novak")
+  tab.click("Save")
+  move_to(tab, "2027-02-26")
+  expect tab.has_text(css(".field-error"), "Maja Novak is already in “Dr Novak”, 23 Feb – 26 Feb.")
+  expect stays(tab) == ["3 Mar – 7 Mar", "3 Mar – 7 Mar"]
+
+  tab.type("New first arrival", "2027-02-27")
+  tab.click("Save")
+  expect stays(tab) == ["27 Feb – 3 Mar", "27 Feb – 3 Mar"]
+}
+
+test "if two tabs move one party, the second has to agree, and then gets the date that it shows" {
+  set_time_limit(2m)
+  (first, second) = (open_tab("/parties/5"), open_tab("/parties/5"))
+  begin_move(first, "2027-03-29")
+  move_to(second, "2027-05-01")
+  first.press_in("New first arrival", "enter")
+  expect stays(first) == ["1 May – 5 May", "1 May – 5 May"]
+
+  first.click("Use mine instead")
+  first.click("Save")
+  expect stays(second) == ["29 Mar – 2 Apr", "29 Mar – 2 Apr"]
+}
+
+test "a move keeps a payment that another tab took while its form was open" {
+  set_time_limit(2m)
+  (first, second) = (open_tab("/parties/5"), open_tab("/parties/5?show=bills"))
+  begin_move(first, "2027-01-30")
+  second.click("Mark as paid: Ngozi Okafor")
+  first.click("Save")
+  expect second.texts(css(".balance")) == ["To refund €3.60"]
+}
+
+test "on a phone, a party is moved without scrolling" {
+  set_time_limit(2m)
+  tab = open_blank_tab()
+  tab.add_touch_screen()
+  tab.resize(360, 740)
+  tab.visit("/parties/3")
+  expect tab.bounding_box("Move the dates…").height >= 40.0
+  tab.tap("Move the dates…")
+  tab.type("New first arrival", "2027-04-12")
+  box = tab.bounding_box(css(".form-dialog"))
+  save = tab.bounding_box("Save")
+  expect box.x >= 0.0 and box.x + box.width <= 360.0 and save.y + save.height <= 740.0
+  tab.tap("Save")
+  expect tab.is_visible("12 Apr 2027 to 19 Apr 2027")
 }

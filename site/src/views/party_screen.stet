@@ -54,7 +54,7 @@ view PartyDetails(party: Party, edit part: Part) {
         <span class="badge stage-{@stage.name}">{@stage.label}</span>
         if party.arrival() is some(arrival) and party.departure() is some(departure) {
           <span>"{locale.date(arrival)} to {locale.date(departure)}"</span>
-          <button class="small" on.click={@is_moving = true}>
+          <button on.click={@is_moving = true}>
             <Icon name={icons.calendar_sync}/>"Move the dates…"
           </button>
         }
