@@ -2,12 +2,14 @@
 // always worked out from it.
 import json { Json }
 import time { Date, YearMonth }
+import ./dates_proofs { can_move, days_to, is_shifted }
 import ./guest { Guest, Name }
 import ./ids { PartyId, RoomId, SeasonId }
 import ./money { Cents, Price }
-import ./party { Bill, Party, Payment, Refusal, keeps_prices, takes_as_listed }
+import ./party { Bill, Party, Payment, Refusal, is_moved, keeps_prices, takes_as_listed }
 import ./people {
-  DoubleStay, fewer_guests_stay_apart, find_double_stay, is_double_stay, stays_are_apart,
+  DoubleStay, fewer_guests_stay_apart, find_double_stay, is_double_stay, one_move_stays_apart,
+  makes_no_double_stay, stays_are_apart,
 }
 import ./prices { PriceList, Room, Season }
 import ./tariff { Tariff }
@@ -245,10 +247,31 @@ pub fn Book.put_guest(edit self, id: PartyId, guest: Guest) {
 // Like `put_guest`, this refuses to make one person's stays meet, but lets be any that already do.
 // Those within the party stay as far apart as they were.
 pub fn Book.move_party(edit self, id: PartyId, arrival: Date) {
+  claim if fails { identical(self, old self) }
+  claim changes_only(id, old self, self) and @parties.size == (old @parties).size
+
+  spec listed = PriceList { rooms: old @rooms, seasons: old @seasons }
+  spec found = (old @parties).find_where(it => it.id == id)
+  claim every place, was in old @parties {
+    if succeeds and place == found {
+      is_moved(was, @parties[place], days_to(was, arrival), listed)
+    } else {
+      identical(@parties[place], was)
+    }
+  }
+
+  claim if found is some(place) {
+    if is_free_to_move(old @parties, place, arrival, listed) { succeeds }
+  }
+
   at = @parties.find_where(it => it.id == id) else return
   var moved = copy @parties[at]
   moved.move_to(arrival, @price_list())
   for place, party in @parties {
+    invariant every done in 0..place {
+      done == at or makes_no_double_stay(@parties[done].guests, @parties[at].guests, moved.guests)
+    }
+
     if place == at { continue }
     if newly_met(party.guests, @parties[at].guests, moved.guests) is some(guest) {
       fail AlreadyStaying { party: party.name, guest }
@@ -256,11 +279,30 @@ pub fn Book.move_party(edit self, id: PartyId, arrival: Date) {
   }
 
   @parties[at] = moved
+  proof one_move_stays_apart(old @parties, @parties, at, days_to((old @parties)[at], arrival))
+}
+
+// The party at this place can move, and that gives none of its guests a new double stay in another.
+spec fn is_free_to_move(parties: [Party], at: Int, arrival: Date, list: PriceList) -> Bool {
+  days = days_to(parties[at], arrival)
+  can_move(parties[at], days, list) and every place, party in parties {
+    every other in party.guests {
+      every was in parties[at].guests {
+        every now: Guest {
+          place == at
+            or not is_shifted(was, now, days)
+            or is_double_stay(other, was)
+            or not is_double_stay(other, now)
+        }
+      }
+    }
+  }
 }
 
 // Finds one of `others` whose stay meets a guest's after a move, and didn't before it.
 fn newly_met(others: [Guest], before: [Guest], after: [Guest]) -> Guest? {
-  require before.size == after.size
+  proved require before.size == after.size
+  claim (result is none) == makes_no_double_stay(others, before, after)
 
   for other in others {
     for at, now in after {

@@ -2,6 +2,7 @@
 // which is why it can't restart the count of nights.
 import json { Json }
 import time { Date }
+import ./dates_proofs { are_shifted, is_shifted, stays_in_calendar }
 import ./ids { BillId, GuestId, RoomId }
 
 // A longer stay is almost surely a mistyped year.
@@ -131,13 +132,18 @@ proof fn later_changes_dont_count(changes: [RoomChange], cutoff: Date, night: Da
 
 // Returns none if one of their dates would be outside the calendar.
 pub fn Guest.shifted(self, days: Int) -> Guest? {
+  claim (result is not none) == stays_in_calendar(self, days)
+  claim if result is some(now) { is_shifted(self, now, days) and now.rooms() == @rooms() }
+
   stay = Stay {
     arrival: try @stay.arrival.plus_days(days),
     departure: try @stay.departure.plus_days(days),
   }
 
   var changes = List<RoomChange>()
-  for change in @changes {
+  for at, change in @changes {
+    invariant are_shifted(@changes[..at], changes, days)
+
     changes.push(RoomChange { ..change, first_night: try change.first_night.plus_days(days) })
   }
 

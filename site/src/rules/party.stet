@@ -2,6 +2,11 @@
 import json { Json }
 import time { Date }
 import ./charges { nights_in }
+import ./charges_proofs { each_night_has_a_price }
+import ./dates_proofs {
+  is_later_by, a_guest_keeps_their_rooms, has_listed_rooms, first_and_last_move_too,
+  stays_in_calendar, are_taken_as_listed, arrives_unborn, can_move, days_to, is_shifted,
+}
 import ./guest { Guest, Name }
 import ./ids { BillId, ChargeId, ExtraId, GuestId, PartyId, RoomId, are_distinct }
 import ./letting { Letting, PriceChange, covers, is_refused, is_repriced }
@@ -132,7 +137,7 @@ fn with_rooms(lettings: [Letting], rooms: [RoomId], list: PriceList) -> List<Let
 }
 
 fn with_nights_of(guest: Guest, lettings: [Letting], list: PriceList) -> List<Letting> {
-  claim if guest.rooms().all(room => list.rooms.any(it => it.id == room)) { succeeds }
+  claim if has_listed_rooms(guest, list) { succeeds }
   claim if succeeds {
     keeps_prices(lettings, result) and result.size == lettings.size
   }
@@ -175,6 +180,10 @@ pub fn Party.departure(self) -> Date? { @guests.map(it => it.stay.departure).max
 
 // Returns none if there's no guest, or it would be outside the calendar.
 pub fn Party.departure_if_moved_to(self, arrival: Date) -> Date? {
+  claim every last: Date {
+    (result == last) == is_later_by(@departure(), last, days_to(self, arrival))
+  }
+
   arrival.plus_days(time.days_between(try @arrival(), try @departure()))
 }
 
@@ -364,22 +373,123 @@ pub fn Party.remove_guest(edit self, id: GuestId) {
 // Takes the whole party to a new first arrival. As in `put_guest`, `list` prices only the nights on
 // which it has never had that room.
 pub fn Party.move_to(edit self, arrival: Date, list: PriceList) {
-  days = time.days_between(@arrival() else return, arrival)
-  if days == 0 { return }
+  spec by = days_to(old self, arrival)
+  claim if can_move(old self, by, list) { succeeds }
+  claim if fails or by == 0 { identical(self, old self) }
+  claim if succeeds { is_moved(old self, self, by, list) }
 
-  var guests = List<Guest>(), lettings = copy @lettings
-  for was in @guests {
+  // The party gets the dates that the form showed, and nobody is moved to before their birth.
+  claim if succeeds and not @guests.is_empty() {
+    @arrival() == arrival and @departure() == (old self).departure_if_moved_to(arrival)
+  }
+
+  claim if succeeds and by != 0 {
+    every guest in @guests { not (guest.born is some(born) and guest.stay.arrival < born) }
+  }
+
+  days = time.days_between(@arrival() else return, arrival)
+  proof each_night_has_a_price(self)
+  proof first_and_last_move_too(@guests, @guests, 0)
+  if days == 0 {
+    prove is_later_by(@departure(), @departure(), 0)
+    return
+  }
+
+  guests = all_shifted(@guests, days)
+  lettings = with_nights_of_all(guests, @lettings, list)
+  prove are_distinct(lettings.map(it => Int(it.room)))
+  prove are_distinct(guests.map(it => Int(it.id)))
+  prove every guest in guests { are_let(lettings, guest.rooms()) }
+  prove every at, now in guests { has_prices(lettings, now) } by {
+    a_moved_guest_has_prices(@lettings, lettings, @guests[at], now, days)
+  }
+
+  proof first_and_last_move_too(@guests, guests, days)
+  @lettings = lettings
+  @guests = guests
+  prove is_later_by((old self).departure(), @departure(), days)
+}
+
+proof fn a_moved_guest_has_prices(
+  before: [Letting],
+  after: [Letting],
+  was: Guest,
+  now: Guest,
+  days: Int,
+) {
+  require is_shifted(was, now, days) and has_prices(before, was) and keeps_prices(before, after)
+  require every letting in after { covers(letting, now) }
+  claim has_prices(after, now)
+
+  a_guest_keeps_their_rooms(was, now, days)
+  prove every night in was.stay.nights() { after.any(it => it.room == was.room_on(night)) }
+  prove every night in now.stay.nights() { after.any(it => it.room == now.room_on(night)) }
+}
+
+fn all_shifted(guests: [Guest], days: Int) -> List<Guest> {
+  claim succeeds
+    == every it in guests { stays_in_calendar(it, days) and not arrives_unborn(it, days) }
+  claim if succeeds {
+    result.size == guests.size and every at, was in guests {
+      is_shifted(was, result[at], days) and result[at].rooms() == was.rooms()
+    }
+  }
+
+  var all = List<Guest>()
+  for at, was in guests {
+    invariant all.size == at and every done, now in all {
+      is_shifted(guests[done], now, days) and now.rooms() == guests[done].rooms()
+    }
+
+    invariant every it in guests[..at] {
+      stays_in_calendar(it, days) and not arrives_unborn(it, days)
+    }
+
     now = was.shifted(days) else fail Refusal.outside_calendar
     if now.born is some(born) and now.stay.arrival < born {
       fail NotYetBorn { name: now.name, born }
     }
 
-    lettings = with_nights_of(now, lettings, list)
-    guests.push(now)
+    all.push(now)
   }
 
-  @lettings = lettings
-  @guests = guests
+  all
+}
+
+fn with_nights_of_all(guests: [Guest], lettings: [Letting], list: PriceList) -> List<Letting> {
+  claim if guests.all(guest => has_listed_rooms(guest, list)) { succeeds }
+  claim if succeeds {
+    keeps_prices(lettings, result) and are_taken_as_listed(lettings, result, guests, list)
+  }
+
+  claim if succeeds {
+    every now in result {
+      every guest in guests { covers(now, guest) }
+    }
+  }
+
+  var all = lettings.list()
+  for at, guest in guests {
+    invariant keeps_prices(lettings, all) and are_taken_as_listed(lettings, all, guests[..at], list)
+    invariant every now in all {
+      every done in guests[..at] { covers(now, done) }
+    }
+
+    prove guests.has(guest)
+    all = with_nights_of(guest, all, list)
+  }
+
+  all
+}
+
+// Only the guests' dates have changed, and the prices of nights that had none.
+pub spec fn is_moved(before: Party, after: Party, days: Int, list: PriceList) -> Bool {
+  identical(after, Party { ..before, guests: after.guests, lettings: after.lettings })
+    and after.guests.size == before.guests.size
+    and (every at, was in before.guests { is_shifted(was, after.guests[at], days) })
+    and (days == 0 or before.guests.all(was => not arrives_unborn(was, days)))
+    and keeps_prices(before.lettings, after.lettings)
+    and are_taken_as_listed(before.lettings, after.lettings, after.guests, list)
 }
 
 pub fn Party.without(self, names: [Name]) -> Party {

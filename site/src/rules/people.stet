@@ -3,6 +3,7 @@
 import text_search
 import time
 import unicode
+import ./dates_proofs { is_shifted }
 import ./guest { Guest, Name }
 import ./ids { PartyId }
 import ./party { Party }
@@ -55,6 +56,37 @@ pub proof fn fewer_guests_stay_apart(before: [Party], after: [Party]) {
   }
 
   claim if stays_are_apart(before) { stays_are_apart(after) }
+}
+
+// Guests who move by the same number of days meet just if they did before.
+proof fn moving_together_changes_nothing(before: [Guest], after: [Guest], days: Int) {
+  require before.size == after.size and every at, was in before { is_shifted(was, after[at], days) }
+  claim every i, a in after {
+    every j, b in after { is_double_stay(a, b) == is_double_stay(before[i], before[j]) }
+  }
+}
+
+pub spec fn makes_no_double_stay(others: [Guest], before: [Guest], after: [Guest]) -> Bool {
+  every other in others {
+    every at, now in after {
+      is_double_stay(other, before[at]) or not is_double_stay(other, now)
+    }
+  }
+}
+
+pub proof fn one_move_stays_apart(before: [Party], after: [Party], at: Int, days: Int) {
+  require 0 <= at < before.size == after.size and before[at].id == after[at].id
+  require before[at].guests.size == after[at].guests.size
+  require every i, was in before[at].guests { is_shifted(was, after[at].guests[i], days) }
+  require every place, party in before {
+    place == at
+      or (identical(after[place], party)
+        and makes_no_double_stay(party.guests, before[at].guests, after[at].guests))
+  }
+
+  claim if stays_are_apart(before) { stays_are_apart(after) }
+
+  moving_together_changes_nothing(before[at].guests, after[at].guests, days)
 }
 
 pub fn find_double_stay(parties: [Party]) -> DoubleStay? {

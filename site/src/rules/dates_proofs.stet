@@ -1,0 +1,166 @@
+// Says what it is to move a party to other dates, and proves that its guests keep their rooms.
+import time { Date, days_between }
+import ./guest { Guest, RoomChange }
+import ./letting { Letting }
+import ./party { Party }
+import ./prices { PriceList }
+
+// Each of the guest's dates is this many days later, and nothing else about them has changed.
+pub spec fn is_shifted(was: Guest, now: Guest, days: Int) -> Bool {
+  identical(now, Guest { ..was, stay: now.stay, changes: now.changes })
+    and days_between(was.stay.arrival, now.stay.arrival) == days
+    and days_between(was.stay.departure, now.stay.departure) == days
+    and are_shifted(was.changes, now.changes, days)
+}
+
+pub spec fn are_shifted(before: [RoomChange], after: [RoomChange], days: Int) -> Bool {
+  before.size == after.size and every at, was in before {
+    after[at].room == was.room and days_between(was.first_night, after[at].first_night) == days
+  }
+}
+
+pub spec fn stays_in_calendar(guest: Guest, days: Int) -> Bool {
+  guest.stay.arrival.plus_days(days) is not none
+    and guest.stay.departure.plus_days(days) is not none
+    and every change in guest.changes { change.first_night.plus_days(days) is not none }
+}
+
+pub spec fn arrives_unborn(guest: Guest, days: Int) -> Bool {
+  guest.born is some(born) and days < days_between(guest.stay.arrival, born)
+}
+
+pub spec fn has_listed_rooms(guest: Guest, list: PriceList) -> Bool {
+  list.rooms.any(it => it.id == guest.first_room)
+    and every change in guest.changes { list.rooms.any(it => it.id == change.room) }
+}
+
+// A party with no guests has nowhere to move from.
+pub spec fn days_to(party: Party, arrival: Date) -> Int {
+  days_between(party.arrival() else arrival, arrival)
+}
+
+// There's no reason within the party to refuse the move.
+pub spec fn can_move(party: Party, days: Int, list: PriceList) -> Bool {
+  days == 0 or every guest in party.guests {
+    stays_in_calendar(guest, days)
+      and not arrives_unborn(guest, days)
+      and has_listed_rooms(guest, list)
+  }
+}
+
+pub spec fn are_taken_as_listed(
+  before: [Letting],
+  after: [Letting],
+  guests: [Guest],
+  list: PriceList,
+) -> Bool {
+  before.size == after.size and every at, was in before {
+    after[at].is_split == was.is_split and every night: Date {
+      was.has_price_on(night)
+        or after[at].price_on(night)
+          == if guests.any(it => it.room_on(night) == was.room) {
+            list.price_on(was.room, night)
+          } else {
+            none
+          }
+    }
+  }
+}
+
+pub proof fn first_and_last_move_too(before: [Guest], after: [Guest], days: Int) {
+  require before.size == after.size and every at, was in before { is_shifted(was, after[at], days) }
+  claim if not before.is_empty() {
+    is_later_by(
+      before.map(it => it.stay.arrival).min(),
+      after.map(it => it.stay.arrival).min(),
+      days,
+    )
+      and is_later_by(
+        before.map(it => it.stay.departure).max(),
+        after.map(it => it.stay.departure).max(),
+        days,
+      )
+  }
+
+  the_ends_move_too(before.map(it => it.stay.arrival), after.map(it => it.stay.arrival), days)
+  the_ends_move_too(before.map(it => it.stay.departure), after.map(it => it.stay.departure), days)
+}
+
+pub spec fn is_later_by(was: Date?, now: Date?, days: Int) -> Bool {
+  was is some(from) and now is some(to) and days_between(from, to) == days
+}
+
+proof fn the_ends_move_too(before: [Date], after: [Date], days: Int) {
+  require before.size == after.size
+    and every at, was in before { days_between(was, after[at]) == days }
+  claim if not before.is_empty() {
+    is_later_by(before.min(), after.min(), days) and is_later_by(before.max(), after.max(), days)
+  }
+
+  if before.min() is some(was) and after.min() is some(now) {
+    prove every date in before { days_between(was, date) >= 0 }
+    prove every date in after { days_between(now, date) >= 0 }
+  }
+
+  if before.max() is some(was) and after.max() is some(now) {
+    prove every date in before { days_between(date, was) >= 0 }
+    prove every date in after { days_between(date, now) >= 0 }
+  }
+}
+
+// Nobody gains or loses a night, or spends any night of their stay in another room than before.
+pub proof fn a_guest_keeps_their_rooms(was: Guest, now: Guest, days: Int) {
+  require is_shifted(was, now, days)
+  claim now.stay.nights().size == was.stay.nights().size
+  claim every at, night in was.stay.nights() {
+    now.room_on(now.stay.nights()[at]) == was.room_on(night)
+  }
+
+  prove every at, night in was.stay.nights() {
+    now.room_on(now.stay.nights()[at]) == was.room_on(night)
+  } by {
+    has_the_same_room(was, now, days, night, now.stay.nights()[at])
+  }
+}
+
+proof fn has_the_same_room(was: Guest, now: Guest, days: Int, night: Date, later: Date) {
+  require is_shifted(was, now, days) and days_between(night, later) == days
+  claim now.room_on(later) == was.room_on(night)
+
+  the_same_changes_are_made(was.changes, now.changes, days, night, later)
+  the_same_change_is_latest(
+    was.changes.filter(it => it.first_night <= night),
+    now.changes.filter(it => it.first_night <= later),
+    days,
+  )
+}
+
+proof fn the_same_changes_are_made(
+  before: [RoomChange],
+  after: [RoomChange],
+  days: Int,
+  night: Date,
+  later: Date,
+) {
+  require are_shifted(before, after, days) and days_between(night, later) == days
+  claim are_shifted(
+    before.filter(it => it.first_night <= night),
+    after.filter(it => it.first_night <= later),
+    days,
+  )
+
+  if before.size > 0 {
+    the_same_changes_are_made(
+      before[..before.size - 1],
+      after[..after.size - 1],
+      days,
+      night,
+      later,
+    )
+  }
+}
+
+proof fn the_same_change_is_latest(before: [RoomChange], after: [RoomChange], days: Int) {
+  require are_shifted(before, after, days)
+  claim before.max_by(it => it.first_night)?.room == after.max_by(it => it.first_night)?.room
+}
