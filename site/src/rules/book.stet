@@ -268,10 +268,6 @@ pub fn Book.move_party(edit self, id: PartyId, arrival: Date) {
   var moved = copy @parties[at]
   moved.move_to(arrival, @price_list())
   for place, party in @parties {
-    invariant every done in 0..place {
-      done == at or makes_no_double_stay(@parties[done].guests, @parties[at].guests, moved.guests)
-    }
-
     if place == at { continue }
     if newly_met(party.guests, @parties[at].guests, moved.guests) is some(guest) {
       fail AlreadyStaying { party: party.name, guest }

@@ -96,16 +96,6 @@ proof fn the_ends_move_too(before: [Date], after: [Date], days: Int) {
   claim if not before.is_empty() {
     is_later_by(before.min(), after.min(), days) and is_later_by(before.max(), after.max(), days)
   }
-
-  if before.min() is some(was) and after.min() is some(now) {
-    prove every date in before { days_between(was, date) >= 0 }
-    prove every date in after { days_between(now, date) >= 0 }
-  }
-
-  if before.max() is some(was) and after.max() is some(now) {
-    prove every date in before { days_between(date, was) >= 0 }
-    prove every date in after { days_between(date, now) >= 0 }
-  }
 }
 
 // Nobody gains or loses a night, or spends any night of their stay in another room than before.

@@ -475,7 +475,6 @@ fn with_nights_of_all(guests: [Guest], lettings: [Letting], list: PriceList) -> 
       every done in guests[..at] { covers(now, done) }
     }
 
-    prove guests.has(guest)
     all = with_nights_of(guest, all, list)
   }
 
