@@ -8,8 +8,8 @@ import ./ids { PartyId, RoomId, SeasonId }
 import ./money { Cents, Price }
 import ./party { Bill, Party, Payment, Refusal, is_moved, keeps_prices, takes_as_listed }
 import ./people {
-  DoubleStay, fewer_guests_stay_apart, find_double_stay, is_double_stay, one_move_stays_apart,
-  makes_no_double_stay, stays_are_apart,
+  DoubleStay, fewer_guests_stay_apart, find_double_stay, is_double_stay, makes_no_double_stay,
+  one_move_stays_apart, stays_are_apart,
 }
 import ./prices { PriceList, Room, Season }
 import ./tariff { Tariff }

@@ -1,6 +1,7 @@
 // Says what it is to move a party to other dates, and proves that its guests keep their rooms.
 import time { Date, days_between }
 import ./guest { Guest, RoomChange }
+import ./ids { are_distinct }
 import ./letting { Letting }
 import ./party { Party }
 import ./prices { PriceList }
@@ -67,23 +68,34 @@ pub spec fn are_taken_as_listed(
   }
 }
 
-pub proof fn first_and_last_move_too(before: [Guest], after: [Guest], days: Int) {
+pub proof fn shifted_guests_are_the_same(
+  before: [Guest],
+  after: [Guest],
+  days: Int,
+  list: PriceList,
+) {
   require before.size == after.size and every at, was in before { is_shifted(was, after[at], days) }
-  claim if not before.is_empty() {
-    is_later_by(
-      before.map(it => it.stay.arrival).min(),
-      after.map(it => it.stay.arrival).min(),
-      days,
-    )
-      and is_later_by(
-        before.map(it => it.stay.departure).max(),
-        after.map(it => it.stay.departure).max(),
-        days,
-      )
+  claim if are_distinct(before.map(it => Int(it.id))) { are_distinct(after.map(it => Int(it.id))) }
+  claim if before.all(it => has_listed_rooms(it, list)) {
+    after.all(it => has_listed_rooms(it, list))
+  }
+}
+
+pub proof fn a_party_gets_the_dates_shown(before: Party, after: Party, arrival: Date) {
+  spec days = days_to(before, arrival)
+  spec is_moved = before.guests.size == after.guests.size
+    and every at, was in before.guests { is_shifted(was, after.guests[at], days) }
+  claim if is_moved and not before.guests.is_empty() {
+    after.arrival() == arrival and after.departure() == before.departure_if_moved_to(arrival)
   }
 
-  the_ends_move_too(before.map(it => it.stay.arrival), after.map(it => it.stay.arrival), days)
-  the_ends_move_too(before.map(it => it.stay.departure), after.map(it => it.stay.departure), days)
+  if is_moved and not before.guests.is_empty() {
+    (had, has) = (before.guests, after.guests)
+    the_ends_move_too(had.map(it => it.stay.arrival), has.map(it => it.stay.arrival), days)
+    the_ends_move_too(had.map(it => it.stay.departure), has.map(it => it.stay.departure), days)
+    prove is_later_by(before.arrival(), after.arrival(), days)
+    prove is_later_by(before.departure(), after.departure(), days)
+  }
 }
 
 pub spec fn is_later_by(was: Date?, now: Date?, days: Int) -> Bool {

@@ -4,8 +4,9 @@ import time { Date }
 import ./charges { nights_in }
 import ./charges_proofs { each_night_has_a_price }
 import ./dates_proofs {
-  is_later_by, a_guest_keeps_their_rooms, has_listed_rooms, first_and_last_move_too,
-  stays_in_calendar, are_taken_as_listed, arrives_unborn, can_move, days_to, is_shifted,
+  a_guest_keeps_their_rooms, a_party_gets_the_dates_shown, are_taken_as_listed, arrives_unborn,
+  can_move, days_to, has_listed_rooms, is_later_by, is_shifted, shifted_guests_are_the_same,
+  stays_in_calendar,
 }
 import ./guest { Guest, Name }
 import ./ids { BillId, ChargeId, ExtraId, GuestId, PartyId, RoomId, are_distinct }
@@ -175,8 +176,19 @@ pub fn Party.letting(self, room: RoomId) -> read Letting? {
 
 pub fn Party.has_payment(self) -> Bool { @bills.any(it => it.paid > 0) }
 
-pub fn Party.arrival(self) -> Date? { @guests.map(it => it.stay.arrival).min() }
-pub fn Party.departure(self) -> Date? { @guests.map(it => it.stay.departure).max() }
+pub fn Party.arrival(self) -> Date? {
+  claim every guest in @guests { result is some(first) and first <= guest.stay.arrival }
+  claim result is none or @guests.any(it => it.stay.arrival == result)
+
+  @guests.map(it => it.stay.arrival).min()
+}
+
+pub fn Party.departure(self) -> Date? {
+  claim every guest in @guests { result is some(last) and guest.stay.departure <= last }
+  claim result is none or @guests.any(it => it.stay.departure == result)
+
+  @guests.map(it => it.stay.departure).max()
+}
 
 // Returns none if there's no guest, or it would be outside the calendar.
 pub fn Party.departure_if_moved_to(self, arrival: Date) -> Date? {
@@ -389,25 +401,25 @@ pub fn Party.move_to(edit self, arrival: Date, list: PriceList) {
 
   days = time.days_between(@arrival() else return, arrival)
   proof each_night_has_a_price(self)
-  proof first_and_last_move_too(@guests, @guests, 0)
-  if days == 0 {
-    prove is_later_by(@departure(), @departure(), 0)
-    return
-  }
+  proof a_party_gets_the_dates_shown(self, self, arrival)
+  if days == 0 { return }
 
   guests = all_shifted(@guests, days)
+  proof shifted_guests_are_the_same(@guests, guests, days, list)
   lettings = with_nights_of_all(guests, @lettings, list)
   prove are_distinct(lettings.map(it => Int(it.room)))
-  prove are_distinct(guests.map(it => Int(it.id)))
-  prove every guest in guests { are_let(lettings, guest.rooms()) }
+  prove every was in @guests { are_let(lettings, was.rooms()) }
+  prove every at, now in guests {
+    now.rooms() == @guests[at].rooms() and are_let(lettings, now.rooms())
+  }
+
   prove every at, now in guests { has_prices(lettings, now) } by {
     a_moved_guest_has_prices(@lettings, lettings, @guests[at], now, days)
   }
 
-  proof first_and_last_move_too(@guests, guests, days)
   @lettings = lettings
   @guests = guests
-  prove is_later_by((old self).departure(), @departure(), days)
+  proof a_party_gets_the_dates_shown(old self, self, arrival)
 }
 
 proof fn a_moved_guest_has_prices(
@@ -433,6 +445,10 @@ fn all_shifted(guests: [Guest], days: Int) -> List<Guest> {
     result.size == guests.size and every at, was in guests {
       is_shifted(was, result[at], days) and result[at].rooms() == was.rooms()
     }
+  }
+
+  claim if succeeds {
+    every guest in result { not (guest.born is some(born) and guest.stay.arrival < born) }
   }
 
   var all = List<Guest>()
