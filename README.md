@@ -116,6 +116,24 @@ the code returns. They don't say that it can't overflow or run out of memory.
 - **Only tested.** A season's other two refusals, the prices on the chart, in "Change the price…"
   and for a night that's picked, and that an older book's prices count as agreed.
 
+### A party moves as one
+
+- **Proved.** Every guest's arrival, departure and changes of room move by the same number of days,
+  or nothing changes. The party's first arrival is then the date that was given, and its last
+  departure is the one that was worked out for the form. The same date changes nothing.
+- **Proved.** Each guest keeps their number of nights, and has the same room on each night of their
+  stay, counted from the arrival.
+- **Proved.** A move changes no other party, and nothing else in the book. The party keeps its
+  number, bills, payments, extras and split rooms, each guest's payer, and the record of where each
+  charge was moved.
+- **Proved.** A night that had a price in that room, agreed or its own, still has it. The party's
+  other nights get the book's list price, and no other night gets one.
+- **Proved.** No move has a guest arrive before their date of birth, or gives anyone two stays that
+  meet in a book that had none. A move is accepted if everyone has been born, no stays newly meet,
+  its dates are in the calendar and its rooms are the house's.
+- **Only tested.** That each charge is then on the same bill as before, which guest a refusal names,
+  and that one Undo takes the move back.
+
 ### Every charge is on exactly one bill
 
 - **Proved.** A guest is in their first room until a change, and then in that of the latest change.
