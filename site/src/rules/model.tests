@@ -41,9 +41,6 @@ type Step =
 // Stays lie around February 1, which is day 7. Both the month and the season change there.
 fn date(days: Int) -> Date { day("2027-01-25").plus_days(days) else panic("it's in 2027") }
 
-// Every night is before this day, even if the party is moved as late as it can be.
-const end_day = 30
-
 // `beds` has the room for each day on which they sleep here.
 data Lodger {
   arrives: Int,
@@ -71,6 +68,11 @@ data Model {
   ],
   // Each is known by its room, its first night and its number of nights.
   seasons: Map<(Int, Int, Int), Rate> = Map(),
+}
+
+// Every night is before this day. Moves can take a guest as late as they like.
+fn Model.end_day(self) -> Int {
+  (@guests.values().flat_map(it => it.beds.keys()).max() else 0) + 1
 }
 
 // Day 0 is a Monday.
@@ -130,7 +132,7 @@ fn Model.bill_of(self, lodger: Lodger) -> Int {
 
 fn Model.room_items(self, room: Int, terms: Terms) -> List<Item> {
   var shares = Map<Int, Int>(), by_bill = Map<Int, Int>()
-  for night in 0..end_day {
+  for night in 0..@end_day() {
     sleepers = @guests.keys().filter(id => @guests[id].beds.get(night) == room)
     first = sleepers.first() else continue
     by_bill.get_or_insert(@bill_of(@guests[first]), 0) += terms.cents[night]
@@ -160,7 +162,7 @@ fn Model.items(self) -> List<Item> {
     + @buyers.map((id, buyer) => Item { id: :extra(ExtraId(id)), cents: 750, guest: buyer })
     + @guests.map((id, it) => Item {
       id: :tax(GuestId(id)),
-      cents: it.tax_between(0, end_day),
+      cents: it.tax_between(0, @end_day()),
       guest: id,
     })
 }
@@ -177,7 +179,7 @@ fn Model.payer(self, item: Item) -> Int {
 
 fn Model.nights_in(self, room: Int) -> List<Int> {
   List
-    .filled_by(end_day, night => night)
+    .filled_by(@end_day(), night => night)
     .filter(night => @guests.any((_, it) => it.beds.get(night) == room))
 }
 
@@ -235,8 +237,8 @@ fn apply(edit it: Party, edit model: Model, step: Step) {
       it.put_guest(mover, model.price_list())
 
       edit beds = model.guests[id].beds
-      for night in first_night..end_day {
-        if beds.has(night) { beds[night] = room }
+      for night in beds.keys() {
+        if first_night <= night { beds[night] = room }
       }
 
       model.take_room(room)
@@ -333,7 +335,9 @@ fn compare(changed: Party, model: Model) {
   }
 
   months = summary.by_month(book_of([changed]))
-  for (first, end) in [(0, 7), (7, end_day)] {
+  days = List.filled_by(max(20, model.end_day()), at => at)
+  for month in days.chunks_by(at => date(at).month) {
+    (first, end) = (month[0], month[0] + month.size)
     entries = months.get(date(first).year_month()) else []
     due = model.guests.values().sum(it => it.tax_between(first, end))
     expect summary.total(entries) == due and summary.categories(entries).sum(it => it.tax) == due
@@ -409,6 +413,11 @@ test "they agree when a party moves over its own nights and back, after each cha
     :list_room(1, Rate { cents: 20_000, at_weekends: none }),
     :move_dates(1),
   ])
+}
+
+test "they agree when moves take a guest as far as March" {
+  rounds = List.filled_by(5, _ => [Step.move_dates(9), Step.book(1, 1, 1, false, 1, 1)].list())
+  compare_after_each([Step.book(2, 5, 6, false, 1, 1)] + rounds.flatten())
 }
 
 test "unless a charge is moved, a bill pays only for its own guests' nights" (steps: List<Step>) {
