@@ -69,31 +69,36 @@ says so. "Return to the price list" prices them afresh.
 ## The rules, and what's proved
 
 The rules are in site/src/rules, which has no vars or views. The proofs cover every input for which
-the code returns. They don't say that it can't overflow or run out of memory.
+the code returns. They don't say that it can't overflow or run out of memory. Below, "the book" is
+all that the page saves, and two stays "meet" if they overlap, or one begins on the day that the
+other ends.
 
 ### Changing rooms never restarts a guest's count
 
 - **Proved.** Nights are numbered from the arrival without a break. Each has the same number, reason
   and tax whatever rooms the guest sleeps in. Nobody pays for more nights of a stay than the table's
   highest limit.
-- **Proved.** If nobody in the book has two stays that overlap or touch, each person's count goes on
-  for as long as they sleep here night after night, and no edit to the book gives anyone two such
-  stays. A guest who would is refused, and any other is accepted if their rooms are the house's.
-- **Proved.** Any book that the page can open can be read as a backup. If it has two such stays,
-  that's found, and they can still be edited.
+- **Proved.** While nobody in the book has two stays that meet, each person's count goes on for as
+  long as they sleep here night after night, and no edit gives anyone two such stays. A guest is
+  refused if their stay would meet another of theirs, and is otherwise accepted if their rooms are
+  the house's.
+- **Proved.** Any book that the page can open can be read as a backup. If it has two stays that
+  meet, they're found, and can still be edited.
 - **Checked on every call.** An edit to a party's bills, extras or name doesn't add or alter a
-  guest, and a new book has no such stays. The proof rests on those two checks.
-- **Only tested.** Which names are the same person's (see below). The proofs take that on trust, so
-  someone who is entered again under a misspelled name, or with another date of birth, is counted
-  afresh. The warnings of two such stays, in a backup and in the book, are only tested too.
+  guest, and a new book has no stays that meet. The proofs above rest on those two checks.
+- **Only tested.** Which names are the same person's (see "Other rules that you'd notice"). Someone
+  who is entered again with a misspelled name or another date of birth is counted afresh, with no
+  warning. So is someone whose name has ´ for an apostrophe, or / between its words (bug 2 in
+  REVIEWS.md). The warnings about stays that meet are only tested too.
 
 ### Reductions follow the age on each night
 
 - **Proved.** An age goes up on the birthday. A night's tax is its period's rate, less the largest
   reduction for that night's age, to the nearest cent. It's zero if the guest is exempt, the limit
   is past or there's no period. It's never negative, or above the table's highest rate.
-- **Proved.** The age and the period that explain a night are that night's. Its reason is true, and
-  is the first that fits of no rate, an exemption, the limit, an age reduction and the full rate.
+- **Proved.** A night is explained by the guest's age and the tax period on that night. The reason
+  given is the first of these that's true: no rate, an exemption, past the limit, an age reduction,
+  the full rate.
 - **Only tested.** The words for all that, and the mark on a birthday.
 
 ### A night keeps its price
@@ -101,20 +106,22 @@ the code returns. They don't say that it can't overflow or run out of memory.
 - **Proved.** A night's list price is that of the shortest season that covers it and prices the
   room, or in a tie the later one, or else the room's own. It's the weekend price on a Friday or a
   Saturday, if that season or room has one.
-- **Proved.** Each night on which anyone sleeps in a room has a price. Entering or editing a guest
-  gives the book's list price to just those of their nights that have none, agreed or their own.
+- **Proved.** Each night on which anyone sleeps in a room has a price. When a guest is entered or
+  edited, those of their nights that have no price yet get the list's, and no other night does.
 - **Proved.** No edit to a party but "Change the price…" alters a night's price or its source, even
   if the night has been dropped. Editing or removing a room or a season changes nothing but the
-  price list, and no bill's figures are worked out from that. Undo and restoring a backup put back a
-  whole book, with the prices that it had.
+  price list, and no bill's figures are worked out from that.
 - **Proved.** An agreed price goes to every night, now or later. A price for some nights goes to
   just the party's nights in that range, and is refused only if there are none. A return to the list
   gives each night its list price, and forgets the rest. Each leaves the other rooms alone.
 - **Proved.** No room price changes a guest's tax, or the bill that it's on.
-- **Proved.** A season with its nights in order is refused just if another has its dates. Adding,
-  editing or removing one keeps the others.
-- **Only tested.** A season's other two refusals, the prices on the chart, in "Change the price…"
-  and for a night that's picked, and that an older book's prices count as agreed.
+- **Proved.** A season that's properly filled in is refused if another has its exact dates, and
+  only then. Adding, editing or removing one keeps the others.
+- **Only tested.** That a season is refused if it ends before it starts, or gives a room only a
+  weekend price, and that an older book's prices count as agreed. So are the prices shown on the
+  chart, in "Change the price…" and for a night that's picked.
+- **Only tested.** That Undo and restoring a backup put back a whole book, with the prices that it
+  had.
 
 ### A party moves as one
 
@@ -126,8 +133,8 @@ the code returns. They don't say that it can't overflow or run out of memory.
 - **Proved.** A move changes no other party, and nothing else in the book. The party keeps its
   number, bills, payments, extras and split rooms, each guest's payer, and the record of where each
   charge was moved.
-- **Proved.** A night that had a price in that room, agreed or its own, still has it. The party's
-  other nights get the book's list price, and no other night gets one.
+- **Proved.** If the party already had a price for a room on some date, even an agreed one, that
+  price stands. Its other nights get the list's price.
 - **Proved.** No move has a guest arrive before their date of birth, or gives anyone two stays that
   meet in a book that had none. A move is accepted if everyone has been born, no stays newly meet,
   its dates are in the calendar and its rooms are the house's.
@@ -141,23 +148,27 @@ the code returns. They don't say that it can't overflow or run out of memory.
 - **Proved.** Whole or split, a room's charges add up to the party's prices for the nights on which
   any of them sleeps there, each night once. A night's shares add up to its own price, each is
   within a cent of an even share, and nobody has one for a night that they spent elsewhere.
-- **Proved.** Each night of a room that isn't split is in just one charge, which starts on the bill
-  of the first-listed guest who sleeps there that night. Unless one of the room's charges is moved,
-  no bill pays more for it than the price of the nights on which its own guests slept there.
+- **Proved.** Each night of a room that isn't split starts on the bill of the first-listed guest who
+  sleeps there. The nights that start on one bill make one charge, called a line, and each night is
+  in just one line. Unless a line counts as moved, no bill pays more for the room than the price of
+  the nights on which its own guests slept there.
 - **Proved.** An extra is charged at its price times its quantity, and a guest's tax at the sum of
   their nights. Nothing is left out, and no two charges are for the same thing.
-- **Proved.** Each charge is on one bill and no other. That's the one that it was moved to, or else
-  the one where its nights start, or else its guest's, or else the first. A bill's total, tax and
-  balance follow from its own charges and payment, and the bills' totals add up to the party's
+- **Proved.** Each charge is on one bill and no other. That's the one that it counts as moved to, or
+  else the one where its nights start, or else its guest's, or else the first. A bill's total, tax
+  and balance follow from its own charges and payment, and the bills' totals add up to the party's
   rooms, extras and tax.
-- **Proved.** Editing a guest or removing a bill forgets no move, except that a room's may change if
-  a guest gets another bill.
-- **Proved.** A room's line that was moved stays on that bill when a guest gets another bill, even
-  with new dates, or when some other bill is removed, so long as the line neither divides nor joins
-  another. It divides if only some of its nights come to start on another bill, and it joins another
-  if that bill's line has nights that were in a different one.
+- **Proved.** An extra, a guest's tax or a share of a room that was moved stays on that bill when a
+  guest is edited, or some other bill is removed.
+- **Proved.** A room's line that was moved stays put too, with those of its nights that still start
+  on the same bill as before. All of it stays put when its guest gets another bill and takes the
+  line along, even with new dates, so long as the line neither divides nor joins another.
+- **Not proved, and not always so.** That a moved line stays put in other cases, and that a line
+  counts as moved only if you moved it. If a moved room's first guest is removed or changes rooms,
+  it can go to a roommate's bill. And a line can take on the move of one that has gone. See bugs 1
+  and 3 in REVIEWS.md.
 - **Only tested.** Where a line goes if it divides or joins another, and that a book which was saved
-  with whole rooms keeps each bill's total.
+  when a room was one charge keeps each bill's total.
 - **Only tested.** Who gets a share's odd cent, the order of a bill's lines, the runs and sums that
   are spelled out in a line's details and in the working of the tax, and the figures at the top of a
   party's screen.
@@ -177,9 +188,10 @@ the code returns. They don't say that it can't overflow or run out of memory.
 
 ### An edit leaves the rest alone
 
-- **Proved.** Adding, editing or removing a guest, an extra or a bill, or splitting or joining a
-  room, does so and keeps the party's others as they were. Adding, editing or removing a party keeps
-  the other parties.
+- **Proved.** Adding, editing or removing a guest, an extra or a bill keeps the party's other
+  guests, extras and payments as they were entered. So does splitting or joining a room. Charges are
+  then worked out afresh, so another bill's total can change.
+- **Proved.** Adding, editing or removing a party keeps the other parties.
 - **Proved.** A bill can be removed unless it's the last or has a payment, and a period is refused
   only if another starts on its day.
 - **Proved.** A party can be removed unless one of its bills has a payment. Removing the samples, or
