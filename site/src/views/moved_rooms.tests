@@ -1,0 +1,134 @@
+// A room that the owner has moved to a company's bill, while its guests come and go.
+import test_tabs { BrowserTab, css, open_tab }
+import ./reading { bill_totals }
+
+with test_tabs
+
+const own_bill = "A new bill of their own"
+
+fn type_stay(tab: BrowserTab, name: Str, arrival: Str, departure: Str) {
+  tab.type("Name", name)
+  tab.type("Arrival", arrival)
+  tab.type("Departure", departure)
+  tab.type("Room", "Rialto")
+}
+
+fn add_guest(tab: BrowserTab, name: Str, arrival: Str, departure: Str, payer: Str) {
+  tab.click("Guests and visitor tax")
+  tab.click("Add guest")
+  type_stay(tab, name, arrival, departure)
+  tab.type("Paid by", payer)
+  tab.click("Save")
+  tab.click("Bills")
+}
+
+fn edit_guest(tab: BrowserTab, name: Str, fields: [(Str, Str)]) {
+  tab.click("Guests and visitor tax")
+  tab.click("Edit {name}")
+  for (field, typed) in fields { tab.type(field, typed) }
+  tab.click("Save")
+  tab.click("Bills")
+}
+
+fn remove_guest(tab: BrowserTab, name: Str) {
+  tab.click("Guests and visitor tax")
+  tab.click("Edit {name}")
+  tab.click("Remove guest")
+  tab.click("Bills")
+}
+
+fn move_rialto_to_acme(tab: BrowserTab, payer: Str) {
+  tab.click("Add bill")
+  tab.type("Payer", "Acme")
+  tab.click("Save")
+  tab.click(css("[aria-label='Bill for {payer}'] [aria-label='Options for Room Rialto']"))
+  tab.click("Move to Acme")
+}
+
+// Anna has Rialto from 1 to 5 April, and Bea has it on these dates. The bills are Anna's, Bea's and
+// Acme's, and Acme's has the line that started on `payer`'s.
+fn anna_and_bea(arrival: Str, departure: Str, payer: Str) -> BrowserTab {
+  tab = open_tab("/")
+  tab.click("New party")
+  type_stay(tab, "Anna", "2027-04-01", "2027-04-05")
+  tab.click("Save")
+  add_guest(tab, "Bea", arrival, departure, own_bill)
+  move_rialto_to_acme(tab, payer)
+  tab
+}
+
+fn shared_and_paid_by_acme() -> BrowserTab {
+  tab = anna_and_bea("2027-04-01", "2027-04-05", "Anna")
+  tab.click("Mark as paid: Acme")
+  expect bill_totals(tab) == ["€16.00", "€16.00", "€640.00"]
+  tab
+}
+
+test "a moved room stays put when its first guest is removed, on paper and after a reload" {
+  set_time_limit(2m)
+  totals: List<Text> = ["€0.00", "€16.00", "€640.00"]
+  tab = shared_and_paid_by_acme()
+  remove_guest(tab, "Anna")
+  expect bill_totals(tab) == totals
+  tab.reload()
+  expect bill_totals(tab) == totals
+  expect tab.texts(css("[aria-label='Bill for Acme'] .stamp")) == ["Paid"]
+  tab.click("Print bills")
+  expect bill_totals(tab) == totals
+}
+
+test "a moved room stays put when its first guest changes rooms or leaves early" {
+  set_time_limit(2m)
+  tab = shared_and_paid_by_acme()
+  edit_guest(tab, "Anna", [("Room", "Campiello")])
+  expect bill_totals(tab) == ["€356.00", "€16.00", "€640.00"]
+  edit_guest(tab, "Anna", [("Room", "Rialto")])
+  expect bill_totals(tab) == ["€16.00", "€16.00", "€640.00"]
+  edit_guest(tab, "Anna", [("Departure", "2027-04-02")])
+  expect bill_totals(tab) == ["€4.00", "€16.00", "€640.00"]
+  expect tab.texts(css("[aria-label='Bill for Acme'] .charge")) == [
+    "Room Rialto 1 night × €160.00, from 1 Apr €160.00",
+    "Room Rialto 3 nights × €160.00, from 2 Apr €480.00",
+  ]
+
+  tab.click("Move the dates…")
+  tab.type("New first arrival", "2027-04-08")
+  tab.click("Save")
+  expect tab.has_text(css("[aria-label='Bill for Acme']"), "from 9 Apr")
+  expect bill_totals(tab) == ["€4.00", "€16.00", "€640.00"]
+}
+
+test "a moved room stays put when its first guest gets another room and another bill at once" {
+  set_time_limit(2m)
+  tab = shared_and_paid_by_acme()
+  edit_guest(tab, "Anna", [("Room", "Campiello"), ("Paid by", own_bill)])
+  expect bill_totals(tab) == ["€0.00", "€16.00", "€640.00", "€356.00"]
+}
+
+test "moved nights join the line of a roommate who has other nights" {
+  set_time_limit(2m)
+  tab = anna_and_bea("2027-04-03", "2027-04-08", "Anna")
+  expect bill_totals(tab) == ["€16.00", "€500.00", "€640.00"]
+  remove_guest(tab, "Anna")
+  expect bill_totals(tab) == ["€0.00", "€820.00", "€0.00"]
+}
+
+test "a roommate who had the moved nights for a while still pays for staying on" {
+  set_time_limit(2m)
+  tab = shared_and_paid_by_acme()
+  edit_guest(tab, "Anna", [("Room", "Campiello")])
+  edit_guest(tab, "Anna", [("Room", "Rialto")])
+  edit_guest(tab, "Bea", [("Departure", "2027-04-06")])
+  expect bill_totals(tab) == ["€16.00", "€180.00", "€640.00"]
+}
+
+test "a moved room stays put when its made-up guests are removed with the samples" {
+  set_time_limit(2m)
+  tab = open_tab("/parties/5?show=bills")
+  add_guest(tab, "Bea", "2027-03-03", "2027-03-07", own_bill)
+  move_rialto_to_acme(tab, "Ngozi Okafor")
+  tab.click("Front desk")
+  tab.click("Remove the sample parties")
+  tab.visit("/parties/5?show=bills")
+  expect bill_totals(tab) == ["€0.00", "€16.00", "€640.00"]
+}
