@@ -1,9 +1,55 @@
-// Says when a room's line is still the same line after an edit, and proves that it then stays on
-// the bill that it was moved to.
+// Says which of a room's nights and lines have to stay on the bill that they were moved to, after
+// an edit.
 import time { Date }
 import ./guest { Guest }
 import ./ids { BillId, ChargeId, RoomId }
 import ./party { Party }
+
+// The owner has put the room's night on this bill.
+pub spec fn is_moved_to(party: Party, room: RoomId, night: Date, payer: BillId) -> Bool {
+  party.bills.any(it => it.id == payer)
+    and party.starting_bill(room, night) is some(start)
+    and party.moved.get(:room(room, start)) == payer
+}
+
+// The night starts on another bill only because its first guest has got another.
+pub spec fn goes_with_its_guest(before: Party, after: Party, room: RoomId, night: Date) -> Bool {
+  before.starting_bill(room, night) != after.starting_bill(room, night)
+    and before.guests.first_where(it => it.room_on(night) == room)?.id
+      == after.guests.first_where(it => it.room_on(night) == room)?.id
+}
+
+// The line that starts on this bill has a night that hadn't been moved to `payer`.
+pub spec fn has_other_nights(
+  before: Party,
+  after: Party,
+  room: RoomId,
+  start: BillId,
+  payer: BillId,
+) -> Bool {
+  any night: Date {
+    after.starting_bill(room, night) == start and not is_moved_to(before, room, night, payer)
+  }
+}
+
+// A night that was moved, and is still slept in, stays where it was put, whoever sleeps there now.
+// It may leave only by joining another bill's other nights, or as `lines_stay_put` lets it go with
+// its guest.
+pub spec fn nights_stay_put(before: Party, after: Party) -> Bool {
+  every room: RoomId {
+    every night: Date {
+      every payer: BillId {
+        if is_moved_to(before, room, night, payer)
+            and after.starting_bill(room, night) is some(start) {
+          after.moved.get(:room(room, start)) == payer
+            or goes_with_its_guest(before, after, room, night)
+            or (before.starting_bill(room, night) != start
+              and has_other_nights(before, after, room, start, payer))
+        }
+      }
+    }
+  }
+}
 
 pub spec fn has_line(party: Party, room: RoomId, bill: BillId) -> Bool {
   any night: Date { party.starting_bill(room, night) == bill }

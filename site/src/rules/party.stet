@@ -14,7 +14,7 @@ import ./letting { Letting, PriceChange, covers, is_refused, is_repriced }
 import ./money { Euros, Price }
 import ./moves_proofs {
   carried, carried_lines_stay_put, carries, is_mover, is_replaced, lines_stay_put,
-  moves_dont_alter_lines, only_goes,
+  moves_dont_alter_lines, nights_stay_put, only_goes,
 }
 import ./old_party { PartyV1 }
 import ./prices { PriceList }
@@ -258,6 +258,7 @@ pub fn Party.put_guest(edit self, guest: Guest, list: PriceList) {
   claim identical(self, Party { ..old self, guests: @guests, lettings: @lettings, moved: @moved })
   claim keeps_moves(old self, self)
   claim lines_stay_put(old self, self)
+  claim nights_stay_put(old self, self)
   claim every other in @guests { other == guest or (old @guests).has(other) }
   claim every other in old @guests { other.id == guest.id or @guests.has(other) }
 
@@ -375,6 +376,7 @@ spec fn have_same_bills(before: Party, after: Party) -> Bool {
 // Their extras stay, as the whole party's.
 pub fn Party.remove_guest(edit self, id: GuestId) {
   claim identical(self, Party { ..old self, guests: @guests })
+  claim nights_stay_put(old self, self)
   claim every other: Guest {
     @guests.has(other) == ((old @guests).has(other) and other.id != id)
   }
@@ -508,6 +510,8 @@ pub spec fn is_moved(before: Party, after: Party, days: Int, list: PriceList) ->
 }
 
 pub fn Party.without(self, names: [Name]) -> Party {
+  claim nights_stay_put(self, result)
+
   Party { ..self, guests: @guests.filter(it => not names.has(it.name)) }
 }
 
