@@ -240,6 +240,11 @@ every bill's charges and every month's tax with a plain model that calls none of
 - A room's line that was moved stays put when its guests' dates change, and when all its nights come
   to start on another bill, through "Paid by" or a bill's removal. If only some do, they're a new
   line. If that bill already has a line for the room, they join it.
+- When a guest is removed, or their dates or rooms change, nights of a moved line that come to start
+  on another bill stay where they were moved. They may show as two lines. **There's one limit: if
+  that other bill has a line with other nights of the room, they join it,** and go where it is.
+  Nights that the same edit gives it count as other nights, and those that were moved to the same
+  bill don't. Removing the samples goes by this rule too.
 - A book that was saved when a whole room was one charge opens with the same totals. Each of the
   room's lines is on the bill that had the room, as if it had been moved there. That earlier version
   of the page can't read a book that this one has saved.

@@ -9,7 +9,7 @@ import ./charges_proofs { listed_once }
 import ./guest { Guest }
 import ./ids { BillId, are_distinct }
 import ./letting { Letting }
-import ./moves_proofs { is_same_line, lines_stay_put }
+import ./moves_proofs { is_same_line, is_swapped, lines_stay_put }
 import ./party { Bill, Party }
 import ./tariff { Tariff }
 import ./tax { tax_of }
@@ -42,8 +42,8 @@ pub proof fn each_night_is_in_one_charge(party: Party, letting: Letting, night: 
 }
 
 // `put_guest` and `remove_bill` claim `lines_stay_put`. So after either, a room's line is still on
-// the bill that it was moved to, unless that bill has gone, or the line has divided or joined
-// another.
+// the bill that it was moved to, unless that bill has gone, or the line has divided, joined
+// another, or swapped all its nights for some that were moved elsewhere.
 pub proof fn a_moved_room_stays_put(
   before: Party,
   after: Party,
@@ -57,6 +57,7 @@ pub proof fn a_moved_room_stays_put(
     and now.id is :room(same_room, to)
     and room == same_room
     and is_same_line(before, after, room, from, to)
+    and not (from == to and is_swapped(before, after, room, to))
   claim bill_for(after, now) == bill.id
 }
 

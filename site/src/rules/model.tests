@@ -213,6 +213,44 @@ fn Model.follow_lines(edit self, before: Model) {
   }
 }
 
+fn Model.first_in(self, room: Int, night: Int) -> Int? {
+  @guests.keys().first_where(id => @guests[id].beds.get(night) == room)
+}
+
+fn Model.line_on(self, room: Int, night: Int) -> ChargeId? {
+  ChargeId.room(RoomId(room), BillId(@bill_of(@guests[try @first_in(room, night)])))
+}
+
+fn Model.move_on(self, room: Int, night: Int) -> Int? {
+  bill = try @moved.get(try @line_on(room, night))
+  if @bills.has(bill) { bill } else { none }
+}
+
+// Moved nights that pass to another guest stay where they were put, unless their line has others.
+fn Model.follow_nights(edit self, before: Model) {
+  for room in before.rooms.keys() {
+    for night in @nights_in(room) {
+      if @first_in(room, night) == before.first_in(room, night) { continue }
+      bill = before.move_on(room, night) else continue
+      line = @line_on(room, night) else panic("someone sleeps there")
+      others = @nights_in(room)
+        .filter(it => @line_on(room, it) == line and before.move_on(room, it) != bill)
+      if others.is_empty() { @moved[line] = bill }
+    }
+
+    // A guest who loses a line to a roommate doesn't also keep the move that went with it.
+    for lodger in @guests.values() {
+      own = ChargeId.room(RoomId(room), BillId(@bill_of(lodger)))
+      night =
+        before.nights_in(room).first_where(it => before.line_on(room, it) == own) else continue
+      if lodger.beds.get(night) != room or @lines_of(room).has(own) { continue }
+      if @line_on(room, night) is some(line) and @moved.get(line) == @moved.get(own) {
+        _ = @moved.swap_remove(own)
+      }
+    }
+  }
+}
+
 // Takes the step in both the party and the model.
 fn apply(edit it: Party, edit model: Model, step: Step) {
   before = copy model
@@ -320,7 +358,14 @@ fn apply(edit it: Party, edit model: Model, step: Step) {
     }
   }
 
-  if step is :book(_, _, _, _, _, _) | :remove_bill(_) { model.follow_lines(before) }
+  if step.can_change_lines() {
+    model.follow_lines(before)
+    model.follow_nights(before)
+  }
+}
+
+fn Step.can_change_lines(self) -> Bool {
+  self is :book(_, _, _, _, _, _) | :change_room(_, _, _) | :remove_guest(_) | :remove_bill(_)
 }
 
 fn compare(changed: Party, model: Model) {
@@ -366,6 +411,32 @@ fn compare_after_each(steps: [Step]) {
 
 test "the bills and the summaries agree with the model" (steps: List<Step>) {
   compare_after_each(steps)
+}
+
+// The first charges are Rialto's lines. A guest who's booked again with no `bill` keeps their own.
+type Turn =
+  | move(line: Id, bill: Id)
+  | rebook(guest: Id, arrives: Id, nights: Id, bill: Id?)
+  | other(Step)
+
+test "they agree while guests with four payers come and go in a moved room" (turns: List<Turn>) {
+  set_time_limit(2m)
+  var changed = party_of([]), model = Model {}
+  for step in opening + [Step.add_bill(3), Step.add_bill(4), Step.move(1, 4)] {
+    apply(edit changed, edit model, step)
+  }
+
+  for turn in turns {
+    step: Step = match turn {
+      :move(line, bill) => :move(line, bill)
+      :rebook(id, arrives, nights, bill) =>
+        :book(id, arrives, nights, false, 1, bill else model.guests.get(id)?.bill else id)
+      :other(any_step) => any_step
+    }
+
+    apply(edit changed, edit model, step)
+    compare(changed, model)
+  }
 }
 
 test "they agree when a moved room is split, loses its guests' bill and is joined again" {

@@ -104,15 +104,49 @@ pub spec fn is_same_line(
         and neither_divides_nor_joins(before, after, room, from, to)))
 }
 
+// A line keeps its move, unless all the nights that it now has had been moved to some other bill.
 pub spec fn lines_stay_put(before: Party, after: Party) -> Bool {
   every room: RoomId {
     every from: BillId {
       every to: BillId {
         if is_same_line(before, after, room, from, to) and before.moved.has(:room(room, from)) {
           after.moved.get(:room(room, to)) == before.moved.get(:room(room, from))
+            or (from == to and is_swapped(before, after, room, to))
         }
       }
     }
+  }
+}
+
+// The line has none of its old nights. Those that it has come from lines that were moved, and it's
+// where they were put.
+pub spec fn is_swapped(before: Party, after: Party, room: RoomId, start: BillId) -> Bool {
+  after.moved.get(:room(room, start)) is some(payer) and every night: Date {
+    if after.starting_bill(room, night) == start {
+      before.starting_bill(room, night) != start and is_moved_to(before, room, night, payer)
+    }
+  }
+}
+
+// Only the moves of a room's lines can change. One whose guests have all left the room is kept for
+// their return, unless a guest is removed or gets another bill.
+pub spec fn keeps_moves(before: Party, after: Party) -> Bool {
+  every charge: ChargeId {
+    after.moved.get(charge) == before.moved.get(charge)
+      or (charge is :room(room, start)
+        and (sleeps_in(after, room, start) or not keep_their_bills(before, after)))
+  }
+}
+
+spec fn sleeps_in(party: Party, room: RoomId, bill: BillId) -> Bool {
+  any guest in party.guests {
+    party.bill_of(guest) == bill and any night: Date { guest.room_on(night) == room }
+  }
+}
+
+spec fn keep_their_bills(before: Party, after: Party) -> Bool {
+  every was in before.guests {
+    after.guests.any(now => now.id == was.id and after.bill_of(now) == before.bill_of(was))
   }
 }
 
@@ -139,55 +173,6 @@ pub spec fn is_replaced(
     and has_line(after, room, to)
     and not has_line(before, room, to)
     and not has_line(after, room, from)
-}
-
-// Just the moves of the lines that were replaced are carried over.
-pub spec fn carries(
-  before: Party,
-  after: Party,
-  from: BillId,
-  to: BillId,
-  moved: Map<ChargeId, BillId>,
-) -> Bool {
-  every charge: ChargeId {
-    moved.get(charge) == carried(before, after, from, to, charge)
-  }
-}
-
-pub spec fn carried(
-  before: Party,
-  after: Party,
-  from: BillId,
-  to: BillId,
-  charge: ChargeId,
-) -> BillId? {
-  if charge is :room(room, bill)
-      and before.moved.has(:room(room, from))
-      and is_replaced(before, after, room, from, to) {
-    if bill == from { return none }
-    if bill == to { return before.moved.get(:room(room, from)) }
-  }
-
-  before.moved.get(charge)
-}
-
-pub proof fn carried_lines_stay_put(before: Party, after: Party, from: BillId, to: BillId) {
-  require only_goes(before, after, from, to) and carries(before, after, from, to, after.moved)
-  claim lines_stay_put(before, after)
-
-  prove every room: RoomId {
-    every one: BillId {
-      every other: BillId {
-        if one != other and is_same_line(before, after, room, one, other) {
-          one == from and other == to and is_replaced(before, after, room, from, to)
-        }
-      }
-    }
-  } by {
-    if one != other and is_same_line(before, after, room, one, other) {
-      same_line_is_replaced(before, after, room, from, to)
-    }
-  }
 }
 
 proof fn same_line_is_replaced(
@@ -232,31 +217,6 @@ proof fn night_stays(
         prove after.starting_bill(room, night) == after.bill_of(after.guests[first])
         prove after.bill_of(after.guests[first]) == to
       }
-    }
-  }
-}
-
-pub proof fn moves_dont_alter_lines(
-  before: Party,
-  one: Party,
-  other: Party,
-  from: BillId,
-  to: BillId,
-) {
-  require identical(one.guests, other.guests) and identical(one.bills, other.bills)
-  claim every room: RoomId {
-    is_replaced(before, one, room, from, to) == is_replaced(before, other, room, from, to)
-  }
-
-  prove every room: RoomId {
-    every night: Date {
-      one.starting_bill(room, night) == other.starting_bill(room, night)
-    }
-  }
-
-  prove every room: RoomId {
-    every was in before.guests {
-      is_mover(before, one, room, from, to, was) == is_mover(before, other, room, from, to, was)
     }
   }
 }

@@ -12,10 +12,8 @@ import ./guest { Guest, Name }
 import ./ids { BillId, ChargeId, ExtraId, GuestId, PartyId, RoomId, are_distinct }
 import ./letting { Letting, PriceChange, covers, is_refused, is_repriced }
 import ./money { Euros, Price }
-import ./moves_proofs {
-  carried, carried_lines_stay_put, carries, is_mover, is_replaced, lines_stay_put,
-  moves_dont_alter_lines, nights_stay_put, only_goes,
-}
+import ./moves { moves_after }
+import ./moves_proofs { keeps_moves, lines_stay_put, nights_stay_put }
 import ./old_party { PartyV1 }
 import ./prices { PriceList }
 
@@ -275,12 +273,11 @@ pub fn Party.put_guest(edit self, guest: Guest, list: PriceList) {
   prove has_prices(lettings, guest)
   @lettings = lettings
   match @guests.find_where(it => it.id == guest.id) {
-    some(at) => {
-      @guests[at] = guest
-      @carry_moves(before, before.bill_of(before.guests[at]), @bill_of(guest))
-    }
+    some(at) => @guests[at] = guest
     none => @guests.push(guest)
   }
+
+  @carry_moves(before)
 }
 
 pub spec fn takes_as_listed(
@@ -302,86 +299,23 @@ spec fn is_taken_as_listed(was: Letting, now: Letting, guest: Guest, list: Price
   }
 }
 
-// A room's charge is known by the bill where it starts. If its guests get another bill, it's still
-// the same charge, and stays where it was put. That isn't so if it divides, or joins another.
-fn Party.carry_moves(edit self, before: Party, from: BillId, to: BillId) {
-  proved require only_goes(before, self, from, to)
-  claim identical(self, Party { ..old self, moved: @moved })
-  claim keeps_moves(before, self) and lines_stay_put(before, self)
-
-  var moved = copy before.moved
-  for charge, bill in before.moved {
-    invariant every other: ChargeId {
-      moved.get(other)
-        == if other is :room(room, _) and not _rest.has(:room(room, from)) {
-          carried(before, old self, from, to, other)
-        } else {
-          before.moved.get(other)
-        }
-    }
-
-    if charge is :room(room, start) and start == from and takes_over(before, self, room, from, to) {
-      moved.swap_remove(charge)
-      moved[:room(room, to)] = bill
-    }
-  }
-
-  prove carries(before, old self, from, to, moved)
-  @moved = moved
-  proof moves_dont_alter_lines(before, old self, self, from, to)
-  prove carries(before, self, from, to, @moved)
-  proof carried_lines_stay_put(before, self, from, to)
-  prove every room: RoomId {
-    if is_replaced(before, self, room, from, to) { not have_same_bills(before, self) }
-  }
-}
-
-fn takes_over(before: Party, after: Party, room: RoomId, from: BillId, to: BillId) -> Bool {
-  claim result == is_replaced(before, after, room, from, to)
-
-  (had, has) = (before.starting_bills(room), after.starting_bills(room))
-  if had.has(to) or has.has(from) or not had.has(from) or not has.has(to) { return false }
-  for at, was in before.guests {
-    invariant every done in before.guests[..at] {
-      not is_mover(before, after, room, from, to, done)
-    }
-
-    now = after.guest(was.id) else continue
-    if before.bill_of(was) != from or after.bill_of(now) != to { continue }
-    if was.nights_in(room).first() is some(night) {
-      prove was.nights_in(room).has(night)
-      return true
-    }
-  }
-
-  false
-}
-
-// Only a room's moves can change, and only when a guest gets another bill.
-spec fn keeps_moves(before: Party, after: Party) -> Bool {
-  every charge: ChargeId {
-    after.moved.get(charge) == before.moved.get(charge)
-      or (charge is :room(_, _) and not have_same_bills(before, after))
-  }
-}
-
-spec fn have_same_bills(before: Party, after: Party) -> Bool {
-  every was in before.guests {
-    every now in after.guests {
-      was.id != now.id or before.bill_of(was) == after.bill_of(now)
-    }
-  }
+// Every edit that can change where a room's nights start ends with this.
+fn Party.carry_moves(edit self, before: Party) {
+  @moved = moves_after(before, self)
 }
 
 // Their extras stay, as the whole party's.
 pub fn Party.remove_guest(edit self, id: GuestId) {
-  claim identical(self, Party { ..old self, guests: @guests })
+  claim identical(self, Party { ..old self, guests: @guests, moved: @moved })
+  claim keeps_moves(old self, self)
   claim nights_stay_put(old self, self)
   claim every other: Guest {
     @guests.has(other) == ((old @guests).has(other) and other.id != id)
   }
 
+  before = copy self
   @guests.retain(it => it.id != id)
+  @carry_moves(before)
 }
 
 // Takes the whole party to a new first arrival. As in `put_guest`, `list` prices only the nights on
@@ -512,7 +446,9 @@ pub spec fn is_moved(before: Party, after: Party, days: Int, list: PriceList) ->
 pub fn Party.without(self, names: [Name]) -> Party {
   claim nights_stay_put(self, result)
 
-  Party { ..self, guests: @guests.filter(it => not names.has(it.name)) }
+  var rest = Party { ..self, guests: @guests.filter(it => not names.has(it.name)) }
+  rest.carry_moves(self)
+  rest
 }
 
 pub fn Party.set_split(edit self, room: RoomId, is_split: Bool) {
@@ -592,7 +528,7 @@ pub fn Party.remove_bill(edit self, id: BillId) {
   if @bills[at].paid > 0 { fail Refusal.has_payment }
   before = copy self
   @bills.remove(at)
-  @carry_moves(before, id, @bills[0].id)
+  @carry_moves(before)
 }
 
 pub fn Party.move_charge(edit self, charge: ChargeId, bill: BillId) {

@@ -73,8 +73,10 @@ test "a moved room stays put when its first guest is removed, on paper and after
   tab.reload()
   expect bill_totals(tab) == totals
   expect tab.texts(css("[aria-label='Bill for Acme'] .stamp")) == ["Paid"]
+
+  // Anna's bill is empty, so it isn't printed.
   tab.click("Print bills")
-  expect bill_totals(tab) == totals
+  expect bill_totals(tab) == totals[1..]
 }
 
 test "a moved room stays put when its first guest changes rooms or leaves early" {
