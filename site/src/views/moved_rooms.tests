@@ -6,17 +6,24 @@ with test_tabs
 
 const own_bill = "A new bill of their own"
 
-fn type_stay(tab: BrowserTab, name: Str, arrival: Str, departure: Str) {
+fn type_stay(tab: BrowserTab, name: Str, arrival: Str, departure: Str, room: Str) {
   tab.type("Name", name)
   tab.type("Arrival", arrival)
   tab.type("Departure", departure)
-  tab.type("Room", "Rialto")
+  tab.type("Room", room)
 }
 
-fn add_guest(tab: BrowserTab, name: Str, arrival: Str, departure: Str, payer: Str) {
+fn add_guest(
+  tab: BrowserTab,
+  name: Str,
+  arrival: Str,
+  departure: Str,
+  payer: Str,
+  room: Str = "Rialto",
+) {
   tab.click("Guests and visitor tax")
   tab.click("Add guest")
-  type_stay(tab, name, arrival, departure)
+  type_stay(tab, name, arrival, departure, room)
   tab.type("Paid by", payer)
   tab.click("Save")
   tab.click("Bills")
@@ -50,7 +57,7 @@ fn move_rialto_to_acme(tab: BrowserTab, payer: Str) {
 fn anna_and_bea(arrival: Str, departure: Str, payer: Str) -> BrowserTab {
   tab = open_tab("/")
   tab.click("New party")
-  type_stay(tab, "Anna", "2027-04-01", "2027-04-05")
+  type_stay(tab, "Anna", "2027-04-01", "2027-04-05", "Rialto")
   tab.click("Save")
   add_guest(tab, "Bea", arrival, departure, own_bill)
   move_rialto_to_acme(tab, payer)
@@ -132,5 +139,63 @@ test "a moved room stays put when its made-up guests are removed with the sample
   tab.click("Front desk")
   tab.click("Remove the sample parties")
   tab.visit("/parties/5?show=bills")
+  expect bill_totals(tab) == ["€0.00", "€16.00", "€640.00"]
+}
+
+fn bea_follows_and_acme_pays() -> BrowserTab {
+  tab = anna_and_bea("2027-04-05", "2027-04-08", "Bea")
+  expect bill_totals(tab) == ["€656.00", "€12.00", "€480.00"]
+  tab
+}
+
+test "a removed guest's move doesn't catch a line that comes by “Paid by” or a bill's removal" {
+  set_time_limit(2m)
+  tab = bea_follows_and_acme_pays()
+  remove_guest(tab, "Bea")
+  if each(true, false) {
+    edit_guest(tab, "Anna", [("Paid by", "Bea")])
+    expect bill_totals(tab) == ["€0.00", "€656.00", "€0.00"]
+  } else {
+    tab.click("Edit the bill for Anna")
+    tab.click("Remove bill")
+    expect bill_totals(tab) == ["€656.00", "€0.00"]
+  }
+}
+
+test "a removed guest's move doesn't catch a new guest, even one who is first in another room" {
+  set_time_limit(2m)
+  tab = bea_follows_and_acme_pays()
+  remove_guest(tab, "Bea")
+  if each(true, false) {
+    add_guest(tab, "Carla", "2027-04-10", "2027-04-12", "Bea")
+  } else {
+    add_guest(tab, "Carla", "2027-04-10", "2027-04-12", "Bea", room: "Altana")
+    edit_guest(tab, "Carla", [("Room", "Rialto")])
+  }
+
+  expect bill_totals(tab) == ["€656.00", "€328.00", "€0.00"]
+}
+
+test "a guest who's put back in a room finds it where it was moved, and nobody else does" {
+  set_time_limit(2m)
+  tab = bea_follows_and_acme_pays()
+  edit_guest(tab, "Bea", [("Room", "Altana")])
+  expect bill_totals(tab) == ["€656.00", "€582.00", "€0.00"]
+  edit_guest(tab, "Bea", [("Room", "Rialto")])
+  expect bill_totals(tab) == ["€656.00", "€12.00", "€480.00"]
+  edit_guest(tab, "Bea", [("Room", "Altana")])
+  edit_guest(tab, "Anna", [("Paid by", "Bea")])
+  expect bill_totals(tab) == ["€0.00", "€1,238.00", "€0.00"]
+}
+
+test "a room that passes to another guest while it's split is back where it was moved once joined" {
+  set_time_limit(2m)
+  tab = shared_and_paid_by_acme()
+  tab.click("Options for Room Rialto")
+  tab.click("Split among its guests")
+  expect bill_totals(tab) == ["€336.00", "€336.00", "€0.00"]
+  remove_guest(tab, "Anna")
+  tab.click("Options for Share of Rialto: Bea")
+  tab.click("Join the shares into one charge")
   expect bill_totals(tab) == ["€0.00", "€16.00", "€640.00"]
 }
