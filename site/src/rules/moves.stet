@@ -48,7 +48,8 @@ fn move_of_line(before: Party, after: Party, room: RoomId, start: BillId) -> Bil
 // this returns that bill.
 fn payer_of_nights(before: Party, after: Party, room: RoomId, start: BillId) -> BillId? {
   nights = nights_starting_on(after, room, start)
-  taken = try nights.first_where(it => first_guest(before, room, it) != first_guest(after, room, it))
+  taken =
+    try nights.first_where(it => first_guest(before, room, it) != first_guest(after, room, it))
   payer = try moved_to(before, room, taken)
   if nights.all(night => moved_to(before, room, night) == payer) { payer } else { none }
 }
@@ -86,7 +87,8 @@ fn takes_over(before: Party, after: Party, room: RoomId, from: BillId, to: BillI
 }
 
 // The line has just gone, and another has its move. That one has replaced it, or has the nights on
-// which its guest is still in the room. A move that was kept here too would catch any that they add.
+// which its guest is still in the room. A move that was kept here too would catch any that they
+// add.
 fn is_passed_on(before: Party, after: Party, room: RoomId, start: BillId) -> Bool {
   night = nights_starting_on(before, room, start).first() else return false
   if after.starting_bills(room).any(to => takes_over(before, after, room, start, to)) {

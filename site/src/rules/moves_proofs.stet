@@ -150,6 +150,33 @@ spec fn keep_their_bills(before: Party, after: Party) -> Bool {
   }
 }
 
+// Someone who sleeps in the room has just come to the bill, from another or as a new guest.
+pub spec fn has_newcomer(before: Party, after: Party, room: RoomId, bill: BillId) -> Bool {
+  any now in after.guests {
+    after.bill_of(now) == bill
+      and before.guests.all(was => was.id != now.id or before.bill_of(was) != bill)
+      and any night: Date { now.room_on(night) == room }
+  }
+}
+
+// Nobody is billed for a line that the owner didn't give them. She moved all its nights there, or
+// the line that it replaces, or the line itself. If that had gone, no newcomer has brought it back.
+pub spec fn invents_no_move(before: Party, after: Party) -> Bool {
+  every room: RoomId {
+    every start: BillId {
+      if has_line(after, room, start) and after.moved.get(:room(room, start)) is some(payer) {
+        not has_other_nights(before, after, room, start, payer)
+          or (any from: BillId {
+            is_replaced(before, after, room, from, start)
+              and before.moved.get(:room(room, from)) == payer
+          })
+          or (before.moved.get(:room(room, start)) == payer
+            and (has_line(before, room, start) or not has_newcomer(before, after, room, start)))
+      }
+    }
+  }
+}
+
 // Each guest is as they were, on the same bill, or else has gone from one of these to the other.
 pub spec fn only_goes(before: Party, after: Party, from: BillId, to: BillId) -> Bool {
   before.guests.size == after.guests.size and every at, was in before.guests {

@@ -13,7 +13,7 @@ import ./ids { BillId, ChargeId, ExtraId, GuestId, PartyId, RoomId, are_distinct
 import ./letting { Letting, PriceChange, covers, is_refused, is_repriced }
 import ./money { Euros, Price }
 import ./moves { moves_after }
-import ./moves_proofs { keeps_moves, lines_stay_put, nights_stay_put }
+import ./moves_proofs { invents_no_move, keeps_moves, lines_stay_put, nights_stay_put }
 import ./old_party { PartyV1 }
 import ./prices { PriceList }
 
@@ -255,6 +255,7 @@ pub fn Party.put_guest(edit self, guest: Guest, list: PriceList) {
   claim if guest.rooms().all(room => list.rooms.any(it => it.id == room)) { succeeds }
   claim identical(self, Party { ..old self, guests: @guests, lettings: @lettings, moved: @moved })
   claim keeps_moves(old self, self)
+  claim invents_no_move(old self, self)
   claim lines_stay_put(old self, self)
   claim nights_stay_put(old self, self)
   claim every other in @guests { other == guest or (old @guests).has(other) }
@@ -300,14 +301,13 @@ spec fn is_taken_as_listed(was: Letting, now: Letting, guest: Guest, list: Price
 }
 
 // Every edit that can change where a room's nights start ends with this.
-fn Party.carry_moves(edit self, before: Party) {
-  @moved = moves_after(before, self)
-}
+fn Party.carry_moves(edit self, before: Party) { @moved = moves_after(before, self) }
 
 // Their extras stay, as the whole party's.
 pub fn Party.remove_guest(edit self, id: GuestId) {
   claim identical(self, Party { ..old self, guests: @guests, moved: @moved })
   claim keeps_moves(old self, self)
+  claim invents_no_move(old self, self)
   claim nights_stay_put(old self, self)
   claim every other: Guest {
     @guests.has(other) == ((old @guests).has(other) and other.id != id)
@@ -444,6 +444,7 @@ pub spec fn is_moved(before: Party, after: Party, days: Int, list: PriceList) ->
 }
 
 pub fn Party.without(self, names: [Name]) -> Party {
+  claim invents_no_move(self, result)
   claim nights_stay_put(self, result)
 
   var rest = Party { ..self, guests: @guests.filter(it => not names.has(it.name)) }
@@ -520,6 +521,7 @@ pub fn Party.remove_bill(edit self, id: BillId) {
   claim if fails { identical(self, old self) } else { @bills.all(it => it.id != id) }
   claim identical(self, Party { ..old self, bills: @bills, moved: @moved })
   claim keeps_moves(old self, self)
+  claim invents_no_move(old self, self)
   claim lines_stay_put(old self, self)
   claim every other in old @bills { other.id == id or @bills.has(other) }
 
