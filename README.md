@@ -245,6 +245,11 @@ every bill's charges and every month's tax with a plain model that calls none of
   that other bill has a line with other nights of the room, they join it,** and go where it is.
   Nights that the same edit gives it count as other nights, and those that were moved to the same
   bill don't. Removing the samples goes by this rule too.
+- A guest who's put back in a room finds its line where it had been moved. But a line that arises
+  through "Paid by", a bill's removal or a new guest doesn't take on the move of one that has gone,
+  and that move is then forgotten. So it is when the last guest on its bill is removed, or a
+  roommate takes over its nights along with the move. Until then it's kept for the bill, so any of
+  that bill's guests who changes to the room finds it.
 - A book that was saved when a whole room was one charge opens with the same totals. Each of the
   room's lines is on the bill that had the room, as if it had been moved there. That earlier version
   of the page can't read a book that this one has saved.

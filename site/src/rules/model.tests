@@ -197,6 +197,25 @@ fn Model.lines_of(self, room: Int) -> List<ChargeId> {
   @room_items(room, Terms { ..@rooms[room], is_split: false }).map(it => it.id)
 }
 
+// The move of a line that has gone isn't for a guest who's new to its bill, and goes when the last
+// guest is removed from that bill.
+fn Model.forget_gone_lines(edit self, before: Model) {
+  for id, now in @guests {
+    if before.guests.get(id).map(was => before.bill_of(was)) == @bill_of(now) { continue }
+    for room in now.beds.values() {
+      line = ChargeId.room(RoomId(room), BillId(@bill_of(now)))
+      is_new = before.nights_in(room).all(night => before.line_on(room, night) != line)
+      if is_new and @lines_of(room).has(line) { _ = @moved.swap_remove(line) }
+    }
+  }
+
+  for id, was in before.guests {
+    bill = before.bill_of(was)
+    if @guests.has(id) or @guests.any((_, it) => @bill_of(it) == bill) { continue }
+    for room in before.rooms.keys() { _ = @moved.swap_remove(:room(RoomId(room), BillId(bill))) }
+  }
+}
+
 // A moved line stays put if one of its room's guests changes bills, and that replaces it with a new
 // line.
 fn Model.follow_lines(edit self, before: Model) {
@@ -359,6 +378,7 @@ fn apply(edit it: Party, edit model: Model, step: Step) {
   }
 
   if step.can_change_lines() {
+    model.forget_gone_lines(before)
     model.follow_lines(before)
     model.follow_nights(before)
   }

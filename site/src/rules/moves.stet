@@ -1,7 +1,7 @@
 // A room's line is known by the bill on which its nights start, and an edit to a party's guests or
 // bills can change that. This works out which lines then count as moved, and where to.
 import time { Date }
-import ./charges { nights_starting_on }
+import ./charges { guests_in, nights_starting_on }
 import ./ids { BillId, ChargeId, GuestId, RoomId }
 import ./moves_proofs { is_mover, is_replaced }
 import ./party { Party }
@@ -25,7 +25,7 @@ fn lines_of_moved_rooms(before: Party, after: Party) -> List<ChargeId> {
 fn move_after(before: Party, after: Party, charge: ChargeId) -> BillId? {
   if charge is :room(room, start) {
     if after.starting_bills(room).has(start) { return move_of_line(before, after, room, start) }
-    if is_passed_on(before, after, room, start) { return none }
+    if is_passed_on(before, after, room, start) or is_deserted(before, after, start) { return none }
   }
 
   before.moved.get(charge)
@@ -39,6 +39,8 @@ fn move_of_line(before: Party, after: Party, room: RoomId, start: BillId) -> Bil
     if replaced is some(from) and before.moved.get(:room(room, from)) is some(payer) {
       return payer
     }
+
+    if gains_a_guest(before, after, room, start) { return none }
   }
 
   before.moved.get(:room(room, start))
@@ -98,4 +100,18 @@ fn is_passed_on(before: Party, after: Party, room: RoomId, start: BillId) -> Boo
   heir = after.starting_bill(room, night) else return false
   after.guests.any(it => it.room_on(night) == room and after.bill_of(it) == start)
     and move_of_line(before, after, room, heir) == before.moved.get(:room(room, start))
+}
+
+// Someone in the room is new to the bill, so a line that it once had wasn't theirs.
+fn gains_a_guest(before: Party, after: Party, room: RoomId, bill: BillId) -> Bool {
+  guests_in(after, room).any(
+    now => after.bill_of(now) == bill
+      and before.guests.all(was => was.id != now.id or before.bill_of(was) != bill)
+  )
+}
+
+// The bill's last guest has been removed, so there's nobody to put back in a room.
+fn is_deserted(before: Party, after: Party, bill: BillId) -> Bool {
+  before.guests.any(was => before.bill_of(was) == bill and after.guest(was.id) is none)
+    and after.guests.all(now => after.bill_of(now) != bill)
 }
