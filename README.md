@@ -163,12 +163,17 @@ other ends.
 - **Proved.** A room's line that was moved stays put too, with those of its nights that still start
   on the same bill as before. All of it stays put when its guest gets another bill and takes the
   line along, even with new dates, so long as the line neither divides nor joins another.
-- **Not proved, and not always so.** That a moved line stays put in other cases, and that a line
-  counts as moved only if you moved it. If a moved room's first guest is removed or changes rooms,
-  it can go to a roommate's bill. And a line can take on the move of one that has gone. See bugs 1
-  and 3 in REVIEWS.md.
-- **Only tested.** Where a line goes if it divides or joins another, and that a book which was saved
-  when a room was one charge keeps each bill's total.
+- **Proved.** When a guest is removed, or their dates or rooms change, each moved night that's still
+  slept in stays on the bill that it was moved to, unless it joins another bill's line that has
+  other nights.
+- **Proved.** After an edit to a guest or a bill's removal, a line counts as moved only if it, the
+  line that it replaces or all its nights had been moved there. The move of a line that has gone
+  never catches one that arises as someone in the room comes to its bill.
+- **Proved.** If a line goes because its guests change to other rooms, its move is kept. If it comes
+  back with no newcomer, and nobody's "Paid by" changes, it has whatever move is still kept, unless
+  all its nights have since been moved elsewhere.
+- **Only tested.** When else the move of a line that has gone is kept or forgotten, and that a book
+  which was saved when a room was one charge keeps each bill's total.
 - **Only tested.** Who gets a share's odd cent, the order of a bill's lines, the runs and sums that
   are spelled out in a line's details and in the working of the tax, and the figures at the top of a
   party's screen.

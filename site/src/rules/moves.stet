@@ -1,28 +1,89 @@
 // A room's line is known by the bill on which its nights start, and an edit to a party's guests or
 // bills can change that. This works out which lines then count as moved, and where to.
 import time { Date }
-import ./charges { guests_in, nights_starting_on }
-import ./ids { BillId, ChargeId, GuestId, RoomId }
-import ./moves_proofs { is_mover, is_replaced }
+import ./charges { nights_starting_on }
+import ./ids { BillId, ChargeId, RoomId }
+import ./moves_proofs {
+  carries, has_line, has_newcomer, is_carried, is_handed_over, is_line_carried, is_moved_to,
+  is_mover, is_replaced, keep_their_bills, sleeps_in, has_same_guest, replaces_moved,
+  unmoved_rooms_stay_so,
+}
 import ./party { Party }
 
 // `after` is the edited party, whose own record of moves isn't looked at.
 pub fn moves_after(before: Party, after: Party) -> Map<ChargeId, BillId> {
+  claim carries(before, after, result)
+
+  charges = before.moved.keys() + lines_of_moved_rooms(before, after)
   var moved = Map<ChargeId, BillId>()
-  for charge in before.moved.keys() + lines_of_moved_rooms(before, after) {
+  for at, charge in charges {
+    invariant every done in charges[..at] { is_carried(before, after, done, moved.get(done)) }
+    invariant every other: ChargeId { charges[..at].has(other) or not moved.has(other) }
+
     if move_after(before, after, charge) is some(payer) { moved[charge] = payer }
+  }
+
+  prove every other: ChargeId { charges.has(other) or is_carried(before, after, other, none) } by {
+    if not charges.has(other) and other is :room(room, start) and has_line(after, room, start) {
+      unmoved_rooms_stay_so(before, after, room, start)
+    }
   }
 
   moved
 }
 
 fn lines_of_moved_rooms(before: Party, after: Party) -> List<ChargeId> {
+  claim every room: RoomId {
+    every from: BillId {
+      if before.moved.has(:room(room, from)) { has_all_lines(result, after, room) }
+    }
+  }
+
   rooms = Set.of(before.moved.keys().filter_map(charge => charge.for_room())).keys()
-  rooms.flat_map(room => after.starting_bills(room).map(start => ChargeId.room(room, start)))
+  prove every room: RoomId {
+    every from: BillId {
+      if before.moved.has(:room(room, from)) {
+        before.moved.keys().has(:room(room, from)) and rooms.has(room)
+      }
+    }
+  }
+
+  var lines = List<ChargeId>()
+  for at, room in rooms {
+    invariant every done in rooms[..at] { has_all_lines(lines, after, done) }
+
+    lines.append(lines_of(after, room))
+  }
+
+  lines
+}
+
+fn lines_of(party: Party, room: RoomId) -> List<ChargeId> {
+  claim has_all_lines(result, party, room)
+
+  starts = party.starting_bills(room)
+  lines = starts.map(start => ChargeId.room(room, start))
+  prove every at, start in starts {
+    lines[at] == :room(room, start) and lines.has(:room(room, start))
+  }
+
+  prove every start: BillId {
+    if has_line(party, room, start) { starts.has(start) }
+  }
+
+  lines
+}
+
+spec fn has_all_lines(charges: [ChargeId], party: Party, room: RoomId) -> Bool {
+  every start: BillId {
+    if has_line(party, room, start) { charges.has(:room(room, start)) }
+  }
 }
 
 // The move of a line that has gone is kept, so that a guest who's put back in the room finds it.
 fn move_after(before: Party, after: Party, charge: ChargeId) -> BillId? {
+  claim is_carried(before, after, charge, result)
+
   if charge is :room(room, start) {
     if after.starting_bills(room).has(start) { return move_of_line(before, after, room, start) }
     if is_passed_on(before, after, room, start) or is_deserted(before, after, start) { return none }
@@ -32,12 +93,12 @@ fn move_after(before: Party, after: Party, charge: ChargeId) -> BillId? {
 }
 
 fn move_of_line(before: Party, after: Party, room: RoomId, start: BillId) -> BillId? {
+  claim if has_line(after, room, start) { is_line_carried(before, after, room, start, result) }
+
   if payer_of_nights(before, after, room, start) is some(payer) { return payer }
   if not before.starting_bills(room).has(start) {
-    replaced =
-      before.starting_bills(room).first_where(from => takes_over(before, after, room, from, start))
-    if replaced is some(from) and before.moved.get(:room(room, from)) is some(payer) {
-      return payer
+    if replaced_line(before, after, room, start) is some(from) {
+      return before.moved.get(:room(room, from))
     }
 
     if gains_a_guest(before, after, room, start) { return none }
@@ -49,20 +110,53 @@ fn move_of_line(before: Party, after: Party, room: RoomId, start: BillId) -> Bil
 // If a line has taken nights from another guest, and all its nights had been moved to one bill,
 // this returns that bill.
 fn payer_of_nights(before: Party, after: Party, room: RoomId, start: BillId) -> BillId? {
+  claim if result is some(payer) { is_handed_over(before, after, room, start, payer) }
+  claim if result is none {
+    every payer: BillId { not is_handed_over(before, after, room, start, payer) }
+  }
+
   nights = nights_starting_on(after, room, start)
-  taken =
-    try nights.first_where(it => first_guest(before, room, it) != first_guest(after, room, it))
+  taken = try nights.first_where(night => has_another_guest(before, after, room, night))
   payer = try moved_to(before, room, taken)
-  if nights.all(night => moved_to(before, room, night) == payer) { payer } else { none }
+  if nights.any(night => moved_to(before, room, night) != payer) { return none }
+  prove every night in nights { is_moved_to(before, room, night, payer) }
+  prove after.starting_bill(room, taken) == start and not has_same_guest(before, after, room, taken)
+  payer
 }
 
-fn first_guest(party: Party, room: RoomId, night: Date) -> GuestId? {
-  party.guests.first_where(it => it.room_on(night) == room)?.id
+fn has_another_guest(before: Party, after: Party, room: RoomId, night: Date) -> Bool {
+  claim result != has_same_guest(before, after, room, night)
+
+  was = before.guests.first_where(it => it.room_on(night) == room)?.id
+  now = after.guests.first_where(it => it.room_on(night) == room)?.id
+  was != now
 }
 
 fn moved_to(party: Party, room: RoomId, night: Date) -> BillId? {
+  claim if result is some(payer) { is_moved_to(party, room, night, payer) }
+  claim every payer: BillId {
+    if is_moved_to(party, room, night, payer) { result == payer }
+  }
+
   start = try party.starting_bill(room, night)
   party.bill(try party.moved.get(:room(room, start)))?.id
+}
+
+// Finds a moved line whose place this one has taken.
+fn replaced_line(before: Party, after: Party, room: RoomId, to: BillId) -> BillId? {
+  claim if result is some(from) { replaces_moved(before, after, room, from, to) }
+  claim if result is none {
+    every from: BillId { not replaces_moved(before, after, room, from, to) }
+  }
+
+  starts = before.starting_bills(room)
+  prove every from: BillId {
+    if replaces_moved(before, after, room, from, to) { starts.has(from) }
+  }
+
+  starts.first_where(
+    from => before.moved.has(:room(room, from)) and takes_over(before, after, room, from, to)
+  )
 }
 
 // If a line's guests get another bill, it's still the same line. That isn't so if it divides, or
@@ -92,6 +186,10 @@ fn takes_over(before: Party, after: Party, room: RoomId, from: BillId, to: BillI
 // which its guest is still in the room. A move that was kept here too would catch any that they
 // add.
 fn is_passed_on(before: Party, after: Party, room: RoomId, start: BillId) -> Bool {
+  claim if result {
+    sleeps_in(after, room, start) or not keep_their_bills(before, after)
+  }
+
   night = nights_starting_on(before, room, start).first() else return false
   if after.starting_bills(room).any(to => takes_over(before, after, room, start, to)) {
     return true
@@ -104,14 +202,19 @@ fn is_passed_on(before: Party, after: Party, room: RoomId, start: BillId) -> Boo
 
 // Someone in the room is new to the bill, so a line that it once had wasn't theirs.
 fn gains_a_guest(before: Party, after: Party, room: RoomId, bill: BillId) -> Bool {
-  guests_in(after, room).any(
+  claim result == has_newcomer(before, after, room, bill)
+
+  after.guests.any(
     now => after.bill_of(now) == bill
       and before.guests.all(was => was.id != now.id or before.bill_of(was) != bill)
+      and not now.nights_in(room).is_empty()
   )
 }
 
 // The bill's last guest has been removed, so there's nobody to put back in a room.
 fn is_deserted(before: Party, after: Party, bill: BillId) -> Bool {
+  claim if result { not keep_their_bills(before, after) }
+
   before.guests.any(was => before.bill_of(was) == bill and after.guest(was.id) is none)
     and after.guests.all(now => after.bill_of(now) != bill)
 }

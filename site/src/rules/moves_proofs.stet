@@ -15,8 +15,12 @@ pub spec fn is_moved_to(party: Party, room: RoomId, night: Date, payer: BillId) 
 // The night starts on another bill only because its first guest has got another.
 pub spec fn goes_with_its_guest(before: Party, after: Party, room: RoomId, night: Date) -> Bool {
   before.starting_bill(room, night) != after.starting_bill(room, night)
-    and before.guests.first_where(it => it.room_on(night) == room)?.id
-      == after.guests.first_where(it => it.room_on(night) == room)?.id
+    and has_same_guest(before, after, room, night)
+}
+
+pub spec fn has_same_guest(before: Party, after: Party, room: RoomId, night: Date) -> Bool {
+  before.guests.first_where(it => it.room_on(night) == room)?.id
+    == after.guests.first_where(it => it.room_on(night) == room)?.id
 }
 
 // The line that starts on this bill has a night that hadn't been moved to `payer`.
@@ -138,13 +142,13 @@ pub spec fn keeps_moves(before: Party, after: Party) -> Bool {
   }
 }
 
-spec fn sleeps_in(party: Party, room: RoomId, bill: BillId) -> Bool {
+pub spec fn sleeps_in(party: Party, room: RoomId, bill: BillId) -> Bool {
   any guest in party.guests {
     party.bill_of(guest) == bill and any night: Date { guest.room_on(night) == room }
   }
 }
 
-spec fn keep_their_bills(before: Party, after: Party) -> Bool {
+pub spec fn keep_their_bills(before: Party, after: Party) -> Bool {
   every was in before.guests {
     after.guests.any(now => now.id == was.id and after.bill_of(now) == before.bill_of(was))
   }
@@ -177,6 +181,30 @@ pub spec fn invents_no_move(before: Party, after: Party) -> Bool {
   }
 }
 
+// A line that comes back, with no change of payer and no newcomer, is where it had been moved,
+// unless all its nights have since been moved to some other bill.
+pub spec fn lines_come_back(before: Party, after: Party) -> Bool {
+  every room: RoomId {
+    every start: BillId {
+      if has_line(after, room, start)
+          and before.moved.has(:room(room, start))
+          and have_same_bills(before, after)
+          and not has_newcomer(before, after, room, start) {
+        after.moved.get(:room(room, start)) == before.moved.get(:room(room, start))
+          or is_swapped(before, after, room, start)
+      }
+    }
+  }
+}
+
+spec fn have_same_bills(before: Party, after: Party) -> Bool {
+  every was in before.guests {
+    every now in after.guests {
+      was.id != now.id or before.bill_of(was) == after.bill_of(now)
+    }
+  }
+}
+
 // Each guest is as they were, on the same bill, or else has gone from one of these to the other.
 pub spec fn only_goes(before: Party, after: Party, from: BillId, to: BillId) -> Bool {
   before.guests.size == after.guests.size and every at, was in before.guests {
@@ -184,6 +212,32 @@ pub spec fn only_goes(before: Party, after: Party, from: BillId, to: BillId) -> 
       or (was.id == after.guests[at].id
         and before.bill_of(was) == from
         and after.bill_of(after.guests[at]) == to)
+  }
+}
+
+// If any guests have changed bills, they've all gone from one to one other.
+pub spec fn is_one_edit(before: Party, after: Party) -> Bool {
+  have_same_bills(before, after) or any from: BillId {
+    any to: BillId { only_goes(before, after, from, to) }
+  }
+}
+
+pub proof fn one_guest_goes(before: Party, after: Party, guest: Guest) {
+  require identical(before.bills, after.bills)
+  require if before.guests.find_where(it => it.id == guest.id) is some(at) {
+    after.guests.size == before.guests.size and every place, now in after.guests {
+      now == if place == at { guest } else { before.guests[place] }
+    }
+  } else {
+    after.guests == before.guests + [guest]
+  }
+
+  claim is_one_edit(before, after)
+
+  if before.guests.find_where(it => it.id == guest.id) is some(at) {
+    prove only_goes(before, after, before.bill_of(before.guests[at]), after.bill_of(guest))
+  } else {
+    prove have_same_bills(before, after)
   }
 }
 
@@ -200,6 +254,137 @@ pub spec fn is_replaced(
     and has_line(after, room, to)
     and not has_line(before, room, to)
     and not has_line(after, room, from)
+}
+
+// All the line's nights had been moved to `payer`, and one of them has another first guest.
+pub spec fn is_handed_over(
+  before: Party,
+  after: Party,
+  room: RoomId,
+  start: BillId,
+  payer: BillId,
+) -> Bool {
+  not has_other_nights(before, after, room, start, payer) and any night: Date {
+    after.starting_bill(room, night) == start and not has_same_guest(before, after, room, night)
+  }
+}
+
+// The lemmas below take the rules above from this account of what `moves_after` returns.
+pub spec fn carries(before: Party, after: Party, moved: Map<ChargeId, BillId>) -> Bool {
+  every charge: ChargeId { is_carried(before, after, charge, moved.get(charge)) }
+}
+
+pub spec fn is_carried(before: Party, after: Party, charge: ChargeId, move: BillId?) -> Bool {
+  :room(room, start) = charge else return move == before.moved.get(charge)
+  if has_line(after, room, start) { return is_line_carried(before, after, room, start, move) }
+  move == before.moved.get(charge)
+    or sleeps_in(after, room, start)
+    or not keep_their_bills(before, after)
+}
+
+pub spec fn is_line_carried(
+  before: Party,
+  after: Party,
+  room: RoomId,
+  start: BillId,
+  move: BillId?,
+) -> Bool {
+  if any payer: BillId { is_handed_over(before, after, room, start, payer) } {
+    move is some(payer) and is_handed_over(before, after, room, start, payer)
+  } else if any from: BillId { replaces_moved(before, after, room, from, start) } {
+    any from: BillId {
+      replaces_moved(before, after, room, from, start)
+        and move == before.moved.get(:room(room, from))
+    }
+  } else if has_line(before, room, start) or not has_newcomer(before, after, room, start) {
+    move == before.moved.get(:room(room, start))
+  } else {
+    move is none
+  }
+}
+
+pub spec fn replaces_moved(
+  before: Party,
+  after: Party,
+  room: RoomId,
+  from: BillId,
+  to: BillId,
+) -> Bool {
+  before.moved.has(:room(room, from)) and is_replaced(before, after, room, from, to)
+}
+
+pub proof fn unmoved_rooms_stay_so(before: Party, after: Party, room: RoomId, start: BillId) {
+  require every from: BillId { not before.moved.has(:room(room, from)) }
+  claim is_line_carried(before, after, room, start, none)
+}
+
+pub proof fn carried_moves_hold(before: Party, after: Party) {
+  require is_one_edit(before, after) and carries(before, after, after.moved)
+  claim keeps_moves(before, after)
+  claim invents_no_move(before, after)
+  claim nights_stay_put(before, after)
+  claim lines_come_back(before, after)
+  claim lines_stay_put(before, after)
+
+  prove if have_same_bills(before, after) { lines_stay_put(before, after) }
+  prove every from: BillId {
+    every to: BillId {
+      if only_goes(before, after, from, to) { lines_stay_put(before, after) }
+    }
+  } by {
+    if only_goes(before, after, from, to) { carried_lines_stay_put(before, after, from, to) }
+  }
+}
+
+proof fn carried_lines_stay_put(before: Party, after: Party, from: BillId, to: BillId) {
+  require only_goes(before, after, from, to) and carries(before, after, after.moved)
+  claim lines_stay_put(before, after)
+
+  prove every room: RoomId {
+    every one: BillId {
+      every other: BillId {
+        if one != other
+            and is_same_line(before, after, room, one, other)
+            and before.moved.has(:room(room, one)) {
+          after.moved.get(:room(room, other)) == before.moved.get(:room(room, one))
+        }
+      }
+    }
+  } by {
+    if one != other
+        and is_same_line(before, after, room, one, other)
+        and before.moved.has(:room(room, one)) {
+      prove one == from and other == to
+      same_line_is_replaced(before, after, room, from, to)
+      prove is_carried(before, after, :room(room, to), after.moved.get(:room(room, to)))
+      same_line_has_its_move(before, after, room, from, to, after.moved.get(:room(room, to)))
+    }
+  }
+}
+
+proof fn same_line_has_its_move(
+  before: Party,
+  after: Party,
+  room: RoomId,
+  from: BillId,
+  to: BillId,
+  move: BillId?,
+) {
+  require only_goes(before, after, from, to)
+    and neither_divides_nor_joins(before, after, room, from, to)
+  require replaces_moved(before, after, room, from, to)
+  require is_line_carried(before, after, room, to, move)
+  claim move == before.moved.get(:room(room, from))
+
+  prove every other: BillId {
+    if replaces_moved(before, after, room, other, to) { other == from }
+  }
+
+  prove every payer: BillId {
+    if is_handed_over(before, after, room, to, payer) {
+      before.moved.get(:room(room, from)) == payer
+    }
+  }
 }
 
 proof fn same_line_is_replaced(
@@ -245,5 +430,69 @@ proof fn night_stays(
         prove after.bill_of(after.guests[first]) == to
       }
     }
+  }
+}
+
+pub proof fn moves_dont_alter_lines(before: Party, one: Party, other: Party) {
+  require identical(one.guests, other.guests) and identical(one.bills, other.bills)
+  require is_one_edit(before, one) and carries(before, one, other.moved)
+  claim is_one_edit(before, other) and carries(before, other, other.moved)
+
+  prove every from: BillId {
+    every to: BillId {
+      only_goes(before, one, from, to) == only_goes(before, other, from, to)
+    }
+  }
+
+  prove every room: RoomId {
+    every night: Date {
+      one.starting_bill(room, night) == other.starting_bill(room, night)
+    }
+  }
+
+  prove every room: RoomId {
+    every start: BillId { has_line(one, room, start) == has_line(other, room, start) }
+  }
+
+  prove every charge: ChargeId { is_carried(before, other, charge, other.moved.get(charge)) } by {
+    prove is_carried(before, one, charge, other.moved.get(charge))
+    if charge is :room(room, start) and has_line(one, room, start) {
+      moves_dont_alter_a_line(before, one, other, room, start, other.moved.get(charge))
+    }
+  }
+}
+
+proof fn moves_dont_alter_a_line(
+  before: Party,
+  one: Party,
+  other: Party,
+  room: RoomId,
+  start: BillId,
+  move: BillId?,
+) {
+  require identical(one.guests, other.guests) and identical(one.bills, other.bills)
+  require is_line_carried(before, one, room, start, move)
+  claim is_line_carried(before, other, room, start, move)
+
+  prove every night: Date {
+    one.starting_bill(room, night) == other.starting_bill(room, night)
+  }
+
+  prove has_newcomer(before, one, room, start) == has_newcomer(before, other, room, start)
+  prove every payer: BillId {
+    is_handed_over(before, one, room, start, payer)
+      == is_handed_over(before, other, room, start, payer)
+  }
+
+  prove every from: BillId {
+    every was in before.guests {
+      is_mover(before, one, room, from, start, was)
+        == is_mover(before, other, room, from, start, was)
+    }
+  }
+
+  prove every from: BillId {
+    replaces_moved(before, one, room, from, start)
+      == replaces_moved(before, other, room, from, start)
   }
 }

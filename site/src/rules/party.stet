@@ -13,7 +13,10 @@ import ./ids { BillId, ChargeId, ExtraId, GuestId, PartyId, RoomId, are_distinct
 import ./letting { Letting, PriceChange, covers, is_refused, is_repriced }
 import ./money { Euros, Price }
 import ./moves { moves_after }
-import ./moves_proofs { invents_no_move, keeps_moves, lines_stay_put, nights_stay_put }
+import ./moves_proofs {
+  carried_moves_hold, invents_no_move, is_one_edit, keeps_moves, lines_come_back, lines_stay_put,
+  moves_dont_alter_lines, nights_stay_put, one_guest_goes, only_goes,
+}
 import ./old_party { PartyV1 }
 import ./prices { PriceList }
 
@@ -257,6 +260,7 @@ pub fn Party.put_guest(edit self, guest: Guest, list: PriceList) {
   claim keeps_moves(old self, self)
   claim invents_no_move(old self, self)
   claim lines_stay_put(old self, self)
+  claim lines_come_back(old self, self)
   claim nights_stay_put(old self, self)
   claim every other in @guests { other == guest or (old @guests).has(other) }
   claim every other in old @guests { other.id == guest.id or @guests.has(other) }
@@ -272,12 +276,14 @@ pub fn Party.put_guest(edit self, guest: Guest, list: PriceList) {
   prove are_distinct(lettings.map(it => Int(it.room)))
   prove every other in @guests { has_prices(lettings, other) }
   prove has_prices(lettings, guest)
+  prove are_let(lettings, guest.rooms())
   @lettings = lettings
   match @guests.find_where(it => it.id == guest.id) {
     some(at) => @guests[at] = guest
     none => @guests.push(guest)
   }
 
+  proof one_guest_goes(before, self, guest)
   @carry_moves(before)
 }
 
@@ -301,13 +307,24 @@ spec fn is_taken_as_listed(was: Letting, now: Letting, guest: Guest, list: Price
 }
 
 // Every edit that can change where a room's nights start ends with this.
-fn Party.carry_moves(edit self, before: Party) { @moved = moves_after(before, self) }
+fn Party.carry_moves(edit self, before: Party) {
+  proved require is_one_edit(before, self)
+  claim identical(self, Party { ..old self, moved: @moved })
+  claim keeps_moves(before, self) and invents_no_move(before, self)
+  claim lines_stay_put(before, self) and lines_come_back(before, self)
+  claim nights_stay_put(before, self)
+
+  @moved = moves_after(before, self)
+  proof moves_dont_alter_lines(before, old self, self)
+  proof carried_moves_hold(before, self)
+}
 
 // Their extras stay, as the whole party's.
 pub fn Party.remove_guest(edit self, id: GuestId) {
   claim identical(self, Party { ..old self, guests: @guests, moved: @moved })
   claim keeps_moves(old self, self)
   claim invents_no_move(old self, self)
+  claim lines_stay_put(old self, self)
   claim nights_stay_put(old self, self)
   claim every other: Guest {
     @guests.has(other) == ((old @guests).has(other) and other.id != id)
@@ -530,6 +547,7 @@ pub fn Party.remove_bill(edit self, id: BillId) {
   if @bills[at].paid > 0 { fail Refusal.has_payment }
   before = copy self
   @bills.remove(at)
+  prove only_goes(before, self, id, @bills[0].id)
   @carry_moves(before)
 }
 
