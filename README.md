@@ -88,8 +88,7 @@ other ends.
   guest, and a new book has no stays that meet. The proofs above rest on those two checks.
 - **Only tested.** Which names are the same person's (see "Other rules that you'd notice"). Someone
   who is entered again with a misspelled name or another date of birth is counted afresh, with no
-  warning. So is someone whose name has ´ for an apostrophe, or / between its words (bug 2 in
-  REVIEWS.md). The warnings about stays that meet are only tested too.
+  warning. The warnings about stays that meet are only tested too.
 
 ### Reductions follow the age on each night
 
@@ -260,7 +259,12 @@ every bill's charges and every month's tax with a plain model that calls none of
   of the page can't read a book that this one has saved.
 - A guest with no date of birth gets no age reduction. Half a cent of tax rounds up.
 - Two guests with one name are taken for the same person, unless their dates of birth differ.
-  Capitals, accents, apostrophes, the order of the words and what's between them make no difference.
+  Only a name's letters and digits count, with its words in any order, joined or apart. Capitals and
+  accents make no difference. So "Min-jun Kim" is "KIM MINJUN", but "Amy Lee" isn't "May Lee".
+  **Other spellings, such as MUELLER for Müller, are different names.**
+- Only the gaps that were typed show where a word ends, so "EvaBerg" and "BergEva" are each "Eva
+  Berg", but aren't taken for each other. Two names of some ten words or more, with exactly the same
+  letters, may be taken for one person's without every order being tried.
 - A month's "Guests" counts stays, so someone who comes twice is counted twice.
 - Only the guest form and a move check a date of birth. In a backup that was edited by hand, one
   that's after the stay counts as age 0.

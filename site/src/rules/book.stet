@@ -9,7 +9,7 @@ import ./money { Cents, Price }
 import ./party { Bill, Party, Payment, Refusal, is_moved, keeps_prices, takes_as_listed }
 import ./people {
   DoubleStay, fewer_guests_stay_apart, find_double_stay, is_double_stay, makes_no_double_stay,
-  one_move_stays_apart, stays_are_apart,
+  meets_nobody_new, one_guest_stays_apart, one_move_stays_apart, stays_are_apart,
 }
 import ./prices { PriceList, Room, Season }
 import ./tariff { Tariff }
@@ -200,14 +200,7 @@ pub fn Book.change_party<E>(edit self, id: PartyId, make_change: pure fn(edit Pa
 pub fn Book.put_guest(edit self, id: PartyId, guest: Guest) {
   // Two stays that already meet can be edited, or the owner couldn't mend them.
   spec before = (old @parties).first_where(it => it.id == id)?.guest(guest.id)
-  spec is_free = every party in old @parties {
-    every other in party.guests {
-      (party.id == id and other.id == guest.id)
-        or not is_double_stay(other, guest)
-        or (before is some(was) and is_double_stay(other, was))
-    }
-  }
-
+  spec is_free = meets_nobody_new(old @parties, id, guest, before)
   claim if not is_free { fails }
   claim if is_free and guest.rooms().all(room => @rooms.any(it => it.id == room)) { succeeds }
   claim if fails { identical(self, old self) }
@@ -222,26 +215,30 @@ pub fn Book.put_guest(edit self, id: PartyId, guest: Guest) {
   }
 
   unedited = @party(id)?.guest(guest.id)
-  for party in @parties {
+  prove identical(unedited, before)
+  prove is_free == meets_nobody_new(@parties, id, guest, unedited)
+  if first_met(@parties, id, guest, unedited) is some(found) { fail found }
+
+  at = @parties.find_where(it => it.id == id) else return
+  var edited = copy @parties[at]
+  edited.put_guest(guest, @price_list())
+  @parties[at] = edited
+  proof one_guest_stays_apart(old @parties, @parties, at, guest, unedited)
+}
+
+// Finds a stay that the guest's would meet, and that didn't meet it before this edit.
+fn first_met(parties: [Party], id: PartyId, guest: Guest, unedited: Guest?) -> AlreadyStaying? {
+  claim (result is none) == meets_nobody_new(parties, id, guest, unedited)
+
+  for party in parties {
     for other in party.guests {
       if party.id == id and other.id == guest.id { continue }
       if unedited is some(was) and is_double_stay(other, was) { continue }
-      if is_double_stay(other, guest) { fail AlreadyStaying { party: party.name, guest: other } }
+      if is_double_stay(other, guest) { return AlreadyStaying { party: party.name, guest: other } }
     }
   }
 
-  // In a book with no double stay, the loop passed over nobody else.
-  prove if stays_are_apart(@parties) {
-    every party in @parties {
-      every other in party.guests {
-        (party.id == id and other.id == guest.id) or not is_double_stay(other, guest)
-      }
-    }
-  }
-
-  at = @parties.find_where(it => it.id == id) else return
-  list = @price_list()
-  @parties[at].put_guest(guest, list)
+  none
 }
 
 // Like `put_guest`, this refuses to make one person's stays meet, but lets be any that already do.
@@ -268,8 +265,13 @@ pub fn Book.move_party(edit self, id: PartyId, arrival: Date) {
   var moved = copy @parties[at]
   moved.move_to(arrival, @price_list())
   for place, party in @parties {
+    invariant every done in 0..place {
+      done == at or makes_no_double_stay(@parties[done].guests, @parties[at].guests, moved.guests)
+    }
+
     if place == at { continue }
     if newly_met(party.guests, @parties[at].guests, moved.guests) is some(guest) {
+      proof a_free_move_meets_nobody(@parties, at, arrival, listed, moved.guests, place)
       fail AlreadyStaying { party: party.name, guest }
     }
   }
@@ -292,6 +294,25 @@ spec fn is_free_to_move(parties: [Party], at: Int, arrival: Date, list: PriceLis
         }
       }
     }
+  }
+}
+
+proof fn a_free_move_meets_nobody(
+  parties: [Party],
+  at: Int,
+  arrival: Date,
+  list: PriceList,
+  guests: [Guest],
+  place: Int,
+) {
+  require 0 <= at < parties.size and 0 <= place < parties.size and place != at
+  require guests.size == parties[at].guests.size
+  require every i, was in parties[at].guests {
+    is_shifted(was, guests[i], days_to(parties[at], arrival))
+  }
+
+  claim if is_free_to_move(parties, at, arrival, list) {
+    makes_no_double_stay(parties[place].guests, parties[at].guests, guests)
   }
 }
 

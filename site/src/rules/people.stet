@@ -1,11 +1,10 @@
 // Tells when one person has been entered with two stays that meet. Their nights would be counted
 // from 1 twice, so they could be taxed for more nights than the limit.
-import text_search
 import time
-import unicode
 import ./dates_proofs { is_shifted }
 import ./guest { Guest, Name }
 import ./ids { PartyId }
+import ./names { is_same_name, letters_of }
 import ./party { Party }
 import ./tariff { Tariff }
 import ./tax { Night, nights_of }
@@ -21,20 +20,12 @@ fn is_same_person(a: Guest, b: Guest) -> Bool {
   claim if a.born is not none and b.born is not none and a.born != b.born { not result }
 
   may_be_same = a.born is none or b.born is none or a.born == b.born
-  may_be_same and name_key(a.name) == name_key(b.name)
+  may_be_same and is_same_name(a.name, b.name)
 }
-
-// A name may be typed once from a booking and once from a passport, which puts the surname first
-// and drops the accents.
-fn name_key(name: Str) -> Text {
-  letters = unicode.split_where(text_search.fold(unicode.name_key(name)), is_silent).join("")
-  unicode.words(unicode.split_where(letters, is_gap).join(" ")).sorted().join(" ")
-}
-
-fn is_silent(it: Char) -> Bool { it is '\'' | '’' or unicode.is_default_ignorable(it) }
-fn is_gap(it: Char) -> Bool { it is '-' | ',' | '.' }
 
 pub fn is_double_stay(a: Guest, b: Guest) -> Bool { a.stay.meets(b.stay) and is_same_person(a, b) }
+
+proof fn goes_both_ways(a: Guest, b: Guest) { claim is_double_stay(a, b) == is_double_stay(b, a) }
 
 pub spec fn stays_are_apart(parties: [Party]) -> Bool {
   every one in parties {
@@ -56,6 +47,41 @@ pub proof fn fewer_guests_stay_apart(before: [Party], after: [Party]) {
   }
 
   claim if stays_are_apart(before) { stays_are_apart(after) }
+}
+
+// `guest` is being entered in the party with this id, and was `before` if they were there already.
+pub spec fn meets_nobody_new(parties: [Party], id: PartyId, guest: Guest, before: Guest?) -> Bool {
+  every party in parties {
+    every other in party.guests {
+      (party.id == id and other.id == guest.id)
+        or (before is some(was) and is_double_stay(other, was))
+        or not is_double_stay(other, guest)
+    }
+  }
+}
+
+pub proof fn one_guest_stays_apart(
+  before: [Party],
+  after: [Party],
+  at: Int,
+  guest: Guest,
+  unedited: Guest?,
+) {
+  require 0 <= at < before.size == after.size and before[at].id == after[at].id
+  require every place, party in before { place == at or identical(after[place], party) }
+  require every now in after[at].guests { now == guest or before[at].guests.has(now) }
+  require if unedited is some(was) { was.id == guest.id and before[at].guests.has(was) }
+  require meets_nobody_new(before, before[at].id, guest, unedited)
+  claim if stays_are_apart(before) { stays_are_apart(after) }
+
+  if stays_are_apart(before) {
+    prove meets_nobody_new(before, before[at].id, guest, none)
+    prove every party in before {
+      every other in party.guests {
+        (party.id == before[at].id and other.id == guest.id) or not is_double_stay(guest, other)
+      }
+    }
+  }
 }
 
 // Guests who move by the same number of days meet just if they did before.
@@ -87,6 +113,18 @@ pub proof fn one_move_stays_apart(before: [Party], after: [Party], at: Int, days
   claim if stays_are_apart(before) { stays_are_apart(after) }
 
   moving_together_changes_nothing(before[at].guests, after[at].guests, days)
+  prove every p, one in after {
+    every q, other in after {
+      every i, a in one.guests {
+        every j, b in other.guests {
+          if is_double_stay(a, b) { is_double_stay(before[p].guests[i], before[q].guests[j]) }
+        }
+      }
+    }
+  } by {
+    goes_both_ways(a, b)
+    goes_both_ways(before[p].guests[i], before[q].guests[j])
+  }
 }
 
 pub fn find_double_stay(parties: [Party]) -> DoubleStay? {
@@ -118,11 +156,11 @@ fn listings_in(parties: [Party]) -> List<Listing> {
   all
 }
 
-// Only namesakes are compared, so this stays quick in a book of many years.
+// Only names with the same letters are compared, so this stays quick in a book of many years.
 fn find_by_name(listings: [Listing]) -> DoubleStay? {
   claim is_answer(listings, result)
 
-  groups = listings.group_by(listed_name)
+  groups = listings.group_by(listed_letters)
   for _, namesakes in groups {
     invariant every key, done in groups { _rest.has(key) or are_apart(done) }
 
@@ -132,7 +170,7 @@ fn find_by_name(listings: [Listing]) -> DoubleStay? {
   prove every a in listings {
     every b in listings { not clash(a, b) }
   } by {
-    spec namesakes = groups[listed_name(a)]
+    spec namesakes = groups[listed_letters(a)]
     prove namesakes.has(a)
     prove every it in listings {
       if clash(a, it) { namesakes.has(it) }
@@ -142,7 +180,7 @@ fn find_by_name(listings: [Listing]) -> DoubleStay? {
   none
 }
 
-fn listed_name(listing: Listing) -> Text { name_key(listing.guest.name) }
+fn listed_letters(listing: Listing) -> List<u8> { letters_of(listing.guest.name) }
 
 fn find_among(listings: [Listing]) -> DoubleStay? {
   claim is_answer(listings, result)

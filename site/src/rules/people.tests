@@ -1,3 +1,4 @@
+import unicode
 import ./fixtures { adult }
 
 // Each row has the ways in which one word of a name may be typed.
@@ -127,4 +128,24 @@ test "two names with the same letters are one person's just if their words can s
 test "a vowel sign, a long mark or a number in a circle tells two names apart" {
   (one, other) = each(("राम", "रमा"), ("राम", "रम"), ("ユーリ", "ユリ"), ("Guest ①", "Guest ②"))
   expect not are_one_person(one, other)
+}
+
+test "a long name is still told from one with a word's letters in another order" {
+  rest = "de los Santos y van der Berg"
+  expect not are_one_person("Amy {rest}", "May {rest}")
+}
+
+// Trying every order of these words would never end.
+test "a name of dozens of words is compared in good time, however they're broken up" {
+  words = List.filled_by(60, at => spellings[at % 8][0])
+  broken = words.map(word => {
+    first = unicode.first_graphemes(word, 1)
+    "{first} {word[first.size..]}"
+  })
+
+  expect are_one_person(
+    words.chunks(2).map(it => it.join("")).join(" "),
+    broken.reversed().join(" "),
+  )
+  expect are_one_person("Amy {words.join(" ")}", "May {broken.join(" ")}")
 }
