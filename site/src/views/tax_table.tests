@@ -66,3 +66,39 @@ test "nights that have no rate are pointed out" {
     expect tab.has_text(css(".alert.danger"), "There’s no rate for 6 nights here")
   }
 }
+
+// Returns a tab that's changing the latest period's rate to €5, after another has changed that
+// period's first night.
+fn edit_a_period_that_moves() -> BrowserTab {
+  (first, second) = (open_tab("/rates"), open_tab("/rates"))
+  first.click("Edit the period from 1 Feb 2027")
+  first.type("Rate a night (€)", "5")
+  second.click("Edit the period from 1 Feb 2027")
+  second.type("First night", "2027-03-01")
+  second.click("Save")
+  first
+}
+
+fn okafors_tax(tab: BrowserTab) -> List<Text> {
+  tab.visit("/parties/5")
+  guest_taxes(tab)
+}
+
+test "her version of a period replaces another tab's, though that has another first night" {
+  tab = edit_a_period_that_moves()
+  tab.click("Use mine instead")
+  tab.click("Save")
+  rows = rows_of(tab, "Periods")
+  expect rows.size == 3
+  expect rows[0]
+    == "High season In force | 1 Feb 2027 | Ages 0–9: exempt Ages 10–16: 50% off (€2.50) | 5 | €5.00"
+  expect okafors_tax(tab) == ["€20.00", "€10.00"]
+}
+
+test "a period is removed, though another tab has changed its first night" {
+  tab = edit_a_period_that_moves()
+  tab.click("Remove period")
+  rows = rows_of(tab, "Periods")
+  expect rows.size == 2 and rows[0].starts_with("Low season In force")
+  expect okafors_tax(tab) == ["€11.20", "€5.60"]
+}
