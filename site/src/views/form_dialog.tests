@@ -28,9 +28,14 @@ const editors: List<Editor> = [
   Editor { address: "/house", clicks: ["Edit Breakfast"], field: "Price (€)" },
 ]
 
-fn Editor.begin(self, typed: Str) -> BrowserTab {
-  tab = open_tab(@address)
+fn Editor.open(self, browser: Str = "tab") -> BrowserTab {
+  tab = open_tab(@address, browser)
   for target in @clicks { tab.click(target) }
+  tab
+}
+
+fn Editor.begin(self, typed: Str, browser: Str = "tab") -> BrowserTab {
+  tab = @open(browser)
   tab.type(@field, typed)
   tab
 }
@@ -58,4 +63,46 @@ test "a form is saved as usual if another tab has changed something else" {
   second.click("Save")
   first.click("Save")
   expect first.is_visible("1 × €24.00") and first.is_visible("€50.00")
+}
+
+// A form on one of a list's records, what may be typed in its fields, and its button to remove it.
+data Record { editor: Editor, changes: List<(Text, Text)>, remover: Text? }
+
+const records: List<Record> = [
+  Record {
+    editor: editors[1],
+    changes: [("Name", "Paola"), ("Date of birth", "1980-01-01"), ("Paid by", "Claire Moreau")],
+    remover: "Remove guest",
+  },
+  Record { editor: editors[2], changes: [("Payer", "Acme")], remover: "Remove bill" },
+  Record { editor: editors[3], changes: [("Name", "Wine"), ("Each (€)", "9")], remover: none },
+  Record {
+    editor: editors[5],
+    changes: [
+      ("Name", "Carnival"),
+      ("First night", "2027-03-01"),
+      ("First night", "2026-12-01"),
+      ("Most nights taxed in a stay", "3"),
+    ],
+    remover: "Remove period",
+  },
+  Record { editor: editors[7], changes: [("Name", "Ponte")], remover: none },
+  Record { editor: editors[9], changes: [("Name", "Brunch")], remover: "Remove extra" },
+]
+
+test "whichever field another tab has changed, the owner's choice ends as if it hadn't" {
+  set_time_limit(8m)
+  record = records[each(0..records.size)]
+  button = if each(false, true) { record.remover else return } else { "Save" }
+  alone = record.editor.begin("11", browser: "laptop")
+  alone.click(button)
+
+  (field, typed) = record.changes[each(0..record.changes.size)]
+  first = record.editor.begin("11")
+  second = record.editor.open()
+  second.type(field, typed)
+  second.click("Save")
+  if button == "Save" { first.click("Use mine instead") }
+  first.click(button)
+  expect first.stored(:unsent, "guesthouse") == alone.stored(:unsent, "guesthouse")
 }
