@@ -273,7 +273,9 @@ every bill's charges and every month's tax with a plain model that calls none of
 - Nothing is locked when a bill is paid or a month is handed over. The amount is recorded, and a
   later change shows as a difference.
 - If another tab changes what an open form is editing, the form says so, and isn't saved until the
-  owner chooses her own version.
+  owner chooses her own version. That replaces the other tab's, even if it has given a tax period
+  another first night. A version of the page from before periods had ids can't read a book that this
+  one has saved.
 - While a change can't be saved, every screen says so and offers a backup that has it.
 - If the saved book can't be read, the page shows the sample, and House offers the old text.
 - Removing the samples removes their made-up guests. A sample party stays if it has a guest of any

@@ -434,6 +434,7 @@ pub fn read_book(text: Str) -> Book? {
   are_ids_distinct = Set.of(book.parties.map(it => it.id)).size == book.parties.size
     and Set.of(book.rooms.map(it => it.id)).size == book.rooms.size
     and Set.of(book.seasons.map(it => it.id)).size == book.seasons.size
+    and Set.of(book.tariff.periods.map(it => it.id)).size == book.tariff.periods.size
     and Set.of(book.offers.map(it => it.id)).size == book.offers.size
   is_next_number_free = book.parties.all(it => Int(it.id) <= book.last_party_number)
   if are_ids_distinct and is_next_number_free { book } else { none }

@@ -148,3 +148,8 @@ test "a room that's removed is taken out of its seasons" {
   book.remove_room(rialto)
   expect book.seasons.map(it => it.prices.size) == [0]
 }
+
+test "a book in which two periods have one id isn't read" {
+  saved = json.encode(with_anna())
+  expect read_book(saved.replace(`"id":2,"starts"`, `"id":1,"starts"`)) is none
+}

@@ -2,7 +2,7 @@
 import time { Date }
 import ./book { Book, House }
 import ./guest { Guest, Stay }
-import ./ids { BillId, GuestId, PartyId, RoomId, SeasonId }
+import ./ids { BillId, GuestId, PartyId, PeriodId, RoomId, SeasonId }
 import ./money { Price }
 import ./party { Bill, Party }
 import ./prices { PriceList, Room, Season, SeasonPrice }
@@ -12,6 +12,7 @@ pub fn day(text: Str) -> Date { Date.parse(text) else panic("that isn't a date")
 
 pub fn high_season() -> Period {
   Period {
+    id: PeriodId(2),
     starts: day("2027-02-01"),
     name: "High season",
     rate: 4.00,
@@ -24,13 +25,19 @@ pub fn high_season() -> Period {
 }
 
 pub fn low_season() -> Period {
-  Period { ..high_season(), starts: day("2027-01-01"), name: "Low season", rate: 2.80 }
+  Period {
+    ..high_season(),
+    id: PeriodId(1),
+    starts: day("2027-01-01"),
+    name: "Low season",
+    rate: 2.80,
+  }
 }
 
 pub fn tariff_of(periods: [Period]) -> Tariff {
   var made = Tariff()
   for period in periods {
-    made.put(period, replaced: period.starts) catch _ { panic("its date was freed") }
+    made.put(period) catch _ { panic("two periods start on one day") }
   }
 
   made

@@ -8,7 +8,7 @@ import ./ids { BillId, ExtraId, GuestId, PartyId, RoomId }
 import ./money { Euros, Price }
 import ./party { Bill, Extra, Party, Quantity }
 import ./prices { PriceList, Room }
-import ./tariff { Period, Reduction, Tariff }
+import ./tariff { Period, Reduction, Tariff, id_from }
 
 const rialto = Room { id: RoomId(1), name: "Rialto", price: 160.00 }
 const altana = Room { id: RoomId(2), name: "Altana", price: 190.00 }
@@ -54,7 +54,7 @@ fn add_season(edit made: Tariff, year: Int, month: Int, name: Str, rate: Price) 
     Reduction { youngest: 0, oldest: 9, percent_off: 100 },
     Reduction { youngest: 10, oldest: 16, percent_off: 50 },
   ]
-  made.put(Period { starts, name, rate, night_limit: 5, reductions }) catch _ {
+  made.put(Period { id: id_from(starts), starts, name, rate, night_limit: 5, reductions }) catch _ {
     panic("the sample's seasons start on different days")
   }
 }

@@ -2,6 +2,7 @@
 // limit, so a new season or a new law is a new row, and leaves the nights before it alone.
 import json { Json }
 import time { Date }
+import ./ids { PeriodId }
 import ./money { Percent, Price }
 
 pub type Age = Int where 0 <= it <= 150, "Enter an age from 0 to 150."
@@ -12,12 +13,44 @@ pub data Reduction is Json { youngest: Age, oldest: Age, percent_off: Percent }
   where youngest <= oldest, "The first age can't be above the second."
 
 // A period lasts until the next one starts.
-pub data Period is Json {
+pub data Period {
+  key id: PeriodId,
   starts: Date,
   name: Text,
   rate: Price,
   night_limit: NightLimit,
   reductions: List<Reduction>,
+}
+
+pub Period is Json {
+  version = 2
+
+  fn upgrade(take old: PeriodV1) -> Period {
+    Period {
+      id: id_from(old.starts),
+      starts: old.starts,
+      name: old.name,
+      rate: old.rate,
+      night_limit: old.night_limit,
+      reductions: old.reductions,
+    }
+  }
+}
+
+// A period as it was saved when it was known by its first night.
+data PeriodV1 {
+  starts: Date,
+  name: Text,
+  rate: Price,
+  night_limit: NightLimit,
+  reductions: List<Reduction>,
+}
+
+pub PeriodV1 is Json
+
+// Each tab makes the sample, or reads an older book, for itself. They have to agree on its ids.
+pub fn id_from(starts: Date) -> PeriodId {
+  PeriodId(starts.year * 10_000 + starts.month * 100 + starts.day)
 }
 
 pub type Tariff { pub readonly periods: List<Period> }
@@ -60,27 +93,26 @@ pub fn Tariff.period_on(self, date: Date) -> Period? {
   @periods.filter(it => it.starts <= date).max_by(it => it.starts)
 }
 
-// Adds a period, in place of the one that starts on `replaced` if that's given.
-pub fn Tariff.put(edit self, period: Period, replaced: Date? = none) {
-  claim fails
-    == (period.starts != replaced and (old @periods).any(it => it.starts == period.starts))
+// Adds a period, or replaces the one with the same id.
+pub fn Tariff.put(edit self, period: Period) {
+  claim fails == (old @periods).any(it => it.id != period.id and it.starts == period.starts)
   claim if fails { identical(self, old self) } else { @periods.has(period) }
   claim if succeeds {
     every other: Period {
       @periods.has(other)
-        == (other == period or ((old @periods).has(other) and other.starts != replaced))
+        == (other == period or ((old @periods).has(other) and other.id != period.id))
     }
   }
 
-  others = @periods.filter(it => it.starts != replaced)
+  others = @periods.filter(it => it.id != period.id)
   if others.any(it => it.starts == period.starts) { fail DateTaken {} }
   @periods = others + [period]
 }
 
-pub fn Tariff.remove(edit self, starts: Date) {
+pub fn Tariff.remove(edit self, id: PeriodId) {
   claim every other: Period {
-    @periods.has(other) == ((old @periods).has(other) and other.starts != starts)
+    @periods.has(other) == ((old @periods).has(other) and other.id != id)
   }
 
-  @periods.retain(it => it.starts != starts)
+  @periods.retain(it => it.id != id)
 }

@@ -23,8 +23,8 @@ test "where reductions overlap, the largest applies" {
 test "two periods can't start on the same day" {
   var tariff = two_seasons()
   dearer = Period { ..high_season(), rate: 5.00 }
-  expect tariff.put(dearer) fails DateTaken {}
-  expect tariff.put(dearer, replaced: low_season().starts) fails DateTaken {}
-  tariff.put(dearer, replaced: dearer.starts)
+  expect tariff.put(Period { ..dearer, id: PeriodId(3) }) fails DateTaken {}
+  expect tariff.put(Period { ..dearer, id: low_season().id }) fails DateTaken {}
+  tariff.put(dearer)
   expect tariff.periods == [low_season(), dearer]
 }

@@ -4,6 +4,7 @@ import icons { Icon }
 import time { Date }
 import ../desk
 import ../guest_entry { read_name }
+import ../rules/ids { PeriodId }
 import ../rules/money { Percent, Price }
 import ../rules/tariff { Age, NightLimit, Period, Reduction }
 import ./form_dialog { FormDialog }
@@ -39,15 +40,17 @@ fn model_for(period: Period?) -> Period? {
   period else desk.book.tariff.periods.max_by(it => it.starts)
 }
 
-pub view PeriodForm(period: Period?, on.close) {
-  var name = period?.name else ""
-  var starts: Date? = period?.starts
-  var rate: Price? = model_for(period)?.rate
-  var night_limit: NightLimit? = model_for(period)?.night_limit
-  var reductions = (model_for(period)?.reductions else []).map(it => ReductionEntry.of(it))
+pub view PeriodForm(id: PeriodId, on.close) {
+  live period: Period? = desk.book.tariff.periods.first_where(it => it.id == id)
+  var name = @period?.name else ""
+  var starts: Date? = @period?.starts
+  var rate: Price? = model_for(@period)?.rate
+  var night_limit: NightLimit? = model_for(@period)?.night_limit
+  var reductions = (model_for(@period)?.reductions else []).map(it => ReductionEntry.of(it))
 
   fn save() {
     entered = Period {
+      id,
       name: read_name(@name),
       starts: @starts else fail invalid("Enter its first night.", field: "starts"),
       rate: @rate else fail invalid("Enter a rate.", field: "rate"),
@@ -55,21 +58,21 @@ pub view PeriodForm(period: Period?, on.close) {
       reductions: @reductions.map(it => it.to_reduction()).sorted_by(it => it.youngest),
     }
 
-    replaced = period?.starts
-    desk.change(book => book.tariff.put(entered, replaced)) catch _ {
+    desk.change(book => book.tariff.put(entered)) catch _ {
       fail invalid("Another period starts on that day.", field: "starts")
     }
   }
 
   fn remove(removed: Period) {
-    desk.change(book => book.tariff.remove(removed.starts))
-    desk.offer_undo("{removed.name} was removed.")
+    news = "{removed.name} was removed."
+    desk.change(book => book.tariff.remove(removed.id))
+    desk.offer_undo(news)
     on.close()
   }
 
   <FormDialog
-    title={if period is none { "Add a period" } else { "Edit period" }}
-    replaces={desk.book.tariff.periods.first_where(it => it.starts == period?.starts)}
+    title={if @period is none { "Add a period" } else { "Edit period" }}
+    replaces={@period}
     on.save={save()}
     on.close={on.close()}
   >
@@ -86,7 +89,7 @@ pub view PeriodForm(period: Period?, on.close) {
     </div>
     <ReductionFields entries={edit @reductions}/>
     view other_action() {
-      if period is some(saved) {
+      if @period is some(saved) {
         <button type="button" class="ghost danger" on.click={remove(saved)}>"Remove period"</button>
       }
     }

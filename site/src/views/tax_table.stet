@@ -5,6 +5,7 @@ import locale
 import time { Date }
 import extra/data_table { column }
 import ../desk
+import ../rules/ids { PeriodId }
 import ../rules/money { Cents, reduced }
 import ../rules/tariff { Period }
 import ../wording { euros }
@@ -31,8 +32,7 @@ fn row_for(period: Period) -> Row {
 }
 
 view TaxTable() at "/rates" in Layout {
-  var is_adding = false
-  var edited: Period? = none
+  var opened: PeriodId? = none
   live rows = desk.book.tariff.periods.map(row_for)
   live columns = [
     column("name", "Period"),
@@ -53,7 +53,7 @@ view TaxTable() at "/rates" in Layout {
   <title>"Tax table"</title>
   <header>
     <hgroup><h1>"Tax table"</h1><p>"Each period lasts until the next one starts."</p></hgroup>
-    <button class="primary" on.click={@is_adding = true}>
+    <button class="primary" on.click={@opened = PeriodId(desk.new_id())}>
       <Icon name={icons.plus}/>"Add period"
     </button>
   </header>
@@ -62,11 +62,8 @@ view TaxTable() at "/rates" in Layout {
       "Confirm the rates"
     </button>
   </ExampleRates>
-  if @is_adding {
-    <PeriodForm key="new" period={none} on.close={@is_adding = false}/>
-  }
-  if @edited is some(period) {
-    <PeriodForm key={period.starts} period={period} on.close={@edited = none}/>
+  if @opened is some(id) {
+    <PeriodForm key={id} id={id} on.close={@opened = none}/>
   }
   <data_table.Table
     table={@table}
@@ -80,7 +77,7 @@ view TaxTable() at "/rates" in Layout {
           <button
             class="plain editable"
             aria-label="Edit the period from {locale.date(row.starts)}"
-            on.click={@edited = desk.book.tariff.period_on(row.starts)}
+            on.click={@opened = desk.book.tariff.period_on(row.starts)?.id}
           >
             <strong>{row.name}</strong><Icon name={icons.pencil}/>
           </button>
