@@ -1,0 +1,85 @@
+// A saved book that can't be read, and that leaves no room for another.
+import test_tabs { BrowserTab, css, open_tab }
+import ./restoring { restore }
+
+with test_tabs
+
+const large = 3_100_000
+
+fn open_beside(key: Str, text: Str) -> BrowserTab {
+  tab = open_tab("/house")
+  tab.store(:unsent, key, text)
+  tab.reload()
+  tab
+}
+
+fn rename_house(tab: BrowserTab, name: Str) {
+  tab.click("Edit letterhead")
+  tab.type("Name of the house", name)
+  tab.click("Save")
+}
+
+fn discard(tab: BrowserTab) {
+  tab.click("Discard the unreadable book…")
+  tab.click("Discard")
+}
+
+fn is_pointed_to_discarding(tab: BrowserTab) -> Bool {
+  tab.texts(css(".alert", showing: "Your latest changes aren’t saved"))
+    .any(it => it.contains("discard it under House"))
+}
+
+// The browser's own notice is one of these.
+fn is_warned(tab: BrowserTab) -> Bool {
+  tab.count(css(".alert.danger")) > 0 or tab.is_visible("Dismiss")
+}
+
+// It's large because of an address that's only printed.
+fn large_backup(tab: BrowserTab) -> Text {
+  tab.click("Download a backup")
+  payer = `"payer":"Yui Tanaka","address":"`
+  backup = (tab.downloads().last() else panic("it was downloaded")).text()
+    .replace("Ca’ dei Gabbiani", "Casa Grande")
+    .replace(payer, payer + "a".repeat(large))
+  expect backup.size > large
+  backup
+}
+
+test "a large unreadable book is discarded once the owner agrees, and the one on screen is saved" {
+  set_time_limit(4m)
+  damaged = "x".repeat(large)
+  tab = open_beside("guesthouse", damaged)
+  rename_house(tab, "Casa Nuova")
+  expect is_pointed_to_discarding(tab) and is_warned(tab)
+
+  tab.click("Discard the unreadable book…")
+  tab.click("Download it first")
+  tab.click("Cancel")
+  tab.click("Download the unreadable book")
+  expect tab.downloads().map(it => it.text() == damaged) == [true, true]
+  expect tab.stored(:unsent, "guesthouse") == damaged
+
+  discard(tab)
+  expect not is_warned(tab) and not tab.is_visible("Download the unreadable book")
+  tab.reload()
+  expect tab.texts(css("h1")) == ["Casa Nuova"] and not is_warned(tab)
+  expect tab.stored_keys(:unsent) == ["guesthouse"]
+}
+
+test "a large backup is kept, whether it's restored before or after the discarding" {
+  set_time_limit(4m)
+  tab = open_beside("guesthouse", "x".repeat(large))
+  backup = large_backup(tab)
+  if each(true, false) {
+    restore(tab, backup.bytes)
+    expect is_pointed_to_discarding(tab)
+    discard(tab)
+  } else {
+    discard(tab)
+    restore(tab, backup.bytes)
+  }
+
+  expect not is_warned(tab)
+  tab.reload()
+  expect tab.texts(css("h1")) == ["Casa Grande"] and not is_warned(tab)
+}
