@@ -83,3 +83,58 @@ test "a large backup is kept, whether it's restored before or after the discardi
   tab.reload()
   expect tab.texts(css("h1")) == ["Casa Grande"] and not is_warned(tab)
 }
+
+// Downloads every unreadable book that House offers.
+fn offered(tab: BrowserTab) -> List<Text> {
+  before = tab.downloads().size
+  for at in 0..tab.count(css(".unreadable")) {
+    tab.click(css(".unreadable:nth-of-type({at + 1}) button", text: "Download the unreadable book"))
+  }
+
+  tab.downloads()[before..].map(it => it.text())
+}
+
+// Each book that's damaged is set aside at the next save, if there's room, beside any earlier ones.
+test "however many books were damaged, each is kept until it's discarded, and then there's room" {
+  set_time_limit(8m)
+  sizes: List<Int> =
+    each([100], [1_800_000], [2_400_000], [100, large], [1_800_000, 100, 1_000_000])
+  tab = open_tab("/house")
+  var damaged = List<Text>()
+  for at, size in sizes {
+    if at > 0 { rename_house(tab, "Casa Nuova") }
+    damaged.push("{at}".repeat(size))
+    tab.store(:unsent, "guesthouse", damaged[at])
+    tab.reload()
+  }
+
+  backup = large_backup(tab)
+  if each(false, true) { rename_house(tab, "Casa Nuova") }
+  restore(tab, backup.bytes)
+  expect offered(tab).sorted() == damaged
+  expect is_pointed_to_discarding(tab) == (sizes.sum() > 2_200_000)
+
+  while offered(tab) is [first, ..] {
+    expect offered(tab).sorted() == damaged
+    tab.click(css(".unreadable:nth-of-type(1) button", text: "Discard the unreadable book…"))
+    tab.click("Discard")
+    damaged.retain(it => it != first)
+  }
+
+  expect damaged.is_empty() and tab.count(css(".alert.danger")) == 0
+  tab.reload()
+  expect tab.texts(css("h1")) == ["Casa Grande"] and tab.stored_keys(:unsent) == ["guesthouse"]
+}
+
+test "discarding takes nothing that another tab has saved since the question was asked" {
+  set_time_limit(4m)
+  tab = open_tab("/house")
+  tab.click("Download a backup")
+  newer = each(tab.downloads()[0].text().replace("Ca’ dei Gabbiani", "Casa Altra"), "damaged again")
+  tab.store(:unsent, "guesthouse", "damaged")
+  tab.reload()
+  tab.click("Discard the unreadable book…")
+  tab.store(:unsent, "guesthouse", newer, is_heard: each(true, false))
+  if tab.is_visible("Discard") { tab.click("Discard") }
+  expect tab.stored(:unsent, "guesthouse") == newer
+}
