@@ -277,7 +277,10 @@ every bill's charges and every month's tax with a plain model that calls none of
   another first night. A version of the page from before periods had ids can't read a book that this
   one has saved.
 - While a change can't be saved, every screen says so and offers a backup that has it.
-- If the saved book can't be read, the page shows the sample, and House offers the old text.
+- If the saved book can't be read, the page shows the sample, and House offers the old text, with
+  any others that were set aside before. A large one can leave no room to save, and the warning about
+  unsaved changes points to it. It's discarded only if you agree, after an offer to download it, and
+  the book on screen is then saved. Undo doesn't bring it back.
 - Removing the samples removes their made-up guests. A sample party stays if it has a guest of any
   other name, with its bills and extras.
 - Made-up guests count in a month's figures and its CSV until they're removed. Its summary says so,

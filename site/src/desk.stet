@@ -24,6 +24,10 @@ live saved = storage.slot(
   on.outside_change: forget_history(),
 )
 
+// These are the texts of saved books that couldn't be read.
+pub var unreadable_books: List<Text> = []
+live other_tabs = storage.watch(storage_key, on.outside_change: find_unreadable_books())
+
 pub live book = @saved.value
 pub live is_unreadable = @saved.is_unreadable
 pub live is_unsaved = @saved.has_failed
@@ -75,9 +79,32 @@ pub action offer_undo(news: Text) {
   if await toasts.show_with_button(news, "Put back") { step_back() }
 }
 
-// Returns a saved book that couldn't be read. The slot moves it to another key at the next save.
-pub fn unreadable_text() -> Text? {
-  Storage.get(:unsent, if @is_unreadable { storage_key } else { "{storage_key}.unread" })
+// At the next save, the slot copies a book that it couldn't read to ".unread", or to ".unread.2" and
+// so on. If there's no room for the copy, it saves nothing.
+fn unreadable_keys() -> List<Text> {
+  Storage.keys(:unsent)
+    .filter(key => key.starts_with("{storage_key}.unread") or (key == storage_key and @is_unreadable))
+}
+
+fn find_unreadable_books() {
+  @unreadable_books = Set.of(unreadable_keys().filter_map(key => Storage.get(:unsent, key))).keys()
+}
+
+// Only the text that the owner was asked about goes, since another tab may have saved since.
+pub fn discard_unreadable(text: Text) {
+  @saved.read_again()
+  on_screen = copy @book
+  keys = unreadable_keys().filter(key => Storage.get(:unsent, key) == text)
+  needs_saving = @is_unsaved or keys.has(storage_key)
+  for key in keys { _ = Storage.set(:unsent, key, none) }
+  if needs_saving { @saved.set(on_screen) }
+  find_unreadable_books()
+}
+
+task follow_unreadable_books {
+  restart on @is_unreadable
+
+  find_unreadable_books()
 }
 
 // Ids are random, so that forms that are open in two tabs can't choose the same one.

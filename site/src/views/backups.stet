@@ -13,13 +13,14 @@ fn download() {
   Files.download(File([json.encode(desk.book)], "guesthouse-{desk.today}.json"))
 }
 
+fn download_unreadable(text: Str) { Files.download(File([text], "guesthouse-unreadable.json")) }
+
 fn parties_in(it: Book) -> Text { it.parties.size.with_noun("party", "parties") }
 
 fn restore(backup: Book) { desk.change(it => it = backup) }
 
 pub view Backups() {
   var opened: Backup? = none
-  var unreadable = desk.unreadable_text()
 
   action open(file: File) {
     restart if running
@@ -49,20 +50,54 @@ pub view Backups() {
     <p class="muted">
       "Everything is kept in this browser and nowhere else, so clearing its data would erase your book."
     </p>
-    if @unreadable is some(text) {
-      <div class="row">
-        <span>
-          "This browser also has a book that couldn’t be read. It may be possible to mend it."
-        </span>
-        <button class="small" on.click={Files.download(File([text], "guesthouse-unreadable.json"))}>
-          "Download the unreadable book"
-        </button>
-      </div>
-    }
+    <UnreadableBooks/>
     if @opened is some(backup) {
       <AskToRestore backup={backup} on.close={@opened = none}/>
     }
   </section>
+}
+
+view UnreadableBooks() {
+  var doomed: Text? = none
+
+  for at, text in desk.unreadable_books key at {
+    <div class="row unreadable">
+      <span>
+        "This browser also has a book that couldn’t be read. It may be possible to mend it."
+      </span>
+      <button class="small" on.click={download_unreadable(text)}>
+        "Download the unreadable book"
+      </button>
+      <button class="small ghost danger" on.click={@doomed = text}>
+        "Discard the unreadable book…"
+      </button>
+    </div>
+  }
+  if @doomed is some(text) {
+    <AskToDiscard text={text} on.close={@doomed = none}/>
+  }
+}
+
+view AskToDiscard(text: Str, on.close) {
+  <dialog.AlertDialog aria-labelledby="discard-question" on.close={on.close()}>
+    <form
+      on.submit={
+        desk.discard_unreadable(text)
+        on.close()
+      }
+    >
+      <h2 id="discard-question">"Discard the unreadable book?"</h2>
+      <p>
+        "That makes room to save the book on screen, and can’t be undone. "
+        "Download it first if someone might mend it."
+      </p>
+      <footer>
+        <button type="button" on.click={download_unreadable(text)}>"Download it first"</button>
+        <button type="button" on.click={on.close()}>"Cancel"</button>
+        <button class="danger">"Discard"</button>
+      </footer>
+    </form>
+  </dialog.AlertDialog>
 }
 
 // The storage's own notice comes only once, however many saves fail after it.
@@ -72,6 +107,10 @@ pub view UnsavedAlert() {
       <span>
         "Your latest changes aren’t saved, since this browser’s storage is full or blocked. "
         "They’ll be lost when this page is closed."
+        if not desk.unreadable_books.is_empty() {
+          " An unreadable book is taking up room, and you can "
+          <a href="/house">"discard it under House"</a>"."
+        }
       </span>
       <button class="small" on.click={download()}>"Keep them in a backup"</button>
     </div>

@@ -49,7 +49,7 @@ pub view Layout(children: view()) {
       if desk.is_unreadable {
         <p class="alert danger">
           "Your saved book couldn’t be read, so this is the sample. "
-          "Under House, you can restore a backup or download what was saved."
+          "Under House, you can restore a backup, and download or discard what was saved."
         </p>
       }
       <UnsavedAlert/>

@@ -1,5 +1,5 @@
 // A saved book that can't be read, and that leaves no room for another.
-import test_tabs { BrowserTab, css, open_tab }
+import test_tabs { BrowserTab, css, open_tab, wait }
 import ./restoring { restore }
 
 with test_tabs
@@ -84,8 +84,9 @@ test "a large backup is kept, whether it's restored before or after the discardi
   expect tab.texts(css("h1")) == ["Casa Grande"] and not is_warned(tab)
 }
 
-// Downloads every unreadable book that House offers.
+// Downloads every unreadable book that House offers. Chromium allows only ten downloads a second.
 fn offered(tab: BrowserTab) -> List<Text> {
+  wait(2s)
   before = tab.downloads().size
   for at in 0..tab.count(css(".unreadable")) {
     tab.click(css(".unreadable:nth-of-type({at + 1}) button", text: "Download the unreadable book"))
@@ -111,17 +112,17 @@ test "however many books were damaged, each is kept until it's discarded, and th
   backup = large_backup(tab)
   if each(false, true) { rename_house(tab, "Casa Nuova") }
   restore(tab, backup.bytes)
-  expect offered(tab).sorted() == damaged
   expect is_pointed_to_discarding(tab) == (sizes.sum() > 2_200_000)
 
-  while offered(tab) is [first, ..] {
-    expect offered(tab).sorted() == damaged
+  while not damaged.is_empty() {
+    texts = offered(tab)
+    expect texts.sorted() == damaged
     tab.click(css(".unreadable:nth-of-type(1) button", text: "Discard the unreadable book…"))
     tab.click("Discard")
-    damaged.retain(it => it != first)
+    damaged.retain(it => it != texts[0])
   }
 
-  expect damaged.is_empty() and tab.count(css(".alert.danger")) == 0
+  expect offered(tab).is_empty() and tab.count(css(".alert.danger")) == 0
   tab.reload()
   expect tab.texts(css("h1")) == ["Casa Grande"] and tab.stored_keys(:unsent) == ["guesthouse"]
 }
@@ -137,4 +138,26 @@ test "discarding takes nothing that another tab has saved since the question was
   tab.store(:unsent, "guesthouse", newer, is_heard: each(true, false))
   if tab.is_visible("Discard") { tab.click("Discard") }
   expect tab.stored(:unsent, "guesthouse") == newer
+}
+
+test "another tab's discarding is seen at once, and this tab can still undo its own change" {
+  set_time_limit(4m)
+  tab = open_beside("guesthouse", "x".repeat(large))
+  other = open_tab("/house")
+  rename_house(tab, "Casa Nuova")
+  discard(tab)
+  expect other.texts(css("h1")) == ["Casa Nuova"] and offered(other).is_empty()
+  tab.click("Undo")
+  expect other.texts(css("h1")) == ["Ca’ dei Gabbiani"]
+}
+
+test "a book that was set aside is discarded in every tab, and the saved one stays as it is" {
+  set_time_limit(4m)
+  tab = open_beside("guesthouse", "damaged")
+  rename_house(tab, "Casa Nuova")
+  saved = tab.stored(:unsent, "guesthouse")
+  other = open_tab("/house")
+  expect offered(other) == ["damaged"]
+  discard(tab)
+  expect offered(other).is_empty() and tab.stored(:unsent, "guesthouse") == saved
 }
