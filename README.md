@@ -29,14 +29,6 @@ confirm them on Tax table.
 
 The last 30 changes can be undone, until the page is reloaded or another tab saves.
 
-## A question for the owner
-
-**Should a move reprice the nights that the party already had?** You asked for a moved party to be
-priced from the list as it now stands, and earlier that a night's price changes only by "Change the
-price…". The two differ if the party moves by less than its stay, or back to dates that it once had.
-The earlier rule is kept, so those nights keep their prices, even ones set by hand, and the form
-says so. "Return to the price list" prices them afresh.
-
 ## Rules that the owner has settled
 
 - **Free nights count toward the limit.** With a limit of five, a child who turns ten on their sixth
@@ -61,6 +53,9 @@ says so. "Return to the price list" prices them afresh.
   days, or none does. New nights are priced from the list as it stands, unless a price is agreed,
   and a price for some nights doesn't travel. The party keeps its number, bills, payments, extras,
   split rooms and moved charges. A date that has a guest arrive before their birth is refused.
+- **Moving a party doesn't reprice the nights that it already had.** If it moves by less than its
+  stay, or back to dates that it once had, those nights keep their prices, even ones set by hand.
+  "Return to the price list" prices them afresh.
 - **Restoring an older backup, or Undo, takes the stay numbers back with it.** So a new party can
   get one that's already on a printed bill.
 - **There is no archive.** The browser holds about 5 MB, or at most some 5,400 parties like the
@@ -163,8 +158,8 @@ other ends.
   on the same bill as before. All of it stays put when its guest gets another bill and takes the
   line along, even with new dates, so long as the line neither divides nor joins another.
 - **Proved.** When a guest is removed, or their dates or rooms change, each moved night that's still
-  slept in stays on the bill that it was moved to, unless it joins another bill's line that has
-  other nights.
+  slept in stays on the bill that it was moved to. That's unless it joins another bill's line that
+  has other nights, or the same edit gives its guest another bill and it goes with them.
 - **Proved.** After an edit to a guest or a bill's removal, a line counts as moved only if it, the
   line that it replaces or all its nights had been moved there. The move of a line that has gone
   never catches one that arises as someone in the room comes to its bill.
@@ -238,9 +233,9 @@ every bill's charges and every month's tax with a plain model that calls none of
   joining and changing the price apply to the whole room.
 - Any other charge starts on its guest's bill, or else on the first. A guest whose bill is removed
   is on the first.
-- Once a charge has been moved by hand, it stays there while that bill exists. A room's shares are
-  new charges, so splitting a room that was moved sends them to their guests. Joining them brings
-  its lines back where they were put.
+- Once a charge has been moved by hand, it stays there while that bill exists, within the limits
+  below. A room's shares are new charges, so splitting a room that was moved sends them to their
+  guests. Joining them brings its lines back where they were put.
 - A room's line that was moved stays put when its guests' dates change, and when all its nights come
   to start on another bill, through "Paid by" or a bill's removal. If only some do, they're a new
   line. If that bill already has a line for the room, they join it.
@@ -251,9 +246,9 @@ every bill's charges and every month's tax with a plain model that calls none of
   bill don't. Removing the samples goes by this rule too.
 - A guest who's put back in a room finds its line where it had been moved. But a line that arises
   through "Paid by", a bill's removal or a new guest doesn't take on the move of one that has gone,
-  and that move is then forgotten. So it is when the last guest on its bill is removed, or a
-  roommate takes over its nights along with the move. Until then it's kept for the bill, so any of
-  that bill's guests who changes to the room finds it.
+  and that move is then forgotten. It's also forgotten when the last guest on its bill is removed,
+  or when an earlier-listed roommate takes over its nights along with the move. Until then it's kept
+  for the bill, so any of that bill's guests who changes to the room finds it.
 - A book that was saved when a whole room was one charge opens with the same totals. Each of the
   room's lines is on the bill that had the room, as if it had been moved there. That earlier version
   of the page can't read a book that this one has saved.
@@ -278,9 +273,9 @@ every bill's charges and every month's tax with a plain model that calls none of
   one has saved.
 - While a change can't be saved, every screen says so and offers a backup that has it.
 - If the saved book can't be read, the page shows the sample, and House offers the old text, with
-  any others that were set aside before. A large one can leave no room to save, and the warning about
-  unsaved changes points to it. It's discarded only if you agree, after an offer to download it, and
-  the book on screen is then saved. Undo doesn't bring it back.
+  any others that were set aside before. A large one can leave no room to save, and the warning
+  about unsaved changes points to it. It's discarded only if you agree, after an offer to download
+  it, and the book on screen is then saved. Undo doesn't bring it back.
 - Removing the samples removes their made-up guests. A sample party stays if it has a guest of any
   other name, with its bills and extras.
 - Made-up guests count in a month's figures and its CSV until they're removed. Its summary says so,
@@ -302,6 +297,7 @@ uploads, and the widgets dialog, menus, shortcuts, tabs, toasts and tooltips. It
 - extra/data_table for the printed sheets, which are fixed documents with nothing to sort or page,
   and for the nights and the room chart, where a room spans several days' columns.
 - `dialog.confirm` for restoring a backup, since it's dismissed when the file field is reset. That
-  question is a `dialog.AlertDialog`.
+  question is a `dialog.AlertDialog`. So is the one about discarding an unreadable book, which has
+  a third button.
 - `editing.Draft`, which merges two people's edits. It needs each form to draw its own `<form>`,
   and these share one frame, which asks the owner to choose between two tabs' versions.
