@@ -79,11 +79,12 @@ pub action offer_undo(news: Text) {
   if await toasts.show_with_button(news, "Put back") { step_back() }
 }
 
-// At the next save, the slot copies a book that it couldn't read to ".unread", or to ".unread.2" and
-// so on. If there's no room for the copy, it saves nothing.
+// At the next save, the slot copies a book that it couldn't read to ".unread", or to ".unread.2"
+// and so on. If there's no room for the copy, it saves nothing.
 fn unreadable_keys() -> List<Text> {
-  Storage.keys(:unsent)
-    .filter(key => key.starts_with("{storage_key}.unread") or (key == storage_key and @is_unreadable))
+  Storage.keys(:unsent).filter(
+    key => key.starts_with("{storage_key}.unread") or (key == storage_key and @is_unreadable)
+  )
 }
 
 fn find_unreadable_books() {

@@ -4,8 +4,8 @@ import time { Date }
 import ./charges { nights_starting_on }
 import ./ids { BillId, ChargeId, RoomId }
 import ./moves_proofs {
-  carries, has_line, has_newcomer, is_carried, is_handed_over, is_line_carried, is_moved_to,
-  is_mover, is_replaced, keep_their_bills, sleeps_in, has_same_guest, replaces_moved,
+  carries, has_line, has_newcomer, has_same_guest, is_carried, is_handed_over, is_line_carried,
+  is_moved_to, is_mover, is_replaced, keep_their_bills, replaces_moved, sleeps_in,
   unmoved_rooms_stay_so,
 }
 import ./party { Party }
@@ -61,17 +61,7 @@ fn lines_of_moved_rooms(before: Party, after: Party) -> List<ChargeId> {
 fn lines_of(party: Party, room: RoomId) -> List<ChargeId> {
   claim has_all_lines(result, party, room)
 
-  starts = party.starting_bills(room)
-  lines = starts.map(start => ChargeId.room(room, start))
-  prove every at, start in starts {
-    lines[at] == :room(room, start) and lines.has(:room(room, start))
-  }
-
-  prove every start: BillId {
-    if has_line(party, room, start) { starts.has(start) }
-  }
-
-  lines
+  party.starting_bills(room).map(start => ChargeId.room(room, start))
 }
 
 spec fn has_all_lines(charges: [ChargeId], party: Party, room: RoomId) -> Bool {
@@ -149,12 +139,7 @@ fn replaced_line(before: Party, after: Party, room: RoomId, to: BillId) -> BillI
     every from: BillId { not replaces_moved(before, after, room, from, to) }
   }
 
-  starts = before.starting_bills(room)
-  prove every from: BillId {
-    if replaces_moved(before, after, room, from, to) { starts.has(from) }
-  }
-
-  starts.first_where(
+  before.starting_bills(room).first_where(
     from => before.moved.has(:room(room, from)) and takes_over(before, after, room, from, to)
   )
 }
@@ -183,8 +168,7 @@ fn takes_over(before: Party, after: Party, room: RoomId, from: BillId, to: BillI
 }
 
 // The line has just gone, and another has its move. That one has replaced it, or has the nights on
-// which its guest is still in the room. A move that was kept here too would catch any that they
-// add.
+// which its guest is still in the room. A move kept here too would catch any nights that they add.
 fn is_passed_on(before: Party, after: Party, room: RoomId, start: BillId) -> Bool {
   claim if result {
     sleeps_in(after, room, start) or not keep_their_bills(before, after)

@@ -356,7 +356,6 @@ proof fn carried_lines_stay_put(before: Party, after: Party, from: BillId, to: B
         and before.moved.has(:room(room, one)) {
       prove one == from and other == to
       same_line_is_replaced(before, after, room, from, to)
-      prove is_carried(before, after, :room(room, to), after.moved.get(:room(room, to)))
       same_line_has_its_move(before, after, room, from, to, after.moved.get(:room(room, to)))
     }
   }
@@ -444,16 +443,6 @@ pub proof fn moves_dont_alter_lines(before: Party, one: Party, other: Party) {
     }
   }
 
-  prove every room: RoomId {
-    every night: Date {
-      one.starting_bill(room, night) == other.starting_bill(room, night)
-    }
-  }
-
-  prove every room: RoomId {
-    every start: BillId { has_line(one, room, start) == has_line(other, room, start) }
-  }
-
   prove every charge: ChargeId { is_carried(before, other, charge, other.moved.get(charge)) } by {
     prove is_carried(before, one, charge, other.moved.get(charge))
     if charge is :room(room, start) and has_line(one, room, start) {
@@ -478,7 +467,6 @@ proof fn moves_dont_alter_a_line(
     one.starting_bill(room, night) == other.starting_bill(room, night)
   }
 
-  prove has_newcomer(before, one, room, start) == has_newcomer(before, other, room, start)
   prove every payer: BillId {
     is_handed_over(before, one, room, start, payer)
       == is_handed_over(before, other, room, start, payer)
@@ -489,6 +477,11 @@ proof fn moves_dont_alter_a_line(
       is_mover(before, one, room, from, start, was)
         == is_mover(before, other, room, from, start, was)
     }
+  }
+
+  prove every bill: BillId { has_line(one, room, bill) == has_line(other, room, bill) }
+  prove every from: BillId {
+    has_mover(before, one, room, from, start) == has_mover(before, other, room, from, start)
   }
 
   prove every from: BillId {
