@@ -1,5 +1,5 @@
 import test_tabs { BrowserTab, css, open_tab }
-import ./views/reading { rooms_on }
+import ./views/screen_helpers { rooms_on }
 
 with test_tabs
 

@@ -1,5 +1,5 @@
 import test_tabs { css, open_tab, wait }
-import ./reading { bill_totals }
+import ./screen_helpers { bill_totals }
 
 with test_tabs
 

@@ -1,5 +1,5 @@
 import test_tabs { css, open_tab }
-import ./reading { bill_totals, charges_for }
+import ./screen_helpers { bill_totals, charges_for }
 
 with test_tabs
 

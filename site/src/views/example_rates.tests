@@ -1,7 +1,7 @@
 import test_tabs { BrowserTab, css, open_tab }
-import ./entering { enter_eva }
-import ./reading { bill_totals }
-import ./restoring { restore, restored_elsewhere }
+import ./backup_helpers { restore, restored_elsewhere }
+import ./party_helpers { enter_eva }
+import ./screen_helpers { bill_totals }
 
 with test_tabs
 

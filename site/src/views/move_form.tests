@@ -1,7 +1,7 @@
 // Moving a whole party to other dates.
 import test_tabs { BrowserTab, css, open_blank_tab, open_tab }
-import ./pricing { add_season, price_rialto }
-import ./reading { bill_totals, guest_taxes, rooms_on }
+import ./price_helpers { add_season, price_rialto }
+import ./screen_helpers { bill_totals, guest_taxes, rooms_on }
 
 with test_tabs
 

@@ -1,6 +1,6 @@
 // A room that the owner has moved to a company's bill, while its guests come and go.
 import test_tabs { BrowserTab, css, open_tab }
-import ./reading { bill_totals }
+import ./screen_helpers { bill_totals }
 
 with test_tabs
 

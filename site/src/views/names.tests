@@ -1,7 +1,7 @@
 // One person, whose name is typed in two ways.
 import test_tabs { BrowserTab, css, open_tab }
-import ./reading { bill_totals }
-import ./restoring { restore }
+import ./backup_helpers { restore }
+import ./screen_helpers { bill_totals }
 
 with test_tabs
 

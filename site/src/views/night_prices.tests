@@ -1,8 +1,8 @@
 // Room prices that go by the night.
 import test_tabs { BrowserTab, css, open_tab }
-import ./pricing { add_season, enter_spring_prices, house_in_spring, price_rialto }
-import ./reading { bill_totals, rows_of }
-import ./restoring { restore, restored_elsewhere }
+import ./backup_helpers { restore, restored_elsewhere }
+import ./price_helpers { add_season, enter_spring_prices, house_in_spring, price_rialto }
+import ./screen_helpers { bill_totals, rows_of }
 
 with test_tabs
 

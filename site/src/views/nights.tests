@@ -1,5 +1,5 @@
 import test_tabs { css, open_tab }
-import ./reading { guest_taxes, rooms_on, windows_on }
+import ./screen_helpers { guest_taxes, rooms_on, windows_on }
 
 with test_tabs
 

@@ -1,5 +1,5 @@
 import test_tabs { css, open_tab }
-import ./reading { bill_totals, rows_of }
+import ./screen_helpers { bill_totals, rows_of }
 
 with test_tabs
 

@@ -1,7 +1,7 @@
 // A room that passes from one payer to another.
 import test_tabs { BrowserTab, css, open_tab, wait }
-import ./reading { bill_totals }
-import ./restoring { restore, restored_elsewhere }
+import ./backup_helpers { restore, restored_elsewhere }
+import ./screen_helpers { bill_totals }
 
 with test_tabs
 

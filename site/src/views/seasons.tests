@@ -1,6 +1,6 @@
 import test_tabs { BrowserTab, css, open_tab }
-import ./pricing { add_season, house_in_spring }
-import ./reading { rows_of }
+import ./price_helpers { add_season, house_in_spring }
+import ./screen_helpers { rows_of }
 
 with test_tabs
 

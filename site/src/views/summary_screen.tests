@@ -1,6 +1,6 @@
 import test_tabs { BrowserTab, css, open_tab, wait }
-import ./entering { enter_eva }
-import ./reading { rows_of }
+import ./party_helpers { enter_eva }
+import ./screen_helpers { rows_of }
 
 with test_tabs
 

@@ -1,5 +1,5 @@
 import test_tabs { BrowserTab, css, open_tab }
-import ./reading { guest_taxes, rows_of }
+import ./screen_helpers { guest_taxes, rows_of }
 
 with test_tabs
 

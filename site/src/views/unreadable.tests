@@ -1,6 +1,6 @@
 // A saved book that can't be read, and that leaves no room for another.
 import test_tabs { BrowserTab, css, open_tab, wait }
-import ./restoring { restore }
+import ./backup_helpers { restore }
 
 with test_tabs
 
