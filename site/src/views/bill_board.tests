@@ -1,4 +1,5 @@
 import test_tabs { css, open_tab, wait }
+import ./party_helpers { edit_guest, own_bill }
 import ./screen_helpers { bill_totals, charges_for }
 
 with test_tabs
@@ -48,20 +49,13 @@ test "a tax that's moved by its menu stays on that bill when the stay changes" {
   tab = open_tab("/parties/3?show=bills")
   tab.click("Options for Tax: Nils Lindqvist")
   tab.click("Move to Paolo Bassi")
-  tab.click("Guests and visitor tax")
-  tab.click("Edit Nils Lindqvist")
-  tab.type("Arrival", "2027-02-24")
-  tab.click("Save")
-  tab.click("Bills")
+  edit_guest(tab, "Nils Lindqvist", [("Arrival", "2027-02-24")])
   expect bill_totals(tab) == ["€1,476.00", "€920.00", "€184.00"]
 }
 
 test "a guest can be given a bill of their own" {
   tab = open_tab("/parties/5")
-  tab.click("Edit Chidi Okafor")
-  tab.type("Paid by", "A new bill of their own")
-  tab.click("Save")
-  tab.click("Bills")
+  edit_guest(tab, "Chidi Okafor", [("Paid by", own_bill)])
   expect charges_for(tab, "Chidi Okafor") == ["Tax: Chidi Okafor"]
   expect bill_totals(tab) == ["€656.00", "€8.00"]
 }

@@ -1,13 +1,12 @@
 import test_tabs { css, open_tab, wait }
+import ./party_helpers { add_bill }
 import ./screen_helpers { bill_totals }
 
 with test_tabs
 
 test "a new bill takes a dragged charge, and gives it back when it's removed" {
   tab = open_tab("/parties/5?show=bills")
-  tab.click("Add bill")
-  tab.type("Payer", "Biennale Press Office")
-  tab.click("Save")
+  add_bill(tab, "Biennale Press Office")
   tab.drag(css(".title", text: "Room Rialto"), css(".bill:last-child ul"))
   wait(1s)
   expect bill_totals(tab) == ["€24.00", "€640.00"]

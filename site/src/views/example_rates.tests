@@ -1,6 +1,6 @@
 import test_tabs { BrowserTab, css, open_tab }
 import ./backup_helpers { restore, restored_elsewhere }
-import ./party_helpers { enter_eva }
+import ./party_helpers { enter_party }
 import ./screen_helpers { bill_totals }
 
 with test_tabs
@@ -19,11 +19,11 @@ fn warnings(tab: BrowserTab) -> List<Text> {
 
 const screens: List<Text> = ["/parties/1", "/parties/1?show=bills", "/summary", "/rates"]
 
-fn with_eva_alone() -> BrowserTab {
-  tab = open_tab("/")
+// She owes €170 for her room, and the tax on two nights of March.
+fn leave_only_eva(tab: BrowserTab) {
+  tab.click("Front desk")
   tab.click("Remove the sample parties")
-  enter_eva(tab)
-  tab
+  enter_party(tab, "Eva Berg", "2027-03-01", "2027-03-03", room: "Campiello")
 }
 
 fn raise_the_rate(tab: BrowserTab) {
@@ -35,7 +35,8 @@ fn raise_the_rate(tab: BrowserTab) {
 
 test "the example rates are pointed out after the samples have gone, but not on paper" {
   set_time_limit(2m)
-  tab = with_eva_alone()
+  tab = open_tab("/")
+  leave_only_eva(tab)
   raise_the_rate(tab)
   expect warnings(tab) == screens
 
@@ -49,7 +50,8 @@ type Edit = nothing | edit_period | add_period | remove_period | hand_over | res
 
 test "nothing that's done to the samples, the periods or the book passes for a confirmation" {
   set_time_limit(2m)
-  var tab = if each(true, false) { with_eva_alone() } else { open_tab("/") }
+  var tab = open_tab("/")
+  if each(true, false) { leave_only_eva(tab) }
   match Edit.all[each(0..Edit.all.size)] {
     :nothing => {}
     :edit_period => raise_the_rate(tab)
@@ -77,7 +79,8 @@ test "nothing that's done to the samples, the periods or the book passes for a c
 
 test "a confirmation can be undone, is saved, and goes with a backup" {
   set_time_limit(2m)
-  tab = with_eva_alone()
+  tab = open_tab("/")
+  leave_only_eva(tab)
   raise_the_rate(tab)
   tab.click("Confirm the rates")
   expect not is_warned(tab)
@@ -94,9 +97,7 @@ test "rates that are confirmed before the samples are removed stay so" {
   tab.click("Confirm the rates")
   tab.reload()
   expect warnings(tab) == []
-  tab.click("Front desk")
-  tab.click("Remove the sample parties")
-  enter_eva(tab)
+  leave_only_eva(tab)
   expect warnings(tab) == []
 }
 
@@ -112,9 +113,7 @@ test "an old book counts as confirmed, unless it still had its samples" {
 
   restore(tab, old_with_samples)
   expect warnings(tab) == screens
-  tab.click("Front desk")
-  tab.click("Remove the sample parties")
-  enter_eva(tab)
+  leave_only_eva(tab)
   tab.reload()
   expect warnings(tab) == screens
 }

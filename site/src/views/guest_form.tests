@@ -1,19 +1,17 @@
 import test_tabs { BrowserTab, css, open_tab }
+import ./party_helpers { begin_party }
 import ./screen_helpers { guest_taxes, rooms_on, windows_on }
 
 with test_tabs
 
-fn begin_party() -> BrowserTab {
+fn with_eva_typed_in() -> BrowserTab {
   tab = open_tab("/")
-  tab.click("New party")
-  tab.type("Name", " Eva Berg ")
-  tab.type("Arrival", "2027-04-10")
-  tab.type("Departure", "2027-04-17")
+  begin_party(tab, " Eva Berg ", "2027-04-10", "2027-04-17")
   tab
 }
 
 test "a party is entered a guest at a time, each with their own dates" {
-  tab = begin_party()
+  tab = with_eva_typed_in()
   tab.click("Add a change of room")
   tab.type("Changes room on", "2027-04-15")
   tab.type("New room", "Laguna")
@@ -39,14 +37,14 @@ test "a mistake is explained, and nothing is saved" {
     ("Date of birth", "2027-04-11", "The date of birth can’t be after the arrival."),
     ("Date of birth", "1017-04-11", "Check the year of birth."),
   )
-  tab = begin_party()
+  tab = with_eva_typed_in()
   tab.type(field, typed)
   tab.click("Save")
   expect tab.is_visible(message) and tab.stored(:unsent, "guesthouse") is none
 }
 
 test "a change of room has to fall inside the stay" {
-  tab = begin_party()
+  tab = with_eva_typed_in()
   tab.click("Add a change of room")
   tab.type("Changes room on", each("2027-04-10", "2027-04-17"))
   tab.click("Save")

@@ -1,5 +1,6 @@
 // Moving a whole party to other dates.
 import test_tabs { BrowserTab, css, open_blank_tab, open_tab }
+import ./party_helpers { add_bill }
 import ./price_helpers { add_season, price_rialto }
 import ./screen_helpers { bill_totals, guest_taxes, rooms_on }
 
@@ -144,9 +145,7 @@ test "a move by one day leaves the prices of the nights that the party still has
 test "a split room, a moved share and a payment go with the party" {
   set_time_limit(2m)
   tab = open_tab("/parties/4?show=bills")
-  tab.click("Add bill")
-  tab.type("Payer", "Acme")
-  tab.click("Save")
+  add_bill(tab, "Acme")
   tab.click("Options for Share of Laguna: Inês Duarte")
   tab.click("Move to Acme")
   tab.click("Edit the bill for Marta Reis")

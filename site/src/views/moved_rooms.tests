@@ -1,64 +1,17 @@
 // A room that the owner has moved to a company's bill, while its guests come and go.
 import test_tabs { BrowserTab, css, open_tab }
+import ./party_helpers {
+  add_guest, edit_guest, enter_party, move_rialto_to_acme, own_bill, remove_guest,
+}
 import ./screen_helpers { bill_totals }
 
 with test_tabs
-
-const own_bill = "A new bill of their own"
-
-fn type_stay(tab: BrowserTab, name: Str, arrival: Str, departure: Str, room: Str) {
-  tab.type("Name", name)
-  tab.type("Arrival", arrival)
-  tab.type("Departure", departure)
-  tab.type("Room", room)
-}
-
-fn add_guest(
-  tab: BrowserTab,
-  name: Str,
-  arrival: Str,
-  departure: Str,
-  payer: Str,
-  room: Str = "Rialto",
-) {
-  tab.click("Guests and visitor tax")
-  tab.click("Add guest")
-  type_stay(tab, name, arrival, departure, room)
-  tab.type("Paid by", payer)
-  tab.click("Save")
-  tab.click("Bills")
-}
-
-fn edit_guest(tab: BrowserTab, name: Str, fields: [(Str, Str)]) {
-  tab.click("Guests and visitor tax")
-  tab.click("Edit {name}")
-  for (field, typed) in fields { tab.type(field, typed) }
-  tab.click("Save")
-  tab.click("Bills")
-}
-
-fn remove_guest(tab: BrowserTab, name: Str) {
-  tab.click("Guests and visitor tax")
-  tab.click("Edit {name}")
-  tab.click("Remove guest")
-  tab.click("Bills")
-}
-
-fn move_rialto_to_acme(tab: BrowserTab, payer: Str) {
-  tab.click("Add bill")
-  tab.type("Payer", "Acme")
-  tab.click("Save")
-  tab.click(css("[aria-label='Bill for {payer}'] [aria-label='Options for Room Rialto']"))
-  tab.click("Move to Acme")
-}
 
 // Anna has Rialto from 1 to 5 April, and Bea has it on these dates. The bills are Anna's, Bea's and
 // Acme's, and Acme's has the line that started on `payer`'s.
 fn anna_and_bea(arrival: Str, departure: Str, payer: Str) -> BrowserTab {
   tab = open_tab("/")
-  tab.click("New party")
-  type_stay(tab, "Anna", "2027-04-01", "2027-04-05", "Rialto")
-  tab.click("Save")
+  enter_party(tab, "Anna", "2027-04-01", "2027-04-05")
   add_guest(tab, "Bea", arrival, departure, own_bill)
   move_rialto_to_acme(tab, payer)
   tab

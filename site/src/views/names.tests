@@ -1,24 +1,16 @@
 // One person, whose name is typed in two ways.
 import test_tabs { BrowserTab, css, open_tab }
 import ./backup_helpers { restore }
+import ./party_helpers { begin_party, enter_party }
 import ./screen_helpers { bill_totals }
 
 with test_tabs
 
-fn enter(tab: BrowserTab, name: Str, arrival: Str, departure: Str, room: Str) {
-  tab.visit("/")
-  tab.click("New party")
-  tab.type("Name", name)
-  tab.type("Arrival", arrival)
-  tab.type("Departure", departure)
-  tab.type("Room", room)
-  tab.click("Save")
-}
-
 fn one_after_another(first: Str, second: Str) -> BrowserTab {
   tab = open_tab("/")
-  enter(tab, first, "2027-04-01", "2027-04-06", "Rialto")
-  enter(tab, second, "2027-04-06", "2027-04-09", "Altana")
+  enter_party(tab, first, "2027-04-01", "2027-04-06")
+  begin_party(tab, second, "2027-04-06", "2027-04-09", room: "Altana")
+  tab.click("Save")
   tab
 }
 

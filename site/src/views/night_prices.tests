@@ -1,21 +1,13 @@
 // Room prices that go by the night.
 import test_tabs { BrowserTab, css, open_tab }
 import ./backup_helpers { restore, restored_elsewhere }
+import ./party_helpers {
+  add_guest, choose_for_rialto, edit_guest, enter_party, move_rialto_to_acme, own_bill,
+}
 import ./price_helpers { add_season, enter_spring_prices, house_in_spring, price_rialto }
 import ./screen_helpers { bill_totals, rows_of }
 
 with test_tabs
-
-fn enter_anna(tab: BrowserTab, arrival: Str, departure: Str) {
-  tab.click("Front desk")
-  tab.click("New party")
-  tab.type("Name", "Anna")
-  tab.type("Arrival", arrival)
-  tab.type("Departure", departure)
-  tab.type("Room", "Rialto")
-  tab.click("Save")
-  tab.click("Bills")
-}
 
 // Returns the rows of a room's details, and then its amount.
 fn line_for(tab: BrowserTab, room: Str) -> List<Text> {
@@ -23,14 +15,6 @@ fn line_for(tab: BrowserTab, room: Str) -> List<Text> {
 }
 
 fn rialto(tab: BrowserTab) -> Text { line_for(tab, "Rialto").last() else panic("it has a line") }
-
-fn leave_on(tab: BrowserTab, name: Str, departure: Str) {
-  tab.click("Guests and visitor tax")
-  tab.click("Edit {name}")
-  tab.type("Departure", departure)
-  tab.click("Save")
-  tab.click("Bills")
-}
 
 fn open_prices(tab: BrowserTab, line: Str = "Room Rialto") {
   tab.click("Options for {line}")
@@ -66,7 +50,7 @@ const annas_bills = "/parties/6?show=bills"
 test "a weekend is billed at its own price, on screen and on paper, and old bills stay" {
   set_time_limit(2m)
   tab = house_in_spring()
-  enter_anna(tab, "2027-04-01", "2027-04-04")
+  enter_party(tab, "Anna", "2027-04-01", "2027-04-04")
   expect line_for(tab, "Rialto")
     == ["1 night × €160.00, from 1 Apr", "2 nights × €200.00, from 2 Apr", "€560.00"]
   expect bill_totals(tab) == ["€572.00"]
@@ -86,7 +70,7 @@ test "a weekend is billed at its own price, on screen and on paper, and old bill
 test "a stay runs through two seasons, and gets a new one only by a return to the list" {
   set_time_limit(2m)
   tab = house_in_spring()
-  enter_anna(tab, "2027-04-04", "2027-04-12")
+  enter_party(tab, "Anna", "2027-04-04", "2027-04-12")
   runs: List<Text> = [
     "1 night × €160.00, from 4 Apr",
     "3 nights × €180.00, from 5 Apr",
@@ -114,12 +98,12 @@ test "a stay runs through two seasons, and gets a new one only by a return to th
 test "a night keeps its price and its season's name, whatever becomes of the list" {
   set_time_limit(3m)
   tab = house_in_spring()
-  enter_anna(tab, "2027-04-01", "2027-04-04")
+  enter_party(tab, "Anna", "2027-04-01", "2027-04-04")
   price_rialto(tab, "170", "210")
   tab.visit(annas_bills)
   expect rialto(tab) == "€560.00"
 
-  leave_on(tab, "Anna", "2027-04-06")
+  edit_guest(tab, "Anna", [("Departure", "2027-04-06")])
   line: List<Text> = [
     "1 night × €160.00, from 1 Apr",
     "2 nights × €200.00, from 2 Apr",
@@ -128,9 +112,9 @@ test "a night keeps its price and its season's name, whatever becomes of the lis
     "€910.00",
   ]
   expect line_for(tab, "Rialto") == line
-  leave_on(tab, "Anna", "2027-04-02")
+  edit_guest(tab, "Anna", [("Departure", "2027-04-02")])
   expect rialto(tab) == "€160.00"
-  leave_on(tab, "Anna", "2027-04-06")
+  edit_guest(tab, "Anna", [("Departure", "2027-04-06")])
   expect line_for(tab, "Rialto") == line
   return_to_list(tab)
   expect rialto(tab) == "€940.00"
@@ -154,19 +138,11 @@ test "a night keeps its price and its season's name, whatever becomes of the lis
 test "a split room shares each night's own price, and any share sets the whole room's" {
   set_time_limit(2m)
   tab = house_in_spring()
-  enter_anna(tab, "2027-04-01", "2027-04-05")
-  tab.click("Guests and visitor tax")
-  tab.click("Add guest")
-  tab.type("Name", "Bea")
-  tab.type("Arrival", "2027-04-03")
-  tab.type("Departure", "2027-04-08")
-  tab.type("Paid by", "A new bill of their own")
-  tab.click("Save")
-  tab.click("Bills")
+  enter_party(tab, "Anna", "2027-04-01", "2027-04-05")
+  add_guest(tab, "Bea", "2027-04-03", "2027-04-08", own_bill)
   expect bill_totals(tab) == ["€736.00", "€560.00"]
 
-  tab.click(css("[aria-label='Bill for Anna'] [aria-label='Options for Room Rialto']"))
-  tab.click("Split among its guests")
+  choose_for_rialto(tab, "Anna", "Split among its guests")
   expect bill_totals(tab) == ["€556.00", "€740.00"]
   set_nights(tab, "2027-04-03", "2027-04-05", "100.01", line: "Share of Rialto: Bea")
   expect bill_totals(tab) == ["€476.02", "€580.01"]
@@ -193,7 +169,7 @@ test "a split room shares each night's own price, and any share sets the whole r
 test "an agreed price holds for later nights, until the room returns to the list" {
   set_time_limit(2m)
   tab = house_in_spring()
-  enter_anna(tab, "2027-04-01", "2027-04-04")
+  enter_party(tab, "Anna", "2027-04-01", "2027-04-04")
   open_prices(tab)
   tab.type("Price a night (€)", "150")
   tab.click("Save")
@@ -201,7 +177,7 @@ test "an agreed price holds for later nights, until the room returns to the list
   set_nights(tab, "2027-04-02", "2027-04-02", "0")
   expect tab.texts(css(".totals dd")) == ["€300.00", "€12.00", "€312.00"]
   expect explained(tab, "2 Apr") == "€0.00 for Rialto. Set by hand."
-  leave_on(tab, "Anna", "2027-04-06")
+  edit_guest(tab, "Anna", [("Departure", "2027-04-06")])
   expect rialto(tab) == "€600.00"
 
   set_nights(tab, "2027-04-20", "2027-04-21", "90")
@@ -215,14 +191,14 @@ test "an agreed price holds for later nights, until the room returns to the list
 
   return_to_list(tab)
   expect rialto(tab) == "€900.00"
-  leave_on(tab, "Anna", "2027-04-07")
+  edit_guest(tab, "Anna", [("Departure", "2027-04-07")])
   expect rialto(tab) == "€1,080.00"
 }
 
 test "nights in another room break a run, and a moved line stays put at a new price" {
   set_time_limit(2m)
   tab = house_in_spring()
-  enter_anna(tab, "2027-04-28", "2027-05-06")
+  enter_party(tab, "Anna", "2027-04-28", "2027-05-06")
   tab.click("Guests and visitor tax")
   for (night, room) in [("30 Apr", "Laguna"), ("3 May", "Rialto")] {
     tab.click("Anna, {night}")
@@ -235,11 +211,7 @@ test "nights in another room break a run, and a moved line stays put at a new pr
   expect line_for(tab, "Laguna") == ["3 nights × €195.00, from 30 Apr", "€585.00"]
   expect tab.texts(css(".totals dd")) == ["€1,485.00", "€20.00", "€1,505.00"]
 
-  tab.click("Add bill")
-  tab.type("Payer", "Acme")
-  tab.click("Save")
-  tab.click("Options for Room Rialto")
-  tab.click("Move to Acme")
+  move_rialto_to_acme(tab, "Anna")
   set_nights(tab, "2027-05-04", "2027-05-04", "100")
   expect bill_totals(tab) == ["€605.00", "€820.00"]
 
@@ -276,7 +248,7 @@ fn are_on_one_line_each(tab: BrowserTab, rows: Str) -> Bool {
 test "a month's stay fits a phone, with a line for each run" {
   set_time_limit(2m)
   tab = house_in_spring()
-  enter_anna(tab, "2027-04-01", "2027-05-02")
+  enter_party(tab, "Anna", "2027-04-01", "2027-05-02")
   tab.resize(360, 740)
   expect rialto(tab) == "€6,100.00"
   expect are_on_one_line_each(tab, ".charge:has(.for-room) small div")
@@ -309,7 +281,7 @@ test "in an old book or backup, each room's price counts as agreed" {
   expect bill_totals(tab) == ["€1,476.00", "€932.00", "€170.00"]
   tab.visit("/parties/5?show=bills")
   expect bill_totals(tab) == ["€664.00"]
-  leave_on(tab, "Ngozi Okafor", "2027-03-13")
+  edit_guest(tab, "Ngozi Okafor", [("Departure", "2027-03-13")])
   expect line_for(tab, "Rialto") == ["10 nights × €160.00, from 3 Mar", "€1,600.00"]
   return_to_list(tab)
   expect rialto(tab) == "€1,720.00"

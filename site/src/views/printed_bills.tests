@@ -1,13 +1,12 @@
 import test_tabs { css, open_tab }
+import ./party_helpers { add_bill }
 import ./screen_helpers { bill_totals, rows_of }
 
 with test_tabs
 
 test "a printout has every bill that isn't blank, and none of the controls" {
   tab = open_tab("/parties/3?show=bills")
-  tab.click("Add bill")
-  tab.type("Payer", "Nobody")
-  tab.click("Save")
+  add_bill(tab, "Nobody")
   tab.click("Print bills")
   expect tab.is_visible("Print") and tab.is_visible("Undo")
   tab.set_printing(true)

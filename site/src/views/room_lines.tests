@@ -1,27 +1,16 @@
 // A room that passes from one payer to another.
 import test_tabs { BrowserTab, css, open_tab, wait }
 import ./backup_helpers { restore, restored_elsewhere }
-import ./screen_helpers { bill_totals }
+import ./party_helpers {
+  add_bill, add_guest, choose_for_rialto, edit_guest, enter_party, move_rialto_to_acme, own_bill,
+}
+import ./screen_helpers { bill_for, bill_totals, rialto_on }
 
 with test_tabs
 
-fn bill_of(payer: Str) -> Text { "[aria-label='Bill for {payer}']" }
-
-fn rialto_on(tab: BrowserTab, payer: Str) -> List<Text> {
-  tab.texts(css("{bill_of(payer)} .charge", showing: "Room Rialto"))
-}
-
-fn choose_for_rialto(tab: BrowserTab, payer: Str, choice: Str) {
-  tab.click(css("{bill_of(payer)} [aria-label='Options for Room Rialto']"))
-  tab.click(choice)
-}
-
 fn put_paolo_in_rialto() -> BrowserTab {
   tab = open_tab("/parties/3")
-  tab.click("Edit Paolo Bassi")
-  tab.type("Room", "Rialto")
-  tab.click("Save")
-  tab.click("Bills")
+  edit_guest(tab, "Paolo Bassi", [("Room", "Rialto")])
   tab
 }
 
@@ -45,7 +34,7 @@ test "one payer's nights are moved by themselves, by their menu or by dragging" 
   if each(true, false) {
     choose_for_rialto(tab, "Paolo Bassi", "Move to Astrid Lindqvist")
   } else {
-    line = css("{bill_of("Paolo Bassi")} .title", text: "Room Rialto")
+    line = css("{bill_for("Paolo Bassi")} .title", text: "Room Rialto")
     tab.drag(line, css("[aria-label='Charges for Astrid Lindqvist']"))
     wait(1s)
   }
@@ -54,50 +43,11 @@ test "one payer's nights are moved by themselves, by their menu or by dragging" 
   expect bill_totals(tab) == ["€1,476.00", "€1,252.00", "€0.00"]
 }
 
-fn enter_anna() -> BrowserTab {
-  tab = open_tab("/")
-  tab.click("New party")
-  tab.type("Name", "Anna")
-  tab.type("Arrival", "2027-04-01")
-  tab.type("Departure", "2027-04-05")
-  tab.type("Room", "Rialto")
-  tab.click("Save")
-  tab.click("Bills")
-  tab
-}
-
-fn add_bea(tab: BrowserTab, payer: Str) {
-  tab.click("Guests and visitor tax")
-  tab.click("Add guest")
-  tab.type("Name", "Bea")
-  tab.type("Arrival", "2027-04-03")
-  tab.type("Departure", "2027-04-08")
-  tab.type("Paid by", payer)
-  tab.click("Save")
-  tab.click("Bills")
-}
-
-fn edit_guest(tab: BrowserTab, name: Str, field: Str, typed: Str) {
-  tab.click("Guests and visitor tax")
-  tab.click("Edit {name}")
-  tab.type(field, typed)
-  tab.click("Save")
-  tab.click("Bills")
-}
-
-fn move_annas_room_to_acme(tab: BrowserTab) {
-  tab.click("Add bill")
-  tab.type("Payer", "Acme")
-  tab.click("Save")
-  choose_for_rialto(tab, "Anna", "Move to Acme")
-}
-
-const own_bill = "A new bill of their own"
-
 test "a shared night goes to its first guest, and either line splits or prices the whole room" {
   set_time_limit(2m)
-  tab = enter_anna()
-  add_bea(tab, own_bill)
+  tab = open_tab("/")
+  enter_party(tab, "Anna", "2027-04-01", "2027-04-05")
+  add_guest(tab, "Bea", "2027-04-03", "2027-04-08", own_bill)
   expect rialto_on(tab, "Anna") == ["Room Rialto 4 nights × €160.00, from 1 Apr €640.00"]
   expect rialto_on(tab, "Bea") == ["Room Rialto 3 nights × €160.00, from 5 Apr €480.00"]
   expect bill_totals(tab) == ["€656.00", "€500.00"]
@@ -116,53 +66,56 @@ test "a shared night goes to its first guest, and either line splits or prices t
 }
 
 test "the nights of two guests with one payer make one line" {
-  tab = enter_anna()
-  add_bea(tab, "Anna")
+  tab = open_tab("/")
+  enter_party(tab, "Anna", "2027-04-01", "2027-04-05")
+  add_guest(tab, "Bea", "2027-04-03", "2027-04-08", "Anna")
   expect rialto_on(tab, "Anna") == ["Room Rialto 7 nights × €160.00, from 1 Apr €1,120.00"]
   expect bill_totals(tab) == ["€1,156.00"]
 }
 
 test "a line stays where it was moved when dates change, and takes no other payer's nights" {
   set_time_limit(2m)
-  tab = enter_anna()
-  move_annas_room_to_acme(tab)
-  add_bea(tab, own_bill)
+  tab = open_tab("/")
+  enter_party(tab, "Anna", "2027-04-01", "2027-04-05")
+  move_rialto_to_acme(tab, "Anna")
+  add_guest(tab, "Bea", "2027-04-03", "2027-04-08", own_bill)
   expect bill_totals(tab) == ["€16.00", "€640.00", "€500.00"]
-  edit_guest(tab, "Anna", "Departure", "2027-04-06")
+  edit_guest(tab, "Anna", [("Departure", "2027-04-06")])
   expect bill_totals(tab) == ["€20.00", "€800.00", "€340.00"]
 }
 
 test "a line stays where it was moved when its guest gets another bill, or loses hers" {
   set_time_limit(2m)
-  tab = enter_anna()
-  tab.click("Add bill")
-  tab.type("Payer", "Anna’s aunt")
-  tab.click("Save")
-  move_annas_room_to_acme(tab)
+  tab = open_tab("/")
+  enter_party(tab, "Anna", "2027-04-01", "2027-04-05")
+  add_bill(tab, "Anna’s aunt")
+  move_rialto_to_acme(tab, "Anna")
   if each(true, false) {
-    edit_guest(tab, "Anna", "Paid by", each("Anna’s aunt", own_bill))
+    edit_guest(tab, "Anna", [("Paid by", each("Anna’s aunt", own_bill))])
   } else {
     tab.click("Edit the bill for Anna")
     tab.click("Remove bill")
   }
 
-  edit_guest(tab, "Anna", "Departure", "2027-04-06")
+  edit_guest(tab, "Anna", [("Departure", "2027-04-06")])
   expect rialto_on(tab, "Acme") == ["Room Rialto 5 nights × €160.00, from 1 Apr €800.00"]
 }
 
 test "a guest who leaves a moved line for a bill of her own takes her nights with her" {
-  tab = enter_anna()
-  add_bea(tab, "Anna")
-  move_annas_room_to_acme(tab)
-  edit_guest(tab, "Bea", "Paid by", own_bill)
+  tab = open_tab("/")
+  enter_party(tab, "Anna", "2027-04-01", "2027-04-05")
+  add_guest(tab, "Bea", "2027-04-03", "2027-04-08", "Anna")
+  move_rialto_to_acme(tab, "Anna")
+  edit_guest(tab, "Bea", [("Paid by", own_bill)])
   expect bill_totals(tab) == ["€16.00", "€640.00", "€500.00"]
 }
 
 test "a moved line isn't lost to another payer's, as its guest gets a new bill" {
-  tab = enter_anna()
-  add_bea(tab, own_bill)
+  tab = open_tab("/")
+  enter_party(tab, "Anna", "2027-04-01", "2027-04-05")
+  add_guest(tab, "Bea", "2027-04-03", "2027-04-08", own_bill)
   choose_for_rialto(tab, "Bea", "Move to Anna")
-  edit_guest(tab, "Bea", "Paid by", own_bill)
+  edit_guest(tab, "Bea", [("Paid by", own_bill)])
   expect bill_totals(tab) == ["€1,136.00", "€0.00", "€20.00"]
 }
 

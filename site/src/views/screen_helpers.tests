@@ -20,9 +20,17 @@ pub fn rooms_on(tab: BrowserTab, floor: Int) -> List<Text> {
   tab.texts(css(".facade tbody:nth-of-type({floor}) .room"))
 }
 
+// Returns the selector of a payer's bill on the board.
+pub fn bill_for(payer: Str) -> Text { "[aria-label='Bill for {payer}']" }
+
 // Returns the titles of the charges on a payer's bill.
 pub fn charges_for(tab: BrowserTab, payer: Str) -> List<Text> {
-  tab.texts(css("[aria-label='Bill for {payer}'] .title"))
+  tab.texts(css("{bill_for(payer)} .title"))
+}
+
+// Returns all that each of Rialto's lines says, on a payer's bill.
+pub fn rialto_on(tab: BrowserTab, payer: Str) -> List<Text> {
+  tab.texts(css("{bill_for(payer)} .charge", showing: "Room Rialto"))
 }
 
 pub fn bill_totals(tab: BrowserTab) -> List<Text> { tab.texts(css(".total dd")) }

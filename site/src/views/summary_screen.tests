@@ -1,5 +1,5 @@
 import test_tabs { BrowserTab, css, open_tab, wait }
-import ./party_helpers { enter_eva }
+import ./party_helpers { enter_party }
 import ./screen_helpers { rows_of }
 
 with test_tabs
@@ -115,7 +115,7 @@ fn words_on_made_up(tab: BrowserTab) -> List<Text> {
 
 test "a month says how much of its tax is made up, on screen and on paper" {
   tab = open_tab("/")
-  enter_eva(tab)
+  enter_party(tab, "Eva Berg", "2027-03-01", "2027-03-03", room: "Campiello")
   tab.visit("/summary?month=2027-03")
   for is_printing in [true, false] {
     tab.set_printing(is_printing)
@@ -147,12 +147,7 @@ test "a month calls made up just what removing the samples would take from it" {
   tab.click("Save")
 
   // A guest of the owner's own party may happen to have a sample's name.
-  tab.click("Front desk")
-  tab.click("New party")
-  tab.type("Name", "Yui Tanaka")
-  tab.type("Arrival", "2027-03-30")
-  tab.type("Departure", "2027-05-02")
-  tab.click("Save")
+  enter_party(tab, "Yui Tanaka", "2027-03-30", "2027-05-02")
 
   months = ["2027-01", "2027-02", "2027-03", "2027-04", "2027-05"]
   before = months.map(month => (figures_for(tab, month), words_on_made_up(tab)))
