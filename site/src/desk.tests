@@ -33,7 +33,7 @@ test "Undo doesn't erase a save that this tab hasn't yet heard of" {
   expect tab.is_visible("Prof Novak")
 }
 
-fn is_warned(tab: BrowserTab) -> Bool {
+fn warns_of_unsaved_changes(tab: BrowserTab) -> Bool {
   tab.count(css(".alert"), showing: "Your latest changes aren’t saved") > 0
 }
 
@@ -43,7 +43,7 @@ test "the page goes on saying that it can't save, after the first notice is dism
   tab.click("Mark as paid: Paolo Bassi")
   tab.click("Dismiss")
   tab.click("Mark as paid: Astrid Lindqvist")
-  expect is_warned(tab)
+  expect warns_of_unsaved_changes(tab)
 
   tab.click("Keep them in a backup")
   backup = read_book(tab.downloads()[0].text()) else panic("that's a backup")
@@ -72,10 +72,10 @@ test "whenever a reload would lose something, the page has said so" {
         tab.type("Room from this night on", room)
 
         // A change back to what's saved may leave nothing to lose.
-        if not is_full or saved_rooms != [room] { expect is_warned(tab) == is_full }
+        if not is_full or saved_rooms != [room] { expect warns_of_unsaved_changes(tab) == is_full }
       }
       :reload => {
-        (rooms, was_warned) = (rooms_on(tab, 1), is_warned(tab))
+        (rooms, was_warned) = (rooms_on(tab, 1), warns_of_unsaved_changes(tab))
         tab.reload()
         expect was_warned or rooms_on(tab, 1) == rooms
       }

@@ -1,4 +1,5 @@
 import test_tabs { css, open_tab }
+import ./price_helpers { open_prices }
 import ./screen_helpers { bill_totals, charges_for }
 
 with test_tabs
@@ -36,8 +37,7 @@ test "a room can be split, given another price and joined again" {
   tab = open_tab("/parties/5?show=bills")
   tab.click("Options for Room Rialto")
   tab.click("Split among its guests")
-  tab.click("Options for Share of Rialto: Chidi Okafor")
-  tab.click("Change the price…")
+  open_prices(tab, line: "Share of Rialto: Chidi Okafor")
   tab.type("Price a night (€)", "100.01")
   tab.click("Save")
   expect tab.texts(css(".charge .number")) == ["€200.04", "€200.00", "€16.00", "€8.00"]

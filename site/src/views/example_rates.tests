@@ -1,11 +1,11 @@
 import test_tabs { BrowserTab, css, open_tab }
-import ./backup_helpers { restore, restored_elsewhere }
+import ./backup_helpers { restore_backup, restored_elsewhere }
 import ./party_helpers { enter_party }
 import ./screen_helpers { bill_totals }
 
 with test_tabs
 
-fn is_warned(tab: BrowserTab) -> Bool {
+fn warns_of_example_rates(tab: BrowserTab) -> Bool {
   tab.is_visible(css(".alert", showing: "The tax rates began as examples, and need checking."))
 }
 
@@ -13,7 +13,7 @@ fn is_warned(tab: BrowserTab) -> Bool {
 fn warnings(tab: BrowserTab) -> List<Text> {
   screens.filter(address => {
     tab.visit(address)
-    is_warned(tab)
+    warns_of_example_rates(tab)
   })
 }
 
@@ -41,7 +41,7 @@ test "the example rates are pointed out after the samples have gone, but not on 
   expect warnings(tab) == screens
 
   tab.visit("/parties/1/print")
-  expect bill_totals(tab) == ["€179.00"] and not is_warned(tab)
+  expect bill_totals(tab) == ["€179.00"] and not warns_of_example_rates(tab)
   tab.set_printing(true)
   expect warnings(tab) == []
 }
@@ -83,9 +83,9 @@ test "a confirmation can be undone, is saved, and goes with a backup" {
   leave_only_eva(tab)
   raise_the_rate(tab)
   tab.click("Confirm the rates")
-  expect not is_warned(tab)
+  expect not warns_of_example_rates(tab)
   tab.click("Undo")
-  expect is_warned(tab)
+  expect warns_of_example_rates(tab)
 
   tab.click("Confirm the rates")
   tab.reload()
@@ -108,10 +108,10 @@ const old_without_samples: [u8] = embed "old_backups/samples_removed.json"
 test "an old book counts as confirmed, unless it still had its samples" {
   set_time_limit(2m)
   tab = open_tab("/")
-  restore(tab, old_without_samples)
+  restore_backup(tab, old_without_samples)
   expect warnings(tab) == []
 
-  restore(tab, old_with_samples)
+  restore_backup(tab, old_with_samples)
   expect warnings(tab) == screens
   leave_only_eva(tab)
   tab.reload()

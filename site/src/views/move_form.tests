@@ -1,8 +1,8 @@
 // Moving a whole party to other dates.
 import test_tabs { BrowserTab, css, open_blank_tab, open_tab }
 import ./party_helpers { add_bill }
-import ./price_helpers { add_season, price_rialto }
-import ./screen_helpers { bill_totals, guest_taxes, rooms_on }
+import ./price_helpers { add_season, open_prices, price_rialto, set_nights }
+import ./screen_helpers { bill_totals, guest_taxes, line_for, rooms_on }
 
 with test_tabs
 
@@ -26,24 +26,6 @@ fn figures(tab: BrowserTab) -> List<Text> { tab.texts(css(".figures dd")) }
 fn months(tab: BrowserTab) -> List<Text> {
   tab.click("Monthly tax")
   tab.texts(css(".month"))[..4]
-}
-
-fn rialto(tab: BrowserTab) -> List<Text> {
-  tab.texts(css(".charge:has([aria-label='Options for Room Rialto']) small div"))
-}
-
-fn open_prices(tab: BrowserTab) {
-  tab.click("Options for Room Rialto")
-  tab.click("Change the price…")
-}
-
-fn give_away_4_march(tab: BrowserTab) {
-  open_prices(tab)
-  tab.click("Set one price for some of its nights")
-  tab.type("First night", "2027-03-04")
-  tab.type("Last night", "2027-03-04")
-  tab.type("Price a night (€)", "0")
-  tab.click("Save")
 }
 
 test "a move shows the last departure first, frees the room and takes the tax to its months" {
@@ -108,14 +90,15 @@ test "the new nights are priced from the list, or as agreed, and a night's own p
     ("Rialto at weekends (€)", "220"),
   ])
   tab.visit("/parties/5?show=bills")
-  give_away_4_march(tab)
+  set_nights(tab, "2027-03-04", "2027-03-04", "0")
   expect bill_totals(tab) == ["€504.00"]
 
   move_to(tab, "2027-04-08")
-  expect rialto(tab) == [
+  expect line_for(tab, "Rialto") == [
     "1 night × €180.00, from 8 Apr",
     "2 nights × €220.00, from 9 Apr",
     "1 night × €180.00, from 11 Apr",
+    "€800.00",
   ]
   expect bill_totals(tab) == ["€824.00"]
 
@@ -124,7 +107,7 @@ test "the new nights are priced from the list, or as agreed, and a night's own p
   tab.type("Price a night (€)", "150")
   tab.click("Save")
   move_to(tab, "2027-04-08")
-  expect rialto(tab) == ["4 nights × €150.00, from 8 Apr"]
+  expect line_for(tab, "Rialto") == ["4 nights × €150.00, from 8 Apr", "€600.00"]
   expect bill_totals(tab) == ["€624.00"]
 }
 
@@ -133,12 +116,13 @@ test "a move by one day leaves the prices of the nights that the party still has
   tab = open_tab("/")
   price_rialto(tab, "170", "200")
   tab.visit("/parties/5?show=bills")
-  give_away_4_march(tab)
+  set_nights(tab, "2027-03-04", "2027-03-04", "0")
   move_to(tab, "2027-03-04")
-  expect rialto(tab) == [
+  expect line_for(tab, "Rialto") == [
     "1 night × €0.00, from 4 Mar",
     "2 nights × €160.00, from 5 Mar",
     "1 night × €170.00, from 7 Mar",
+    "€490.00",
   ]
 }
 

@@ -1,6 +1,6 @@
 // One person, whose name is typed in two ways.
 import test_tabs { BrowserTab, css, open_tab }
-import ./backup_helpers { restore }
+import ./backup_helpers { restore_backup }
 import ./party_helpers { begin_party, enter_party }
 import ./screen_helpers { bill_totals }
 
@@ -51,7 +51,11 @@ test "a book or backup that has both spellings opens with its totals, and warns 
   tab = one_after_another("Luca D'Amico", "Someone else")
   text = tab.stored(:unsent, "guesthouse") else panic("they were saved")
   both = text.replace("Someone else", "Luca D´Amico")
-  if each(true, false) { restore(tab, both.bytes) } else { tab.store(:unsent, "guesthouse", both) }
+  if each(true, false) {
+    restore_backup(tab, both.bytes)
+  } else {
+    tab.store(:unsent, "guesthouse", both)
+  }
 
   for (number, total) in [(6, "€820.00"), (7, "€582.00")] {
     tab.visit("/parties/{number}?show=bills")

@@ -1,33 +1,18 @@
 // Room prices that go by the night.
 import test_tabs { BrowserTab, css, open_tab }
-import ./backup_helpers { restore, restored_elsewhere }
+import ./backup_helpers { restore_backup, restored_elsewhere }
 import ./party_helpers {
   add_guest, choose_for_rialto, edit_guest, enter_party, move_rialto_to_acme, own_bill,
 }
-import ./price_helpers { add_season, enter_spring_prices, house_in_spring, price_rialto }
-import ./screen_helpers { bill_totals, rows_of }
+import ./price_helpers {
+  add_season, enter_spring_prices, house_in_spring, open_prices, price_rialto, set_nights,
+}
+import ./screen_helpers { bill_totals, line_for, rows_of }
 
 with test_tabs
 
-// Returns the rows of a room's details, and then its amount.
-fn line_for(tab: BrowserTab, room: Str) -> List<Text> {
-  tab.texts(css(".charge:has([aria-label='Options for Room {room}']) :is(small div, .number)"))
-}
-
-fn rialto(tab: BrowserTab) -> Text { line_for(tab, "Rialto").last() else panic("it has a line") }
-
-fn open_prices(tab: BrowserTab, line: Str = "Room Rialto") {
-  tab.click("Options for {line}")
-  tab.click("Change the price…")
-}
-
-fn set_nights(tab: BrowserTab, first: Str, last: Str, price: Str, line: Str = "Room Rialto") {
-  open_prices(tab, line)
-  tab.click("Set one price for some of its nights")
-  tab.type("First night", first)
-  tab.type("Last night", last)
-  tab.type("Price a night (€)", price)
-  tab.click("Save")
+fn rialtos_amount(tab: BrowserTab) -> Text {
+  line_for(tab, "Rialto").last() else panic("it has a line")
 }
 
 fn return_to_list(tab: BrowserTab) {
@@ -101,7 +86,7 @@ test "a night keeps its price and its season's name, whatever becomes of the lis
   enter_party(tab, "Anna", "2027-04-01", "2027-04-04")
   price_rialto(tab, "170", "210")
   tab.visit(annas_bills)
-  expect rialto(tab) == "€560.00"
+  expect rialtos_amount(tab) == "€560.00"
 
   edit_guest(tab, "Anna", [("Departure", "2027-04-06")])
   line: List<Text> = [
@@ -113,11 +98,11 @@ test "a night keeps its price and its season's name, whatever becomes of the lis
   ]
   expect line_for(tab, "Rialto") == line
   edit_guest(tab, "Anna", [("Departure", "2027-04-02")])
-  expect rialto(tab) == "€160.00"
+  expect rialtos_amount(tab) == "€160.00"
   edit_guest(tab, "Anna", [("Departure", "2027-04-06")])
   expect line_for(tab, "Rialto") == line
   return_to_list(tab)
-  expect rialto(tab) == "€940.00"
+  expect rialtos_amount(tab) == "€940.00"
   tab.click("Undo")
   expect line_for(tab, "Rialto") == line
 
@@ -178,7 +163,7 @@ test "an agreed price holds for later nights, until the room returns to the list
   expect tab.texts(css(".totals dd")) == ["€300.00", "€12.00", "€312.00"]
   expect explained(tab, "2 Apr") == "€0.00 for Rialto. Set by hand."
   edit_guest(tab, "Anna", [("Departure", "2027-04-06")])
-  expect rialto(tab) == "€600.00"
+  expect rialtos_amount(tab) == "€600.00"
 
   set_nights(tab, "2027-04-20", "2027-04-21", "90")
   expect tab.is_visible("This party has none of those nights in Rialto.")
@@ -187,12 +172,12 @@ test "an agreed price holds for later nights, until the room returns to the list
   tab.click("Save")
   expect tab.is_visible("The last night can’t be before the first.")
   tab.click("Cancel")
-  expect rialto(tab) == "€600.00"
+  expect rialtos_amount(tab) == "€600.00"
 
   return_to_list(tab)
-  expect rialto(tab) == "€900.00"
+  expect rialtos_amount(tab) == "€900.00"
   edit_guest(tab, "Anna", [("Departure", "2027-04-07")])
-  expect rialto(tab) == "€1,080.00"
+  expect rialtos_amount(tab) == "€1,080.00"
 }
 
 test "nights in another room break a run, and a moved line stays put at a new price" {
@@ -229,7 +214,7 @@ test "an open form takes its prices from the list that another tab has just save
   tab.click("Return to the price list")
   price_rialto(other, "170", "210")
   tab.click("Save")
-  expect rialto(tab) == "€760.00"
+  expect rialtos_amount(tab) == "€760.00"
 
   tab.click("Guests and visitor tax")
   tab.click("Edit Ngozi Okafor")
@@ -237,7 +222,7 @@ test "an open form takes its prices from the list that another tab has just save
   price_rialto(other, "100", "")
   tab.click("Save")
   tab.click("Bills")
-  expect rialto(tab) == "€860.00"
+  expect rialtos_amount(tab) == "€860.00"
 }
 
 fn are_on_one_line_each(tab: BrowserTab, rows: Str) -> Bool {
@@ -250,7 +235,7 @@ test "a month's stay fits a phone, with a line for each run" {
   tab = house_in_spring()
   enter_party(tab, "Anna", "2027-04-01", "2027-05-02")
   tab.resize(360, 740)
-  expect rialto(tab) == "€6,100.00"
+  expect rialtos_amount(tab) == "€6,100.00"
   expect are_on_one_line_each(tab, ".charge:has(.for-room) small div")
   expect not tab.overflows_horizontally(css("html"))
 
@@ -271,7 +256,7 @@ test "in an old book or backup, each room's price counts as agreed" {
   set_time_limit(2m)
   tab = open_tab("/house")
   if each(true, false) {
-    restore(tab, old_backup)
+    restore_backup(tab, old_backup)
   } else {
     tab.store(:unsent, "guesthouse", old_backup.utf8_lossy())
   }
@@ -284,5 +269,5 @@ test "in an old book or backup, each room's price counts as agreed" {
   edit_guest(tab, "Ngozi Okafor", [("Departure", "2027-03-13")])
   expect line_for(tab, "Rialto") == ["10 nights × €160.00, from 3 Mar", "€1,600.00"]
   return_to_list(tab)
-  expect rialto(tab) == "€1,720.00"
+  expect rialtos_amount(tab) == "€1,720.00"
 }

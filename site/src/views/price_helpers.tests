@@ -1,4 +1,4 @@
-// Helpers with which the page tests enter a price list.
+// Helpers with which the page tests enter a price list, and change a party's prices.
 import test_tabs { BrowserTab, open_tab }
 
 // Each of `prices` is a field's label, and what's typed in it.
@@ -33,4 +33,19 @@ pub fn house_in_spring() -> BrowserTab {
   tab = open_tab("/house")
   enter_spring_prices(tab)
   tab
+}
+
+// Opens "Change the price…" from a line on the board.
+pub fn open_prices(tab: BrowserTab, line: Str = "Room Rialto") {
+  tab.click("Options for {line}")
+  tab.click("Change the price…")
+}
+
+pub fn set_nights(tab: BrowserTab, first: Str, last: Str, price: Str, line: Str = "Room Rialto") {
+  open_prices(tab, line)
+  tab.click("Set one price for some of its nights")
+  tab.type("First night", first)
+  tab.type("Last night", last)
+  tab.type("Price a night (€)", price)
+  tab.click("Save")
 }

@@ -1,6 +1,6 @@
 // A room that passes from one payer to another.
 import test_tabs { BrowserTab, css, open_tab, wait }
-import ./backup_helpers { restore, restored_elsewhere }
+import ./backup_helpers { restore_backup, restored_elsewhere }
 import ./party_helpers {
   add_bill, add_guest, choose_for_rialto, edit_guest, enter_party, move_rialto_to_acme, own_bill,
 }
@@ -126,7 +126,7 @@ test "an old book or backup keeps its totals, through a reload and a new backup"
   totals: List<Text> = ["€1,796.00", "€932.00", "€0.00"]
   tab = open_tab("/house")
   if each(true, false) {
-    restore(tab, old_backup)
+    restore_backup(tab, old_backup)
   } else {
     tab.store(:unsent, "guesthouse", old_backup.utf8_lossy())
   }

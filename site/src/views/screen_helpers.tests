@@ -34,3 +34,8 @@ pub fn rialto_on(tab: BrowserTab, payer: Str) -> List<Text> {
 }
 
 pub fn bill_totals(tab: BrowserTab) -> List<Text> { tab.texts(css(".total dd")) }
+
+// Returns the rows of a room's details, and then its amount.
+pub fn line_for(tab: BrowserTab, room: Str) -> List<Text> {
+  tab.texts(css(".charge:has([aria-label='Options for Room {room}']) :is(small div, .number)"))
+}

@@ -1,6 +1,6 @@
 // A saved book that can't be read, and that leaves no room for another.
 import test_tabs { BrowserTab, css, open_tab, wait }
-import ./backup_helpers { restore }
+import ./backup_helpers { download_backup, restore_backup }
 
 with test_tabs
 
@@ -30,15 +30,14 @@ fn is_pointed_to_discarding(tab: BrowserTab) -> Bool {
 }
 
 // The browser's own notice is one of these.
-fn is_warned(tab: BrowserTab) -> Bool {
+fn shows_any_alarm(tab: BrowserTab) -> Bool {
   tab.count(css(".alert.danger")) > 0 or tab.is_visible("Dismiss")
 }
 
 // It's large because of an address that's only printed.
 fn large_backup(tab: BrowserTab) -> Text {
-  tab.click("Download a backup")
   payer = `"payer":"Yui Tanaka","address":"`
-  backup = (tab.downloads().last() else panic("it was downloaded")).text()
+  backup = download_backup(tab)
     .replace("Ca’ dei Gabbiani", "Casa Grande")
     .replace(payer, payer + "a".repeat(large))
   expect backup.size > large
@@ -50,7 +49,7 @@ test "a large unreadable book is discarded once the owner agrees, and the one on
   damaged = "x".repeat(large)
   tab = open_beside("guesthouse", damaged)
   rename_house(tab, "Casa Nuova")
-  expect is_pointed_to_discarding(tab) and is_warned(tab)
+  expect is_pointed_to_discarding(tab) and shows_any_alarm(tab)
 
   tab.click("Discard the unreadable book…")
   tab.click("Download it first")
@@ -60,9 +59,9 @@ test "a large unreadable book is discarded once the owner agrees, and the one on
   expect tab.stored(:unsent, "guesthouse") == damaged
 
   discard(tab)
-  expect not is_warned(tab) and not tab.is_visible("Download the unreadable book")
+  expect not shows_any_alarm(tab) and not tab.is_visible("Download the unreadable book")
   tab.reload()
-  expect tab.texts(css("h1")) == ["Casa Nuova"] and not is_warned(tab)
+  expect tab.texts(css("h1")) == ["Casa Nuova"] and not shows_any_alarm(tab)
   expect tab.stored_keys(:unsent) == ["guesthouse"]
 }
 
@@ -71,17 +70,17 @@ test "a large backup is kept, whether it's restored before or after the discardi
   tab = open_beside("guesthouse", "x".repeat(large))
   backup = large_backup(tab)
   if each(true, false) {
-    restore(tab, backup.bytes)
+    restore_backup(tab, backup.bytes)
     expect is_pointed_to_discarding(tab)
     discard(tab)
   } else {
     discard(tab)
-    restore(tab, backup.bytes)
+    restore_backup(tab, backup.bytes)
   }
 
-  expect not is_warned(tab)
+  expect not shows_any_alarm(tab)
   tab.reload()
-  expect tab.texts(css("h1")) == ["Casa Grande"] and not is_warned(tab)
+  expect tab.texts(css("h1")) == ["Casa Grande"] and not shows_any_alarm(tab)
 }
 
 // Downloads every unreadable book that House offers. Chromium allows only ten downloads a second.
@@ -111,7 +110,7 @@ test "however many books were damaged, each is kept until it's discarded, and th
 
   backup = large_backup(tab)
   if each(false, true) { rename_house(tab, "Casa Nuova") }
-  restore(tab, backup.bytes)
+  restore_backup(tab, backup.bytes)
   expect is_pointed_to_discarding(tab) == (sizes.sum() > 2_200_000)
 
   while not damaged.is_empty() {
@@ -130,8 +129,7 @@ test "however many books were damaged, each is kept until it's discarded, and th
 test "discarding takes nothing that another tab has saved since the question was asked" {
   set_time_limit(4m)
   tab = open_tab("/house")
-  tab.click("Download a backup")
-  newer = each(tab.downloads()[0].text().replace("Ca’ dei Gabbiani", "Casa Altra"), "damaged again")
+  newer = each(download_backup(tab).replace("Ca’ dei Gabbiani", "Casa Altra"), "damaged again")
   tab.store(:unsent, "guesthouse", "damaged")
   tab.reload()
   tab.click("Discard the unreadable book…")
