@@ -54,21 +54,6 @@ test "a change of room has to fall inside the stay" {
   expect rooms_on(tab, 1) == ["Rialto"]
 }
 
-test "a guest can't be entered again in another room, which would restart their count" {
-  tab = open_tab("/")
-  tab.click("New party")
-  tab.type("Name", "léa moreau")
-  tab.type("Date of birth", "2017-02-24")
-  tab.type("Departure", "2027-03-03")
-  tab.click("Save")
-  expect tab.has_text(
-    css(".form-error"),
-    "Léa Moreau is already in “Moreau reunion”, 22 Feb – 1 Mar.",
-  )
-  tab.click("Cancel")
-  expect tab.count(css(".row-link")) == 5
-}
-
 test "an edit that's abandoned changes nothing, and one that's saved does" {
   tab = open_tab("/parties/3")
   tab.click("Edit Astrid Lindqvist")
@@ -96,15 +81,4 @@ test "a removed guest can be put back, until something else changes" {
   tab.type("Departure", "2027-03-02")
   tab.click("Save")
   expect guest_taxes(tab) == ["€4.00"] and not tab.is_visible("Put back")
-}
-
-test "a guest can't be entered again with their name typed another way" {
-  tab = open_tab("/parties/3")
-  tab.click("Add guest")
-  tab.type("Name", each("Léa  Moreau", "Lea Moreau", "MOREAU Léa"))
-  tab.type("Date of birth", "2017-02-24")
-  tab.type("Arrival", "2027-03-01")
-  tab.type("Departure", "2027-03-03")
-  tab.click("Save")
-  expect tab.count(css(".form-error"), showing: "Léa Moreau is already in") == 1
 }

@@ -1,11 +1,58 @@
-// A room that the owner has moved to a company's bill, while its guests come and go.
+// A room that the owner has moved to another bill, while its guests come and go.
 import test_tabs { BrowserTab, css, open_tab }
 import ./party_helpers {
-  add_guest, edit_guest, enter_party, move_rialto_to_acme, own_bill, remove_guest,
+  add_bill, add_guest, choose_for_rialto, edit_guest, enter_party, move_rialto_to_acme, own_bill,
+  remove_guest,
 }
-import ./screen_helpers { bill_totals }
+import ./screen_helpers { bill_totals, rialto_on }
 
 with test_tabs
+
+test "a line stays where it was moved when dates change, and takes no other payer's nights" {
+  set_time_limit(2m)
+  tab = open_tab("/")
+  enter_party(tab, "Anna", "2027-04-01", "2027-04-05")
+  move_rialto_to_acme(tab, "Anna")
+  add_guest(tab, "Bea", "2027-04-03", "2027-04-08", own_bill)
+  expect bill_totals(tab) == ["€16.00", "€640.00", "€500.00"]
+  edit_guest(tab, "Anna", [("Departure", "2027-04-06")])
+  expect bill_totals(tab) == ["€20.00", "€800.00", "€340.00"]
+}
+
+test "a line stays where it was moved when its guest gets another bill, or loses hers" {
+  set_time_limit(2m)
+  tab = open_tab("/")
+  enter_party(tab, "Anna", "2027-04-01", "2027-04-05")
+  add_bill(tab, "Anna’s aunt")
+  move_rialto_to_acme(tab, "Anna")
+  if each(true, false) {
+    edit_guest(tab, "Anna", [("Paid by", each("Anna’s aunt", own_bill))])
+  } else {
+    tab.click("Edit the bill for Anna")
+    tab.click("Remove bill")
+  }
+
+  edit_guest(tab, "Anna", [("Departure", "2027-04-06")])
+  expect rialto_on(tab, "Acme") == ["Room Rialto 5 nights × €160.00, from 1 Apr €800.00"]
+}
+
+test "a guest who leaves a moved line for a bill of her own takes her nights with her" {
+  tab = open_tab("/")
+  enter_party(tab, "Anna", "2027-04-01", "2027-04-05")
+  add_guest(tab, "Bea", "2027-04-03", "2027-04-08", "Anna")
+  move_rialto_to_acme(tab, "Anna")
+  edit_guest(tab, "Bea", [("Paid by", own_bill)])
+  expect bill_totals(tab) == ["€16.00", "€640.00", "€500.00"]
+}
+
+test "a moved line isn't lost to another payer's, as its guest gets a new bill" {
+  tab = open_tab("/")
+  enter_party(tab, "Anna", "2027-04-01", "2027-04-05")
+  add_guest(tab, "Bea", "2027-04-03", "2027-04-08", own_bill)
+  choose_for_rialto(tab, "Bea", "Move to Anna")
+  edit_guest(tab, "Bea", [("Paid by", own_bill)])
+  expect bill_totals(tab) == ["€1,136.00", "€0.00", "€20.00"]
+}
 
 // Anna has Rialto from 1 to 5 April, and Bea has it on these dates. The bills are Anna's, Bea's and
 // Acme's, and Acme's has the line that started on `payer`'s.

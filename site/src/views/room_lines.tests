@@ -1,9 +1,8 @@
-// A room that passes from one payer to another.
+// A room that passes from one payer to another has a line for each. What becomes of a line that was
+// moved by hand is in moved_rooms.tests.
 import test_tabs { BrowserTab, css, open_tab, wait }
 import ./backup_helpers { restore_backup, restored_elsewhere }
-import ./party_helpers {
-  add_bill, add_guest, choose_for_rialto, edit_guest, enter_party, move_rialto_to_acme, own_bill,
-}
+import ./party_helpers { add_guest, choose_for_rialto, edit_guest, enter_party, own_bill }
 import ./screen_helpers { bill_for, bill_totals, rialto_on }
 
 with test_tabs
@@ -71,52 +70,6 @@ test "the nights of two guests with one payer make one line" {
   add_guest(tab, "Bea", "2027-04-03", "2027-04-08", "Anna")
   expect rialto_on(tab, "Anna") == ["Room Rialto 7 nights × €160.00, from 1 Apr €1,120.00"]
   expect bill_totals(tab) == ["€1,156.00"]
-}
-
-test "a line stays where it was moved when dates change, and takes no other payer's nights" {
-  set_time_limit(2m)
-  tab = open_tab("/")
-  enter_party(tab, "Anna", "2027-04-01", "2027-04-05")
-  move_rialto_to_acme(tab, "Anna")
-  add_guest(tab, "Bea", "2027-04-03", "2027-04-08", own_bill)
-  expect bill_totals(tab) == ["€16.00", "€640.00", "€500.00"]
-  edit_guest(tab, "Anna", [("Departure", "2027-04-06")])
-  expect bill_totals(tab) == ["€20.00", "€800.00", "€340.00"]
-}
-
-test "a line stays where it was moved when its guest gets another bill, or loses hers" {
-  set_time_limit(2m)
-  tab = open_tab("/")
-  enter_party(tab, "Anna", "2027-04-01", "2027-04-05")
-  add_bill(tab, "Anna’s aunt")
-  move_rialto_to_acme(tab, "Anna")
-  if each(true, false) {
-    edit_guest(tab, "Anna", [("Paid by", each("Anna’s aunt", own_bill))])
-  } else {
-    tab.click("Edit the bill for Anna")
-    tab.click("Remove bill")
-  }
-
-  edit_guest(tab, "Anna", [("Departure", "2027-04-06")])
-  expect rialto_on(tab, "Acme") == ["Room Rialto 5 nights × €160.00, from 1 Apr €800.00"]
-}
-
-test "a guest who leaves a moved line for a bill of her own takes her nights with her" {
-  tab = open_tab("/")
-  enter_party(tab, "Anna", "2027-04-01", "2027-04-05")
-  add_guest(tab, "Bea", "2027-04-03", "2027-04-08", "Anna")
-  move_rialto_to_acme(tab, "Anna")
-  edit_guest(tab, "Bea", [("Paid by", own_bill)])
-  expect bill_totals(tab) == ["€16.00", "€640.00", "€500.00"]
-}
-
-test "a moved line isn't lost to another payer's, as its guest gets a new bill" {
-  tab = open_tab("/")
-  enter_party(tab, "Anna", "2027-04-01", "2027-04-05")
-  add_guest(tab, "Bea", "2027-04-03", "2027-04-08", own_bill)
-  choose_for_rialto(tab, "Bea", "Move to Anna")
-  edit_guest(tab, "Bea", [("Paid by", own_bill)])
-  expect bill_totals(tab) == ["€1,136.00", "€0.00", "€20.00"]
 }
 
 // The page wrote this when a room that wasn't split was one charge.

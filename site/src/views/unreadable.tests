@@ -1,8 +1,34 @@
-// A saved book that can't be read, and that leaves no room for another.
+// A saved book that can't be read, and that may leave no room for another.
 import test_tabs { BrowserTab, css, open_tab, wait }
 import ./backup_helpers { download_backup, restore_backup }
 
 with test_tabs
+
+test "the page says if the saved book can't be read" {
+  tab = open_tab("/")
+  tab.store(:unsent, "guesthouse", "damaged")
+  tab.reload()
+  expect tab.has_text(css(".alert.danger"), "Your saved book couldn’t be read")
+}
+
+test "a saved book that can't be read can be downloaded, whatever has been saved since" {
+  set_time_limit(2m)
+  tab = open_tab("/house")
+  backup = download_backup(tab)
+  damaged = each(backup.first_bytes(900), backup.replace("2027-02-23", "2027-02-32"))
+  tab.store(:unsent, "guesthouse", damaged)
+  tab.reload()
+
+  if each(false, true) {
+    tab.visit("/parties/3?show=bills")
+    tab.click("Mark as paid: Paolo Bassi")
+    tab.click("House")
+  }
+
+  if each(false, true) { restore_backup(tab, backup) }
+  tab.click("Download the unreadable book")
+  expect tab.downloads()[1].text() == damaged
+}
 
 const large = 3_100_000
 
