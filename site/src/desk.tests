@@ -1,4 +1,5 @@
 import test_tabs { BrowserTab, css, open_tab }
+import ./views/house_helpers { rename_house }
 import ./views/screen_helpers { rooms_on }
 
 with test_tabs
@@ -12,6 +13,19 @@ test "a change can be undone and redone, and outlasts a reload" {
   tab.press("ctrl+shift+z")
   tab.reload()
   expect rooms_on(tab, 1) == ["Laguna"]
+}
+
+test "the last 30 changes can be undone, and a reload keeps the book but nothing to redo" {
+  set_time_limit(4m)
+  tab = open_tab("/house")
+  for number in 1..=31 { rename_house(tab, "Casa {number}") }
+  for _ in 0..30 { tab.click("Undo") }
+  expect tab.texts(css("h1")) == ["Casa 1"] and tab.is_disabled("Undo")
+
+  tab.click("Redo")
+  expect tab.texts(css("h1")) == ["Casa 2"] and tab.is_enabled("Redo")
+  tab.reload()
+  expect tab.texts(css("h1")) == ["Casa 2"] and tab.is_disabled("Redo")
 }
 
 test "two tabs keep each other's changes, and neither can undo the other's" {

@@ -1,8 +1,8 @@
 // One person with two stays that meet, however their name is typed.
 import test_tabs { BrowserTab, css, open_tab }
 import ./backup_helpers { begin_restoring, download_backup, restore_backup }
-import ./party_helpers { begin_party, enter_party }
-import ./screen_helpers { bill_totals }
+import ./party_helpers { begin_party, enter_party, shift_dates }
+import ./screen_helpers { bill_totals, month_figures }
 
 with test_tabs
 
@@ -32,17 +32,34 @@ test "a guest can't be entered again with their name typed another way" {
   expect tab.count(css(".form-error"), showing: "Léa Moreau is already in") == 1
 }
 
+test "a guest needs a night away between two stays, and each form says what to do about it" {
+  set_time_limit(2m)
+  first_stay = "Maja Novak is already in “Dr Novak”, 23 Feb – 26 Feb. "
+  ending = ", so that the count of nights goes on. "
+    + "If this is someone else, give them both a date of birth."
+  tab = open_tab("/")
+  expect month_figures(tab, "2027-02") == ["10", "38", "27", "€98.00"]
+
+  begin_party(tab, "Maja Novak", "2027-02-26", "2027-02-28", room: "Giardino")
+  tab.click("Save")
+  expect tab.texts(css(".form-error"))
+    == ["{first_stay}Edit that stay to change its rooms or dates{ending}"]
+
+  tab.type("Arrival", "2027-02-27")
+  tab.type("Departure", "2027-03-01")
+  tab.click("Save")
+  shift_dates(tab, "2027-02-26")
+  expect tab.texts(css(".field-error"))
+    == ["{first_stay}Leave a night between the two stays, or make them one{ending}"]
+  expect month_figures(tab, "2027-02") == ["11", "40", "29", "€106.00"]
+}
+
 fn one_after_another(first: Str, second: Str) -> BrowserTab {
   tab = open_tab("/")
   enter_party(tab, first, "2027-04-01", "2027-04-06")
   begin_party(tab, second, "2027-04-06", "2027-04-09", room: "Altana")
   tab.click("Save")
   tab
-}
-
-fn tax_in_april(tab: BrowserTab) -> Text? {
-  tab.visit("/summary?month=2027-04")
-  tab.texts(css(".figures dd")).last()
 }
 
 test "punctuation and spaces in a name don't restart the count" {
@@ -58,7 +75,7 @@ test "punctuation and spaces in a name don't restart the count" {
   )
   tab = one_after_another(first, second)
   expect tab.count(css(".form-error"), showing: "{first} is already in") == 1
-  expect tax_in_april(tab) == "€20.00"
+  expect month_figures(tab, "2027-04").last() == "€20.00"
 }
 
 test "a name with other letters or digits, or with its letters in another order, is another's" {
@@ -69,7 +86,7 @@ test "a name with other letters or digits, or with its letters in another order,
     ("Eva Berg", "Eva Burg"),
     ("Jörg Müller", "MUELLER JOERG"),
   )
-  expect tax_in_april(one_after_another(first, second)) == "€32.00"
+  expect month_figures(one_after_another(first, second), "2027-04").last() == "€32.00"
 }
 
 test "a book or backup that has both spellings opens with its totals, and warns of a double stay" {

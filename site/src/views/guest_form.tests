@@ -1,6 +1,8 @@
 import test_tabs { BrowserTab, css, open_tab }
 import ./party_helpers { begin_party }
-import ./screen_helpers { guest_taxes, rooms_on, windows_on }
+import ./screen_helpers {
+  bill_totals, charges_for, guest_taxes, month_figures, rooms_on, windows_on,
+}
 
 with test_tabs
 
@@ -52,6 +54,52 @@ test "a change of room has to fall inside the stay" {
   tab.click("Remove change 1")
   tab.click("Save")
   expect rooms_on(tab, 1) == ["Rialto"]
+}
+
+// Returns the target for one of the fields that each change of room has. The first is number 1.
+fn change_field(number: Int, tag: Str) -> Text {
+  css(".fields:has([aria-label='Remove change {number}']) {tag}")
+}
+
+test "each change of room needs a day of its own, and they're put in order" {
+  set_time_limit(2m)
+  tab = open_tab("/")
+  begin_party(tab, "Anna", "2027-04-01", "2027-04-08", room: "Rialto")
+  tab.click("Add a change of room")
+  tab.click("Save")
+  expect tab.is_visible("Enter a date for each change of room.")
+
+  tab.click("Add a change of room")
+  for (number, room) in [(1, "Laguna"), (2, "Altana")] {
+    tab.type(change_field(number, "input"), "2027-04-05")
+    tab.type(change_field(number, "select"), room)
+  }
+
+  tab.click("Save")
+  expect tab.is_visible("Two changes of room are on the same day.")
+
+  tab.type(change_field(2, "input"), "2027-04-03")
+  tab.click("Save")
+  expect rooms_on(tab, 1) == ["Rialto", "Altana", "Laguna"]
+  tab.click("Bills")
+  expect charges_for(tab, "Anna") == ["Room Rialto", "Room Altana", "Room Laguna", "Tax: Anna"]
+  expect tab.texts(css(".charge .number")) == ["€320.00", "€380.00", "€525.00", "€20.00"]
+  expect bill_totals(tab) == ["€1,245.00"]
+}
+
+test "a stay can last 366 nights, and no longer" {
+  set_time_limit(2m)
+  tab = open_tab("/")
+  begin_party(tab, "Anna", "2027-04-01", "2028-04-02", room: "Rialto")
+  tab.click("Save")
+  expect tab.is_visible("That’s over a year. Check the dates.")
+
+  tab.type("Departure", "2028-04-01")
+  tab.click("Save")
+  tab.click("Bills")
+  expect bill_totals(tab) == ["€58,580.00"]
+  expect month_figures(tab, "2027-04") == ["1", "30", "5", "€20.00"]
+  expect month_figures(tab, "2028-03") == ["1", "31", "0", "€0.00"]
 }
 
 test "an edit that's abandoned changes nothing, and one that's saved does" {

@@ -1,20 +1,10 @@
 // Moving a whole party to other dates.
 import test_tabs { BrowserTab, css, open_blank_tab, open_tab }
-import ./party_helpers { add_bill }
+import ./party_helpers { add_bill, begin_shift, shift_dates }
 import ./price_helpers { add_season, open_prices, price_rialto, set_nights }
 import ./screen_helpers { bill_totals, guest_taxes, line_for, rooms_on }
 
 with test_tabs
-
-fn begin_move(tab: BrowserTab, arrival: Str) {
-  tab.click("Move the dates…")
-  tab.type("New first arrival", arrival)
-}
-
-fn move_to(tab: BrowserTab, arrival: Str) {
-  begin_move(tab, arrival)
-  tab.click("Save")
-}
 
 fn preview(tab: BrowserTab) -> List<Text> { tab.texts(css(".form-dialog [role=status]")) }
 fn stays(tab: BrowserTab) -> List<Text> { tab.texts(css(".facade .named small")) }
@@ -53,7 +43,7 @@ test "each guest keeps their nights and rooms, and one Undo takes it all back" {
   set_time_limit(2m)
   tab = open_tab("/parties/3")
   before = stays(tab)
-  move_to(tab, "2027-04-12")
+  shift_dates(tab, "2027-04-12")
   expect stays(tab) == [
     "12 Apr – 19 Apr", "12 Apr – 19 Apr", "13 Apr – 19 Apr", "15 Apr – 19 Apr", "17 Apr – 19 Apr",
   ]
@@ -93,7 +83,7 @@ test "the new nights are priced from the list, or as agreed, and a night's own p
   set_nights(tab, "2027-03-04", "2027-03-04", "0")
   expect bill_totals(tab) == ["€504.00"]
 
-  move_to(tab, "2027-04-08")
+  shift_dates(tab, "2027-04-08")
   expect line_for(tab, "Rialto") == [
     "1 night × €180.00, from 8 Apr",
     "2 nights × €220.00, from 9 Apr",
@@ -106,7 +96,7 @@ test "the new nights are priced from the list, or as agreed, and a night's own p
   open_prices(tab)
   tab.type("Price a night (€)", "150")
   tab.click("Save")
-  move_to(tab, "2027-04-08")
+  shift_dates(tab, "2027-04-08")
   expect line_for(tab, "Rialto") == ["4 nights × €150.00, from 8 Apr", "€600.00"]
   expect bill_totals(tab) == ["€624.00"]
 }
@@ -117,7 +107,7 @@ test "a move by one day leaves the prices of the nights that the party still has
   price_rialto(tab, "170", "200")
   tab.visit("/parties/5?show=bills")
   set_nights(tab, "2027-03-04", "2027-03-04", "0")
-  move_to(tab, "2027-03-04")
+  shift_dates(tab, "2027-03-04")
   expect line_for(tab, "Rialto") == [
     "1 night × €0.00, from 4 Mar",
     "2 nights × €160.00, from 5 Mar",
@@ -136,7 +126,7 @@ test "a split room, a moved share and a payment go with the party" {
   tab.type("Paid so far (€)", "100")
   tab.click("Save")
 
-  move_to(tab, "2027-05-06")
+  shift_dates(tab, "2027-05-06")
   expect bill_totals(tab) == ["€20.00", "€399.16", "€124.66", "€554.18"]
   expect tab.texts(css(".balance")) == ["Left to pay €299.16"]
   tab.click("Options for Share of Laguna: Inês Duarte")
@@ -150,7 +140,7 @@ test "a party that has paid, in a month that's handed over, moves and shows the 
   tab = open_tab("/summary?month=2027-01")
   tab.click("Mark as handed over")
   tab.visit("/parties/1?show=bills")
-  move_to(tab, "2027-02-08")
+  shift_dates(tab, "2027-02-08")
   expect figures(tab) == ["€1,140.00", "€24.00", "€40.00", "€1,204.00"]
   expect tab.texts(css(".balance")) == ["Left to pay €7.20"]
 
@@ -162,7 +152,7 @@ test "a party that has paid, in a month that's handed over, moves and shows the 
 
 test "a move onto another party's room is allowed and pointed out" {
   tab = open_tab("/parties/2?show=bills")
-  move_to(tab, "2027-02-26")
+  shift_dates(tab, "2027-02-26")
   expect tab.texts(css(".alert"))[1..]
     == ["Campiello is also let to “Moreau reunion” for 2 nights, from 27 Feb."]
   expect bill_totals(tab) == ["€267.00"] and tab.count(css(".stamp")) == 1
@@ -211,7 +201,7 @@ test "a move that would run on from a guest's other stay is refused, and names i
   tab.click("Edit Ngozi Okafor")
   tab.type("Name", "Maja Novak")
   tab.click("Save")
-  move_to(tab, "2027-02-26")
+  shift_dates(tab, "2027-02-26")
   expect tab.has_text(css(".field-error"), "Maja Novak is already in “Dr Novak”, 23 Feb – 26 Feb.")
   expect stays(tab) == ["3 Mar – 7 Mar", "3 Mar – 7 Mar"]
 
@@ -223,8 +213,8 @@ test "a move that would run on from a guest's other stay is refused, and names i
 test "if two tabs move one party, the second has to agree, and then gets the date that it shows" {
   set_time_limit(2m)
   (first, second) = (open_tab("/parties/5"), open_tab("/parties/5"))
-  begin_move(first, "2027-03-29")
-  move_to(second, "2027-05-01")
+  begin_shift(first, "2027-03-29")
+  shift_dates(second, "2027-05-01")
   first.press_in("New first arrival", "enter")
   expect stays(first) == ["1 May – 5 May", "1 May – 5 May"]
 
@@ -236,7 +226,7 @@ test "if two tabs move one party, the second has to agree, and then gets the dat
 test "a move keeps a payment that another tab took while its form was open" {
   set_time_limit(2m)
   (first, second) = (open_tab("/parties/5"), open_tab("/parties/5?show=bills"))
-  begin_move(first, "2027-01-30")
+  begin_shift(first, "2027-01-30")
   second.click("Mark as paid: Ngozi Okafor")
   first.click("Save")
   expect second.texts(css(".balance")) == ["To refund €3.60"]

@@ -2,7 +2,7 @@
 import test_tabs { BrowserTab, css, open_tab }
 import ./party_helpers {
   add_bill, add_guest, choose_for_rialto, edit_guest, enter_party, move_rialto_to_acme, own_bill,
-  remove_guest,
+  remove_guest, shift_dates,
 }
 import ./screen_helpers { bill_totals, rialto_on }
 
@@ -100,9 +100,7 @@ test "a moved room stays put when its first guest changes rooms or leaves early"
     "Room Rialto 3 nights × €160.00, from 2 Apr €480.00",
   ]
 
-  tab.click("Move the dates…")
-  tab.type("New first arrival", "2027-04-08")
-  tab.click("Save")
+  shift_dates(tab, "2027-04-08")
   expect tab.has_text(css("[aria-label='Bill for Acme']"), "from 9 Apr")
   expect bill_totals(tab) == ["€4.00", "€16.00", "€640.00"]
 }
@@ -112,6 +110,24 @@ test "a moved room stays put when its first guest gets another room and another 
   tab = shared_and_paid_by_acme()
   edit_guest(tab, "Anna", [("Room", "Campiello"), ("Paid by", own_bill)])
   expect bill_totals(tab) == ["€0.00", "€16.00", "€640.00", "€356.00"]
+}
+
+test "a moved room is two lines once its first guest leaves it midway, and one when she's removed" {
+  set_time_limit(2m)
+  tab = anna_and_bea("2027-04-01", "2027-04-05", "Anna")
+  tab.click("Guests and visitor tax")
+  tab.click("Anna, 3 Apr")
+  tab.type("Room from this night on", "Campiello")
+  tab.click("Bills")
+  expect bill_totals(tab) == ["€186.00", "€16.00", "€640.00"]
+  expect rialto_on(tab, "Acme") == [
+    "Room Rialto 2 nights × €160.00, from 1 Apr €320.00",
+    "Room Rialto 2 nights × €160.00, from 3 Apr €320.00",
+  ]
+
+  remove_guest(tab, "Anna")
+  expect bill_totals(tab) == ["€0.00", "€16.00", "€640.00"]
+  expect rialto_on(tab, "Acme") == ["Room Rialto 4 nights × €160.00, from 1 Apr €640.00"]
 }
 
 test "moved nights join the line of a roommate who has other nights" {

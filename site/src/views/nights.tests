@@ -1,5 +1,6 @@
 import test_tabs { css, open_tab }
-import ./screen_helpers { guest_taxes, rooms_on, windows_on }
+import ./party_helpers { begin_party }
+import ./screen_helpers { bill_totals, guest_taxes, month_figures, rooms_on, windows_on }
 
 with test_tabs
 
@@ -39,6 +40,22 @@ test "a birthday night is explained" {
     "February 2027",
     "€160.00 for Rialto. Usual price.",
   ]
+}
+
+test "a child who was born on 29 February is older from 1 March in a common year" {
+  set_time_limit(2m)
+  tab = open_tab("/")
+  begin_party(tab, "Lia", "2030-02-27", "2030-03-03", room: "Rialto")
+  tab.type("Date of birth", "2020-02-29")
+  tab.click("Save")
+  expect windows_on(tab, 1) == ["1 – Age 9", "2 – Age 9", "3 €2.00 Age 10", "4 €2.00 Age 10"]
+  tab.click("Lia, 1 Mar")
+  expect tab.texts(css("aside dd"))[1] == "Turns 10 on this day."
+
+  tab.click("Bills")
+  expect bill_totals(tab) == ["€644.00"]
+  expect month_figures(tab, "2030-02") == ["1", "2", "0", "€0.00"]
+  expect month_figures(tab, "2030-03") == ["1", "2", "2", "€4.00"]
 }
 
 test "a night after a change of room is explained" {

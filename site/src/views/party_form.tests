@@ -1,4 +1,5 @@
 import test_tabs { css, open_tab }
+import ./party_helpers { enter_party }
 
 with test_tabs
 
@@ -12,6 +13,17 @@ test "a party can be renamed, removed and put back" {
   expect tab.address() == "/" and tab.count(css(".row-link")) == 4
   tab.click("Put back")
   expect tab.texts(css(".row-link")).has("Conference")
+}
+
+test "a removed party's number isn't used again" {
+  set_time_limit(2m)
+  tab = open_tab("/")
+  enter_party(tab, "Anna", "2027-04-01", "2027-04-05", room: "Rialto")
+  tab.click("Anna")
+  tab.click("Remove party")
+  enter_party(tab, "Bea", "2027-04-01", "2027-04-05", room: "Rialto")
+  tab.click("Print bills")
+  expect tab.texts(css(".addressee dt")) == ["For", "Stay no. 7"]
 }
 
 const refusal = "A party with a payment on any of its bills can’t be removed."

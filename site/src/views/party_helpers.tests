@@ -1,4 +1,4 @@
-// Helpers with which the page tests enter a party, and change its guests and bills.
+// Helpers with which the page tests enter a party, and change its guests, bills and dates.
 import test_tabs { BrowserTab, css }
 import ./screen_helpers { bill_for }
 
@@ -76,4 +76,15 @@ pub fn choose_for_rialto(tab: BrowserTab, payer: Str, choice: Str) {
 pub fn move_rialto_to_acme(tab: BrowserTab, payer: Str) {
   add_bill(tab, "Acme")
   choose_for_rialto(tab, payer, "Move to Acme")
+}
+
+// Fills in "Move the dates…", and leaves it open.
+pub fn begin_shift(tab: BrowserTab, arrival: Str) {
+  tab.click("Move the dates…")
+  tab.type("New first arrival", arrival)
+}
+
+pub fn shift_dates(tab: BrowserTab, arrival: Str) {
+  begin_shift(tab, arrival)
+  tab.click("Save")
 }

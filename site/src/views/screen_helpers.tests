@@ -39,3 +39,9 @@ pub fn bill_totals(tab: BrowserTab) -> List<Text> { tab.texts(css(".total dd")) 
 pub fn line_for(tab: BrowserTab, room: Str) -> List<Text> {
   tab.texts(css(".charge:has([aria-label='Options for Room {room}']) :is(small div, .number)"))
 }
+
+// Goes to a month's summary, and returns its guests, nights, taxed nights and tax.
+pub fn month_figures(tab: BrowserTab, month: Str) -> List<Text> {
+  tab.visit("/summary?month={month}")
+  tab.texts(css(".figures dd"))
+}

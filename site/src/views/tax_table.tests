@@ -108,3 +108,28 @@ test "a period is removed, though another tab has changed its first night" {
   expect rows.size == 2 and rows[0].starts_with("Low season In force")
   expect okafors_tax(tab) == ["€11.20", "€5.60"]
 }
+
+test "a period is still itself after another has taken its old first night" {
+  set_time_limit(2m)
+  tab = open_tab("/rates")
+  tab.click("Edit the period from 1 Feb 2027")
+  tab.type("First night", "2027-03-05")
+  tab.click("Save")
+  tab.click("Add period")
+  tab.type("Name", "Carnival")
+  tab.type("First night", "2027-02-01")
+  tab.type("Rate a night (€)", "5")
+  tab.click("Save")
+
+  tab.click("Edit the period from 5 Mar 2027")
+  expect tab.value("Name") == "High season"
+  tab.type("Rate a night (€)", "6")
+  tab.click("Save")
+  rows = rows_of(tab, "Periods")
+  expect rows.size == 4
+  expect rows[..2] == [
+    "High season | 5 Mar 2027 | Ages 0–9: exempt Ages 10–16: 50% off (€3.00) | 5 | €6.00",
+    "Carnival In force | 1 Feb 2027 | Ages 0–9: exempt Ages 10–16: 50% off (€2.50) | 5 | €5.00",
+  ]
+  expect okafors_tax(tab) == ["€22.00", "€11.00"]
+}

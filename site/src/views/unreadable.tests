@@ -1,6 +1,7 @@
 // A saved book that can't be read, and that may leave no room for another.
 import test_tabs { BrowserTab, css, open_tab, wait }
 import ./backup_helpers { download_backup, restore_backup }
+import ./house_helpers { rename_house }
 
 with test_tabs
 
@@ -37,12 +38,6 @@ fn open_beside(key: Str, text: Str) -> BrowserTab {
   tab.store(:unsent, key, text)
   tab.reload()
   tab
-}
-
-fn rename_house(tab: BrowserTab, name: Str) {
-  tab.click("Edit letterhead")
-  tab.type("Name of the house", name)
-  tab.click("Save")
 }
 
 fn discard(tab: BrowserTab) {
