@@ -2,16 +2,16 @@
 // always worked out from it.
 import json { Json }
 import time { Date, YearMonth }
-import ./dates_proofs { can_move, days_to, is_shifted }
 import ./guest { Guest, Name }
 import ./ids { PartyId, RoomId, SeasonId }
 import ./money { Cents, Price }
-import ./party { Bill, Party, Payment, Refusal, is_moved, keeps_prices, takes_as_listed }
+import ./party { Bill, Party, Payment, Refusal, is_party_shifted, keeps_prices, takes_as_listed }
 import ./people {
   DoubleStay, fewer_guests_stay_apart, find_double_stay, is_double_stay, makes_no_double_stay,
-  meets_nobody_new, one_guest_stays_apart, one_move_stays_apart, stays_are_apart,
+  meets_nobody_new, one_guest_stays_apart, one_shift_stays_apart, stays_are_apart,
 }
 import ./prices { PriceList, Room, Season }
+import ./shifts_proofs { can_shift, days_to, is_shifted }
 import ./tariff { Tariff }
 
 pub data House is Json { name: Name, address: Text = "" }
@@ -180,7 +180,7 @@ pub fn Book.remove_party(edit self, id: PartyId) {
   @parties.retain(it => it.id != id)
 }
 
-// A guest can be removed here, but only `put_guest` and `move_party` may add or edit one.
+// A guest can be removed here, but only `put_guest` and `shift_party` may add or edit one.
 pub fn Book.change_party<E>(edit self, id: PartyId, make_change: pure fn(edit Party) fails E)
     fails E {
   claim changes_only(id, old self, self)
@@ -243,7 +243,7 @@ fn first_met(parties: [Party], id: PartyId, guest: Guest, unedited: Guest?) -> A
 
 // Like `put_guest`, this refuses to make one person's stays meet, but lets be any that already do.
 // Those within the party stay as far apart as they were.
-pub fn Book.move_party(edit self, id: PartyId, arrival: Date) {
+pub fn Book.shift_party(edit self, id: PartyId, arrival: Date) {
   claim if fails { identical(self, old self) }
   claim changes_only(id, old self, self) and @parties.size == (old @parties).size
 
@@ -251,39 +251,40 @@ pub fn Book.move_party(edit self, id: PartyId, arrival: Date) {
   spec found = (old @parties).find_where(it => it.id == id)
   claim every place, was in old @parties {
     if succeeds and place == found {
-      is_moved(was, @parties[place], days_to(was, arrival), listed)
+      is_party_shifted(was, @parties[place], days_to(was, arrival), listed)
     } else {
       identical(@parties[place], was)
     }
   }
 
   claim if found is some(place) {
-    if is_free_to_move(old @parties, place, arrival, listed) { succeeds }
+    if is_free_to_shift(old @parties, place, arrival, listed) { succeeds }
   }
 
   at = @parties.find_where(it => it.id == id) else return
-  var moved = copy @parties[at]
-  moved.move_to(arrival, @price_list())
+  var shifted = copy @parties[at]
+  shifted.shift_to(arrival, @price_list())
   for place, party in @parties {
     invariant every done in 0..place {
-      done == at or makes_no_double_stay(@parties[done].guests, @parties[at].guests, moved.guests)
+      done == at or makes_no_double_stay(@parties[done].guests, @parties[at].guests, shifted.guests)
     }
 
     if place == at { continue }
-    if newly_met(party.guests, @parties[at].guests, moved.guests) is some(guest) {
-      proof a_free_move_meets_nobody(@parties, at, arrival, listed, moved.guests, place)
+    if newly_met(party.guests, @parties[at].guests, shifted.guests) is some(guest) {
+      proof a_free_shift_meets_nobody(@parties, at, arrival, listed, shifted.guests, place)
       fail AlreadyStaying { party: party.name, guest }
     }
   }
 
-  @parties[at] = moved
-  proof one_move_stays_apart(old @parties, @parties, at, days_to((old @parties)[at], arrival))
+  @parties[at] = shifted
+  proof one_shift_stays_apart(old @parties, @parties, at, days_to((old @parties)[at], arrival))
 }
 
-// The party at this place can move, and that gives none of its guests a new double stay in another.
-spec fn is_free_to_move(parties: [Party], at: Int, arrival: Date, list: PriceList) -> Bool {
+// The party at this place can be shifted, and that gives none of its guests a new double stay in
+// another.
+spec fn is_free_to_shift(parties: [Party], at: Int, arrival: Date, list: PriceList) -> Bool {
   days = days_to(parties[at], arrival)
-  can_move(parties[at], days, list) and every place, party in parties {
+  can_shift(parties[at], days, list) and every place, party in parties {
     every other in party.guests {
       every was in parties[at].guests {
         every now: Guest {
@@ -297,7 +298,7 @@ spec fn is_free_to_move(parties: [Party], at: Int, arrival: Date, list: PriceLis
   }
 }
 
-proof fn a_free_move_meets_nobody(
+proof fn a_free_shift_meets_nobody(
   parties: [Party],
   at: Int,
   arrival: Date,
@@ -311,12 +312,12 @@ proof fn a_free_move_meets_nobody(
     is_shifted(was, guests[i], days_to(parties[at], arrival))
   }
 
-  claim if is_free_to_move(parties, at, arrival, list) {
+  claim if is_free_to_shift(parties, at, arrival, list) {
     makes_no_double_stay(parties[place].guests, parties[at].guests, guests)
   }
 }
 
-// Finds one of `others` whose stay meets a guest's after a move, and didn't before it.
+// Finds one of `others` whose stay meets a guest's after a shift, and didn't before it.
 fn newly_met(others: [Guest], before: [Guest], after: [Guest]) -> Guest? {
   proved require before.size == after.size
   claim (result is none) == makes_no_double_stay(others, before, after)

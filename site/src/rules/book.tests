@@ -40,14 +40,14 @@ test "namesakes can stay at the same time, if their dates of birth tell them apa
   expect book.parties.map(party => party.guests.size) == [2, 0]
 }
 
-test "a party can't be moved so that a guest's stay meets theirs in another party" {
+test "a party can't be shifted so that a guest's stay meets theirs in another party" {
   first = anna(1, "2027-02-01", "2027-02-05")
   later =
     party_of([adult(1, "2027-03-01", "2027-03-02"), anna(2, "2027-03-02", "2027-03-04")], id: 2)
   before = book_of([party_of([first]), later])
   var book = copy before
   arrival = day(each("2027-01-29", "2027-02-02", "2027-02-04"))
-  expect book.move_party(PartyId(2), arrival) fails AlreadyStaying {
+  expect book.shift_party(PartyId(2), arrival) fails AlreadyStaying {
     party: "Party 1",
     guest: first,
   }
@@ -56,24 +56,24 @@ test "a party can't be moved so that a guest's stay meets theirs in another part
 
   // These leave her a night away.
   apart = day(each("2027-01-28", "2027-02-05"))
-  book.move_party(PartyId(2), apart)
+  book.shift_party(PartyId(2), apart)
   expect book.parties[1].arrival() == apart and book.parties[0] == before.parties[0]
 }
 
-test "a guest who comes twice in one party can be moved onto the dates of their other stay" {
+test "a guest who comes twice in one party can be shifted onto the dates of their other stay" {
   twice = party_of([anna(1, "2027-02-01", "2027-02-03"), anna(2, "2027-02-04", "2027-02-06")])
   var book = book_of([twice])
-  book.move_party(PartyId(1), day("2027-02-04"))
+  book.shift_party(PartyId(1), day("2027-02-04"))
   expect book.parties[0].guests
     == [anna(1, "2027-02-04", "2027-02-06"), anna(2, "2027-02-07", "2027-02-09")]
 }
 
-test "a party whose guest already has two stays that meet can be moved, which may mend them" {
+test "a party whose guest already has two stays that meet can be shifted, which may mend them" {
   both = [1, 2].map(id => party_of([anna(1, "2027-02-01", "2027-02-05")], id: id))
   var book = edited_by_hand(both)
-  book.move_party(PartyId(2), day("2027-02-05"))
+  book.shift_party(PartyId(2), day("2027-02-05"))
   expect find_double_stay(book.parties) is not none
-  book.move_party(PartyId(2), day("2027-02-06"))
+  book.shift_party(PartyId(2), day("2027-02-06"))
   expect find_double_stay(book.parties) is none
 }
 

@@ -3,9 +3,9 @@ import ./ids { ExtraId }
 
 // Rialto has one guest on the 1st, two on the 2nd, three on the 3rd and one on the 4th.
 fn staggered_party() -> Party {
-  var mover = adult(2, "2027-02-02", "2027-02-06")
-  mover.change_room(day("2027-02-04"), altana)
-  party_of([adult(1, "2027-02-01", "2027-02-04"), mover, adult(3, "2027-02-03", "2027-02-05")])
+  var guest = adult(2, "2027-02-02", "2027-02-06")
+  guest.change_room(day("2027-02-04"), altana)
+  party_of([adult(1, "2027-02-01", "2027-02-04"), guest, adult(3, "2027-02-03", "2027-02-05")])
 }
 
 fn amounts(party: Party) -> List<(ChargeId, Cents)> {

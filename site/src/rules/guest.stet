@@ -2,8 +2,8 @@
 // which is why it can't restart the count of nights.
 import json { Json }
 import time { Date }
-import ./dates_proofs { are_shifted, is_shifted, stays_in_calendar }
 import ./ids { BillId, GuestId, RoomId }
+import ./shifts_proofs { are_shifted, is_shifted, stays_in_calendar }
 
 // A longer stay is almost surely a mistyped year.
 pub const longest_stay = 366

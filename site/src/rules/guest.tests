@@ -24,11 +24,11 @@ test "a change of room lasts to the end of the stay, and replaces later ones" {
 }
 
 test "a guest is in the room of their latest change, in whatever order those are listed" {
-  moves: List<RoomChange> = [
+  in_order: List<RoomChange> = [
     RoomChange { first_night: day("2027-02-02"), room: altana },
     RoomChange { first_night: day("2027-02-04"), room: rialto },
   ]
-  changes = if each(true, false) { moves } else { moves.reversed() }
+  changes = if each(true, false) { in_order } else { in_order.reversed() }
   var guest = Guest { ..adult(1, "2027-02-01", "2027-02-06"), changes }
   nights = guest.stay.nights()
 

@@ -36,7 +36,7 @@ type Step =
   | add_bill(Id)
   | remove_bill(Id)
   | move(charge: Days, bill: Id)
-  | move_dates(arrives: Days)
+  | shift_dates(arrives: Days)
 
 // Stays lie around February 1, which is day 7. Both the month and the season change there.
 fn date(days: Int) -> Date { day("2027-01-25").plus_days(days) else panic("it's in 2027") }
@@ -70,7 +70,7 @@ data Model {
   seasons: Map<(Int, Int, Int), Rate> = Map(),
 }
 
-// Every night is before this day. Moves can take a guest as late as they like.
+// Every night is before this day. Shifts can take a guest as late as they like.
 fn Model.end_day(self) -> Int {
   (@guests.values().flat_map(it => it.beds.keys()).max() else 0) + 1
 }
@@ -289,9 +289,9 @@ fn apply(edit it: Party, edit model: Model, step: Step) {
       model.take_room(1)
     }
     :change_room(id, first_night, room) => {
-      var mover = it.guest(GuestId(id)) else return
-      mover.change_room(date(first_night), RoomId(room))
-      it.put_guest(mover, model.price_list())
+      var member = it.guest(GuestId(id)) else return
+      member.change_room(date(first_night), RoomId(room))
+      it.put_guest(member, model.price_list())
 
       edit beds = model.guests[id].beds
       for night in beds.keys() {
@@ -365,8 +365,8 @@ fn apply(edit it: Party, edit model: Model, step: Step) {
       it.move_charge(item.id, BillId(bill))
       model.moved[item.id] = bill
     }
-    :move_dates(arrives) => {
-      it.move_to(date(arrives), model.price_list())
+    :shift_dates(arrives) => {
+      it.shift_to(date(arrives), model.price_list())
       days = arrives - (model.guests.values().map(lodger => lodger.arrives).min() else return)
       for id, was in before.guests {
         beds = Map.of(was.beds.keys(), night => (night + days, was.beds[night]))
@@ -493,21 +493,21 @@ test "they agree when dropped nights are taken again after each change of price"
   ])
 }
 
-test "they agree when a party moves over its own nights and back, after each change of price" {
+test "they agree when a party is shifted over its own nights and back, after each change of price" {
   changes: List<Step> = [:agree(1, 5000), :set_between(1, 3, 5, 5000), :split(1, true)]
   compare_after_each([
     :change_room(2, 6, 2),
     :move(1, 1),
     changes[each(0..3)],
     :list_room(1, Rate { cents: 30_000, at_weekends: 35_001 }),
-    :move_dates(each(2, 9)),
+    :shift_dates(each(2, 9)),
     :list_room(1, Rate { cents: 20_000, at_weekends: none }),
-    :move_dates(1),
+    :shift_dates(1),
   ])
 }
 
-test "they agree when moves take a guest as far as March" {
-  rounds = List.filled_by(5, _ => [Step.move_dates(9), Step.book(1, 1, 1, false, 1, 1)].list())
+test "they agree when shifts take a guest as far as March" {
+  rounds = List.filled_by(5, _ => [Step.shift_dates(9), Step.book(1, 1, 1, false, 1, 1)].list())
   compare_after_each([Step.book(2, 5, 6, false, 1, 1)] + rounds.flatten())
 }
 

@@ -3,11 +3,6 @@ import json { Json }
 import time { Date }
 import ./charges { nights_in }
 import ./charges_proofs { each_night_has_a_price }
-import ./dates_proofs {
-  a_guest_keeps_their_rooms, a_party_gets_the_dates_shown, are_taken_as_listed, arrives_unborn,
-  can_move, days_to, has_listed_rooms, is_later_by, is_shifted, shifted_guests_are_the_same,
-  stays_in_calendar,
-}
 import ./guest { Guest, Name }
 import ./ids { BillId, ChargeId, ExtraId, GuestId, PartyId, RoomId, are_distinct }
 import ./letting { Letting, PriceChange, covers, is_refused, is_repriced }
@@ -19,6 +14,11 @@ import ./moves_proofs {
 }
 import ./old_party { PartyV1 }
 import ./prices { PriceList }
+import ./shifts_proofs {
+  a_guest_keeps_their_rooms, a_party_gets_the_dates_shown, are_taken_as_listed, arrives_unborn,
+  can_shift, days_to, has_listed_rooms, is_later_by, is_shifted, shifted_guests_are_the_same,
+  stays_in_calendar,
+}
 
 pub type Quantity = Int where 1 <= it <= 9_999, "Enter a quantity from 1 to 9,999."
 pub type Payment = Euros where 0 <= it <= 1_000_000_000_000, "Enter an amount of 0 or more."
@@ -192,7 +192,7 @@ pub fn Party.departure(self) -> Date? {
 }
 
 // Returns none if there's no guest, or it would be outside the calendar.
-pub fn Party.departure_if_moved_to(self, arrival: Date) -> Date? {
+pub fn Party.departure_if_shifted_to(self, arrival: Date) -> Date? {
   claim every last: Date {
     (result == last) == is_later_by(@departure(), last, days_to(self, arrival))
   }
@@ -337,15 +337,15 @@ pub fn Party.remove_guest(edit self, id: GuestId) {
 
 // Takes the whole party to a new first arrival. As in `put_guest`, `list` prices only the nights on
 // which it has never had that room.
-pub fn Party.move_to(edit self, arrival: Date, list: PriceList) {
+pub fn Party.shift_to(edit self, arrival: Date, list: PriceList) {
   spec by = days_to(old self, arrival)
-  claim if can_move(old self, by, list) { succeeds }
+  claim if can_shift(old self, by, list) { succeeds }
   claim if fails or by == 0 { identical(self, old self) }
-  claim if succeeds { is_moved(old self, self, by, list) }
+  claim if succeeds { is_party_shifted(old self, self, by, list) }
 
-  // The party gets the dates that the form showed, and nobody is moved to before their birth.
+  // The party gets the dates that the form showed, and nobody is shifted to before their birth.
   claim if succeeds and not @guests.is_empty() {
-    @arrival() == arrival and @departure() == (old self).departure_if_moved_to(arrival)
+    @arrival() == arrival and @departure() == (old self).departure_if_shifted_to(arrival)
   }
 
   claim if succeeds and by != 0 {
@@ -367,7 +367,7 @@ pub fn Party.move_to(edit self, arrival: Date, list: PriceList) {
   }
 
   prove every at, now in guests { has_prices(lettings, now) } by {
-    a_moved_guest_has_prices(@lettings, lettings, @guests[at], now, days)
+    a_shifted_guest_has_prices(@lettings, lettings, @guests[at], now, days)
   }
 
   @lettings = lettings
@@ -375,7 +375,7 @@ pub fn Party.move_to(edit self, arrival: Date, list: PriceList) {
   proof a_party_gets_the_dates_shown(old self, self, arrival)
 }
 
-proof fn a_moved_guest_has_prices(
+proof fn a_shifted_guest_has_prices(
   before: [Letting],
   after: [Letting],
   was: Guest,
@@ -451,7 +451,7 @@ fn with_nights_of_all(guests: [Guest], lettings: [Letting], list: PriceList) -> 
 }
 
 // Only the guests' dates have changed, and the prices of nights that had none.
-pub spec fn is_moved(before: Party, after: Party, days: Int, list: PriceList) -> Bool {
+pub spec fn is_party_shifted(before: Party, after: Party, days: Int, list: PriceList) -> Bool {
   identical(after, Party { ..before, guests: after.guests, lettings: after.lettings })
     and after.guests.size == before.guests.size
     and (every at, was in before.guests { is_shifted(was, after.guests[at], days) })

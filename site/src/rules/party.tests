@@ -31,28 +31,28 @@ test "a party keeps the price at which it took each night, and takes others as t
   expect prices_of(party, rialto) == [10_000, 10_000, 10_000, 50_000]
 }
 
-test "a move starts from the first arrival, whoever is listed first, and takes changes of room" {
+test "a shift starts from the first arrival, whoever is listed first, and takes changes of room" {
   var late = adult(1, "2027-02-03", "2027-02-06")
   late.change_room(day("2027-02-05"), altana)
   var party = party_of([late, adult(2, "2027-02-01", "2027-02-02")])
 
   // 2028 is a leap year.
-  party.move_to(day("2028-02-26"), price_list())
+  party.shift_to(day("2028-02-26"), price_list())
   var expected = adult(1, "2028-02-28", "2028-03-02")
   expected.change_room(day("2028-03-01"), altana)
   expect party.guests == [expected, adult(2, "2028-02-26", "2028-02-27")]
 }
 
-test "a move prices new nights as they're listed, and leaves the others' prices on their dates" {
+test "a shift prices new nights as they're listed, and leaves the others' prices on their dates" {
   var party = party_of([adult(1, "2027-02-01", "2027-02-05")])
   dearer = PriceList { rooms: price_list().rooms.map(room => Room { ..room, price: 500.00 }) }
   party.change_price(rialto, :set_between(day("2027-02-04"), day("2027-02-04"), 0.00), dearer)
 
-  party.move_to(day("2027-02-03"), dearer)
+  party.shift_to(day("2027-02-03"), dearer)
   expect prices_of(party, rialto) == [10_000, 0, 50_000, 50_000]
-  party.move_to(day("2027-03-01"), dearer)
+  party.shift_to(day("2027-03-01"), dearer)
   expect prices_of(party, rialto) == [50_000, 50_000, 50_000, 50_000]
-  party.move_to(day("2027-02-01"), dearer)
+  party.shift_to(day("2027-02-01"), dearer)
   expect prices_of(party, rialto) == [10_000, 10_000, 10_000, 0]
 }
 
@@ -61,28 +61,28 @@ test "each guest's birth is compared with their own arrival, and may be on that 
   baby = Guest { ..adult(2, "2027-02-03", "2027-02-05"), born }
   before = party_of([adult(1, "2027-02-01", "2027-02-05"), baby])
   var party = copy before
-  expect party.move_to(day("2027-01-07"), price_list()) fails NotYetBorn { name: "Guest 2", born }
+  expect party.shift_to(day("2027-01-07"), price_list()) fails NotYetBorn { name: "Guest 2", born }
   expect party == before
-  party.move_to(day("2027-01-08"), price_list())
+  party.shift_to(day("2027-01-08"), price_list())
   expect party.guests[1].stay.arrival == born
 }
 
-test "nobody moves if one guest would leave the calendar, or has a room that isn't listed" {
+test "nobody is shifted if one guest would leave the calendar, or has a room that isn't listed" {
   in_altana = Guest { ..adult(2, "2027-02-01", "2027-02-05"), first_room: altana }
   before = party_of([adult(1, "2027-02-01", "2027-02-02"), in_altana])
   var party = copy before
   only_rialto = PriceList { rooms: price_list().rooms[..1] }
-  expect party.move_to(day("9999-12-28"), price_list()) fails Refusal.outside_calendar
-  expect party.move_to(day("2027-03-01"), only_rialto) fails Refusal.no_such_room
+  expect party.shift_to(day("9999-12-28"), price_list()) fails Refusal.outside_calendar
+  expect party.shift_to(day("2027-03-01"), only_rialto) fails Refusal.no_such_room
   expect party == before
-  party.move_to(day("9999-12-27"), price_list())
+  party.shift_to(day("9999-12-27"), price_list())
   expect party.departure() == day("9999-12-31")
 }
 
-test "a move to the same date, or of a party with no guests, changes nothing" {
+test "a shift to the same date, or of a party with no guests, changes nothing" {
   before = party_of([adult(1, "2027-02-01", "2027-02-05")][..each(0, 1)])
   var party = copy before
-  party.move_to(day("2027-02-01"), PriceList { rooms: [] })
+  party.shift_to(day("2027-02-01"), PriceList { rooms: [] })
   expect party == before
 }
 

@@ -1,11 +1,11 @@
 // Tells when one person has been entered with two stays that meet. Their nights would be counted
 // from 1 twice, so they could be taxed for more nights than the limit.
 import time
-import ./dates_proofs { is_shifted }
 import ./guest { Guest, Name }
 import ./ids { PartyId }
 import ./names { is_same_name, letters_of }
 import ./party { Party }
+import ./shifts_proofs { is_shifted }
 import ./tariff { Tariff }
 import ./tax { Night, nights_of }
 
@@ -84,8 +84,8 @@ pub proof fn one_guest_stays_apart(
   }
 }
 
-// Guests who move by the same number of days meet just if they did before.
-proof fn moving_together_changes_nothing(before: [Guest], after: [Guest], days: Int) {
+// Guests who are shifted by the same number of days meet just if they did before.
+proof fn shifting_together_changes_nothing(before: [Guest], after: [Guest], days: Int) {
   require before.size == after.size and every at, was in before { is_shifted(was, after[at], days) }
   claim every i, a in after {
     every j, b in after { is_double_stay(a, b) == is_double_stay(before[i], before[j]) }
@@ -100,7 +100,7 @@ pub spec fn makes_no_double_stay(others: [Guest], before: [Guest], after: [Guest
   }
 }
 
-pub proof fn one_move_stays_apart(before: [Party], after: [Party], at: Int, days: Int) {
+pub proof fn one_shift_stays_apart(before: [Party], after: [Party], at: Int, days: Int) {
   require 0 <= at < before.size == after.size and before[at].id == after[at].id
   require before[at].guests.size == after[at].guests.size
   require every i, was in before[at].guests { is_shifted(was, after[at].guests[i], days) }
@@ -112,7 +112,7 @@ pub proof fn one_move_stays_apart(before: [Party], after: [Party], at: Int, days
 
   claim if stays_are_apart(before) { stays_are_apart(after) }
 
-  moving_together_changes_nothing(before[at].guests, after[at].guests, days)
+  shifting_together_changes_nothing(before[at].guests, after[at].guests, days)
   prove every p, one in after {
     every q, other in after {
       every i, a in one.guests {

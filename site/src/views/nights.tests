@@ -70,7 +70,7 @@ test "an address with no party says so" {
   expect open_tab("/parties/99").is_visible("This party isn’t in the book")
 }
 
-test "moving a guest to another room leaves their count and their tax alone" {
+test "putting a guest in another room leaves their count and their tax alone" {
   tab = open_tab("/parties/3")
   before = windows_on(tab, 3)
   tab.click("Astrid Lindqvist, 28 Feb")

@@ -11,9 +11,9 @@ import ../rules/summary
 import ../wording { euros }
 import ./bill_board { BillBoard }
 import ./layout { Layout }
-import ./move_form { MoveForm }
 import ./nights { Nights }
 import ./party_form { PartyForm }
+import ./shift_form { ShiftForm }
 import ./tax_table { ExampleRates, MissingRates }
 
 table Part | label: Str {
@@ -38,7 +38,7 @@ pub view NoSuchParty() {
 
 view PartyDetails(party: Party, edit part: Part) {
   var is_editing = false
-  var is_moving = false
+  var is_shifting = false
   live entries = summary.entries_of_party(desk.book.tariff, party)
   live stage = stage_of(party, desk.today)
 
@@ -54,7 +54,7 @@ view PartyDetails(party: Party, edit part: Part) {
         <span class="badge stage-{@stage.name}">{@stage.label}</span>
         if party.arrival() is some(arrival) and party.departure() is some(departure) {
           <span>"{locale.date(arrival)} to {locale.date(departure)}"</span>
-          <button on.click={@is_moving = true}>
+          <button on.click={@is_shifting = true}>
             <Icon name={icons.calendar_sync}/>"Move the dates…"
           </button>
         }
@@ -65,8 +65,8 @@ view PartyDetails(party: Party, edit part: Part) {
   if @is_editing {
     <PartyForm key={party.id} party={party} on.close={@is_editing = false}/>
   }
-  if @is_moving {
-    <MoveForm key={party.id} party={party} on.close={@is_moving = false}/>
+  if @is_shifting {
+    <ShiftForm key={party.id} party={party} on.close={@is_shifting = false}/>
   }
   <ExampleRates/>
   <MissingRates count={@entries.count(entry => entry.night.reason is :no_rate)}/>

@@ -72,7 +72,7 @@ const old_book: [u8] = embed "old_backups/sample_one_price.json"
 
 // Returns a tab that's changing the latest period's rate to €5, after another has changed that
 // period's first night.
-fn edit_a_period_that_moves() -> BrowserTab {
+fn edit_a_period_in_two_tabs() -> BrowserTab {
   (first, second) = (open_tab("/rates"), open_tab("/rates"))
   if each(false, true) { first.store(:unsent, "guesthouse", old_book.utf8_lossy()) }
   first.click("Edit the period from 1 Feb 2027")
@@ -90,7 +90,7 @@ fn okafors_tax(tab: BrowserTab) -> List<Text> {
 
 test "her version of a period replaces another tab's, though that has another first night" {
   set_time_limit(2m)
-  tab = edit_a_period_that_moves()
+  tab = edit_a_period_in_two_tabs()
   tab.click("Use mine instead")
   tab.click("Save")
   rows = rows_of(tab, "Periods")
@@ -102,7 +102,7 @@ test "her version of a period replaces another tab's, though that has another fi
 
 test "a period is removed, though another tab has changed its first night" {
   set_time_limit(2m)
-  tab = edit_a_period_that_moves()
+  tab = edit_a_period_in_two_tabs()
   tab.click("Remove period")
   rows = rows_of(tab, "Periods")
   expect rows.size == 2 and rows[0].starts_with("Low season In force")

@@ -1,4 +1,4 @@
-// Says what it is to move a party to other dates, and proves that its guests keep their rooms.
+// Says what it is to shift a party to other dates, and proves that its guests keep their rooms.
 import time { Date, days_between }
 import ./guest { Guest, RoomChange }
 import ./ids { are_distinct }
@@ -35,13 +35,13 @@ pub spec fn has_listed_rooms(guest: Guest, list: PriceList) -> Bool {
     and every change in guest.changes { list.rooms.any(it => it.id == change.room) }
 }
 
-// A party with no guests has nowhere to move from.
+// A party with no guests has no dates to shift.
 pub spec fn days_to(party: Party, arrival: Date) -> Int {
   days_between(party.arrival() else arrival, arrival)
 }
 
-// There's no reason within the party to refuse the move.
-pub spec fn can_move(party: Party, days: Int, list: PriceList) -> Bool {
+// There's no reason within the party to refuse the shift.
+pub spec fn can_shift(party: Party, days: Int, list: PriceList) -> Bool {
   days == 0 or every guest in party.guests {
     stays_in_calendar(guest, days)
       and not arrives_unborn(guest, days)
@@ -83,16 +83,16 @@ pub proof fn shifted_guests_are_the_same(
 
 pub proof fn a_party_gets_the_dates_shown(before: Party, after: Party, arrival: Date) {
   spec days = days_to(before, arrival)
-  spec is_moved = before.guests.size == after.guests.size
+  spec are_all_shifted = before.guests.size == after.guests.size
     and every at, was in before.guests { is_shifted(was, after.guests[at], days) }
-  claim if is_moved and not before.guests.is_empty() {
-    after.arrival() == arrival and after.departure() == before.departure_if_moved_to(arrival)
+  claim if are_all_shifted and not before.guests.is_empty() {
+    after.arrival() == arrival and after.departure() == before.departure_if_shifted_to(arrival)
   }
 
-  if is_moved and not before.guests.is_empty() {
+  if are_all_shifted and not before.guests.is_empty() {
     (had, has) = (before.guests, after.guests)
-    the_ends_move_too(had.map(it => it.stay.arrival), has.map(it => it.stay.arrival), days)
-    the_ends_move_too(had.map(it => it.stay.departure), has.map(it => it.stay.departure), days)
+    the_ends_shift_too(had.map(it => it.stay.arrival), has.map(it => it.stay.arrival), days)
+    the_ends_shift_too(had.map(it => it.stay.departure), has.map(it => it.stay.departure), days)
     prove is_later_by(before.arrival(), after.arrival(), days)
     prove is_later_by(before.departure(), after.departure(), days)
   }
@@ -102,7 +102,7 @@ pub spec fn is_later_by(was: Date?, now: Date?, days: Int) -> Bool {
   was is some(from) and now is some(to) and days_between(from, to) == days
 }
 
-proof fn the_ends_move_too(before: [Date], after: [Date], days: Int) {
+proof fn the_ends_shift_too(before: [Date], after: [Date], days: Int) {
   require before.size == after.size
     and every at, was in before { days_between(was, after[at]) == days }
   claim if not before.is_empty() {

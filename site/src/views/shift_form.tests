@@ -1,4 +1,4 @@
-// Moving a whole party to other dates.
+// Shifting a whole party to other dates, which the screen and these titles call moving it.
 import test_tabs { BrowserTab, css, open_blank_tab, open_tab }
 import ./party_helpers { add_bill, begin_shift, shift_dates }
 import ./price_helpers { add_season, open_prices, price_rialto, set_nights }

@@ -1,4 +1,5 @@
-// The form that moves a whole party to other dates.
+// The form that shifts a whole party to other dates. The screen calls that moving the dates, but in
+// the code only a charge is moved.
 import calls { invalid }
 import locale
 import time { Date }
@@ -15,13 +16,13 @@ fn why_not(found: AlreadyStaying) -> Text {
     + "If this is someone else, give them both a date of birth."
 }
 
-pub view MoveForm(party: Party, on.close) {
+pub view ShiftForm(party: Party, on.close) {
   var arrival: Date? = party.arrival()
 
   fn save() {
     entered = @arrival else fail invalid("Enter the new first arrival.", field: "arrival")
     id = party.id
-    desk.change(book => book.move_party(id, entered)) catch refusal {
+    desk.change(book => book.shift_party(id, entered)) catch refusal {
       why = match refusal {
         NotYetBorn(it) =>
           "{it.name} would arrive before their date of birth, {locale.date(it.born)}."
@@ -48,7 +49,7 @@ pub view MoveForm(party: Party, on.close) {
     </label>
     <p role="status">
       "New last departure: "
-      if @arrival is some(first) and party.departure_if_moved_to(first) is some(last) {
+      if @arrival is some(first) and party.departure_if_shifted_to(first) is some(last) {
         <strong>{locale.date(last)}</strong>
       } else {
         "–"
