@@ -35,7 +35,7 @@ type Step =
   | remove_extra(Id)
   | add_bill(Id)
   | remove_bill(Id)
-  | move(charge: Days, bill: Id)
+  | move_charge(charge: Days, bill: Id)
   | shift_dates(arrives: Days)
 
 // Stays lie around February 1, which is day 7. Both the month and the season change there.
@@ -361,7 +361,7 @@ fn apply(edit it: Party, edit model: Model, step: Step) {
       it.remove_bill(BillId(id))
       model.bills.retain(other => other != id)
     }
-    :move(at, bill) => if model.items().get(at - 1) is some(item) {
+    :move_charge(at, bill) => if model.items().get(at - 1) is some(item) {
       it.move_charge(item.id, BillId(bill))
       model.moved[item.id] = bill
     }
@@ -435,20 +435,20 @@ test "the bills and the summaries agree with the model" (steps: List<Step>) {
 
 // The first charges are Rialto's lines. A guest who's booked again with no `bill` keeps their own.
 type Turn =
-  | move(line: Id, bill: Id)
+  | move_charge(line: Id, bill: Id)
   | rebook(guest: Id, arrives: Id, nights: Id, bill: Id?)
   | other(Step)
 
 test "they agree while guests with four payers come and go in a moved room" (turns: List<Turn>) {
   set_time_limit(2m)
   var changed = party_of([]), model = Model {}
-  for step in opening + [Step.add_bill(3), Step.add_bill(4), Step.move(1, 4)] {
+  for step in opening + [Step.add_bill(3), Step.add_bill(4), Step.move_charge(1, 4)] {
     apply(edit changed, edit model, step)
   }
 
   for turn in turns {
     step: Step = match turn {
-      :move(line, bill) => :move(line, bill)
+      :move_charge(line, bill) => :move_charge(line, bill)
       :rebook(id, arrives, nights, bill) =>
         :book(id, arrives, nights, false, 1, bill else model.guests.get(id)?.bill else id)
       :other(any_step) => any_step
@@ -462,7 +462,7 @@ test "they agree while guests with four payers come and go in a moved room" (tur
 test "they agree when a moved room is split, loses its guests' bill and is joined again" {
   compare_after_each([
     :book(1, 1, 1, false, 1, 1),
-    :move(1, 3),
+    :move_charge(1, 3),
     :split(1, true),
     :remove_bill(1),
     :add_bill(3),
@@ -472,7 +472,7 @@ test "they agree when a moved room is split, loses its guests' bill and is joine
 
 test "they agree when a guest with another payer takes over every night of a moved room" {
   compare_after_each([
-    :move(1, 1),
+    :move_charge(1, 1),
     :book(1, 1, 1, false, 1, 1),
     :change_room(1, 1, 2),
     :change_room(1, 2, 1),
@@ -497,7 +497,7 @@ test "they agree when a party is shifted over its own nights and back, after eac
   changes: List<Step> = [:agree(1, 5000), :set_between(1, 3, 5, 5000), :split(1, true)]
   compare_after_each([
     :change_room(2, 6, 2),
-    :move(1, 1),
+    :move_charge(1, 1),
     changes[each(0..3)],
     :list_room(1, Rate { cents: 30_000, at_weekends: 35_001 }),
     :shift_dates(each(2, 9)),
@@ -513,7 +513,7 @@ test "they agree when shifts take a guest as far as March" {
 
 test "unless a charge is moved, a bill pays only for its own guests' nights" (steps: List<Step>) {
   var changed = party_of([]), model = Model {}
-  for step in opening + steps.filter(it => it is not :move(_, _)) {
+  for step in opening + steps.filter(it => it is not :move_charge(_, _)) {
     apply(edit changed, edit model, step)
     for statement in bills.statements_of(two_seasons(), changed) {
       own = model.guests.values().filter(it => model.bill_of(it) == Int(statement.bill.id))
@@ -554,7 +554,7 @@ test "a party that was saved with whole rooms keeps each bill's total" (
   moves: List<(Days, Id)>,
 ) {
   var changed = party_of([]), model = Model {}, moved = Map<ChargeIdV1, BillId>()
-  for step in opening + steps.filter(it => it is not :move(_, _)) {
+  for step in opening + steps.filter(it => it is not :move_charge(_, _)) {
     apply(edit changed, edit model, step)
   }
 

@@ -4,8 +4,8 @@ import time { Date }
 import ./charges { nights_starting_on }
 import ./ids { BillId, ChargeId, RoomId }
 import ./moves_proofs {
-  carries, has_line, has_newcomer, has_same_guest, is_carried, is_handed_over, is_line_carried,
-  is_moved_to, is_mover, is_replaced, keep_their_bills, replaces_moved, sleeps_in,
+  carries, has_line, has_newcomer, has_same_guest, is_carried, inherits_move, is_line_carried,
+  is_moved_to, changes_payer, is_replaced, nobody_leaves_their_bill, replaces_moved_line, sleeps_in,
   unmoved_rooms_stay_so,
 }
 import ./party { Party }
@@ -85,9 +85,9 @@ fn move_after(before: Party, after: Party, charge: ChargeId) -> BillId? {
 fn move_of_line(before: Party, after: Party, room: RoomId, start: BillId) -> BillId? {
   claim if has_line(after, room, start) { is_line_carried(before, after, room, start, result) }
 
-  if payer_of_nights(before, after, room, start) is some(payer) { return payer }
+  if inherited_move(before, after, room, start) is some(payer) { return payer }
   if not before.starting_bills(room).has(start) {
-    if replaced_line(before, after, room, start) is some(from) {
+    if replaced_moved_line(before, after, room, start) is some(from) {
       return before.moved.get(:room(room, from))
     }
 
@@ -99,10 +99,10 @@ fn move_of_line(before: Party, after: Party, room: RoomId, start: BillId) -> Bil
 
 // If a line has taken nights from another guest, and all its nights had been moved to one bill,
 // this returns that bill.
-fn payer_of_nights(before: Party, after: Party, room: RoomId, start: BillId) -> BillId? {
-  claim if result is some(payer) { is_handed_over(before, after, room, start, payer) }
+fn inherited_move(before: Party, after: Party, room: RoomId, start: BillId) -> BillId? {
+  claim if result is some(payer) { inherits_move(before, after, room, start, payer) }
   claim if result is none {
-    every payer: BillId { not is_handed_over(before, after, room, start, payer) }
+    every payer: BillId { not inherits_move(before, after, room, start, payer) }
   }
 
   nights = nights_starting_on(after, room, start)
@@ -133,10 +133,10 @@ fn moved_to(party: Party, room: RoomId, night: Date) -> BillId? {
 }
 
 // Finds a moved line whose place this one has taken.
-fn replaced_line(before: Party, after: Party, room: RoomId, to: BillId) -> BillId? {
-  claim if result is some(from) { replaces_moved(before, after, room, from, to) }
+fn replaced_moved_line(before: Party, after: Party, room: RoomId, to: BillId) -> BillId? {
+  claim if result is some(from) { replaces_moved_line(before, after, room, from, to) }
   claim if result is none {
-    every from: BillId { not replaces_moved(before, after, room, from, to) }
+    every from: BillId { not replaces_moved_line(before, after, room, from, to) }
   }
 
   before.starting_bills(room).first_where(
@@ -153,7 +153,7 @@ fn takes_over(before: Party, after: Party, room: RoomId, from: BillId, to: BillI
   if had.has(to) or has.has(from) or not had.has(from) or not has.has(to) { return false }
   for at, was in before.guests {
     invariant every done in before.guests[..at] {
-      not is_mover(before, after, room, from, to, done)
+      not changes_payer(before, after, room, from, to, done)
     }
 
     now = after.guest(was.id) else continue
@@ -171,7 +171,7 @@ fn takes_over(before: Party, after: Party, room: RoomId, from: BillId, to: BillI
 // which its guest is still in the room. A move kept here too would catch any nights that they add.
 fn is_passed_on(before: Party, after: Party, room: RoomId, start: BillId) -> Bool {
   claim if result {
-    sleeps_in(after, room, start) or not keep_their_bills(before, after)
+    sleeps_in(after, room, start) or not nobody_leaves_their_bill(before, after)
   }
 
   night = nights_starting_on(before, room, start).first() else return false
@@ -197,7 +197,7 @@ fn gains_a_guest(before: Party, after: Party, room: RoomId, bill: BillId) -> Boo
 
 // The bill's last guest has been removed, so there's nobody to put back in a room.
 fn is_deserted(before: Party, after: Party, bill: BillId) -> Bool {
-  claim if result { not keep_their_bills(before, after) }
+  claim if result { not nobody_leaves_their_bill(before, after) }
 
   before.guests.any(was => before.bill_of(was) == bill and after.guest(was.id) is none)
     and after.guests.all(now => after.bill_of(now) != bill)

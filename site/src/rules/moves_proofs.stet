@@ -60,11 +60,17 @@ pub spec fn has_line(party: Party, room: RoomId, bill: BillId) -> Bool {
 }
 
 // Someone who slept in the room has gone from one bill to the other.
-pub spec fn has_mover(before: Party, after: Party, room: RoomId, from: BillId, to: BillId) -> Bool {
-  any was in before.guests { is_mover(before, after, room, from, to, was) }
+pub spec fn a_guest_changes_payer(
+  before: Party,
+  after: Party,
+  room: RoomId,
+  from: BillId,
+  to: BillId,
+) -> Bool {
+  any was in before.guests { changes_payer(before, after, room, from, to, was) }
 }
 
-pub spec fn is_mover(
+pub spec fn changes_payer(
   before: Party,
   after: Party,
   room: RoomId,
@@ -104,7 +110,7 @@ pub spec fn is_same_line(
   has_line(before, room, from)
     and has_line(after, room, to)
     and (from == to
-      or (has_mover(before, after, room, from, to)
+      or (a_guest_changes_payer(before, after, room, from, to)
         and neither_divides_nor_joins(before, after, room, from, to)))
 }
 
@@ -138,7 +144,7 @@ pub spec fn keeps_moves(before: Party, after: Party) -> Bool {
   every charge: ChargeId {
     after.moved.get(charge) == before.moved.get(charge)
       or (charge is :room(room, start)
-        and (sleeps_in(after, room, start) or not keep_their_bills(before, after)))
+        and (sleeps_in(after, room, start) or not nobody_leaves_their_bill(before, after)))
   }
 }
 
@@ -148,7 +154,7 @@ pub spec fn sleeps_in(party: Party, room: RoomId, bill: BillId) -> Bool {
   }
 }
 
-pub spec fn keep_their_bills(before: Party, after: Party) -> Bool {
+pub spec fn nobody_leaves_their_bill(before: Party, after: Party) -> Bool {
   every was in before.guests {
     after.guests.any(now => now.id == was.id and after.bill_of(now) == before.bill_of(was))
   }
@@ -188,7 +194,7 @@ pub spec fn lines_come_back(before: Party, after: Party) -> Bool {
     every start: BillId {
       if has_line(after, room, start)
           and before.moved.has(:room(room, start))
-          and have_same_bills(before, after)
+          and nobody_changes_payer(before, after)
           and not has_newcomer(before, after, room, start) {
         after.moved.get(:room(room, start)) == before.moved.get(:room(room, start))
           or is_swapped(before, after, room, start)
@@ -197,7 +203,7 @@ pub spec fn lines_come_back(before: Party, after: Party) -> Bool {
   }
 }
 
-spec fn have_same_bills(before: Party, after: Party) -> Bool {
+spec fn nobody_changes_payer(before: Party, after: Party) -> Bool {
   every was in before.guests {
     every now in after.guests {
       was.id != now.id or before.bill_of(was) == after.bill_of(now)
@@ -206,7 +212,7 @@ spec fn have_same_bills(before: Party, after: Party) -> Bool {
 }
 
 // Each guest is as they were, on the same bill, or else has gone from one of these to the other.
-pub spec fn only_goes(before: Party, after: Party, from: BillId, to: BillId) -> Bool {
+pub spec fn payers_change_only(before: Party, after: Party, from: BillId, to: BillId) -> Bool {
   before.guests.size == after.guests.size and every at, was in before.guests {
     (was == after.guests[at] and before.bill_of(was) == after.bill_of(was))
       or (was.id == after.guests[at].id
@@ -217,12 +223,12 @@ pub spec fn only_goes(before: Party, after: Party, from: BillId, to: BillId) -> 
 
 // If any guests have changed bills, they've all gone from one to one other.
 pub spec fn is_one_edit(before: Party, after: Party) -> Bool {
-  have_same_bills(before, after) or any from: BillId {
-    any to: BillId { only_goes(before, after, from, to) }
+  nobody_changes_payer(before, after) or any from: BillId {
+    any to: BillId { payers_change_only(before, after, from, to) }
   }
 }
 
-pub proof fn one_guest_goes(before: Party, after: Party, guest: Guest) {
+pub proof fn putting_a_guest_is_one_edit(before: Party, after: Party, guest: Guest) {
   require identical(before.bills, after.bills)
   require if before.guests.find_where(it => it.id == guest.id) is some(at) {
     after.guests.size == before.guests.size and every place, now in after.guests {
@@ -235,9 +241,9 @@ pub proof fn one_guest_goes(before: Party, after: Party, guest: Guest) {
   claim is_one_edit(before, after)
 
   if before.guests.find_where(it => it.id == guest.id) is some(at) {
-    prove only_goes(before, after, before.bill_of(before.guests[at]), after.bill_of(guest))
+    prove payers_change_only(before, after, before.bill_of(before.guests[at]), after.bill_of(guest))
   } else {
-    prove have_same_bills(before, after)
+    prove nobody_changes_payer(before, after)
   }
 }
 
@@ -249,7 +255,7 @@ pub spec fn is_replaced(
   from: BillId,
   to: BillId,
 ) -> Bool {
-  has_mover(before, after, room, from, to)
+  a_guest_changes_payer(before, after, room, from, to)
     and has_line(before, room, from)
     and has_line(after, room, to)
     and not has_line(before, room, to)
@@ -257,7 +263,7 @@ pub spec fn is_replaced(
 }
 
 // All the line's nights had been moved to `payer`, and one of them has another first guest.
-pub spec fn is_handed_over(
+pub spec fn inherits_move(
   before: Party,
   after: Party,
   room: RoomId,
@@ -279,7 +285,7 @@ pub spec fn is_carried(before: Party, after: Party, charge: ChargeId, move: Bill
   if has_line(after, room, start) { return is_line_carried(before, after, room, start, move) }
   move == before.moved.get(charge)
     or sleeps_in(after, room, start)
-    or not keep_their_bills(before, after)
+    or not nobody_leaves_their_bill(before, after)
 }
 
 pub spec fn is_line_carried(
@@ -289,11 +295,11 @@ pub spec fn is_line_carried(
   start: BillId,
   move: BillId?,
 ) -> Bool {
-  if any payer: BillId { is_handed_over(before, after, room, start, payer) } {
-    move is some(payer) and is_handed_over(before, after, room, start, payer)
-  } else if any from: BillId { replaces_moved(before, after, room, from, start) } {
+  if any payer: BillId { inherits_move(before, after, room, start, payer) } {
+    move is some(payer) and inherits_move(before, after, room, start, payer)
+  } else if any from: BillId { replaces_moved_line(before, after, room, from, start) } {
     any from: BillId {
-      replaces_moved(before, after, room, from, start)
+      replaces_moved_line(before, after, room, from, start)
         and move == before.moved.get(:room(room, from))
     }
   } else if has_line(before, room, start) or not has_newcomer(before, after, room, start) {
@@ -303,7 +309,7 @@ pub spec fn is_line_carried(
   }
 }
 
-pub spec fn replaces_moved(
+pub spec fn replaces_moved_line(
   before: Party,
   after: Party,
   room: RoomId,
@@ -326,18 +332,20 @@ pub proof fn carried_moves_hold(before: Party, after: Party) {
   claim lines_come_back(before, after)
   claim lines_stay_put(before, after)
 
-  prove if have_same_bills(before, after) { lines_stay_put(before, after) }
+  prove if nobody_changes_payer(before, after) { lines_stay_put(before, after) }
   prove every from: BillId {
     every to: BillId {
-      if only_goes(before, after, from, to) { lines_stay_put(before, after) }
+      if payers_change_only(before, after, from, to) { lines_stay_put(before, after) }
     }
   } by {
-    if only_goes(before, after, from, to) { carried_lines_stay_put(before, after, from, to) }
+    if payers_change_only(before, after, from, to) {
+      carried_lines_stay_put(before, after, from, to)
+    }
   }
 }
 
 proof fn carried_lines_stay_put(before: Party, after: Party, from: BillId, to: BillId) {
-  require only_goes(before, after, from, to) and carries(before, after, after.moved)
+  require payers_change_only(before, after, from, to) and carries(before, after, after.moved)
   claim lines_stay_put(before, after)
 
   prove every room: RoomId {
@@ -369,18 +377,18 @@ proof fn same_line_has_its_move(
   to: BillId,
   move: BillId?,
 ) {
-  require only_goes(before, after, from, to)
+  require payers_change_only(before, after, from, to)
     and neither_divides_nor_joins(before, after, room, from, to)
-  require replaces_moved(before, after, room, from, to)
+  require replaces_moved_line(before, after, room, from, to)
   require is_line_carried(before, after, room, to, move)
   claim move == before.moved.get(:room(room, from))
 
   prove every other: BillId {
-    if replaces_moved(before, after, room, other, to) { other == from }
+    if replaces_moved_line(before, after, room, other, to) { other == from }
   }
 
   prove every payer: BillId {
-    if is_handed_over(before, after, room, to, payer) {
+    if inherits_move(before, after, room, to, payer) {
       before.moved.get(:room(room, from)) == payer
     }
   }
@@ -393,7 +401,7 @@ proof fn same_line_is_replaced(
   from: BillId,
   to: BillId,
 ) {
-  require only_goes(before, after, from, to)
+  require payers_change_only(before, after, from, to)
   require from != to and is_same_line(before, after, room, from, to)
   claim is_replaced(before, after, room, from, to)
 
@@ -415,7 +423,7 @@ proof fn night_stays(
   to: BillId,
   night: Date,
 ) {
-  require from != to and only_goes(before, after, from, to)
+  require from != to and payers_change_only(before, after, from, to)
   claim if before.starting_bill(room, night) == to { after.starting_bill(room, night) == to }
 
   // The night's first guest is still there, and anyone who is now ahead of them has come to `to`.
@@ -439,7 +447,7 @@ pub proof fn moves_dont_alter_lines(before: Party, one: Party, other: Party) {
 
   prove every from: BillId {
     every to: BillId {
-      only_goes(before, one, from, to) == only_goes(before, other, from, to)
+      payers_change_only(before, one, from, to) == payers_change_only(before, other, from, to)
     }
   }
 
@@ -468,24 +476,25 @@ proof fn moves_dont_alter_a_line(
   }
 
   prove every payer: BillId {
-    is_handed_over(before, one, room, start, payer)
-      == is_handed_over(before, other, room, start, payer)
+    inherits_move(before, one, room, start, payer)
+      == inherits_move(before, other, room, start, payer)
   }
 
   prove every from: BillId {
     every was in before.guests {
-      is_mover(before, one, room, from, start, was)
-        == is_mover(before, other, room, from, start, was)
+      changes_payer(before, one, room, from, start, was)
+        == changes_payer(before, other, room, from, start, was)
     }
   }
 
   prove every bill: BillId { has_line(one, room, bill) == has_line(other, room, bill) }
   prove every from: BillId {
-    has_mover(before, one, room, from, start) == has_mover(before, other, room, from, start)
+    a_guest_changes_payer(before, one, room, from, start)
+      == a_guest_changes_payer(before, other, room, from, start)
   }
 
   prove every from: BillId {
-    replaces_moved(before, one, room, from, start)
-      == replaces_moved(before, other, room, from, start)
+    replaces_moved_line(before, one, room, from, start)
+      == replaces_moved_line(before, other, room, from, start)
   }
 }

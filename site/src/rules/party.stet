@@ -10,7 +10,7 @@ import ./money { Euros, Price }
 import ./moves { moves_after }
 import ./moves_proofs {
   carried_moves_hold, invents_no_move, is_one_edit, keeps_moves, lines_come_back, lines_stay_put,
-  moves_dont_alter_lines, nights_stay_put, one_guest_goes, only_goes,
+  moves_dont_alter_lines, nights_stay_put, putting_a_guest_is_one_edit, payers_change_only,
 }
 import ./old_party { PartyV1 }
 import ./prices { PriceList }
@@ -283,7 +283,7 @@ pub fn Party.put_guest(edit self, guest: Guest, list: PriceList) {
     none => @guests.push(guest)
   }
 
-  proof one_guest_goes(before, self, guest)
+  proof putting_a_guest_is_one_edit(before, self, guest)
   @carry_moves(before)
 }
 
@@ -547,7 +547,7 @@ pub fn Party.remove_bill(edit self, id: BillId) {
   if @bills[at].paid > 0 { fail Refusal.has_payment }
   before = copy self
   @bills.remove(at)
-  prove only_goes(before, self, id, @bills[0].id)
+  prove payers_change_only(before, self, id, @bills[0].id)
   @carry_moves(before)
 }
 
