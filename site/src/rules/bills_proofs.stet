@@ -2,14 +2,14 @@
 import time { Date }
 import ./bills { bill_for, statement_for, statements_of, tax_part }
 import ./charges {
-  Charge, has_all_prices, line_price, price_of, charges_of, nights_charge, nights_in,
-  nights_starting_on, owed_by, room_charges,
+  Charge, charges_of, has_all_prices, line_price, nights_charge, nights_in, nights_starting_on,
+  owed_by, price_of, room_charges,
 }
 import ./charges_proofs { listed_once }
 import ./guest { Guest }
 import ./ids { BillId, are_distinct }
 import ./letting { Letting }
-import ./moves_proofs { is_same_line, is_swapped, lines_stay_put }
+import ./moves_rules { is_same_line, is_swapped, lines_stay_put }
 import ./party { Bill, Party }
 import ./tariff { Tariff }
 import ./tax { tax_of }

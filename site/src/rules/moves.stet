@@ -3,10 +3,11 @@
 import time { Date }
 import ./charges { nights_starting_on }
 import ./ids { BillId, ChargeId, RoomId }
-import ./moves_proofs {
-  carries, has_line, has_newcomer, has_same_guest, is_carried, inherits_move, is_line_carried,
-  is_moved_to, changes_payer, is_replaced, nobody_leaves_their_bill, replaces_moved_line, sleeps_in,
-  unmoved_rooms_stay_so,
+import ./moves_account { carries, inherits_move, is_carried, is_line_carried, replaces_moved_line }
+import ./moves_proofs { unmoved_rooms_stay_so }
+import ./moves_rules {
+  changes_payer, has_line, has_newcomer, has_same_guest, is_moved_to, is_replaced,
+  nobody_leaves_their_bill, sleeps_in,
 }
 import ./party { Party }
 

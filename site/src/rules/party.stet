@@ -9,8 +9,11 @@ import ./letting { Letting, PriceChange, covers, is_refused, is_repriced }
 import ./money { Euros, Price }
 import ./moves { moves_after }
 import ./moves_proofs {
-  carried_moves_hold, invents_no_move, is_one_edit, keeps_moves, lines_come_back, lines_stay_put,
-  moves_dont_alter_lines, nights_stay_put, putting_a_guest_is_one_edit, payers_change_only,
+  carried_moves_hold, is_one_edit, moves_dont_alter_lines, payers_change_only,
+  putting_a_guest_is_one_edit,
+}
+import ./moves_rules {
+  invents_no_move, keeps_moves, lines_come_back, lines_stay_put, nights_stay_put,
 }
 import ./old_party { PartyV1 }
 import ./prices { PriceList }
