@@ -5,7 +5,8 @@ import time { Date, YearMonth }
 import ./guest { Guest, Name }
 import ./ids { PartyId, RoomId, SeasonId }
 import ./money { Cents, Price }
-import ./party { Bill, Party, Payment, Refusal, is_party_shifted, keeps_prices, takes_as_listed }
+import ./new_nights { are_taken_as_listed, keeps_prices }
+import ./party { Bill, Party, Payment, Refusal, is_party_shifted }
 import ./people {
   DoubleStay, fewer_guests_stay_apart, find_double_stay, is_double_stay, makes_no_double_stay,
   meets_nobody_new, one_guest_stays_apart, one_shift_stays_apart, stays_are_apart,
@@ -211,7 +212,7 @@ pub fn Book.put_guest(edit self, id: PartyId, guest: Guest) {
 
   spec listed = PriceList { rooms: old @rooms, seasons: old @seasons }
   claim if succeeds and (old @parties).find_where(it => it.id == id) is some(at) {
-    takes_as_listed((old @parties)[at].lettings, @parties[at].lettings, guest, listed)
+    are_taken_as_listed((old @parties)[at].lettings, @parties[at].lettings, [guest], listed)
   }
 
   unedited = @party(id)?.guest(guest.id)

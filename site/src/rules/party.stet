@@ -15,12 +15,14 @@ import ./moves_proofs {
 import ./moves_rules {
   invents_no_move, keeps_moves, lines_come_back, lines_stay_put, nights_stay_put,
 }
+import ./new_nights {
+  are_taken_as_listed, keeps_prices, with_nights_of, with_nights_of_all, with_rooms,
+}
 import ./old_party { PartyV1 }
 import ./prices { PriceList }
 import ./shifts_proofs {
-  a_guest_keeps_their_rooms, a_party_gets_the_dates_shown, are_taken_as_listed, arrives_unborn,
-  can_shift, days_to, has_listed_rooms, is_later_by, is_shifted, shifted_guests_are_the_same,
-  stays_in_calendar,
+  a_guest_keeps_their_rooms, a_party_gets_the_dates_shown, arrives_unborn, can_shift, days_to,
+  is_later_by, is_shifted, shifted_guests_are_the_same, stays_in_calendar,
 }
 
 pub type Quantity = Int where 1 <= it <= 9_999, "Enter a quantity from 1 to 9,999."
@@ -103,67 +105,6 @@ spec fn has_prices(lettings: [Letting], guest: Guest) -> Bool {
     guest.room_on(night) is none
       or lettings.any(it => it.room == guest.room_on(night) and it.has_price_on(night))
   }
-}
-
-// Each night that had a price still has it, from the same source.
-pub spec fn keeps_prices(before: [Letting], after: [Letting]) -> Bool {
-  before.size <= after.size and every at, was in before {
-    after[at].room == was.room and after[at].agreed == was.agreed and every night: Date {
-      not was.has_price_on(night) or after[at].price_on(night) == was.price_on(night)
-    }
-  }
-}
-
-fn with_rooms(lettings: [Letting], rooms: [RoomId], list: PriceList) -> List<Letting> {
-  proved require are_distinct(lettings.map(it => Int(it.room)))
-  claim if succeeds {
-    are_distinct(result.map(it => Int(it.room))) and are_let(result, rooms)
-  }
-
-  claim if rooms.all(room => list.rooms.any(it => it.id == room)) { succeeds }
-  claim if succeeds {
-    lettings.size <= result.size and every at, letting in result {
-      if at < lettings.size {
-        identical(letting, lettings[at])
-      } else {
-        rooms.has(letting.room) and identical(letting, Letting { room: letting.room })
-      }
-    }
-  }
-
-  var all = lettings.list()
-  for room in rooms {
-    if all.any(it => it.room == room) { continue }
-    if list.rooms.all(it => it.id != room) { fail Refusal.no_such_room }
-    all.push(Letting { room })
-  }
-
-  all
-}
-
-fn with_nights_of(guest: Guest, lettings: [Letting], list: PriceList) -> List<Letting> {
-  claim if has_listed_rooms(guest, list) { succeeds }
-  claim if succeeds {
-    keeps_prices(lettings, result) and result.size == lettings.size
-  }
-
-  claim if succeeds {
-    every at, now in result {
-      covers(now, guest) and is_taken_as_listed(lettings[at], now, guest, list)
-    }
-  }
-
-  var all = List<Letting>()
-  for at, letting in lettings {
-    invariant all.size == at and keeps_prices(lettings[..at], all)
-    invariant every done, now in all {
-      covers(now, guest) and is_taken_as_listed(lettings[done], now, guest, list)
-    }
-
-    all.push(letting.with_nights(guest.nights_in(letting.room), list))
-  }
-
-  all
 }
 
 pub fn Party.new(id: PartyId, name: Name, first_bill: Bill) -> Party {
@@ -271,7 +212,7 @@ pub fn Party.put_guest(edit self, guest: Guest, list: PriceList) {
   // The party keeps its terms for the nights that it had. The guest's others, and no more, are
   // taken at the list's prices.
   claim keeps_prices(old @lettings, @lettings)
-  claim if succeeds { takes_as_listed(old @lettings, @lettings, guest, list) }
+  claim if succeeds { are_taken_as_listed(old @lettings, @lettings, [guest], list) }
 
   before = copy self
   lettings = with_nights_of(guest, with_rooms(@lettings, guest.rooms(), list), list)
@@ -288,25 +229,6 @@ pub fn Party.put_guest(edit self, guest: Guest, list: PriceList) {
 
   proof putting_a_guest_is_one_edit(before, self, guest)
   @carry_moves(before)
-}
-
-pub spec fn takes_as_listed(
-  before: [Letting],
-  after: [Letting],
-  guest: Guest,
-  list: PriceList,
-) -> Bool {
-  every at, now in after {
-    is_taken_as_listed(before.get(at) else Letting { room: now.room }, now, guest, list)
-  }
-}
-
-spec fn is_taken_as_listed(was: Letting, now: Letting, guest: Guest, list: PriceList) -> Bool {
-  now.is_split == was.is_split and now.agreed == was.agreed and every night: Date {
-    was.has_price_on(night)
-      or now.price_on(night)
-        == if guest.room_on(night) == now.room { list.price_on(now.room, night) } else { none }
-  }
 }
 
 // Every edit that can change where a room's nights start ends with this.
@@ -428,37 +350,13 @@ fn all_shifted(guests: [Guest], days: Int) -> List<Guest> {
   all
 }
 
-fn with_nights_of_all(guests: [Guest], lettings: [Letting], list: PriceList) -> List<Letting> {
-  claim if guests.all(guest => has_listed_rooms(guest, list)) { succeeds }
-  claim if succeeds {
-    keeps_prices(lettings, result) and are_taken_as_listed(lettings, result, guests, list)
-  }
-
-  claim if succeeds {
-    every now in result {
-      every guest in guests { covers(now, guest) }
-    }
-  }
-
-  var all = lettings.list()
-  for at, guest in guests {
-    invariant keeps_prices(lettings, all) and are_taken_as_listed(lettings, all, guests[..at], list)
-    invariant every now in all {
-      every done in guests[..at] { covers(now, done) }
-    }
-
-    all = with_nights_of(guest, all, list)
-  }
-
-  all
-}
-
 // Only the guests' dates have changed, and the prices of nights that had none.
 pub spec fn is_party_shifted(before: Party, after: Party, days: Int, list: PriceList) -> Bool {
   identical(after, Party { ..before, guests: after.guests, lettings: after.lettings })
     and after.guests.size == before.guests.size
     and (every at, was in before.guests { is_shifted(was, after.guests[at], days) })
     and (days == 0 or before.guests.all(was => not arrives_unborn(was, days)))
+    and after.lettings.size == before.lettings.size
     and keeps_prices(before.lettings, after.lettings)
     and are_taken_as_listed(before.lettings, after.lettings, after.guests, list)
 }

@@ -2,7 +2,7 @@
 import time { Date, days_between }
 import ./guest { Guest, RoomChange }
 import ./ids { are_distinct }
-import ./letting { Letting }
+import ./new_nights { has_listed_rooms }
 import ./party { Party }
 import ./prices { PriceList }
 
@@ -30,11 +30,6 @@ pub spec fn arrives_unborn(guest: Guest, days: Int) -> Bool {
   guest.born is some(born) and days < days_between(guest.stay.arrival, born)
 }
 
-pub spec fn has_listed_rooms(guest: Guest, list: PriceList) -> Bool {
-  list.rooms.any(it => it.id == guest.first_room)
-    and every change in guest.changes { list.rooms.any(it => it.id == change.room) }
-}
-
 // A party with no guests has no dates to shift.
 pub spec fn days_to(party: Party, arrival: Date) -> Int {
   days_between(party.arrival() else arrival, arrival)
@@ -46,25 +41,6 @@ pub spec fn can_shift(party: Party, days: Int, list: PriceList) -> Bool {
     stays_in_calendar(guest, days)
       and not arrives_unborn(guest, days)
       and has_listed_rooms(guest, list)
-  }
-}
-
-pub spec fn are_taken_as_listed(
-  before: [Letting],
-  after: [Letting],
-  guests: [Guest],
-  list: PriceList,
-) -> Bool {
-  before.size == after.size and every at, was in before {
-    after[at].is_split == was.is_split and every night: Date {
-      was.has_price_on(night)
-        or after[at].price_on(night)
-          == if guests.any(it => it.room_on(night) == was.room) {
-            list.price_on(was.room, night)
-          } else {
-            none
-          }
-    }
   }
 }
 
