@@ -2,8 +2,9 @@
 import time { Date, days_between }
 import ./guest { Guest, RoomChange }
 import ./ids { are_distinct }
-import ./new_nights { has_listed_rooms }
-import ./party { Party }
+import ./letting { Letting, covers }
+import ./new_nights { has_listed_rooms, keeps_prices }
+import ./party { Party, has_prices }
 import ./prices { PriceList }
 
 // Each of the guest's dates is this many days later, and nothing else about them has changed.
@@ -99,6 +100,22 @@ pub proof fn a_guest_keeps_their_rooms(was: Guest, now: Guest, days: Int) {
   } by {
     has_the_same_room(was, now, days, night, now.stay.nights()[at])
   }
+}
+
+pub proof fn a_shifted_guest_has_prices(
+  before: [Letting],
+  after: [Letting],
+  was: Guest,
+  now: Guest,
+  days: Int,
+) {
+  require is_shifted(was, now, days) and has_prices(before, was) and keeps_prices(before, after)
+  require every letting in after { covers(letting, now) }
+  claim has_prices(after, now)
+
+  a_guest_keeps_their_rooms(was, now, days)
+  prove every night in was.stay.nights() { after.any(it => it.room == was.room_on(night)) }
+  prove every night in now.stay.nights() { after.any(it => it.room == now.room_on(night)) }
 }
 
 proof fn has_the_same_room(was: Guest, now: Guest, days: Int, night: Date, later: Date) {
