@@ -9,8 +9,7 @@ import ./guest { Guest, Stay }
 import ./ids { BillId, ChargeId, ExtraId, GuestId, RoomId, SeasonId }
 import ./letting { PriceChange }
 import ./money { Euros }
-import ./old_party { ChargeIdV1 }
-import ./party { Bill, Extra, Party, Refusal }
+import ./party { Bill, ChargeIdV1, Extra, Party, Refusal }
 import ./prices { PriceList, Season, SeasonPrice }
 import ./summary
 

@@ -1,21 +1,17 @@
 // A party as it was saved when a room that wasn't split was one charge. The owner may have been
 // paid on those figures, so each of the room's charges is moved to the bill that had it all.
-import json { Json }
-import ./guest { Guest, Name }
-import ./ids { BillId, ChargeId, ExtraId, GuestId, PartyId, RoomId, are_distinct }
-import ./letting { Letting }
-import ./party { Bill, Extra, Party, are_let, are_priced }
+part of party
 
 pub type ChargeIdV1 = room(RoomId) | share(RoomId, GuestId) | extra(ExtraId) | tax(GuestId)
 pub ChargeIdV1 is Json
 
-pub type PartyV1 {
-  pub readonly id: PartyId,
-  pub readonly name: Name,
-  pub readonly guests: List<Guest> = [],
-  pub readonly lettings: List<Letting> = [],
-  pub readonly extras: List<Extra> = [],
-  pub readonly bills: List<Bill>,
+type PartyV1 {
+  id: PartyId,
+  name: Name,
+  guests: List<Guest> = [],
+  lettings: List<Letting> = [],
+  extras: List<Extra> = [],
+  bills: List<Bill>,
   moved: Map<ChargeIdV1, BillId> = Map(),
   order: List<ChargeIdV1> = [],
 }
@@ -31,6 +27,19 @@ pub type PartyV1 {
 
 pub PartyV1 is Json
 
+fn from_version_1(saved: PartyV1) -> Party {
+  party = Party {
+    id: saved.id,
+    name: saved.name,
+    guests: saved.guests,
+    lettings: saved.lettings,
+    extras: saved.extras,
+    bills: saved.bills,
+  }
+
+  Party { ..party, moved: saved.moves_for(party), order: saved.order_for(party) }
+}
+
 fn ChargeIdV1.in_party(self, party: Party) -> List<ChargeId> {
   match self {
     :room(room) => party.starting_bills(room).map(bill => ChargeId.room(room, bill))
@@ -40,11 +49,11 @@ fn ChargeIdV1.in_party(self, party: Party) -> List<ChargeId> {
   }
 }
 
-pub fn PartyV1.order_for(self, party: Party) -> List<ChargeId> {
+fn PartyV1.order_for(self, party: Party) -> List<ChargeId> {
   @order.flat_map(it => it.in_party(party))
 }
 
-pub fn PartyV1.moves_for(self, party: Party) -> Map<ChargeId, BillId> {
+fn PartyV1.moves_for(self, party: Party) -> Map<ChargeId, BillId> {
   var moved = Map<ChargeId, BillId>()
 
   // The room went with the first guest who was listed in it, unless it had been moved.

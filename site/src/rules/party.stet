@@ -17,10 +17,9 @@ import ./moves_rules {
 import ./new_nights {
   are_taken_as_listed, keeps_prices, with_nights_of, with_nights_of_all, with_rooms,
 }
-import ./old_party { PartyV1 }
 import ./prices { PriceList }
 
-part shifts
+part old_party, shifts
 
 pub type Quantity = Int where 1 <= it <= 9_999, "Enter a quantity from 1 to 9,999."
 pub type Payment = Euros where 0 <= it <= 1_000_000_000_000, "Enter an amount of 0 or more."
@@ -64,19 +63,6 @@ pub Party is Json {
   version = 2
 
   fn upgrade(take old: PartyV1) -> Party { from_version_1(old) }
-}
-
-fn from_version_1(saved: PartyV1) -> Party {
-  party = Party {
-    id: saved.id,
-    name: saved.name,
-    guests: saved.guests,
-    lettings: saved.lettings,
-    extras: saved.extras,
-    bills: saved.bills,
-  }
-
-  Party { ..party, moved: saved.moves_for(party), order: saved.order_for(party) }
 }
 
 pub type Refusal = no_such_room | no_such_night | last_bill | has_payment | outside_calendar
