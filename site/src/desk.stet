@@ -5,7 +5,8 @@ import storage
 import time { Date }
 import extra/undo { History }
 import widgets/toasts
-import ./rules/book { Book, read_book }
+import ./rules/backup { read_book }
+import ./rules/book { Book }
 import ./rules/ids { PartyId }
 import ./rules/party { Party }
 import ./rules/sample { sample_book }

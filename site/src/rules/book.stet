@@ -3,46 +3,24 @@
 import json { Json }
 import time { Date, YearMonth }
 import ./guest { Guest, Name }
+import ./handover { Handover }
 import ./ids { PartyId, RoomId, SeasonId }
-import ./money { Cents, Price }
+import ./money { Price }
 import ./new_nights { are_taken_as_listed, keeps_prices }
-import ./party { Bill, Party, Payment, Refusal, is_party_shifted }
+import ./party { Bill, Party, Refusal, is_party_shifted }
 import ./people {
-  DoubleStay, fewer_guests_stay_apart, find_double_stay, is_double_stay, makes_no_double_stay,
-  meets_nobody_new, one_guest_stays_apart, one_shift_stays_apart, stays_are_apart,
+  AlreadyStaying, a_free_shift_meets_nobody, fewer_guests_stay_apart, find_double_stay, first_met,
+  is_free_to_shift, makes_no_double_stay, meets_nobody_new, newly_met, one_guest_stays_apart,
+  one_shift_stays_apart, stays_are_apart,
 }
 import ./prices { PriceList, Room, Season }
-import ./shifts_proofs { can_shift, days_to, is_shifted }
+import ./shifts_proofs { days_to }
 import ./tariff { Tariff }
 
 pub data House is Json { name: Name, address: Text = "" }
 
 // An extra that the house often sells, with its usual price.
 pub data Offer is Json { key id: Int, name: Name, price: Price }
-
-// What was handed over for a month, so that a later change to its tax can be noticed. `amount` is
-// the total as of `date`, so it includes the `earlier` instalments.
-pub data Handover is Json { date: Date, amount: Payment, earlier: List<Instalment> = [] }
-
-// The amount is negative if it came back to the owner.
-pub data Instalment is Json { date: Date, amount: Cents }
-
-pub fn Handover.instalments(self) -> List<Instalment> {
-  claim result.sum(it => it.amount) == @amount.units
-
-  latest = Instalment { date: @date, amount: @amount.units - @earlier.sum(it => it.amount) }
-  (copy @earlier) + [latest]
-}
-
-// Brings what has been handed over to `total`, and keeps the record of all that was paid before.
-pub fn Handover.settle(edit self, date: Date, total: Payment) {
-  claim @amount == total
-  claim @instalments().size == (old self).instalments().size + 1
-  claim every at, paid in (old self).instalments() { @instalments()[at] == paid }
-  claim if @instalments() returns all { all.last()?.date == date }
-
-  self = Handover { date, amount: total, earlier: @instalments() }
-}
 
 pub type Book {
   pub house: House,
@@ -120,7 +98,7 @@ data BookV1 {
 
 pub BookV1 is Json
 
-spec fn are_numbered(parties: [Party], last: Int) -> Bool {
+pub spec fn are_numbered(parties: [Party], last: Int) -> Bool {
   parties.all_distinct(it => it.id) and parties.all(it => Int(it.id) <= last)
 }
 
@@ -136,9 +114,6 @@ spec fn changes_only_the_price_list(before: Book, after: Book) -> Bool {
 
 // Another season has exactly these dates.
 pub data DatesTaken { season: Name }
-
-// This person already has a stay that meets or overlaps the new one.
-pub data AlreadyStaying { party: Name, guest: Guest }
 
 pub fn Book.new(
   house: House,
@@ -227,21 +202,6 @@ pub fn Book.put_guest(edit self, id: PartyId, guest: Guest) {
   proof one_guest_stays_apart(old @parties, @parties, at, guest, unedited)
 }
 
-// Finds a stay that the guest's would meet, and that didn't meet it before this edit.
-fn first_met(parties: [Party], id: PartyId, guest: Guest, unedited: Guest?) -> AlreadyStaying? {
-  claim (result is none) == meets_nobody_new(parties, id, guest, unedited)
-
-  for party in parties {
-    for other in party.guests {
-      if party.id == id and other.id == guest.id { continue }
-      if unedited is some(was) and is_double_stay(other, was) { continue }
-      if is_double_stay(other, guest) { return AlreadyStaying { party: party.name, guest: other } }
-    }
-  }
-
-  none
-}
-
 // Like `put_guest`, this refuses to make one person's stays meet, but lets be any that already do.
 // Those within the party stay as far apart as they were.
 pub fn Book.shift_party(edit self, id: PartyId, arrival: Date) {
@@ -279,57 +239,6 @@ pub fn Book.shift_party(edit self, id: PartyId, arrival: Date) {
 
   @parties[at] = shifted
   proof one_shift_stays_apart(old @parties, @parties, at, days_to((old @parties)[at], arrival))
-}
-
-// The party at this place can be shifted, and that gives none of its guests a new double stay in
-// another.
-spec fn is_free_to_shift(parties: [Party], at: Int, arrival: Date, list: PriceList) -> Bool {
-  days = days_to(parties[at], arrival)
-  can_shift(parties[at], days, list) and every place, party in parties {
-    every other in party.guests {
-      every was in parties[at].guests {
-        every now: Guest {
-          place == at
-            or not is_shifted(was, now, days)
-            or is_double_stay(other, was)
-            or not is_double_stay(other, now)
-        }
-      }
-    }
-  }
-}
-
-proof fn a_free_shift_meets_nobody(
-  parties: [Party],
-  at: Int,
-  arrival: Date,
-  list: PriceList,
-  guests: [Guest],
-  place: Int,
-) {
-  require 0 <= at < parties.size and 0 <= place < parties.size and place != at
-  require guests.size == parties[at].guests.size
-  require every i, was in parties[at].guests {
-    is_shifted(was, guests[i], days_to(parties[at], arrival))
-  }
-
-  claim if is_free_to_shift(parties, at, arrival, list) {
-    makes_no_double_stay(parties[place].guests, parties[at].guests, guests)
-  }
-}
-
-// Finds one of `others` whose stay meets a guest's after a shift, and didn't before it.
-fn newly_met(others: [Guest], before: [Guest], after: [Guest]) -> Guest? {
-  proved require before.size == after.size
-  claim (result is none) == makes_no_double_stay(others, before, after)
-
-  for other in others {
-    for at, now in after {
-      if is_double_stay(other, now) and not is_double_stay(other, before[at]) { return other }
-    }
-  }
-
-  none
 }
 
 pub fn Book.confirm_rates(edit self) {
@@ -425,33 +334,4 @@ pub fn Book.remove_samples(edit self, made_up: [Name]) {
     @handovers = Map()
     @last_party_number = 0
   }
-}
-
-// Returns none if the text is damaged. A book with a double stay is still read, since the owner
-// could neither use nor mend a saved book that didn't open.
-pub fn read_book(text: Str) -> Book? {
-  claim if result is some(book) { are_numbered(book.parties, book.last_party_number) }
-
-  book = try json.try_decode<Book>(text)
-  are_ids_distinct = Set.of(book.parties.map(it => it.id)).size == book.parties.size
-    and Set.of(book.rooms.map(it => it.id)).size == book.rooms.size
-    and Set.of(book.seasons.map(it => it.id)).size == book.seasons.size
-    and Set.of(book.tariff.periods.map(it => it.id)).size == book.tariff.periods.size
-    and Set.of(book.offers.map(it => it.id)).size == book.offers.size
-  is_next_number_free = book.parties.all(it => Int(it.id) <= book.last_party_number)
-  if are_ids_distinct and is_next_number_free { book } else { none }
-}
-
-// The owner is told of a double stay before she restores the book that has it.
-pub type Backup { pub readonly book: Book, pub readonly double_stay: DoubleStay? }
-
-pub fn read_backup(text: Str) -> Backup? {
-  // Any book that the page would open can be restored.
-  claim result?.book == read_book(text)
-  claim if result is some(backup) {
-    (backup.double_stay is none) == stays_are_apart(backup.book.parties)
-  }
-
-  book = try read_book(text)
-  Backup { double_stay: find_double_stay(book.parties), book }
 }

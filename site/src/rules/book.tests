@@ -1,14 +1,8 @@
-import ./fixtures { adult, book_of, day, party_of, price_list, rialto, season }
+import ./backup { read_book }
+import ./fixtures { adult, anna, book_of, day, party_of, rialto, season, with_anna }
 
-fn anna(id: Int, arrival: Str, departure: Str) -> Guest {
-  Guest { ..adult(id, arrival, departure), name: "Anna Weiß" }
-}
-
-fn with_anna() -> Book {
-  book_of([party_of([anna(1, "2027-02-01", "2027-02-05")]), party_of([], id: 2)])
-}
-
-fn edited_by_hand(parties: List<Party>) -> Book {
+// This goes around the checks of `Book.new`, as only the book's own tests can.
+pub fn edited_by_hand(parties: List<Party>) -> Book {
   Book { ..book_of([]), last_party_number: parties.size, parties }
 }
 
@@ -77,39 +71,6 @@ test "a party whose guest already has two stays that meet can be shifted, which 
   expect find_double_stay(book.parties) is none
 }
 
-test "a book reads back as it was saved" {
-  expect json.try_decode<Book>(json.encode(with_anna())) == with_anna()
-}
-
-test "a book in which two parties have one number, or soon would, isn't read" {
-  expect read_book(json.encode(with_anna())) == with_anna()
-  expect read_book(json.encode(edited_by_hand([party_of([]), party_of([])]))) is none
-  expect read_book(json.encode(edited_by_hand([party_of([], id: 2)]))) is none
-}
-
-test "a backup has a warning if one person's stays overlap or touch, in any party" {
-  first = anna(1, "2027-02-01", "2027-02-05")
-  again = Guest { ..anna(2, each("2027-02-03", "2027-02-05"), "2027-02-08"), name: "ANNA Weiß " }
-  book = if each(true, false) {
-    edited_by_hand([party_of([first, again])])
-  } else {
-    edited_by_hand([party_of([first]), party_of([Guest { ..again, id: first.id }], id: 2)])
-  }
-
-  expect read_backup(json.encode(book)) is some(backup)
-    and backup.book == book
-    and backup.double_stay is not none
-  expect read_book(json.encode(book)) == book
-}
-
-test "a backup with a guest who comes back, or a namesake, has no warning" {
-  namesake = Guest { ..anna(1, "2027-02-01", "2027-02-05"), born: day("2015-01-01") }
-  var book = with_anna()
-  book.put_guest(PartyId(2), namesake)
-  book.put_guest(PartyId(2), anna(2, "2027-02-06", "2027-02-08"))
-  expect read_backup(json.encode(book)) == Backup { book, double_stay: none }
-}
-
 test "a guest can be entered again once their first stay, or its party, is removed" {
   var book = with_anna()
   if each(true, false) {
@@ -121,11 +82,6 @@ test "a guest can be entered again once their first stay, or its party, is remov
   again = anna(2, "2027-02-05", "2027-02-08")
   book.put_guest(PartyId(2), again)
   expect book.parties.flat_map(it => it.guests) == [again]
-}
-
-test "a handover that was saved with no instalments is one payment" {
-  saved = json.decode<Handover>(`{"date":"2027-03-01","amount":"98.00"}`)
-  expect saved.instalments() == [Instalment { date: day("2027-03-01"), amount: 9800 }]
 }
 
 test "a season can keep its own dates, but can't have another's" {
@@ -147,9 +103,4 @@ test "a room that's removed is taken out of its seasons" {
   book.put_season(season(1, "2027-04-08", "2027-04-09", 300.00))
   book.remove_room(rialto)
   expect book.seasons.map(it => it.prices.size) == [0]
-}
-
-test "a book in which two periods have one id isn't read" {
-  saved = json.encode(with_anna())
-  expect read_book(saved.replace(`"id":2,"starts"`, `"id":1,"starts"`)) is none
 }

@@ -105,3 +105,11 @@ pub fn book_of(parties: List<Party>) -> Book {
     parties,
   )
 }
+
+pub fn anna(id: Int, arrival: Str, departure: Str) -> Guest {
+  Guest { ..adult(id, arrival, departure), name: "Anna Weiß" }
+}
+
+pub fn with_anna() -> Book {
+  book_of([party_of([anna(1, "2027-02-01", "2027-02-05")]), party_of([], id: 2)])
+}

@@ -2,8 +2,8 @@
 // party. The model keeps its own record of those changes, and calls none of the rules.
 import json
 import time { Date }
+import ./backup { read_book }
 import ./bills
-import ./book { read_book }
 import ./fixtures { adult, book_of, day, party_of, price_list, two_seasons }
 import ./guest { Guest, Stay }
 import ./ids { BillId, ChargeId, ExtraId, GuestId, RoomId, SeasonId }

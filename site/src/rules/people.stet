@@ -1,11 +1,12 @@
 // Tells when one person has been entered with two stays that meet. Their nights would be counted
 // from 1 twice, so they could be taxed for more nights than the limit.
-import time
+import time { Date }
 import ./guest { Guest, Name }
 import ./ids { PartyId }
 import ./names { is_same_name, letters_of }
 import ./party { Party }
-import ./shifts_proofs { is_shifted }
+import ./prices { PriceList }
+import ./shifts_proofs { can_shift, days_to, is_shifted }
 import ./tariff { Tariff }
 import ./tax { Night, nights_of }
 
@@ -13,6 +14,9 @@ import ./tax { Night, nights_of }
 pub data Listing { party: PartyId, party_name: Name, guest: Guest }
 
 pub data DoubleStay { first: Listing, second: Listing }
+
+// This person already has a stay that meets or overlaps the new one.
+pub data AlreadyStaying { party: Name, guest: Guest }
 
 // Adults are often entered with no date of birth, so a name is enough unless two such dates differ.
 fn is_same_person(a: Guest, b: Guest) -> Bool {
@@ -60,6 +64,21 @@ pub spec fn meets_nobody_new(parties: [Party], id: PartyId, guest: Guest, before
   }
 }
 
+// Finds a stay that the guest's would meet, and that didn't meet it before this edit.
+pub fn first_met(parties: [Party], id: PartyId, guest: Guest, unedited: Guest?) -> AlreadyStaying? {
+  claim (result is none) == meets_nobody_new(parties, id, guest, unedited)
+
+  for party in parties {
+    for other in party.guests {
+      if party.id == id and other.id == guest.id { continue }
+      if unedited is some(was) and is_double_stay(other, was) { continue }
+      if is_double_stay(other, guest) { return AlreadyStaying { party: party.name, guest: other } }
+    }
+  }
+
+  none
+}
+
 pub proof fn one_guest_stays_apart(
   before: [Party],
   after: [Party],
@@ -97,6 +116,57 @@ pub spec fn makes_no_double_stay(others: [Guest], before: [Guest], after: [Guest
     every at, now in after {
       is_double_stay(other, before[at]) or not is_double_stay(other, now)
     }
+  }
+}
+
+// Finds one of `others` whose stay meets a guest's after a shift, and didn't before it.
+pub fn newly_met(others: [Guest], before: [Guest], after: [Guest]) -> Guest? {
+  proved require before.size == after.size
+  claim (result is none) == makes_no_double_stay(others, before, after)
+
+  for other in others {
+    for at, now in after {
+      if is_double_stay(other, now) and not is_double_stay(other, before[at]) { return other }
+    }
+  }
+
+  none
+}
+
+// The party at this place can be shifted, and that gives none of its guests a new double stay in
+// another.
+pub spec fn is_free_to_shift(parties: [Party], at: Int, arrival: Date, list: PriceList) -> Bool {
+  days = days_to(parties[at], arrival)
+  can_shift(parties[at], days, list) and every place, party in parties {
+    every other in party.guests {
+      every was in parties[at].guests {
+        every now: Guest {
+          place == at
+            or not is_shifted(was, now, days)
+            or is_double_stay(other, was)
+            or not is_double_stay(other, now)
+        }
+      }
+    }
+  }
+}
+
+pub proof fn a_free_shift_meets_nobody(
+  parties: [Party],
+  at: Int,
+  arrival: Date,
+  list: PriceList,
+  guests: [Guest],
+  place: Int,
+) {
+  require 0 <= at < parties.size and 0 <= place < parties.size and place != at
+  require guests.size == parties[at].guests.size
+  require every i, was in parties[at].guests {
+    is_shifted(was, guests[i], days_to(parties[at], arrival))
+  }
+
+  claim if is_free_to_shift(parties, at, arrival, list) {
+    makes_no_double_stay(parties[place].guests, parties[at].guests, guests)
   }
 }
 

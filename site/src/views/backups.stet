@@ -6,7 +6,8 @@ import uploads
 import widgets/dialog
 import widgets/toasts
 import ../desk
-import ../rules/book { Backup, Book, read_backup }
+import ../rules/backup { Backup, read_backup }
+import ../rules/book { Book }
 import ../wording
 
 fn download() {

@@ -6,10 +6,11 @@ import time { Date }
 import unicode
 import ../desk
 import ../guest_entry { ChangeEntry, GuestEntry }
-import ../rules/book { AlreadyStaying, Book }
+import ../rules/book { Book }
 import ../rules/guest { Guest, Name }
 import ../rules/ids { BillId, GuestId, PartyId, RoomId }
 import ../rules/party { Bill, Party }
+import ../rules/people { AlreadyStaying }
 import ../wording
 import ./form_dialog { FormDialog }
 import ./room_select { RoomSelect }

@@ -4,8 +4,8 @@ import calls { invalid }
 import locale
 import time { Date }
 import ../desk
-import ../rules/book { AlreadyStaying }
 import ../rules/party { NotYetBorn, Party, Refusal }
+import ../rules/people { AlreadyStaying }
 import ../wording
 import ./form_dialog { FormDialog }
 

@@ -5,7 +5,7 @@ import locale
 import time { YearMonth }
 import ../desk
 import ../nights_csv
-import ../rules/book { Handover, Instalment }
+import ../rules/handover { Handover, Instalment }
 import ../rules/money { Cents, Euros }
 import ../rules/summary { Entry }
 import ../wording { euros }
