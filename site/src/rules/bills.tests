@@ -1,4 +1,4 @@
-import ./fixtures { adult, party_of, rialto, two_seasons }
+import ./fixtures { adult, party_of, rialto, two_periods }
 import ./guest { Guest }
 import ./ids { ChargeId, ExtraId, GuestId }
 import ./party { Extra }
@@ -23,12 +23,12 @@ fn two_payers() -> Party {
 }
 
 fn placed(party: Party) -> List<List<ChargeId>> {
-  statements_of(two_seasons(), party).map(it => it.charges.map(charge => charge.id))
+  statements_of(two_periods(), party).map(it => it.charges.map(charge => charge.id))
 }
 
 test "charges start on their guest's bill" {
   expect placed(two_payers()) == [[room, first_tax], [taxi, second_tax]]
-  figures = statements_of(two_seasons(), two_payers()).map(it => (it.total(), it.tax()))
+  figures = statements_of(two_periods(), two_payers()).map(it => (it.total(), it.tax()))
   expect figures == [(31_200, 1200), (7800, 800)]
 }
 

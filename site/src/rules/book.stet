@@ -4,7 +4,7 @@ import json { Json }
 import time { Date, YearMonth }
 import ./guest { Guest, Name }
 import ./handover { Handover }
-import ./ids { PartyId, RoomId, SeasonId }
+import ./ids { OfferId, PartyId, RoomId, SeasonId }
 import ./money { Price }
 import ./new_nights { are_taken_as_listed, keeps_prices }
 import ./party { Bill, Party, Refusal, is_party_shifted }
@@ -20,7 +20,7 @@ import ./tariff { Tariff }
 pub data House is Json { name: Name, address: Text = "" }
 
 // An extra that the house often sells, with its usual price.
-pub data Offer is Json { key id: Int, name: Name, price: Price }
+pub data Offer is Json { key id: OfferId, name: Name, price: Price }
 
 pub type Book {
   pub house: House,

@@ -1,4 +1,4 @@
-import ./fixtures { adult, altana, day, party_of, rialto, two_seasons }
+import ./fixtures { adult, altana, day, party_of, rialto, two_periods }
 import ./ids { ExtraId }
 
 // Rialto has one guest on the 1st, two on the 2nd, three on the 3rd and one on the 4th.
@@ -9,7 +9,7 @@ fn staggered_party() -> Party {
 }
 
 fn amounts(party: Party) -> List<(ChargeId, Cents)> {
-  charges_of(two_seasons(), party).map(charge => (charge.id, charge.amount))
+  charges_of(two_periods(), party).map(charge => (charge.id, charge.amount))
 }
 
 test "a room is charged once a night, however many sleep in it" {

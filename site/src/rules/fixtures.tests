@@ -10,7 +10,7 @@ import ./tariff { Period, Reduction, Tariff }
 
 pub fn day(text: Str) -> Date { Date.parse(text) else panic("that isn't a date") }
 
-pub fn high_season() -> Period {
+pub fn high_period() -> Period {
   Period {
     id: PeriodId(2),
     starts: day("2027-02-01"),
@@ -24,9 +24,9 @@ pub fn high_season() -> Period {
   }
 }
 
-pub fn low_season() -> Period {
+pub fn low_period() -> Period {
   Period {
-    ..high_season(),
+    ..high_period(),
     id: PeriodId(1),
     starts: day("2027-01-01"),
     name: "Low season",
@@ -44,7 +44,7 @@ pub fn tariff_of(periods: [Period]) -> Tariff {
 }
 
 // The periods are out of order on purpose.
-pub fn two_seasons() -> Tariff { tariff_of([high_season(), low_season()]) }
+pub fn two_periods() -> Tariff { tariff_of([high_period(), low_period()]) }
 
 pub const rialto = RoomId(1)
 pub const altana = RoomId(2)
@@ -100,7 +100,7 @@ pub fn party_of(guests: [Guest], id: Int = 1) -> Party {
 pub fn book_of(parties: List<Party>) -> Book {
   Book(
     House { name: "Casa Prova", address: "Dorsoduro 1" },
-    two_seasons(),
+    two_periods(),
     price_list().rooms,
     parties,
   )

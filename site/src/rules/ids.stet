@@ -6,6 +6,7 @@ pub type GuestId = distinct Int
 pub type RoomId = distinct Int
 pub type SeasonId = distinct Int
 pub type PeriodId = distinct Int
+pub type OfferId = distinct Int
 pub type ExtraId = distinct Int
 pub type BillId = distinct Int
 

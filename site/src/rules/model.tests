@@ -4,7 +4,7 @@ import json
 import time { Date }
 import ./backup { read_book }
 import ./bills
-import ./fixtures { adult, book_of, day, party_of, price_list, two_seasons }
+import ./fixtures { adult, book_of, day, party_of, price_list, two_periods }
 import ./guest { Guest, Stay }
 import ./ids { BillId, ChargeId, ExtraId, GuestId, RoomId, SeasonId }
 import ./letting { PriceChange }
@@ -37,7 +37,7 @@ type Step =
   | move_charge(charge: Days, bill: Id)
   | shift_dates(arrives: Days)
 
-// Stays lie around February 1, which is day 7. Both the month and the season change there.
+// Stays lie around February 1, which is day 7. Both the month and the tax period change there.
 fn date(days: Int) -> Date { day("2027-01-25").plus_days(days) else panic("it's in 2027") }
 
 // `beds` has the room for each day on which they sleep here.
@@ -389,7 +389,7 @@ fn Step.can_change_lines(self) -> Bool {
 
 fn compare(changed: Party, model: Model) {
   items = model.items()
-  statements = bills.statements_of(two_seasons(), changed)
+  statements = bills.statements_of(two_periods(), changed)
   expect statements.map(it => Int(it.bill.id)) == model.bills
   for statement in statements {
     own = items.filter(item => model.payer(item) == Int(statement.bill.id))
@@ -514,7 +514,7 @@ test "unless a charge is moved, a bill pays only for its own guests' nights" (st
   var changed = party_of([]), model = Model {}
   for step in opening + steps.filter(it => it is not :move_charge(_, _)) {
     apply(edit changed, edit model, step)
-    for statement in bills.statements_of(two_seasons(), changed) {
+    for statement in bills.statements_of(two_periods(), changed) {
       own = model.guests.values().filter(it => model.bill_of(it) == Int(statement.bill.id))
       for room, terms in model.rooms {
         slept = terms.cents.filter((night, _) => own.any(it => it.beds.get(night) == room))
@@ -570,7 +570,7 @@ test "a party that was saved with whole rooms keeps each bill's total" (
     .replace(`"nights":{},"agreed":`, `"price":`)
     .replace(`"moved":[]`, `"moved":` + json.encode(moved))
   opened = read_book(saved) else panic("an old book still opens")
-  expect bills.statements_of(two_seasons(), opened.parties[0]).map(it => it.total())
+  expect bills.statements_of(two_periods(), opened.parties[0]).map(it => it.total())
     == model.bills.map(
       bill => items.filter(it => model.old_payer(it, moved) == bill).sum(it => it.cents)
     )

@@ -4,7 +4,7 @@ import ./bills
 import ./book { Book, House, Offer }
 import ./calendar { shift }
 import ./guest { Guest, Name, Stay }
-import ./ids { BillId, ExtraId, GuestId, PartyId, RoomId }
+import ./ids { BillId, ExtraId, GuestId, OfferId, PartyId, RoomId }
 import ./money { Euros, Price }
 import ./party { Bill, Extra, Party, Quantity }
 import ./prices { PriceList, Room }
@@ -17,10 +17,10 @@ const laguna = Room { id: RoomId(4), name: "Laguna", price: 175.00 }
 const campiello = Room { id: RoomId(5), name: "Campiello", price: 85.00 }
 const rooms: List<Room> = [rialto, altana, giardino, laguna, campiello]
 
-const breakfast = Offer { id: 1, name: "Breakfast", price: 12.00 }
-const taxi = Offer { id: 2, name: "Water taxi", price: 120.00 }
-const prosecco = Offer { id: 3, name: "Prosecco", price: 24.00 }
-const laundry = Offer { id: 4, name: "Laundry", price: 15.00 }
+const breakfast = Offer { id: OfferId(1), name: "Breakfast", price: 12.00 }
+const taxi = Offer { id: OfferId(2), name: "Water taxi", price: 120.00 }
+const prosecco = Offer { id: OfferId(3), name: "Prosecco", price: 24.00 }
+const laundry = Offer { id: OfferId(4), name: "Laundry", price: 15.00 }
 
 pub fn sample_book(today: Date) -> Book {
   parties: List<Party> = [
@@ -42,20 +42,20 @@ pub fn made_up_names(today: Date) -> List<Name> {
 
 fn sample_tariff(today: Date) -> Tariff {
   var made = Tariff()
-  add_season(edit made, today.year - 1, 2, "High season", 4.00)
-  add_season(edit made, today.year, 1, "Low season", 2.80)
-  add_season(edit made, today.year, 2, "High season", 4.00)
+  add_period(edit made, today.year - 1, 2, "High season", 4.00)
+  add_period(edit made, today.year, 1, "Low season", 2.80)
+  add_period(edit made, today.year, 2, "High season", 4.00)
   made
 }
 
-fn add_season(edit made: Tariff, year: Int, month: Int, name: Str, rate: Price) {
+fn add_period(edit made: Tariff, year: Int, month: Int, name: Str, rate: Price) {
   starts = Date.of(year, month, 1) else return
   reductions: List<Reduction> = [
     Reduction { youngest: 0, oldest: 9, percent_off: 100 },
     Reduction { youngest: 10, oldest: 16, percent_off: 50 },
   ]
   made.put(Period { id: id_from(starts), starts, name, rate, night_limit: 5, reductions }) catch _ {
-    panic("the sample's seasons start on different days")
+    panic("the sample's periods start on different days")
   }
 }
 
@@ -138,7 +138,7 @@ fn add(edit party: Party, member: Guest) {
 
 fn sell(edit party: Party, offer: Offer, quantity: Quantity, buyer: GuestId?) {
   party.put_extra(Extra {
-    id: ExtraId(offer.id),
+    id: ExtraId(Int(offer.id)),
     name: offer.name,
     quantity,
     price: offer.price,

@@ -1,5 +1,5 @@
 // The owner's table of visitor tax. Each row is a period with its own rate, age reductions and
-// limit, so a new season or a new law is a new row, and leaves the nights before it alone.
+// limit, so a new rate or a new law is a new row, and leaves the nights before it alone.
 import json { Json }
 import time { Date }
 import ./ids { PeriodId }

@@ -118,7 +118,7 @@ pub proof fn no_night_is_overcharged(tariff: Tariff, guest: Guest, highest: Size
   claim every night in nights_of(tariff, guest) { 0 <= night.tax <= highest }
 }
 
-// Nobody pays for more nights than the table ever allows, even if the season changes in their stay.
+// Nobody pays for more nights than the table ever allows, even if the period changes in their stay.
 pub proof fn no_guest_pays_for_too_many_nights(tariff: Tariff, guest: Guest, most: Size) {
   require every period in tariff.periods { period.night_limit <= most }
   claim nights_of(tariff, guest).count(night => night.tax != 0) <= most

@@ -3,7 +3,7 @@ import icons { Icon }
 import ../desk
 import ../guest_entry { read_name }
 import ../rules/book { House, Offer }
-import ../rules/ids { RoomId }
+import ../rules/ids { OfferId, RoomId }
 import ../rules/prices { Room }
 import ./backups { Backups }
 import ./form_dialog { FormDialog }
@@ -21,11 +21,18 @@ fn put_room(item: Item) {
 }
 
 fn put_offer(item: Item) {
-  desk.change(it => it.put_offer(Offer { id: item.id, name: item.name, price: item.price }))
+  desk.change(it => it.put_offer(Offer {
+    id: OfferId(item.id),
+    name: item.name,
+    price: item.price,
+  }))
 }
 
 fn remove_room(id: Int) { desk.change(it => it.remove_room(RoomId(id))) }
-fn remove_offer(id: Int) { desk.change(it => it.offers.retain(offer => offer.id != id)) }
+
+fn remove_offer(id: Int) {
+  desk.change(it => it.offers.retain(offer => offer.id != OfferId(id)))
+}
 
 view HouseScreen() at "/house" in Layout {
   var is_editing = false
@@ -37,7 +44,7 @@ view HouseScreen() at "/house" in Layout {
     can_remove: desk.book.can_remove_room(it.id),
   })
 
-  live offers = desk.book.offers.map(it => Item { id: it.id, name: it.name, price: it.price })
+  live offers = desk.book.offers.map(it => Item { id: Int(it.id), name: it.name, price: it.price })
 
   <title>"The house"</title>
   <header>

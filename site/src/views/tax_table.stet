@@ -12,7 +12,14 @@ import ../wording { euros }
 import ./layout { Layout }
 import ./period_form { PeriodForm }
 
-data Row { name: Text, starts: Date, rate: Cents, night_limit: Int, reductions: List<Text> }
+data Row {
+  id: Int,
+  name: Text,
+  starts: Date,
+  rate: Cents,
+  night_limit: Int,
+  reductions: List<Text>,
+}
 
 pub Row is fields.Fields
 
@@ -23,6 +30,7 @@ fn row_for(period: Period) -> Row {
   })
 
   Row {
+    id: Int(period.id),
     name: period.name,
     starts: period.starts,
     rate: period.rate.units,
@@ -41,14 +49,9 @@ view TaxTable() at "/rates" in Layout {
     column("night_limit", "Most nights taxed"),
     column("rate", "Per guest and night"),
   ]
-  live table = data_table.table(
-    @rows,
-    row => "{row.starts}",
-    @columns,
-    default_sort: "-starts",
-    is_paged: false,
-  )
-  live current = desk.book.tariff.period_on(desk.today)?.starts
+  live table =
+    data_table.table(@rows, row => "{row.id}", @columns, default_sort: "-starts", is_paged: false)
+  live current = desk.book.tariff.period_on(desk.today)?.id
 
   <title>"Tax table"</title>
   <header>
@@ -77,11 +80,11 @@ view TaxTable() at "/rates" in Layout {
           <button
             class="plain editable"
             aria-label="Edit the period from {locale.date(row.starts)}"
-            on.click={@opened = desk.book.tariff.period_on(row.starts)?.id}
+            on.click={@opened = PeriodId(row.id)}
           >
             <strong>{row.name}</strong><Icon name={icons.pencil}/>
           </button>
-          if row.starts == @current { <span class="badge stage-staying">"In force"</span> }
+          if PeriodId(row.id) == @current { <span class="badge stage-staying">"In force"</span> }
         </div>
         "starts" => "{locale.date(row.starts)}"
         "night_limit" => "{row.night_limit}"
