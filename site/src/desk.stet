@@ -53,14 +53,14 @@ pub fn change_party<E>(id: PartyId, make_change: pure fn(edit Party) fails E) fa
 }
 
 pub fn step_back() {
-  restore((edit steps, edit version) => steps.undo(edit version))
+  step_through_history((edit steps, edit version) => steps.undo(edit version))
 }
 
 pub fn step_forward() {
-  restore((edit steps, edit version) => steps.redo(edit version))
+  step_through_history((edit steps, edit version) => steps.redo(edit version))
 }
 
-fn restore(step: fn(edit History<Book>, edit Book) -> Bool) {
+fn step_through_history(step: fn(edit History<Book>, edit Book) -> Bool) {
   @saved.read_again()
   var version = copy @book
   if step(edit @history, edit version) { @saved.set(version) }

@@ -2,7 +2,8 @@
 import calls { invalid }
 import time { Date }
 import unicode
-import ./rules/guest { Guest, Name, RoomChange, Stay }
+import ./name_field { read_name }
+import ./rules/guest { Guest, RoomChange, Stay }
 import ./rules/ids { BillId, GuestId, RoomId }
 import ./rules/tariff { Age }
 
@@ -60,10 +61,6 @@ pub fn GuestEntry.to_guest(self, id: GuestId, own_bill: BillId) -> Guest {
     stay,
     bill: @bill else own_bill,
   }
-}
-
-pub fn read_name(typed: Str) -> Name {
-  Name.of(unicode.trim(typed)) else fail invalid("Enter a name.", field: "name")
 }
 
 fn GuestEntry.stay(self) -> Stay {

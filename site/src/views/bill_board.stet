@@ -10,7 +10,7 @@ import ../rules/party { Bill, Party }
 import ../wording { euros }
 import ./bill_form { BillForm }
 import ./charge_card { ChargeCard }
-import ./charge_forms { ExtraForm }
+import ./extra_form { ExtraForm }
 import ./room_price_form { RoomPriceForm }
 import ./totals { Totals }
 

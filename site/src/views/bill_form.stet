@@ -1,6 +1,6 @@
 // The form that adds a bill, or changes who it's for and what they've paid.
 import ../desk
-import ../guest_entry { read_name }
+import ../name_field { read_name }
 import ../rules/ids { BillId }
 import ../rules/party { Bill, Party, Payment }
 import ./form_dialog { FormDialog }

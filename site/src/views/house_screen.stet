@@ -1,14 +1,14 @@
 // The screen for the house's own details and its price lists.
 import icons { Icon }
 import ../desk
-import ../guest_entry { read_name }
+import ../name_field { read_name }
 import ../rules/book { House, Offer }
 import ../rules/ids { OfferId, RoomId }
 import ../rules/prices { Room }
 import ./backups { Backups }
 import ./form_dialog { FormDialog }
 import ./layout { Layout }
-import ./price_list { Item, PriceList }
+import ./priced_items { Item, PricedItems }
 import ./seasons { Seasons }
 
 fn put_room(item: Item) {
@@ -55,7 +55,7 @@ view HouseScreen() at "/house" in Layout {
   </header>
   if @is_editing { <HouseForm on.close={@is_editing = false}/> }
   <div class="columns">
-    <PriceList
+    <PricedItems
       title="Rooms"
       noun="room"
       note="A party keeps the price at which it took each night, whatever is changed here."
@@ -64,7 +64,7 @@ view HouseScreen() at "/house" in Layout {
       on.put={put_room(value)}
       on.remove={remove_room(value)}
     />
-    <PriceList
+    <PricedItems
       title="Usual extras"
       noun="extra"
       note="These are offered when you add an extra to a bill."

@@ -2,7 +2,7 @@
 import calls { invalid }
 import router
 import ../desk
-import ../guest_entry { read_name }
+import ../name_field { read_name }
 import ../rules/party { Party }
 import ./form_dialog { FormDialog }
 

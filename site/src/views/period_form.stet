@@ -3,7 +3,7 @@ import calls { invalid }
 import icons { Icon }
 import time { Date }
 import ../desk
-import ../guest_entry { read_name }
+import ../name_field { read_name }
 import ../rules/ids { PeriodId }
 import ../rules/money { Percent, Price }
 import ../rules/tariff { Age, NightLimit, Period, Reduction }

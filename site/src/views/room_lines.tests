@@ -1,9 +1,10 @@
-// A room that passes from one payer to another has a line for each. What becomes of a line that was
-// moved by hand is in moved_rooms.tests.
+// A room's lines, as it passes from one payer to another, is split or is joined. What becomes of a
+// line that was moved by hand is in moved_rooms.tests.
 import test_tabs { BrowserTab, css, open_tab, wait }
 import ./backup_helpers { restore_backup, restored_elsewhere }
 import ./party_helpers { add_guest, choose_for_rialto, edit_guest, enter_party, own_bill }
-import ./screen_helpers { bill_for, bill_totals, rialto_on }
+import ./price_helpers { open_prices }
+import ./screen_helpers { bill_for, bill_totals, charges_for, rialto_on }
 
 with test_tabs
 
@@ -40,6 +41,24 @@ test "one payer's nights are moved by themselves, by their menu or by dragging" 
 
   tab.reload()
   expect bill_totals(tab) == ["€1,476.00", "€1,252.00", "€0.00"]
+}
+
+test "a room can be split, given another price and joined again" {
+  tab = open_tab("/parties/5?show=bills")
+  tab.click("Options for Room Rialto")
+  tab.click("Split among its guests")
+  open_prices(tab, line: "Share of Rialto: Chidi Okafor")
+  tab.type("Price a night (€)", "100.01")
+  tab.click("Save")
+  expect tab.texts(css(".charge .number")) == ["€200.04", "€200.00", "€16.00", "€8.00"]
+
+  tab.click("Options for Share of Rialto: Ngozi Okafor")
+  tab.click("Join the shares into one charge")
+  expect charges_for(tab, "Ngozi Okafor")[0] == "Room Rialto" and bill_totals(tab) == ["€424.04"]
+
+  // Another party has the same room, at the old price.
+  tab.visit("/parties/3?show=bills")
+  expect bill_totals(tab)[0] == "€1,476.00"
 }
 
 test "a shared night goes to its first guest, and either line splits or prices the whole room" {

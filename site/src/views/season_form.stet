@@ -2,7 +2,7 @@
 import calls { invalid }
 import time { Date }
 import ../desk
-import ../guest_entry { read_name }
+import ../name_field { read_name }
 import ../rules/book { DatesTaken }
 import ../rules/ids { RoomId, SeasonId }
 import ../rules/money { Price }

@@ -2,7 +2,7 @@
 import calls { invalid }
 import icons { Icon }
 import ../desk
-import ../guest_entry { read_name }
+import ../name_field { read_name }
 import ../rules/guest { Name }
 import ../rules/money { Price }
 import ../wording { euros }
@@ -16,7 +16,7 @@ pub data Item {
   can_remove: Bool = true,
 }
 
-pub view PriceList(
+pub view PricedItems(
   title: Str,
   noun: Str,
   note: Str,

@@ -1,7 +1,7 @@
 // The form for an extra.
 import calls { invalid }
 import ../desk
-import ../guest_entry { read_name }
+import ../name_field { read_name }
 import ../rules/ids { ExtraId, GuestId }
 import ../rules/money { Price }
 import ../rules/party { Extra, Party, Quantity }
