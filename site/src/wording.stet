@@ -2,7 +2,7 @@
 import locale
 import time { Date, YearMonth }
 import ./rules/money { Cents }
-import ./rules/people { DoubleStay, Listing }
+import ./rules/people { AlreadyStaying, DoubleStay, Listing }
 import ./rules/prices { NightPrice }
 import ./rules/tariff { Reduction }
 import ./rules/tax { Reason }
@@ -56,4 +56,12 @@ pub fn double_stay(it: DoubleStay) -> Text {
 
 fn stay(it: Listing) -> Text {
   "{days(it.guest.stay.arrival, it.guest.stay.departure)} in “{it.party_name}”"
+}
+
+// `remedy` is what the owner can do about it in the form that was refused.
+pub fn already_staying(it: AlreadyStaying, remedy: Str) -> Text {
+  dates = days(it.guest.stay.arrival, it.guest.stay.departure)
+  "{it.guest.name} is already in “{it.party}”, {dates}. "
+    + "{remedy}, so that the count of nights goes on. "
+    + "If this is someone else, give them both a date of birth."
 }

@@ -18,10 +18,7 @@ import ./room_select { RoomSelect }
 fn enter(edit book: Book, party: PartyId, guest: Guest) {
   book.put_guest(party, guest) catch refusal {
     AlreadyStaying(found) = refusal else fail invalid("Choose one of the house’s rooms.")
-    dates = wording.days(found.guest.stay.arrival, found.guest.stay.departure)
-    advice = "Edit that stay to change its rooms or dates, so that the count of nights goes on. "
-      + "If this is someone else, give them both a date of birth."
-    fail invalid("{found.guest.name} is already in “{found.party}”, {dates}. {advice}")
+    fail invalid(wording.already_staying(found, "Edit that stay to change its rooms or dates"))
   }
 }
 

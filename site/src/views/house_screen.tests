@@ -31,6 +31,7 @@ test "a room needs a name of its own, and can be removed only if nobody has used
   tab.click("Save")
   tab.click("Edit Soffitta")
   tab.click("Remove room")
+  expect tab.is_visible("Soffitta was removed.")
   expect tab.count(css("[aria-label=Rooms] li")) == 5
   tab.click("Edit Rialto")
   expect not tab.is_visible("Remove room")
@@ -43,6 +44,7 @@ test "the usual extras are offered at their latest prices" {
   tab.click("Save")
   tab.click("Edit Laundry")
   tab.click("Remove extra")
+  expect tab.is_visible("Laundry was removed.")
   tab.visit("/parties/2?show=bills")
   tab.click("Add extra")
   tab.click("Breakfast")

@@ -64,9 +64,8 @@ pub view PeriodForm(id: PeriodId, on.close) {
   }
 
   fn remove(removed: Period) {
-    news = "{removed.name} was removed."
     desk.change(book => book.tariff.remove(removed.id))
-    desk.offer_undo(news)
+    desk.offer_undo("{removed.name} was removed.")
     on.close()
   }
 

@@ -100,9 +100,8 @@ view ItemForm(
   }
 
   fn remove(removed: Item) {
-    news = "{removed.name} was removed."
     on.remove()
-    desk.offer_undo(news)
+    desk.offer_undo("{removed.name} was removed.")
     on.close()
   }
 

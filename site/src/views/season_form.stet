@@ -63,9 +63,8 @@ pub view SeasonForm(id: SeasonId, on.close) {
   }
 
   fn remove(removed: Season) {
-    news = "{removed.name} was removed."
     desk.change(book => book.remove_season(removed.id))
-    desk.offer_undo(news)
+    desk.offer_undo("{removed.name} was removed.")
     on.close()
   }
 

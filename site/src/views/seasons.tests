@@ -25,7 +25,7 @@ test "a season can be added, edited, removed and put back" {
 
   tab.click("Edit the season Festival")
   tab.click("Remove season")
-  expect rows_of(tab, "Seasons") == [april]
+  expect rows_of(tab, "Seasons") == [april] and tab.is_visible("Festival was removed.")
   tab.click("Put back")
   expect rows_of(tab, "Seasons") == [april, festival]
 }

@@ -9,13 +9,6 @@ import ../rules/people { AlreadyStaying }
 import ../wording
 import ./form_dialog { FormDialog }
 
-fn why_not(found: AlreadyStaying) -> Text {
-  dates = wording.days(found.guest.stay.arrival, found.guest.stay.departure)
-  "{found.guest.name} is already in “{found.party}”, {dates}. Leave a night between the two stays, "
-    + "or make them one, so that the count of nights goes on. "
-    + "If this is someone else, give them both a date of birth."
-}
-
 pub view ShiftForm(party: Party, on.close) {
   var arrival: Date? = party.arrival()
 
@@ -26,7 +19,8 @@ pub view ShiftForm(party: Party, on.close) {
       why = match refusal {
         NotYetBorn(it) =>
           "{it.name} would arrive before their date of birth, {locale.date(it.born)}."
-        AlreadyStaying(found) => why_not(found)
+        AlreadyStaying(found) =>
+          wording.already_staying(found, "Leave a night between the two stays, or make them one")
         Refusal(:outside_calendar) => "That runs off the end of the calendar. Check the year."
         Refusal(_) => "One of this party’s rooms is no longer in the price list."
       }

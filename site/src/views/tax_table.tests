@@ -104,6 +104,7 @@ test "a period is removed, though another tab has changed its first night" {
   set_time_limit(2m)
   tab = edit_a_period_in_two_tabs()
   tab.click("Remove period")
+  expect tab.is_visible("High season was removed.")
   rows = rows_of(tab, "Periods")
   expect rows.size == 2 and rows[0].starts_with("Low season In force")
   expect okafors_tax(tab) == ["€11.20", "€5.60"]
